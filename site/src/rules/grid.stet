@@ -1,0 +1,38 @@
+// The readings, unrolled. Columns run downstream. Rows run clockwise from the top of the pipe and
+// go all the way round, so the last row lies next to the first.
+import json { Json }
+import ./lengths { Length }
+
+// These keep a job within what a browser can save and redraw.
+pub const max_rows = 360
+pub const max_columns = 1000
+pub const max_cells = 40_000
+
+pub type RowCount = Int where 1 <= it <= max_rows
+pub type ColumnCount = Int where 1 <= it <= max_columns
+pub type Row = Int where 0 <= it < max_rows
+pub type Column = Int where 0 <= it < max_columns
+
+pub data Cell is Json { column: Column, row: Row }
+
+// `readings` goes row by row, and has none where a reading is missing.
+pub data Grid is Json { rows: RowCount, columns: ColumnCount, readings: List<Length?> }
+  where readings.size == rows * columns and readings.size <= max_cells
+
+pub fn Grid.has(self, cell: Cell) -> Bool { cell.row < @rows and cell.column < @columns }
+
+pub fn Grid.reading(self, cell: Cell) -> Length? {
+  require @has(cell)
+
+  @readings[cell.row * @columns + cell.column]
+}
+
+// Every cell, column by column from the upstream end.
+pub fn Grid.cells(self) -> List<Cell> {
+  var cells = List<Cell>()
+  for column in 0..@columns {
+    for row in 0..@rows { cells.push(Cell { column, row }) }
+  }
+
+  cells
+}

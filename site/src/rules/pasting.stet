@@ -1,0 +1,105 @@
+// Reads a grid from the text that a spreadsheet or a thickness gauge gives.
+import csv
+import ./grid { Grid, RowCount, ColumnCount }
+import ./lengths { Length }
+
+const missing_words: List<Text> = [
+  "", "-", "--", "–", "—", "?", "x", "na", "n/a", "#n/a", "nan", "nr",
+]
+
+// Usually each line runs along the pipe. If the text `is_turned`, each line runs around it.
+pub data Arrangement {
+  has_heading: Bool = false,
+  has_labels: Bool = false,
+  is_turned: Bool = false,
+}
+
+// Lines and values count from 1, as they stand in the text.
+pub type PasteError =
+  | empty
+  | too_large
+  | bad_quotes(line: Int)
+  | uneven(line: Int, found: Int, expected: Int)
+  | unreadable(line: Int, position: Int, value: Text)
+
+pub fn PasteError.explain(self) -> Text {
+  match self {
+    :empty => "There are no readings here yet."
+    :too_large => "A grid can have up to {grid.max_rows} readings around, {grid.max_columns.with_commas()} along and {grid.max_cells.with_commas()} in all."
+    :bad_quotes(line) => "Line {line} has a stray quotation mark."
+    :uneven(line, found, expected) => "Line {line} has {found.with_noun("value", "values")}, but the first has {expected}. Write - for each missing reading."
+    :unreadable(line, position, value) => "Line {line}, value {position}: “{value.first_bytes(24)}” isn't a thickness. Write - if it's missing."
+  }
+}
+
+pub fn read(text: Str, arrangement: Arrangement = Arrangement {}) -> Grid fails PasteError {
+  lines = read_lines(text.strip_prefix("\u{feff}") else text, arrangement)
+  if lines.all(line => line.all(reading => reading is none)) { fail PasteError.empty }
+  by_row = if arrangement.is_turned { turned(lines) } else { lines }
+  rows = RowCount.of(by_row.size) else fail PasteError.too_large
+  columns = ColumnCount.of(by_row[0].size) else fail PasteError.too_large
+  if rows * columns > grid.max_cells { fail PasteError.too_large }
+  Grid { rows, columns, readings: by_row.flat_map(row => row) }
+}
+
+// A short line is refused, and not padded, since there's no telling which reading it lacks.
+fn read_lines(text: Str, arrangement: Arrangement) -> List<List<Length?>> fails PasteError {
+  lines = text.lines()
+
+  // A line of nothing but tabs is a row of missing readings, so it isn't trimmed away.
+  first = lines.find_where(line => has_values(line)) else fail PasteError.empty
+  last = lines.find_last_where(line => has_values(line)) else fail PasteError.empty
+  separator = separator_of(text)
+  var found = List<List<Length?>>()
+  for index in (if arrangement.has_heading { first + 1 } else { first })..=last {
+    values = split(lines[index], separator) else fail PasteError.bad_quotes(index + 1)
+    readings = read_values(values, index + 1, arrangement.has_labels)
+    if found.first() is some(top) and top.size != readings.size {
+      fail PasteError.uneven(index + 1, readings.size, top.size)
+    }
+
+    found.push(readings)
+  }
+
+  found
+}
+
+fn has_values(line: Str) -> Bool { line.has('\t') or not line.is_blank() }
+
+// The comma comes last, because beside either of the others it's a decimal mark.
+fn separator_of(text: Str) -> csv.Separator? {
+  if text.has('\t') {
+    '\t'
+  } else if text.has(';') {
+    ';'
+  } else if text.has(',') {
+    ','
+  } else {
+    none
+  }
+}
+
+fn split(line: Str, separator: csv.Separator?) -> List<Text>? {
+  mark = separator else return line.words().list().map(word => "{word}")
+  rows = csv.rows(line, mark) catch _ { return none }
+  rows.flat_map(row => row)
+}
+
+fn read_values(values: [Text], line: Int, has_label: Bool) -> List<Length?> fails PasteError {
+  var readings = List<Length?>()
+  for index, value in values {
+    if has_label and index == 0 { continue }
+    reading = lengths.read_rounding_down(value)
+    if reading is none and not missing_words.has(value.trim().lower_ascii()) {
+      fail PasteError.unreadable(line, index + 1, value.trim())
+    }
+
+    readings.push(reading)
+  }
+
+  readings
+}
+
+fn turned(lines: [List<Length?>]) -> List<List<Length?>> {
+  List.filled_by(lines[0].size, index => lines.map(line => line[index]))
+}

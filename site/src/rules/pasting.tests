@@ -1,0 +1,52 @@
+const small = Grid { rows: 2, columns: 3, readings: [9500, none, 7250, 9000, 8000, none] }
+
+test "each usual separator gives the same grid" {
+  text = each(
+    "9.5\t\t7.25\n9\t8\t\n",
+    "\u{feff}9.5,,7.25\r\n9,8,\r\n",
+    "9,5;N/A;7,25\n9;8;?",
+    "\"9,5\",x,\"7,25\"\n9,8,NaN",
+    "\n  9.5  -  7.25\n  9    8  -\n\n",
+  )
+  expect read(text) == small
+}
+
+test "labels are skipped, and a grid can be turned" {
+  labeled = Arrangement { has_heading: true, has_labels: true }
+  expect read("\tA\tB\tC\n12:00\t9.5\t\t7.25\n6:00\t9\t8\t", labeled) == small
+  expect read("9.5 9\n- 8\n7.25 -", Arrangement { is_turned: true }) == small
+}
+
+test "blank rows at the top and bottom stay, as missing readings" {
+  expect read(each("\t\n9\t8\n\t\n", ",\n9,8\n,")).readings == [none, none, 9000, 8000, none, none]
+}
+
+// A zero may be a hole, so it's a reading.
+expect read("0 9").readings == [0, 9000]
+
+expect read(" \n") fails PasteError.empty
+expect read("- -\n- -") fails PasteError.empty
+expect read("A B", Arrangement { has_heading: true }) fails PasteError.empty
+expect read("9 9 9\n9 9") fails PasteError.uneven(2, 2, 3)
+expect read("9,9\n\n9,9") fails PasteError.uneven(2, 0, 2)
+expect read("\n9 9\n9 -3") fails PasteError.unreadable(3, 2, "-3")
+expect read("9,5 9,4") fails PasteError.unreadable(1, 2, "5 9")
+expect read("9,\"9") fails PasteError.bad_quotes(1)
+
+test "the largest grids are read, and larger ones are refused" {
+  expect read("{"9 ".repeat(1000)}\n".repeat(40)).readings.size == 40_000
+  expect read("{"9 ".repeat(1000)}\n".repeat(41)) fails PasteError.too_large
+  expect read("9 ".repeat(1001)) fails PasteError.too_large
+  expect read("9\n".repeat(361)) fails PasteError.too_large
+}
+
+test "every reading lands in its own cell, and a missing one stays missing" (
+  pairs: List<(Length?, Length?)>,
+) {
+  lines = pairs.map(((a, b)) => [a, b].map(it => it.map(n => lengths.write(n)) else "").join("\t"))
+  found = read("1\t1\n{lines.join("\n")}")
+  for index, (a, b) in pairs {
+    expect found.reading(grid.Cell { column: 0, row: index + 1 }) == a
+    expect found.reading(grid.Cell { column: 1, row: index + 1 }) == b
+  }
+}
