@@ -6,6 +6,8 @@
 import ./grid { Cell, Column, Row }
 import ./spacing { Reach }
 
+part proofs/groups
+
 pub type Group {
   pub readonly cells: List<Cell>,
   pub readonly first: Column,
@@ -24,11 +26,21 @@ fn Group.of(cell: Cell) -> Group {
   Group { cells: [cell], first: cell.column, last: cell.column, rows: Set.of([cell.row]) }
 }
 
-fn Group.absorb(edit self, other: Group) {
-  @cells.extend(other.cells)
-  @first = min(@first, other.first)
-  @last = max(@last, other.last)
-  for row in other.rows { @rows.add(row) }
+fn absorb(take group: Group, other: Group) -> Group {
+  claim result.cells == (old group).cells + other.cells
+
+  group.cells.extend(other.cells)
+  group.first = min(group.first, other.first)
+  group.last = max(group.last, other.last)
+  for row in other.rows { group.rows.add(row) }
+  group
+}
+
+// The larger group takes in the smaller, so that few cells are copied.
+fn join(take a: Group, take b: Group) -> Group {
+  claim is_union(result, a, b)
+
+  if a.cells.size >= b.cells.size { absorb(a, b) } else { absorb(b, a) }
 }
 
 // The gap is taken the shorter way round, which may be across the top seam.
@@ -53,22 +65,79 @@ pub spec fn is_grouped(cell: Cell, groups: [Group]) -> Bool {
   any group in groups { group.cells.has(cell) }
 }
 
+// The rule leaves no choice: any grouping in which no two groups interact has these cells together.
+pub spec fn is_forced(group: Group, reach: Reach) -> Bool {
+  every others: List<Group> {
+    if is_settled(others, reach) and (every cell in group.cells { is_grouped(cell, others) }) {
+      any other in others { is_part_of(group, other) }
+    }
+  }
+}
+
+pub spec fn is_part_of(group: Group, whole: Group) -> Bool {
+  every cell in group.cells { whole.cells.has(cell) }
+}
+
 pub fn merge(painted: [Cell], reach: Reach) -> List<Group> {
   claim is_settled(result, reach)
   claim every cell: Cell { is_grouped(cell, result) == painted.has(cell) }
+  claim every group in result { is_forced(group, reach) }
 
   var groups = List<Group>()
-  for cell in painted { add(edit groups, cell, reach) }
+  for at, next in painted {
+    invariant is_settled(groups, reach)
+    invariant every cell: Cell { is_grouped(cell, groups) == painted[..at].has(cell) }
+    invariant every group in groups { is_forced(group, reach) }
+
+    add(edit groups, next, reach)
+  }
+
   groups
 }
 
-fn add(edit groups: List<Group>, cell: Cell, reach: Reach) {
-  var grown = Group.of(cell)
+fn add(edit groups: List<Group>, added: Cell, reach: Reach) {
+  proved require is_settled(groups, reach)
+  proved require every group in groups { is_forced(group, reach) }
+  claim is_settled(groups, reach)
+  claim every cell: Cell {
+    is_grouped(cell, groups) == (cell == added or is_grouped(cell, old groups))
+  }
+
+  claim every group in groups { is_forced(group, reach) }
+
+  var grown = Group.of(added)
   while groups.find_last_where(group => interact(group, grown, reach)) is some(at) {
-    var neighbor = groups.remove(at)
-    neighbor.absorb(grown)
-    grown = neighbor
+    invariant is_settled(groups, reach)
+    invariant every cell: Cell {
+      (grown.cells.has(cell) or is_grouped(cell, groups))
+        == (cell == added or is_grouped(cell, old groups))
+    }
+
+    invariant is_forced(grown, reach)
+    invariant every group in groups { is_forced(group, reach) }
+
+    spec neighbor = groups[at]
+    spec before = grown
+    grown = join(groups.remove(at), grown)
+    proof joining_is_forced(neighbor, before, grown, reach)
   }
 
   groups.push(grown)
+}
+
+// Whatever the distances, corrosion that touches across the top seam is never split in two.
+pub proof fn the_seam_splits_nothing(painted: [Cell], reach: Reach, top: Cell, bottom: Cell) {
+  require painted.has(top) and painted.has(bottom)
+  require top.row == 0 and bottom.row == reach.rows - 1 and (top.column - bottom.column).abs() <= 1
+  claim any group in merge(painted, reach) { group.cells.has(top) and group.cells.has(bottom) }
+}
+
+// No corrosion is counted in two groups.
+pub proof fn groups_share_no_cell(painted: [Cell], reach: Reach, cell: Cell) {
+  spec groups = merge(painted, reach)
+  claim every j in 0..groups.size {
+    every i in 0..j {
+      not (groups[i].cells.has(cell) and groups[j].cells.has(cell))
+    }
+  }
 }
