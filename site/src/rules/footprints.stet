@@ -1,0 +1,91 @@
+// The box that a group takes up on the pipe, including the metal between its patches.
+import ./grid { Cell, Column, Row, RowCount }
+import ./groups { Group }
+
+// `count` rows, clockwise from `top`, on a pipe that has `rows` in all.
+pub data Arc { top: Row, count: Int, rows: RowCount } where 1 <= count <= rows
+
+pub fn Arc.has(self, row: Row) -> Bool { (row - @top).floor_mod(@rows) < @count }
+pub fn Arc.is_ring(self) -> Bool { @count == @rows }
+pub fn Arc.crosses_seam(self) -> Bool { @top + @count > @rows }
+
+// The shortest arc that has all of these rows.
+pub fn Arc.around(taken: [Row], rows: RowCount) -> Arc {
+  require not taken.is_empty()
+  claim every row in taken { result.has(row) }
+
+  var shortest = Arc { top: 0, count: rows, rows }
+  for top in taken {
+    var count = 1
+    for row in taken { count = max(count, (row - top).floor_mod(rows) + 1) }
+    if count < shortest.count { shortest = Arc { top, count, rows } }
+  }
+
+  shortest
+}
+
+pub data Footprint { first: Column, last: Column, arc: Arc } where first <= last
+
+pub fn Footprint.has(self, cell: Cell) -> Bool {
+  @first <= cell.column <= @last and @arc.has(cell.row)
+}
+
+pub fn Footprint.around(group: Group, rows: RowCount) -> Footprint {
+  claim every cell in group.cells { result.has(cell) }
+  claim result.first == group.first and result.last == group.last
+
+  Footprint {
+    first: group.first,
+    last: group.last,
+    arc: Arc.around(group.rows.keys().sorted(), rows),
+  }
+}
+
+pub fn Footprint.cells_in(self, column: Column) -> List<Cell> {
+  List.filled_by(@arc.count, step => Cell { column, row: (@arc.top + step) % @arc.rows })
+}
+
+pub fn Footprint.cells(self) -> List<Cell> {
+  var cells = List<Cell>()
+  for column in @first..=@last { cells.append(@cells_in(column)) }
+  cells
+}
+
+// Adds cells on every side. It stops at the ends of a grid of `columns`, but not at the seam.
+pub fn Footprint.widened(self, along: Int, around: Int, columns: grid.ColumnCount) -> Footprint {
+  (rows, count) = (@arc.rows, @arc.count + 2 * around)
+  arc = if count >= rows {
+    Arc { top: 0, count: rows, rows }
+  } else {
+    Arc { top: (@arc.top - around).floor_mod(rows), count, rows }
+  }
+
+  Footprint { first: max(@first - along, 0), last: min(@last + along, columns - 1), arc }
+}
+
+// A patch is a set of cells that touch, at an edge or a corner.
+pub fn count_patches(cells: [Cell], rows: RowCount) -> Int {
+  var unvisited = Set.of(cells), count = 0
+  for cell in cells {
+    if not unvisited.swap_remove(cell) { continue }
+    count += 1
+    var frontier: List<Cell> = [cell]
+    while frontier.pop() is some(next) {
+      for neighbor in neighborhood(next, rows) {
+        if unvisited.swap_remove(neighbor) { frontier.push(neighbor) }
+      }
+    }
+  }
+
+  count
+}
+
+fn neighborhood(cell: Cell, rows: RowCount) -> List<Cell> {
+  spot = Footprint {
+    first: cell.column,
+    last: cell.column,
+    arc: Arc { top: cell.row, count: 1, rows },
+  }
+
+  spot.widened(1, 1, grid.max_columns).cells()
+}

@@ -1,0 +1,75 @@
+// What the readings say about the wall, and no more than that.
+import ./footprints { Footprint }
+import ./grid { Cell, Column, Grid }
+import ./lengths { Length }
+
+// The thinnest wall in some cells. If any of them has no trusted reading, the wall there could be
+// anything, so the others give only an upper limit.
+pub type Wall = exactly(Length) | at_most(Length) | unknown
+
+pub fn Wall.reading(self) -> Length? {
+  match self {
+    :exactly(reading) | :at_most(reading) => reading
+    :unknown => none
+  }
+}
+
+// `suspect` is the thinnest doubtful reading, if no trusted one is as thin. Doubt never hides a
+// pit.
+pub data Measure { wall: Wall, suspect: Length?, missing: Int, doubtful: Int }
+
+pub fn Measure.worst(self) -> Length? {
+  if @suspect is none { @wall.reading() } else { @suspect }
+}
+
+pub fn measure(cells: [Cell], grid: Grid, doubted: Set<Cell>) -> Measure {
+  require every cell in cells { grid.has(cell) }
+
+  // The wall is called exact only if every cell has a reading that nobody doubts.
+  claim (result.wall is :exactly(_))
+    == (cells.size > 0
+      and (every cell in cells { grid.reading(cell) is not none and not doubted.has(cell) }))
+
+  // The figure is a trusted reading that was really taken, and no such reading is thinner.
+  claim if result.wall.reading() is some(thinnest) {
+    any cell in cells { grid.reading(cell) == thinnest and not doubted.has(cell) }
+  }
+
+  claim every cell in cells {
+    if grid.reading(cell) is some(reading) and not doubted.has(cell) {
+      result.wall.reading() is some(thinnest) and thinnest <= reading
+    }
+  }
+
+  // No reading at all, trusted or not, is thinner than the worst that's reported.
+  claim every cell in cells {
+    if grid.reading(cell) is some(reading) { result.worst() is some(worst) and worst <= reading }
+  }
+
+  trusted = thinnest_of(cells.filter(cell => not doubted.has(cell)), grid)
+  suspect = thinnest_of(cells.filter(cell => doubted.has(cell)), grid)
+  missing = cells.count(cell => grid.reading(cell) is none)
+  doubtful = cells.count(cell => grid.reading(cell) is not none and doubted.has(cell))
+  reading = trusted else return Measure { wall: :unknown, suspect, missing, doubtful }
+  Measure {
+    wall: if missing + doubtful == 0 { :exactly(reading) } else { :at_most(reading) },
+    suspect: if suspect is some(thinner) and thinner < reading { thinner } else { none },
+    missing,
+    doubtful,
+  }
+}
+
+fn thinnest_of(cells: [Cell], grid: Grid) -> Length? {
+  cells.filter_map(cell => grid.reading(cell)).min()
+}
+
+// One point of a depth profile.
+pub data Station { key column: Column, measure: Measure }
+
+// The thinnest wall in each column of a footprint, whether or not that cell was painted.
+pub fn profile(footprint: Footprint, grid: Grid, doubted: Set<Cell>) -> List<Station> {
+  List.filled_by(footprint.last - footprint.first + 1, step => {
+    column = footprint.first + step
+    Station { column, measure: measure(footprint.cells_in(column), grid, doubted) }
+  })
+}
