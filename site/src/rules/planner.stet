@@ -1,0 +1,128 @@
+// Chooses stock sleeves for the selected groups. It covers as many as it can, with the least steel,
+// and then with the fewest sleeves.
+import ./lengths { PositiveLength, Span }
+import ./sleeves { Layout, Site }
+
+// A way to lay one stock length so that it ends on the landing `to`. The sleeve can start anywhere
+// from `earliest` to `latest`. It covers `count` of the targets, which together take up `extent`.
+data Slot { to: Size, length: Int, earliest: Int, latest: Int, count: Int, extent: Span }
+
+// A plan for the pipe upstream of some landing. The next sleeve can start at `free_from`.
+data Draft { slots: List<Slot> = [], covered: Int = 0, steel: Int = 0, free_from: Int }
+
+fn Draft.cost(self) -> (Int, Int, Int) { (-@covered, @steel, @slots.size) }
+
+fn Draft.is_as_good_as(self, other: Draft) -> Bool {
+  @free_from <= other.free_from and @cost() <= other.cost()
+}
+
+fn Draft.followed_by(self, slot: Slot, clearance: Int) -> Draft? {
+  earliest = max(slot.earliest, @free_from)
+  if earliest > slot.latest { return none }
+  Draft {
+    slots: @slots + [Slot { ..slot, earliest }],
+    covered: @covered + slot.count,
+    steel: @steel + slot.length,
+    free_from: earliest + slot.length + clearance,
+  }
+}
+
+// A sleeve that has room to move is centered on its groups, at a multiple of `tape_step`.
+pub fn plan(site: Site, targets: [Span], tape_step: PositiveLength) -> Layout {
+  claim result.site == site
+
+  var layout = Layout(site)
+  for sleeve in centered(best_slots(site, targets), site.rules.clearance, tape_step) {
+    // If a sleeve were refused, its groups would be reported as not covered.
+    _ = layout.add(sleeve)
+  }
+
+  layout
+}
+
+// Works downstream. A cheaper draft may leave less room for the next sleeve, so each landing keeps
+// every draft that no other beats on both cost and room.
+fn best_slots(site: Site, targets: [Span]) -> List<Slot> {
+  landings = site.landings()
+  var arriving = List.filled(landings.size, List<Draft>())
+  var drafts: List<Draft> = [Draft { free_from: site.measured.start }]
+  for at, landing in landings {
+    drafts.append(replace(edit arriving[at], []))
+    drafts = unbeaten(drafts, landing)
+    for slot in slots_from(at, landings, site.rules.stock, targets) {
+      arriving[slot.to].append(drafts.filter_map(it => it.followed_by(slot, site.rules.clearance)))
+    }
+  }
+
+  best = drafts.min_by(draft => draft.cost()) else panic("one draft is always unbeaten")
+  best.slots
+}
+
+fn unbeaten(take drafts: List<Draft>, landing: Span) -> List<Draft> {
+  for edit draft in drafts { draft.free_from = max(draft.free_from, landing.start) }
+  var kept = List<Draft>()
+  for draft in take drafts {
+    if kept.any(other => other.is_as_good_as(draft)) { continue }
+    kept.retain(other => not draft.is_as_good_as(other))
+    kept.push(draft)
+  }
+
+  kept
+}
+
+fn slots_from(at: Size, landings: [Span], stock: [PositiveLength], targets: [Span]) -> List<Slot> {
+  from = landings[at]
+  var slots = List<Slot>()
+  for to in at + 1..landings.size {
+    for length in stock {
+      earliest = max(from.start, landings[to].start - length)
+      latest = min(from.end, landings[to].end - length)
+      if earliest > latest { continue }
+      under =
+        targets.filter(target => from.end <= target.start and target.end <= landings[to].start)
+      start = under.map(target => target.start).min() else continue
+      end = under.map(target => target.end).max() else continue
+      slots.push(Slot {
+        to,
+        length,
+        earliest,
+        latest,
+        count: under.size,
+        extent: Span { start, end },
+      })
+    }
+  }
+
+  slots
+}
+
+// Each slot's `earliest` leaves room for those upstream, so they're placed from the far end.
+fn centered(slots: [Slot], clearance: Int, tape_step: PositiveLength) -> List<Span> {
+  var placed = List<Span>()
+  for slot in reverse slots {
+    var latest = slot.latest
+    if placed.last() is some(next) { latest = min(latest, next.start - clearance - slot.length) }
+    ideal = (slot.extent.start + slot.extent.end - slot.length).floor_div(2 * tape_step) * tape_step
+    start = ideal.clamp(slot.earliest, latest)
+    placed.push(Span { start, end: start + slot.length })
+  }
+
+  placed.reversed()
+}
+
+// Why a group has no sleeve. A Span is the shortest sleeve that would do, if one were cut for it.
+pub type Shortfall = past_grid | too_long(Span) | no_fit(Span) | crowded
+
+pub fn shortfall(site: Site, landings: [Span], target: Span) -> Shortfall {
+  before = landings.find_last_where(landing => landing.end <= target.start) else return :past_grid
+  after = landings.first_where(landing => landing.start >= target.end) else return :past_grid
+  needed = Span { start: landings[before].end, end: after.start }
+  stock = site.rules.stock
+  if stock.all(length => length < needed.length()) { return :too_long(needed) }
+  for at in reverse 0..=before {
+    if stock.all(length => landings[at].end + length < needed.end) { break }
+    if not slots_from(at, landings, stock, [target]).is_empty() { return :crowded }
+  }
+
+  :no_fit(needed)
+}
