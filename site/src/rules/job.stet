@@ -1,0 +1,118 @@
+// All that's known about one dig. It's the value that's saved, and that Undo brings back.
+import json { Json }
+import ./grid { Cell, Grid }
+import ./lengths { Unit }
+import ./pipe { Pipe }
+import ./sleeves { SleeveRules }
+import ./spacing { Spacing }
+
+pub type Threshold = Int where 1 <= it <= 99
+pub type Layer = corrosion | weld | doubtful
+
+// A cell can be in several layers at once. A group is selected if any of its cells is, so the
+// choice follows it as it grows, merges and is renumbered.
+pub data Marks is Json {
+  corrosion: Set<Cell> = Set(),
+  weld: Set<Cell> = Set(),
+  doubtful: Set<Cell> = Set(),
+  selected: Set<Cell> = Set(),
+}
+
+fn Marks.fit(self, grid: Grid) -> Bool {
+  @corrosion.all(cell => grid.has(cell))
+    and @weld.all(cell => grid.has(cell))
+    and @doubtful.all(cell => grid.has(cell))
+}
+
+pub fn Marks.paint(edit self, layer: Layer, cells: [Cell]) {
+  match layer {
+    :corrosion => @corrosion.extend(cells)
+    :weld => @weld.extend(cells)
+    :doubtful => @doubtful.extend(cells)
+  }
+}
+
+// Only one layer is erased, so that tidying a patch can't take a weld away.
+pub fn Marks.erase(edit self, layer: Layer, cells: [Cell]) {
+  erased = Set.of(cells)
+  match layer {
+    :corrosion => {
+      @corrosion.remove_all(erased)
+      @selected.remove_all(erased)
+    }
+    :weld => @weld.remove_all(erased)
+    :doubtful => @doubtful.remove_all(erased)
+  }
+}
+
+pub fn Marks.select(edit self, cells: [Cell], is_selected: Bool) {
+  if is_selected { @selected.extend(cells) } else { @selected.remove_all(Set.of(cells)) }
+}
+
+// `threshold` is the wall loss, in percent, from which a reading ought to be painted.
+pub data Company is Json { threshold: Threshold, spacing: Spacing, sleeves: SleeveRules }
+
+// These are only somewhere to start, and aren't taken from any standard.
+pub fn Company.starting(unit: Unit) -> Company {
+  sleeves = match unit {
+    :millimeters => SleeveRules {
+      margin: 50_000,
+      clearance: 50_000,
+      stock: [300_000, 450_000, 600_000, 900_000],
+    }
+    :inches => SleeveRules {
+      margin: 2000,
+      clearance: 2000,
+      stock: [12_000, 18_000, 24_000, 36_000],
+    }
+  }
+
+  Company { threshold: 10, spacing: Spacing { along: :walls(6000), around: :walls(6000) }, sleeves }
+}
+
+pub data Details is Json {
+  title: Text = "",
+  reference: Text = "",
+  author: Text = "",
+  notes: Text = "",
+}
+
+pub data Job is Json {
+  details: Details = Details {},
+  pipe: Pipe,
+  grid: Frozen<Grid>,
+  marks: Marks = Marks {},
+  company: Company,
+} where marks.fit(grid.value)
+
+// The unpainted cells that can't be shown to be sound: those that are thin, and those with no
+// reading. A probe often can't read a weld, so a weld isn't called corroded just for that.
+pub fn Job.unsound_cells(self) -> List<Cell> {
+  @grid.cells().filter(cell => {
+    is_unread = @grid.reading(cell) is none and not @marks.weld.has(cell)
+    (is_unread or @is_thin(cell)) and not @marks.corrosion.has(cell)
+  })
+}
+
+pub fn Job.is_thin(self, cell: Cell) -> Bool {
+  @grid.reading(cell) is some(reading)
+    and (@pipe.wall - reading) * 100 >= @company.threshold * @pipe.wall
+}
+
+// A new dig for the same company. Its rules carry over, unless they're in another unit.
+pub fn Job.next(self, pipe: Pipe, take grid: Grid) -> Job {
+  Job {
+    details: Details { author: @details.author },
+    pipe,
+    grid: Frozen.of(grid),
+    company: if pipe.unit == @pipe.unit { @company } else { Company.starting(pipe.unit) },
+  }
+}
+
+pub fn Job.set_reading(edit self, cell: Cell, reading: lengths.Length?) {
+  require @grid.has(cell)
+
+  var grid = @grid.value
+  grid.readings[cell.row * grid.columns + cell.column] = reading
+  @grid = Frozen.of(grid)
+}

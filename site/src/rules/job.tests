@@ -1,0 +1,31 @@
+import ./drawn_jobs { drawn }
+
+test "thin and missing readings aren't sound, unless a weld explains the gap" {
+  expect drawn("9 9.001 - -w 5w 5c 11").unsound_cells().map(cell => cell.column) == [0, 2, 4]
+}
+
+test "erasing corrosion leaves welds and doubts, and drops the selection" {
+  var job = drawn("5cwds")
+  job.marks.erase(:corrosion, job.grid.cells())
+  expect job == drawn("5wd")
+}
+
+test "the next dig keeps the company's rules only in the same unit" {
+  var job = drawn("5c 9")
+  job.company.sleeves.margin = 75_000
+  expect job.next(job.pipe, job.grid.value).company == job.company
+  expect job.next(job.pipe, job.grid.value).marks == Marks {}
+  expect job.next(Pipe { ..job.pipe, unit: :inches }, job.grid.value).company.sleeves.margin == 2000
+}
+
+test "one reading can be corrected" {
+  var job = drawn("9 9 9\n9 - 9")
+  job.set_reading(Cell { column: 1, row: 1 }, 4000)
+  expect job == drawn("9 9 9\n9 4 9")
+}
+
+test "a saved job reads back, unless its paint is off the grid" {
+  job = drawn("9 -d 5cs")
+  expect json.try_decode<Job>(json.encode(job)) == job
+  expect json.try_decode<Job>(json.encode(job).replace(`"column":2`, `"column":3`)) is none
+}
