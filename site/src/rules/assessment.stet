@@ -1,0 +1,155 @@
+// Takes a job from its paint to its numbered groups and their sleeves.
+import ./footprints { Footprint }
+import ./grid { Cell }
+import ./groups { Group }
+import ./job { Job }
+import ./lengths { Span }
+import ./planner { Shortfall }
+import ./profiles { Measure, Station }
+import ./sleeves { Layout, Site }
+import ./spacing { Reach }
+
+// A group that isn't selected may still lie under a neighbor's sleeve.
+pub type Repair = sleeve(Size) | unmet(Shortfall) | not_selected
+
+// A group, with all that the page reports about it.
+pub data Feature {
+  key number: Int,
+  cells: List<Cell>,
+  patches: Int,
+  footprint: Footprint,
+  span: Span,
+  measure: Measure,
+  profile: List<Station>,
+  is_selected: Bool,
+  repair: Repair,
+}
+
+pub fn Feature.name(self) -> Text { "G{@number}" }
+pub fn sleeve_name(position: Size) -> Text { "S{position + 1}" }
+
+pub data Assessment { features: List<Feature>, sleeves: List<Span>, welds: List<Span> }
+
+pub fn Assessment.features_under(self, sleeve: Size) -> List<Feature> {
+  @features.filter(feature => feature.repair == :sleeve(sleeve))
+}
+
+pub fn reach(job: Job) -> Reach { job.company.spacing.reach(job.pipe, job.grid.rows) }
+
+// Whether the sleeve runs on for the margin at both sides of this cell.
+pub spec fn shelters(sleeve: Span, cell: Cell, job: Job) -> Bool {
+  start = job.pipe.origin + cell.column * job.pipe.pitch
+  margin = job.company.sleeves.margin
+  sleeve.start + margin <= start and start + job.pipe.pitch + margin <= sleeve.end
+}
+
+// Whether this position is at least the weld clearance away from this cell.
+pub spec fn clears(position: Int, cell: Cell, job: Job) -> Bool {
+  start = job.pipe.origin + cell.column * job.pipe.pitch
+  clearance = job.company.sleeves.clearance
+  position + clearance <= start or start + job.pipe.pitch + clearance <= position
+}
+
+pub fn assess(job: Job) -> Assessment {
+  claim every cell in job.marks.corrosion {
+    any feature in result.features { feature.cells.has(cell) }
+  }
+
+  claim every feature in result.features {
+    if feature.repair is :sleeve(at) {
+      every cell in feature.cells { shelters(result.sleeves[at], cell, job) }
+    }
+  }
+
+  claim every sleeve in result.sleeves {
+    every cell in job.marks.weld {
+      clears(sleeve.start, cell, job) and clears(sleeve.end, cell, job)
+    }
+  }
+
+  found = find_groups(job)
+  layout = lay_out(job, found)
+  landings = layout.site.landings()
+  features = List.filled_by(found.size, at => describe(found[at], at + 1, job, layout, landings))
+  Assessment { features, sleeves: layout.sleeves, welds: joined(layout.site.welds) }
+}
+
+// They're in order from upstream, whatever order they were painted in.
+fn find_groups(job: Job) -> List<Group> {
+  claim every cell in job.marks.corrosion { groups.is_grouped(cell, result) }
+
+  var found = groups.merge(job.marks.corrosion.keys(), reach(job))
+  found.sort_by(group => (group.first, group.rows.keys().min() else 0))
+  found
+}
+
+fn is_selected(group: Group, job: Job) -> Bool {
+  group.cells.any(cell => job.marks.selected.has(cell))
+}
+
+fn lay_out(job: Job, found: [Group]) -> Layout {
+  claim result.site.rules == job.company.sleeves
+  claim every sleeve in result.sleeves {
+    every cell in job.marks.weld {
+      clears(sleeve.start, cell, job) and clears(sleeve.end, cell, job)
+    }
+  }
+
+  pipe = job.pipe
+  site = Site {
+    measured: pipe.span(0, job.grid.columns - 1),
+    welds: welded_columns(job).map(column => pipe.span(column, column)),
+    corrosion: found.map(group => pipe.span(group.first, group.last)),
+    rules: job.company.sleeves,
+  }
+
+  selected = found.filter(group => is_selected(group, job))
+  planner.plan(site, selected.map(group => pipe.span(group.first, group.last)), pipe.unit.tape_step)
+}
+
+fn welded_columns(job: Job) -> List<grid.Column> {
+  claim every cell in job.marks.weld { result.has(cell.column) }
+
+  Set.of(job.marks.weld.keys().map(cell => cell.column)).keys().sorted()
+}
+
+fn describe(group: Group, number: Int, job: Job, layout: Layout, landings: [Span]) -> Feature {
+  proved require layout.site.rules == job.company.sleeves
+  claim result.cells == group.cells
+  claim if result.repair is :sleeve(at) {
+    every cell in group.cells { shelters(layout.sleeves[at], cell, job) }
+  }
+
+  footprint = Footprint.around(group, job.grid.rows)
+  span = job.pipe.span(group.first, group.last)
+  is_wanted = is_selected(group, job)
+  Feature {
+    number,
+    cells: group.cells,
+    patches: footprints.count_patches(group.cells, job.grid.rows),
+    footprint,
+    span,
+    measure: profiles.measure(footprint.cells(), job.grid.value, job.marks.doubtful),
+    profile: profiles.profile(footprint, job.grid.value, job.marks.doubtful),
+    is_selected: is_wanted,
+    repair: match layout.sleeve_over(span) {
+      some(at) => :sleeve(at)
+      none if is_wanted => :unmet(planner.shortfall(layout.site, landings, span))
+      none => :not_selected
+    },
+  }
+}
+
+// Welded columns that are side by side are shown as one weld.
+fn joined(spans: [Span]) -> List<Span> {
+  var runs = List<Span>()
+  for span in spans {
+    if runs.last()?.end == span.start {
+      runs[runs.size - 1].end = span.end
+    } else {
+      runs.push(span)
+    }
+  }
+
+  runs
+}

@@ -1,0 +1,24 @@
+import ./drawn_jobs { drawn }
+
+test "groups are numbered from upstream, and only the selected ones ask for a sleeve" {
+  var job = drawn("""
+    9   9 9 9  9 7cs 9 9w 9w 9 9 9 9 8c 9
+    5cs 9 9 9  9 9   9 9w 9  9 9 9 9 9  9
+    9   9 9 9  9 9   9 9w 9  9 9 9 9 9  9
+    9   9 9 6c 4 9   9 9w 9  9 9 9 9 9  9
+    """)
+  job.pipe.origin = 1_000_000
+  found = assess(job)
+  expect found.features.map(it => it.repair) == [:unmet(:past_grid), :sleeve(0), :not_selected]
+  expect found.features.map(it => it.patches) == [1, 2, 1]
+  expect found.welds == [Span { start: 1_350_000, end: 1_450_000 }]
+
+  // The unpainted 4 lies between the two patches, so it counts.
+  expect found.features[1].measure.wall == :exactly(4000)
+  expect found.features[1].span == Span { start: 1_150_000, end: 1_300_000 }
+
+  // It can only start at 1100, between two margins, and from there 300 mm would end on the weld.
+  expect found.sleeves == [Span { start: 1_100_000, end: 1_550_000 }]
+}
+
+expect assess(drawn("9")) == Assessment { features: [], sleeves: [], welds: [] }
