@@ -1,0 +1,146 @@
+// The unrolled grid, under a side view of the pipe at the same scale.
+import ../drawing/scales { percent }
+import ../drawing/shapes
+import ../rules/assessment { Assessment, Feature, sleeve_name }
+import ../rules/grid { Grid }
+import ../rules/job { Job }
+import ../rules/lengths { Span }
+import ../rules/pipe { Pipe, clock }
+
+// The children lie over the grid. `current` is the number of a group to highlight.
+pub view PatchMap(
+  job: Job,
+  found: Assessment,
+  children: view(),
+  current: Int? = none,
+  zoom: Int = 1,
+) {
+  live whole = job.pipe.span(0, job.grid.columns - 1)
+
+  // The map is to scale, unless that would make it too tall for a screen.
+  live aspect = max(F64(@whole.length()) / F64(job.pipe.circumference()), 2.3)
+
+  <div class="map" style.width="{zoom * 100}%">
+    <SideView found={found} whole={@whole}/>
+    <div class="clock" aria-hidden="true">
+      for quarter in 0..=4 {
+        <span style.top="{quarter * 25}%">{clock(quarter, 4)}</span>
+      }
+    </div>
+    <div class="unrolled" style.aspect-ratio="{@aspect}">
+      <svg
+        viewBox="0 0 {job.grid.columns} {job.grid.rows}"
+        preserveAspectRatio="none"
+        role="img"
+        aria-label="Wall loss on the unrolled pipe"
+      >
+        <Readings grid={job.grid} pipe={job.pipe}/>
+        if job.grid.columns <= 160 * zoom and job.grid.rows <= 70 * zoom {
+          <path class="mesh" d={shapes.mesh(job.grid.columns, job.grid.rows)}/>
+        }
+        <Paint job={job}/>
+        for feature in found.features {
+          <path
+            class="frame"
+            class.current={feature.number == current}
+            d={shapes.frame(feature.footprint)}
+          />
+        }
+      </svg>
+      for at, sleeve in found.sleeves key at {
+        <Stretch class="sleeve-shadow" span={sleeve} whole={@whole}/>
+      }
+      for feature in found.features {
+        <Tag feature={feature} whole={@whole} is_current={feature.number == current}/>
+      }
+      children()
+    </div>
+    <div class="ruler" aria-hidden="true">
+      for tick in scales.ticks(@whole, 12 * zoom) {
+        <span style.left="{percent(tick, @whole)}%">{lengths.write(tick)}</span>
+      }
+    </div>
+  </div>
+}
+
+view Readings(grid: Frozen<Grid>, pipe: Pipe) {
+  live missing = grid.cells().filter(cell => grid.reading(cell) is none)
+
+  <g class="readings">
+    for shade, path in shapes.shades(grid.value, pipe) key shade {
+      <path class="shade-{shade}" d={path}/>
+    }
+    <path class="missing" d={shapes.squares(@missing)}/>
+  </g>
+  <path class="missing-cross" d={shapes.crosses(@missing)}/>
+}
+
+view Paint(job: Job) {
+  <path class="weld" d={shapes.squares(job.marks.weld.keys())}/>
+  <path class="corrosion" d={shapes.outline(job.marks.corrosion, job.grid.rows)}/>
+  <path class="doubtful" d={shapes.diamonds(job.marks.doubtful.keys())}/>
+}
+
+view Tag(feature: Feature, whole: Span, is_current: Bool) {
+  arc = feature.footprint.arc
+  left = percent(feature.span.start, whole)
+
+  <span
+    class="tag"
+    class.current={is_current}
+    style.left="{left}%"
+    style.top="{percent(arc.top, Span { start: 0, end: arc.rows })}%"
+  >
+    {feature.name()}
+  </span>
+  if arc.crosses_seam() {
+    <span class="tag continued" class.current={is_current} style.left="{left}%">
+      "{feature.name()} cont."
+    </span>
+  }
+}
+
+view SideView(found: Assessment, whole: Span) {
+  <div
+    class="side-view"
+    role="img"
+    aria-label="The pipe from the side, with {found.sleeves.size.with_noun("sleeve", "sleeves")}"
+  >
+    for feature in found.features {
+      <Stretch class="rust" span={feature.span} whole={whole}/>
+    }
+    for at, weld in found.welds key at { <Stretch class="bead" span={weld} whole={whole}/> }
+    for at, sleeve in found.sleeves key at {
+      <Stretch class="sleeve" span={sleeve} whole={whole}>
+        <span>"{sleeve_name(at)} · {lengths.write(sleeve.length())}"</span>
+      </Stretch>
+    }
+  </div>
+}
+
+view Stretch(span: Span, whole: Span, children: view(), ...div) {
+  <div
+    style.left="{percent(span.start, whole)}%"
+    style.right="{100.0 - percent(span.end, whole)}%"
+    ...
+  >
+    children()
+  </div>
+}
+
+pub view Legend(job: Job) {
+  <div class="legend">
+    <div class="ramp">
+      "Wall loss, %"
+      <ol>
+        for shade in 0..shapes.shade_count { <li class="shade-{shade}">"{shade * 10}"</li> }
+      </ol>
+    </div>
+    <span><i class="key-corrosion"></i>"Corrosion"</span>
+    <span><i class="key-group"></i>"Group"</span>
+    <span><i class="key-weld"></i>"Weld"</span>
+    <span><i class="key-doubtful"></i>"Doubtful"</span>
+    <span><i class="key-missing" aria-hidden="true">"×"</i>"Missing"</span>
+    <span class="end">"Distance in {job.pipe.unit.symbol}, downstream →"</span>
+  </div>
+}
