@@ -1,14 +1,26 @@
-import ./rules/assessment
-import ./rules/example
-import ./views/map { Legend, PatchMap }
-
-var job = example.dig()
-live found = assessment.assess(@job)
+import widgets/shortcuts
+import widgets/toasts
+import widgets/tooltips
+import ./state/commands
+import ./state/store
+import ./views/editor { Editor }
 
 view Page() {
-  <main class="flow">
-    <h1>"Pipe Corrosion Patch Map"</h1>
-    <PatchMap job={@job} found={@found}/>
-    <Legend job={@job}/>
-  </main>
+  var listener = shortcuts.Listener()
+
+  <div
+    on.keydown={if @listener.press(event, commands.all) is some(chosen) { commands.run(chosen) }}
+  >
+    <main class="flow">
+      <h1>"Pipe Corrosion Patch Map"</h1>
+      if store.is_unreadable {
+        <p class="alert danger" role="alert">
+          "The job that this browser saved can't be read, so this is the example."
+        </p>
+      }
+      <Editor/>
+    </main>
+    <toasts.ToastList/>
+    <tooltips.Tooltips/>
+  </div>
 }

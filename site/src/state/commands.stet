@@ -1,0 +1,42 @@
+// What the toolbar's buttons and the keyboard's shortcuts do.
+import widgets/shortcuts { Command }
+import widgets/toasts
+import ./painting { Tool }
+import ./store
+
+pub type Action = pick(Tool) | erase | cancel | undo | redo
+
+pub const all: List<Command<Action>> = [
+  Command { id: :pick(:inspect), label: "Inspect", keys: "i" },
+  Command { id: :pick(:corrosion), label: "Paint corrosion", keys: "c" },
+  Command { id: :pick(:weld), label: "Paint welds", keys: "w" },
+  Command { id: :pick(:doubtful), label: "Paint doubtful readings", keys: "d" },
+  Command { id: :erase, label: "Switch between painting and erasing", keys: "e" },
+  Command { id: :cancel, label: "Abandon a stroke", keys: "escape" },
+  Command { id: :undo, label: "Undo", keys: "mod+z" },
+  Command { id: :redo, label: "Redo", keys: "mod+shift+z" },
+]
+
+pub fn run(chosen: Action) {
+  match chosen {
+    :pick(tool) => painting.pick_tool(tool)
+    :erase => painting.toggle_eraser()
+    :cancel => painting.cancel()
+    :undo | :redo if painting.stroke is not none => painting.cancel()
+    :undo => store.step_back()
+    :redo => store.step_forward()
+  }
+}
+
+pub fn paint_unsound() {
+  cells = store.dig.unsound_cells()
+  thin = cells.count(cell => store.dig.is_thin(cell))
+  store.change(job => job.marks.paint(:corrosion, cells))
+  toasts.show(
+    if cells.is_empty() {
+      "Every thin or missing reading is painted already."
+    } else {
+      "Painted as corrosion: {thin} thin and {cells.size - thin} missing."
+    }
+  )
+}

@@ -1,0 +1,75 @@
+// The tool in hand, and the stroke that's under way. A stroke changes the job only when it ends.
+import ../rules/grid { Cell }
+import ../rules/job { Layer }
+import ../rules/strokes { Point, Shape, Stroke }
+import ./store
+
+pub table Tool | layer: Layer? | usual_shape: Shape {
+  inspect      | none          | :fine
+  corrosion    | :corrosion    | :broad
+  weld         | :weld         | :ring
+  doubtful     | :doubtful     | :fine
+}
+
+pub var tool = Tool.inspect
+pub var shape = Shape.fine
+pub var is_erasing = false
+pub var stroke: Stroke? = none
+
+var pointed: Cell? = none
+var inspected: Cell? = none
+
+// The grid may have been replaced by a smaller one since the cell was pointed at.
+pub live cursor: Cell? = if @pointed is some(cell) and store.dig.grid.has(cell) {
+  cell
+} else {
+  none
+}
+
+// The group whose profile is shown. It's remembered by a cell, since groups get renumbered.
+pub live current = store.found.features.first_where(
+  feature => @inspected is some(cell) and feature.footprint.has(cell)
+) else store.found.features.first()
+
+pub fn pick_tool(picked: Tool) {
+  (@tool, @shape, @is_erasing, @stroke) = (picked, picked.usual_shape, false, none)
+}
+
+pub fn pick_shape(picked: Shape) { (@shape, @stroke) = (picked, none) }
+pub fn toggle_eraser() { @is_erasing = not @is_erasing and @tool != :inspect }
+
+pub fn inspect(cell: Cell) {
+  if store.found.features.any(feature => feature.footprint.has(cell)) { @inspected = cell }
+}
+
+pub fn begin(point: Point) {
+  cell = point.cell(store.dig.grid.value)
+  @pointed = cell
+  if @tool == :inspect {
+    inspect(cell)
+  } else {
+    @stroke = Stroke(@shape, point, store.dig.grid.value)
+  }
+}
+
+pub fn move_to(point: Point) {
+  @pointed = point.cell(store.dig.grid.value)
+  if edit @stroke is some(stroke) { stroke.move_to(point, store.dig.grid.value) }
+}
+
+pub fn cancel() { @stroke = none }
+
+pub fn finish() {
+  ended = @stroke.take() else return
+  layer = @tool.layer else return
+
+  // Another tab may have replaced the grid during the stroke.
+  cells = ended.cells.keys().filter(cell => store.dig.grid.has(cell))
+  store.change(job => if @is_erasing {
+    job.marks.erase(layer, cells)
+  } else {
+    job.marks.paint(layer, cells)
+  })
+
+  if layer == :corrosion and cells.first() is some(cell) { inspect(cell) }
+}

@@ -1,0 +1,11 @@
+.editor { display: grid; grid-template-columns: minmax(0, 1fr); gap: 0.6rem; }
+.viewport { max-height: max(80vh, 38rem); overflow: auto; isolation: isolate; }
+
+.readout { position: relative; display: flex; align-items: center; min-height: 3rem; padding: 0 8rem 0 0.75rem; border-radius: var(--radius); background: var(--muted); }
+.readout p { display: flex; flex-wrap: wrap; gap: 0 1rem; margin: 0; }
+output { font-weight: 600; font-variant-numeric: tabular-nums; }
+output:empty { position: absolute; }
+
+i { width: 0.7rem; height: 0.7rem; border-radius: 2px; background: #c2410c; }
+i[data-tool="weld"] { background: var(--weld); }
+i[data-tool="doubtful"] { background: var(--doubt); rotate: 45deg; scale: 0.85; }

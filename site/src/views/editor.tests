@@ -1,0 +1,105 @@
+import test_tabs { BrowserTab, css, open_tab }
+import ../driving { drag_over, open_job, path_of, point_at_cell }
+import ../rules/drawn_jobs { drawn }
+
+with test_tabs
+
+fn open_small() -> BrowserTab {
+  open_job(drawn("""
+    10 10 10  10 10 10 10 10 10 10 10 10 10 10 10 10 10 10 10 10
+    10 10 6.5 10 10 10 10 10 10 10 10 10 10 10 10 10 10 10 10 10
+    10 10 10  10 10 10 10 -  10 10 10 10 10 10 10 10 10 10 10 10
+    10 10 10  10 10 10 10 10 10 10 10 10 10 10 10 10 10 10 10 10
+    """))
+}
+
+test "painting joins patches across the seam, and each stroke is one step to undo" {
+  tab = open_small()
+  tab.click("Corrosion")
+  tab.click("Fine brush")
+  drag_over(tab, [(2, 0), (4, 0)])
+  drag_over(tab, [(6, 3)])
+  drag_over(tab, [(6, 3)])
+  expect path_of(tab, ".frame") == "M2 3h5v2h-5zM2 -1h5v2h-5z"
+  tab.click("Undo")
+  expect path_of(tab, ".frame") == "M2 0h3v1h-3z"
+  tab.click("Redo")
+  tab.reload()
+  expect tab.texts(css(".tag")) == ["G1", "G1 cont."]
+}
+
+test "the eraser takes only the kind of paint in hand" {
+  tab = open_small()
+  tab.press("w")
+  drag_over(tab, [(3, 1)])
+  tab.press("c")
+  drag_over(tab, [(3, 1)])
+  expect path_of(tab, ".frame") == "M2 0h3v3h-3z"
+  tab.press("e")
+  drag_over(tab, [(3, 1)])
+  expect tab.count(css(".frame")) == 0
+  expect path_of(tab, ".weld") == "M3 0h1v1h-1zM3 1h1v1h-1zM3 2h1v1h-1zM3 3h1v1h-1z"
+}
+
+test "a stroke that's interrupted paints nothing" {
+  tab = open_small()
+  tab.click("Corrosion")
+  point_at_cell(tab, 2, 1)
+  tab.pointer_down()
+  expect tab.count(css(".stroke")) == 1
+  tab.press(each("escape", "w", "ctrl+z"))
+  point_at_cell(tab, 5, 1)
+  tab.pointer_up()
+  expect tab.count(css(".stroke")) == 0 and tab.is_disabled("Undo")
+}
+
+test "a second finger doesn't paint, and nor does a canceled touch" {
+  tab = open_small()
+  tab.click("Doubtful")
+  tab.finger_down(css(".surface"), 5.5, 0.5)
+  tab.cancel_touch()
+  tab.finger_down(css(".surface"), 2.5, 1.5)
+  tab.finger_down(css(".surface"), 9.5, 2.5, finger: 2)
+  tab.finger_move(css(".surface"), 12.5, 2.5, finger: 2)
+  tab.finger_up(finger: 2)
+  tab.finger_up()
+  expect path_of(tab, ".doubtful") == "M2.5 1l.5 .5l-.5 .5l-.5 -.5z"
+}
+
+test "the keys read cells out, and paint a box across the seam" {
+  tab = open_small()
+  tab.click("Corrosion")
+  tab.click("Box")
+  tab.focus(css(".surface"))
+  for key in ["right", "right", "down"] { tab.press(key) }
+  expect tab.texts(css("output")) == ["6.5 mm, 35% loss · 100 to 150 mm at 3:00"]
+  for key in ["space", "up", "up", "shift+right", "space", "up"] { tab.press(key) }
+  expect path_of(tab, ".frame") == "M2 3h6v3h-6zM2 -1h6v3h-6z"
+  expect tab.texts(css("output")) == ["No reading · 350 to 400 mm at 6:00"]
+}
+
+test "auto-paint takes thin readings and missing ones" {
+  tab = open_small()
+  expect path_of(tab, "path.shade-3") == "M2 1h1v1h-1z"
+    and path_of(tab, ".missing") == "M7 2h1v1h-1z"
+  tab.click("Auto-paint")
+  expect tab.is_visible("Painted as corrosion: 1 thin and 1 missing.")
+  expect path_of(tab, ".corrosion") == "M2 1h1M2 2h1M2 1v1M3 1v1M7 2h1M7 3h1M7 2v1M8 2v1"
+}
+
+test "Undo can't erase what another tab has done" {
+  tab = open_small()
+  tab.click("Auto-paint")
+  expect tab.is_enabled("Undo")
+  other = open_tab("/")
+  other.click("Weld")
+  other.press_in(css(".surface"), "space")
+  expect tab.count(css(".bead")) == 1 and tab.is_disabled("Undo")
+}
+
+test "a saved job that can't be read is reported" {
+  tab = open_tab("/")
+  tab.store(:local, "job", "[]")
+  tab.reload()
+  expect tab.is_visible("The job that this browser saved can't be read, so this is the example.")
+}
