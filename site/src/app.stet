@@ -3,7 +3,7 @@ import widgets/toasts
 import widgets/tooltips
 import ./state/commands
 import ./state/store
-import ./views/editor { Editor }
+import ./views/workspace { Workspace }
 
 view Page() {
   var listener = shortcuts.Listener()
@@ -18,7 +18,7 @@ view Page() {
           "The job that this browser saved can't be read, so this is the example."
         </p>
       }
-      <Editor/>
+      <Workspace/>
     </main>
     <toasts.ToastList/>
     <tooltips.Tooltips/>

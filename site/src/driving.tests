@@ -1,6 +1,7 @@
 // Steps that the page tests share.
 import json
 import test_tabs { BrowserTab, css, open_blank_tab }
+import ./rules/drawn_jobs { drawn }
 import ./rules/job { Job }
 
 pub fn open_job(job: Job) -> BrowserTab {
@@ -25,3 +26,22 @@ pub fn drag_over(tab: BrowserTab, path: [(Int, Int)]) {
 }
 
 pub fn path_of(tab: BrowserTab, selector: Str) -> Text { tab.attribute(css(selector), "d") else "" }
+
+// Each row of a table, with bars between its cells.
+pub fn rows_of(tab: BrowserTab, selector: Str) -> List<Text> {
+  cells = tab.texts(css("{selector} tbody tr > *"))
+  cells.chunks(tab.count(css("{selector} thead th"))).list().map(row => row.join(" | "))
+}
+
+// G1 crosses the seam and lacks a reading. G2 has a doubtful pit, and is beside a weld. G3 has no
+// reading at all. The grid runs from 1000 to 2200 mm.
+pub fn three_groups() -> Job {
+  var job = drawn("""
+    10 10 10 7cs 6cs 10 10  10 10 10 10 10 10   10  10w 10 10 10 10 10 10 10 10 10
+    10 10 10 10  10  10 10  10 10 10 10 10 3cds 8cs 10w 10 10 10 10 10 10 10 10 10
+    10 10 10 10  10  10 10  10 10 10 10 10 5cs  10  10w 10 10 10 10 10 10 -c 10 10
+    10 10 10 10  -   10 8cs 10 10 10 10 10 10   10  10w 10 10 10 10 10 10 10 10 10
+    """)
+  job.pipe.origin = 1_000_000
+  job
+}

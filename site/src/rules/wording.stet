@@ -1,0 +1,50 @@
+// How results are put into words, so that the screen and the sheet agree.
+import ./assessment { Feature, sleeve_name }
+import ./footprints { Arc }
+import ./lengths { Span, Unit }
+import ./pipe { Pipe, clock }
+import ./planner { Shortfall }
+import ./profiles { Wall }
+
+pub fn thickness(wall: Wall, unit: Unit) -> Text {
+  match wall {
+    :exactly(reading) => unit.show(reading)
+    :at_most(reading) => "≤ {unit.show(reading)}"
+    :unknown => "Unknown"
+  }
+}
+
+pub fn loss(wall: Wall, pipe: Pipe) -> Text {
+  match wall {
+    :exactly(reading) => "{pipe.loss_percent(reading)}%"
+    :at_most(reading) => "≥ {pipe.loss_percent(reading)}%"
+    :unknown => "Unknown"
+  }
+}
+
+pub fn clock_range(arc: Arc) -> Text {
+  if arc.is_ring() { return "All around" }
+  "{clock(arc.top, arc.rows)} to {clock(arc.top + arc.count, arc.rows)}"
+}
+
+pub fn repair(feature: Feature) -> Text {
+  match feature.repair {
+    :sleeve(at) if feature.is_selected => sleeve_name(at)
+    :sleeve(at) => "{sleeve_name(at)}, not selected"
+    :unmet(_) => "Not covered"
+    :not_selected => "Not selected"
+  }
+}
+
+pub fn shortfall(reason: Shortfall, unit: Unit) -> Text {
+  match reason {
+    :past_grid => "On one side, the grid has nowhere to end a sleeve clear of corrosion and welds. Measure more pipe, or check the weld paint."
+    :too_long(needed) => "No stock sleeve is long enough. {custom_sleeve(needed, unit)}"
+    :no_fit(needed) => "Each stock sleeve would end too near a weld or corrosion, or off the grid. {custom_sleeve(needed, unit)}"
+    :crowded => "A stock sleeve would fit it alone, but not beside the others. Try a longer one that they can share."
+  }
+}
+
+fn custom_sleeve(needed: Span, unit: Unit) -> Text {
+  "It needs at least {unit.show(needed.length())}, from {unit.show_span(needed)}."
+}

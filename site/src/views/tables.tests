@@ -1,0 +1,42 @@
+import test_tabs { css, role }
+import ../driving { open_job, rows_of, three_groups }
+import ../rules/drawn_jobs { drawn }
+
+with test_tabs
+
+test "the tables give each group's and each sleeve's figures" {
+  tab = open_job(three_groups())
+  expect rows_of(tab, ".groups") == [
+    "G1 | 1150 to 1350 mm | 200 mm | 9:00 to 3:00 | 2 | ≤ 6 mm | ≥ 40% | S1",
+    "G2 | 1600 to 1700 mm | 100 mm | 3:00 to 9:00 | 1 | ≤ 5 mm (3 mm doubtful) | ≥ 50% (70%) | S2",
+    "G3 | 2050 to 2100 mm | 50 mm | 6:00 to 9:00 | 1 | Unknown | Unknown | Not selected",
+  ]
+  expect rows_of(tab, ".sleeves") == [
+    "S1 | 300 mm | 1100 to 1400 mm | G1 | 50 / 50 mm | 300 mm",
+    "S2 | 300 mm | 1500 to 1800 mm | G2 | 100 / 100 mm | 50 mm",
+  ]
+}
+
+test "ticking a group lays a sleeve over it, which is drawn where the table says" {
+  tab = open_job(three_groups())
+  for name in ["G1", "G2", "G3"] { tab.click("Sleeve {name}") }
+  expect rows_of(tab, ".sleeves") == ["S1 | 300 mm | 1900 to 2200 mm | G3 | 150 / 100 mm | 150 mm"]
+  (sleeve, grid) = (tab.bounding_box(css(".sleeve")), tab.bounding_box(css(".surface")))
+  expect (sleeve.x - grid.x - grid.width * 0.75).abs() < 1.0
+  expect (sleeve.width - grid.width * 0.25).abs() < 1.0
+}
+
+test "an unknown wall sorts as the thinnest, and a sorted row still ticks its own group" {
+  tab = open_job(three_groups())
+  tab.click(role(:button, "Thinnest"))
+  expect tab.texts(css(".groups .link")) == ["G3", "G2", "G1"]
+  tab.click("Sleeve G1")
+  expect tab.texts(css(".groups .badge")) == ["Not selected", "S1", "Not selected"]
+}
+
+test "a group that's fully read is exact, and one with no room says that it isn't covered" {
+  tab = open_job(drawn("7.25cs 10\n8c 10"))
+  expect rows_of(tab, ".groups")
+    == ["G1 | 0 to 50 mm | 50 mm | All around | 1 | 7.25 mm | 28% | Not covered"]
+  expect tab.is_visible("No sleeves are proposed.")
+}
