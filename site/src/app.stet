@@ -3,6 +3,7 @@ import widgets/toasts
 import widgets/tooltips
 import ./state/commands
 import ./state/store
+import ./views/top_bar { TopBar }
 import ./views/workspace { Workspace }
 
 view Page() {
@@ -11,8 +12,8 @@ view Page() {
   <div
     on.keydown={if @listener.press(event, commands.all) is some(chosen) { commands.run(chosen) }}
   >
-    <main class="flow">
-      <h1>"Pipe Corrosion Patch Map"</h1>
+    <TopBar/>
+    <main>
       if store.is_unreadable {
         <p class="alert danger" role="alert">
           "The job that this browser saved can't be read, so this is the example."

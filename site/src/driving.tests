@@ -45,3 +45,8 @@ pub fn three_groups() -> Job {
   job.pipe.origin = 1_000_000
   job
 }
+
+pub fn enter(tab: BrowserTab, field: Str, text: Str) {
+  tab.type(field, text)
+  tab.press("enter")
+}

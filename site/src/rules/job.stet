@@ -77,6 +77,10 @@ pub data Details is Json {
   notes: Text = "",
 }
 
+pub fn Details.name(self) -> Str {
+  if @title.is_blank() { "Untitled dig" } else { @title.trim() }
+}
+
 pub data Job is Json {
   details: Details = Details {},
   pipe: Pipe,

@@ -1,5 +1,5 @@
 // The tool in hand, and the stroke that's under way. A stroke changes the job only when it ends.
-import ../rules/grid { Cell }
+import ../rules/grid { Cell, Grid }
 import ../rules/job { Layer }
 import ../rules/strokes { Point, Shape, Stroke }
 import ./store
@@ -17,25 +17,27 @@ pub var is_erasing = false
 pub var stroke: Stroke? = none
 
 var pointed: Cell? = none
+var clicked: Cell? = none
 var inspected: Cell? = none
 
-// The grid may have been replaced by a smaller one since the cell was pointed at.
-pub live cursor: Cell? = if @pointed is some(cell) and store.dig.grid.has(cell) {
-  cell
-} else {
-  none
-}
+pub live cursor = on_grid(@pointed, store.dig.grid.value)
+pub live picked = on_grid(@clicked, store.dig.grid.value)
 
 // The group whose profile is shown. It's remembered by a cell, since groups get renumbered.
 pub live current = store.found.features.first_where(
   feature => @inspected is some(cell) and feature.footprint.has(cell)
 ) else store.found.features.first()
 
-pub fn pick_tool(picked: Tool) {
-  (@tool, @shape, @is_erasing, @stroke) = (picked, picked.usual_shape, false, none)
+// The grid may have been replaced by a smaller one since the cell was pointed at.
+fn on_grid(cell: Cell?, grid: Grid) -> Cell? {
+  if grid.has(try cell) { cell } else { none }
 }
 
-pub fn pick_shape(picked: Shape) { (@shape, @stroke) = (picked, none) }
+pub fn pick_tool(chosen: Tool) {
+  (@tool, @shape, @is_erasing, @stroke) = (chosen, chosen.usual_shape, false, none)
+}
+
+pub fn pick_shape(chosen: Shape) { (@shape, @stroke) = (chosen, none) }
 pub fn toggle_eraser() { @is_erasing = not @is_erasing and @tool != :inspect }
 
 pub fn inspect(cell: Cell) {
@@ -46,6 +48,7 @@ pub fn begin(point: Point) {
   cell = point.cell(store.dig.grid.value)
   @pointed = cell
   if @tool == :inspect {
+    @clicked = cell
     inspect(cell)
   } else {
     @stroke = Stroke(@shape, point, store.dig.grid.value)

@@ -3,6 +3,7 @@ import ../state/painting
 import ../state/store
 import ./editor { Editor }
 import ./profile { Profile, ProfileKey }
+import ./settings { Settings }
 import ./tables { GroupTable, SleeveTable }
 
 pub view Workspace() {
@@ -25,5 +26,6 @@ pub view Workspace() {
         <SleeveTable/>
       </section>
     </div>
+    <Settings/>
   </div>
 }

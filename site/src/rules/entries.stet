@@ -1,0 +1,31 @@
+// Reads what's typed into the settings.
+import ./job { Threshold }
+import ./lengths { Length, PositiveLength }
+
+// The planner tries every length at every landing, so this keeps it quick.
+pub const max_stock = 20
+
+pub fn length(text: Str) -> Length? { Length.of(try lengths.read(text)) }
+pub fn positive_length(text: Str) -> PositiveLength? { PositiveLength.of(try lengths.read(text)) }
+pub fn threshold(text: Str) -> Threshold? { Threshold.of(try text.trim().to_int()) }
+
+// "12,18" could be one length or two, so a comma has to have a space after it.
+pub fn stock(text: Str) -> List<PositiveLength>? {
+  var found = Set<PositiveLength>()
+  for word in "{text} ".replace(", ", " ").replace(";", " ").words() {
+    if word.has(',') { return none }
+    found.add(try positive_length(word))
+  }
+
+  if 1 <= found.size <= max_stock { found.keys().sorted() } else { none }
+}
+
+pub data Correction { reading: Length? }
+
+pub fn correction(text: Str) -> Correction? {
+  if text.trim() is "" | "-" { return Correction { reading: none } }
+  Correction { reading: try lengths.read_rounding_down(text) }
+}
+
+expect stock("18, 12.5; 18 6,") == some([6000, 12_500, 18_000])
+expect stock(each("", "12,18", "12 0", "12 long")) is none

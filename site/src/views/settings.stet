@@ -1,0 +1,166 @@
+// The panel of rules and dimensions beside the map.
+import ../rules/assessment
+import ../rules/entries
+import ../rules/grid { Cell }
+import ../rules/lengths
+import ../rules/pipe { clock }
+import ../rules/spacing { Distance }
+import ../state/painting
+import ../state/store
+
+const above_zero = "a number above 0"
+const a_distance = "a length, or a multiple of the wall such as 6t"
+
+live symbol = store.dig.pipe.unit.symbol
+
+pub view Settings() {
+  <aside class="settings" aria-label="Settings">
+    <SpacingFields/>
+    <SleeveFields/>
+    <PipeFields/>
+    if painting.picked is some(cell) { <ReadingField key="{cell.column} {cell.row}" cell={cell}/> }
+  </aside>
+}
+
+view SpacingFields() {
+  (company, pipe) = (store.dig.company, store.dig.pipe)
+  (spacing, reach) = (company.spacing, assessment.reach(store.dig))
+
+  <section>
+    <h2>"Interaction distances"</h2>
+    <p>"Groups merge when they're within both. Enter {@symbol}, or walls as in 6t."</p>
+    <Field
+      label="Along"
+      text={spacing.along.write()}
+      parse={Distance.read}
+      wants={a_distance}
+      hint="{pipe.unit.show(spacing.along.length(pipe))}, {reach.along.with_noun("column", "columns")}"
+      on.enter={store.change(job => job.company.spacing.along = value)}
+    />
+    <Field
+      label="Around"
+      text={spacing.around.write()}
+      parse={Distance.read}
+      wants={a_distance}
+      hint="{pipe.unit.show(spacing.around.length(pipe))}, {reach.around.with_noun("row", "rows")}"
+      on.enter={store.change(job => job.company.spacing.around = value)}
+    />
+    <Field
+      class="whole"
+      label="Loss that counts as thin, %"
+      text="{company.threshold}"
+      parse={entries.threshold}
+      wants="a whole number from 1 to 99"
+      on.enter={store.change(job => job.company.threshold = value)}
+    />
+  </section>
+}
+
+view SleeveFields() {
+  rules = store.dig.company.sleeves
+
+  <section>
+    <h2>"Sleeves, {@symbol}"</h2>
+    <Field
+      label="Margin"
+      text={lengths.write(rules.margin)}
+      parse={entries.length}
+      wants="a number, 0 or more"
+      on.enter={store.change(job => job.company.sleeves.margin = value)}
+    />
+    <Field
+      label="Weld clearance"
+      text={lengths.write(rules.clearance)}
+      parse={entries.positive_length}
+      wants={above_zero}
+      on.enter={store.change(job => job.company.sleeves.clearance = value)}
+    />
+    <Field
+      class="whole"
+      label="Stock lengths"
+      text={rules.stock.map(it => lengths.write(it)).join(", ")}
+      parse={entries.stock}
+      wants="up to {entries.max_stock} lengths with spaces between them"
+      on.enter={store.change(job => job.company.sleeves.stock = value)}
+    />
+  </section>
+}
+
+view PipeFields() {
+  pipe = store.dig.pipe
+
+  <section>
+    <h2>"Pipe and grid, {@symbol}"</h2>
+    <Field
+      label="Outside diameter"
+      text={lengths.write(pipe.diameter)}
+      parse={entries.positive_length}
+      wants={above_zero}
+      on.enter={store.change(job => job.pipe.diameter = value)}
+    />
+    <Field
+      label="Nominal wall"
+      text={lengths.write(pipe.wall)}
+      parse={entries.positive_length}
+      wants={above_zero}
+      on.enter={store.change(job => job.pipe.wall = value)}
+    />
+    <Field
+      label="Column length"
+      text={lengths.write(pipe.pitch)}
+      parse={entries.positive_length}
+      wants={above_zero}
+      on.enter={store.change(job => job.pipe.pitch = value)}
+    />
+    <Field
+      label="Grid starts at"
+      text={lengths.write(pipe.origin)}
+      parse={lengths.read}
+      wants="a number"
+      on.enter={store.change(job => job.pipe.origin = value)}
+    />
+  </section>
+}
+
+view ReadingField(cell: Cell) {
+  job = store.dig
+  place = job.pipe.unit.show_span(job.pipe.span(cell.column, cell.column))
+
+  <section>
+    <h2>"Correct a reading, {@symbol}"</h2>
+    <Field
+      class="whole"
+      label="{place} at {clock(cell.row, job.grid.rows)}"
+      text={job.grid.reading(cell).map(it => lengths.write(it)) else ""}
+      parse={entries.correction}
+      wants="a thickness, or nothing if it's missing"
+      on.enter={store.change(it => it.set_reading(cell, value.reading))}
+    />
+  </section>
+}
+
+// An entry that can't be read is put back, so the field never shows a value that isn't in force.
+view Field<T: Owned + Copy>(
+  label: Str,
+  text: Str,
+  parse: fn(Str) -> T?,
+  wants: Str,
+  on.enter: T,
+  hint: Str = "",
+  ...div,
+) {
+  var refused: Text? = none
+
+  fn enter(typed: Str) {
+    @refused = none
+    if parse(typed) is some(parsed) { on.enter(parsed) } else { @refused = typed }
+  }
+
+  <div ...>
+    <label>{label} <input value={text} autocomplete="off" on.change={enter(value)}/></label>
+    if not hint.is_empty() { <small class="hint muted">{hint}</small> }
+    if @refused is some(typed) {
+      <small class="danger" role="alert">"“{typed}” wasn't used. Enter {wants}."</small>
+    }
+  </div>
+}

@@ -1,0 +1,48 @@
+import test_tabs { css }
+import ../driving { drag_over, enter, open_job, rows_of, three_groups }
+
+with test_tabs
+
+test "a distance that just spans the gap merges two groups" {
+  tab = open_job(three_groups())
+  enter(tab, "Along", "249.9")
+  expect tab.count(css(".frame")) == 3
+  enter(tab, "Along", "25t")
+  enter(tab, "Around", "80")
+  expect tab.texts(css(".hint")) == ["250 mm, 5 columns", "80 mm, 1 row"]
+  expect tab.count(css(".frame")) == 2
+  expect rows_of(tab, ".sleeves") == ["S1 | 900 mm | 1000 to 1900 mm | G1 | 150 / 200 mm | 150 mm"]
+  enter(tab, "Outside diameter", "200")
+  expect tab.is_visible("80 mm, 0 rows")
+}
+
+test "the sleeves follow the margin, the clearance and the stock" {
+  tab = open_job(three_groups())
+  enter(tab, "Margin", "75")
+  enter(tab, "Weld clearance", "25")
+  enter(tab, "Stock lengths", "700 699 800")
+  expect tab.value("Stock lengths") == "699, 700, 800"
+  expect rows_of(tab, ".sleeves") == ["S1 | 700 mm | 1075 to 1775 mm | G1, G2 | 75 / 75 mm | 25 mm"]
+}
+
+test "the groups follow the pipe's dimensions, and a reading that's taken again" {
+  tab = open_job(three_groups())
+  enter(tab, "Nominal wall", "8")
+  enter(tab, "Column length", "20")
+  enter(tab, "Grid starts at", "-100")
+  drag_over(tab, [(4, 3)])
+
+  // Clicking another cell ends the entry, which still belongs to the first.
+  tab.type("-20 to 0 mm at 9:00", "2")
+  drag_over(tab, [(0, 0)])
+  expect tab.value("-100 to -80 mm at 12:00") == "10"
+  expect rows_of(tab, ".groups")[0]
+    .starts_with("G1 | -40 to 40 mm | 80 mm | 9:00 to 3:00 | 2 | 2 mm | 75% |")
+}
+
+test "an entry that can't be read changes nothing, and says so" {
+  tab = open_job(three_groups())
+  enter(tab, "Weld clearance", "0")
+  expect tab.is_visible("“0” wasn't used. Enter a number above 0.")
+  expect tab.value("Weld clearance") == "50" and tab.is_disabled("Undo")
+}
