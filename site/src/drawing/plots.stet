@@ -19,7 +19,10 @@ pub fn river_bottom(profile: [Station]) -> Text {
   var path = "", is_joined = false
   for x, station in profile {
     thinnest = station.measure.wall.reading()
-    if thinnest is some(reading) { path.add(if is_joined { "V-{reading}h1" } else { "M{x} -{reading}h1" }) }
+    if thinnest is some(reading) {
+      path.add(if is_joined { "V-{reading}h1" } else { "M{x} -{reading}h1" })
+    }
+
     is_joined = thinnest is not none
   }
 
@@ -28,7 +31,8 @@ pub fn river_bottom(profile: [Station]) -> Text {
 
 // One row's piece of a ring about the origin, with row 0 starting at the top.
 pub fn sector(row: Int, rows: Int, inner: F64, outer: F64) -> Text {
-  (from, middle, to) = (F64(row) / F64(rows), (F64(row) + 0.5) / F64(rows), F64(row + 1) / F64(rows))
+  (from, middle, to) =
+    (F64(row) / F64(rows), (F64(row) + 0.5) / F64(rows), F64(row + 1) / F64(rows))
 
   // Each edge is two arcs, since a single one can't be a whole circle.
   outside = "A{outer} {outer} 0 0 1 "

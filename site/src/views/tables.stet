@@ -2,18 +2,31 @@
 import fields
 import extra/data_table { column }
 import ../rules/assessment { Feature, sleeve_name }
+import ../rules/grid
 import ../rules/lengths { Span }
 import ../rules/wording
 import ../state/painting
 import ../state/store
 
+const one_page = data_table.Query { page_size: grid.max_cells }
+
 // What the groups sort by. One whose wall is unknown sorts with the thinnest.
-data GroupRow { number: Int, start: Int, length: Int, top: Int, patches: Int, thinnest: Int }
+data GroupRow {
+  number: Int,
+  name: Text,
+  start: Int,
+  length: Int,
+  top: Int,
+  patches: Int,
+  thinnest: Int,
+}
+
 pub GroupRow is fields.Fields
 
 fn row_of(feature: Feature) -> GroupRow {
   GroupRow {
     number: feature.number,
+    name: feature.name(),
     start: feature.span.start,
     length: feature.span.length(),
     top: feature.footprint.arc.top,
@@ -24,7 +37,7 @@ fn row_of(feature: Feature) -> GroupRow {
 
 pub view GroupTable(has_controls: Bool) {
   live columns = [
-    column("number", "Group"),
+    column("name", "Group", sortable: false),
     column("start", "Position"),
     column("length", "Length"),
     column("top", "Clock"),
@@ -37,7 +50,7 @@ pub view GroupTable(has_controls: Bool) {
     store.found.features.map(row_of),
     row => "{row.number}",
     @columns,
-    is_paged: false,
+    if has_controls { none } else { one_page },
   )
 
   <data_table.Table
@@ -48,7 +61,7 @@ pub view GroupTable(has_controls: Bool) {
   >
     view cell(row, field) {
       feature = store.found.features.get(row.number - 1) else return
-      if has_controls and field == "number" {
+      if has_controls and field == "name" {
         <button
           class="link"
           aria-current={painting.current?.number == row.number}
@@ -71,6 +84,7 @@ pub view GroupTable(has_controls: Bool) {
       }
     }
   </data_table.Table>
+  if @table.page_count > 1 { <data_table.Footer table={@table}/> }
 }
 
 view GroupCell(feature: Feature, field: Str) {
@@ -78,7 +92,7 @@ view GroupCell(feature: Feature, field: Str) {
   measure = feature.measure
 
   match field {
-    "number" => "{feature.name()}"
+    "name" => "{feature.name()}"
     "start" => "{pipe.unit.show_span(feature.span)}"
     "length" => "{pipe.unit.show(feature.span.length())}"
     "top" => "{wording.clock_range(feature.footprint.arc)}"
@@ -133,7 +147,7 @@ pub view SleeveTable() {
     column("weld", "End to weld", sortable: false, numeric: true),
   ]
   live rows = List.filled_by(store.found.sleeves.size, at => sleeve_row(at))
-  live table = data_table.table(@rows, row => row.name, @columns, is_paged: false)
+  live table = data_table.table(@rows, row => row.name, @columns, one_page)
 
   <data_table.Table
     table={@table}

@@ -40,3 +40,8 @@ test "a group that's fully read is exact, and one with no room says that it isn'
     == ["G1 | 0 to 50 mm | 50 mm | All around | 1 | 7.25 mm | 28% | Not covered"]
   expect tab.is_visible("No sleeves are proposed.")
 }
+
+test "a long list of groups is in pages, but every sleeve is listed" {
+  tab = open_job(drawn("10 10 10 5cs 10 10 10 10 10 10 10 10 10 10 ".repeat(30)))
+  expect rows_of(tab, ".groups").size == 25 and rows_of(tab, ".sleeves").size == 30
+}

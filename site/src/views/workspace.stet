@@ -12,7 +12,9 @@ pub view Workspace() {
       <Editor/>
       if painting.current is some(feature) {
         <section>
-          <h2>"Depth profile " <small>"The thinnest reading in each column of the group."</small></h2>
+          <h2>
+            "Depth profile " <small>"The thinnest reading in each column of the group."</small>
+          </h2>
           <Profile feature={feature} job={store.dig}/>
           <ProfileKey/>
         </section>
