@@ -3,14 +3,26 @@ import widgets/toasts
 import widgets/tooltips
 import ./state/commands
 import ./state/store
+import ./views/paste_dialog { PasteDialog }
 import ./views/top_bar { TopBar }
 import ./views/workspace { Workspace }
+
+fn take_paste(event: TextEvent) {
+  if event.in_text_field or commands.pasted is not none { return }
+
+  // The dialog's field is about to take the focus, and mustn't get the text a second time.
+  event.prevent_default()
+  commands.offer_readings(event.text)
+}
 
 view Page() {
   var listener = shortcuts.Listener()
 
   <div
     on.keydown={if @listener.press(event, commands.all) is some(chosen) { commands.run(chosen) }}
+    on.paste={
+      if not event.in_text_field and commands.pasted is none { commands.offer_readings(event.text) }
+    }
   >
     <TopBar/>
     <main>
@@ -21,6 +33,9 @@ view Page() {
       }
       <Workspace/>
     </main>
+    if commands.pasted is some(text) {
+      <PasteDialog pasted={text} on.close={commands.close_readings()}/>
+    }
     <toasts.ToastList/>
     <tooltips.Tooltips/>
   </div>

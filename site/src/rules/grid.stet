@@ -36,3 +36,10 @@ pub fn Grid.cells(self) -> List<Cell> {
 
   cells
 }
+
+pub fn Grid.missing_count(self) -> Int { @readings.count(reading => reading is none) }
+
+pub fn Grid.median(self) -> Length? {
+  taken = @readings.filter_map(reading => reading).sorted()
+  taken.get(taken.size / 2)
+}

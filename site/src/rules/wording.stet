@@ -1,6 +1,7 @@
 // How results are put into words, so that the screen and the sheet agree.
 import ./assessment { Feature, sleeve_name }
 import ./footprints { Arc }
+import ./grid { Grid }
 import ./lengths { Span, Unit }
 import ./pipe { Pipe, clock }
 import ./planner { Shortfall }
@@ -47,4 +48,15 @@ pub fn shortfall(reason: Shortfall, unit: Unit) -> Text {
 
 fn custom_sleeve(needed: Span, unit: Unit) -> Text {
   "It needs at least {unit.show(needed.length())}, from {unit.show_span(needed)}."
+}
+
+pub fn grid_size(grid: Grid) -> Text {
+  "{grid.columns} along × {grid.rows} around, {grid.missing_count()} missing"
+}
+
+// Most of a pipe is near its nominal wall, so a median that's far off suggests a slip.
+pub fn mismatch(grid: Grid, pipe: Pipe) -> Text? {
+  median = try grid.median()
+  if (median - pipe.wall).abs() * 8 <= pipe.wall { return none }
+  "The median reading is {pipe.unit.show(median)}, but the nominal wall is {pipe.unit.show(pipe.wall)}. Check the wall and the unit."
 }

@@ -17,6 +17,12 @@ pub const all: List<Command<Action>> = [
   Command { id: :redo, label: "Redo", keys: "mod+shift+z" },
 ]
 
+// The dialog for new readings is open while this has the text to start it with.
+pub var pasted: Text? = none
+
+pub fn offer_readings(text: Str) { @pasted = text }
+pub fn close_readings() { @pasted = none }
+
 pub fn run(chosen: Action) {
   match chosen {
     :pick(tool) => painting.pick_tool(tool)

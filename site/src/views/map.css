@@ -36,6 +36,7 @@
 
 .unrolled { grid-area: grid; position: relative; width: 100%; min-height: 11rem; outline: 1px solid var(--border); }
 svg { position: absolute; width: 100%; height: 100%; }
+.thumbnail { position: static; height: 6rem; }
 path { vector-effect: non-scaling-stroke; }
 .readings, .weld, .mesh { shape-rendering: crispEdges; }
 .readings path { fill: var(--shade, var(--missing)); }

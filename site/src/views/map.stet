@@ -34,7 +34,7 @@ pub view PatchMap(
         role="img"
         aria-label="Wall loss on the unrolled pipe"
       >
-        <Readings grid={job.grid} pipe={job.pipe}/>
+        <Readings grid={job.grid.value} pipe={job.pipe}/>
         if job.grid.columns <= 160 * zoom and job.grid.rows <= 70 * zoom {
           <path class="mesh" d={shapes.mesh(job.grid.columns, job.grid.rows)}/>
         }
@@ -63,11 +63,22 @@ pub view PatchMap(
   </div>
 }
 
-view Readings(grid: Frozen<Grid>, pipe: Pipe) {
+pub view Thumbnail(grid: Grid, pipe: Pipe) {
+  <svg
+    class="thumbnail"
+    viewBox="0 0 {grid.columns} {grid.rows}"
+    preserveAspectRatio="none"
+    aria-hidden="true"
+  >
+    <Readings grid={grid} pipe={pipe}/>
+  </svg>
+}
+
+view Readings(grid: Grid, pipe: Pipe) {
   live missing = grid.cells().filter(cell => grid.reading(cell) is none)
 
   <g class="readings">
-    for shade, path in shapes.shades(grid.value, pipe) key shade {
+    for shade, path in shapes.shades(grid, pipe) key shade {
       <path class="shade-{shade}" d={path}/>
     }
     <path class="missing" d={shapes.squares(@missing)}/>

@@ -1,3 +1,5 @@
+import icons { Icon }
+import ../state/commands
 import ../state/store
 
 pub view TopBar() {
@@ -7,5 +9,8 @@ pub view TopBar() {
       <h1>"Pipe Corrosion Patch Map"</h1>
       <p>{store.dig.details.name()}</p>
     </hgroup>
+    <button class="primary end" on.click={commands.offer_readings("")}>
+      <Icon name={icons.clipboard_paste}/>"Paste readings"
+    </button>
   </header>
 }

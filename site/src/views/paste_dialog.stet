@@ -1,0 +1,162 @@
+// Starts a dig from pasted readings, or gives this one new readings.
+import uploads
+import widgets/dialog
+import widgets/toasts
+import ../rules/entries
+import ../rules/grid { Grid }
+import ../rules/lengths { Unit }
+import ../rules/pasting { Arrangement }
+import ../rules/pipe { Pipe }
+import ../rules/wording
+import ../state/painting
+import ../state/store
+import ./map { Thumbnail }
+
+// The pipe's fields, as they're typed.
+data Draft {
+  unit: Unit,
+  diameter: Text = "",
+  wall: Text = "",
+  pitch: Text = "",
+  origin: Text = "0",
+}
+
+type Outcome = ready(Pipe, Grid) | problem(Text)
+
+fn Draft.of(pipe: Pipe) -> Draft {
+  Draft {
+    unit: pipe.unit,
+    diameter: lengths.write(pipe.diameter),
+    wall: lengths.write(pipe.wall),
+    pitch: lengths.write(pipe.pitch),
+    origin: lengths.write(pipe.origin),
+  }
+}
+
+fn read_form(text: Str, arrangement: Arrangement, draft: Draft) -> Outcome {
+  grid = pasting.read(text, arrangement) catch error { return :problem(error.explain()) }
+  diameter = entries.positive_length(draft.diameter)
+    else return :problem("Enter an outside diameter above 0.")
+  wall = entries.positive_length(draft.wall) else return :problem("Enter a nominal wall above 0.")
+  pitch =
+    entries.positive_length(draft.pitch) else return :problem("Enter a column length above 0.")
+  origin =
+    lengths.read(draft.origin) else return :problem("Enter a number for where the grid starts.")
+  :ready(Pipe { unit: draft.unit, diameter, wall, pitch, origin }, grid)
+}
+
+pub view PasteDialog(pasted: Str, on.close) {
+  var text: Text = pasted
+  var arrangement = Arrangement {}
+  var draft = Draft.of(store.dig.pipe)
+  var is_same_dig = false
+  live outcome = read_form(@text, @arrangement, @draft)
+  live can_be_same_dig = @outcome is :ready(pipe, grid)
+    and pipe.unit == store.dig.pipe.unit
+    and (grid.rows, grid.columns) == (store.dig.grid.rows, store.dig.grid.columns)
+
+  fn submit() {
+    :ready(pipe, grid) = @outcome else return
+    if @is_same_dig and @can_be_same_dig {
+      store.change(job => (job.pipe, job.grid) = (pipe, Frozen.of(grid)))
+    } else {
+      store.change(job => job = job.next(pipe, grid))
+      painting.pick_tool(:corrosion)
+    }
+
+    on.close()
+  }
+
+  action load(file: File) {
+    restart if running
+
+    @text = await Files.read_text(file)
+      else return toasts.show("That file isn't plain text. Save it as CSV.", kind: :error)
+  }
+
+  <dialog.AlertDialog class="paste" aria-label="New readings" on.close={on.close()}>
+    <form on.submit={submit()}>
+      <h2>"New readings"</h2>
+      <p class="muted">
+        "Each line runs downstream. The first is at 12:00, and the rest go evenly all the way round, clockwise as you look downstream. Leave a missing reading blank, or write -."
+      </p>
+      <uploads.DropZone on.files={for file in value { load(file) }}>
+        <textarea
+          aria-label="Readings"
+          autofocus
+          wrap="off"
+          spellcheck="false"
+          placeholder="Paste from a spreadsheet, or drop a CSV file"
+          value={edit @text}
+        ></textarea>
+      </uploads.DropZone>
+      <div class="row">
+        <label>
+          <input type="checkbox" checked={edit @arrangement.has_heading}/>"Skip a heading line"
+        </label>
+        <label>
+          <input type="checkbox" checked={edit @arrangement.has_labels}/>"Skip a label on each line"
+        </label>
+        <label>
+          <input type="checkbox" checked={edit @arrangement.is_turned}/>
+          "My lines run around the pipe"
+        </label>
+      </div>
+      <Dimensions draft={edit @draft}/>
+      <Preview outcome={@outcome} is_blank={@text.is_blank()}/>
+      if @can_be_same_dig {
+        <label>
+          <input type="checkbox" checked={edit @is_same_dig}/>"It's the same dig, so keep the paint"
+        </label>
+      }
+      <footer>
+        <uploads.FileButton
+          class="ghost"
+          accept=".csv,.tsv,.txt"
+          multiple={false}
+          on.files={for file in value { load(file) }}
+        >
+          "Choose a file"
+        </uploads.FileButton>
+        <button type="button" on.click={on.close()}>"Cancel"</button>
+        <button class="primary" disabled={@outcome is :problem(_)}>"Use these readings"</button>
+      </footer>
+    </form>
+  </dialog.AlertDialog>
+}
+
+view Dimensions(edit draft: Draft) {
+  <div class="dimensions">
+    <label>
+      "Unit"
+      // The numbers would mean something else in the other unit, so they're cleared.
+      <select value={@draft.unit} on.change={@draft = Draft { unit: value }}>
+        for unit in Unit.all { <option value={unit.name}>{unit.name}</option> }
+      </select>
+    </label>
+    <label>"Outside diameter" <input inputmode="decimal" value={edit @draft.diameter}/></label>
+    <label>"Nominal wall" <input inputmode="decimal" value={edit @draft.wall}/></label>
+    <label>"Column length" <input inputmode="decimal" value={edit @draft.pitch}/></label>
+    <label>"Grid starts at" <input value={edit @draft.origin}/></label>
+  </div>
+  if @draft.unit != store.dig.pipe.unit {
+    <p class="alert warning">
+      "In another unit, the interaction distances and sleeve rules start over."
+    </p>
+  }
+}
+
+view Preview(outcome: Outcome, is_blank: Bool) {
+  <div class="preview" role="status">
+    match outcome {
+      :problem(message) => <p class={if is_blank { "muted" } else { "danger" }}>
+        {message}
+      </p>
+      :ready(pipe, grid) => {
+        <Thumbnail grid={grid} pipe={pipe}/>
+        <p>{wording.grid_size(grid)}</p>
+        if wording.mismatch(grid, pipe) is some(message) { <p class="warning">{message}</p> }
+      }
+    }
+  </div>
+}
