@@ -24,6 +24,10 @@ pub fn change(make_change: fn(edit Job)) {
   @saved.set(next)
 }
 
+pub fn select(feature: assessment.Feature, is_selected: Bool) {
+  change(job => job.marks.select(feature.cells, is_selected))
+}
+
 pub fn step_back() {
   var next = copy @dig
   if @history.undo(edit next) { @saved.set(next) }

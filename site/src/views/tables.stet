@@ -75,7 +75,7 @@ pub view GroupTable(has_controls: Bool) {
             type="checkbox"
             aria-label="Sleeve {feature.name()}"
             checked={feature.is_selected}
-            on.change={store.change(job => job.marks.select(feature.cells, checked))}
+            on.change={store.select(feature, checked)}
           />
           <GroupCell feature={feature} field={field}/>
         </label>

@@ -1,8 +1,11 @@
 // The screen where the work is done.
+import ../rules/assessment { Feature }
+import ../rules/wording
 import ../state/painting
 import ../state/store
 import ./editor { Editor }
 import ./profile { Profile, ProfileKey }
+import ./review_points { ReviewPoints }
 import ./settings { Settings }
 import ./tables { GroupTable, SleeveTable }
 
@@ -10,15 +13,7 @@ pub view Workspace() {
   <div class="workspace">
     <div class="work">
       <Editor/>
-      if painting.current is some(feature) {
-        <section>
-          <h2>
-            "Depth profile " <small>"The thinnest reading in each column of the group."</small>
-          </h2>
-          <Profile feature={feature} job={store.dig}/>
-          <ProfileKey/>
-        </section>
-      }
+      if painting.current is some(feature) { <CurrentGroup feature={feature}/> }
       <section>
         <h2>"Groups " <small>"Tick the ones to sleeve."</small></h2>
         <GroupTable has_controls={true}/>
@@ -27,7 +22,33 @@ pub view Workspace() {
         <h2>"Proposed sleeves"</h2>
         <SleeveTable/>
       </section>
+      <section>
+        <h2>"Points for review"</h2>
+        <ReviewPoints/>
+      </section>
     </div>
     <Settings/>
   </div>
+}
+
+view CurrentGroup(feature: Feature) {
+  <section>
+    <header>
+      <h2>"Depth profile " <small>"The thinnest reading in each column of the group."</small></h2>
+      <label>
+        <input
+          type="checkbox"
+          role="switch"
+          checked={feature.is_selected}
+          on.change={store.select(feature, checked)}
+        />
+        "Cover {feature.name()} with a sleeve"
+      </label>
+    </header>
+    if feature.repair is :unmet(reason) {
+      <p class="alert danger">{wording.shortfall(reason, store.dig.pipe.unit)}</p>
+    }
+    <Profile feature={feature} job={store.dig}/>
+    <ProfileKey/>
+  </section>
 }

@@ -1,0 +1,149 @@
+// What a reviewer should look at before relying on the groups and the sleeves.
+import ./assessment { Assessment, Feature, sleeve_name }
+import ./grid { Cell }
+import ./job { Job }
+import ./lengths { Span }
+import ./wording
+
+// The usual methods for remaining strength don't apply to a loss much deeper than this.
+const severe_loss = 80
+
+// A reading that's more than this percentage of the nominal wall is likely to be a slip.
+const implausible_thickness = 125
+
+pub data Finding { subject: Text, text: Text, is_serious: Bool = false }
+
+// The serious ones come first.
+pub fn review(job: Job, found: Assessment) -> List<Finding> {
+  var findings = found.features.flat_map(feature => about_group(feature, job))
+  for at, sleeve in found.sleeves {
+    findings.append(about(sleeve_name(at), sleeve_remarks(sleeve, found.welds, job)))
+  }
+
+  findings.append(about("Grid", grid_remarks(job, found)))
+  findings.sorted_by(finding => not finding.is_serious)
+}
+
+fn about(subject: Str, remarks: [Text]) -> List<Finding> {
+  remarks.map(text => Finding { subject, text })
+}
+
+fn readings(count: Int) -> Text { count.with_noun("reading is", "readings are") }
+
+fn is_unsure(cell: Cell, job: Job) -> Bool {
+  job.grid.reading(cell) is none or job.marks.doubtful.has(cell)
+}
+
+fn about_group(feature: Feature, job: Job) -> List<Finding> {
+  var serious = List<Text>()
+  if feature.repair is :unmet(reason) {
+    serious.push("It isn't covered. {wording.shortfall(reason, job.pipe.unit)}")
+  }
+
+  if feature.measure.worst() is some(worst) and job.pipe.loss_percent(worst) >= severe_loss {
+    serious.push("A reading shows {job.pipe.loss_percent(worst)}% of the wall gone.")
+  }
+
+  about(feature.name(), serious).map(it => Finding { ..it, is_serious: true })
+    + about(feature.name(), group_remarks(feature, job))
+}
+
+fn group_remarks(feature: Feature, job: Job) -> List<Text> {
+  measure = feature.measure
+  var remarks = List<Text>()
+  if measure.missing > 0 {
+    remarks.push("{readings(measure.missing)} missing, so the wall may be thinner than shown.")
+  }
+
+  if measure.suspect is some(reading) {
+    remarks.push(
+      "Its thinnest reading, {job.pipe.unit.show(reading)}, is doubtful. Measure it again."
+    )
+  } else if measure.doubtful > 0 {
+    remarks.push("{readings(measure.doubtful)} doubtful, so the wall may be thinner than shown.")
+  }
+
+  nearby = unsure_nearby(feature, job)
+  if nearby > 0 {
+    remarks.push(
+      "{readings(nearby)} missing or doubtful within the interaction distances, so the group may be larger than painted."
+    )
+  }
+
+  remarks
+}
+
+// Counts the unsure cells that would join this group if they turned out to be corroded.
+fn unsure_nearby(feature: Feature, job: Job) -> Int {
+  reach = assessment.reach(job)
+  surroundings = feature.footprint.widened(reach.along + 1, reach.around + 1, job.grid.columns)
+  surroundings.cells().count(cell => not feature.footprint.has(cell) and is_unsure(cell, job))
+}
+
+fn sleeve_remarks(sleeve: Span, welds: [Span], job: Job) -> List<Text> {
+  unit = job.pipe.unit
+  var remarks = welds
+    .filter(weld => sleeve.contains(weld))
+    .map(weld => "It bridges the weld at {unit.show_span(weld)}.")
+  for end in [sleeve.start, sleeve.end] {
+    count = cells_touching(end, job).count(cell => is_unsure(cell, job) or job.is_thin(cell))
+    if count > 0 {
+      remarks.push(
+        "{readings(count)} thin, missing or doubtful under its end at {unit.show(end)}. Check the wall before welding."
+      )
+    }
+  }
+
+  remarks
+}
+
+// A position on the line between two columns touches both.
+fn cells_touching(position: Int, job: Job) -> List<Cell> {
+  var cells = List<Cell>()
+  for column in 0..job.grid.columns {
+    span = job.pipe.span(column, column)
+    if span.start <= position <= span.end {
+      cells.append(List.filled_by(job.grid.rows, row => Cell { column, row }))
+    }
+  }
+
+  cells
+}
+
+fn grid_remarks(job: Job, found: Assessment) -> List<Text> {
+  cells = job.grid.cells()
+  unpainted = cells.filter(cell => not job.marks.corrosion.has(cell))
+  thin = unpainted.filter(cell => job.is_thin(cell)).filter_map(cell => job.grid.reading(cell))
+  unsure = unpainted.count(cell => is_unsure(cell, job))
+  thick = cells.count(cell => is_implausible(cell, job))
+  var remarks = List<Text>()
+  if wording.mismatch(job.grid.value, job.pipe) is some(remark) { remarks.push(remark) }
+  if thin.min() is some(thinnest) {
+    remarks.push(
+      "{readings(thin.size)} thin but not painted as corrosion, down to {job.pipe.unit.show(thinnest)}."
+    )
+  }
+
+  if unsure > 0 {
+    remarks.push(
+      "{readings(unsure)} missing or doubtful outside the painted corrosion. The wall there is unknown."
+    )
+  }
+
+  if thick > 0 {
+    remarks.push(
+      "{readings(thick)} over {implausible_thickness}% of the nominal wall. Check for a typing slip."
+    )
+  }
+
+  if found.welds.is_empty() and not found.sleeves.is_empty() {
+    remarks.push("No welds are painted, so the sleeves avoid none.")
+  }
+
+  remarks
+}
+
+fn is_implausible(cell: Cell, job: Job) -> Bool {
+  reading = job.grid.reading(cell) else return false
+  reading * 100 > job.pipe.wall * implausible_thickness and not job.marks.weld.has(cell)
+}

@@ -1,0 +1,43 @@
+import ./drawn_jobs { drawn }
+
+fn remarks_on(picture: Str) -> List<Text> {
+  job = drawn(picture)
+  review(job, assessment.assess(job)).map(it => "{it.subject}: {it.text}")
+}
+
+expect remarks_on("10 10 5c 10 14w 10") == []
+
+test "a gap in the readings is raised whether it's in a group, near one or far away" {
+  expect remarks_on("10 10 5c -c 6cd 10 - - 10") == [
+    "G1: 1 reading is missing, so the wall may be thinner than shown.",
+    "G1: 1 reading is doubtful, so the wall may be thinner than shown.",
+    "G1: 1 reading is missing or doubtful within the interaction distances, so the group may be larger than painted.",
+    "Grid: 2 readings are missing or doubtful outside the painted corrosion. The wall there is unknown.",
+  ]
+}
+
+test "an uncovered group and a deep pit come first, even if the pit is doubtful" {
+  expect remarks_on("2cd 10 10 10 5cs") == [
+    "G1: A reading shows 80% of the wall gone.",
+    "G2: It isn't covered. On one side, the grid has nowhere to end a sleeve clear of corrosion and welds. Measure more pipe, or check the weld paint.",
+    "G1: Its thinnest reading, 2 mm, is doubtful. Measure it again.",
+  ]
+}
+
+test "what a sleeve bridges, and what's under its ends, are raised" {
+  expect remarks_on("- 10 5cs 10w 10 10 8 10") == [
+    "G1: 1 reading is missing or doubtful within the interaction distances, so the group may be larger than painted.",
+    "S1: It bridges the weld at 150 to 200 mm.",
+    "S1: 1 reading is thin, missing or doubtful under its end at 0 mm. Check the wall before welding.",
+    "S1: 1 reading is thin, missing or doubtful under its end at 300 mm. Check the wall before welding.",
+    "Grid: 1 reading is thin but not painted as corrosion, down to 8 mm.",
+    "Grid: 1 reading is missing or doubtful outside the painted corrosion. The wall there is unknown.",
+  ]
+}
+
+test "likely slips are raised" {
+  expect remarks_on("10 10 5cs 10 95 10 10") == [
+    "Grid: 1 reading is over 125% of the nominal wall. Check for a typing slip.",
+    "Grid: No welds are painted, so the sleeves avoid none.",
+  ]
+}
