@@ -20,9 +20,7 @@ view Page() {
 
   <div
     on.keydown={if @listener.press(event, commands.all) is some(chosen) { commands.run(chosen) }}
-    on.paste={
-      if not event.in_text_field and commands.pasted is none { commands.offer_readings(event.text) }
-    }
+    on.paste={take_paste(event)}
   >
     <TopBar/>
     <main>
