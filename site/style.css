@@ -13,6 +13,9 @@
   print-color-adjust: exact;
 }
 
+main, [role="tabpanel"] { margin: 0; padding: 0; }
+main:focus { outline: none; }
+
 .shade-0 { --shade: #e9edf0; }
 .shade-1 { --shade: #fcf0b4; }
 .shade-2 { --shade: #fbd87f; }

@@ -1,9 +1,11 @@
 import widgets/shortcuts
+import widgets/tabs
 import widgets/toasts
 import widgets/tooltips
 import ./state/commands
 import ./state/store
 import ./views/paste_dialog { PasteDialog }
+import ./views/sheet { SheetScreen }
 import ./views/top_bar { TopBar }
 import ./views/workspace { Workspace }
 
@@ -23,13 +25,18 @@ view Page() {
     on.paste={take_paste(event)}
   >
     <TopBar/>
-    <main>
+    <main id="page" tabindex="-1">
       if store.is_unreadable {
         <p class="alert danger" role="alert">
           "The job that this browser saved can't be read, so this is the example."
         </p>
       }
-      <Workspace/>
+      <tabs.Panel id="screens">
+        match commands.screen {
+          :map => <Workspace/>
+          :sheet => <SheetScreen/>
+        }
+      </tabs.Panel>
     </main>
     if commands.pasted is some(text) {
       <PasteDialog pasted={text} on.close={commands.close_readings()}/>

@@ -109,7 +109,7 @@ pub fn Job.next(self, pipe: Pipe, take grid: Grid) -> Job {
     details: Details { author: @details.author },
     pipe,
     grid: Frozen.of(grid),
-    company: if pipe.unit == @pipe.unit { @company } else { Company.starting(pipe.unit) },
+    company: if pipe.unit == @pipe.unit { copy @company } else { Company.starting(pipe.unit) },
   }
 }
 

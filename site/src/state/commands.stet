@@ -4,7 +4,12 @@ import widgets/toasts
 import ./painting { Tool }
 import ./store
 
-pub type Action = pick(Tool) | erase | cancel | undo | redo
+pub type Action = pick(Tool) | erase | cancel | undo | redo | print
+
+pub table Screen | label: Str {
+  map            | "Map"
+  sheet          | "Review sheet"
+}
 
 pub const all: List<Command<Action>> = [
   Command { id: :pick(:inspect), label: "Inspect", keys: "i" },
@@ -15,13 +20,32 @@ pub const all: List<Command<Action>> = [
   Command { id: :cancel, label: "Abandon a stroke", keys: "escape" },
   Command { id: :undo, label: "Undo", keys: "mod+z" },
   Command { id: :redo, label: "Redo", keys: "mod+shift+z" },
+  Command { id: :print, label: "Print the review sheet", keys: "mod+p" },
 ]
+
+pub var screen = Screen.map
 
 // The dialog for new readings is open while this has the text to start it with.
 pub var pasted: Text? = none
 
 pub fn offer_readings(text: Str) { @pasted = text }
 pub fn close_readings() { @pasted = none }
+
+pub fn show(next: Screen) {
+  painting.cancel()
+  @screen = next
+}
+
+action print_sheet() {
+  skip if running
+
+  // Moving the focus ends any entry that's half made, so that the sheet includes it.
+  Window.focus("page")
+  await next_draw()
+  show(:sheet)
+  await next_draw()
+  Window.print()
+}
 
 pub fn run(chosen: Action) {
   match chosen {
@@ -31,6 +55,7 @@ pub fn run(chosen: Action) {
     :undo | :redo if painting.stroke is not none => painting.cancel()
     :undo => store.step_back()
     :redo => store.step_forward()
+    :print => print_sheet()
   }
 }
 

@@ -1,5 +1,6 @@
 import icons { Icon }
-import ../state/commands
+import widgets/tabs
+import ../state/commands { Screen }
 import ../state/store
 
 pub view TopBar() {
@@ -9,6 +10,15 @@ pub view TopBar() {
       <h1>"Pipe Corrosion Patch Map"</h1>
       <p>{store.dig.details.name()}</p>
     </hgroup>
+    <tabs.Tabs
+      id="screens"
+      aria-label="Screens"
+      items={Screen.all}
+      selected={commands.screen}
+      on.select={commands.show(value)}
+    >
+      view label(screen) { {screen.label} }
+    </tabs.Tabs>
     <button class="primary end" on.click={commands.offer_readings("")}>
       <Icon name={icons.clipboard_paste}/>"Paste readings"
     </button>

@@ -1,0 +1,50 @@
+import test_tabs { css }
+import ../driving { enter, open_job, rows_of, three_groups }
+import ../rules/drawn_jobs { drawn }
+
+with test_tabs
+
+test "the sheet gives the totals, the basis and every group's profile" {
+  var job = three_groups()
+  job.company.spacing.around = :fixed(25_000)
+  job.company.sleeves.clearance = 40_000
+  job.company.sleeves.stock = [100_000, 250_000]
+  tab = open_job(job)
+  tab.click("Review sheet")
+  enter(tab, "Dig", "Dig 9")
+  enter(tab, "Distances are from", "Weld 1240")
+  enter(tab, "Prepared by", "Ines")
+  expect tab.texts(css("h2")) == ["Dig 9"] and tab.texts(css(".signatures dd"))[0] == "Ines"
+  expect tab.texts(css(".totals dd")) == ["3", "1 of 2", "1", "3 mm"]
+  expect tab.texts(css(".basis dd")) == [
+    "100 mm diameter, 10 mm wall",
+    "24 along × 4 around, 2 missing",
+    "1000 to 2200 mm, in 50 mm columns",
+    "Weld 1240",
+    "6t (60 mm) along, 25 mm around",
+    "10% loss or more",
+    "50 mm",
+    "40 mm",
+    "100, 250 mm",
+  ]
+  expect tab.texts(css(".groups .badge")) == ["Not covered", "S1", "Not selected"]
+  expect rows_of(tab, ".sleeves") == ["S1 | 250 mm | 1540 to 1790 mm | G2 | 60 / 90 mm | 40 mm"]
+  expect tab.texts(css("figcaption strong")) == ["G1", "G2", "G3"]
+  expect tab.texts(css(".points .badge")) == ["G1", "G1", "G2", "G3", "S1", "Grid"]
+}
+
+test "printing from the keyboard takes in an entry that's half made" {
+  tab = open_job(three_groups())
+  tab.type("Margin", "25")
+  tab.press("ctrl+p")
+  expect tab.texts(css(".basis dd"))[6] == "25 mm"
+  tab.type("Notes for the reviewer", "The coating had lifted.")
+  tab.press("ctrl+p")
+  expect tab.texts(css(".notes")) == ["The coating had lifted."]
+}
+
+test "the sheet lists every group, however many there are" {
+  tab = open_job(drawn("10 10 5c ".repeat(120)))
+  tab.click("Review sheet")
+  expect tab.count(css(".groups tbody tr")) == 120
+}
