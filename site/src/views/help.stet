@@ -1,0 +1,30 @@
+import widgets/dialog
+import widgets/shortcuts
+import ../state/commands
+
+pub view Help(on.close) {
+  <dialog.Sheet side={:right} aria-label="How it works" on.close={on.close()}>
+    <div class="stack">
+      <header class="row">
+        <h2>"How it works"</h2>
+        <button class="end" on.click={on.close()}>"Close"</button>
+      </header>
+      <p>
+        "Paste the readings, set your company's rules, and paint the welds, the corrosion and any readings that you doubt. Then tick the groups to sleeve, and print the review sheet."
+      </p>
+      <p>
+        <strong>"Merging. "</strong>
+        "Two groups merge if the gap between them is within both distances, measured between their boxes and across the top seam. The larger box may then reach others, so this repeats."
+      </p>
+      <p>
+        <strong>"Profiles. "</strong>
+        "Each column shows the thinnest trusted reading in the group's box. If a reading there is missing or doubtful, that's only an upper limit."
+      </p>
+      <p>
+        <strong>"Sleeves. "</strong>
+        "Both ends stay on the grid, the margin away from every group and the clearance away from every weld. The layout covers as many ticked groups as it can, with the least steel."
+      </p>
+      <shortcuts.Sheet commands={commands.all}/>
+    </div>
+  </dialog.Sheet>
+}

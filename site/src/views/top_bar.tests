@@ -1,0 +1,35 @@
+import test_tabs { css }
+import ../driving { open_job, rows_of, three_groups }
+
+with test_tabs
+
+test "a saved job opens as it was, and another file is refused" {
+  tab = open_job(three_groups())
+  before = rows_of(tab, ".groups")
+  tab.click("Save job")
+  tab.click("More")
+  tab.click("Open the example")
+  tab.add_file("other.json", "application/json", "[1]".bytes)
+  tab.type(css("input[type=file]"), "other.json")
+  expect tab.is_visible("That isn't a job that this page saved. For a grid, use Paste readings.")
+  expect tab.count(css(".frame")) == 4
+  tab.add_file("job.json", "application/json", tab.downloads()[0].body)
+  tab.type(css("input[type=file]"), "job.json")
+  expect rows_of(tab, ".groups") == before
+}
+
+test "the profiles download with no figure for an unknown wall" {
+  tab = open_job(three_groups())
+  tab.click("More")
+  tab.click("Download profiles as CSV")
+  expect tab.downloads()[0].text().lines() == [
+    "group,from_mm,to_mm,thinnest_mm,certainty,doubtful_mm",
+    "G1,1150,1200,7,measured,",
+    "G1,1200,1250,6,at most,",
+    "G1,1250,1300,10,measured,",
+    "G1,1300,1350,8,measured,",
+    "G2,1600,1650,5,at most,3",
+    "G2,1650,1700,8,measured,",
+    "G3,2050,2100,,unknown,",
+  ]
+}
