@@ -1,5 +1,7 @@
-.editor { display: grid; grid-template-columns: minmax(0, 1fr); gap: 0.6rem; }
-.viewport { max-height: max(80vh, 38rem); overflow: auto; isolation: isolate; }
+.editor { container-type: inline-size; display: grid; grid-template-columns: minmax(0, 1fr); gap: 0.6rem; }
+
+/* This is just over the tallest that the whole map can be, so zooming hardly moves what's below. */
+.viewport { max-height: max(100cqw / 2.3 + 3.75rem, 22.5rem); overflow: auto; isolation: isolate; }
 
 .readout { position: relative; display: flex; align-items: center; min-height: 3rem; padding: 0 8rem 0 0.75rem; border-radius: var(--radius); background: var(--muted); }
 .readout p { display: flex; flex-wrap: wrap; gap: 0 1rem; margin: 0; }

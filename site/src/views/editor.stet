@@ -1,4 +1,5 @@
 // The map with its tools.
+import browser
 import icons { Icon }
 import extra/zoomable/buttons
 import ../rules/grid { Cell }
@@ -40,9 +41,23 @@ table hint(tool: Tool, is_erasing: Bool) -> Str {
 pub view Editor() {
   var zoom = 1
 
+  // Whatever is in the middle of the view stays there.
+  action zoom_by(factor: F64) {
+    queue if running
+
+    box = document.element("div#viewport")
+    (half_width, half_height) = (F64(box.client_width) / 2.0, F64(box.client_height) / 2.0)
+    across = (box.scroll_left + half_width) / F64(box.scroll_width)
+    down = (box.scroll_top + half_height) / F64(box.scroll_height)
+    @zoom = (F64(@zoom) * factor).to_int_clamped(1, max_zoom)
+    await next_draw()
+    box.scroll_left = across * F64(box.scroll_width) - half_width
+    box.scroll_top = down * F64(box.scroll_height) - half_height
+  }
+
   <section class="editor" aria-label="Map">
     <Toolbar/>
-    <div class="viewport">
+    <div id="viewport" class="viewport">
       <PatchMap job={store.dig} found={store.found} current={painting.current?.number} zoom={@zoom}>
         <Surface/>
       </PatchMap>
@@ -58,7 +73,7 @@ pub view Editor() {
       <buttons.Buttons
         can_zoom_in={@zoom < max_zoom}
         can_zoom_out={@zoom > 1}
-        on.zoom={@zoom = (F64(@zoom) * value).to_int_clamped(1, max_zoom)}
+        on.zoom={zoom_by(value)}
       />
     </div>
   </section>

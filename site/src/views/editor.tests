@@ -103,3 +103,13 @@ test "a saved job that can't be read is reported" {
   tab.reload()
   expect tab.is_visible("The job that this browser saved can't be read, so this is the example.")
 }
+
+test "zooming keeps the middle in view, writes the readings in, and still paints the right cell" {
+  tab = open_tab("/")
+  expect tab.count(css(".figures")) == 0
+  tab.click("Zoom in")
+  expect tab.texts(css(".figures span:nth-child({10 * 96 + 61})")) == ["3.1"]
+  tab.click("Doubtful")
+  drag_over(tab, [(48, 18)])
+  expect path_of(tab, ".doubtful").contains("M48.5 18l")
+}

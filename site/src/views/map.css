@@ -2,7 +2,6 @@
   display: grid;
   grid-template-columns: 2.75rem minmax(0, 1fr);
   grid-template-areas: ". side" "clock grid" ". ruler";
-  min-width: 40rem;
   padding-right: 1.25rem;
   font-size: 0.75rem;
   font-variant-numeric: tabular-nums;
@@ -48,6 +47,18 @@ path { vector-effect: non-scaling-stroke; }
 .frame { fill: none; stroke: #334155; stroke-dasharray: 4 3; }
 .frame.current { stroke: var(--steel); stroke-width: 2; stroke-dasharray: none; }
 
+.figures {
+  position: absolute;
+  inset: 0;
+  container-type: size;
+  display: grid;
+  grid-template: repeat(var(--rows), minmax(0, 1fr)) / repeat(var(--columns), minmax(0, 1fr));
+  place-items: center;
+  color: #1e293b;
+}
+.figures span { font-size: min(0.8rem, 145cqw / var(--columns) / var(--digits), 80cqh / var(--rows)); }
+.figures .deep { color: white; }
+
 .tag {
   position: absolute;
   translate: -1px -100%;
@@ -65,7 +76,8 @@ path { vector-effect: non-scaling-stroke; }
 .clock, .ruler { position: sticky; z-index: 1; background: var(--background); color: var(--muted-foreground); }
 .clock { grid-area: clock; left: 0; margin-right: 1px; }
 .clock span { position: absolute; right: 0.4rem; translate: 0 -50%; }
-.ruler { grid-area: ruler; bottom: 0; height: 1.6rem; margin-top: 1px; }
+.ruler { grid-area: ruler; height: 1.6rem; margin-top: 1px; }
+.zoomed .ruler { bottom: 0; }
 .ruler span {
   position: absolute;
   translate: -50%;

@@ -1,5 +1,5 @@
 .sheet { min-width: 0; background: white; color: var(--foreground); overflow-wrap: break-word; }
-.sheet :global(.map) { min-width: 0; --background: white; }
+.sheet > * { --background: white; }
 header { display: flex; flex-wrap: wrap; align-items: center; justify-content: space-between; gap: 1rem; padding-bottom: 0.9rem; border-bottom: 2px solid; }
 h2 { margin: 0; font-size: 1.6rem; overflow-wrap: anywhere; }
 h3 { margin: 1.6rem 0 0.7rem; padding-bottom: 0.25rem; border-bottom: 1px solid var(--border); font-size: 1rem; break-after: avoid; }
@@ -18,6 +18,7 @@ footer { margin-top: 1.6rem; break-inside: avoid; }
 
 @media screen {
   .desk { display: grid; grid-template-columns: minmax(0, 1fr); align-items: start; justify-content: center; gap: 1.5rem; padding: 1.5rem clamp(0.5rem, 2vw, 1.5rem); background: var(--muted); }
+  .map-box { overflow-x: auto; }
   .sheet { padding: clamp(0.75rem, 3vw, 2.5rem); box-shadow: 0 1px 10px #0002; }
 }
 

@@ -62,7 +62,7 @@ view Sheet() {
       </p>
     </header>
     <Totals/>
-    <PatchMap job={job} found={found}/>
+    <div class="map-box"><PatchMap job={job} found={found}/></div>
     <Legend job={job}/>
     <section><h3>"Points for review"</h3><ReviewPoints/></section>
     <section><h3>"Basis"</h3><Basis/></section>

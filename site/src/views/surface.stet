@@ -44,6 +44,7 @@ pub view Surface() {
     column = (@place.column + across).clamp(0, store.dig.grid.columns - 1)
     @place = Point { column, row: @place.row + down }
     painting.move_to(@place)
+    Window.scroll_into_view("cursor")
   }
 
   // A box takes two presses, one at each corner.
@@ -93,6 +94,6 @@ pub view Surface() {
         d={shapes.squares(stroke.cells.keys())}
       />
     }
-    if painting.cursor is some(cell) { <path class="cursor" d={shapes.squares([cell])}/> }
+    if painting.cursor is some(cell) { <path id="cursor" class="cursor" d={shapes.squares([cell])}/> }
   </svg>
 }
