@@ -44,6 +44,10 @@ pub fn crosses(cells: [Cell]) -> Text {
   cells.map(cell => "M{cell.column}.25 {cell.row}.25l.5 .5m0 -.5l-.5 .5").join("")
 }
 
+pub fn hatching(cells: [Cell]) -> Text {
+  cells.map(cell => "M{cell.column + 1} {cell.row}l-1 1").join("")
+}
+
 pub fn diamonds(cells: [Cell]) -> Text {
   cells.map(cell => "M{cell.column}.5 {cell.row}l.5 .5l-.5 .5l-.5 -.5z").join("")
 }

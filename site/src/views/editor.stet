@@ -29,7 +29,7 @@ table shape_label(shape: Shape) -> Str {
 }
 
 table hint(tool: Tool, is_erasing: Bool) -> Str {
-  :inspect   | _     => "Click a group for its profile, or pick something to paint."
+  :inspect   | _     => "Click a group for its profile, or a cell to correct it. To paint, pick a tool."
   :corrosion | false => "Drag to paint. The top and bottom edges join."
   :weld      | false => "No sleeve will end at a column that has weld in it."
   :doubtful  | false => "A doubtful reading is still shown, but isn't relied on."

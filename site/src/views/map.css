@@ -12,7 +12,7 @@
   grid-area: side;
   position: relative;
   height: 2rem;
-  margin: 0.4rem 0 1.25rem;
+  margin: 0.4rem 0 1.45rem;
   background: linear-gradient(#8794a0, #eef2f5 30%, #b9c3cc 60%, #6f7c89);
 }
 .rust, .bead, .sleeve, .sleeve-shadow { position: absolute; inset-block: 0; }
@@ -31,7 +31,7 @@
   text-align: center;
   white-space: nowrap;
 }
-.sleeve-shadow { top: -0.9rem; border-inline: 1px solid var(--steel); }
+.sleeve-shadow { top: -1.1rem; border-inline: 1px solid var(--steel); }
 
 .unrolled { grid-area: grid; position: relative; width: 100%; min-height: 11rem; outline: 1px solid var(--border); }
 svg { position: absolute; width: 100%; height: 100%; }
@@ -42,6 +42,7 @@ path { vector-effect: non-scaling-stroke; }
 .missing-cross { stroke: white; }
 .weld { fill: var(--weld); fill-opacity: 0.7; }
 .mesh { stroke: #334155; stroke-opacity: 0.07; }
+.hatching { stroke: #3b1408; stroke-opacity: 0.2; }
 .corrosion { stroke: #3b1408; stroke-width: 1.75; stroke-linecap: square; }
 .doubtful { fill: var(--doubt); stroke: white; }
 .frame { fill: none; stroke: #334155; stroke-dasharray: 4 3; }

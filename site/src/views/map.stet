@@ -23,7 +23,12 @@ pub view PatchMap(
   // The map is to scale, unless that would make it too tall for a screen.
   live aspect = max(F64(@whole.length()) / F64(job.pipe.circumference()), 2.3)
 
-  <div class="map" class.zoomed={zoom > 1} style.width="{zoom * 100}%" style.min-width="{zoom * 40}rem">
+  <div
+    class="map"
+    class.zoomed={zoom > 1}
+    style.width="{zoom * 100}%"
+    style.min-width="{zoom * 40}rem"
+  >
     <SideView found={found} whole={@whole}/>
     <div class="clock" aria-hidden="true">
       for quarter in 0..=4 {
@@ -50,7 +55,9 @@ pub view PatchMap(
           />
         }
       </svg>
-      if has_room_for_figures(job.grid.value, @aspect, zoom) { <Figures grid={job.grid.value} pipe={job.pipe}/> }
+      if has_room_for_figures(job.grid.value, @aspect, zoom) {
+        <Figures grid={job.grid.value} pipe={job.pipe}/>
+      }
       for at, sleeve in found.sleeves key at {
         <Stretch class="sleeve-shadow" span={sleeve} whole={@whole}/>
       }
@@ -91,7 +98,9 @@ view Readings(grid: Grid, pipe: Pipe) {
 }
 
 fn has_room_for_figures(grid: Grid, aspect: F64, zoom: Int) -> Bool {
-  grid.readings.size <= max_figures and grid.columns <= 48 * zoom and F64(grid.rows) * aspect <= F64(72 * zoom)
+  grid.readings.size <= max_figures
+    and grid.columns <= 48 * zoom
+    and F64(grid.rows) * aspect <= F64(72 * zoom)
 }
 
 // Each reading, written in its cell at a size that fits the longest.
@@ -99,15 +108,24 @@ view Figures(grid: Grid, pipe: Pipe) {
   live texts = grid.readings.map(reading => reading.map(it => lengths.write(it)) else "")
   live longest = @texts.map(text => text.size).max() else 0
 
-  <div class="figures" aria-hidden="true" style.--columns="{grid.columns}" style.--rows="{grid.rows}" style.--digits="{@longest}">
+  <div
+    class="figures"
+    aria-hidden="true"
+    style.--columns="{grid.columns}"
+    style.--rows="{grid.rows}"
+    style.--digits="{@longest}"
+  >
     for at, text in @texts key at {
-      <span class.deep={grid.readings[at] is some(it) and shapes.shade_of(it, pipe) >= 6}>{text}</span>
+      <span class.deep={grid.readings[at] is some(it) and shapes.shade_of(it, pipe) >= 6}>
+        {text}
+      </span>
     }
   </div>
 }
 
 view Paint(job: Job) {
   <path class="weld" d={shapes.squares(job.marks.weld.keys())}/>
+  <path class="hatching" d={shapes.hatching(job.marks.corrosion.keys())}/>
   <path class="corrosion" d={shapes.outline(job.marks.corrosion, job.grid.rows)}/>
   <path class="doubtful" d={shapes.diamonds(job.marks.doubtful.keys())}/>
 }

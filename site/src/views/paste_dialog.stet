@@ -78,7 +78,7 @@ pub view PasteDialog(pasted: Str, on.close) {
     <form on.submit={submit()}>
       <h2>"New readings"</h2>
       <p class="muted">
-        "Each line runs downstream. The first is at 12:00, and the rest go evenly all the way round, clockwise as you look downstream. Leave a missing reading blank, or write -."
+        "Each line runs downstream. The first starts at 12:00, and the rest go evenly all the way round, clockwise as you look downstream. Leave a missing reading blank, or write -."
       </p>
       <uploads.DropZone on.files={for file in value { load(file) }}>
         <textarea
@@ -109,6 +109,9 @@ pub view PasteDialog(pasted: Str, on.close) {
           <input type="checkbox" checked={edit @is_same_dig}/>"It's the same dig, so keep the paint"
         </label>
       }
+      <small class="muted">
+        "This replaces the open job. To keep a copy of that, use Save job first."
+      </small>
       <footer>
         <uploads.FileButton
           class="ghost"

@@ -21,6 +21,7 @@ pub view Profile(feature: Feature, job: Job) {
     <figcaption>
       <strong>{feature.name()}</strong>
       " Thinnest: {wording.thickness(wall, job.pipe.unit)} · Loss: {wording.loss(wall, job.pipe)}"
+      if feature.measure.suspect is some(reading) { " · Doubtful: {job.pipe.unit.show(reading)}" }
     </figcaption>
     <div class="drawings">
       <Plot feature={feature} pipe={job.pipe}/>

@@ -17,6 +17,7 @@ test "the profile plots each column's thinnest reading, for whichever group is p
   expect path_of(tab, ".cut .shade-4").starts_with("M0.00 -65.00A65 65 0 0 1 45.96 -45.96")
 
   drag_over(tab, [(12, 2)])
+  expect tab.texts(css("figcaption")) == ["G2 Thinnest: ≤ 5 mm · Loss: ≥ 50% · Doubtful: 3 mm"]
   expect path_of(tab, ".river-bottom") == "M0 -5000h1V-8000h1"
   expect tab.attribute(css(".suspect"), "style") == "left: 25%; bottom: 30%;"
 

@@ -1,5 +1,6 @@
 .sheet { min-width: 0; background: white; color: var(--foreground); overflow-wrap: break-word; }
 .sheet > * { --background: white; }
+.sheet :global(.profile) { margin-bottom: 0.9rem; }
 header { display: flex; flex-wrap: wrap; align-items: center; justify-content: space-between; gap: 1rem; padding-bottom: 0.9rem; border-bottom: 2px solid; }
 h2 { margin: 0; font-size: 1.6rem; overflow-wrap: anywhere; }
 h3 { margin: 1.6rem 0 0.7rem; padding-bottom: 0.25rem; border-bottom: 1px solid var(--border); font-size: 1rem; break-after: avoid; }

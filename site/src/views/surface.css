@@ -4,5 +4,6 @@
 .stroke[data-tool="weld"] { fill: var(--weld); }
 .stroke[data-tool="doubtful"] { fill: var(--doubt); }
 .stroke.erasing { fill: #0f172a; fill-opacity: 0.3; }
-.cursor { fill: none; stroke: #0f172a; stroke-width: 2; vector-effect: non-scaling-stroke; }
+.cursor, .picked { fill: none; stroke: #0f172a; stroke-width: 2; vector-effect: non-scaling-stroke; }
+.picked { stroke: var(--steel); }
 path { pointer-events: none; }

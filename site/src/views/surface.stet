@@ -94,6 +94,9 @@ pub view Surface() {
         d={shapes.squares(stroke.cells.keys())}
       />
     }
-    if painting.cursor is some(cell) { <path id="cursor" class="cursor" d={shapes.squares([cell])}/> }
+    if painting.picked is some(cell) { <path class="picked" d={shapes.squares([cell])}/> }
+    if painting.cursor is some(cell) {
+      <path id="cursor" class="cursor" d={shapes.squares([cell])}/>
+    }
   </svg>
 }
