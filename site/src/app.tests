@@ -1,5 +1,5 @@
 import test_tabs { css, open_tab }
-import ./driving { open_job, three_groups }
+import ./driving { drag_over, open_job, three_groups }
 
 with test_tabs
 
@@ -20,4 +20,29 @@ test "both screens fit a phone" {
 test "clicking and typing at random breaks nothing" {
   set_time_limit(120s)
   open_job(three_groups()).run_random_steps(80)
+}
+
+// 400 columns and 100 rows, with 200 pits of 4 by 4 cells.
+fn largest_grid() -> Text {
+  rows = List.filled_by(100, row => {
+    List.filled_by(400, column => if column % 20 is 8..=11 and row % 10 < 4 {
+      "5.5"
+    } else {
+      "9.4"
+    })
+  })
+
+  rows.map(row => row.join("\t")).join("\n")
+}
+
+test "the largest grid goes from a paste to a sheet" {
+  set_time_limit(120s)
+  tab = open_tab("/")
+  tab.paste(css(".surface"), largest_grid())
+  tab.click("Use these readings")
+  tab.click("Auto-paint")
+  tab.click("Sleeve G1")
+  drag_over(tab, [(9, 1), (10, 2)])
+  tab.click("Review sheet")
+  expect tab.texts(css(".totals dd")) == ["200", "1 of 1", "1", "5.5 mm"]
 }
