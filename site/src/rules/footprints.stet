@@ -42,6 +42,12 @@ pub fn Footprint.around(group: Group, rows: RowCount) -> Footprint {
 }
 
 pub fn Footprint.cells_in(self, column: Column) -> List<Cell> {
+  claim every row: Row {
+    if row < @arc.rows and @arc.has(row) {
+      result[(row - @arc.top).floor_mod(@arc.rows)] == Cell { column, row }
+    }
+  }
+
   List.filled_by(@arc.count, step => Cell { column, row: (@arc.top + step) % @arc.rows })
 }
 
