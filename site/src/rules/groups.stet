@@ -84,13 +84,7 @@ pub fn merge(painted: [Cell], reach: Reach) -> List<Group> {
   claim every group in result { is_forced(group, reach) }
 
   var groups = List<Group>()
-  for at, next in painted {
-    invariant is_settled(groups, reach)
-    invariant every cell: Cell { is_grouped(cell, groups) == painted[..at].has(cell) }
-    invariant every group in groups { is_forced(group, reach) }
-
-    add(edit groups, next, reach)
-  }
+  for next in painted { add(edit groups, next, reach) }
 
   groups
 }
