@@ -8,6 +8,7 @@ import ../rules/lengths { Unit }
 import ../rules/pasting { Arrangement }
 import ../rules/pipe { Pipe }
 import ../rules/wording
+import ../state/commands
 import ../state/painting
 import ../state/store
 import ./map { Thumbnail }
@@ -62,6 +63,7 @@ pub view PasteDialog(pasted: Str, on.close) {
     } else {
       store.change(job => job = job.next(pipe, grid))
       painting.pick_tool(:corrosion)
+      commands.show(:map)
     }
 
     on.close()

@@ -1,11 +1,12 @@
-import test_tabs { css, role }
-import ../driving { open_job, path_of, rows_of, three_groups }
+import test_tabs { css }
+import ../driving { open_job, rows_of, three_groups }
 import ../rules/drawn_jobs { drawn }
 
 with test_tabs
 
 test "pasted readings start a new dig, which Undo takes back" {
   tab = open_job(three_groups())
+  tab.click("Review sheet")
   tab.click("Paste readings")
   tab.type("Readings", "0.375\t0.375\t0.375\n0.375\t0.150\t")
   expect tab.is_visible("3 along × 2 around, 1 missing")

@@ -1,5 +1,5 @@
 .sheet { min-width: 0; background: white; color: var(--foreground); overflow-wrap: break-word; }
-.sheet > * { --background: white; }
+.sheet { --background: white; --row-background: white; }
 .sheet :global(.profile) { margin-bottom: 0.9rem; }
 header { display: flex; flex-wrap: wrap; align-items: center; justify-content: space-between; gap: 1rem; padding-bottom: 0.9rem; border-bottom: 2px solid; }
 h2 { margin: 0; font-size: 1.6rem; overflow-wrap: anywhere; }
@@ -30,5 +30,8 @@ footer { margin-top: 1.6rem; break-inside: avoid; }
 
 @media print {
   aside { display: none; }
-  .sheet { font-size: 0.8rem; }
+  .sheet { padding: 0.25rem 0.75rem; font-size: 0.8rem; }
+
+  /* Paper can't scroll, so long figures wrap and no column is lost. */
+  .sheet :global(td), .sheet :global(th) { font-size: 0.75rem; white-space: normal; }
 }
