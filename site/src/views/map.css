@@ -69,9 +69,12 @@ path { vector-effect: non-scaling-stroke; }
   color: white;
   font-weight: 600;
   line-height: 1.35;
+  white-space: nowrap;
 }
 .tag.continued { top: 0; }
 .tag.current { background: var(--steel); }
+.tag.uncovered { background: #b91c1c; }
+.tag.uncovered.at-end { translate: -80% -100%; }
 
 /* The axes stay in view while a zoomed map scrolls. */
 .clock, .ruler { position: sticky; z-index: 1; background: var(--background); color: var(--muted-foreground); }

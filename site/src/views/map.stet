@@ -133,14 +133,18 @@ view Paint(job: Job) {
 view Tag(feature: Feature, whole: Span, is_current: Bool) {
   arc = feature.footprint.arc
   left = percent(feature.span.start, whole)
+  is_uncovered = feature.repair is :unmet(_)
 
   <span
     class="tag"
     class.current={is_current}
+    class.uncovered={is_uncovered}
+    class.at-end={left > 88.0}
     style.left="{left}%"
     style.top="{percent(arc.top, Span { start: 0, end: arc.rows })}%"
   >
     {feature.name()}
+    if is_uncovered { " not covered" }
   </span>
   if arc.crosses_seam() {
     <span class="tag continued" class.current={is_current} style.left="{left}%">

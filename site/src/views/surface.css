@@ -1,4 +1,5 @@
 .surface { position: absolute; inset: 0; width: 100%; height: 100%; cursor: pointer; }
+.surface:focus:not(:focus-visible) { outline: none; }
 .surface.painting { cursor: crosshair; touch-action: none; }
 .stroke { fill: #c2410c; fill-opacity: 0.55; shape-rendering: crispEdges; }
 .stroke[data-tool="weld"] { fill: var(--weld); }

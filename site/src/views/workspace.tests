@@ -10,7 +10,7 @@ test "a group that no stock sleeve covers says what it needs" {
   enter(tab, "Stock lengths", "150")
   tab.click("Cover G1 with a sleeve")
   reason = "No stock sleeve is long enough. It needs at least 200 mm, from 50 to 250 mm."
-  expect tab.texts(css(".alert")) == [reason]
+  expect tab.texts(css(".alert")) == [reason] and tab.texts(css(".tag")) == ["G1 not covered"]
   expect tab.texts(css(".points span")) == ["G1", "It isn't covered. {reason}"]
   enter(tab, "Stock lengths", "150 200")
   expect tab.count(css(".alert")) == 0 and tab.texts(css(".sleeve")) == ["S1 · 200"]
