@@ -16,6 +16,11 @@ test "a gap in the readings is raised whether it's in a group, near one or far a
   ]
 }
 
+test "a missing reading just across the seam from a group is raised" {
+  expect remarks_on("5c\n10\n-\n10\n-")[0]
+    .starts_with("G1: 1 reading is missing or doubtful within")
+}
+
 test "an uncovered group and a deep pit come first, even if the pit is doubtful" {
   expect remarks_on("2cd 10 10 10 5cs") == [
     "G1: A reading shows 80% of the wall gone.",

@@ -38,6 +38,12 @@ test "a sleeve doesn't end in a group that isn't selected" {
   expect plan(site, [span(50, 60)], 1).sleeves == [span(45, 85)]
 }
 
+test "a longer sleeve is used if the cheaper one would crowd out the next" {
+  // Alone, the first group would take 45 to 75, and the second's sleeve has to start by 76.
+  site = dig([span(50, 60), span(81, 91)], [span(33, 42)], [30, 40])
+  expect sleeves_for(site) == [span(28, 68), span(71, 101)]
+}
+
 expect why_not(dig([span(4, 10)], [], [30])) == :past_grid
 expect why_not(dig([span(50, 60)], [span(0, 200)], [30])) == :past_grid
 expect why_not(dig([span(50, 80)], [], [30])) == :too_long(span(45, 85))

@@ -1,5 +1,6 @@
 import test_tabs { css }
 import ../driving { drag_over, enter, open_job, rows_of, three_groups }
+import ../rules/drawn_jobs { drawn }
 
 with test_tabs
 
@@ -45,4 +46,11 @@ test "an entry that can't be read changes nothing, and says so" {
   enter(tab, "Weld clearance", "0")
   expect tab.is_visible("“0” wasn't used. Enter a number above 0.")
   expect tab.value("Weld clearance") == "50" and tab.is_disabled("Undo")
+}
+
+test "the threshold decides what auto-paint takes" {
+  tab = open_job(drawn("10 10 10 8 7 6"))
+  enter(tab, "Loss that counts as thin, %", "30")
+  tab.click("Auto-paint")
+  expect tab.is_visible("Painted as corrosion: 2 thin and 0 missing.")
 }
