@@ -15,6 +15,15 @@ pub type Column = Int where 0 <= it < max_columns
 
 pub data Cell is Json { column: Column, row: Row }
 
+// The whole columns that lie between two cells, going downstream from the first.
+pub spec fn columns_between(from: Cell, to: Cell) -> Int { max(to.column - from.column - 1, 0) }
+
+// The whole rows that lie between two cells, either directly or across the top seam.
+pub spec fn rows_between(a: Cell, b: Cell, rows: RowCount) -> Int {
+  (upper, lower) = (min(a.row, b.row), max(a.row, b.row))
+  max(min(lower - upper - 1, upper + (rows - 1 - lower)), 0)
+}
+
 // `readings` goes row by row, and has none where a reading is missing.
 pub data Grid is Json { rows: RowCount, columns: ColumnCount, readings: List<Length?> }
   where readings.size == rows * columns and readings.size <= max_cells

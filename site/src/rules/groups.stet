@@ -3,7 +3,7 @@
 // Two groups interact if they're within reach both along the pipe and around it. Each direction is
 // measured between the groups as wholes, so a merged group can reach a patch that neither of its
 // parts could. That's why merging has to repeat.
-import ./grid { Cell, Column, Row }
+import ./grid { Cell, Column, Row, columns_between, rows_between }
 import ./spacing { Reach }
 
 part proofs/groups
@@ -49,7 +49,23 @@ fn are_near(a: Row, b: Row, reach: Reach) -> Bool {
   min(apart, reach.rows - apart) - 1 <= reach.around
 }
 
+// The rule, for any two sets of cells. Neither lies wholly out of reach downstream of the other,
+// and some row of one is within reach of some row of the other, one way round or the other.
+pub spec fn are_in_reach(a: [Cell], b: [Cell], reach: Reach) -> Bool {
+  (any p in a {
+    any q in b { columns_between(p, q) <= reach.along }
+  })
+    and (any p in a {
+      any q in b { columns_between(q, p) <= reach.along }
+    })
+    and (any p in a {
+      any q in b { rows_between(p, q, reach.rows) <= reach.around }
+    })
+}
+
 pub fn interact(a: Group, b: Group, reach: Reach) -> Bool {
+  claim result == are_in_reach(a.cells, b.cells, reach)
+
   b.first - a.last - 1 <= reach.along
     and a.first - b.last - 1 <= reach.along
     and a.rows.any(mine => b.rows.any(theirs => are_near(mine, theirs, reach)))
@@ -57,7 +73,9 @@ pub fn interact(a: Group, b: Group, reach: Reach) -> Bool {
 
 pub spec fn is_settled(groups: [Group], reach: Reach) -> Bool {
   every i in 0..groups.size {
-    every j in 0..groups.size { i == j or not interact(groups[i], groups[j], reach) }
+    every j in 0..groups.size {
+      i == j or not are_in_reach(groups[i].cells, groups[j].cells, reach)
+    }
   }
 }
 
@@ -65,17 +83,30 @@ pub spec fn is_grouped(cell: Cell, groups: [Group]) -> Bool {
   any group in groups { group.cells.has(cell) }
 }
 
-// The rule leaves no choice: any grouping in which no two groups interact has these cells together.
+// The rule leaves no choice: however these cells are shared out among sets that are out of each
+// other's reach, one set has them all.
 pub spec fn is_forced(group: Group, reach: Reach) -> Bool {
-  every others: List<Group> {
-    if is_settled(others, reach) and (every cell in group.cells { is_grouped(cell, others) }) {
-      any other in others { is_part_of(group, other) }
+  every sets: List<List<Cell>> {
+    if are_out_of_reach(sets, reach) and is_among(group.cells, sets) {
+      any set in sets { is_part_of(group.cells, set) }
     }
   }
 }
 
-pub spec fn is_part_of(group: Group, whole: Group) -> Bool {
-  every cell in group.cells { whole.cells.has(cell) }
+pub spec fn are_out_of_reach(sets: [List<Cell>], reach: Reach) -> Bool {
+  every i in 0..sets.size {
+    every j in 0..sets.size { i == j or not are_in_reach(sets[i], sets[j], reach) }
+  }
+}
+
+pub spec fn is_among(cells: [Cell], sets: [List<Cell>]) -> Bool {
+  every cell in cells {
+    any set in sets { set.has(cell) }
+  }
+}
+
+pub spec fn is_part_of(cells: [Cell], whole: [Cell]) -> Bool {
+  every cell in cells { whole.has(cell) }
 }
 
 pub fn merge(painted: [Cell], reach: Reach) -> List<Group> {

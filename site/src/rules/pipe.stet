@@ -14,7 +14,13 @@ pub data Pipe is Json {
 }
 
 // It's rounded down, so a borderline gap around the pipe merges.
-pub fn Pipe.circumference(self) -> Int { @diameter * 3_141_592_653 / 1_000_000_000 }
+pub fn Pipe.circumference(self) -> Int {
+  // Pi lies between these two fractions, so this is short by less than two thousandths.
+  claim result * 33_102 <= @diameter * 103_993
+  claim (result + 2) * 33_215 > @diameter * 104_348
+
+  @diameter * 3_141_592_653 / 1_000_000_000
+}
 
 // From the upstream edge of the first column to the downstream edge of the last.
 pub fn Pipe.span(self, first: Column, last: Column) -> Span {

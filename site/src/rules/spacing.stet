@@ -29,7 +29,11 @@ pub fn Distance.write(self) -> Text {
   }
 }
 
+// A multiple of the wall is rounded up to the next thousandth, so a borderline gap merges.
 pub fn Distance.length(self, pipe: Pipe) -> Int {
+  claim if self is :fixed(length) { result == length }
+  claim if self is :walls(count) { 0 <= result * 1000 - count * pipe.wall < 1000 }
+
   match self {
     :fixed(length) => length
     :walls(count) => (count * pipe.wall).ceil_div(lengths.one)

@@ -6,37 +6,28 @@ spec fn is_union(both: Group, a: Group, b: Group) -> Bool {
   }
 }
 
-// Groups that interact still do once they've grown.
-proof fn growing_keeps_interaction(
-  a: Group,
-  b: Group,
-  grown_a: Group,
-  grown_b: Group,
-  reach: Reach,
-) {
-  require interact(a, b, reach) and is_part_of(a, grown_a) and is_part_of(b, grown_b)
-  claim interact(grown_a, grown_b, reach)
-
-  prove every row in a.rows { grown_a.rows.has(row) }
-  prove every row in b.rows { grown_b.rows.has(row) }
+// Sets that are in reach still are once they've grown.
+proof fn growing_keeps_reach(a: [Cell], b: [Cell], grown_a: [Cell], grown_b: [Cell], reach: Reach) {
+  require are_in_reach(a, b, reach) and is_part_of(a, grown_a) and is_part_of(b, grown_b)
+  claim are_in_reach(grown_a, grown_b, reach)
 }
 
 proof fn joining_is_forced(a: Group, b: Group, both: Group, reach: Reach) {
   require is_forced(a, reach) and is_forced(b, reach)
-  require interact(a, b, reach) and is_union(both, a, b)
+  require are_in_reach(a.cells, b.cells, reach) and is_union(both, a, b)
   claim is_forced(both, reach)
 
-  prove every others: List<Group> {
-    if is_settled(others, reach) and (every cell in both.cells { is_grouped(cell, others) }) {
-      any other in others { is_part_of(both, other) }
+  prove every sets: List<List<Cell>> {
+    if are_out_of_reach(sets, reach) and is_among(both.cells, sets) {
+      any set in sets { is_part_of(both.cells, set) }
     }
   } by {
-    prove every cell in a.cells { is_grouped(cell, others) }
-    prove every cell in b.cells { is_grouped(cell, others) }
-    if others.find_where(other => is_part_of(a, other)) is some(i)
-        and others.find_where(other => is_part_of(b, other)) is some(j) {
-      growing_keeps_interaction(a, b, others[i], others[j], reach)
-      prove is_part_of(both, others[i])
+    prove is_among(a.cells, sets)
+    prove is_among(b.cells, sets)
+    if sets.find_where(set => is_part_of(a.cells, set)) is some(i)
+        and sets.find_where(set => is_part_of(b.cells, set)) is some(j) {
+      growing_keeps_reach(a.cells, b.cells, sets[i], sets[j], reach)
+      prove is_part_of(both.cells, sets[i])
     }
   }
 }
