@@ -6,8 +6,11 @@ import ./job { Job }
 import ./lengths { Span }
 import ./planner { Shortfall }
 import ./profiles { Measure, Station }
+import ./requirements { belong_together, clears, qualify, shelters, touch }
 import ./sleeves { Layout, Site }
 import ./spacing { Reach }
+
+part proofs/assessment
 
 // A group that isn't selected may still lie under a neighbor's sleeve.
 pub type Repair = sleeve(Size) | unmet(Shortfall) | not_selected
@@ -36,23 +39,28 @@ pub fn Assessment.features_under(self, sleeve: Size) -> List<Feature> {
 
 pub fn reach(job: Job) -> Reach { job.company.spacing.reach(job.pipe, job.grid.rows) }
 
-// Whether the sleeve runs on for the margin at both sides of this cell.
-pub spec fn shelters(sleeve: Span, cell: Cell, job: Job) -> Bool {
-  start = job.pipe.origin + cell.column * job.pipe.pitch
-  margin = job.company.sleeves.margin
-  sleeve.start + margin <= start and start + job.pipe.pitch + margin <= sleeve.end
-}
-
-// Whether this position is at least the weld clearance away from this cell.
-pub spec fn clears(position: Int, cell: Cell, job: Job) -> Bool {
-  start = job.pipe.origin + cell.column * job.pipe.pitch
-  clearance = job.company.sleeves.clearance
-  position + clearance <= start or start + job.pipe.pitch + clearance <= position
-}
-
 pub fn assess(job: Job) -> Assessment {
+  // The groups have all of the painted corrosion, and nothing else.
   claim every cell in job.marks.corrosion {
     any feature in result.features { feature.cells.has(cell) }
+  }
+
+  claim every feature in result.features {
+    feature.cells.size > 0 and (every cell in feature.cells { job.marks.corrosion.has(cell) })
+  }
+
+  // Merging has gone on until no two qualify, and no further.
+  claim every i, a in result.features {
+    every j, b in result.features { i == j or not qualify(a.cells, b.cells, job) }
+  }
+
+  claim every feature in result.features { belong_together(feature.cells, job) }
+
+  // Whatever the distances, no cell is in two groups, and no patch is split, even by the top seam.
+  claim every i, a in result.features {
+    every j, b in result.features { i == j or not touch(a.cells, b.cells, job) }
+  } by {
+    touching_qualifies(a.cells, b.cells, job)
   }
 
   claim every feature in result.features {
@@ -76,10 +84,19 @@ pub fn assess(job: Job) -> Assessment {
 
 // They're in order from upstream, whatever order they were painted in.
 fn find_groups(job: Job) -> List<Group> {
-  claim every cell in job.marks.corrosion { groups.is_grouped(cell, result) }
+  claim every cell: Cell {
+    groups.is_grouped(cell, result) == job.marks.corrosion.has(cell)
+  }
+
+  claim every i, a in result {
+    every j, b in result { i == j or not qualify(a.cells, b.cells, job) }
+  }
+
+  claim every group in result { belong_together(group.cells, job) }
 
   var found = groups.merge(job.marks.corrosion.keys(), reach(job))
   found.sort_by(group => (group.first, group.rows.keys().min() else 0))
+  proof merged_by_the_distances(found, job)
   found
 }
 

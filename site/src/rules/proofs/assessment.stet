@@ -1,0 +1,34 @@
+part of assessment
+
+// Counting cells against the reach comes to the same as measuring the pipe against the distances.
+proof fn reach_is_the_distances(a: [Cell], b: [Cell], job: Job) {
+  claim groups.are_in_reach(a, b, reach(job)) == qualify(a, b, job)
+}
+
+proof fn merged_by_the_distances(found: [Group], job: Job) {
+  require groups.is_settled(found, reach(job))
+  require every group in found { groups.is_forced(group, reach(job)) }
+  claim every i, a in found {
+    every j, b in found { i == j or not qualify(a.cells, b.cells, job) }
+  } by {
+    reach_is_the_distances(a.cells, b.cells, job)
+  }
+
+  claim every group in found { belong_together(group.cells, job) }
+
+  prove every sets: List<List<Cell>> {
+    if requirements.none_qualify(sets, job) { groups.are_out_of_reach(sets, reach(job)) }
+  } by {
+    prove every a in sets {
+      every b in sets { groups.are_in_reach(a, b, reach(job)) == qualify(a, b, job) }
+    } by {
+      reach_is_the_distances(a, b, job)
+    }
+  }
+}
+
+proof fn touching_qualifies(a: [Cell], b: [Cell], job: Job) {
+  claim if touch(a, b, job) { qualify(a, b, job) }
+
+  reach_is_the_distances(a, b, job)
+}
