@@ -1,5 +1,5 @@
 // Takes a job from its paint to its numbered groups and their sleeves.
-import ./footprints { Footprint }
+import ./footprints { Footprint, is_box_of }
 import ./grid { Cell }
 import ./groups { Group }
 import ./job { Job }
@@ -61,6 +61,10 @@ pub fn assess(job: Job) -> Assessment {
     every j, b in result.features { i == j or not touch(a.cells, b.cells, job) }
   } by {
     touching_qualifies(a.cells, b.cells, job)
+  }
+
+  claim every feature in result.features {
+    is_box_of(feature.footprint, feature.cells, job.grid.rows)
   }
 
   claim every feature in result.features {
@@ -132,7 +136,9 @@ fn welded_columns(job: Job) -> List<grid.Column> {
 
 fn describe(group: Group, number: Int, job: Job, layout: Layout, landings: [Span]) -> Feature {
   proved require layout.site.rules == job.company.sleeves
+  proved require every cell in group.cells { job.grid.has(cell) }
   claim result.cells == group.cells
+  claim is_box_of(result.footprint, group.cells, job.grid.rows)
   claim if result.repair is :sleeve(at) {
     every cell in group.cells { shelters(layout.sleeves[at], cell, job) }
   }

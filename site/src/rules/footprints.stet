@@ -2,8 +2,10 @@
 import ./grid { Cell, Column, Row, RowCount }
 import ./groups { Group }
 
+part proofs/footprints
+
 // `count` rows, clockwise from `top`, on a pipe that has `rows` in all.
-pub data Arc { top: Row, count: Int, rows: RowCount } where 1 <= count <= rows
+pub data Arc { top: Row, count: Int, rows: RowCount } where top < rows and 1 <= count <= rows
 
 pub fn Arc.has(self, row: Row) -> Bool { (row - @top).floor_mod(@rows) < @count }
 pub fn Arc.is_ring(self) -> Bool { @count == @rows }
@@ -12,15 +14,29 @@ pub fn Arc.crosses_seam(self) -> Bool { @top + @count > @rows }
 // The shortest arc that has all of these rows.
 pub fn Arc.around(taken: [Row], rows: RowCount) -> Arc {
   require not taken.is_empty()
-  claim every row in taken { result.has(row) }
+  proved require every row in taken { row < rows }
+  claim result.rows == rows and (every row in taken { result.has(row) })
+  claim every other: Arc {
+    if other.rows == rows and (every row in taken { other.has(row) }) {
+      result.count <= other.count
+    }
+  }
 
   var shortest = Arc { top: 0, count: rows, rows }
-  for top in taken {
+  for at, top in taken {
+    invariant every tried in taken[..at] { needs(tried, shortest.count, taken, rows) }
+
     var count = 1
-    for row in taken { count = max(count, (row - top).floor_mod(rows) + 1) }
+    for row in taken {
+      invariant needs(top, count, taken, rows)
+
+      count = max(count, (row - top).floor_mod(rows) + 1)
+    }
+
     if count < shortest.count { shortest = Arc { top, count, rows } }
   }
 
+  proof no_arc_is_shorter(shortest.count, taken, rows)
   shortest
 }
 
@@ -30,9 +46,30 @@ pub fn Footprint.has(self, cell: Cell) -> Bool {
   @first <= cell.column <= @last and @arc.has(cell.row)
 }
 
+// Whether a cell is in this box, which may run on across the top seam.
+pub spec fn is_inside(cell: Cell, box: Footprint) -> Bool {
+  Arc { top, count, rows } = box.arc
+  box.first <= cell.column <= box.last
+    and cell.row < rows
+    and (top <= cell.row < top + count or cell.row + rows < top + count)
+}
+
+// Whether this box holds all of these cells, and no shorter or narrower one would.
+pub spec fn is_box_of(box: Footprint, cells: [Cell], rows: RowCount) -> Bool {
+  box.arc.rows == rows
+    and (every cell in cells { is_inside(cell, box) })
+    and (every other: Footprint {
+      if other.arc.rows == rows and (every cell in cells { is_inside(cell, other) }) {
+        other.first <= box.first and box.last <= other.last and box.arc.count <= other.arc.count
+      }
+    })
+}
+
 pub fn Footprint.around(group: Group, rows: RowCount) -> Footprint {
+  proved require every cell in group.cells { cell.row < rows }
   claim every cell in group.cells { result.has(cell) }
   claim result.first == group.first and result.last == group.last
+  claim is_box_of(result, group.cells, rows)
 
   Footprint {
     first: group.first,
@@ -48,10 +85,17 @@ pub fn Footprint.cells_in(self, column: Column) -> List<Cell> {
     }
   }
 
+  claim every cell: Cell {
+    result.has(cell) == is_inside(cell, Footprint { ..self, first: column, last: column })
+  }
+
   List.filled_by(@arc.count, step => Cell { column, row: (@arc.top + step) % @arc.rows })
 }
 
 pub fn Footprint.cells(self) -> List<Cell> {
+  claim every cell: Cell { result.has(cell) == is_inside(cell, self) }
+  claim result.size == (@last - @first + 1) * @arc.count
+
   var cells = List<Cell>()
   for column in @first..=@last { cells.append(@cells_in(column)) }
   cells
