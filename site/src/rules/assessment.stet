@@ -6,7 +6,7 @@ import ./job { Job }
 import ./lengths { Span }
 import ./planner { Shortfall }
 import ./profiles { Measure, Station }
-import ./requirements { belong_together, clears, qualify, shelters, touch }
+import ./requirements { belong_together, clears, qualify, reports_the_readings, shelters, touch }
 import ./sleeves { Layout, Site }
 import ./spacing { Reach }
 
@@ -63,8 +63,20 @@ pub fn assess(job: Job) -> Assessment {
     touching_qualifies(a.cells, b.cells, job)
   }
 
+  // A group's figures are those of all the metal in the smallest box that holds it.
   claim every feature in result.features {
     is_box_of(feature.footprint, feature.cells, job.grid.rows)
+      and reports_the_readings(feature, job)
+  }
+
+  // Corrosion that's unread or doubted never has an exact figure, in its group or in its column.
+  claim every feature in result.features {
+    every cell in feature.cells {
+      if job.grid.reading(cell) is none or job.marks.doubtful.has(cell) {
+        feature.measure.wall is not :exactly(_)
+          and feature.profile[cell.column - feature.footprint.first].measure.wall is not :exactly(_)
+      }
+    }
   }
 
   claim every feature in result.features {
@@ -139,6 +151,7 @@ fn describe(group: Group, number: Int, job: Job, layout: Layout, landings: [Span
   proved require every cell in group.cells { job.grid.has(cell) }
   claim result.cells == group.cells
   claim is_box_of(result.footprint, group.cells, job.grid.rows)
+  claim reports_the_readings(result, job)
   claim if result.repair is :sleeve(at) {
     every cell in group.cells { shelters(layout.sleeves[at], cell, job) }
   }
@@ -152,7 +165,7 @@ fn describe(group: Group, number: Int, job: Job, layout: Layout, landings: [Span
     patches: footprints.count_patches(group.cells, job.grid.rows),
     footprint,
     span,
-    measure: profiles.measure(footprint.cells(), job.grid.value, job.marks.doubtful),
+    measure: profiles.measure_box(footprint, job.grid.value, job.marks.doubtful),
     profile: profiles.profile(footprint, job.grid.value, job.marks.doubtful),
     is_selected: is_wanted,
     repair: match layout.sleeve_over(span) {

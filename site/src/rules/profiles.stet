@@ -1,5 +1,5 @@
 // What the readings say about the wall, and no more than that.
-import ./footprints { Footprint }
+import ./footprints { Footprint, is_inside }
 import ./grid { Cell, Column, Grid }
 import ./lengths { Length }
 
@@ -8,6 +8,12 @@ import ./lengths { Length }
 pub type Wall = exactly(Length) | at_most(Length) | unknown
 
 pub fn Wall.reading(self) -> Length? {
+  claim if result is some(figure) {
+    self == :exactly(figure) or self == :at_most(figure)
+  } else {
+    self == :unknown
+  }
+
   match self {
     :exactly(reading) | :at_most(reading) => reading
     :unknown => none
@@ -19,10 +25,66 @@ pub fn Wall.reading(self) -> Length? {
 pub data Measure { wall: Wall, suspect: Length?, missing: Int, doubtful: Int }
 
 pub fn Measure.worst(self) -> Length? {
+  claim result == @suspect or result == @wall.reading()
+
   if @suspect is none { @wall.reading() } else { @suspect }
 }
 
-pub fn measure(cells: [Cell], grid: Grid, doubted: Set<Cell>) -> Measure {
+pub spec fn is_trusted(cell: Cell, grid: Grid, doubted: Set<Cell>) -> Bool {
+  grid.has(cell) and grid.reading(cell) is not none and not doubted.has(cell)
+}
+
+// Whether this reading was really taken in the box, in a cell that's doubted or in one that isn't.
+pub spec fn was_taken(
+  reading: Length,
+  is_doubted: Bool,
+  box: Footprint,
+  grid: Grid,
+  doubted: Set<Cell>,
+) -> Bool {
+  any cell: Cell {
+    is_inside(cell, box)
+      and grid.has(cell)
+      and grid.reading(cell) == reading
+      and doubted.has(cell) == is_doubted
+  }
+}
+
+// Whether a measure owns up to one cell: to its reading, to the lack of one, and to any doubt.
+pub spec fn allows_for(found: Measure, cell: Cell, grid: Grid, doubted: Set<Cell>) -> Bool {
+  grid.has(cell) and match grid.reading(cell) {
+    none => found.wall is not :exactly(_) and found.missing > 0
+    some(reading) if doubted.has(cell) => found.wall is not :exactly(_)
+      and found.doubtful > 0
+      and found.worst() is some(worst)
+      and worst <= reading
+    some(reading) => found.wall.reading() is some(thinnest) and thinnest <= reading
+  }
+}
+
+// Whether a measure says what the readings in a box do, and is neither better nor worse.
+pub spec fn is_true_of(found: Measure, box: Footprint, grid: Grid, doubted: Set<Cell>) -> Bool {
+  (every cell: Cell {
+    if is_inside(cell, box) { allows_for(found, cell, grid, doubted) }
+  })
+    and (found.wall is :exactly(_)
+      or (any cell: Cell { is_inside(cell, box) and not is_trusted(cell, grid, doubted) }))
+    and (if found.wall.reading() is some(thinnest) {
+      was_taken(thinnest, false, box, grid, doubted)
+    })
+    and (if found.suspect is some(suspect) {
+      was_taken(suspect, true, box, grid, doubted)
+        and (if found.wall.reading() is some(thinnest) { suspect < thinnest })
+    })
+}
+
+pub fn measure_box(box: Footprint, grid: Grid, doubted: Set<Cell>) -> Measure {
+  claim is_true_of(result, box, grid, doubted)
+
+  measure(box.cells(), grid, doubted)
+}
+
+fn measure(cells: [Cell], grid: Grid, doubted: Set<Cell>) -> Measure {
   require every cell in cells { grid.has(cell) }
 
   // The wall is called exact only if every cell has a reading that nobody doubts.
@@ -44,6 +106,12 @@ pub fn measure(cells: [Cell], grid: Grid, doubted: Set<Cell>) -> Measure {
   // No reading at all, trusted or not, is thinner than the worst that's reported.
   claim every cell in cells {
     if grid.reading(cell) is some(reading) { result.worst() is some(worst) and worst <= reading }
+  }
+
+  // A suspect is a doubtful reading that was really taken, and is thinner than the trusted ones.
+  claim if result.suspect is some(thinner) {
+    (any cell in cells { grid.reading(cell) == thinner and doubted.has(cell) })
+      and (if result.wall.reading() is some(thinnest) { thinner < thinnest })
   }
 
   trusted = thinnest_of(cells.filter(cell => not doubted.has(cell)), grid)
@@ -83,8 +151,19 @@ pub fn profile(footprint: Footprint, grid: Grid, doubted: Set<Cell>) -> List<Sta
     }
   }
 
+  claim every step, station in result {
+    station.column == footprint.first + step
+      and is_true_of(
+        station.measure,
+        Footprint { ..footprint, first: station.column, last: station.column },
+        grid,
+        doubted,
+      )
+  }
+
   List.filled_by(footprint.last - footprint.first + 1, step => {
     column = footprint.first + step
-    Station { column, measure: measure(footprint.cells_in(column), grid, doubted) }
+    slice = Footprint { ..footprint, first: column, last: column }
+    Station { column, measure: measure_box(slice, grid, doubted) }
   })
 }

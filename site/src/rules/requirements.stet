@@ -1,8 +1,11 @@
 // The rules as an engineer would check them, from a job's paint and settings alone. The claims of
 // `assess` are written in these terms. No code calls them, so a slip there can't change them too.
+import ./assessment { Feature }
+import ./footprints { Footprint }
 import ./grid { Cell, columns_between, rows_between }
 import ./job { Job }
 import ./lengths { Span }
+import ./profiles { is_true_of }
 import ./groups
 
 // Whether the gap from one cell downstream to another is within the company's distance.
@@ -52,6 +55,22 @@ pub spec fn belong_together(cells: [Cell], job: Job) -> Bool {
       any set in sets { groups.is_part_of(cells, set) }
     }
   }
+}
+
+// Whether a group's figure is true of its box, and each point of its profile of one column of that.
+pub spec fn reports_the_readings(feature: Feature, job: Job) -> Bool {
+  (box, readings, doubted) = (feature.footprint, job.grid.value, job.marks.doubtful)
+  is_true_of(feature.measure, box, readings, doubted)
+    and feature.profile.size == box.last - box.first + 1
+    and (every step, station in feature.profile {
+      station.column == box.first + step
+        and is_true_of(
+          station.measure,
+          Footprint { ..box, first: station.column, last: station.column },
+          readings,
+          doubted,
+        )
+    })
 }
 
 // Whether the sleeve runs on for the margin at both sides of this cell.
