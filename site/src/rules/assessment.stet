@@ -6,7 +6,10 @@ import ./job { Job }
 import ./lengths { Span }
 import ./planner { Shortfall }
 import ./profiles { Measure, Station }
-import ./requirements { belong_together, clears, qualify, reports_the_readings, shelters, touch }
+import ./requirements {
+  admits_its_gaps, belong_together, can_be_laid, is_stretch_of, is_ticked, qualify,
+  reports_its_sleeve, reports_the_readings, touch,
+}
 import ./sleeves { Layout, Site }
 import ./spacing { Reach }
 
@@ -69,25 +72,15 @@ pub fn assess(job: Job) -> Assessment {
       and reports_the_readings(feature, job)
   }
 
-  // Corrosion that's unread or doubted never has an exact figure, in its group or in its column.
-  claim every feature in result.features {
-    every cell in feature.cells {
-      if job.grid.reading(cell) is none or job.marks.doubtful.has(cell) {
-        feature.measure.wall is not :exactly(_)
-          and feature.profile[cell.column - feature.footprint.first].measure.wall is not :exactly(_)
-      }
-    }
-  }
+  claim every feature in result.features { admits_its_gaps(feature, job) }
+  claim every feature in result.features { is_stretch_of(feature.span, feature.cells, job) }
+  claim every feature in result.features { feature.is_selected == is_ticked(feature.cells, job) }
+  claim every feature in result.features { reports_its_sleeve(feature, result.sleeves, job) }
 
-  claim every feature in result.features {
-    if feature.repair is :sleeve(at) {
-      every cell in feature.cells { shelters(result.sleeves[at], cell, job) }
-    }
-  }
-
-  claim every sleeve in result.sleeves {
-    every cell in job.marks.weld {
-      clears(sleeve.start, cell, job) and clears(sleeve.end, cell, job)
+  claim every sleeve in result.sleeves { can_be_laid(sleeve, result.features, job) }
+  claim every j in 0..result.sleeves.size {
+    every i in 0..j {
+      result.sleeves[i].end + job.company.sleeves.clearance <= result.sleeves[j].start
     }
   }
 
@@ -121,43 +114,48 @@ fn is_selected(group: Group, job: Job) -> Bool {
 }
 
 fn lay_out(job: Job, found: [Group]) -> Layout {
-  claim result.site.rules == job.company.sleeves
-  claim every sleeve in result.sleeves {
-    every cell in job.marks.weld {
-      clears(sleeve.start, cell, job) and clears(sleeve.end, cell, job)
-    }
-  }
+  claim stands_for(result.site, job, found)
 
-  pipe = job.pipe
-  site = Site {
-    measured: pipe.span(0, job.grid.columns - 1),
-    welds: welded_columns(job).map(column => pipe.span(column, column)),
-    corrosion: found.map(group => pipe.span(group.first, group.last)),
+  targets = found.filter(group => is_selected(group, job)).map(group => span_of(group, job))
+  planner.plan(site_of(job, found), targets, job.pipe.unit.tape_step)
+}
+
+fn span_of(group: Group, job: Job) -> Span { job.pipe.span(group.first, group.last) }
+
+fn site_of(job: Job, found: [Group]) -> Site {
+  claim stands_for(result, job, found)
+
+  Site {
+    measured: job.pipe.span(0, job.grid.columns - 1),
+    welds: welded_columns(job).map(column => job.pipe.span(column, column)),
+    corrosion: found.map(group => span_of(group, job)),
     rules: job.company.sleeves,
   }
-
-  selected = found.filter(group => is_selected(group, job))
-  planner.plan(site, selected.map(group => pipe.span(group.first, group.last)), pipe.unit.tape_step)
 }
 
 fn welded_columns(job: Job) -> List<grid.Column> {
   claim every cell in job.marks.weld { result.has(cell.column) }
+  claim every column in result {
+    any cell in job.marks.weld { cell.column == column }
+  }
 
   Set.of(job.marks.weld.keys().map(cell => cell.column)).keys().sorted()
 }
 
 fn describe(group: Group, number: Int, job: Job, layout: Layout, landings: [Span]) -> Feature {
   proved require layout.site.rules == job.company.sleeves
+  proved require layout.site.corrosion.has(span_of(group, job))
   proved require every cell in group.cells { job.grid.has(cell) }
   claim result.cells == group.cells
   claim is_box_of(result.footprint, group.cells, job.grid.rows)
   claim reports_the_readings(result, job)
-  claim if result.repair is :sleeve(at) {
-    every cell in group.cells { shelters(layout.sleeves[at], cell, job) }
-  }
+  claim admits_its_gaps(result, job)
+  claim is_stretch_of(result.span, group.cells, job)
+  claim result.is_selected == is_ticked(group.cells, job)
+  claim reports_its_sleeve(result, layout.sleeves, job)
 
   footprint = Footprint.around(group, job.grid.rows)
-  span = job.pipe.span(group.first, group.last)
+  span = span_of(group, job)
   is_wanted = is_selected(group, job)
   Feature {
     number,

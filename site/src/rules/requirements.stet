@@ -73,6 +73,32 @@ pub spec fn reports_the_readings(feature: Feature, job: Job) -> Bool {
     })
 }
 
+// Corrosion that's unread or doubted never has an exact figure, for its group or for its column.
+pub spec fn admits_its_gaps(feature: Feature, job: Job) -> Bool {
+  every cell in feature.cells {
+    if not profiles.is_trusted(cell, job.grid.value, job.marks.doubtful) {
+      feature.measure.wall is not :exactly(_)
+        and (every station in feature.profile {
+          if station.column == cell.column { station.measure.wall is not :exactly(_) }
+        })
+    }
+  }
+}
+
+// Whether a span runs from the upstream edge of these cells to their downstream edge.
+pub spec fn is_stretch_of(span: Span, cells: [Cell], job: Job) -> Bool {
+  (origin, pitch) = (job.pipe.origin, job.pipe.pitch)
+  (every cell in cells {
+    span.start <= origin + cell.column * pitch <= span.end - pitch
+  })
+    and (any cell in cells { span.start == origin + cell.column * pitch })
+    and (any cell in cells { span.end == origin + cell.column * pitch + pitch })
+}
+
+pub spec fn is_ticked(cells: [Cell], job: Job) -> Bool {
+  any cell in cells { job.marks.selected.has(cell) }
+}
+
 // Whether the sleeve runs on for the margin at both sides of this cell.
 pub spec fn shelters(sleeve: Span, cell: Cell, job: Job) -> Bool {
   start = job.pipe.origin + cell.column * job.pipe.pitch
@@ -85,4 +111,39 @@ pub spec fn clears(position: Int, cell: Cell, job: Job) -> Bool {
   start = job.pipe.origin + cell.column * job.pipe.pitch
   clearance = job.company.sleeves.clearance
   position + clearance <= start or start + job.pipe.pitch + clearance <= position
+}
+
+// Whether these cells are all at least the margin downstream of the sleeve, or all upstream of it.
+pub spec fn avoids(sleeve: Span, cells: [Cell], job: Job) -> Bool {
+  (origin, pitch, margin) = (job.pipe.origin, job.pipe.pitch, job.company.sleeves.margin)
+  (every cell in cells { sleeve.end + margin <= origin + cell.column * pitch })
+    or (every cell in cells { origin + (cell.column + 1) * pitch + margin <= sleeve.start })
+}
+
+pub spec fn covers(sleeve: Span, cells: [Cell], job: Job) -> Bool {
+  every cell in cells { shelters(sleeve, cell, job) }
+}
+
+// Whether a crew could fit this sleeve. It's a stock length, on the grid, with its ends clear of
+// the welds, and each group, ticked or not, is either well under it or well away from it.
+pub spec fn can_be_laid(sleeve: Span, features: [Feature], job: Job) -> Bool {
+  (any length in job.company.sleeves.stock { sleeve.end - sleeve.start == length })
+    and job.pipe.origin <= sleeve.start
+    and sleeve.end <= job.pipe.origin + job.grid.columns * job.pipe.pitch
+    and (every cell in job.marks.weld {
+      clears(sleeve.start, cell, job) and clears(sleeve.end, cell, job)
+    })
+    and (every feature in features {
+      covers(sleeve, feature.cells, job) or avoids(sleeve, feature.cells, job)
+    })
+}
+
+// A group that's called covered is. No sleeve comes near any other, and a ticked one says so.
+pub spec fn reports_its_sleeve(feature: Feature, sleeves: [Span], job: Job) -> Bool {
+  if feature.repair is :sleeve(at) {
+    at < sleeves.size and covers(sleeves[at], feature.cells, job)
+  } else {
+    (feature.repair is :unmet(_)) == feature.is_selected
+      and (every sleeve in sleeves { avoids(sleeve, feature.cells, job) })
+  }
 }

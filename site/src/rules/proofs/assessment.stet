@@ -32,3 +32,15 @@ proof fn touching_qualifies(a: [Cell], b: [Cell], job: Job) {
 
   reach_is_the_distances(a, b, job)
 }
+
+// Whether a site has just this job's grid, welds, groups and rules.
+spec fn stands_for(site: Site, job: Job, found: [Group]) -> Bool {
+  site.rules == job.company.sleeves
+    and site.measured == job.pipe.span(0, job.grid.columns - 1)
+    and (every cell in job.marks.weld { site.welds.has(job.pipe.span(cell.column, cell.column)) })
+    and (every weld in site.welds {
+      any cell in job.marks.weld { weld == job.pipe.span(cell.column, cell.column) }
+    })
+    and site.corrosion.size == found.size
+    and (every at, group in found { site.corrosion[at] == span_of(group, job) })
+}
