@@ -1,0 +1,201 @@
+// A slow, plain account of a whole job. It calls none of the code that it's compared with.
+import math
+import ./assessment { Repair, assess }
+import ./grid { Cell }
+import ./job { Job }
+import ./lengths { Span }
+import ./planner { Shortfall }
+import ./profiles { Measure }
+import ./random_jobs { random_job }
+import ./spacing { Distance }
+
+fn stretch(cells: [Cell], job: Job) -> Span {
+  edges = cells.map(cell => job.pipe.origin + cell.column * job.pipe.pitch).sorted()
+  Span { start: edges[0], end: edges[edges.size - 1] + job.pipe.pitch }
+}
+
+fn limit(distance: Distance, job: Job) -> F64 {
+  match distance {
+    :fixed(length) => F64(length)
+    :walls(count) => (F64(count * job.pipe.wall) / 1000.0).ceil()
+  }
+}
+
+fn should_merge(a: [Cell], b: [Cell], job: Job) -> Bool {
+  (one, other, rows) = (stretch(a, job), stretch(b, job), job.grid.rows)
+  along = max(one.start - other.end, other.start - one.end)
+  if F64(along) > limit(job.company.spacing.along, job) { return false }
+  girth = (F64(job.pipe.diameter) * math.pi).floor()
+  [-rows, 0, rows].any(lap => a.any(p => b.any(q => {
+    F64((p.row + lap - q.row).abs() - 1) * girth / F64(rows)
+      <= limit(job.company.spacing.around, job)
+  })))
+}
+
+fn model_groups(job: Job) -> List<List<Cell>> {
+  var sets: List<List<Cell>> = job.marks.corrosion.keys().map(cell => [cell])
+  while pair_to_merge(sets, job) is some((earlier, later)) {
+    taken = sets.remove(later)
+    sets[earlier].extend(taken)
+  }
+
+  sets
+}
+
+fn pair_to_merge(sets: [List<Cell>], job: Job) -> (Int, Int)? {
+  for later, set in sets {
+    if sets[..later].find_where(other => should_merge(other, set, job)) is some(earlier) {
+      return (earlier, later)
+    }
+  }
+
+  none
+}
+
+fn places(cells: [Cell]) -> List<(Int, Int)> {
+  cells.map(cell => (Int(cell.column), Int(cell.row))).sorted()
+}
+
+test "the groups are the model's, numbered from upstream" (seed: u32) {
+  job = random_job(seed)
+  features = assess(job).features
+  expect features.map(it => places(it.cells)).sorted()
+    == model_groups(job).map(it => places(it)).sorted()
+  for at, feature in features {
+    expect feature.number == at + 1
+    expect features[..at].all(earlier => earlier.span.start <= feature.span.start)
+  }
+}
+
+fn model_measure(cells: [Cell], job: Job) -> Measure {
+  var trusted = List<lengths.Length>(), doubted = List<lengths.Length>()
+  for cell in cells {
+    reading = job.grid.readings[cell.row * job.grid.columns + cell.column] else continue
+    if job.marks.doubtful.has(cell) { doubted.push(reading) } else { trusted.push(reading) }
+  }
+
+  Measure {
+    wall: match trusted.min() {
+      some(thinnest) if trusted.size == cells.size => :exactly(thinnest)
+      some(thinnest) => :at_most(thinnest)
+      none => :unknown
+    },
+    suspect: doubted.filter(reading => trusted.all(other => reading < other)).min(),
+    missing: cells.size - trusted.size - doubted.size,
+    doubtful: doubted.size,
+  }
+}
+
+test "each group's figures and counts are the model's" (seed: u32) {
+  job = random_job(seed)
+  for feature in assess(job).features {
+    arc = feature.footprint.arc
+    columns = feature.profile.map(station => {
+      List.filled_by(arc.count, step => Cell {
+        column: station.column,
+        row: (arc.top + step) % job.grid.rows,
+      })
+    })
+
+    expect feature.profile.map(it => it.measure) == columns.map(cells => model_measure(cells, job))
+    expect feature.measure == model_measure(columns.flat_map(cells => cells), job)
+  }
+}
+
+// Every position at which a sleeve could end, from upstream.
+fn safe_ends(job: Job) -> List<Int> {
+  rules = job.company.sleeves
+  obstacles = model_groups(job).map(cells => (stretch(cells, job), Int(rules.margin)))
+    + job.marks.weld.keys().map(cell => (stretch([cell], job), Int(rules.clearance)))
+  List
+    .filled_by(job.grid.columns * job.pipe.pitch + 1, step => job.pipe.origin + step)
+    .filter(end => not obstacles.any(((it, spare)) => it.start - spare < end < it.end + spare))
+}
+
+// Every place for a stock sleeve, in order of its start.
+fn every_sleeve(job: Job) -> List<Span> {
+  ends = safe_ends(job)
+  ends
+    .flat_map(start => job.company.sleeves.stock.map(length => Span { start, end: start + length }))
+    .filter(sleeve => ends.has(sleeve.end))
+}
+
+fn is_over(sleeve: Span, group: Span) -> Bool {
+  sleeve.start <= group.start and group.end <= sleeve.end
+}
+
+fn is_ticked(cells: [Cell], job: Job) -> Bool { cells.any(cell => job.marks.selected.has(cell)) }
+
+// Lower is better: the most groups covered, then the least steel, then the fewest sleeves.
+fn cost(sleeves: [Span], ticked: [Span]) -> (Int, Int, Int) {
+  covered = ticked.count(group => sleeves.any(sleeve => is_over(sleeve, group)))
+  (-covered, sleeves.sum(sleeve => sleeve.end - sleeve.start), sleeves.size)
+}
+
+// For each sleeve, works out the best layout that ends with it.
+fn least_cost(job: Job, ticked: [Span]) -> (Int, Int, Int) {
+  var endings = List<(Int, (Int, Int, Int))>(), least = (0, 0, 0)
+  for sleeve in every_sleeve(job) {
+    var before = (0, 0, 0)
+    for (end, total) in endings {
+      if end + job.company.sleeves.clearance <= sleeve.start and total < before { before = total }
+    }
+
+    own = cost([sleeve], ticked)
+    total = (before.0 + own.0, before.1 + own.1, before.2 + own.2)
+    endings.push((sleeve.end, total))
+    if total < least { least = total }
+  }
+
+  least
+}
+
+test "the sleeves can all be laid, and none cover more ticked groups, or as many for less" (
+  seed: u32,
+) {
+  job = random_job(seed)
+  sleeves = assess(job).sleeves
+  ticked =
+    model_groups(job).filter(cells => is_ticked(cells, job)).map(cells => stretch(cells, job))
+  expect sleeves.all(sleeve => every_sleeve(job).has(sleeve))
+  expect cost(sleeves, ticked) == least_cost(job, ticked)
+}
+
+fn model_shortfall(group: Span, job: Job) -> Shortfall {
+  if every_sleeve(job).any(sleeve => is_over(sleeve, group)) { return :crowded }
+  ends = safe_ends(job)
+  start = ends.filter(it => it <= group.start).max() else return :past_grid
+  end = ends.filter(it => it >= group.end).min() else return :past_grid
+  is_too_long = job.company.sleeves.stock.all(length => length < end - start)
+  if is_too_long { :too_long(Span { start, end }) } else { :no_fit(Span { start, end }) }
+}
+
+test "each group is given its sleeve, or the true reason for having none" (seed: u32) {
+  job = random_job(seed)
+  found = assess(job)
+  for feature in found.features {
+    group = stretch(feature.cells, job)
+    expected: Repair = match found.sleeves.find_where(sleeve => is_over(sleeve, group)) {
+      some(at) => :sleeve(at)
+      none if is_ticked(feature.cells, job) => :unmet(model_shortfall(group, job))
+      none => :not_selected
+    }
+
+    expect feature.repair == expected
+  }
+}
+
+// Without this, a change to `random_job` could leave the tests above with nothing to try.
+test "the random jobs reach every outcome" {
+  features = List.filled_by(200, seed => assess(random_job(u32(seed)))).flat_map(it => it.features)
+  expect features.any(it => it.repair == :sleeve(2))
+  expect features.any(it => it.repair is :sleeve(_) and not it.is_selected)
+  expect features.any(it => it.repair == :not_selected)
+  expect features.any(it => it.repair == :unmet(:past_grid))
+  expect features.any(it => it.repair == :unmet(:crowded))
+  expect features.any(it => it.repair is :unmet(:too_long(_)))
+  expect features.any(it => it.repair is :unmet(:no_fit(_)))
+  expect features.any(it => it.footprint.arc.crosses_seam() and it.patches > 2)
+  expect features.any(it => it.measure.wall == :unknown)
+  expect features.any(it => it.measure.wall is :at_most(_) and it.measure.suspect is not none)
+}

@@ -1,0 +1,60 @@
+// Small jobs for tests, made from a seed. Their lengths are only a few thousandths, so a gap often
+// equals its limit exactly, and a model can try a sleeve at every position.
+import random
+import ./grid { Cell, Grid }
+import ./job { Company, Job, Marks }
+import ./lengths { Length, PositiveLength }
+import ./pipe { Pipe }
+import ./sleeves { SleeveRules }
+import ./spacing { Distance, Spacing }
+
+pub fn random_job(seed: u32) -> Job {
+  var rng = random.new(seed)
+  (rows, columns) = (1 + rng.below(8), 1 + rng.below(30))
+  readings = List.filled_by(rows * columns, _ => random_reading(edit rng))
+  readings_grid = Grid { rows, columns, readings }
+  pipe = Pipe {
+    unit: :inches,
+    diameter: 1 + rng.below(16),
+    wall: 8 + rng.below(3),
+    pitch: 1 + rng.below(4),
+    origin: rng.below(200) - 100,
+  }
+
+  corrosion = random_cells(edit rng, 12, readings_grid)
+  marks = Marks {
+    corrosion: Set.of(corrosion),
+    weld: Set.of(random_cells(edit rng, 3, readings_grid)),
+    doubtful: Set.of(random_cells(edit rng, 16, readings_grid)),
+    selected: Set.of(corrosion[..corrosion.size - rng.below(corrosion.size / 2 + 1)]),
+  }
+
+  spacing = Spacing { along: random_distance(edit rng), around: random_distance(edit rng) }
+  sleeves = SleeveRules {
+    margin: rng.below(4),
+    clearance: 1 + rng.below(4),
+    stock: List.filled_by(1 + rng.below(3), _ => PositiveLength(2 + rng.below(12 * pipe.pitch))),
+  }
+
+  Job {
+    pipe,
+    grid: Frozen.of(readings_grid),
+    marks,
+    company: Company { threshold: 10, spacing, sleeves },
+  }
+}
+
+fn random_reading(edit rng: random.Rng) -> Length? {
+  if rng.below(8) == 0 { none } else { rng.below(12) }
+}
+
+fn random_cells(edit rng: random.Rng, most: Int, grid: Grid) -> List<Cell> {
+  List.filled_by(rng.below(most + 1), _ => Cell {
+    column: rng.below(grid.columns),
+    row: rng.below(grid.rows),
+  })
+}
+
+fn random_distance(edit rng: random.Rng) -> Distance {
+  if rng.below(2) == 0 { :fixed(rng.below(9)) } else { :walls(rng.below(900)) }
+}
