@@ -7,10 +7,10 @@ import ./lengths { Span }
 import ./planner { Shortfall }
 import ./profiles { Measure, Station }
 import ./requirements {
-  admits_its_gaps, belong_together, can_be_laid, is_stretch_of, is_ticked, qualify,
-  reports_its_sleeve, reports_the_readings, touch,
+  admits_its_gaps, belong_together, can_be_laid, covers, gives_a_fair_reason, is_stretch_of,
+  is_ticked, qualify, reports_its_sleeve, reports_the_readings, touch,
 }
-import ./sleeves { Layout, Site }
+import ./sleeves { Layout, Site, fits, is_over }
 import ./spacing { Reach }
 
 part proofs/assessment
@@ -76,6 +76,7 @@ pub fn assess(job: Job) -> Assessment {
   claim every feature in result.features { is_stretch_of(feature.span, feature.cells, job) }
   claim every feature in result.features { feature.is_selected == is_ticked(feature.cells, job) }
   claim every feature in result.features { reports_its_sleeve(feature, result.sleeves, job) }
+  claim every feature in result.features { gives_a_fair_reason(feature, result.features, job) }
 
   claim every sleeve in result.sleeves { can_be_laid(sleeve, result.features, job) }
   claim every j in 0..result.sleeves.size {
@@ -88,6 +89,7 @@ pub fn assess(job: Job) -> Assessment {
   layout = lay_out(job, found)
   landings = layout.site.landings()
   features = List.filled_by(found.size, at => describe(found[at], at + 1, job, layout, landings))
+  proof reasons_are_fair(layout.site, job, found, features)
   Assessment { features, sleeves: layout.sleeves, welds: joined(layout.site.welds) }
 }
 
@@ -144,6 +146,7 @@ fn welded_columns(job: Job) -> List<grid.Column> {
 
 fn describe(group: Group, number: Int, job: Job, layout: Layout, landings: [Span]) -> Feature {
   proved require layout.site.rules == job.company.sleeves
+  proved require sleeves.are_landings_of(landings, layout.site)
   proved require layout.site.corrosion.has(span_of(group, job))
   proved require every cell in group.cells { job.grid.has(cell) }
   claim result.cells == group.cells
@@ -153,6 +156,7 @@ fn describe(group: Group, number: Int, job: Job, layout: Layout, landings: [Span
   claim is_stretch_of(result.span, group.cells, job)
   claim result.is_selected == is_ticked(group.cells, job)
   claim reports_its_sleeve(result, layout.sleeves, job)
+  claim is_crowded_just_if_one_fits(result.repair, span_of(group, job), layout.site)
 
   footprint = Footprint.around(group, job.grid.rows)
   span = span_of(group, job)

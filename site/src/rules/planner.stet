@@ -1,7 +1,9 @@
 // Chooses stock sleeves for the selected groups. It covers as many as it can, with the least steel,
 // and then with the fewest sleeves.
 import ./lengths { PositiveLength, Span }
-import ./sleeves { Layout, Site }
+import ./sleeves { Layout, Site, are_in_order, are_landings_of, fits, is_on, is_over, is_safe_end }
+
+part proofs/planner
 
 // A way to lay one stock length so that it ends on the landing `to`. The sleeve can start anywhere
 // from `earliest` to `latest`. It covers `count` of the targets, which together take up `extent`.
@@ -71,6 +73,15 @@ fn unbeaten(take drafts: List<Draft>, landing: Span) -> List<Draft> {
 }
 
 fn slots_from(at: Size, landings: [Span], stock: [PositiveLength], targets: [Span]) -> List<Slot> {
+  claim every slot in result { is_slot_from(at, slot, landings, stock, targets) }
+  claim every to in at + 1..landings.size {
+    every length in stock {
+      if is_worth_laying(length, landings[at], landings[to], targets) {
+        any slot in result { slot.to == to and slot.length == length }
+      }
+    }
+  }
+
   from = landings[at]
   var slots = List<Slot>()
   for to in at + 1..landings.size {
@@ -113,16 +124,45 @@ fn centered(slots: [Slot], clearance: Int, tape_step: PositiveLength) -> List<Sp
 // Why a group has no sleeve. A Span is the shortest sleeve that would do, if one were cut for it.
 pub type Shortfall = past_grid | too_long(Span) | no_fit(Span) | crowded
 
+// Whether this sleeve would serve, if one could be cut to any length.
+pub spec fn would_do(sleeve: Span, target: Span, site: Site) -> Bool {
+  is_over(sleeve, target) and is_safe_end(sleeve.start, site) and is_safe_end(sleeve.end, site)
+}
+
 pub fn shortfall(site: Site, landings: [Span], target: Span) -> Shortfall {
+  proved require are_landings_of(landings, site) and site.corrosion.has(target)
+  claim (result == :crowded)
+    == (any sleeve: Span { fits(sleeve, site) and is_over(sleeve, target) })
+  claim (result == :past_grid) == (every sleeve: Span { not would_do(sleeve, target, site) })
+  claim if result is :too_long(needed) | :no_fit(needed) {
+    would_do(needed, target, site)
+      and (every sleeve: Span {
+        if would_do(sleeve, target, site) { is_over(sleeve, needed) }
+      })
+      and (result is :too_long(_))
+        == (every length in site.rules.stock { length < needed.end - needed.start })
+  }
+
   before = landings.find_last_where(landing => landing.end <= target.start) else return :past_grid
   after = landings.first_where(landing => landing.start >= target.end) else return :past_grid
   needed = Span { start: landings[before].end, end: after.start }
+  prove would_do(needed, target, site)
   stock = site.rules.stock
   if stock.all(length => length < needed.length()) { return :too_long(needed) }
   for at in reverse 0..=before {
+    invariant every tried in at + 1..=before { is_dead_end(tried, landings, stock, target) }
+
     if stock.all(length => landings[at].end + length < needed.end) { break }
-    if not slots_from(at, landings, stock, [target]).is_empty() { return :crowded }
+    slots = slots_from(at, landings, stock, [target])
+    if not slots.is_empty() {
+      spec alone = Span { start: slots[0].earliest, end: slots[0].earliest + slots[0].length }
+      prove is_on(alone.start, landings[at]) and is_on(alone.end, landings[slots[0].to])
+      prove fits(alone, site) and is_over(alone, target)
+      return :crowded
+    }
   }
 
+  prove every tried in 0..landings.size { is_dead_end(tried, landings, stock, target) }
+  proof nothing_fits(landings, site, target)
   :no_fit(needed)
 }

@@ -147,3 +147,14 @@ pub spec fn reports_its_sleeve(feature: Feature, sleeves: [Span], job: Job) -> B
       and (every sleeve in sleeves { avoids(sleeve, feature.cells, job) })
   }
 }
+
+// A ticked group is said to be crowded out if a stock sleeve could cover it, and only then. So each
+// of the other reasons, which send a crew to measure more pipe or cut a sleeve, means that none
+// could.
+pub spec fn gives_a_fair_reason(feature: Feature, features: [Feature], job: Job) -> Bool {
+  if feature.repair is :unmet(reason) {
+    (reason == :crowded) == (any sleeve: Span {
+      can_be_laid(sleeve, features, job) and covers(sleeve, feature.cells, job)
+    })
+  }
+}

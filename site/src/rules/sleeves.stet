@@ -13,19 +13,67 @@ pub data SleeveRules is Json {
 // `corrosion` has every group, whether or not it's selected. Nothing is known of the pipe outside
 // `measured`, so no sleeve may end there.
 pub data Site { measured: Span, welds: List<Span>, corrosion: List<Span>, rules: SleeveRules }
+  where measured.start < measured.end
+    and welds.all(weld => weld.start < weld.end)
+    and corrosion.all(group => group.start < group.end)
+
+pub spec fn is_safe_end(position: Int, site: Site) -> Bool {
+  (clearance, margin) = (site.rules.clearance, site.rules.margin)
+  is_on(position, site.measured)
+    and not (any weld in site.welds { weld.start - clearance < position < weld.end + clearance })
+    and not (any group in site.corrosion { group.start - margin < position < group.end + margin })
+}
+
+pub spec fn is_on(position: Int, span: Span) -> Bool { span.start <= position <= span.end }
+
+pub spec fn is_over(sleeve: Span, part: Span) -> Bool {
+  sleeve.start <= part.start and part.end <= sleeve.end
+}
+
+// Whether this sleeve could be laid, if it were the only one.
+pub spec fn fits(sleeve: Span, site: Site) -> Bool {
+  (any length in site.rules.stock { sleeve.end - sleeve.start == length })
+    and is_safe_end(sleeve.start, site)
+    and is_safe_end(sleeve.end, site)
+}
 
 fn is_clear(position: Int, obstacles: [Span], distance: Int) -> Bool {
   obstacles.all(it => position <= it.start - distance or it.end + distance <= position)
 }
 
 pub fn Site.can_end_at(self, position: Int) -> Bool {
+  claim result == is_safe_end(position, self)
+
   @measured.start <= position <= @measured.end
     and is_clear(position, @welds, @rules.clearance)
     and is_clear(position, @corrosion, @rules.margin)
 }
 
+pub spec fn are_in_order(spans: [Span], spare: Int) -> Bool {
+  (every span in spans { span.start <= span.end })
+    and (every j in 0..spans.size {
+      every i in 0..j { spans[i].end + spare <= spans[j].start }
+    })
+}
+
+pub spec fn is_on_any(position: Int, spans: [Span]) -> Bool {
+  any span in spans { is_on(position, span) }
+}
+
+pub spec fn are_landings_of(landings: [Span], site: Site) -> Bool {
+  are_in_order(landings, 1)
+    and (every position: Int { is_on_any(position, landings) == is_safe_end(position, site) })
+    and (every group in site.corrosion { are_beside(landings, group) })
+}
+
+pub spec fn are_beside(spans: [Span], part: Span) -> Bool {
+  every span in spans { span.end <= part.start or part.end <= span.start }
+}
+
 // The stretches where a sleeve can end, from upstream to downstream.
 pub fn Site.landings(self) -> List<Span> {
+  claim are_landings_of(result, self)
+
   var landings: List<Span> = [@measured]
   for weld in @welds { landings = without(landings, weld.widened(@rules.clearance)) }
   for group in @corrosion { landings = without(landings, group.widened(@rules.margin)) }
@@ -33,6 +81,17 @@ pub fn Site.landings(self) -> List<Span> {
 }
 
 fn without(spans: [Span], gap: Span) -> List<Span> {
+  proved require are_in_order(spans, 1) and gap.start < gap.end
+  claim are_in_order(result, 1) and are_beside(result, gap)
+  claim every piece in result {
+    any span in spans { is_over(span, piece) }
+  }
+
+  claim every position: Int {
+    is_on_any(position, result)
+      == (is_on_any(position, spans) and not (gap.start < position < gap.end))
+  }
+
   var left = List<Span>()
   for span in spans {
     if span.start <= gap.start { left.push(Span { ..span, end: min(span.end, gap.start) }) }

@@ -44,3 +44,46 @@ spec fn stands_for(site: Site, job: Job, found: [Group]) -> Bool {
     and site.corrosion.size == found.size
     and (every at, group in found { site.corrosion[at] == span_of(group, job) })
 }
+
+spec fn have_the_same_cells(features: [Feature], found: [Group]) -> Bool {
+  features.size == found.size and (every at, group in found { features[at].cells == group.cells })
+}
+
+// What the planner takes to fit on the site is just what a crew could lay on the job's pipe.
+proof fn fitting_is_laying(
+  sleeve: Span,
+  site: Site,
+  job: Job,
+  found: [Group],
+  features: [Feature],
+) {
+  require stands_for(site, job, found) and have_the_same_cells(features, found)
+  claim fits(sleeve, site) == can_be_laid(sleeve, features, job)
+  claim if fits(sleeve, site) {
+    every group in found {
+      is_over(sleeve, span_of(group, job)) == covers(sleeve, group.cells, job)
+    }
+  }
+}
+
+spec fn is_crowded_just_if_one_fits(repair: Repair, span: Span, site: Site) -> Bool {
+  if repair is :unmet(reason) {
+    (reason == :crowded) == (any sleeve: Span { fits(sleeve, site) and is_over(sleeve, span) })
+  }
+}
+
+proof fn reasons_are_fair(site: Site, job: Job, found: [Group], features: [Feature]) {
+  require stands_for(site, job, found) and have_the_same_cells(features, found)
+  require every at, group in found {
+    is_crowded_just_if_one_fits(features[at].repair, span_of(group, job), site)
+  }
+
+  claim every at, feature in features { gives_a_fair_reason(feature, features, job) } by {
+    prove every sleeve: Span {
+      (fits(sleeve, site) and is_over(sleeve, span_of(found[at], job)))
+        == (can_be_laid(sleeve, features, job) and covers(sleeve, feature.cells, job))
+    } by {
+      fitting_is_laying(sleeve, site, job, found, features)
+    }
+  }
+}
