@@ -1,7 +1,9 @@
 // Chooses stock sleeves for the selected groups. It covers as many as it can, with the least steel,
 // and then with the fewest sleeves.
 import ./lengths { PositiveLength, Span }
-import ./sleeves { Layout, Site, are_in_order, are_landings_of, fits, is_on, is_over, is_safe_end }
+import ./sleeves {
+  Layout, Site, are_in_order, are_landings_of, fit_together, fits, is_on, is_over, is_safe_end,
+}
 
 part proofs/planner
 
@@ -19,6 +21,12 @@ fn Draft.is_as_good_as(self, other: Draft) -> Bool {
 }
 
 fn Draft.followed_by(self, slot: Slot, clearance: Int) -> Draft? {
+  claim if result is some(next) {
+    follows(next, self, slot, clearance)
+  } else {
+    max(slot.earliest, @free_from) > slot.latest
+  }
+
   earliest = max(slot.earliest, @free_from)
   if earliest > slot.latest { return none }
   Draft {
@@ -33,9 +41,14 @@ fn Draft.followed_by(self, slot: Slot, clearance: Int) -> Draft? {
 pub fn plan(site: Site, targets: [Span], tape_step: PositiveLength) -> Layout {
   claim result.site == site
 
+  slots = best_slots(site, targets)
+  proposed = centered(slots, site.rules.clearance, tape_step)
+  prove fit_together(proposed, site)
   var layout = Layout(site)
-  for sleeve in centered(best_slots(site, targets), site.rules.clearance, tape_step) {
-    // If a sleeve were refused, its groups would be reported as not covered.
+  for at, sleeve in proposed {
+    // None of them is refused.
+    invariant layout.site == site and layout.sleeves == proposed[..at]
+
     _ = layout.add(sleeve)
   }
 
@@ -45,22 +58,49 @@ pub fn plan(site: Site, targets: [Span], tape_step: PositiveLength) -> Layout {
 // Works downstream. A cheaper draft may leave less room for the next sleeve, so each landing keeps
 // every draft that no other beats on both cost and room.
 fn best_slots(site: Site, targets: [Span]) -> List<Slot> {
+  claim is_workable(result, site, targets)
+
   landings = site.landings()
   var arriving = List.filled(landings.size, List<Draft>())
   var drafts: List<Draft> = [Draft { free_from: site.measured.start }]
   for at, landing in landings {
+    invariant arriving.size == landings.size and are_sound(drafts, site, targets)
+    invariant every waiting in arriving { are_sound(waiting, site, targets) }
+
     drafts.append(replace(edit arriving[at], []))
     drafts = unbeaten(drafts, landing)
-    for slot in slots_from(at, landings, site.rules.stock, targets) {
-      arriving[slot.to].append(drafts.filter_map(it => it.followed_by(slot, site.rules.clearance)))
-    }
+    send_on(drafts, at, landings, site, targets, edit arriving)
   }
 
   best = drafts.min_by(draft => draft.cost()) else panic("one draft is always unbeaten")
   best.slots
 }
 
+// Follows each draft by each sleeve that can start on the landing `at`.
+fn send_on(
+  drafts: [Draft],
+  at: Size,
+  landings: [Span],
+  site: Site,
+  targets: [Span],
+  edit arriving: List<List<Draft>>,
+) {
+  proved require are_landings_of(landings, site) and are_sound(drafts, site, targets)
+  proved require every waiting in arriving { are_sound(waiting, site, targets) }
+  claim arriving.size == old arriving.size
+  claim every waiting in arriving { are_sound(waiting, site, targets) }
+
+  for slot in slots_from(at, landings, site.rules.stock, targets) {
+    proof a_slot_is_usable(at, slot, landings, site, targets)
+    arriving[slot.to].append(drafts.filter_map(it => it.followed_by(slot, site.rules.clearance)))
+  }
+}
+
 fn unbeaten(take drafts: List<Draft>, landing: Span) -> List<Draft> {
+  claim every draft in result {
+    any given in old drafts { is_delayed(draft, given, landing) }
+  }
+
   for edit draft in drafts { draft.free_from = max(draft.free_from, landing.start) }
   var kept = List<Draft>()
   for draft in take drafts {
@@ -109,8 +149,18 @@ fn slots_from(at: Size, landings: [Span], stock: [PositiveLength], targets: [Spa
 
 // Each slot's `earliest` leaves room for those upstream, so they're placed from the far end.
 fn centered(slots: [Slot], clearance: Int, tape_step: PositiveLength) -> List<Span> {
+  proved require leave_room(slots, clearance) and clearance > 0
+  claim result.size == slots.size and are_in_order(result, clearance)
+  claim every at, slot in slots { is_placed_in(result[at], slot) }
+
   var placed = List<Span>()
-  for slot in reverse slots {
+  for at, slot in reverse slots {
+    invariant placed.size == slots.size - at
+    invariant every back, sleeve in placed { is_placed_in(sleeve, slots[slots.size - 1 - back]) }
+    invariant every j in 0..placed.size {
+      every i in 0..j { placed[j].end + clearance <= placed[i].start }
+    }
+
     var latest = slot.latest
     if placed.last() is some(next) { latest = min(latest, next.start - clearance - slot.length) }
     ideal = (slot.extent.start + slot.extent.end - slot.length).floor_div(2 * tape_step) * tape_step

@@ -56,6 +56,10 @@ pub spec fn are_in_order(spans: [Span], spare: Int) -> Bool {
     })
 }
 
+pub spec fn fit_together(sleeves: [Span], site: Site) -> Bool {
+  (every sleeve in sleeves { fits(sleeve, site) }) and are_in_order(sleeves, site.rules.clearance)
+}
+
 pub spec fn is_on_any(position: Int, spans: [Span]) -> Bool {
   any span in spans { is_on(position, span) }
 }
@@ -139,6 +143,9 @@ pub fn Layout.new(take site: Site) -> Layout { Layout { site, sleeves: [] } }
 pub fn Layout.add(edit self, sleeve: Span) -> Bool {
   claim @site == old @site
   claim @sleeves == if result { old @sleeves + [sleeve] } else { old @sleeves }
+  claim result
+    == (fits(sleeve, @site)
+      and (every other in old @sleeves { other.end + @site.rules.clearance <= sleeve.start }))
 
   if not @site.rules.stock.any(length => length == sleeve.length()) { return false }
   if not @site.can_end_at(sleeve.start) or not @site.can_end_at(sleeve.end) { return false }

@@ -46,3 +46,100 @@ proof fn nothing_fits(landings: [Span], site: Site, target: Span) {
     }
   }
 }
+
+spec fn is_placed_in(sleeve: Span, slot: Slot) -> Bool {
+  slot.earliest <= sleeve.start <= slot.latest and sleeve.end == sleeve.start + slot.length
+}
+
+spec fn count_under(sleeve: Span, targets: [Span]) -> Int {
+  targets.count(target => is_over(sleeve, target))
+}
+
+// Wherever a sleeve is put in this slot, it fits, and covers as many targets as the slot says.
+spec fn is_usable(slot: Slot, site: Site, targets: [Span]) -> Bool {
+  slot.length > 0
+    and (every sleeve: Span {
+      if is_placed_in(sleeve, slot) {
+        fits(sleeve, site) and count_under(sleeve, targets) >= slot.count
+      }
+    })
+}
+
+proof fn a_slot_is_usable(at: Size, slot: Slot, landings: [Span], site: Site, targets: [Span]) {
+  require are_landings_of(landings, site)
+    and is_slot_from(at, slot, landings, site.rules.stock, targets)
+  claim is_usable(slot, site, targets)
+
+  prove every sleeve: Span {
+    if is_placed_in(sleeve, slot) {
+      fits(sleeve, site) and count_under(sleeve, targets) >= slot.count
+    }
+  } by {
+    prove is_on(sleeve.start, landings[at]) and is_on(sleeve.end, landings[slot.to])
+  }
+}
+
+spec fn leave_room(slots: [Slot], clearance: Int) -> Bool {
+  (every slot in slots { slot.length > 0 and slot.earliest <= slot.latest })
+    and (every j in 0..slots.size {
+      every i in 0..j {
+        slots[i].earliest + slots[i].length + clearance <= slots[j].earliest
+      }
+    })
+}
+
+spec fn is_workable(slots: [Slot], site: Site, targets: [Span]) -> Bool {
+  leave_room(slots, site.rules.clearance)
+    and (every slot in slots { is_usable(slot, site, targets) })
+}
+
+spec fn is_sound(draft: Draft, site: Site, targets: [Span]) -> Bool {
+  opaque
+  is_workable(draft.slots, site, targets)
+    and draft.covered == draft.slots.sum(slot => slot.count)
+    and (every slot in draft.slots {
+      slot.earliest + slot.length + site.rules.clearance <= draft.free_from
+    })
+}
+
+spec fn are_sound(drafts: [Draft], site: Site, targets: [Span]) -> Bool {
+  every draft in drafts { is_sound(draft, site, targets) }
+}
+
+spec fn is_delayed(later: Draft, draft: Draft, landing: Span) -> Bool {
+  later.slots == draft.slots
+    and later.covered == draft.covered
+    and later.free_from == max(draft.free_from, landing.start)
+}
+
+proof fn delaying_is_sound(later: Draft, draft: Draft, landing: Span, site: Site, targets: [Span]) {
+  about is_delayed(later, draft, landing), is_sound(later, site, targets)
+
+  require is_delayed(later, draft, landing) and is_sound(draft, site, targets)
+
+  claim is_sound(later, site, targets)
+}
+
+spec fn follows(next: Draft, draft: Draft, slot: Slot, clearance: Int) -> Bool {
+  earliest = max(slot.earliest, draft.free_from)
+  earliest <= slot.latest
+    and next.slots == draft.slots + [Slot { ..slot, earliest }]
+    and next.covered == draft.covered + slot.count
+    and next.free_from == earliest + slot.length + clearance
+}
+
+proof fn following_is_sound(
+  next: Draft,
+  draft: Draft,
+  slot: Slot,
+  clearance: Int,
+  site: Site,
+  targets: [Span],
+) {
+  about follows(next, draft, slot, clearance), is_sound(next, site, targets)
+
+  require follows(next, draft, slot, clearance) and clearance == site.rules.clearance
+  require is_sound(draft, site, targets) and is_usable(slot, site, targets)
+
+  claim is_sound(next, site, targets)
+}
