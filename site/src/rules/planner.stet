@@ -6,6 +6,7 @@ import ./sleeves {
 }
 
 part proofs/planner
+part proofs/rivals
 
 // A way to lay one stock length so that it ends on the landing `to`. The sleeve can start anywhere
 // from `earliest` to `latest`. It covers `count` of the targets, which together take up `extent`.
@@ -37,13 +38,27 @@ fn Draft.followed_by(self, slot: Slot, clearance: Int) -> Draft? {
   }
 }
 
+pub spec fn count_covered(sleeves: [Span], targets: [Span]) -> Int {
+  targets.count(target => any sleeve in sleeves { is_over(sleeve, target) })
+}
+
 // A sleeve that has room to move is centered on its groups, at a multiple of `tape_step`.
 pub fn plan(site: Site, targets: [Span], tape_step: PositiveLength) -> Layout {
+  proved require every target in targets { site.corrosion.has(target) }
   claim result.site == site
+  claim every rival: List<Span> {
+    if fit_together(rival, site) {
+      count_covered(rival, targets) <= count_covered(result.sleeves, targets)
+    }
+  } by {
+    each_is_covered_once(rival, site, targets)
+  }
 
   slots = best_slots(site, targets)
   proposed = centered(slots, site.rules.clearance, tape_step)
   prove fit_together(proposed, site)
+  proof placing_keeps_the_count(proposed, slots, site, targets)
+  proof each_is_covered_once(proposed, site, targets)
   var layout = Layout(site)
   for at, sleeve in proposed {
     // None of them is refused.
@@ -58,7 +73,11 @@ pub fn plan(site: Site, targets: [Span], tape_step: PositiveLength) -> Layout {
 // Works downstream. A cheaper draft may leave less room for the next sleeve, so each landing keeps
 // every draft that no other beats on both cost and room.
 fn best_slots(site: Site, targets: [Span]) -> List<Slot> {
+  proved require are_groups_of(targets, site)
   claim is_workable(result, site, targets)
+  claim every rival: List<Span> {
+    if fit_together(rival, site) { score(rival, targets) <= result.sum(slot => slot.count) }
+  }
 
   landings = site.landings()
   var arriving = List.filled(landings.size, List<Draft>())
@@ -66,12 +85,22 @@ fn best_slots(site: Site, targets: [Span]) -> List<Slot> {
   for at, landing in landings {
     invariant arriving.size == landings.size and are_sound(drafts, site, targets)
     invariant every waiting in arriving { are_sound(waiting, site, targets) }
+    invariant keeps_up(drafts, landing_before(at, landings, site), site, targets)
+    invariant every to in at..landings.size {
+      every from in 0..at {
+        awaits(arriving[to], landings[from], landings[to], site, targets)
+      }
+    }
 
+    spec carried = drafts
+    spec arrived = arriving[at]
     drafts.append(replace(edit arriving[at], []))
     drafts = unbeaten(drafts, landing)
+    proof arriving_keeps_up(drafts, carried, arrived, at, landings, site, targets)
     send_on(drafts, at, landings, site, targets, edit arriving)
   }
 
+  proof no_rival_is_left(drafts, landings, site, targets)
   best = drafts.min_by(draft => draft.cost()) else panic("one draft is always unbeaten")
   best.slots
 }
@@ -87,12 +116,31 @@ fn send_on(
 ) {
   proved require are_landings_of(landings, site) and are_sound(drafts, site, targets)
   proved require every waiting in arriving { are_sound(waiting, site, targets) }
+  proved require at < landings.size
+    and arriving.size == landings.size
+    and are_groups_of(targets, site)
+  proved require keeps_up(drafts, landings[at], site, targets)
   claim arriving.size == old arriving.size
   claim every waiting in arriving { are_sound(waiting, site, targets) }
+  claim every to in 0..arriving.size { has_all(arriving[to], old arriving[to]) }
+  claim every to in at + 1..landings.size {
+    awaits(arriving[to], landings[at], landings[to], site, targets)
+  }
 
-  for slot in slots_from(at, landings, site.rules.stock, targets) {
+  slots = slots_from(at, landings, site.rules.stock, targets)
+  for done, slot in slots {
+    invariant arriving.size == old arriving.size
+    invariant every to in 0..arriving.size { has_all(arriving[to], old arriving[to]) }
+    invariant every sent in slots[..done] { was_sent(arriving[sent.to], drafts, sent, site) }
+
     proof a_slot_is_usable(at, slot, landings, site, targets)
     arriving[slot.to].append(drafts.filter_map(it => it.followed_by(slot, site.rules.clearance)))
+  }
+
+  prove every to in at + 1..landings.size {
+    awaits(arriving[to], landings[at], landings[to], site, targets)
+  } by {
+    sending_awaits(arriving[to], drafts, slots, at, to, landings, site, targets)
   }
 }
 
@@ -100,6 +148,8 @@ fn unbeaten(take drafts: List<Draft>, landing: Span) -> List<Draft> {
   claim every draft in result {
     any given in old drafts { is_delayed(draft, given, landing) }
   }
+
+  claim outdo(result, old drafts, landing)
 
   for edit draft in drafts { draft.free_from = max(draft.free_from, landing.start) }
   var kept = List<Draft>()
