@@ -7,10 +7,11 @@ import ./lengths { Span }
 import ./planner { Shortfall }
 import ./profiles { Measure, Station }
 import ./requirements {
-  admits_its_gaps, belong_together, can_be_laid, covers, gives_a_fair_reason, is_stretch_of,
-  is_ticked, qualify, reports_its_sleeve, reports_the_readings, touch,
+  admits_its_gaps, belong_together, can_all_be_laid, can_be_laid, count_served, covers,
+  gives_a_fair_reason, is_stretch_of, is_ticked, qualify, reports_its_sleeve, reports_the_readings,
+  touch,
 }
-import ./sleeves { Layout, Site, fits, is_over }
+import ./sleeves { Layout, Site, fit_together, fits, is_over }
 import ./spacing { Reach }
 
 part proofs/assessment
@@ -78,10 +79,12 @@ pub fn assess(job: Job) -> Assessment {
   claim every feature in result.features { reports_its_sleeve(feature, result.sleeves, job) }
   claim every feature in result.features { gives_a_fair_reason(feature, result.features, job) }
 
-  claim every sleeve in result.sleeves { can_be_laid(sleeve, result.features, job) }
-  claim every j in 0..result.sleeves.size {
-    every i in 0..j {
-      result.sleeves[i].end + job.company.sleeves.clearance <= result.sleeves[j].start
+  // The sleeves keep every rule, and no others that do would cover more of the ticked groups.
+  claim can_all_be_laid(result.sleeves, result.features, job)
+  claim every rival: List<Span> {
+    if can_all_be_laid(rival, result.features, job) {
+      count_served(rival, result.features, job)
+        <= count_served(result.sleeves, result.features, job)
     }
   }
 
@@ -90,6 +93,7 @@ pub fn assess(job: Job) -> Assessment {
   landings = layout.site.landings()
   features = List.filled_by(found.size, at => describe(found[at], at + 1, job, layout, landings))
   proof reasons_are_fair(layout.site, job, found, features)
+  proof no_rival_serves_more(layout, job, found, features)
   Assessment { features, sleeves: layout.sleeves, welds: joined(layout.site.welds) }
 }
 
@@ -117,8 +121,10 @@ fn is_selected(group: Group, job: Job) -> Bool {
 
 fn lay_out(job: Job, found: [Group]) -> Layout {
   claim stands_for(result.site, job, found)
+  claim planner.covers_the_most(result.sleeves, result.site, ticked_spans(found, job))
 
   targets = found.filter(group => is_selected(group, job)).map(group => span_of(group, job))
+  prove targets == ticked_spans(found, job)
   planner.plan(site_of(job, found), targets, job.pipe.unit.tape_step)
 }
 

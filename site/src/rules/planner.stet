@@ -42,23 +42,26 @@ pub spec fn count_covered(sleeves: [Span], targets: [Span]) -> Int {
   targets.count(target => any sleeve in sleeves { is_over(sleeve, target) })
 }
 
+pub spec fn covers_the_most(sleeves: [Span], site: Site, targets: [Span]) -> Bool {
+  fit_together(sleeves, site)
+    and (every rival: List<Span> {
+      if fit_together(rival, site) {
+        count_covered(rival, targets) <= count_covered(sleeves, targets)
+      }
+    })
+}
+
 // A sleeve that has room to move is centered on its groups, at a multiple of `tape_step`.
 pub fn plan(site: Site, targets: [Span], tape_step: PositiveLength) -> Layout {
   proved require every target in targets { site.corrosion.has(target) }
   claim result.site == site
-  claim every rival: List<Span> {
-    if fit_together(rival, site) {
-      count_covered(rival, targets) <= count_covered(result.sleeves, targets)
-    }
-  } by {
-    each_is_covered_once(rival, site, targets)
-  }
+  claim covers_the_most(result.sleeves, site, targets)
 
   slots = best_slots(site, targets)
   proposed = centered(slots, site.rules.clearance, tape_step)
   prove fit_together(proposed, site)
   proof placing_keeps_the_count(proposed, slots, site, targets)
-  proof each_is_covered_once(proposed, site, targets)
+  proof the_best_score_covers_the_most(proposed, site, targets)
   var layout = Layout(site)
   for at, sleeve in proposed {
     // None of them is refused.

@@ -138,6 +138,23 @@ pub spec fn can_be_laid(sleeve: Span, features: [Feature], job: Job) -> Bool {
     })
 }
 
+// Whether a crew could fit all of these, in this order, with room to weld between them.
+pub spec fn can_all_be_laid(sleeves: [Span], features: [Feature], job: Job) -> Bool {
+  (every sleeve in sleeves { can_be_laid(sleeve, features, job) })
+    and (every j in 0..sleeves.size {
+      every i in 0..j {
+        sleeves[i].end + job.company.sleeves.clearance <= sleeves[j].start
+      }
+    })
+}
+
+// How many of the ticked groups these sleeves would cover.
+pub spec fn count_served(sleeves: [Span], features: [Feature], job: Job) -> Int {
+  features.count(
+    it => is_ticked(it.cells, job) and (any sleeve in sleeves { covers(sleeve, it.cells, job) })
+  )
+}
+
 // A group that's called covered is. No sleeve comes near any other, and a ticked one says so.
 pub spec fn reports_its_sleeve(feature: Feature, sleeves: [Span], job: Job) -> Bool {
   if feature.repair is :sleeve(at) {

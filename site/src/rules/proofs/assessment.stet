@@ -87,3 +87,68 @@ proof fn reasons_are_fair(site: Site, job: Job, found: [Group], features: [Featu
     }
   }
 }
+
+spec fn ticked_spans(found: [Group], job: Job) -> [Span] {
+  found.filter(group => is_selected(group, job)).map(group => span_of(group, job))
+}
+
+// The planner's count of its targets is the engineer's count of her ticked groups.
+proof fn the_counts_agree(laid: [Span], job: Job, found: [Group], features: [Feature]) {
+  require have_the_same_cells(features, found)
+  require every sleeve in laid {
+    every group in found {
+      is_over(sleeve, span_of(group, job)) == covers(sleeve, group.cells, job)
+    }
+  }
+
+  claim planner.count_covered(laid, ticked_spans(found, job)) == count_served(laid, features, job)
+
+  if found.size > 0 {
+    the_counts_agree(laid, job, found[..found.size - 1], features[..found.size - 1])
+  }
+}
+
+proof fn a_layout_means_the_same(
+  laid: [Span],
+  site: Site,
+  job: Job,
+  found: [Group],
+  features: [Feature],
+) {
+  require stands_for(site, job, found) and have_the_same_cells(features, found)
+  claim fit_together(laid, site) == can_all_be_laid(laid, features, job)
+  claim if fit_together(laid, site) {
+    planner.count_covered(laid, ticked_spans(found, job)) == count_served(laid, features, job)
+  }
+
+  prove every sleeve in laid { fits(sleeve, site) == can_be_laid(sleeve, features, job) } by {
+    fitting_is_laying(sleeve, site, job, found, features)
+  }
+
+  if fit_together(laid, site) {
+    prove every sleeve in laid {
+      every group in found {
+        is_over(sleeve, span_of(group, job)) == covers(sleeve, group.cells, job)
+      }
+    } by {
+      fitting_is_laying(sleeve, site, job, found, features)
+    }
+
+    the_counts_agree(laid, job, found, features)
+  }
+}
+
+proof fn no_rival_serves_more(layout: Layout, job: Job, found: [Group], features: [Feature]) {
+  require stands_for(layout.site, job, found) and have_the_same_cells(features, found)
+  require planner.covers_the_most(layout.sleeves, layout.site, ticked_spans(found, job))
+  claim can_all_be_laid(layout.sleeves, features, job)
+  claim every rival: List<Span> {
+    if can_all_be_laid(rival, features, job) {
+      count_served(rival, features, job) <= count_served(layout.sleeves, features, job)
+    }
+  } by {
+    a_layout_means_the_same(rival, layout.site, job, found, features)
+  }
+
+  a_layout_means_the_same(layout.sleeves, layout.site, job, found, features)
+}

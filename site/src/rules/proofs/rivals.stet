@@ -36,6 +36,24 @@ proof fn the_last_adds_its_own(sleeves: [Span], site: Site, targets: [Span]) {
   }
 }
 
+proof fn the_best_score_covers_the_most(best: [Span], site: Site, targets: [Span]) {
+  require fit_together(best, site) and are_groups_of(targets, site)
+  require every rival: List<Span> {
+    if fit_together(rival, site) { score(rival, targets) <= score(best, targets) }
+  }
+
+  claim covers_the_most(best, site, targets)
+
+  each_is_covered_once(best, site, targets)
+  prove every rival: List<Span> {
+    if fit_together(rival, site) {
+      count_covered(rival, targets) <= count_covered(best, targets)
+    }
+  } by {
+    each_is_covered_once(rival, site, targets)
+  }
+}
+
 proof fn placing_keeps_the_count(sleeves: [Span], slots: [Slot], site: Site, targets: [Span]) {
   require sleeves.size == slots.size
   require every at, slot in slots {
