@@ -38,6 +38,10 @@ pub fn Grid.reading(self, cell: Cell) -> Length? {
 
 // Every cell, column by column from the upstream end.
 pub fn Grid.cells(self) -> List<Cell> {
+  claim every cell: Cell {
+    result.has(cell) == (cell.row < @rows and cell.column < @columns)
+  }
+
   var cells = List<Cell>()
   for column in 0..@columns {
     for row in 0..@rows { cells.push(Cell { column, row }) }

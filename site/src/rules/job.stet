@@ -24,7 +24,22 @@ fn Marks.fit(self, grid: Grid) -> Bool {
     and @doubtful.all(cell => grid.has(cell))
 }
 
+pub spec fn is_painted(cell: Cell, layer: Layer, marks: Marks) -> Bool {
+  match layer {
+    :corrosion => marks.corrosion.has(cell)
+    :weld => marks.weld.has(cell)
+    :doubtful => marks.doubtful.has(cell)
+  }
+}
+
 pub fn Marks.paint(edit self, layer: Layer, cells: [Cell]) {
+  claim every cell: Cell {
+    every kind: Layer {
+      is_painted(cell, kind, self)
+        == (is_painted(cell, kind, old self) or (kind == layer and cells.has(cell)))
+    }
+  }
+
   match layer {
     :corrosion => @corrosion.extend(cells)
     :weld => @weld.extend(cells)
@@ -34,6 +49,13 @@ pub fn Marks.paint(edit self, layer: Layer, cells: [Cell]) {
 
 // Only one layer is erased, so that tidying a patch can't take a weld away.
 pub fn Marks.erase(edit self, layer: Layer, cells: [Cell]) {
+  claim every cell: Cell {
+    every kind: Layer {
+      is_painted(cell, kind, self)
+        == (is_painted(cell, kind, old self) and not (kind == layer and cells.has(cell)))
+    }
+  }
+
   erased = Set.of(cells)
   match layer {
     :corrosion => {
@@ -92,6 +114,16 @@ pub data Job is Json {
 // The unpainted cells that can't be shown to be sound: those that are thin, and those with no
 // reading. A probe often can't read a weld, so a weld isn't called corroded just for that.
 pub fn Job.unsound_cells(self) -> List<Cell> {
+  claim every cell in result { @grid.has(cell) and not @marks.corrosion.has(cell) }
+  claim every cell: Cell {
+    if @grid.has(cell) and not @marks.corrosion.has(cell) {
+      result.has(cell) == match @grid.reading(cell) {
+        some(reading) => reading * 100 <= (100 - @company.threshold) * @pipe.wall
+        none => not @marks.weld.has(cell)
+      }
+    }
+  }
+
   @grid.cells().filter(cell => {
     is_unread = @grid.reading(cell) is none and not @marks.weld.has(cell)
     (is_unread or @is_thin(cell)) and not @marks.corrosion.has(cell)
@@ -115,6 +147,12 @@ pub fn Job.next(self, pipe: Pipe, take grid: Grid) -> Job {
 
 pub fn Job.set_reading(edit self, cell: Cell, reading: lengths.Length?) {
   require @grid.has(cell)
+  claim @grid.rows == old @grid.rows and @grid.columns == old @grid.columns
+  claim every other: Cell {
+    if @grid.has(other) {
+      @grid.reading(other) == if other == cell { reading } else { (old @grid).reading(other) }
+    }
+  }
 
   var grid = @grid.value
   grid.readings[cell.row * grid.columns + cell.column] = reading

@@ -8,6 +8,9 @@ import ./planner { Shortfall }
 import ./profiles { Wall }
 
 pub fn thickness(wall: Wall, unit: Unit) -> Text {
+  claim if wall is not :exactly(_) { result.starts_with("≤ ") or result == "Unknown" }
+  claim if wall.reading() is some(reading) { result.ends_with(unit.show(reading)) }
+
   match wall {
     :exactly(reading) => unit.show(reading)
     :at_most(reading) => "≤ {unit.show(reading)}"
@@ -16,6 +19,8 @@ pub fn thickness(wall: Wall, unit: Unit) -> Text {
 }
 
 pub fn loss(wall: Wall, pipe: Pipe) -> Text {
+  claim if wall is not :exactly(_) { result.starts_with("≥ ") or result == "Unknown" }
+
   match wall {
     :exactly(reading) => "{pipe.loss_percent(reading)}%"
     :at_most(reading) => "≥ {pipe.loss_percent(reading)}%"
