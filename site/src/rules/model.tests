@@ -1,6 +1,7 @@
 // A slow, plain account of a whole job. It calls none of the code that it's compared with.
 import math
 import ./assessment { Repair, assess }
+import ./findings { Finding, review }
 import ./grid { Cell }
 import ./job { Job }
 import ./lengths { Span }
@@ -65,6 +66,17 @@ test "the groups are the model's, numbered from upstream" (seed: u32) {
     expect feature.number == at + 1
     expect features[..at].all(earlier => earlier.span.start <= feature.span.start)
   }
+}
+
+test "the order of painting changes nothing" (seed: u32) {
+  job = random_job(seed)
+  var repainted = copy job
+  repainted.marks.corrosion = Set.of(job.marks.corrosion.keys().reversed())
+  repainted.marks.weld = Set.of(job.marks.weld.keys().reversed())
+  (one, other) = (assess(job), assess(repainted))
+  expect one.sleeves == other.sleeves
+  expect one.features.map(it => (it.footprint, it.repair))
+    == other.features.map(it => (it.footprint, it.repair))
 }
 
 fn model_measure(cells: [Cell], job: Job) -> Measure {
@@ -182,6 +194,73 @@ test "each group is given its sleeve, or the true reason for having none" (seed:
     }
 
     expect feature.repair == expected
+  }
+}
+
+fn model_welds(job: Job) -> List<Span> {
+  columns = job.marks.weld.keys().map(cell => stretch([cell], job))
+  starts = columns.map(it => it.start).filter(start => columns.all(it => it.end != start))
+  ends = Set.of(columns.map(it => it.end).filter(end => columns.all(it => it.start != end)))
+    .keys()
+    .sorted()
+  List.filled_by(ends.size, at => Span { start: Set.of(starts).keys().sorted()[at], end: ends[at] })
+}
+
+test "each run of welded columns is one weld, and a sleeve says which it bridges" (seed: u32) {
+  job = random_job(seed)
+  found = assess(job)
+  expect found.welds == model_welds(job)
+  for at, sleeve in found.sleeves {
+    bridged = model_welds(job).filter(weld => is_over(sleeve, weld))
+    expect remarks(review(job, found), "S{at + 1}", "bridges")
+      == bridged.map(weld => "It bridges the weld at {job.pipe.unit.show_span(weld)}.")
+  }
+}
+
+fn remarks(points: [Finding], subject: Str, words: Str) -> List<Text> {
+  points.filter(it => it.subject == subject and it.text.contains(words)).map(it => it.text)
+}
+
+// The number of readings that such a remark begins with, or 0 if it isn't made.
+fn count_raised(points: [Finding], subject: Str, words: Str) -> Int {
+  remarks(points, subject, words).sum(text => text.cut(' ').0.to_int() else panic("no count"))
+}
+
+fn cells_where(job: Job, is_wanted: fn(Cell, lengths.Length?) -> Bool) -> List<Cell> {
+  var cells = List<Cell>()
+  for at, reading in job.grid.readings {
+    cell = Cell { column: at % job.grid.columns, row: at / job.grid.columns }
+    if is_wanted(cell, reading) { cells.push(cell) }
+  }
+
+  cells
+}
+
+test "each missing or doubtful reading is raised wherever it could matter" (seed: u32) {
+  job = random_job(seed)
+  found = assess(job)
+  points = review(job, found)
+  unsure = cells_where(job, (cell, reading) => reading is none or job.marks.doubtful.has(cell))
+  expect count_raised(points, "Grid", "outside the painted")
+    == unsure.count(cell => not job.marks.corrosion.has(cell))
+  for feature in found.features {
+    near = unsure.filter(cell => should_merge([cell], feature.cells, job))
+    inside = feature.measure.missing + feature.measure.doubtful
+    expect count_raised(points, feature.name(), "missing, so") == feature.measure.missing
+    expect count_raised(points, feature.name(), "within the interaction") == near.size - inside
+  }
+
+  thin = cells_where(
+    job,
+    (_, reading) => reading is some(it)
+      and it * 100 <= job.pipe.wall * (100 - job.company.threshold),
+  )
+  unsound = Set.of(unsure + thin).keys().map(cell => stretch([cell], job))
+  for at, sleeve in found.sleeves {
+    for end in [sleeve.start, sleeve.end] {
+      expect count_raised(points, "S{at + 1}", "its end at {job.pipe.unit.show(end)}")
+        == unsound.count(column => column.start <= end <= column.end)
+    }
   }
 }
 
