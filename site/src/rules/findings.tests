@@ -46,3 +46,16 @@ test "likely slips are raised" {
     "Grid: No welds are painted, so the sleeves avoid none.",
   ]
 }
+
+fn first_remark_with(stock: lengths.PositiveLength, picture: Str) -> Text {
+  var job = drawn(picture)
+  job.company.sleeves.stock = [stock]
+  review(job, assessment.assess(job))[0].text
+}
+
+test "a sleeve that's hemmed in by welds is told apart from one that's crowded by another" {
+  expect first_remark_with(300_000, "10w 10 10 5cs 10 10 10w")
+    == "It isn't covered. Each stock sleeve would end too near a weld or corrosion, or off the grid. It needs at least 150 mm, from 100 to 250 mm."
+  expect first_remark_with(150_000, "10 5cs 10 10 5cs 10")
+    == "It isn't covered. A stock sleeve would fit it alone, but not beside the others. Try a longer one that they can share."
+}

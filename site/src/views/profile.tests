@@ -30,3 +30,8 @@ test "the line breaks at a column with no reading" {
   expect path_of(tab, ".river-bottom") == "M0 -7000h1M2 -6000h1V-5000h1"
   expect tab.attribute(css(".unknown"), "style") == "left: 25%; width: 25%;"
 }
+
+test "the section is cut at the deepest pit, even if that's doubtful" {
+  tab = open_job(drawn("5c 8c 2cd"))
+  expect tab.name_of(css(".cut")) == "The wall around the pipe at 100 mm"
+}

@@ -45,3 +45,20 @@ test "a long list of groups is in pages, but every sleeve is listed" {
   tab = open_job(drawn("10 10 10 5cs 10 10 10 10 10 10 10 10 10 10 ".repeat(30)))
   expect rows_of(tab, ".groups").size == 25 and rows_of(tab, ".sleeves").size == 30
 }
+
+test "a sleeve lists an unticked group that it covers, and the distance to its nearest weld" {
+  tab = open_job(drawn("""
+    10w 10 10 10 10 5cs 10 10 10 10 10 10 10w
+    10  10 10 10 10 10  10 10 10 10 10 10 10
+    10  10 10 10 10 10  6c 10 10 10 10 10 10
+    10  10 10 10 10 10  10 10 10 10 10 10 10
+    """))
+  expect tab.texts(css(".groups .badge")) == ["S1", "S1, not selected"]
+  expect rows_of(tab, ".sleeves") == ["S1 | 300 mm | 125 to 425 mm | G1, G2 | 125 / 75 mm | 75 mm"]
+}
+
+test "a doubtful pit sorts by its own depth" {
+  tab = open_job(drawn("5c 10 10 8c 2cd"))
+  tab.click(role(:button, "Thinnest"))
+  expect tab.texts(css(".groups .link")) == ["G2", "G1"]
+}
