@@ -1,4 +1,5 @@
 import ./drawn_jobs { drawn }
+import ./findings
 
 test "groups are numbered from upstream, and only the selected ones ask for a sleeve" {
   var job = drawn("""
@@ -22,3 +23,26 @@ test "groups are numbered from upstream, and only the selected ones ask for a sl
 }
 
 expect assess(drawn("9")) == Assessment { features: [], sleeves: [], welds: [] }
+
+// The claims say nothing of a call that panics, and the random jobs have only small lengths.
+test "the least and the greatest settings are assessed and reviewed" {
+  var job = drawn("9 5cs 9 -c 9w\n" + "9 9 9 9 9\n".repeat(grid.max_rows - 1))
+  most = lengths.longest
+  job.pipe.diameter = each(1, most)
+  job.pipe.wall = each(1, most)
+  job.pipe.pitch = each(1, most)
+  job.pipe.origin = each(-most, most)
+  distance: spacing.Distance = each(:fixed(0), :walls(most))
+  job.company.spacing = spacing.Spacing { along: distance, around: distance }
+  spare = each(0, most)
+  job.company.sleeves = sleeves.SleeveRules {
+    margin: spare,
+    clearance: max(spare, 1),
+    stock: [1, most],
+  }
+
+  found = assess(job)
+  expect found.features[0].measure.worst() == 5000
+  expect findings.review(job, found).count(it => it.text.starts_with("1 reading is missing, so"))
+    == 1
+}
