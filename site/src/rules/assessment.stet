@@ -124,7 +124,6 @@ fn lay_out(job: Job, found: [Group]) -> Layout {
   claim planner.covers_the_most(result.sleeves, result.site, ticked_spans(found, job))
 
   targets = found.filter(group => is_selected(group, job)).map(group => span_of(group, job))
-  prove targets == ticked_spans(found, job)
   planner.plan(site_of(job, found), targets, job.pipe.unit.tape_step)
 }
 

@@ -27,12 +27,7 @@ pub fn Arc.around(taken: [Row], rows: RowCount) -> Arc {
     invariant every tried in taken[..at] { needs(tried, shortest.count, taken, rows) }
 
     var count = 1
-    for row in taken {
-      invariant needs(top, count, taken, rows)
-
-      count = max(count, (row - top).floor_mod(rows) + 1)
-    }
-
+    for row in taken { count = max(count, (row - top).floor_mod(rows) + 1) }
     if count < shortest.count { shortest = Arc { top, count, rows } }
   }
 

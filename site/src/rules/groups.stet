@@ -133,13 +133,15 @@ fn add(edit groups: List<Group>, added: Cell, reach: Reach) {
   var grown = Group.of(added)
   while groups.find_last_where(group => interact(group, grown, reach)) is some(at) {
     invariant is_settled(groups, reach)
+
+    // No cell is lost or gained.
     invariant every cell: Cell {
       (grown.cells.has(cell) or is_grouped(cell, groups))
         == (cell == added or is_grouped(cell, old groups))
     }
 
-    invariant is_forced(grown, reach)
-    invariant every group in groups { is_forced(group, reach) }
+    // Nothing has been joined that the rule leaves apart.
+    invariant is_forced(grown, reach) and (every group in groups { is_forced(group, reach) })
 
     spec neighbor = groups[at]
     spec before = grown

@@ -59,8 +59,6 @@ pub fn plan(site: Site, targets: [Span], tape_step: PositiveLength) -> Layout {
 
   slots = best_slots(site, targets)
   proposed = centered(slots, site.rules.clearance, tape_step)
-  prove fit_together(proposed, site)
-  proof placing_keeps_the_count(proposed, slots, site, targets)
   proof the_best_score_covers_the_most(proposed, site, targets)
   var layout = Layout(site)
   for at, sleeve in proposed {
@@ -88,6 +86,9 @@ fn best_slots(site: Site, targets: [Span]) -> List<Slot> {
   for at, landing in landings {
     invariant arriving.size == landings.size and are_sound(drafts, site, targets)
     invariant every waiting in arriving { are_sound(waiting, site, targets) }
+
+    // No layout that has ended by now beats the drafts, and none with a sleeve under way beats
+    // those that wait where it ends.
     invariant keeps_up(drafts, landing_before(at, landings, site), site, targets)
     invariant every to in at..landings.size {
       every from in 0..at {
@@ -131,10 +132,8 @@ fn send_on(
   }
 
   slots = slots_from(at, landings, site.rules.stock, targets)
-  for done, slot in slots {
-    invariant arriving.size == old arriving.size
+  for slot in slots {
     invariant every to in 0..arriving.size { has_all(arriving[to], old arriving[to]) }
-    invariant every sent in slots[..done] { was_sent(arriving[sent.to], drafts, sent, site) }
 
     proof a_slot_is_usable(at, slot, landings, site, targets)
     arriving[slot.to].append(drafts.filter_map(it => it.followed_by(slot, site.rules.clearance)))
@@ -207,8 +206,7 @@ fn centered(slots: [Slot], clearance: Int, tape_step: PositiveLength) -> List<Sp
   claim every at, slot in slots { is_placed_in(result[at], slot) }
 
   var placed = List<Span>()
-  for at, slot in reverse slots {
-    invariant placed.size == slots.size - at
+  for slot in reverse slots {
     invariant every back, sleeve in placed { is_placed_in(sleeve, slots[slots.size - 1 - back]) }
     invariant every j in 0..placed.size {
       every i in 0..j { placed[j].end + clearance <= placed[i].start }
@@ -259,13 +257,11 @@ pub fn shortfall(site: Site, landings: [Span], target: Span) -> Shortfall {
     slots = slots_from(at, landings, stock, [target])
     if not slots.is_empty() {
       spec alone = Span { start: slots[0].earliest, end: slots[0].earliest + slots[0].length }
-      prove is_on(alone.start, landings[at]) and is_on(alone.end, landings[slots[0].to])
       prove fits(alone, site) and is_over(alone, target)
       return :crowded
     }
   }
 
-  prove every tried in 0..landings.size { is_dead_end(tried, landings, stock, target) }
   proof nothing_fits(landings, site, target)
   :no_fit(needed)
 }

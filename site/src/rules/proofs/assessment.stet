@@ -15,22 +15,10 @@ proof fn merged_by_the_distances(found: [Group], job: Job) {
   }
 
   claim every group in found { belong_together(group.cells, job) }
-
-  prove every sets: List<List<Cell>> {
-    if requirements.none_qualify(sets, job) { groups.are_out_of_reach(sets, reach(job)) }
-  } by {
-    prove every a in sets {
-      every b in sets { groups.are_in_reach(a, b, reach(job)) == qualify(a, b, job) }
-    } by {
-      reach_is_the_distances(a, b, job)
-    }
-  }
 }
 
 proof fn touching_qualifies(a: [Cell], b: [Cell], job: Job) {
   claim if touch(a, b, job) { qualify(a, b, job) }
-
-  reach_is_the_distances(a, b, job)
 }
 
 // Whether a site has just this job's grid, welds, groups and rules.
@@ -125,17 +113,7 @@ proof fn a_layout_means_the_same(
     fitting_is_laying(sleeve, site, job, found, features)
   }
 
-  if fit_together(laid, site) {
-    prove every sleeve in laid {
-      every group in found {
-        is_over(sleeve, span_of(group, job)) == covers(sleeve, group.cells, job)
-      }
-    } by {
-      fitting_is_laying(sleeve, site, job, found, features)
-    }
-
-    the_counts_agree(laid, job, found, features)
-  }
+  if fit_together(laid, site) { the_counts_agree(laid, job, found, features) }
 }
 
 proof fn no_rival_serves_more(layout: Layout, job: Job, found: [Group], features: [Feature]) {

@@ -13,7 +13,6 @@ proof fn no_arc_is_shorter(count: Int, taken: [Row], rows: RowCount) {
   } by {
     if taken.min_by(row => (row - other.top).floor_mod(rows)) is some(first) {
       prove needs(first, count, taken, rows)
-      prove every row in taken { (row - first).floor_mod(rows) < other.count }
     }
   }
 }

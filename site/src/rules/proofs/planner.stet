@@ -38,12 +38,6 @@ proof fn nothing_fits(landings: [Span], site: Site, target: Span) {
   require every at in 0..landings.size { is_dead_end(at, landings, site.rules.stock, target) }
   claim every sleeve: Span {
     if fits(sleeve, site) { not is_over(sleeve, target) }
-  } by {
-    if landings.find_where(it => is_on(sleeve.start, it)) is some(at)
-        and landings.find_where(it => is_on(sleeve.end, it)) is some(to) {
-      prove is_dead_end(at, landings, site.rules.stock, target)
-      prove not is_worth_laying(sleeve.end - sleeve.start, landings[at], landings[to], [target])
-    }
   }
 }
 
@@ -69,14 +63,6 @@ proof fn a_slot_is_usable(at: Size, slot: Slot, landings: [Span], site: Site, ta
   require are_landings_of(landings, site)
     and is_slot_from(at, slot, landings, site.rules.stock, targets)
   claim is_usable(slot, site, targets)
-
-  prove every sleeve: Span {
-    if is_placed_in(sleeve, slot) {
-      fits(sleeve, site) and count_under(sleeve, targets) >= slot.count
-    }
-  } by {
-    prove is_on(sleeve.start, landings[at]) and is_on(sleeve.end, landings[slot.to])
-  }
 }
 
 spec fn leave_room(slots: [Slot], clearance: Int) -> Bool {

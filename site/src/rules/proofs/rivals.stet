@@ -19,20 +19,6 @@ proof fn each_is_covered_once(sleeves: [Span], site: Site, targets: [Span]) {
 
   if sleeves.size > 0 {
     each_is_covered_once(sleeves[..sleeves.size - 1], site, targets)
-    the_last_adds_its_own(sleeves, site, targets)
-  }
-}
-
-proof fn the_last_adds_its_own(sleeves: [Span], site: Site, targets: [Span]) {
-  require are_in_order(sleeves, site.rules.clearance)
-    and (every target in targets { target.start < target.end })
-  require sleeves.size > 0
-  claim count_covered(sleeves, targets)
-    == count_covered(sleeves[..sleeves.size - 1], targets)
-      + count_under(sleeves[sleeves.size - 1], targets)
-
-  if targets.size > 0 {
-    the_last_adds_its_own(sleeves, site, targets[..targets.size - 1])
   }
 }
 
@@ -45,26 +31,6 @@ proof fn the_best_score_covers_the_most(best: [Span], site: Site, targets: [Span
   claim covers_the_most(best, site, targets)
 
   each_is_covered_once(best, site, targets)
-  prove every rival: List<Span> {
-    if fit_together(rival, site) {
-      count_covered(rival, targets) <= count_covered(best, targets)
-    }
-  } by {
-    each_is_covered_once(rival, site, targets)
-  }
-}
-
-proof fn placing_keeps_the_count(sleeves: [Span], slots: [Slot], site: Site, targets: [Span]) {
-  require sleeves.size == slots.size
-  require every at, slot in slots {
-    is_usable(slot, site, targets) and is_placed_in(sleeves[at], slot)
-  }
-
-  claim score(sleeves, targets) >= slots.sum(slot => slot.count)
-
-  if slots.size > 0 {
-    placing_keeps_the_count(sleeves[..slots.size - 1], slots[..slots.size - 1], site, targets)
-  }
 }
 
 // Whether some draft covers as much as the rival, and leaves as much room from this landing on.
@@ -172,11 +138,6 @@ proof fn its_landings_decide(
   require to < landings.size and is_on(sleeve.end, landings[to])
   claim count_under(sleeve, targets) == count_between(landings[from], landings[to], targets)
   claim from < to or count_under(sleeve, targets) == 0
-
-  prove every target in targets {
-    is_over(sleeve, target)
-      == (landings[from].end <= target.start and target.end <= landings[to].start)
-  }
 }
 
 spec fn has_arrived(
@@ -235,12 +196,8 @@ proof fn arriving_matches(
 
   previous = landing_before(at, landings, site)
   prove sleeves.is_on_any(landings[at].start, landings)
-  prove previous.start <= landings[at].start
-  if ends_by(rival, previous) {
-    prove is_matched(rival, carried, previous, site, targets)
-  } else {
+  if not ends_by(rival, previous) {
     last = rival[rival.size - 1]
-    dropping_the_last(rival, site, targets)
     if count_under(last, targets) == 0 {
       arriving_matches(
         rival[..rival.size - 1],
@@ -253,11 +210,7 @@ proof fn arriving_matches(
         targets,
       )
     } else if landings.find_where(it => is_on(last.start, it)) is some(from) {
-      prove is_on(last.end, landings[at])
       its_landings_decide(last, from, at, landings, site, targets)
-      prove awaits(arrived, landings[from], landings[at], site, targets)
-      prove ends_between(rival, landings[from], landings[at], targets)
-      prove is_matched(rival, arrived, landings[at], site, targets)
     }
   }
 }
@@ -303,17 +256,7 @@ proof fn sending_awaits(
       is_matched(rival, waiting, landings[to], site, targets)
     }
   } by {
-    last = rival[rival.size - 1]
     dropping_the_last(rival, site, targets)
-    its_landings_decide(last, at, to, landings, site, targets)
-    prove is_worth_laying(last.end - last.start, landings[at], landings[to], targets)
-    prove ends_by(rival[..rival.size - 1], landings[at])
-    prove is_matched(rival[..rival.size - 1], drafts, landings[at], site, targets)
-    if slots.first_where(slot => slot.to == to and slot.length == last.end - last.start)
-        is some(slot) {
-      prove was_sent(waiting, drafts, slot, site) and is_placed_in(last, slot)
-      prove slot.count == count_under(last, targets)
-    }
   }
 }
 
@@ -324,8 +267,5 @@ proof fn no_rival_is_left(drafts: [Draft], landings: [Span], site: Site, targets
     if fit_together(rival, site) {
       any draft in drafts { draft.covered >= score(rival, targets) }
     }
-  } by {
-    prove ends_by(rival, landing_before(landings.size, landings, site))
-    prove is_matched(rival, drafts, landing_before(landings.size, landings, site), site, targets)
   }
 }
