@@ -28,18 +28,26 @@ The browser keeps one job, and Undo lasts until a reload. Use Save job to keep a
 
 ## The rules, and how they're checked
 
+The page reports what `assess` returns, and most of the proofs are about that. They start at a job's
+readings, paint and settings, and stop at its groups, figures and sleeves. They're written in the
+terms of rules/requirements.stet, which the code doesn't call. They cover calls that return, so it's
+only tested that no job causes a panic. "The model" below is rules/model.tests, a slow version that
+calls none of the code, and is compared with it on random jobs.
+
 ### Merging
 
 Two groups merge if the gap between them is within the distance along the pipe and also within the
 distance around it. Gaps are measured between whole groups, so a merged one can reach further.
 
-**Proved** of the merge:
-- It stops only when no two groups qualify, and joins nothing that the rule doesn't force.
-- Each painted cell is in exactly one group.
-- Cells that touch across the top seam are in the same group.
+**Proved** of the groups that are reported:
+- Each painted cell is in exactly one group, and no other cell is in any.
+- No two groups are left within the company's distances of each other, measured on the pipe, and
+  either way round it.
+- Nothing is joined that those distances don't force together.
+- Cells that touch are in the same group, across the top seam too.
 
-**Only tested:** that "qualify" measures the gaps rightly, which is compared with a slow model while
-the seam is moved round, and that the merge is given the company's distances.
+**Only tested,** against the model or by example: the groups' numbering, their counts of patches, and
+that the order of painting changes nothing.
 
 ### Missing and doubtful readings
 
@@ -47,30 +55,45 @@ A missing reading is never taken for full thickness. A figure that one could mak
 with ≤ or ≥, and a column with no trusted reading is a break in the profile. A doubtful reading
 isn't relied on, but it's still reported if it's the thinnest.
 
-**Proved:**
-- A thickness is called exact only if every cell behind it has a reading that isn't doubted.
-- The thickness that's given is the thinnest trusted reading that was really taken in those cells.
-- A group's box holds all of its cells. In each column of the box, the profile reports a figure at
-  least as thin as every reading, and isn't exact if one is missing.
+**Proved** of each group's Thinnest figure, and of each column of its profile:
+- The cells behind it are those of the smallest box that holds the group, or of that column of it.
+- It's the thinnest trusted reading that was really taken there, and is unknown if there's none.
+- It's called exact if every one of those cells has a reading that isn't doubted, and only then.
+- A doubtful reading is given beside it if that's thinner than all the trusted ones, and only then.
 
-**Only tested:** reading the pasted text, Auto-paint, and the warnings about missing readings near a
-group, under a sleeve's end or elsewhere on the grid.
+It's also proved that the wording of an inexact thickness or loss has its ≤ or ≥, or is "Unknown".
+
+**Only tested:** reading the pasted text, how many readings are said to be missing or doubtful, and
+the warnings about them in a group, near one, under a sleeve's end or elsewhere on the grid. The
+counts and the warnings about missing readings are compared with the model.
 
 ### Sleeves
 
-The planner isn't proved. Each sleeve that it proposes is checked on every call, and one that failed
-would be left out, with its groups reported as not covered.
-
-**Proved** of the sleeves that pass that check:
+**Proved** of the sleeves that are proposed:
 - If a group is reported as covered, its sleeve runs at least the margin past each of its cells.
-- Both ends of every sleeve are at least the weld clearance from every cell that's painted as weld.
+  Every other group, ticked or not, is at least the margin from every sleeve.
+- Both ends of every sleeve are on the grid, and at least the weld clearance from every cell that's
+  painted as weld.
 - Every sleeve is a stock length, and they're at least the weld clearance apart.
-- No sleeve ends outside the stretch of pipe that the check is given, or within the margin of a
-  group that it's given. That it's given the grid's extent and every group is only tested.
+- No layout that keeps those rules covers more of the ticked groups. So if they can all be covered,
+  they are.
+- A ticked group with no sleeve is reported as not covered. The reason is that it's crowded out if a
+  stock sleeve could cover it alone, and only then.
 
-**Only tested:** that a sleeve is found whenever one fits, and that the layout covers the most
-selected groups, with the least steel and then the fewest sleeves. That's compared with an
-exhaustive search on small pipes. The reasons for not covering a group are only tested too.
+**Only tested,** against the model: that the layout then has the least steel and the fewest sleeves,
+so that none is needless, and the list of welds that the sheet measures to. The model also checks
+the other reasons and the length that they ask for, whose proofs stop at the planner. Centering a
+sleeve is tested by example.
+
+### Painting
+
+**Proved** of the functions that change a job:
+- Painting or erasing changes just the given cells, in just that kind of paint. So tidying a patch
+  can't take a weld away.
+- Auto-paint picks just the unpainted readings that are thin, or are missing and not on a weld.
+- Correcting a reading changes no other.
+
+**Only tested:** which cells a stroke takes, ticking a group, and reading the typed settings.
 
 ### The page
 
@@ -86,12 +109,14 @@ The first two are questions for the owner.
 - **Should missing readings bar a sleeve's end, or join two groups?** Here they do neither unless
   they're painted as corrosion, and are raised as points for review.
 - Gaps run from cell edge to cell edge, and one that equals the distance merges. Around the pipe,
-  they're measured on its outside diameter.
+  they're measured on its outside diameter. The circumference is rounded down and a multiple of the
+  wall up, by a thousandth or two at most, so a borderline gap merges.
 - The rows are evenly spaced and go all the way round. A grid can have up to 360 rows, 1,000 columns
   and 40,000 readings. A line with too few values is refused, and not padded.
 - A reading of 0 is a hole, and not a missing reading. Digits past the third decimal are dropped,
   and a loss is rounded up to a whole percent.
-- A profile includes the unpainted metal in its group's box.
+- A profile includes the unpainted metal in its group's box. Around the pipe, the box leaves out
+  the widest gap between the group's rows.
 - A sleeve may bridge a weld, and the sheet says when one does.
 - A group stays selected as it grows or merges.
 - A job has one unit. A new dig keeps the company's rules, unless it's in the other unit.
@@ -99,7 +124,7 @@ The first two are questions for the owner.
 ## The code
 
 In site/src, rules/ has the plain functions and their claims, drawing/ makes SVG paths, state/ has
-the vars, and views/ has the markup. Start at rules/assessment.stet.
+the vars, and views/ has the markup. Start at rules/assessment.stet. Lemmas are in rules/proofs/.
 
 The page uses Stet's look, data_table, undo, uploads, icons, dialog, toasts, tabs, menus, tooltips
 and shortcuts. These might have fitted, and were left:
