@@ -192,6 +192,7 @@ proof fn arriving_matches(
   require are_landings_of(landings, site) and are_groups_of(targets, site)
   require has_arrived(drafts, carried, arrived, at, landings, site, targets)
   require fit_together(rival, site) and ends_by(rival, landings[at])
+  require rival.size <= Size.max_items()
   claim is_matched(rival, drafts, landings[at], site, targets)
 
   previous = landing_before(at, landings, site)
