@@ -32,7 +32,7 @@ The page reports what `assess` returns, and most of the proofs are about that. T
 readings, paint and settings, and stop at its groups, figures and sleeves. They're written in the
 terms of rules/requirements.stet, which the code doesn't call. They cover calls that return, so it's
 only tested that no job causes a panic. "The model" below is rules/model.tests, a slow version that
-calls none of the code, and is compared with it on random jobs.
+shares no merging, measuring or planning with the code, and is compared with it on random jobs.
 
 ### Merging
 
