@@ -41,6 +41,15 @@ test "the eraser takes only the kind of paint in hand" {
   expect path_of(tab, ".weld") == "M3 0h1v1h-1zM3 1h1v1h-1zM3 2h1v1h-1zM3 3h1v1h-1z"
 }
 
+test "a ticked group keeps its sleeve when the part that was painted first is erased" {
+  tab = open_job(drawn("10 10 10 10cs 4 4 10 10 10 10"))
+  tab.click("Auto-paint")
+  for control in ["Corrosion", "Fine brush", "Erase"] { tab.click(control) }
+  drag_over(tab, [(3, 0)])
+  expect path_of(tab, ".frame") == "M4 0h2v1h-2z"
+  expect tab.texts(css(".groups .badge")) == ["S1"]
+}
+
 test "a stroke that's interrupted paints nothing" {
   tab = open_small()
   tab.click("Corrosion")
