@@ -1,4 +1,7 @@
+import random
+import ./assessment { assess }
 import ./drawn_jobs { drawn }
+import ./random_jobs { random_job }
 
 test "thin and missing readings aren't sound, unless a weld explains the gap" {
   expect drawn("9 9.001 - -w 5w 5c 11").unsound_cells().map(cell => cell.column) == [0, 2, 4]
@@ -8,6 +11,20 @@ test "erasing corrosion leaves welds and doubts, and drops the selection" {
   var job = drawn("5cwds")
   job.marks.erase(:corrosion, job.grid.cells())
   expect job == drawn("5wd")
+}
+
+fn cells_of_ticked_groups(job: Job) -> List<Cell> {
+  assess(job).features.filter(it => it.is_selected).flat_map(it => it.cells)
+}
+
+test "whatever is erased, what's left of each group is ticked just if the group was" (seed: u32) {
+  var job = random_job(seed), rng = random.new(seed)
+  layer = each(Layer.corrosion, Layer.weld, Layer.doubtful)
+  erased = job.grid.cells().filter(_ => rng.below(2) == 0)
+  ticked = cells_of_ticked_groups(job)
+  job.marks.erase(layer, erased)
+  expect Set.of(cells_of_ticked_groups(job))
+    == Set.of(ticked.filter(cell => job.marks.corrosion.has(cell)))
 }
 
 test "the next dig keeps the company's rules only in the same unit" {
