@@ -93,7 +93,8 @@ sleeve is tested by example.
 - Auto-paint picks just the unpainted readings that are thin, or are missing and not on a weld.
 - Correcting a reading changes no other.
 
-**Only tested:** which cells a stroke takes, ticking a group, and reading the typed settings.
+**Only tested:** which cells a stroke takes, ticking a group, that erasing keeps its tick, and reading
+the typed settings.
 
 ### The page
 
@@ -118,7 +119,8 @@ The first two are questions for the owner.
 - A profile includes the unpainted metal in its group's box. Around the pipe, the box leaves out
   the widest gap between the group's rows.
 - A sleeve may bridge a weld, and the sheet says when one does.
-- A group stays selected as it grows or merges.
+- A group stays ticked as it grows or merges, and so does all that's left of it after erasing. If a
+  shorter distance splits it, a part that had joined since it was ticked is unticked again.
 - A job has one unit. A new dig keeps the company's rules, unless it's in the other unit.
 
 ## The code

@@ -1,6 +1,7 @@
 // All that's known about one dig. It's the value that's saved, and that Undo brings back.
 import json { Json }
 import ./grid { Cell, Grid }
+import ./groups
 import ./lengths { Unit }
 import ./pipe { Pipe }
 import ./sleeves { SleeveRules }
@@ -47,26 +48,6 @@ pub fn Marks.paint(edit self, layer: Layer, cells: [Cell]) {
   }
 }
 
-// Only one layer is erased, so that tidying a patch can't take a weld away.
-pub fn Marks.erase(edit self, layer: Layer, cells: [Cell]) {
-  claim every cell: Cell {
-    every kind: Layer {
-      is_painted(cell, kind, self)
-        == (is_painted(cell, kind, old self) and not (kind == layer and cells.has(cell)))
-    }
-  }
-
-  erased = Set.of(cells)
-  match layer {
-    :corrosion => {
-      @corrosion.remove_all(erased)
-      @selected.remove_all(erased)
-    }
-    :weld => @weld.remove_all(erased)
-    :doubtful => @doubtful.remove_all(erased)
-  }
-}
-
 pub fn Marks.select(edit self, cells: [Cell], is_selected: Bool) {
   if is_selected { @selected.extend(cells) } else { @selected.remove_all(Set.of(cells)) }
 }
@@ -110,6 +91,35 @@ pub data Job is Json {
   marks: Marks = Marks {},
   company: Company,
 } where marks.fit(grid.value)
+
+// Only one layer is erased, so that tidying a patch can't take a weld away.
+pub fn Job.erase(edit self, layer: Layer, cells: [Cell]) {
+  claim every cell: Cell {
+    every kind: Layer {
+      is_painted(cell, kind, @marks)
+        == (is_painted(cell, kind, old @marks) and not (kind == layer and cells.has(cell)))
+    }
+  }
+
+  erased = Set.of(cells)
+  match layer {
+    :corrosion => {
+      // These may be the only cells that hold a group's tick, so the rest of it takes that on.
+      @marks.select(@groups_ticked_at(erased), true)
+      @marks.corrosion.remove_all(erased)
+      @marks.selected.remove_all(erased)
+    }
+    :weld => @marks.weld.remove_all(erased)
+    :doubtful => @marks.doubtful.remove_all(erased)
+  }
+}
+
+// All the cells of each group that has a selected cell among these.
+fn Job.groups_ticked_at(self, cells: Set<Cell>) -> List<Cell> {
+  groups.merge(@marks.corrosion.keys(), @company.spacing.reach(@pipe, @grid.rows))
+    .filter(group => group.cells.any(cell => cells.has(cell) and @marks.selected.has(cell)))
+    .flat_map(group => group.cells)
+}
 
 // The unpainted cells that can't be shown to be sound: those that are thin, and those with no
 // reading. A probe often can't read a weld, so a weld isn't called corroded just for that.

@@ -9,7 +9,7 @@ test "thin and missing readings aren't sound, unless a weld explains the gap" {
 
 test "erasing corrosion leaves welds and doubts, and drops the selection" {
   var job = drawn("5cwds")
-  job.marks.erase(:corrosion, job.grid.cells())
+  job.erase(:corrosion, job.grid.cells())
   expect job == drawn("5wd")
 }
 
@@ -22,7 +22,7 @@ test "whatever is erased, what's left of each group is ticked just if the group 
   layer = each(Layer.corrosion, Layer.weld, Layer.doubtful)
   erased = job.grid.cells().filter(_ => rng.below(2) == 0)
   ticked = cells_of_ticked_groups(job)
-  job.marks.erase(layer, erased)
+  job.erase(layer, erased)
   expect Set.of(cells_of_ticked_groups(job))
     == Set.of(ticked.filter(cell => job.marks.corrosion.has(cell)))
 }

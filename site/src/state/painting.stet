@@ -69,7 +69,7 @@ pub fn finish() {
   // Another tab may have replaced the grid during the stroke.
   cells = ended.cells.keys().filter(cell => store.dig.grid.has(cell))
   store.change(job => if @is_erasing {
-    job.marks.erase(layer, cells)
+    job.erase(layer, cells)
   } else {
     job.marks.paint(layer, cells)
   })
