@@ -1,5 +1,6 @@
 import ./drawn_jobs { drawn }
 import ./findings
+import ./profiles { Wall }
 
 test "groups are numbered from upstream, and only the selected ones ask for a sleeve" {
   var job = drawn("""
@@ -20,6 +21,13 @@ test "groups are numbered from upstream, and only the selected ones ask for a sl
 
   // It can only start at 1100, between two margins, and from there 300 mm would end on the weld.
   expect found.sleeves == [Span { start: 1_100_000, end: 1_550_000 }]
+}
+
+test "a group that joins up across the top seam takes in the wall there" {
+  (reading, expected) = each(("-", Wall.at_most(5000)), ("2", Wall.exactly(2000)))
+  var job = drawn("{reading}\n5c\n6c\n7c")
+  job.company.spacing.around = :fixed(80_000)
+  expect assess(job).features.map(it => it.measure.wall) == [expected]
 }
 
 expect assess(drawn("9")) == Assessment { features: [], sleeves: [], welds: [] }
