@@ -9,7 +9,7 @@ import ./profiles { Measure, Station }
 import ./requirements {
   admits_its_gaps, belong_together, can_all_be_laid, can_be_laid, count_served, covers,
   gives_a_fair_reason, is_stretch_of, is_ticked, qualify, reports_its_sleeve, reports_the_readings,
-  touch,
+  spans_its_joins, touch,
 }
 import ./sleeves { Layout, Site, fit_together, fits, is_over }
 import ./spacing { Reach }
@@ -73,6 +73,7 @@ pub fn assess(job: Job) -> Assessment {
       and reports_the_readings(feature, job)
   }
 
+  claim every feature in result.features { spans_its_joins(feature.footprint, feature.cells, job) }
   claim every feature in result.features { admits_its_gaps(feature, job) }
   claim every feature in result.features { is_stretch_of(feature.span, feature.cells, job) }
   claim every feature in result.features { feature.is_selected == is_ticked(feature.cells, job) }
@@ -156,6 +157,7 @@ fn describe(group: Group, number: Int, job: Job, layout: Layout, landings: [Span
   proved require every cell in group.cells { job.grid.has(cell) }
   claim result.cells == group.cells
   claim is_box_of(result.footprint, group.cells, job.grid.rows)
+  claim spans_its_joins(result.footprint, group.cells, job)
   claim reports_the_readings(result, job)
   claim admits_its_gaps(result, job)
   claim is_stretch_of(result.span, group.cells, job)

@@ -24,6 +24,16 @@ pub spec fn rows_between(a: Cell, b: Cell, rows: RowCount) -> Int {
   max(min(lower - upper - 1, upper + (rows - 1 - lower)), 0)
 }
 
+pub spec fn steps_clockwise(from: Row, to: Row, rows: RowCount) -> Int {
+  if from <= to { to - from } else { to + rows - from }
+}
+
+// Whether the shorter way from one cell to another is clockwise, and takes in this row.
+pub spec fn is_on_the_way(row: Row, from: Cell, to: Cell, rows: RowCount) -> Bool {
+  steps = steps_clockwise(from.row, to.row, rows)
+  row < rows and 2 * steps <= rows and steps_clockwise(from.row, row, rows) <= steps
+}
+
 // `readings` goes row by row, and has none where a reading is missing.
 pub data Grid is Json { rows: RowCount, columns: ColumnCount, readings: List<Length?> }
   where readings.size == rows * columns and readings.size <= max_cells

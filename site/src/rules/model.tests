@@ -2,7 +2,7 @@
 import math
 import ./assessment { Repair, assess }
 import ./findings { Finding, review }
-import ./grid { Cell }
+import ./grid { Cell, Grid }
 import ./job { Job }
 import ./lengths { Span }
 import ./planner { Shortfall }
@@ -77,6 +77,24 @@ test "the order of painting changes nothing" (seed: u32) {
   expect one.sleeves == other.sleeves
   expect one.features.map(it => (it.footprint, it.repair))
     == other.features.map(it => (it.footprint, it.repair))
+}
+
+fn turned(cells: [Cell], steps: Int, job: Job) -> List<Cell> {
+  cells.map(cell => Cell { ..cell, row: (cell.row + steps) % job.grid.rows })
+}
+
+test "a group's profile is the same wherever the grid's seam is" (seed: u32) {
+  job = random_job(seed)
+  before = assess(job).features
+  for steps in 1..job.grid.rows {
+    var other = copy job
+    (readings, seam) = (job.grid.readings, (job.grid.rows - steps) * job.grid.columns)
+    other.grid = Frozen.of(Grid { ..job.grid.value, readings: readings[seam..] + readings[..seam] })
+    other.marks.corrosion = Set.of(turned(job.marks.corrosion.keys(), steps, job))
+    other.marks.doubtful = Set.of(turned(job.marks.doubtful.keys(), steps, job))
+    expect Map.of(assess(other).features, it => (places(it.cells), it.profile))
+      == Map.of(before, it => (places(turned(it.cells, steps, job)), it.profile))
+  }
 }
 
 fn model_measure(cells: [Cell], job: Job) -> Measure {

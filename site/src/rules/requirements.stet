@@ -1,8 +1,8 @@
 // The rules as an engineer would check them, from a job's paint and settings alone. The claims of
 // `assess` are written in these terms. No code calls them, so a slip there can't change them too.
 import ./assessment { Feature }
-import ./footprints { Footprint }
-import ./grid { Cell, columns_between, rows_between }
+import ./footprints { Footprint, is_inside }
+import ./grid { Cell, Row, columns_between, is_on_the_way, rows_between }
 import ./job { Job }
 import ./lengths { Span }
 import ./profiles { is_true_of }
@@ -53,6 +53,20 @@ pub spec fn belong_together(cells: [Cell], job: Job) -> Bool {
   every sets: List<List<Cell>> {
     if none_qualify(sets, job) and groups.is_among(cells, sets) {
       any set in sets { groups.is_part_of(cells, set) }
+    }
+  }
+}
+
+// Whether a box has all the wall between any two cells that are within the distance around the
+// pipe.
+pub spec fn spans_its_joins(box: Footprint, cells: [Cell], job: Job) -> Bool {
+  every p in cells {
+    every q in cells {
+      every row: Row {
+        if is_near_around(p, q, job) and is_on_the_way(row, p, q, job.grid.rows) {
+          is_inside(Cell { column: p.column, row }, box)
+        }
+      }
     }
   }
 }
