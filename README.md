@@ -57,6 +57,7 @@ isn't relied on, but it's still reported if it's the thinnest.
 
 **Proved** of each group's Thinnest figure, and of each column of its profile:
 - The cells behind it are those of the smallest box that holds the group, or of that column of it.
+  That box has the wall between any two of its cells that are within the distance around the pipe.
 - It's the thinnest trusted reading that was really taken there, and is unknown if there's none.
 - It's called exact if every one of those cells has a reading that isn't doubted, and only then.
 - A doubtful reading is given beside it if that's thinner than all the trusted ones, and only then.
@@ -117,7 +118,7 @@ The first two are questions for the owner.
 - A reading of 0 is a hole, and not a missing reading. Digits past the third decimal are dropped,
   and a loss is rounded up to a whole percent.
 - A profile includes the unpainted metal in its group's box. Around the pipe, the box leaves out
-  the widest gap between the group's rows.
+  the widest gap between the group's rows, unless the group joins up across that gap too.
 - A sleeve may bridge a weld, and the sheet says when one does.
 - A group stays ticked as it grows or merges, and so does all that's left of it after erasing. If a
   shorter distance splits it, a part that had joined since it was ticked is unticked again.

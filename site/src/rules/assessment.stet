@@ -67,10 +67,9 @@ pub fn assess(job: Job) -> Assessment {
     touching_qualifies(a.cells, b.cells, job)
   }
 
-  // A group's figures are those of all the metal in the smallest box that holds it.
+  // A group's figures are those of all the metal in the smallest box that holds it and its joins.
   claim every feature in result.features {
-    is_box_of(feature.footprint, feature.cells, job.grid.rows)
-      and reports_the_readings(feature, job)
+    is_box_of(feature.footprint, feature.cells, reach(job)) and reports_the_readings(feature, job)
   }
 
   claim every feature in result.features { spans_its_joins(feature.footprint, feature.cells, job) }
@@ -156,7 +155,7 @@ fn describe(group: Group, number: Int, job: Job, layout: Layout, landings: [Span
   proved require layout.site.corrosion.has(span_of(group, job))
   proved require every cell in group.cells { job.grid.has(cell) }
   claim result.cells == group.cells
-  claim is_box_of(result.footprint, group.cells, job.grid.rows)
+  claim is_box_of(result.footprint, group.cells, reach(job))
   claim spans_its_joins(result.footprint, group.cells, job)
   claim reports_the_readings(result, job)
   claim admits_its_gaps(result, job)
@@ -165,7 +164,7 @@ fn describe(group: Group, number: Int, job: Job, layout: Layout, landings: [Span
   claim reports_its_sleeve(result, layout.sleeves, job)
   claim is_crowded_just_if_one_fits(result.repair, span_of(group, job), layout.site)
 
-  footprint = Footprint.around(group, job.grid.rows)
+  footprint = Footprint.around(group, reach(job))
   span = span_of(group, job)
   is_wanted = is_selected(group, job)
   Feature {

@@ -1,6 +1,7 @@
 import ./drawn_jobs { drawn }
 import ./findings
 import ./profiles { Wall }
+import ./wording
 
 test "groups are numbered from upstream, and only the selected ones ask for a sleeve" {
   var job = drawn("""
@@ -28,6 +29,12 @@ test "a group that joins up across the top seam takes in the wall there" {
   var job = drawn("{reading}\n5c\n6c\n7c")
   job.company.spacing.around = :fixed(80_000)
   expect assess(job).features.map(it => it.measure.wall) == [expected]
+}
+
+test "a narrow group keeps its clock position, however great the distance around" {
+  var job = drawn("9\n5c\n6c\n9")
+  job.company.spacing.around = :fixed(9_999_000)
+  expect wording.clock_range(assess(job).features[0].footprint.arc) == "3:00 to 9:00"
 }
 
 expect assess(drawn("9")) == Assessment { features: [], sleeves: [], welds: [] }

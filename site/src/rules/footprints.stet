@@ -1,15 +1,21 @@
 // The box that a group takes up on the pipe, including the metal between its patches.
-import ./grid { Cell, Column, Row, RowCount }
+import ./grid { Cell, Column, Row, RowCount, is_on_the_way, rows_between, steps_clockwise }
 import ./groups { Group }
+import ./spacing { Reach }
 
 part proofs/footprints
 
 // `count` rows, clockwise from `top`, on a pipe that has `rows` in all.
 pub data Arc { top: Row, count: Int, rows: RowCount } where top < rows and 1 <= count <= rows
 
+fn Arc.ring(rows: RowCount) -> Arc { Arc { top: 0, count: rows, rows } }
+
 pub fn Arc.has(self, row: Row) -> Bool { (row - @top).floor_mod(@rows) < @count }
 pub fn Arc.is_ring(self) -> Bool { @count == @rows }
 pub fn Arc.crosses_seam(self) -> Bool { @top + @count > @rows }
+
+// Whether the gap that it leaves is within reach, and is the shorter way between its ends.
+fn Arc.joins_up(self, reach: Reach) -> Bool { @rows - @count <= min(reach.around, @count - 2) }
 
 // The shortest arc that has all of these rows.
 pub fn Arc.around(taken: [Row], rows: RowCount) -> Arc {
@@ -22,7 +28,7 @@ pub fn Arc.around(taken: [Row], rows: RowCount) -> Arc {
     }
   }
 
-  var shortest = Arc { top: 0, count: rows, rows }
+  var shortest = Arc.ring(rows)
   for at, top in taken {
     invariant every tried in taken[..at] { needs(tried, shortest.count, taken, rows) }
 
@@ -49,27 +55,52 @@ pub spec fn is_inside(cell: Cell, box: Footprint) -> Bool {
     and (top <= cell.row < top + count or cell.row + rows < top + count)
 }
 
-// Whether this box holds all of these cells, and no shorter or narrower one would.
-pub spec fn is_box_of(box: Footprint, cells: [Cell], rows: RowCount) -> Bool {
-  box.arc.rows == rows
+// Whether a box has these cells, and the rows between any two of them that are within reach.
+pub spec fn holds(box: Footprint, cells: [Cell], reach: Reach) -> Bool {
+  box.arc.rows == reach.rows
     and (every cell in cells { is_inside(cell, box) })
+    and has_the_joins(box.arc, cells, reach)
+}
+
+pub spec fn has_the_joins(arc: Arc, cells: [Cell], reach: Reach) -> Bool {
+  every p in cells {
+    every q in cells {
+      every row: Row {
+        if rows_between(p, q, reach.rows) <= reach.around and is_on_the_way(row, p, q, reach.rows) {
+          steps_clockwise(arc.top, row, arc.rows) < arc.count
+        }
+      }
+    }
+  }
+}
+
+// Whether this box holds these cells, and no shorter or narrower one would.
+pub spec fn is_box_of(box: Footprint, cells: [Cell], reach: Reach) -> Bool {
+  holds(box, cells, reach)
     and (every other: Footprint {
-      if other.arc.rows == rows and (every cell in cells { is_inside(cell, other) }) {
+      if holds(other, cells, reach) {
         other.first <= box.first and box.last <= other.last and box.arc.count <= other.arc.count
       }
     })
 }
 
-pub fn Footprint.around(group: Group, rows: RowCount) -> Footprint {
-  proved require every cell in group.cells { cell.row < rows }
+pub fn Footprint.around(group: Group, reach: Reach) -> Footprint {
+  proved require every cell in group.cells { cell.row < reach.rows }
   claim every cell in group.cells { result.has(cell) }
   claim result.first == group.first and result.last == group.last
-  claim is_box_of(result, group.cells, rows)
+  claim is_box_of(result, group.cells, reach)
+
+  shortest = Arc.around(group.rows.keys().sorted(), reach.rows)
+  prove every other: Footprint {
+    if shortest.joins_up(reach) and holds(other, group.cells, reach) { other.arc.is_ring() }
+  } by {
+    only_a_ring_will_do(other.arc, shortest, group.cells, reach)
+  }
 
   Footprint {
     first: group.first,
     last: group.last,
-    arc: Arc.around(group.rows.keys().sorted(), rows),
+    arc: if shortest.joins_up(reach) { Arc.ring(reach.rows) } else { shortest },
   }
 }
 
@@ -100,7 +131,7 @@ pub fn Footprint.cells(self) -> List<Cell> {
 pub fn Footprint.widened(self, along: Int, around: Int, columns: grid.ColumnCount) -> Footprint {
   (rows, count) = (@arc.rows, @arc.count + 2 * around)
   arc = if count >= rows {
-    Arc { top: 0, count: rows, rows }
+    Arc.ring(rows)
   } else {
     Arc { top: (@arc.top - around).floor_mod(rows), count, rows }
   }

@@ -16,3 +16,34 @@ proof fn no_arc_is_shorter(count: Int, taken: [Row], rows: RowCount) {
     }
   }
 }
+
+// An arc that's short of a ring would leave a gap between its first and last cells. That's no wider
+// than the shortest arc's gap, so it's a join too.
+proof fn only_a_ring_will_do(arc: Arc, shortest: Arc, cells: [Cell], reach: Reach) {
+  require cells.size > 0 and arc.rows == reach.rows and shortest.rows == reach.rows
+  require every other: Arc {
+    if other.rows == reach.rows and (every cell in cells { other.has(cell.row) }) {
+      shortest.count <= other.count
+    }
+  }
+
+  require shortest.joins_up(reach) and has_the_joins(arc, cells, reach)
+  require every cell in cells { cell.row < reach.rows and arc.has(cell.row) }
+  claim arc.is_ring()
+
+  spec rows = reach.rows
+  if cells.min_by(cell => steps_clockwise(arc.top, cell.row, rows)) is some(first)
+      and cells.max_by(cell => steps_clockwise(arc.top, cell.row, rows)) is some(last) {
+    spec trimmed = Arc {
+      top: first.row,
+      count: steps_clockwise(first.row, last.row, rows) + 1,
+      rows,
+    }
+
+    prove every cell in cells { trimmed.has(cell.row) }
+    prove shortest.count <= trimmed.count
+    spec above: Row = if arc.top == 0 { rows - 1 } else { arc.top - 1 }
+    prove rows_between(last, first, rows) <= reach.around
+      and is_on_the_way(above, last, first, rows)
+  }
+}
