@@ -37,6 +37,11 @@ test "a narrow group keeps its clock position, however great the distance around
   expect wording.clock_range(assess(job).features[0].footprint.arc) == "3:00 to 9:00"
 }
 
+test "blank columns give a sleeve no more room than the end of the grid does" {
+  job = drawn(each("10 10 10 5cs", "10 10 10 5cs - - -"))
+  expect assess(job).features[0].repair == :unmet(:past_grid)
+}
+
 expect assess(drawn("9")) == Assessment { features: [], sleeves: [], welds: [] }
 
 // The claims say nothing of a call that panics, and the random jobs have only small lengths.
