@@ -46,6 +46,12 @@ pub fn Grid.reading(self, cell: Cell) -> Length? {
   @readings[cell.row * @columns + cell.column]
 }
 
+// Whether a column of the grid has no reading anywhere around the pipe.
+pub spec fn is_unread(column: Column, grid: Grid) -> Bool {
+  column < grid.columns
+    and (every row in 0..grid.rows { grid.reading(Cell { column, row }) is none })
+}
+
 // Every cell, column by column from the upstream end.
 pub fn Grid.cells(self) -> List<Cell> {
   claim every cell: Cell {

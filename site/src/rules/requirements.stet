@@ -2,7 +2,7 @@
 // `assess` are written in these terms. No code calls them, so a slip there can't change them too.
 import ./assessment { Feature }
 import ./footprints { Footprint, is_inside }
-import ./grid { Cell, Row, columns_between, is_on_the_way, rows_between }
+import ./grid { Cell, Row, columns_between, Column, is_on_the_way, is_unread, rows_between }
 import ./job { Job }
 import ./lengths { Span }
 import ./profiles { is_true_of }
@@ -136,6 +136,14 @@ pub spec fn avoids(sleeve: Span, cells: [Cell], job: Job) -> Bool {
 
 pub spec fn covers(sleeve: Span, cells: [Cell], job: Job) -> Bool {
   every cell in cells { shelters(sleeve, cell, job) }
+}
+
+// Whether there's a reading somewhere around each column that this position touches.
+pub spec fn is_measured_at(position: Int, job: Job) -> Bool {
+  every column: Column {
+    start = job.pipe.origin + column * job.pipe.pitch
+    if start <= position <= start + job.pipe.pitch { not is_unread(column, job.grid.value) }
+  }
 }
 
 // Whether a crew could fit this sleeve. It's a stock length, on the grid, with its ends clear of
