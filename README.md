@@ -74,7 +74,7 @@ counts and the warnings about missing readings are compared with the model.
 - If a group is reported as covered, its sleeve runs at least the margin past each of its cells.
   Every other group, ticked or not, is at least the margin from every sleeve.
 - Both ends of every sleeve are on the grid, and at least the weld clearance from every cell that's
-  painted as weld.
+  painted as weld, and from every column that has no readings at all.
 - Every sleeve is a stock length, and they're at least the weld clearance apart.
 - No layout that keeps those rules covers more of the ticked groups. So if they can all be covered,
   they are.
@@ -108,8 +108,9 @@ The first two are questions for the owner.
 
 - **Should a sleeve's end be allowed to cross a lengthwise seam weld?** Here any weld paint bars its
   whole column, so painting such a seam from end to end rules out every sleeve.
-- **Should missing readings bar a sleeve's end, or join two groups?** Here they do neither unless
-  they're painted as corrosion, and are raised as points for review.
+- **Should a few missing readings bar a sleeve's end, or join two groups?** Here they do neither
+  unless they're painted as corrosion, and are raised as points for review. A wholly blank column
+  does bar an end. It gets a weld's clearance, since a probe often can't read a weld.
 - Gaps run from cell edge to cell edge, and one that equals the distance merges. Around the pipe,
   they're measured on its outside diameter. The circumference is rounded down and a multiple of the
   wall up, by a thousandth or two at most, so a borderline gap merges.

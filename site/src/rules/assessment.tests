@@ -42,6 +42,12 @@ test "blank columns give a sleeve no more room than the end of the grid does" {
   expect assess(job).features[0].repair == :unmet(:past_grid)
 }
 
+test "a sleeve moves clear of a blank column, or bridges it" {
+  expect assess(drawn("10 10 10 10 10 5cs 10 10 - 10")).sleeves
+    == [Span { start: 50_000, end: 350_000 }]
+  expect assess(drawn("10 10 5cs - 10 10")).sleeves == [Span { start: 0, end: 300_000 }]
+}
+
 expect assess(drawn("9")) == Assessment { features: [], sleeves: [], welds: [] }
 
 // The claims say nothing of a call that panics, and the random jobs have only small lengths.

@@ -24,13 +24,13 @@ test "a missing reading just across the seam from a group is raised" {
 test "an uncovered group and a deep pit come first, even if the pit is doubtful" {
   expect remarks_on("2cd 10 10 10 5cs") == [
     "G1: A reading shows 80% of the wall gone.",
-    "G2: It isn't covered. On one side, the grid has nowhere to end a sleeve clear of corrosion and welds. Measure more pipe, or check the weld paint.",
+    "G2: It isn't covered. On one side, the grid has nowhere to end a sleeve clear of corrosion, welds and blank columns. Measure more pipe, or check the weld paint.",
     "G1: Its thinnest reading, 2 mm, is doubtful. Measure it again.",
   ]
 }
 
 test "what a sleeve bridges, and what's under its ends, are raised" {
-  expect remarks_on("- 10 5cs 10w 10 10 8 10") == [
+  expect remarks_on("- 10 5cs 10w 10 10 8 10\n10 10 10 10w 10 10 10 10") == [
     "G1: 1 reading is missing or doubtful within the interaction distances, so the group may be larger than painted.",
     "S1: It bridges the weld at 150 to 200 mm.",
     "S1: 1 reading is thin, missing or doubtful under its end at 0 mm. Check the wall before welding.",
@@ -55,7 +55,7 @@ fn first_remark_with(stock: lengths.PositiveLength, picture: Str) -> Text {
 
 test "a sleeve that's hemmed in by welds is told apart from one that's crowded by another" {
   expect first_remark_with(300_000, "10w 10 10 5cs 10 10 10w")
-    == "It isn't covered. Each stock sleeve would end too near a weld or corrosion, or off the grid. It needs at least 150 mm, from 100 to 250 mm."
+    == "It isn't covered. Each stock sleeve would end too near a weld, corrosion or a blank column, or off the grid. It needs at least 150 mm, from 100 to 250 mm."
   expect first_remark_with(150_000, "10 5cs 10 10 5cs 10")
     == "It isn't covered. A stock sleeve would fit it alone, but not beside the others. Try a longer one that they can share."
 }

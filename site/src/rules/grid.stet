@@ -52,6 +52,18 @@ pub spec fn is_unread(column: Column, grid: Grid) -> Bool {
     and (every row in 0..grid.rows { grid.reading(Cell { column, row }) is none })
 }
 
+pub fn Grid.unread_columns(self) -> List<Column> {
+  claim every column: Column { result.has(column) == is_unread(column, self) }
+
+  var unread = List<Column>()
+  for column in 0..@columns {
+    ring = List.filled_by(@rows, row => @reading(Cell { column, row }))
+    if ring.all(reading => reading is none) { unread.push(column) }
+  }
+
+  unread
+}
+
 // Every cell, column by column from the upstream end.
 pub fn Grid.cells(self) -> List<Cell> {
   claim every cell: Cell {

@@ -135,8 +135,12 @@ test "each group's figures and counts are the model's" (seed: u32) {
 // Every position at which a sleeve could end, from upstream.
 fn safe_ends(job: Job) -> List<Int> {
   rules = job.company.sleeves
+  unread = cells_where(job, (cell, _) => {
+    job.grid.readings.chunks(job.grid.columns).list().all(line => line[cell.column] is none)
+  })
+
   obstacles = model_groups(job).map(cells => (stretch(cells, job), Int(rules.margin)))
-    + job.marks.weld.keys().map(cell => (stretch([cell], job), Int(rules.clearance)))
+    + (job.marks.weld.keys() + unread).map(cell => (stretch([cell], job), Int(rules.clearance)))
   List
     .filled_by(job.grid.columns * job.pipe.pitch + 1, step => job.pipe.origin + step)
     .filter(end => not obstacles.any(((it, spare)) => it.start - spare < end < it.end + spare))

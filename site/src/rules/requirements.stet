@@ -147,13 +147,20 @@ pub spec fn is_measured_at(position: Int, job: Job) -> Bool {
 }
 
 // Whether a crew could fit this sleeve. It's a stock length, on the grid, with its ends clear of
-// the welds, and each group, ticked or not, is either well under it or well away from it.
+// the welds and the unread columns. Each group, ticked or not, is either well under it or well away
+// from it.
 pub spec fn can_be_laid(sleeve: Span, features: [Feature], job: Job) -> Bool {
   (any length in job.company.sleeves.stock { sleeve.end - sleeve.start == length })
     and job.pipe.origin <= sleeve.start
     and sleeve.end <= job.pipe.origin + job.grid.columns * job.pipe.pitch
     and (every cell in job.marks.weld {
       clears(sleeve.start, cell, job) and clears(sleeve.end, cell, job)
+    })
+    and (every column: Column {
+      top = Cell { column, row: 0 }
+      if is_unread(column, job.grid.value) {
+        clears(sleeve.start, top, job) and clears(sleeve.end, top, job)
+      }
     })
     and (every feature in features {
       covers(sleeve, feature.cells, job) or avoids(sleeve, feature.cells, job)

@@ -25,6 +25,14 @@ proof fn touching_qualifies(a: [Cell], b: [Cell], job: Job) {
 spec fn stands_for(site: Site, job: Job, found: [Group]) -> Bool {
   site.rules == job.company.sleeves
     and site.measured == job.pipe.span(0, job.grid.columns - 1)
+    and (every column: grid.Column {
+      if grid.is_unread(column, job.grid.value) { site.unread.has(job.pipe.span(column, column)) }
+    })
+    and (every gap in site.unread {
+      any column: grid.Column {
+        grid.is_unread(column, job.grid.value) and gap == job.pipe.span(column, column)
+      }
+    })
     and (every cell in job.marks.weld { site.welds.has(job.pipe.span(cell.column, cell.column)) })
     and (every weld in site.welds {
       any cell in job.marks.weld { weld == job.pipe.span(cell.column, cell.column) }
