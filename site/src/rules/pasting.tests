@@ -33,6 +33,14 @@ expect read("\n9 9\n9 -3") fails PasteError.unreadable(3, 2, "-3")
 expect read("9,5 9,4") fails PasteError.unreadable(1, 2, "5 9")
 expect read("9,\"9") fails PasteError.bad_quotes(1)
 
+test "a blank in a printed table doesn't pull the next reading into its place" {
+  expect read("9.5 9.5     4.0 9.5\n9.5     9.5 4.1 9.5") fails _
+}
+
+test "a carriage return by itself ends a line" {
+  expect read(each("9.5 - 7.25\r9 8 -", "9.5,,7.25\r9,8,\r")) == small
+}
+
 test "the largest grids are read, and larger ones are refused" {
   expect read("{"9 ".repeat(1000)}\n".repeat(40)).readings.size == 40_000
   expect read("{"9 ".repeat(1000)}\n".repeat(41)) fails PasteError.too_large
