@@ -1,3 +1,5 @@
+import ./random_jobs { random_job }
+
 const small = Grid { rows: 2, columns: 3, readings: [9500, none, 7250, 9000, 8000, none] }
 
 test "each usual separator gives the same grid" {
@@ -56,5 +58,31 @@ test "every reading lands in its own cell, and a missing one stays missing" (
   for index, (a, b) in pairs {
     expect found.reading(grid.Cell { column: 0, row: index + 1 }) == a
     expect found.reading(grid.Cell { column: 1, row: index + 1 }) == b
+  }
+}
+
+test "a printed table is read cell for cell, or refused if it has blanks" (seed: u32) {
+  grid = random_job(seed).grid.value
+  (missing, ending) = (each("-", ""), each("\n", "\r\n", "\r"))
+  (width, is_flush_left) = (each(6, 11), each(true, false))
+
+  // Spaces can only show a blank between two values, in a line where two others are side by side.
+  rows = grid.readings.chunks(grid.columns).list().map(row => {
+    var padded: List<Length?> = [9000, 9500]
+    padded.extend(row)
+    padded.push(8125)
+    padded
+  })
+
+  lines = rows.map(row => {
+    words = row.map(reading => reading.map(it => lengths.write(it)) else "{missing}")
+    words.map(it => if is_flush_left { it.pad_end(width) } else { it.pad_start(width) }).join("")
+  })
+
+  if missing == "" and grid.missing_count() > 0 {
+    expect read(lines.join(ending)) fails _
+  } else {
+    expect read(lines.join(ending))
+      == Grid { rows: grid.rows, columns: grid.columns + 3, readings: rows.flat_map(row => row) }
   }
 }
