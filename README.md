@@ -16,7 +16,8 @@ only in Chromium.
 The first visit opens a made-up dig, which has one patch left for you to paint.
 
 1. **Paste readings** from a spreadsheet or a CSV file, in millimeters or inches. Each line runs
-   downstream, and the lines go clockwise from 12:00. Leave a missing reading blank, or write `-`.
+   downstream, and the lines go clockwise from 12:00. Write `-` for a missing reading. It can be
+   blank, unless the values are separated only by spaces.
 2. **Enter your company's rules** beside the map. An interaction distance is a length, or a multiple
    of the wall such as `6t`. The starting values aren't taken from any standard.
 3. **Paint** the welds, then the corrosion and any doubtful readings. Auto-paint marks the thin
@@ -115,7 +116,9 @@ The first two are questions for the owner.
   they're measured on its outside diameter. The circumference is rounded down and a multiple of the
   wall up, by a thousandth or two at most, so a borderline gap merges.
 - The rows are evenly spaced and go all the way round. A grid can have up to 360 rows, 1,000 columns
-  and 40,000 readings. A line with too few values is refused, and not padded.
+  and 40,000 readings. A line with too few values is refused, and not padded. So is a table that's
+  lined up with spaces, if one gap is wide enough to be a blank. A blank at either end of each of its
+  lines can't be seen, so check the size in the preview.
 - A reading of 0 is a hole, and not a missing reading. Digits past the third decimal are dropped,
   and a loss is rounded up to a whole percent.
 - A profile includes the unpainted metal in its group's box. Around the pipe, the box leaves out

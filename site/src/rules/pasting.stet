@@ -19,6 +19,7 @@ pub type PasteError =
   | empty
   | too_large
   | bad_quotes(line: Int)
+  | wide_gap(line: Int)
   | uneven(line: Int, found: Int, expected: Int)
   | unreadable(line: Int, position: Int, value: Text)
 
@@ -27,6 +28,8 @@ pub fn PasteError.explain(self) -> Text {
     :empty => "There are no readings here yet."
     :too_large => "A grid can have up to {grid.max_rows} readings around, {grid.max_columns.with_commas()} along and {grid.max_cells.with_commas()} in all."
     :bad_quotes(line) => "Line {line} has a stray quotation mark."
+    :wide_gap(line) =>
+      "Line {line} has a gap that could be a blank. Write - for each missing reading."
     :uneven(line, found, expected) => "Line {line} has {found.with_noun("value", "values")}, but the first has {expected}. Write - for each missing reading."
     :unreadable(line, position, value) => "Line {line}, value {position}: “{value.first_bytes(24)}” isn't a thickness. Write - if it's missing."
   }
@@ -44,14 +47,16 @@ pub fn read(text: Str, arrangement: Arrangement = Arrangement {}) -> Grid fails 
 
 // A short line is refused, and not padded, since there's no telling which reading it lacks.
 fn read_lines(text: Str, arrangement: Arrangement) -> List<List<Length?>> fails PasteError {
-  lines = text.lines()
+  with_line_feeds = text.replace("\r\n", "\n").replace("\r", "\n")
+  lines = with_line_feeds.lines()
 
   // A line of nothing but tabs is a row of missing readings, so it isn't trimmed away.
   first = lines.find_where(line => has_values(line)) else fail PasteError.empty
   last = lines.find_last_where(line => has_values(line)) else fail PasteError.empty
+  start = if arrangement.has_heading { first + 1 } else { first }
   separator = separator_of(text)
   var found = List<List<Length?>>()
-  for index in (if arrangement.has_heading { first + 1 } else { first })..=last {
+  for index in start..=last {
     values = split(lines[index], separator) else fail PasteError.bad_quotes(index + 1)
     readings = read_values(values, index + 1, arrangement.has_labels)
     if found.first() is some(top) and top.size != readings.size {
@@ -59,6 +64,11 @@ fn read_lines(text: Str, arrangement: Arrangement) -> List<List<Length?>> fails 
     }
 
     found.push(readings)
+  }
+
+  if separator is none
+      and find_wide_gap(lines[start..last + 1], arrangement.has_labels) is some(at) {
+    fail PasteError.wide_gap(start + at + 1)
   }
 
   found
@@ -83,6 +93,26 @@ fn split(line: Str, separator: csv.Separator?) -> List<Text>? {
   mark = separator else return line.words().list().map(word => "{word}")
   rows = csv.rows(line, mark) catch _ { return none }
   rows.flat_map(row => row)
+}
+
+// In a table that's lined up with spaces, a blank shows only as a gap that's wider than a column.
+fn find_wide_gap(lines: [Str], has_labels: Bool) -> Size? {
+  bare = lines.map(line => if has_labels { line.trim().cut(' ').1 else "" } else { line })
+  longest = try bare.flat_map(line => line.words().list().map(word => word.size)).max()
+  bare.find_where(line => {
+    gaps = gaps_in(line)
+    gaps.min() is some(narrowest) and gaps.any(gap => gap > narrowest + longest)
+  })
+}
+
+// The number of spaces between each value and the next.
+fn gaps_in(line: Str) -> List<Int> {
+  var gaps = List<Int>(), spaces = 0
+  for byte in line.trim().bytes {
+    if byte == ' ' { spaces += 1 } else if spaces > 0 { gaps.push(replace(edit spaces, 0)) }
+  }
+
+  gaps
 }
 
 fn read_values(values: [Text], line: Int, has_label: Bool) -> List<Length?> fails PasteError {

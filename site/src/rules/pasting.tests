@@ -36,8 +36,10 @@ expect read("9,5 9,4") fails PasteError.unreadable(1, 2, "5 9")
 expect read("9,\"9") fails PasteError.bad_quotes(1)
 
 test "a blank in a printed table doesn't pull the next reading into its place" {
-  expect read("9.5 9.5     4.0 9.5\n9.5     9.5 4.1 9.5") fails _
+  expect read("9.5 9.5     4.0 9.5\n9.5     9.5 4.1 9.5") fails PasteError.wide_gap(1)
 }
+
+expect read("top        9.5 - 7.25\nbottom     9   8 -", Arrangement { has_labels: true }) == small
 
 test "a carriage return by itself ends a line" {
   expect read(each("9.5 - 7.25\r9 8 -", "9.5,,7.25\r9,8,\r")) == small

@@ -80,7 +80,7 @@ pub view PasteDialog(pasted: Str, on.close) {
     <form on.submit={submit()}>
       <h2>"New readings"</h2>
       <p class="muted">
-        "Each line runs downstream. The first starts at 12:00, and the rest go evenly all the way round, clockwise as you look downstream. Leave a missing reading blank, or write -."
+        "Each line runs downstream. The first starts at 12:00, and the rest go evenly all the way round, clockwise as you look downstream. Write - for a missing reading. In a spreadsheet or a CSV file, it can be blank."
       </p>
       <uploads.DropZone on.files={for file in value { load(file) }}>
         <textarea
