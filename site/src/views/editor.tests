@@ -1,4 +1,4 @@
-import test_tabs { BrowserTab, css, open_tab }
+import test_tabs { BrowserTab, css, open_tab, role }
 import ../driving { drag_over, open_job, path_of, point_at_cell, three_groups }
 import ../rules/drawn_jobs { drawn }
 
@@ -85,6 +85,17 @@ test "the keys read cells out, and paint a box across the seam" {
   for key in ["space", "up", "up", "shift+right", "space", "up"] { tab.press(key) }
   expect path_of(tab, ".frame") == "M2 3h6v3h-6zM2 -1h6v3h-6z"
   expect tab.texts(css("output")) == ["No reading · 350 to 400 mm at 6:00"]
+}
+
+test "Space paints at the cursor after a look at the sheet" {
+  tab = open_small()
+  tab.click("Doubtful")
+  tab.press_in(css(".surface"), "shift+right")
+  tab.click("Review sheet")
+  tab.click(role(:tab, "Map"))
+  expect path_of(tab, ".cursor") == "M5 0h1v1h-1z"
+  tab.press_in(css(".surface"), "space")
+  expect path_of(tab, ".doubtful") == "M5.5 0l.5 .5l-.5 .5l-.5 -.5z"
 }
 
 test "auto-paint takes thin readings and missing ones" {
