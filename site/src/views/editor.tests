@@ -98,6 +98,31 @@ test "Space paints at the cursor after a look at the sheet" {
   expect path_of(tab, ".doubtful") == "M5.5 0l.5 .5l-.5 .5l-.5 -.5z"
 }
 
+type Move = cross_the_seam | drag_off_the_end | visit_the_sheet | paste_another_grid
+
+fn make_move(tab: BrowserTab, move: Move) {
+  match move {
+    :cross_the_seam => for key in ["right", "up"] { tab.press_in(css(".surface"), key) }
+    :drag_off_the_end => drag_over(tab, [(2, 1), (21, 2)])
+    :visit_the_sheet => for screen in ["Review sheet", "Map"] { tab.click(role(:tab, screen)) }
+    :paste_another_grid => {
+      tab.paste(css(".surface"), "{"10 ".repeat(18)}\n".repeat(6))
+      tab.click("Use these readings")
+    }
+  }
+}
+
+test "whatever came before, Space paints the cell where the cursor is drawn" {
+  set_time_limit(120s)
+  tab = open_small()
+  drag_over(tab, [(3, 2)])
+  for _ in 0..2 { make_move(tab, Move.all[each(0..Move.all.size)]) }
+  tab.press_in(css(".surface"), "d")
+  (column, row) = path_of(tab, ".cursor").cut('h').0.cut(' ')
+  tab.press("space")
+  expect path_of(tab, ".doubtful") == "{column}.5 {row else ""}l.5 .5l-.5 .5l-.5 -.5z"
+}
+
 test "auto-paint takes thin readings and missing ones" {
   tab = open_small()
   expect path_of(tab, "path.shade-3") == "M2 1h1v1h-1z"
