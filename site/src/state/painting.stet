@@ -16,11 +16,13 @@ pub var shape = Shape.fine
 pub var is_erasing = false
 pub var stroke: Stroke? = none
 
-var pointed: Cell? = none
+// Unlike the cursor, this doesn't wrap, so that a box can be taken across the seam with the keys.
+var pointed: Point? = none
+
 var clicked: Cell? = none
 var inspected: Cell? = none
 
-pub live cursor = on_grid(@pointed, store.dig.grid.value)
+pub live cursor = @pointed.map(point => point.cell(store.dig.grid.value))
 pub live picked = on_grid(@clicked, store.dig.grid.value)
 
 // The group whose profile is shown. It's remembered by a cell, since groups get renumbered.
@@ -28,7 +30,7 @@ pub live current = store.found.features.first_where(
   feature => @inspected is some(cell) and feature.footprint.has(cell)
 ) else store.found.features.first()
 
-// The grid may have been replaced by a smaller one since the cell was pointed at.
+// The grid may have been replaced by a smaller one since the cell was clicked.
 fn on_grid(cell: Cell?, grid: Grid) -> Cell? {
   if grid.has(try cell) { cell } else { none }
 }
@@ -46,7 +48,7 @@ pub fn inspect(cell: Cell) {
 
 pub fn begin(point: Point) {
   cell = point.cell(store.dig.grid.value)
-  @pointed = cell
+  @pointed = point
   if @tool == :inspect {
     @clicked = cell
     inspect(cell)
@@ -56,8 +58,13 @@ pub fn begin(point: Point) {
 }
 
 pub fn move_to(point: Point) {
-  @pointed = point.cell(store.dig.grid.value)
+  @pointed = point
   if edit @stroke is some(stroke) { stroke.move_to(point, store.dig.grid.value) }
+}
+
+// The place that's this many cells on from the cursor, or from the first cell if there's no cursor.
+pub fn from_cursor(across: Int, down: Int) -> Point {
+  Point { column: (@cursor?.column else 0) + across, row: (@pointed?.row else 0) + down }
 }
 
 pub fn cancel() { @stroke = none }

@@ -19,19 +19,15 @@ pub view Surface() {
   // The pointer that began the stroke. A second finger is ignored.
   var holder: Int? = none
 
-  // Unlike the cursor, this doesn't wrap, so that a box can be taken across the seam with the keys.
-  var place = Point { column: 0, row: 0 }
-
   fn press(event: PointerEvent) {
     if event.button != 0 or (painting.stroke is not none and @holder is not none) { return }
-    (@holder, @place) = (event.id, point_of(event))
-    painting.begin(@place)
+    @holder = event.id
+    painting.begin(point_of(event))
   }
 
   fn drag(event: PointerEvent) {
     if painting.stroke is not none and @holder != event.id { return }
-    @place = point_of(event)
-    painting.move_to(@place)
+    painting.move_to(point_of(event))
   }
 
   fn release(event: PointerEvent, is_kept: Bool) {
@@ -41,16 +37,14 @@ pub view Surface() {
   }
 
   fn step(across: Int, down: Int) {
-    column = (@place.column + across).clamp(0, store.dig.grid.columns - 1)
-    @place = Point { column, row: @place.row + down }
-    painting.move_to(@place)
+    painting.move_to(painting.from_cursor(across, down))
     Window.scroll_into_view("cursor")
   }
 
   // A box takes two presses, one at each corner.
   fn use_tool() {
     if painting.stroke is none {
-      painting.begin(@place)
+      painting.begin(painting.from_cursor(0, 0))
       if painting.shape == :box { return }
     }
 
