@@ -48,6 +48,14 @@ test "an entry that can't be read changes nothing, and says so" {
   expect tab.value("Weld clearance") == "50" and tab.is_disabled("Undo")
 }
 
+test "a correction that's refused says so, though a click on the next cell ended it" {
+  tab = open_job(three_groups())
+  drag_over(tab, [(0, 0)])
+  tab.type("1000 to 1050 mm at 12:00", "2.1mm")
+  drag_over(tab, [(1, 0)])
+  expect tab.screen().contains("“2.1mm” wasn't used")
+}
+
 test "the threshold decides what auto-paint takes" {
   tab = open_job(drawn("10 10 10 8 7 6"))
   enter(tab, "Loss that counts as thin, %", "30")
