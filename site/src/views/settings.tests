@@ -1,4 +1,4 @@
-import test_tabs { css }
+import test_tabs { css, role }
 import ../driving { drag_over, enter, open_job, rows_of, three_groups }
 import ../rules/drawn_jobs { drawn }
 
@@ -54,6 +54,30 @@ test "a correction that's refused says so, though a click on the next cell ended
   tab.type("1000 to 1050 mm at 12:00", "2.1mm")
   drag_over(tab, [(1, 0)])
   expect tab.screen().contains("“2.1mm” wasn't used")
+}
+
+type Ending = enter | next_field | next_cell | sheet | printing
+
+test "every field's refusal can be read, however the entry is ended" {
+  set_time_limit(120s)
+  tab = open_job(three_groups())
+  for ending in Ending.all {
+    drag_over(tab, [(0, 0)])
+    for at, field in tab.texts(css(".settings label")) {
+      tab.type(field, "{at} {ending.name}")
+      match ending {
+        :enter => tab.press("enter")
+        :next_field => tab.press("tab")
+        :next_cell => drag_over(tab, [(1, 0)])
+        :sheet => tab.click(role(:tab, "Review sheet"))
+        :printing => tab.press("ctrl+p")
+      }
+
+      expect tab.has_text(css("body"), "“{at} {ending.name}” wasn't used")
+      if ending is :sheet | :printing { tab.click(role(:tab, "Map")) }
+      if ending == :next_cell { drag_over(tab, [(0, 0)]) }
+    }
+  }
 }
 
 test "the threshold decides what auto-paint takes" {
