@@ -1,4 +1,5 @@
 // The panel of rules and dimensions beside the map.
+import widgets/toasts
 import ../rules/assessment
 import ../rules/entries
 import ../rules/grid { Cell }
@@ -149,18 +150,14 @@ view Field<T: Owned + Copy>(
   hint: Str = "",
   ...div,
 ) {
-  var refused: Text? = none
-
+  // Whatever ends an entry may take its field away too, so a refusal is shown apart from it.
   fn enter(typed: Str) {
-    @refused = none
-    if parse(typed) is some(parsed) { on.enter(parsed) } else { @refused = typed }
+    if parse(typed) is some(parsed) { return on.enter(parsed) }
+    toasts.show("{label}: “{typed}” wasn't used. Enter {wants}.", kind: :error, duration: 0s)
   }
 
   <div ...>
     <label>{label} <input value={text} autocomplete="off" on.change={enter(value)}/></label>
     if not hint.is_empty() { <small class="hint muted">{hint}</small> }
-    if @refused is some(typed) {
-      <small class="danger" role="alert">"“{typed}” wasn't used. Enter {wants}."</small>
-    }
   </div>
 }

@@ -44,7 +44,7 @@ test "the groups follow the pipe's dimensions, and a reading that's taken again"
 test "an entry that can't be read changes nothing, and says so" {
   tab = open_job(three_groups())
   enter(tab, "Weld clearance", "0")
-  expect tab.is_visible("“0” wasn't used. Enter a number above 0.")
+  expect tab.is_visible("Weld clearance: “0” wasn't used. Enter a number above 0.")
   expect tab.value("Weld clearance") == "50" and tab.is_disabled("Undo")
 }
 
@@ -74,6 +74,7 @@ test "every field's refusal can be read, however the entry is ended" {
       }
 
       expect tab.has_text(css("body"), "“{at} {ending.name}” wasn't used")
+      tab.click("Dismiss")
       if ending is :sheet | :printing { tab.click(role(:tab, "Map")) }
       if ending == :next_cell { drag_over(tab, [(0, 0)]) }
     }

@@ -53,11 +53,14 @@ test "a printout has only the sheet, and fits A4 even with long distances" {
   var job = three_groups()
   job.pipe.origin = 987_654_321
   tab = open_job(job)
+  tab.type("Margin", "wide")
   tab.click("Review sheet")
   expect tab.is_visible("Save job") and tab.is_visible("Print or save as PDF")
+  expect tab.is_visible("Dismiss")
   tab.resize(700, 1000)
   tab.set_printing(true)
   expect not tab.is_visible("Save job") and not tab.is_visible("Print or save as PDF")
+  expect not tab.is_visible("Dismiss")
   expect not tab.overflows_horizontally(css("html"))
   expect not tab.overflows_horizontally(css(".groups"))
 }
