@@ -43,6 +43,15 @@ test "printing from the keyboard takes in an entry that's half made" {
   expect tab.texts(css(".notes")) == ["The coating had lifted."]
 }
 
+test "notes that are still being typed outlast a reload" {
+  tab = open_job(three_groups())
+  tab.click("Review sheet")
+  tab.type("Notes for the reviewer", "The coating had lifted.")
+  tab.reload()
+  tab.click("Review sheet")
+  expect tab.texts(css(".notes")) == ["The coating had lifted."]
+}
+
 test "the sheet lists every group, however many there are" {
   tab = open_job(drawn("10 10 5c ".repeat(120)))
   tab.click("Review sheet")
