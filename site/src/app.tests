@@ -1,4 +1,4 @@
-import test_tabs { css, open_tab }
+import test_tabs { css, open_tab, role }
 import ./driving { drag_over, open_job, three_groups }
 
 with test_tabs
@@ -15,6 +15,27 @@ test "both screens fit a phone" {
   expect not tab.overflows_horizontally(css("html"))
   tab.click("Review sheet")
   expect not tab.overflows_horizontally(css("html"))
+}
+
+test "what's typed in any field is kept when the page is left" {
+  set_time_limit(120s)
+  var tab = open_job(three_groups())
+  is_closed = each(false, true)
+  for screen in ["Map", "Review sheet"] {
+    tab.click(role(:tab, screen))
+    for field in tab.texts(css("aside label")) {
+      tab.type(field, "77")
+      if is_closed {
+        tab.close()
+        tab = open_tab("/")
+      } else {
+        tab.reload()
+      }
+
+      tab.click(role(:tab, screen))
+      expect tab.value(field) == "77"
+    }
+  }
 }
 
 test "clicking and typing at random breaks nothing" {
