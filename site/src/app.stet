@@ -1,3 +1,4 @@
+import browser
 import widgets/shortcuts
 import widgets/tabs
 import widgets/toasts
@@ -17,10 +18,21 @@ fn take_paste(event: TextEvent) {
   commands.offer_readings(event.text)
 }
 
+fn end_entry() {
+  if document.active_element?.as<HTMLElement>() is some(focused) { focused.blur() }
+}
+
+// A field is saved when the focus leaves it, and leaving the page doesn't count as that.
+fn end_entries_on_leaving() {
+  window.on_beforeunload(_ => end_entry())
+  window.on_pagehide(_ => end_entry())
+}
+
 view Page() {
   var listener = shortcuts.Listener()
 
   <div
+    on.mount={end_entries_on_leaving()}
     on.keydown={if @listener.press(event, commands.all) is some(chosen) { commands.run(chosen) }}
     on.paste={take_paste(event)}
   >
