@@ -18,6 +18,15 @@ test "a saved job opens as it was, and another file is refused" {
   expect rows_of(tab, ".groups") == before
 }
 
+test "one slip in the menu doesn't cost the dig" {
+  tab = open_job(three_groups())
+  before = rows_of(tab, ".groups")
+  tab.click("More")
+  tab.click("Open the example")
+  tab.reload()
+  expect rows_of(tab, ".groups") == before
+}
+
 test "the profiles download with no figure for an unknown wall" {
   tab = open_job(three_groups())
   tab.click("More")
