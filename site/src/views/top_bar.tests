@@ -1,5 +1,7 @@
+import json
 import test_tabs { css }
 import ../driving { open_job, rows_of, three_groups }
+import ../rules/drawn_jobs { drawn }
 
 with test_tabs
 
@@ -25,6 +27,28 @@ test "one slip in the menu doesn't cost the dig" {
   tab.click("Open the example")
   tab.reload()
   expect rows_of(tab, ".groups") == before
+}
+
+type Source = example | file | readings
+
+test "every way of replacing the job warns first, and keeps it unless that's accepted" {
+  tab = open_job(three_groups())
+  before = tab.stored(:local, "job")
+  source = Source.all[each(0..Source.all.size)]
+  match source {
+    :example => for control in ["More", "Open the example"] { tab.click(control) }
+    :file => {
+      tab.add_file("job.json", "application/json", json.encode(drawn("9 5c")).bytes)
+      tab.type(css("input[type=file]"), "job.json")
+    }
+    :readings => tab.paste(css(".surface"), "9 5")
+  }
+
+  expect tab.is_visible("This replaces the open job. To keep a copy of that, use Save job first.")
+  is_accepted = each(false, true)
+  accept = if source == :readings { "Use these readings" } else { "Replace it" }
+  tab.click(if is_accepted { accept } else { "Cancel" })
+  expect (tab.stored(:local, "job") != before) == is_accepted
 }
 
 test "the profiles download with no figure for an unknown wall" {
