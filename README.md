@@ -25,7 +25,8 @@ The first visit opens a made-up dig, which has one patch left for you to paint.
 4. **Tick the groups** to sleeve. If one can't be covered, the page says why.
 5. **Print the review sheet.** You can also download the profiles as CSV.
 
-The browser keeps one job, and Undo lasts until a reload. Use Save job to keep a dig as a file.
+The browser keeps one job, and Undo lasts until a reload. Use Save job to keep a dig as a file. The
+page warns before it replaces your job. A browser that crashes can lose the last minute's work.
 
 ## The rules, and how they're checked
 

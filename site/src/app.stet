@@ -1,4 +1,5 @@
 import browser
+import widgets/dialog
 import widgets/shortcuts
 import widgets/tabs
 import widgets/toasts
@@ -53,6 +54,7 @@ view Page() {
     if commands.pasted is some(text) {
       <PasteDialog pasted={text} on.close={commands.close_readings()}/>
     }
+    <dialog.ConfirmDialog/>
     <toasts.ToastList/>
     <tooltips.Tooltips/>
   </div>

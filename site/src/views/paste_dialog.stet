@@ -9,6 +9,7 @@ import ../rules/pasting { Arrangement }
 import ../rules/pipe { Pipe }
 import ../rules/wording
 import ../state/commands
+import ../state/files
 import ../state/painting
 import ../state/store
 import ./map { Thumbnail }
@@ -111,9 +112,7 @@ pub view PasteDialog(pasted: Str, on.close) {
           <input type="checkbox" checked={edit @is_same_dig}/>"It's the same dig, so keep the paint"
         </label>
       }
-      <small class="muted">
-        "This replaces the open job. To keep a copy of that, use Save job first."
-      </small>
+      <small class="muted">{files.replacing_warning}</small>
       <footer>
         <uploads.FileButton
           class="ghost"

@@ -11,6 +11,7 @@ test "a saved job opens as it was, and another file is refused" {
   tab.click("Save job")
   tab.click("More")
   tab.click("Open the example")
+  tab.click("Replace it")
   tab.add_file("other.json", "application/json", "[1]".bytes)
   tab.type(css("input[type=file]"), "other.json")
   expect tab.is_visible("That isn't a job that this page saved. For a grid, use Paste readings.")
