@@ -81,6 +81,23 @@ test "every field's refusal can be read, however the entry is ended" {
   }
 }
 
+test "a length that's refused for its decimals says so" {
+  tab = open_job(three_groups())
+  typed = each("0.3125", "0,375")
+  for field in tab.texts(css(".settings label")).filter(label => not label.ends_with("%")) {
+    enter(tab, field, typed)
+    expect tab.has_text(css("body"), "up to three digits after a decimal point")
+    tab.click("Dismiss")
+  }
+
+  tab.paste(css(".surface"), "10 10")
+  for field in tab.texts(css(".dimensions label"))[1..] {
+    tab.type(field, typed)
+    expect tab.has_text(css(".preview"), "up to three digits after a decimal point")
+    tab.type(field, "10")
+  }
+}
+
 test "the threshold decides what auto-paint takes" {
   tab = open_job(drawn("10 10 10 8 7 6"))
   enter(tab, "Loss that counts as thin, %", "30")
