@@ -5,6 +5,8 @@ import ./lengths { Length, PositiveLength }
 // The planner tries every length at every landing, so this keeps it quick.
 pub const max_stock = 20
 
+pub const precision = "with up to three digits after a decimal point"
+
 pub fn length(text: Str) -> Length? { Length.of(try lengths.read(text)) }
 pub fn positive_length(text: Str) -> PositiveLength? { PositiveLength.of(try lengths.read(text)) }
 pub fn threshold(text: Str) -> Threshold? { Threshold.of(try text.trim().to_int()) }

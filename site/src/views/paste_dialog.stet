@@ -35,15 +35,15 @@ fn Draft.of(pipe: Pipe) -> Draft {
   }
 }
 
+fn ask_for(wanted: Str) -> Outcome { :problem("Enter {wanted}, {entries.precision}.") }
+
 fn read_form(text: Str, arrangement: Arrangement, draft: Draft) -> Outcome {
   grid = pasting.read(text, arrangement) catch error { return :problem(error.explain()) }
-  diameter = entries.positive_length(draft.diameter)
-    else return :problem("Enter an outside diameter above 0.")
-  wall = entries.positive_length(draft.wall) else return :problem("Enter a nominal wall above 0.")
-  pitch =
-    entries.positive_length(draft.pitch) else return :problem("Enter a column length above 0.")
-  origin =
-    lengths.read(draft.origin) else return :problem("Enter a number for where the grid starts.")
+  diameter =
+    entries.positive_length(draft.diameter) else return ask_for("an outside diameter above 0")
+  wall = entries.positive_length(draft.wall) else return ask_for("a nominal wall above 0")
+  pitch = entries.positive_length(draft.pitch) else return ask_for("a column length above 0")
+  origin = lengths.read(draft.origin) else return ask_for("a number for where the grid starts")
   :ready(Pipe { unit: draft.unit, diameter, wall, pitch, origin }, grid)
 }
 

@@ -14,8 +14,9 @@ test "pasted readings start a new dig, which Undo takes back" {
     "The median reading is 0.375 mm, but the nominal wall is 10 mm. Check the wall and the unit."
   )
   tab.type("Unit", "inches")
-  expect tab.is_visible("Enter an outside diameter above 0.")
-    and tab.is_disabled("Use these readings")
+  expect tab.is_visible(
+    "Enter an outside diameter above 0, with up to three digits after a decimal point."
+  ) and tab.is_disabled("Use these readings")
   tab.type("Outside diameter", "12.75")
   tab.type("Nominal wall", "0.375")
   tab.type("Column length", "0.5")

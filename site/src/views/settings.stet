@@ -9,8 +9,8 @@ import ../rules/spacing { Distance }
 import ../state/painting
 import ../state/store
 
-const above_zero = "a number above 0"
-const a_distance = "a length, or a multiple of the wall such as 6t"
+const above_zero = "a number above 0, {entries.precision}"
+const a_distance = "a length, or a multiple of the wall such as 6t, {entries.precision}"
 
 live symbol = store.dig.pipe.unit.symbol
 
@@ -66,7 +66,7 @@ view SleeveFields() {
       label="Margin"
       text={lengths.write(rules.margin)}
       parse={entries.length}
-      wants="a number, 0 or more"
+      wants="a number, 0 or more, {entries.precision}"
       on.enter={store.change(job => job.company.sleeves.margin = value)}
     />
     <Field
@@ -81,7 +81,7 @@ view SleeveFields() {
       label="Stock lengths"
       text={rules.stock.map(it => lengths.write(it)).join(", ")}
       parse={entries.stock}
-      wants="up to {entries.max_stock} lengths with spaces between them"
+      wants="up to {entries.max_stock} lengths with spaces between them, each {entries.precision}"
       on.enter={store.change(job => job.company.sleeves.stock = value)}
     />
   </section>
@@ -117,7 +117,7 @@ view PipeFields() {
       label="Grid starts at"
       text={lengths.write(pipe.origin)}
       parse={lengths.read}
-      wants="a number"
+      wants="a number, {entries.precision}"
       on.enter={store.change(job => job.pipe.origin = value)}
     />
   </section>

@@ -44,7 +44,9 @@ test "the groups follow the pipe's dimensions, and a reading that's taken again"
 test "an entry that can't be read changes nothing, and says so" {
   tab = open_job(three_groups())
   enter(tab, "Weld clearance", "0")
-  expect tab.is_visible("Weld clearance: “0” wasn't used. Enter a number above 0.")
+  expect tab.is_visible(
+    "Weld clearance: “0” wasn't used. Enter a number above 0, with up to three digits after a decimal point."
+  )
   expect tab.value("Weld clearance") == "50" and tab.is_disabled("Undo")
 }
 
