@@ -8,7 +8,8 @@ import ../rules/exporting
 import ../rules/job { Job }
 import ./store
 
-pub const replacing_warning = "This replaces the open job. To keep a copy of that, use Save job first."
+pub const replacing_warning =
+  "This replaces the open job. To keep a copy of that, use Save job first."
 
 pub fn save_job() {
   Files.download(File([json.encode(store.dig)], "{store.dig.details.name()}.json"))
@@ -41,7 +42,11 @@ pub action open_example() {
 // The browser keeps only one job, and Undo doesn't outlast the tab.
 fn may_replace_with(opened: Job) -> Bool {
   if store.dig == example.dig() { return true }
-  await dialog.confirm("Open “{opened.details.name()}”?", detail: replacing_warning, accept: "Replace it")
+  await dialog.confirm(
+    "Open “{opened.details.name()}”?",
+    detail: replacing_warning,
+    accept: "Replace it",
+  )
 }
 
 fn switch_to(opened: Job) {
