@@ -94,9 +94,10 @@ sleeve is tested by example.
 - Painting or erasing changes just the given cells, in just that kind of paint. So tidying a patch
   can't take a weld away.
 - Auto-paint picks just the unpainted readings that are thin, or are missing and not on a weld.
-- Correcting a reading changes no other.
+- Ticking or unticking changes just the given cells' ticks, and painting changes none.
+- Correcting a reading changes no other, and no paint or setting.
 
-**Only tested:** which cells a stroke takes, ticking a group, that erasing keeps its tick, and reading
+**Only tested:** which cells a stroke or a tick takes, that erasing keeps a group's tick, and reading
 the typed settings.
 
 ### The page

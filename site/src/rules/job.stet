@@ -41,6 +41,8 @@ pub fn Marks.paint(edit self, layer: Layer, cells: [Cell]) {
     }
   }
 
+  claim @selected == old @selected
+
   match layer {
     :corrosion => @corrosion.extend(cells)
     :weld => @weld.extend(cells)
@@ -49,6 +51,12 @@ pub fn Marks.paint(edit self, layer: Layer, cells: [Cell]) {
 }
 
 pub fn Marks.select(edit self, cells: [Cell], is_selected: Bool) {
+  claim every cell: Cell {
+    @selected.has(cell) == if cells.has(cell) { is_selected } else { (old @selected).has(cell) }
+  }
+
+  claim identical(self, Marks { ..old self, selected: @selected })
+
   if is_selected { @selected.extend(cells) } else { @selected.remove_all(Set.of(cells)) }
 }
 
@@ -157,6 +165,7 @@ pub fn Job.next(self, pipe: Pipe, take grid: Grid) -> Job {
 
 pub fn Job.set_reading(edit self, cell: Cell, reading: lengths.Length?) {
   require @grid.has(cell)
+  claim identical(@marks, old @marks) and @pipe == old @pipe and @company == old @company
   claim @grid.rows == old @grid.rows and @grid.columns == old @grid.columns
   claim every other: Cell {
     if @grid.has(other) {

@@ -20,6 +20,7 @@ pub fn thickness(wall: Wall, unit: Unit) -> Text {
 
 pub fn loss(wall: Wall, pipe: Pipe) -> Text {
   claim if wall is not :exactly(_) { result.starts_with("≥ ") or result == "Unknown" }
+  claim if wall.reading() is some(reading) { result.ends_with("{pipe.loss_percent(reading)}%") }
 
   match wall {
     :exactly(reading) => "{pipe.loss_percent(reading)}%"
