@@ -59,6 +59,7 @@ spec fn is_usable(slot: Slot, site: Site, targets: [Span]) -> Bool {
     })
 }
 
+// A slot's ends stay on their landings, so a sleeve fits anywhere in it.
 proof fn a_slot_is_usable(at: Size, slot: Slot, landings: [Span], site: Site, targets: [Span]) {
   require are_landings_of(landings, site)
     and is_slot_from(at, slot, landings, site.rules.stock, targets)
