@@ -33,8 +33,10 @@ page warns before it replaces your job. A browser that crashes can lose the last
 The page reports what `assess` returns, and most of the proofs are about that. They start at a job's
 readings, paint and settings, and stop at its groups, figures and sleeves. They're written in the
 terms of rules/requirements.stet, which the code doesn't call. They cover calls that return, so it's
-only tested that no job causes a panic. "The model" below is rules/model.tests, a slow version that
-shares no merging, measuring or planning with the code, and is compared with it on random jobs.
+only tested that no job causes a panic. They look up a cell's reading by the same function as the
+code, so that's only tested too. "The model" below is rules/model.tests, a slow version that shares
+no merging, measuring or planning with the code, and is compared with it on random jobs. It takes
+each group's box from the code, and checks that turning the pipe changes no profile.
 
 ### Merging
 
@@ -107,13 +109,21 @@ sheet and the downloads, and try interrupted strokes, bad entries, two tabs and 
 
 ## Where the brief was silent
 
-The first two are questions for the owner.
+The first five are questions for the owner, to settle before a crew relies on the page.
 
 - **Should a sleeve's end be allowed to cross a lengthwise seam weld?** Here any weld paint bars its
   whole column, so painting such a seam from end to end rules out every sleeve.
 - **Should a few missing readings bar a sleeve's end, or join two groups?** Here they do neither
   unless they're painted as corrosion, and are raised as points for review. A wholly blank column
   does bar an end. It gets a weld's clearance, since a probe often can't read a weld.
+- **Should a thin reading that isn't painted bar a sleeve's end?** Here only paint does. So an end can
+  be put on an unpainted 80% loss, even with sound wall beside it. That's raised as a point for
+  review, but not as a serious one, and nor is an unpainted hole.
+- **Should the ends of the grid be treated as blank columns are?** Here a sleeve may end at the very
+  edge, though a weld could lie just past it. A group that runs to the edge gets no warning that it
+  may be longer, unless it's ticked and so can't be covered.
+- **Should a loss that rounds up to the threshold count as thin?** Here it doesn't, so a loss of 9.5%
+  is shown as 10%, but Auto-paint at 10% leaves it.
 - Gaps run from cell edge to cell edge, and one that equals the distance merges. Around the pipe,
   they're measured on its outside diameter. The circumference is rounded down and a multiple of the
   wall up, by a thousandth or two at most, so a borderline gap merges.
