@@ -13,6 +13,12 @@ test "erasing corrosion leaves welds and doubts, and drops the selection" {
   expect job == drawn("5wd")
 }
 
+test "both halves of a ticked group stay ticked, though it's cut where it had grown" {
+  var job = drawn("5cs 9 5c 9 5c")
+  job.erase(:corrosion, [Cell { column: 2, row: 0 }])
+  expect assess(job).features.map(it => it.is_selected) == [true, true]
+}
+
 fn cells_of_ticked_groups(job: Job) -> List<Cell> {
   assess(job).features.filter(it => it.is_selected).flat_map(it => it.cells)
 }
