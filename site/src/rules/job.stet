@@ -112,8 +112,8 @@ pub fn Job.erase(edit self, layer: Layer, cells: [Cell]) {
   erased = Set.of(cells)
   match layer {
     :corrosion => {
-      // These may be the only cells that hold a group's tick, so the rest of it takes that on.
-      @marks.select(@groups_ticked_at(erased), true)
+      // The cells that hold a group's tick may be erased or cut off, so all of it takes the tick.
+      @marks.select(@ticked_groups_at(erased), true)
       @marks.corrosion.remove_all(erased)
       @marks.selected.remove_all(erased)
     }
@@ -122,10 +122,11 @@ pub fn Job.erase(edit self, layer: Layer, cells: [Cell]) {
   }
 }
 
-// All the cells of each group that has a selected cell among these.
-fn Job.groups_ticked_at(self, cells: Set<Cell>) -> List<Cell> {
+// All the cells of each selected group that has any of these.
+fn Job.ticked_groups_at(self, cells: Set<Cell>) -> List<Cell> {
   groups.merge(@marks.corrosion.keys(), @company.spacing.reach(@pipe, @grid.rows))
-    .filter(group => group.cells.any(cell => cells.has(cell) and @marks.selected.has(cell)))
+    .filter(group => group.cells.any(cell => @marks.selected.has(cell)))
+    .filter(group => group.cells.any(cell => cells.has(cell)))
     .flat_map(group => group.cells)
 }
 
