@@ -39,6 +39,10 @@ test "a blank in a printed table doesn't pull the next reading into its place" {
   expect read("9.5 9.5     4.0 9.5\n9.5     9.5 4.1 9.5") fails PasteError.wide_gap(1)
 }
 
+test "a blank is seen among values of very different lengths" {
+  expect read(each("9     9.5         8.125", "9     8.125       9")) fails PasteError.wide_gap(1)
+}
+
 expect read("top        9.5 - 7.25\nbottom     9   8 -", Arrangement { has_labels: true }) == small
 
 test "a carriage return by itself ends a line" {
