@@ -98,21 +98,36 @@ fn split(line: Str, separator: csv.Separator?) -> List<Text>? {
 // In a table that's lined up with spaces, a blank shows only as a gap that's wider than a column.
 fn find_wide_gap(lines: [Str], has_labels: Bool) -> Size? {
   bare = lines.map(line => if has_labels { line.trim().cut(' ').1 else "" } else { line })
-  longest = try bare.flat_map(line => line.words().list().map(word => word.size)).max()
-  bare.find_where(line => {
-    gaps = gaps_in(line)
-    gaps.min() is some(narrowest) and gaps.any(gap => gap > narrowest + longest)
-  })
+  gaps = bare.map(line => gaps_in(line))
+  width = try column_width(gaps.flat_map(line => line))
+  gaps.find_where(line => line.any(gap => gap.spaces > width))
 }
 
-// The number of spaces between each value and the next.
-fn gaps_in(line: Str) -> List<Int> {
-  var gaps = List<Int>(), spaces = 0
-  for byte in line.trim().bytes {
-    if byte == ' ' { spaces += 1 } else if spaces > 0 { gaps.push(replace(edit spaces, 0)) }
+// The spaces between two values, and how long those values are.
+data Gap { before: Int, spaces: Int, after: Int }
+
+fn gaps_in(line: Str) -> List<Gap> {
+  var gaps = List<Gap>(), before = 0, spaces = 0
+  for piece in line.trim().split(' ') {
+    spaces += 1
+    if piece.is_empty() { continue }
+    if before > 0 { gaps.push(Gap { before, spaces, after: piece.size }) }
+    (before, spaces) = (piece.size, 0)
   }
 
   gaps
+}
+
+// If the values start or end at regular steps, that's the width. Otherwise it's a generous guess.
+fn column_width(gaps: [Gap]) -> Int? {
+  longest = try gaps.map(gap => max(gap.before, gap.after)).max()
+  var width = longest + (try gaps.map(gap => gap.spaces).min())
+  for steps in [gaps.map(gap => gap.before + gap.spaces), gaps.map(gap => gap.spaces + gap.after)] {
+    least = try steps.min()
+    if least > longest and steps.all(step => step % least == 0) { width = min(width, least) }
+  }
+
+  width
 }
 
 fn read_values(values: [Text], line: Int, has_label: Bool) -> List<Length?> fails PasteError {
