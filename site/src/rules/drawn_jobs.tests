@@ -28,3 +28,16 @@ pub fn drawn(picture: Str) -> Job {
     company: Company.starting(:millimeters),
   }
 }
+
+// Sound pipe from 0 to 1000 mm in four rows, with one ticked pit at 6:00 and only 280 mm sleeves.
+// Left alone, the pit is at 500 to 550 mm, and its sleeve runs from 385 to 665 mm. Each change is a
+// column, a row and the word to draw there.
+pub fn one_pit(changes: [(Int, Int, Text)] = [], pit_column: Int = 10) -> Job {
+  var words = List.filled(4, List.filled(20, Text("10")))
+  words[2][pit_column] = "5cs"
+  for (column, row, word) in changes { words[row][column] = word }
+  var job = drawn(words.map(line => line.join(" ")).join("\n"))
+  job.pipe.diameter = 323_900
+  job.company.sleeves.stock = [280_000]
+  job
+}
