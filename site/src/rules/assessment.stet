@@ -8,7 +8,7 @@ import ./planner { Shortfall }
 import ./profiles { Measure, Station }
 import ./requirements {
   admits_its_gaps, belong_together, can_all_be_laid, can_be_laid, count_served, covers,
-  gives_a_fair_reason, is_measured_at, is_stretch_of, is_ticked, qualify, reports_its_sleeve,
+  gives_a_fair_reason, has_wall_to_weld_to, is_measured_at, is_stretch_of, is_ticked, qualify, reports_its_sleeve,
   reports_the_readings, spans_its_joins, touch,
 }
 import ./sleeves { Layout, Site, fit_together, fits, is_over }
@@ -91,6 +91,11 @@ pub fn assess(job: Job) -> Assessment {
   // No crew is sent to weld to a stretch of pipe that has no readings.
   claim every sleeve in result.sleeves {
     is_measured_at(sleeve.start, job) and is_measured_at(sleeve.end, job)
+  }
+
+  // Nor to wall that they could burn through.
+  claim every sleeve in result.sleeves {
+    has_wall_to_weld_to(sleeve.start, job) and has_wall_to_weld_to(sleeve.end, job)
   }
 
   found = find_groups(job)

@@ -132,6 +132,18 @@ test "each group's figures and counts are the model's" (seed: u32) {
   }
 }
 
+fn thin_cells(job: Job) -> List<Cell> {
+  thickest = job.pipe.wall * (100 - job.company.threshold) / 100
+  cells_where(job, (_, reading) => reading is some(it) and it <= thickest)
+}
+
+fn model_unsound(job: Job) -> List<Cell> {
+  missing = cells_where(job, (_, reading) => reading is none)
+  (thin_cells(job) + missing + job.marks.doubtful.keys()).filter(
+    cell => not job.marks.corrosion.has(cell)
+  )
+}
+
 // Every position at which a sleeve could end, from upstream.
 fn safe_ends(job: Job) -> List<Int> {
   rules = job.company.sleeves
@@ -139,8 +151,9 @@ fn safe_ends(job: Job) -> List<Int> {
     job.grid.readings.chunks(job.grid.columns).list().all(line => line[cell.column] is none)
   })
 
+  barred = job.marks.weld.keys() + unread + model_unsound(job)
   obstacles = model_groups(job).map(cells => (stretch(cells, job), Int(rules.margin)))
-    + (job.marks.weld.keys() + unread).map(cell => (stretch([cell], job), Int(rules.clearance)))
+    + barred.map(cell => (stretch([cell], job), Int(rules.clearance)))
   List
     .filled_by(job.grid.columns * job.pipe.pitch + 1, step => job.pipe.origin + step)
     .filter(end => not obstacles.any(((it, spare)) => it.start - spare < end < it.end + spare))
@@ -272,16 +285,11 @@ test "each missing or doubtful reading is raised wherever it could matter" (seed
     expect count_raised(points, feature.name(), "within the interaction") == near.size - inside
   }
 
-  thin = cells_where(
-    job,
-    (_, reading) => reading is some(it)
-      and it * 100 <= job.pipe.wall * (100 - job.company.threshold),
-  )
-  unsound = Set.of(unsure + thin).keys().map(cell => stretch([cell], job))
+  suspect = Set.of(unsure + thin_cells(job)).keys().map(cell => stretch([cell], job))
   for at, sleeve in found.sleeves {
     for end in [sleeve.start, sleeve.end] {
       expect count_raised(points, "S{at + 1}", "its end at {job.pipe.unit.show(end)}")
-        == unsound.count(column => column.start <= end <= column.end)
+        == suspect.count(column => column.start <= end <= column.end)
     }
   }
 }

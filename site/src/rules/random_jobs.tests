@@ -11,12 +11,19 @@ import ./spacing { Distance, Spacing }
 pub fn random_job(seed: u32) -> Job {
   var rng = random.new(seed)
   (rows, columns) = (1 + rng.below(8), 1 + rng.below(30))
-  readings = List.filled_by(rows * columns, _ => random_reading(edit rng))
+  wall = 8 + rng.below(3)
+
+  // A sleeve can hardly end anywhere on a rough grid, so the others have only a few odd readings.
+  is_rough = rng.below(3) == 0
+  readings: List<Length?> = List.filled_by(rows * columns, _ => {
+    if is_rough or rng.below(8 * rows) == 0 { random_reading(edit rng) } else { wall }
+  })
+
   readings_grid = Grid { rows, columns, readings }
   pipe = Pipe {
     unit: :inches,
     diameter: 1 + rng.below(16),
-    wall: 8 + rng.below(3),
+    wall,
     pitch: 1 + rng.below(4),
     origin: rng.below(200) - 100,
   }
@@ -25,7 +32,7 @@ pub fn random_job(seed: u32) -> Job {
   marks = Marks {
     corrosion: Set.of(corrosion),
     weld: Set.of(random_cells(edit rng, 3, readings_grid)),
-    doubtful: Set.of(random_cells(edit rng, 16, readings_grid)),
+    doubtful: Set.of(random_cells(edit rng, if is_rough { 16 } else { 2 }, readings_grid)),
     selected: Set.of(corrosion[..corrosion.size - rng.below(corrosion.size / 2 + 1)]),
   }
 
@@ -40,7 +47,7 @@ pub fn random_job(seed: u32) -> Job {
     pipe,
     grid: Frozen.of(readings_grid),
     marks,
-    company: Company { threshold: 10, spacing, sleeves },
+    company: Company { threshold: [10, 10, 25, 90][rng.below(4)], spacing, sleeves },
   }
 }
 

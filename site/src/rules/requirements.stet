@@ -146,9 +146,31 @@ pub spec fn is_measured_at(position: Int, job: Job) -> Bool {
   }
 }
 
+// Whether a cell isn't painted as corrosion, and yet is thin, missing or doubtful.
+pub spec fn is_unsound(cell: Cell, job: Job) -> Bool {
+  job.grid.has(cell)
+    and not job.marks.corrosion.has(cell)
+    and (job.marks.doubtful.has(cell) or match job.grid.reading(cell) {
+      some(reading) => reading * 100 <= (100 - job.company.threshold) * job.pipe.wall
+      none => true
+    })
+}
+
+// Whether all the wall that a welder's heat reaches from this position is known to be thick enough.
+// That leaves out the painted corrosion, which has the margin instead.
+pub spec fn has_wall_to_weld_to(position: Int, job: Job) -> Bool {
+  every cell: Cell {
+    if job.grid.has(cell) and not clears(position, cell, job) and not job.marks.corrosion.has(cell) {
+      job.grid.reading(cell) is some(reading)
+        and (job.pipe.wall - reading) * 100 < job.company.threshold * job.pipe.wall
+        and not job.marks.doubtful.has(cell)
+    }
+  }
+}
+
 // Whether a crew could fit this sleeve. It's a stock length, on the grid, with its ends clear of
-// the welds and the unread columns. Each group, ticked or not, is either well under it or well away
-// from it.
+// the welds, the unread columns and the unsound cells. Each group, ticked or not, is either well
+// under it or well away from it.
 pub spec fn can_be_laid(sleeve: Span, features: [Feature], job: Job) -> Bool {
   (any length in job.company.sleeves.stock { sleeve.end - sleeve.start == length })
     and job.pipe.origin <= sleeve.start
@@ -161,6 +183,9 @@ pub spec fn can_be_laid(sleeve: Span, features: [Feature], job: Job) -> Bool {
       if is_unread(column, job.grid.value) {
         clears(sleeve.start, top, job) and clears(sleeve.end, top, job)
       }
+    })
+    and (every cell: Cell {
+      if is_unsound(cell, job) { clears(sleeve.start, cell, job) and clears(sleeve.end, cell, job) }
     })
     and (every feature in features {
       covers(sleeve, feature.cells, job) or avoids(sleeve, feature.cells, job)
