@@ -78,7 +78,7 @@ counts and the warnings about missing readings are compared with the model.
 - If a group is reported as covered, its sleeve runs at least the margin past each of its cells.
   Every other group, ticked or not, is at least the margin from every sleeve.
 - Both ends of every sleeve are on the grid, and at least the weld clearance from every cell that's
-  painted as weld, and from every column that has no readings at all.
+  painted as weld or is unsound, and from every column that has no readings at all.
 - Every sleeve is a stock length, and they're at least the weld clearance apart.
 - No layout that keeps those rules covers more of the ticked groups. So if they can all be covered,
   they are.
@@ -107,23 +107,24 @@ the typed settings.
 Nothing about what's drawn is proved. Page tests read back the map, the tables, the profiles, the
 sheet and the downloads, and try interrupted strokes, bad entries, two tabs and the largest grid.
 
+## What the owner has settled
+
+- **A sleeve ends only on sound wall.** A cell is *unsound* if it isn't painted as corrosion, and is
+  thin, missing or painted Doubtful. Both ends stay at least the weld clearance from each column that
+  has such a cell, and from each wholly blank column, but a sleeve may bridge them. Painted corrosion
+  has the margin instead.
+- **Unsound cells don't make groups, or join them.** Only paint does.
+- **The threshold is exact.** A loss of 9.5% isn't thin at 10%, though it's shown as 10%.
+
 ## Where the brief was silent
 
-The first five are questions for the owner, to settle before a crew relies on the page.
+The first two are questions for the owner, to settle before a crew relies on the page.
 
 - **Should a sleeve's end be allowed to cross a lengthwise seam weld?** Here any weld paint bars its
   whole column, so painting such a seam from end to end rules out every sleeve.
-- **Should a few missing readings bar a sleeve's end, or join two groups?** Here they do neither
-  unless they're painted as corrosion, and are raised as points for review. A wholly blank column
-  does bar an end. It gets a weld's clearance, since a probe often can't read a weld.
-- **Should a thin reading that isn't painted bar a sleeve's end?** Here only paint does. So an end can
-  be put on an unpainted 80% loss, even with sound wall beside it. That's raised as a point for
-  review, but not as a serious one, and nor is an unpainted hole.
 - **Should the ends of the grid be treated as blank columns are?** Here a sleeve may end at the very
   edge, though a weld could lie just past it. A group that runs to the edge gets no warning that it
   may be longer, unless it's ticked and so can't be covered.
-- **Should a loss that rounds up to the threshold count as thin?** Here it doesn't, so a loss of 9.5%
-  is shown as 10%, but Auto-paint at 10% leaves it.
 - Gaps run from cell edge to cell edge, and one that equals the distance merges. Around the pipe,
   they're measured on its outside diameter. The circumference is rounded down and a multiple of the
   wall up, by a thousandth or two at most, so a borderline gap merges.

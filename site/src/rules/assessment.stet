@@ -8,8 +8,8 @@ import ./planner { Shortfall }
 import ./profiles { Measure, Station }
 import ./requirements {
   admits_its_gaps, belong_together, can_all_be_laid, can_be_laid, count_served, covers,
-  gives_a_fair_reason, has_wall_to_weld_to, is_measured_at, is_stretch_of, is_ticked, qualify, reports_its_sleeve,
-  reports_the_readings, spans_its_joins, touch,
+  gives_a_fair_reason, has_unsound_cell, has_wall_to_weld_to, is_measured_at, is_stretch_of,
+  is_ticked, qualify, reports_its_sleeve, reports_the_readings, spans_its_joins, touch,
 }
 import ./sleeves { Layout, Site, fit_together, fits, is_over }
 import ./spacing { Reach }
@@ -145,10 +145,17 @@ fn site_of(job: Job, found: [Group]) -> Site {
   Site {
     measured: job.pipe.span(0, job.grid.columns - 1),
     unread: job.grid.unread_columns().map(column => job.pipe.span(column, column)),
+    unsound: unsound_columns(job).map(column => job.pipe.span(column, column)),
     welds: welded_columns(job).map(column => job.pipe.span(column, column)),
     corrosion: found.map(group => span_of(group, job)),
     rules: job.company.sleeves,
   }
+}
+
+fn unsound_columns(job: Job) -> List<grid.Column> {
+  claim every column: grid.Column { result.has(column) == has_unsound_cell(column, job) }
+
+  columns_of(job.grid.cells().filter(cell => job.is_unsound(cell)))
 }
 
 fn welded_columns(job: Job) -> List<grid.Column> {
@@ -157,7 +164,11 @@ fn welded_columns(job: Job) -> List<grid.Column> {
     any cell in job.marks.weld { cell.column == column }
   }
 
-  Set.of(job.marks.weld.keys().map(cell => cell.column)).keys().sorted()
+  columns_of(job.marks.weld.keys())
+}
+
+fn columns_of(cells: [Cell]) -> List<grid.Column> {
+  Set.of(cells.map(cell => cell.column)).keys().sorted()
 }
 
 fn describe(group: Group, number: Int, job: Job, layout: Layout, landings: [Span]) -> Feature {

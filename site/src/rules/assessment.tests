@@ -5,10 +5,10 @@ import ./wording
 
 test "groups are numbered from upstream, and only the selected ones ask for a sleeve" {
   var job = drawn("""
-    9   9 9 9  9 7cs 9 9w 9w 9 9 9 9 8c 9
-    5cs 9 9 9  9 9   9 9w 9  9 9 9 9 9  9
-    9   9 9 9  9 9   9 9w 9  9 9 9 9 9  9
-    9   9 9 6c 4 9   9 9w 9  9 9 9 9 9  9
+    10  10 10 10 10 7cs 10 10w 10w 10 10 10 10 8c 10
+    5cs 10 10 10 10 10  10 10w 10  10 10 10 10 10 10
+    10  10 10 10 10 10  10 10w 10  10 10 10 10 10 10
+    10  10 10 6c 4  10  10 10w 10  10 10 10 10 10 10
     """)
   job.pipe.origin = 1_000_000
   found = assess(job)

@@ -53,7 +53,7 @@ pub fn dig() -> Job {
   job.set_reading(stray, 3100)
   job.marks.paint(:doubtful, [stray])
   job.marks.paint(:weld, job.grid.cells().filter(cell => cell.column == weld_column))
-  corroded = job.unsound_cells().filter(cell => cell.column < 80)
+  corroded = job.cells_to_auto_paint().filter(cell => cell.column < 80)
   job.marks.paint(:corrosion, corroded)
   job.marks.select(corroded.filter(cell => cell.column < 70), true)
   job

@@ -1,9 +1,10 @@
 import ./drawn_jobs { drawn }
 
-fn remarks_on(picture: Str) -> List<Text> {
-  job = drawn(picture)
+fn remarks_for(job: Job) -> List<Text> {
   review(job, assessment.assess(job)).map(it => "{it.subject}: {it.text}")
 }
+
+fn remarks_on(picture: Str) -> List<Text> { remarks_for(drawn(picture)) }
 
 expect remarks_on("10 10 5c 10 14w 10") == []
 
@@ -30,10 +31,16 @@ test "an uncovered group and a deep pit come first, even if the pit is doubtful"
 }
 
 test "what a sleeve bridges, and what's under its ends, are raised" {
-  expect remarks_on("- 10 5cs 10w 10 10 8 10\n10 10 10 10w 10 10 10 10") == [
+  var job = drawn("- 10 5cs 10w 10 10 -c 10 10 8\n10 10 10 10w 10 10 10 10 10 10")
+
+  // With no margin, an end can touch painted corrosion.
+  job.company.sleeves.margin = 0
+  job.company.sleeves.stock = [200_000]
+  expect remarks_for(job) == [
     "G1: 1 reading is missing or doubtful within the interaction distances, so the group may be larger than painted.",
+    "G2: 1 reading is missing, so the wall may be thinner than shown.",
     "S1: It bridges the weld at 150 to 200 mm.",
-    "S1: 1 reading is thin, missing or doubtful under its end at 0 mm. Check the wall before welding.",
+    "S1: 1 reading is thin, missing or doubtful under its end at 100 mm. Check the wall before welding.",
     "S1: 1 reading is thin, missing or doubtful under its end at 300 mm. Check the wall before welding.",
     "Grid: 1 reading is thin but not painted as corrosion, down to 8 mm.",
     "Grid: 1 reading is missing or doubtful outside the painted corrosion. The wall there is unknown.",

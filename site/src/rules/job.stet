@@ -130,9 +130,9 @@ fn Job.ticked_groups_at(self, cells: Set<Cell>) -> List<Cell> {
     .flat_map(group => group.cells)
 }
 
-// The unpainted cells that can't be shown to be sound: those that are thin, and those with no
-// reading. A probe often can't read a weld, so a weld isn't called corroded just for that.
-pub fn Job.unsound_cells(self) -> List<Cell> {
+// The unpainted cells that are thin, and those with no reading. A probe often can't read a weld, so
+// a weld isn't called corroded just for that.
+pub fn Job.cells_to_auto_paint(self) -> List<Cell> {
   claim every cell in result { @grid.has(cell) and not @marks.corrosion.has(cell) }
   claim every cell: Cell {
     if @grid.has(cell) and not @marks.corrosion.has(cell) {
@@ -152,6 +152,12 @@ pub fn Job.unsound_cells(self) -> List<Cell> {
 pub fn Job.is_thin(self, cell: Cell) -> Bool {
   @grid.reading(cell) is some(reading)
     and (@pipe.wall - reading) * 100 >= @company.threshold * @pipe.wall
+}
+
+// Whether the wall here can't be trusted to take a weld. Painted corrosion has the margin instead.
+pub fn Job.is_unsound(self, cell: Cell) -> Bool {
+  is_unread = @grid.reading(cell) is none
+  (is_unread or @is_thin(cell) or @marks.doubtful.has(cell)) and not @marks.corrosion.has(cell)
 }
 
 // A new dig for the same company. Its rules carry over, unless they're in another unit.

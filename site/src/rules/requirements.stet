@@ -156,11 +156,17 @@ pub spec fn is_unsound(cell: Cell, job: Job) -> Bool {
     })
 }
 
+pub spec fn has_unsound_cell(column: Column, job: Job) -> Bool {
+  any row: Row { is_unsound(Cell { column, row }, job) }
+}
+
 // Whether all the wall that a welder's heat reaches from this position is known to be thick enough.
 // That leaves out the painted corrosion, which has the margin instead.
 pub spec fn has_wall_to_weld_to(position: Int, job: Job) -> Bool {
   every cell: Cell {
-    if job.grid.has(cell) and not clears(position, cell, job) and not job.marks.corrosion.has(cell) {
+    if job.grid.has(cell)
+        and not clears(position, cell, job)
+        and not job.marks.corrosion.has(cell) {
       job.grid.reading(cell) is some(reading)
         and (job.pipe.wall - reading) * 100 < job.company.threshold * job.pipe.wall
         and not job.marks.doubtful.has(cell)
@@ -185,7 +191,9 @@ pub spec fn can_be_laid(sleeve: Span, features: [Feature], job: Job) -> Bool {
       }
     })
     and (every cell: Cell {
-      if is_unsound(cell, job) { clears(sleeve.start, cell, job) and clears(sleeve.end, cell, job) }
+      if is_unsound(cell, job) {
+        clears(sleeve.start, cell, job) and clears(sleeve.end, cell, job)
+      }
     })
     and (every feature in features {
       covers(sleeve, feature.cells, job) or avoids(sleeve, feature.cells, job)

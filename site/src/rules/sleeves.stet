@@ -12,16 +12,19 @@ pub data SleeveRules is Json {
 
 // `corrosion` has every group, whether or not it's selected. Nothing is known of the pipe outside
 // `measured`, so no sleeve may end there. The same goes for the `unread` columns, which have no
-// readings at all. A probe often can't read a weld, so they're given a weld's clearance.
+// readings at all. A probe often can't read a weld, so they're given a weld's clearance. So are the
+// `unsound` columns, where a crew could burn through.
 pub data Site {
   measured: Span,
   unread: List<Span> = [],
+  unsound: List<Span> = [],
   welds: List<Span>,
   corrosion: List<Span>,
   rules: SleeveRules,
 }
   where measured.start < measured.end
     and unread.all(gap => gap.start < gap.end)
+    and unsound.all(flaw => flaw.start < flaw.end)
     and welds.all(weld => weld.start < weld.end)
     and corrosion.all(group => group.start < group.end)
 
@@ -29,6 +32,7 @@ pub spec fn is_safe_end(position: Int, site: Site) -> Bool {
   (clearance, margin) = (site.rules.clearance, site.rules.margin)
   is_on(position, site.measured)
     and not (any gap in site.unread { gap.start - clearance < position < gap.end + clearance })
+    and not (any flaw in site.unsound { flaw.start - clearance < position < flaw.end + clearance })
     and not (any weld in site.welds { weld.start - clearance < position < weld.end + clearance })
     and not (any group in site.corrosion { group.start - margin < position < group.end + margin })
 }
@@ -55,6 +59,7 @@ pub fn Site.can_end_at(self, position: Int) -> Bool {
 
   @measured.start <= position <= @measured.end
     and is_clear(position, @unread, @rules.clearance)
+    and is_clear(position, @unsound, @rules.clearance)
     and is_clear(position, @welds, @rules.clearance)
     and is_clear(position, @corrosion, @rules.margin)
 }
@@ -90,6 +95,7 @@ pub fn Site.landings(self) -> List<Span> {
 
   var landings: List<Span> = [@measured]
   for gap in @unread { landings = without(landings, gap.widened(@rules.clearance)) }
+  for flaw in @unsound { landings = without(landings, flaw.widened(@rules.clearance)) }
   for weld in @welds { landings = without(landings, weld.widened(@rules.clearance)) }
   for group in @corrosion { landings = without(landings, group.widened(@rules.margin)) }
   landings

@@ -59,8 +59,8 @@ pub fn run(chosen: Action) {
   }
 }
 
-pub fn paint_unsound() {
-  cells = store.dig.unsound_cells()
+pub fn auto_paint() {
+  cells = store.dig.cells_to_auto_paint()
   thin = cells.count(cell => store.dig.is_thin(cell))
   store.change(job => job.marks.paint(:corrosion, cells))
   toasts.show(

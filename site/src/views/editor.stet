@@ -138,7 +138,7 @@ view Toolbar() {
     <button
       class="ghost"
       data-tip="Paints every loss of {store.dig.company.threshold}% or more, and missing readings that aren't on a weld"
-      on.click={commands.paint_unsound()}
+      on.click={commands.auto_paint()}
     >
       <Icon name={icons.wand_sparkles}/>"Auto-paint"
     </button>

@@ -21,7 +21,7 @@ proof fn touching_qualifies(a: [Cell], b: [Cell], job: Job) {
   claim if touch(a, b, job) { qualify(a, b, job) }
 }
 
-// Whether a site has just this job's grid, welds, groups and rules.
+// Whether a site has just this job's grid, unsound wall, welds, groups and rules.
 spec fn stands_for(site: Site, job: Job, found: [Group]) -> Bool {
   site.rules == job.company.sleeves
     and site.measured == job.pipe.span(0, job.grid.columns - 1)
@@ -31,6 +31,14 @@ spec fn stands_for(site: Site, job: Job, found: [Group]) -> Bool {
     and (every gap in site.unread {
       any column: grid.Column {
         grid.is_unread(column, job.grid.value) and gap == job.pipe.span(column, column)
+      }
+    })
+    and (every column: grid.Column {
+      if has_unsound_cell(column, job) { site.unsound.has(job.pipe.span(column, column)) }
+    })
+    and (every flaw in site.unsound {
+      any column: grid.Column {
+        has_unsound_cell(column, job) and flaw == job.pipe.span(column, column)
       }
     })
     and (every cell in job.marks.weld { site.welds.has(job.pipe.span(cell.column, cell.column)) })
