@@ -113,7 +113,9 @@ sheet and the downloads, and try interrupted strokes, bad entries, two tabs and 
   thin, missing or painted Doubtful. Both ends stay at least the weld clearance from each column that
   has such a cell, and from each wholly blank column, but a sleeve may bridge them. Painted corrosion
   has the margin instead.
-- **Unsound cells don't make groups, or join them.** Only paint does.
+- **Unsound cells don't make groups, or join them.** Only paint does. The last point for review lists
+  every stretch that has any, to measure again. That includes a weld that couldn't be read. If there
+  are any, the reason that a group isn't covered names them as a possible cause.
 - **The threshold is exact.** A loss of 9.5% isn't thin at 10%, though it's shown as 10%.
 
 ## Where the brief was silent

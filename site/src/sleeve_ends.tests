@@ -1,11 +1,13 @@
 // Where a sleeve may end, and what the page says about it. Column 7 is at 350 to 400 mm.
 import test_tabs { BrowserTab, css }
-import ./driving { enter, open_job }
-import ./rules/drawn_jobs { one_pit }
+import ./driving { drag_over, enter, open_job }
+import ./rules/drawn_jobs { drawn, one_pit }
 
 with test_tabs
 
 fn positions(tab: BrowserTab) -> List<Text> { tab.texts(css(".sleeves tbody tr > :nth-child(3)")) }
+fn stretches(tab: BrowserTab) -> List<Text> { tab.texts(css(".stretches li")) }
+fn serious_points(tab: BrowserTab) -> List<Text> { tab.texts(css(".points .badge + .danger")) }
 
 test "on sound wall, a sleeve is centered on its pit" {
   expect positions(open_job(one_pit())) == ["385 to 665 mm"]
@@ -20,11 +22,12 @@ test "a sleeve slides clear of a thin reading that isn't painted" {
 test "it slides clear of a reading that's only just thin, or is missing or doubtful" {
   tab = open_job(one_pit([(7, 0, each("9", "-", "10d"))]))
   expect positions(tab) == ["450 to 730 mm"]
+  expect stretches(tab) == ["350 to 400 mm"] and serious_points(tab) == []
 }
 
 test "a loss that only rounds up to the threshold isn't thin" {
   tab = open_job(one_pit([(7, 0, "9.05")]))
-  expect positions(tab) == ["385 to 665 mm"]
+  expect positions(tab) == ["385 to 665 mm"] and stretches(tab) == []
   tab.click("Auto-paint")
   expect tab.is_visible("Every thin or missing reading is painted already.")
 }
@@ -33,5 +36,27 @@ test "a sleeve may bridge an unsound cell, which joins no groups" {
   tab = open_job(one_pit([(9, 2, "2"), (8, 2, "-"), (7, 2, "5cs")]))
   enter(tab, "Stock lengths", "300")
   expect tab.texts(css(".tag")) == ["G1", "G2"]
-  expect positions(tab) == ["300 to 600 mm"]
+  expect positions(tab) == ["300 to 600 mm"] and stretches(tab) == ["400 to 500 mm"]
+}
+
+test "a group that's hemmed in by missing readings says so, and is covered once one is taken" {
+  tab = open_job(one_pit([(7, 0, "-"), (13, 0, "-")]))
+  reason = "Each stock sleeve would end too near a weld, corrosion or a blank column, or off the grid. It needs at least 150 mm, from 450 to 600 mm. Thin, missing or doubtful readings outside the painted corrosion may be a cause, since each end has to clear them too."
+  expect positions(tab) == [] and tab.texts(css(".alert")) == [reason]
+  expect serious_points(tab) == ["It isn't covered. {reason}"]
+  expect stretches(tab) == ["350 to 400 mm", "650 to 700 mm"]
+  drag_over(tab, [(13, 0)])
+  enter(tab, "650 to 700 mm at 12:00", "10")
+  expect positions(tab) == ["450 to 730 mm"] and stretches(tab) == ["350 to 400 mm"]
+}
+
+test "hundreds of stretches are all printed, under one point, in about two pages" {
+  tab = open_job(drawn("10 8 ".repeat(500)))
+  tab.click("Review sheet")
+  tab.resize(700, 1000)
+  tab.set_printing(true)
+  expect stretches(tab) == List.filled_by(500, at => "{at * 100 + 50} to {at * 100 + 100} mm")
+  expect tab.count(css(".points > li:has(.stretches)")) == 1
+  expect tab.bounding_box(css(".stretches")).height < 2400.0
+  expect not tab.overflows_horizontally(css("html"))
 }

@@ -35,7 +35,13 @@ pub data Feature {
 pub fn Feature.name(self) -> Text { "G{@number}" }
 pub fn sleeve_name(position: Size) -> Text { "S{position + 1}" }
 
-pub data Assessment { features: List<Feature>, sleeves: List<Span>, welds: List<Span> }
+// `unsound` has the stretches with an unsound cell in every column.
+pub data Assessment {
+  features: List<Feature>,
+  sleeves: List<Span>,
+  welds: List<Span>,
+  unsound: List<Span>,
+}
 
 pub fn Assessment.features_under(self, sleeve: Size) -> List<Feature> {
   @features.filter(feature => feature.repair == :sleeve(sleeve))
@@ -104,7 +110,12 @@ pub fn assess(job: Job) -> Assessment {
   features = List.filled_by(found.size, at => describe(found[at], at + 1, job, layout, landings))
   proof reasons_are_fair(layout.site, job, found, features)
   proof no_rival_serves_more(layout, job, found, features)
-  Assessment { features, sleeves: layout.sleeves, welds: joined(layout.site.welds) }
+  Assessment {
+    features,
+    sleeves: layout.sleeves,
+    welds: joined(layout.site.welds),
+    unsound: joined(layout.site.unsound),
+  }
 }
 
 // They're in order from upstream, whatever order they were painted in.
@@ -206,7 +217,7 @@ fn describe(group: Group, number: Int, job: Job, layout: Layout, landings: [Span
   }
 }
 
-// Welded columns that are side by side are shown as one weld.
+// Columns that are side by side are shown as one stretch.
 fn joined(spans: [Span]) -> List<Span> {
   var runs = List<Span>()
   for span in spans {

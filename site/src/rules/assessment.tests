@@ -48,7 +48,7 @@ test "a sleeve moves clear of a blank column, or bridges it" {
   expect assess(drawn("10 10 5cs - 10 10")).sleeves == [Span { start: 0, end: 300_000 }]
 }
 
-expect assess(drawn("9")) == Assessment { features: [], sleeves: [], welds: [] }
+expect assess(drawn("10")) == Assessment { features: [], sleeves: [], welds: [], unsound: [] }
 
 // The claims say nothing of a call that panics, and the random jobs have only small lengths.
 test "the least and the greatest settings are assessed and reviewed" {

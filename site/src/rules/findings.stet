@@ -11,17 +11,29 @@ const severe_loss = 80
 // A reading that's more than this percentage of the nominal wall is likely to be a slip.
 const implausible_thickness = 125
 
-pub data Finding { subject: Text, text: Text, is_serious: Bool = false }
+// The `stretches` are listed after the text.
+pub data Finding { subject: Text, text: Text, is_serious: Bool = false, stretches: List<Span> = [] }
 
 // The serious ones come first.
 pub fn review(job: Job, found: Assessment) -> List<Finding> {
-  var findings = found.features.flat_map(feature => about_group(feature, job))
+  var findings = found.features.flat_map(feature => about_group(feature, found, job))
   for at, sleeve in found.sleeves {
     findings.append(about(sleeve_name(at), sleeve_remarks(sleeve, found.welds, job)))
   }
 
   findings.append(about("Grid", grid_remarks(job, found)))
+
+  // This one can be long, so it comes last.
+  if not found.unsound.is_empty() { findings.push(about_unsound(found.unsound)) }
   findings.sorted_by(finding => not finding.is_serious)
+}
+
+fn about_unsound(stretches: [Span]) -> Finding {
+  Finding {
+    subject: "Grid",
+    text: "{stretches.size.with_noun("stretch has", "stretches have")} unsound wall, where no sleeve may end: thin, missing or doubtful, and not painted as corrosion. Measure again at:",
+    stretches,
+  }
 }
 
 fn about(subject: Str, remarks: [Text]) -> List<Finding> {
@@ -34,10 +46,10 @@ fn is_unsure(cell: Cell, job: Job) -> Bool {
   job.grid.reading(cell) is none or job.marks.doubtful.has(cell)
 }
 
-fn about_group(feature: Feature, job: Job) -> List<Finding> {
+fn about_group(feature: Feature, found: Assessment, job: Job) -> List<Finding> {
   var serious = List<Text>()
   if feature.repair is :unmet(reason) {
-    serious.push("It isn't covered. {wording.shortfall(reason, job.pipe.unit)}")
+    serious.push("It isn't covered. {wording.shortfall(reason, found, job.pipe.unit)}")
   }
 
   if feature.measure.worst() is some(worst) and job.pipe.loss_percent(worst) >= severe_loss {

@@ -1,5 +1,7 @@
 import ./drawn_jobs { drawn }
 
+const unsound_wall = "unsound wall, where no sleeve may end: thin, missing or doubtful, and not painted as corrosion. Measure again at:"
+
 fn remarks_for(job: Job) -> List<Text> {
   review(job, assessment.assess(job)).map(it => "{it.subject}: {it.text}")
 }
@@ -14,6 +16,7 @@ test "a gap in the readings is raised whether it's in a group, near one or far a
     "G1: 1 reading is doubtful, so the wall may be thinner than shown.",
     "G1: 1 reading is missing or doubtful within the interaction distances, so the group may be larger than painted.",
     "Grid: 2 readings are missing or doubtful outside the painted corrosion. The wall there is unknown.",
+    "Grid: 1 stretch has {unsound_wall}",
   ]
 }
 
@@ -44,6 +47,7 @@ test "what a sleeve bridges, and what's under its ends, are raised" {
     "S1: 1 reading is thin, missing or doubtful under its end at 300 mm. Check the wall before welding.",
     "Grid: 1 reading is thin but not painted as corrosion, down to 8 mm.",
     "Grid: 1 reading is missing or doubtful outside the painted corrosion. The wall there is unknown.",
+    "Grid: 2 stretches have {unsound_wall}",
   ]
 }
 

@@ -232,8 +232,10 @@ test "each group is given its sleeve, or the true reason for having none" (seed:
   }
 }
 
-fn model_welds(job: Job) -> List<Span> {
-  columns = job.marks.weld.keys().map(cell => stretch([cell], job))
+fn model_welds(job: Job) -> List<Span> { runs_of(job.marks.weld.keys(), job) }
+
+fn runs_of(cells: [Cell], job: Job) -> List<Span> {
+  columns = cells.map(cell => stretch([cell], job))
   starts = columns.map(it => it.start).filter(start => columns.all(it => it.end != start))
   ends = Set.of(columns.map(it => it.end).filter(end => columns.all(it => it.start != end)))
     .keys()
@@ -249,6 +251,16 @@ test "each run of welded columns is one weld, and a sleeve says which it bridges
     bridged = model_welds(job).filter(weld => is_over(sleeve, weld))
     expect remarks(review(job, found), "S{at + 1}", "bridges")
       == bridged.map(weld => "It bridges the weld at {job.pipe.unit.show_span(weld)}.")
+  }
+}
+
+test "the unsound stretches are listed, and every reason names them if there are any" (seed: u32) {
+  job = random_job(seed)
+  points = review(job, assess(job))
+  unsound = model_unsound(job)
+  expect points.flat_map(it => it.stretches) == runs_of(unsound, job)
+  for point in points.filter(it => it.text.starts_with("It isn't covered.")) {
+    expect point.text.contains("Thin, missing or doubtful readings") == (unsound.size > 0)
   }
 }
 

@@ -1,5 +1,5 @@
 // How results are put into words, so that the screen and the sheet agree.
-import ./assessment { Feature, sleeve_name }
+import ./assessment { Assessment, Feature, sleeve_name }
 import ./footprints { Arc }
 import ./grid { Grid }
 import ./lengths { Span, Unit }
@@ -43,7 +43,12 @@ pub fn repair(feature: Feature) -> Text {
   }
 }
 
-pub fn shortfall(reason: Shortfall, unit: Unit) -> Text {
+pub fn shortfall(reason: Shortfall, found: Assessment, unit: Unit) -> Text {
+  if found.unsound.is_empty() { return explanation(reason, unit) }
+  "{explanation(reason, unit)} Thin, missing or doubtful readings outside the painted corrosion may be a cause, since each end has to clear them too."
+}
+
+fn explanation(reason: Shortfall, unit: Unit) -> Text {
   match reason {
     :past_grid => "On one side, the grid has nowhere to end a sleeve clear of corrosion, welds and blank columns. Measure more pipe, or check the weld paint."
     :too_long(needed) => "No stock sleeve is long enough. {custom_sleeve(needed, unit)}"

@@ -12,6 +12,13 @@ pub view ReviewPoints() {
           {point.subject}
         </span>
         <span class.danger={point.is_serious}>{point.text}</span>
+        if not point.stretches.is_empty() {
+          <ul class="stretches">
+            for stretch in point.stretches key stretch.start {
+              <li>{store.dig.pipe.unit.show_span(stretch)}</li>
+            }
+          </ul>
+        }
       </li>
     }
   </ul>

@@ -30,7 +30,8 @@ test "the sheet gives the totals, the basis and every group's profile" {
   expect tab.texts(css(".groups .badge")) == ["Not covered", "S1", "Not selected"]
   expect rows_of(tab, ".sleeves") == ["S1 | 250 mm | 1540 to 1790 mm | G2 | 60 / 90 mm | 40 mm"]
   expect tab.texts(css("figcaption strong")) == ["G1", "G2", "G3"]
-  expect tab.texts(css(".points .badge")) == ["G1", "G1", "G2", "G3", "S1", "Grid"]
+  expect tab.texts(css(".points .badge")) == ["G1", "G1", "G2", "G3", "S1", "Grid", "Grid"]
+  expect tab.texts(css(".stretches li")) == ["1200 to 1250 mm"]
 }
 
 test "printing from the keyboard takes in an entry that's half made" {

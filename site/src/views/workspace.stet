@@ -46,7 +46,7 @@ view CurrentGroup(feature: Feature) {
       </label>
     </header>
     if feature.repair is :unmet(reason) {
-      <p class="alert danger">{wording.shortfall(reason, store.dig.pipe.unit)}</p>
+      <p class="alert danger">{wording.shortfall(reason, store.found, store.dig.pipe.unit)}</p>
     }
     <Profile feature={feature} job={store.dig}/>
     <ProfileKey/>
