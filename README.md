@@ -116,6 +116,8 @@ sheet and the downloads, and try interrupted strokes, bad entries, two tabs and 
 - **Unsound cells don't make groups, or join them.** Only paint does. The last point for review lists
   every stretch that has any, to measure again. That includes a weld that couldn't be read. If there
   are any, the reason that a group isn't covered names them as a possible cause.
+- **An unpainted loss of 80% or more is a serious point,** whatever the threshold. As in a group, that
+  goes by the loss as it's shown, and takes in doubtful readings. The point places the deepest.
 - **The threshold is exact.** A loss of 9.5% isn't thin at 10%, though it's shown as 10%.
 
 ## Where the brief was silent

@@ -17,6 +17,9 @@ test "a sleeve slides clear of a thin reading that isn't painted" {
   tab = open_job(one_pit([(7, 0, "2")]))
   expect positions(tab) == ["450 to 730 mm"]
   expect tab.texts(css(".tag")) == ["G1"]
+  expect serious_points(tab) == [
+    "A reading that isn't painted as corrosion shows 80% of the wall gone, at 350 to 400 mm in the 12:00 row.",
+  ]
 }
 
 test "it slides clear of a reading that's only just thin, or is missing or doubtful" {

@@ -3,6 +3,7 @@ import ./assessment { Assessment, Feature, sleeve_name }
 import ./grid { Cell }
 import ./job { Job }
 import ./lengths { Span }
+import ./pipe { clock }
 import ./wording
 
 // The usual methods for remaining strength don't apply to a loss much deeper than this.
@@ -21,6 +22,7 @@ pub fn review(job: Job, found: Assessment) -> List<Finding> {
     findings.append(about(sleeve_name(at), sleeve_remarks(sleeve, found.welds, job)))
   }
 
+  if unpainted_pit(job) is some(text) { findings.append(seriously_about("Grid", [text])) }
   findings.append(about("Grid", grid_remarks(job, found)))
 
   // This one can be long, so it comes last.
@@ -40,6 +42,10 @@ fn about(subject: Str, remarks: [Text]) -> List<Finding> {
   remarks.map(text => Finding { subject, text })
 }
 
+fn seriously_about(subject: Str, remarks: [Text]) -> List<Finding> {
+  remarks.map(text => Finding { subject, text, is_serious: true })
+}
+
 fn readings(count: Int) -> Text { count.with_noun("reading is", "readings are") }
 
 fn is_unsure(cell: Cell, job: Job) -> Bool {
@@ -56,8 +62,7 @@ fn about_group(feature: Feature, found: Assessment, job: Job) -> List<Finding> {
     serious.push("A reading shows {job.pipe.loss_percent(worst)}% of the wall gone.")
   }
 
-  about(feature.name(), serious).map(it => Finding { ..it, is_serious: true })
-    + about(feature.name(), group_remarks(feature, job))
+  seriously_about(feature.name(), serious) + about(feature.name(), group_remarks(feature, job))
 }
 
 fn group_remarks(feature: Feature, job: Job) -> List<Text> {
@@ -120,6 +125,21 @@ fn cells_touching(position: Int, job: Job) -> List<Cell> {
   }
 
   cells
+}
+
+// Tells of the deepest severe loss that isn't painted as corrosion, whatever the threshold is.
+fn unpainted_pit(job: Job) -> Text? {
+  pits = job.grid.cells().filter_map(cell => {
+    reading = try job.grid.reading(cell)
+    is_severe = job.pipe.loss_percent(reading) >= severe_loss
+    if is_severe and not job.marks.corrosion.has(cell) { (cell, reading) } else { none }
+  })
+
+  (deepest, thinnest) = try pits.min_by(pit => pit.1)
+  place = job.pipe.unit.show_span(job.pipe.span(deepest.column, deepest.column))
+  text = "A reading that isn't painted as corrosion shows {job.pipe.loss_percent(thinnest)}% of the wall gone, at {place} in the {clock(deepest.row, job.grid.rows)} row."
+  if pits.size == 1 { return text }
+  "{text} It's the deepest of {pits.size} that show {severe_loss}% or more."
 }
 
 fn grid_remarks(job: Job, found: Assessment) -> List<Text> {

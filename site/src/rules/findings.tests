@@ -33,6 +33,19 @@ test "an uncovered group and a deep pit come first, even if the pit is doubtful"
   ]
 }
 
+test "the deepest unpainted pit is placed, even if it's doubtful or the threshold is above it" {
+  var job = drawn("10 2 10 10 10\n10 10 0c 1.5d 10")
+  job.company.threshold = each(10, 90)
+  expect remarks_for(job)[1]
+    == "Grid: A reading that isn't painted as corrosion shows 85% of the wall gone, at 150 to 200 mm in the 6:00 row. It's the deepest of 2 that show 80% or more."
+}
+
+test "a loss is serious from the same depth, whether or not it's painted" {
+  (reading, count) = each(("0", 1), ("2.099", 1), ("2.1", 0))
+  job = drawn("10 {reading}{each("", "c", "w")} 10")
+  expect review(job, assessment.assess(job)).count(it => it.is_serious) == count
+}
+
 test "what a sleeve bridges, and what's under its ends, are raised" {
   var job = drawn("- 10 5cs 10w 10 10 -c 10 10 8\n10 10 10 10w 10 10 10 10 10 10")
 

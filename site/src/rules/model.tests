@@ -268,6 +268,19 @@ fn remarks(points: [Finding], subject: Str, words: Str) -> List<Text> {
   points.filter(it => it.subject == subject and it.text.contains(words)).map(it => it.text)
 }
 
+test "an unpainted loss that's shown as 80% or more is serious" (seed: u32) {
+  job = random_job(seed)
+  losses = cells_where(job, (cell, _) => not job.marks.corrosion.has(cell))
+    .filter_map(cell => job.grid.readings[cell.row * job.grid.columns + cell.column])
+    .map(reading => 100 - reading * 100 / job.pipe.wall)
+  raised = remarks(review(job, assess(job)).filter(it => it.is_serious), "Grid", "wall gone")
+  if losses.max() is some(deepest) and deepest >= 80 {
+    expect raised.size == 1 and raised[0].contains("shows {deepest}% of")
+  } else {
+    expect raised == []
+  }
+}
+
 // The number of readings that such a remark begins with, or 0 if it isn't made.
 fn count_raised(points: [Finding], subject: Str, words: Str) -> Int {
   remarks(points, subject, words).sum(text => text.cut(' ').0.to_int() else panic("no count"))
