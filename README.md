@@ -77,8 +77,8 @@ counts and the warnings about missing readings are compared with the model.
 **Proved** of the sleeves that are proposed:
 - If a group is reported as covered, its sleeve runs at least the margin past each of its cells.
   Every other group, ticked or not, is at least the margin from every sleeve.
-- Both ends of every sleeve are on the grid, and at least the weld clearance from every cell that's
-  painted as weld or is unsound, and from every column that has no readings at all.
+- Both ends of every sleeve are on the grid, and at least the weld clearance from its ends, from
+  every cell that's painted as weld or is unsound, and from every column that has no readings at all.
 - Every sleeve is a stock length, and they're at least the weld clearance apart.
 - No layout that keeps those rules covers more of the ticked groups. So if they can all be covered,
   they are.
@@ -118,17 +118,16 @@ sheet and the downloads, and try interrupted strokes, bad entries, two tabs and 
   are any, the reason that a group isn't covered names them as a possible cause.
 - **An unpainted loss of 80% or more is a serious point,** whatever the threshold. As in a group, that
   goes by the loss as it's shown, and takes in doubtful readings. The point places the deepest.
+- **The ends of the grid get the weld clearance too,** since a weld or a pit could lie just past
+  them. A group in the first or last column, ticked or not, gets a serious point: it may run on.
 - **The threshold is exact.** A loss of 9.5% isn't thin at 10%, though it's shown as 10%.
 
 ## Where the brief was silent
 
-The first two are questions for the owner, to settle before a crew relies on the page.
+The first is a question for the owner, to settle before a crew relies on the page.
 
 - **Should a sleeve's end be allowed to cross a lengthwise seam weld?** Here any weld paint bars its
   whole column, so painting such a seam from end to end rules out every sleeve.
-- **Should the ends of the grid be treated as blank columns are?** Here a sleeve may end at the very
-  edge, though a weld could lie just past it. A group that runs to the edge gets no warning that it
-  may be longer, unless it's ticked and so can't be covered.
 - Gaps run from cell edge to cell edge, and one that equals the distance merges. Around the pipe,
   they're measured on its outside diameter. The circumference is rounded down and a multiple of the
   wall up, by a thousandth or two at most, so a borderline gap merges.

@@ -44,7 +44,7 @@ test "a sleeve may bridge an unsound cell, which joins no groups" {
 
 test "a group that's hemmed in by missing readings says so, and is covered once one is taken" {
   tab = open_job(one_pit([(7, 0, "-"), (13, 0, "-")]))
-  reason = "Each stock sleeve would end too near a weld, corrosion or a blank column, or off the grid. It needs at least 150 mm, from 450 to 600 mm. Thin, missing or doubtful readings outside the painted corrosion may be a cause, since each end has to clear them too."
+  reason = "Each stock sleeve would end too near a weld, corrosion, a blank column or an end of the grid. It needs at least 150 mm, from 450 to 600 mm. Thin, missing or doubtful readings outside the painted corrosion may be a cause, since each end has to clear them too."
   expect positions(tab) == [] and tab.texts(css(".alert")) == [reason]
   expect serious_points(tab) == ["It isn't covered. {reason}"]
   expect stretches(tab) == ["350 to 400 mm", "650 to 700 mm"]
@@ -62,4 +62,26 @@ test "hundreds of stretches are all printed, under one point, in about two pages
   expect tab.count(css(".points > li:has(.stretches)")) == 1
   expect tab.bounding_box(css(".stretches")).height < 2400.0
   expect not tab.overflows_horizontally(css("html"))
+}
+
+test "a sleeve keeps the weld clearance from each end of the grid" {
+  (pit_column, position) = each((2, "50 to 330 mm"), (17, "670 to 950 mm"))
+  tab = open_job(one_pit(pit_column: pit_column))
+  expect positions(tab) == [position] and serious_points(tab) == []
+}
+
+test "a group that leaves no room for that isn't covered" {
+  tab = open_job(one_pit(pit_column: each(1, 18)))
+  expect positions(tab) == []
+  expect serious_points(tab) == [
+    "It isn't covered. On one side, the grid has nowhere to end a sleeve clear of corrosion, welds, blank columns and its own end. Measure more pipe, or check the weld paint.",
+  ]
+}
+
+test "a group in the first or last column may run on, even if it isn't ticked" {
+  tab = open_job(one_pit(pit_column: each(0, 19)))
+  tab.click("Sleeve G1")
+  expect positions(tab) == []
+  expect serious_points(tab)
+    == ["It may run on past the grid, since it reaches the end. Measure more pipe."]
 }

@@ -45,7 +45,7 @@ test "blank columns give a sleeve no more room than the end of the grid does" {
 test "a sleeve moves clear of a blank column, or bridges it" {
   expect assess(drawn("10 10 10 10 10 5cs 10 10 - 10")).sleeves
     == [Span { start: 50_000, end: 350_000 }]
-  expect assess(drawn("10 10 5cs - 10 10")).sleeves == [Span { start: 0, end: 300_000 }]
+  expect assess(drawn("10 10 10 5cs - 10 10 10")).sleeves == [Span { start: 50_000, end: 350_000 }]
 }
 
 expect assess(drawn("10")) == Assessment { features: [], sleeves: [], welds: [], unsound: [] }

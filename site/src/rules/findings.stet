@@ -62,6 +62,10 @@ fn about_group(feature: Feature, found: Assessment, job: Job) -> List<Finding> {
     serious.push("A reading shows {job.pipe.loss_percent(worst)}% of the wall gone.")
   }
 
+  if feature.footprint.first == 0 or feature.footprint.last == job.grid.columns - 1 {
+    serious.push("It may run on past the grid, since it reaches the end. Measure more pipe.")
+  }
+
   seriously_about(feature.name(), serious) + about(feature.name(), group_remarks(feature, job))
 }
 

@@ -21,14 +21,16 @@ test "a gap in the readings is raised whether it's in a group, near one or far a
 }
 
 test "a missing reading just across the seam from a group is raised" {
-  expect remarks_on("5c\n10\n-\n10\n-")[0]
+  expect remarks_on("10 5c 10\n10 10 10\n10 - 10\n10 10 10\n10 - 10")[0]
     .starts_with("G1: 1 reading is missing or doubtful within")
 }
 
 test "an uncovered group and a deep pit come first, even if the pit is doubtful" {
   expect remarks_on("2cd 10 10 10 5cs") == [
     "G1: A reading shows 80% of the wall gone.",
-    "G2: It isn't covered. On one side, the grid has nowhere to end a sleeve clear of corrosion, welds and blank columns. Measure more pipe, or check the weld paint.",
+    "G1: It may run on past the grid, since it reaches the end. Measure more pipe.",
+    "G2: It isn't covered. On one side, the grid has nowhere to end a sleeve clear of corrosion, welds, blank columns and its own end. Measure more pipe, or check the weld paint.",
+    "G2: It may run on past the grid, since it reaches the end. Measure more pipe.",
     "G1: Its thinnest reading, 2 mm, is doubtful. Measure it again.",
   ]
 }
@@ -65,7 +67,7 @@ test "what a sleeve bridges, and what's under its ends, are raised" {
 }
 
 test "likely slips are raised" {
-  expect remarks_on("10 10 5cs 10 95 10 10") == [
+  expect remarks_on("10 10 5cs 10 95 10 10 10") == [
     "Grid: 1 reading is over 125% of the nominal wall. Check for a typing slip.",
     "Grid: No welds are painted, so the sleeves avoid none.",
   ]
@@ -79,7 +81,7 @@ fn first_remark_with(stock: lengths.PositiveLength, picture: Str) -> Text {
 
 test "a sleeve that's hemmed in by welds is told apart from one that's crowded by another" {
   expect first_remark_with(300_000, "10w 10 10 5cs 10 10 10w")
-    == "It isn't covered. Each stock sleeve would end too near a weld, corrosion or a blank column, or off the grid. It needs at least 150 mm, from 100 to 250 mm."
-  expect first_remark_with(150_000, "10 5cs 10 10 5cs 10")
+    == "It isn't covered. Each stock sleeve would end too near a weld, corrosion, a blank column or an end of the grid. It needs at least 150 mm, from 100 to 250 mm."
+  expect first_remark_with(150_000, "10 10 5cs 10 10 5cs 10 10")
     == "It isn't covered. A stock sleeve would fit it alone, but not beside the others. Try a longer one that they can share."
 }

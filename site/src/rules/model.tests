@@ -154,8 +154,11 @@ fn safe_ends(job: Job) -> List<Int> {
   barred = job.marks.weld.keys() + unread + model_unsound(job)
   obstacles = model_groups(job).map(cells => (stretch(cells, job), Int(rules.margin)))
     + barred.map(cell => (stretch([cell], job), Int(rules.clearance)))
+  length = job.grid.columns * job.pipe.pitch
   List
-    .filled_by(job.grid.columns * job.pipe.pitch + 1, step => job.pipe.origin + step)
+    .filled_by(length + 1, step => step)
+    .filter(step => min(step, length - step) >= rules.clearance)
+    .map(step => job.pipe.origin + step)
     .filter(end => not obstacles.any(((it, spare)) => it.start - spare < end < it.end + spare))
 }
 
@@ -278,6 +281,19 @@ test "an unpainted loss that's shown as 80% or more is serious" (seed: u32) {
     expect raised.size == 1 and raised[0].contains("shows {deepest}% of")
   } else {
     expect raised == []
+  }
+}
+
+test "a group may run on past the grid just if it has a cell in the first or last column" (
+  seed: u32,
+) {
+  job = random_job(seed)
+  found = assess(job)
+  serious = review(job, found).filter(it => it.is_serious)
+  for feature in found.features {
+    is_at_an_end =
+      feature.cells.any(cell => cell.column == 0 or cell.column + 1 == job.grid.columns)
+    expect remarks(serious, feature.name(), "run on past").size == if is_at_an_end { 1 } else { 0 }
   }
 }
 

@@ -174,13 +174,14 @@ pub spec fn has_wall_to_weld_to(position: Int, job: Job) -> Bool {
   }
 }
 
-// Whether a crew could fit this sleeve. It's a stock length, on the grid, with its ends clear of
-// the welds, the unread columns and the unsound cells. Each group, ticked or not, is either well
-// under it or well away from it.
+// Whether a crew could fit this sleeve. It's a stock length, with its ends clear of the grid's
+// ends, the welds, the unread columns and the unsound cells. Each group, ticked or not, is either
+// well under it or well away from it.
 pub spec fn can_be_laid(sleeve: Span, features: [Feature], job: Job) -> Bool {
   (any length in job.company.sleeves.stock { sleeve.end - sleeve.start == length })
-    and job.pipe.origin <= sleeve.start
-    and sleeve.end <= job.pipe.origin + job.grid.columns * job.pipe.pitch
+    and job.pipe.origin + job.company.sleeves.clearance <= sleeve.start
+    and sleeve.end + job.company.sleeves.clearance
+      <= job.pipe.origin + job.grid.columns * job.pipe.pitch
     and (every cell in job.marks.weld {
       clears(sleeve.start, cell, job) and clears(sleeve.end, cell, job)
     })

@@ -11,9 +11,8 @@ pub data SleeveRules is Json {
 }
 
 // `corrosion` has every group, whether or not it's selected. Nothing is known of the pipe outside
-// `measured`, so no sleeve may end there. The same goes for the `unread` columns, which have no
-// readings at all. A probe often can't read a weld, so they're given a weld's clearance. So are the
-// `unsound` columns, where a crew could burn through.
+// `measured`, or in the `unread` columns, which have no readings at all. A weld could be there, so
+// they're given a weld's clearance. So are the `unsound` columns, where a crew could burn through.
 pub data Site {
   measured: Span,
   unread: List<Span> = [],
@@ -30,7 +29,7 @@ pub data Site {
 
 pub spec fn is_safe_end(position: Int, site: Site) -> Bool {
   (clearance, margin) = (site.rules.clearance, site.rules.margin)
-  is_on(position, site.measured)
+  site.measured.start + clearance <= position <= site.measured.end - clearance
     and not (any gap in site.unread { gap.start - clearance < position < gap.end + clearance })
     and not (any flaw in site.unsound { flaw.start - clearance < position < flaw.end + clearance })
     and not (any weld in site.welds { weld.start - clearance < position < weld.end + clearance })
@@ -57,7 +56,7 @@ fn is_clear(position: Int, obstacles: [Span], distance: Int) -> Bool {
 pub fn Site.can_end_at(self, position: Int) -> Bool {
   claim result == is_safe_end(position, self)
 
-  @measured.start <= position <= @measured.end
+  @measured.start + @rules.clearance <= position <= @measured.end - @rules.clearance
     and is_clear(position, @unread, @rules.clearance)
     and is_clear(position, @unsound, @rules.clearance)
     and is_clear(position, @welds, @rules.clearance)
@@ -93,7 +92,8 @@ pub spec fn are_beside(spans: [Span], part: Span) -> Bool {
 pub fn Site.landings(self) -> List<Span> {
   claim are_landings_of(result, self)
 
-  var landings: List<Span> = [@measured]
+  inner = @measured.widened(-@rules.clearance)
+  var landings: List<Span> = if inner.start <= inner.end { [inner] } else { [] }
   for gap in @unread { landings = without(landings, gap.widened(@rules.clearance)) }
   for flaw in @unsound { landings = without(landings, flaw.widened(@rules.clearance)) }
   for weld in @welds { landings = without(landings, weld.widened(@rules.clearance)) }
@@ -124,11 +124,11 @@ fn without(spans: [Span], gap: Span) -> List<Span> {
 
 // The sleeves that are proposed. Only `add` can put one here, whatever planned it.
 pub type Layout { pub readonly site: Site, pub readonly sleeves: List<Span> }
-  // Each is a stock length, on pipe that was measured.
+  // Each is a stock length, well within the pipe that was measured.
   claim every sleeve in @sleeves {
     (any length in @site.rules.stock { sleeve.end - sleeve.start == length })
-      and @site.measured.start <= sleeve.start
-      and sleeve.end <= @site.measured.end
+      and @site.measured.start + @site.rules.clearance <= sleeve.start
+      and sleeve.end + @site.rules.clearance <= @site.measured.end
   }
   // Neither end is on a weld, or even at its edge.
   claim every sleeve in @sleeves {

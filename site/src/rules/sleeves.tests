@@ -7,7 +7,9 @@ const dig = Site {
   rules: SleeveRules { margin: 5, clearance: 3, stock: [20, 25, 30] },
 }
 
-expect dig.landings() == [span(0, 15), span(35, 37), span(45, 100)]
+expect dig.landings() == [span(3, 15), span(35, 37), span(45, 97)]
+expect Site { ..dig, measured: span(0, 6) }.landings() == [span(3, 3)]
+expect Site { ..dig, measured: span(0, 5) }.landings() == []
 
 test "a sleeve may end exactly at the margin, and may bridge a weld" {
   var layout = Layout(dig)

@@ -50,9 +50,9 @@ pub fn shortfall(reason: Shortfall, found: Assessment, unit: Unit) -> Text {
 
 fn explanation(reason: Shortfall, unit: Unit) -> Text {
   match reason {
-    :past_grid => "On one side, the grid has nowhere to end a sleeve clear of corrosion, welds and blank columns. Measure more pipe, or check the weld paint."
+    :past_grid => "On one side, the grid has nowhere to end a sleeve clear of corrosion, welds, blank columns and its own end. Measure more pipe, or check the weld paint."
     :too_long(needed) => "No stock sleeve is long enough. {custom_sleeve(needed, unit)}"
-    :no_fit(needed) => "Each stock sleeve would end too near a weld, corrosion or a blank column, or off the grid. {custom_sleeve(needed, unit)}"
+    :no_fit(needed) => "Each stock sleeve would end too near a weld, corrosion, a blank column or an end of the grid. {custom_sleeve(needed, unit)}"
     :crowded => "A stock sleeve would fit it alone, but not beside the others. Try a longer one that they can share."
   }
 }

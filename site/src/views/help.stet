@@ -22,7 +22,7 @@ pub view Help(on.close) {
       </p>
       <p>
         <strong>"Sleeves. "</strong>
-        "Both ends stay on the grid, the margin away from every group and the clearance away from every weld, every column that has no readings and every column with an unsound cell. That's one that's thin, missing or doubtful, and isn't painted as corrosion. The layout covers as many ticked groups as it can, with the least steel."
+        "Both ends stay the margin away from every group, and the clearance away from the grid's ends, every weld, every column that has no readings and every column with an unsound cell. That's one that's thin, missing or doubtful, and isn't painted as corrosion. The layout covers as many ticked groups as it can, with the least steel."
       </p>
       <shortcuts.Sheet commands={commands.all}/>
     </div>

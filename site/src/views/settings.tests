@@ -12,7 +12,7 @@ test "a distance that just spans the gap merges two groups" {
   enter(tab, "Around", "80")
   expect tab.texts(css(".hint")) == ["250 mm, 5 columns", "80 mm, 1 row"]
   expect tab.count(css(".frame")) == 2
-  expect rows_of(tab, ".sleeves") == ["S1 | 900 mm | 1000 to 1900 mm | G1 | 150 / 200 mm | 150 mm"]
+  expect rows_of(tab, ".sleeves") == ["S1 | 900 mm | 1050 to 1950 mm | G1 | 100 / 250 mm | 200 mm"]
   enter(tab, "Outside diameter", "200")
   expect tab.is_visible("80 mm, 0 rows")
 }

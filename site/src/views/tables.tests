@@ -20,9 +20,9 @@ test "the tables give each group's and each sleeve's figures" {
 test "ticking a group lays a sleeve over it, which is drawn where the table says" {
   tab = open_job(three_groups())
   for name in ["G1", "G2", "G3"] { tab.click("Sleeve {name}") }
-  expect rows_of(tab, ".sleeves") == ["S1 | 300 mm | 1900 to 2200 mm | G3 | 150 / 100 mm | 150 mm"]
+  expect rows_of(tab, ".sleeves") == ["S1 | 300 mm | 1850 to 2150 mm | G3 | 200 / 50 mm | 100 mm"]
   (sleeve, grid) = (tab.bounding_box(css(".sleeve")), tab.bounding_box(css(".surface")))
-  expect (sleeve.x - grid.x - grid.width * 0.75).abs() < 1.0
+  expect (sleeve.x - grid.x - grid.width * 850.0 / 1200.0).abs() < 1.0
   expect (sleeve.width - grid.width * 0.25).abs() < 1.0
 }
 
