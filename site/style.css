@@ -8,6 +8,7 @@
   --spacing: 3.5px;
   --steel: #1f6fc0;
   --weld: #0d9480;
+  --long-seam: #65a30d;
   --doubt: #9333ea;
   --missing: #475569;
   print-color-adjust: exact;

@@ -1,9 +1,11 @@
 // Where a sleeve may end, and what the page says about it. Column 7 is at 350 to 400 mm.
-import test_tabs { BrowserTab, css }
-import ./driving { drag_over, enter, open_job }
+import test_tabs { BrowserTab, css, open_blank_tab, open_tab }
+import ./driving { drag_over, enter, open_job, path_of, rows_of }
 import ./rules/drawn_jobs { drawn, one_pit }
 
 with test_tabs
+
+const deep_pit = "A reading that isn't painted as corrosion shows 80% of the wall gone, at 350 to 400 mm in the 12:00 row."
 
 fn positions(tab: BrowserTab) -> List<Text> { tab.texts(css(".sleeves tbody tr > :nth-child(3)")) }
 fn stretches(tab: BrowserTab) -> List<Text> { tab.texts(css(".stretches li")) }
@@ -17,9 +19,7 @@ test "a sleeve slides clear of a thin reading that isn't painted" {
   tab = open_job(one_pit([(7, 0, "2")]))
   expect positions(tab) == ["450 to 730 mm"]
   expect tab.texts(css(".tag")) == ["G1"]
-  expect serious_points(tab) == [
-    "A reading that isn't painted as corrosion shows 80% of the wall gone, at 350 to 400 mm in the 12:00 row.",
-  ]
+  expect serious_points(tab) == [deep_pit]
 }
 
 test "it slides clear of a reading that's only just thin, or is missing or doubtful" {
@@ -84,4 +84,37 @@ test "a group in the first or last column may run on, even if it isn't ticked" {
   expect positions(tab) == []
   expect serious_points(tab)
     == ["It may run on past the grid, since it reaches the end. Measure more pipe."]
+}
+
+// This is what the page wrote before it had Long seam paint.
+fn earlier_save() -> Text {
+  readings = "{"10000,".repeat(7)}2000,{"10000,".repeat(42)}5000{",10000".repeat(29)}"
+  `{"details":{"title":"","reference":"","author":"","notes":""},`
+    + `"pipe":{"unit":"millimeters","diameter":323900,"wall":10000,"pitch":50000,"origin":0},`
+    + `"grid":{"rows":4,"columns":20,"readings":[`
+    + readings
+    + `]},`
+    + `"marks":{"corrosion":[{"column":10,"row":2}],"weld":[],"doubtful":[],`
+    + `"selected":[{"column":10,"row":2}]},`
+    + `"company":{"threshold":10,"spacing":{"along":{"walls":6000},"around":{"walls":6000}},`
+    + `"sleeves":{"margin":50000,"clearance":50000,"stock":[280000]}}}`
+}
+
+fn open_file(text: Str) -> BrowserTab {
+  tab = open_tab("/", browser: "another")
+  tab.add_file("job.json", "application/json", text.bytes)
+  tab.type(css("input[type=file]"), "job.json")
+  tab
+}
+
+test "a job that was saved earlier opens with no long seam, and its sleeve moves to sound wall" {
+  kept = open_blank_tab()
+  kept.store(:local, "job", earlier_save())
+  kept.visit("/")
+  for tab in [kept, open_file(earlier_save())] {
+    expect path_of(tab, ".long-seam") == "" and positions(tab) == ["450 to 730 mm"]
+    expect rows_of(tab, ".groups")
+      == ["G1 | 500 to 550 mm | 50 mm | 6:00 to 9:00 | 1 | 5 mm | 50% | S1"]
+    expect serious_points(tab) == [deep_pit]
+  }
 }

@@ -48,6 +48,11 @@ pub fn hatching(cells: [Cell]) -> Text {
   cells.map(cell => "M{cell.column + 1} {cell.row}l-1 1").join("")
 }
 
+// Two lines along each cell, which leave its reading in view.
+pub fn rails(cells: [Cell]) -> Text {
+  cells.map(cell => "M{cell.column} {cell.row}.15h1m-1 .7h1").join("")
+}
+
 pub fn diamonds(cells: [Cell]) -> Text {
   cells.map(cell => "M{cell.column}.5 {cell.row}l.5 .5l-.5 .5l-.5 -.5z").join("")
 }

@@ -8,13 +8,14 @@ import ./sleeves { SleeveRules }
 import ./spacing { Spacing }
 
 pub type Threshold = Int where 1 <= it <= 99
-pub type Layer = corrosion | weld | doubtful
+pub type Layer = corrosion | weld | long_seam | doubtful
 
 // A cell can be in several layers at once. A group is selected if any of its cells is, so the
 // choice follows it as it grows, merges and is renumbered.
 pub data Marks is Json {
   corrosion: Set<Cell> = Set(),
   weld: Set<Cell> = Set(),
+  long_seam: Set<Cell> = Set(),
   doubtful: Set<Cell> = Set(),
   selected: Set<Cell> = Set(),
 }
@@ -22,6 +23,7 @@ pub data Marks is Json {
 fn Marks.fit(self, grid: Grid) -> Bool {
   @corrosion.all(cell => grid.has(cell))
     and @weld.all(cell => grid.has(cell))
+    and @long_seam.all(cell => grid.has(cell))
     and @doubtful.all(cell => grid.has(cell))
 }
 
@@ -29,6 +31,7 @@ pub spec fn is_painted(cell: Cell, layer: Layer, marks: Marks) -> Bool {
   match layer {
     :corrosion => marks.corrosion.has(cell)
     :weld => marks.weld.has(cell)
+    :long_seam => marks.long_seam.has(cell)
     :doubtful => marks.doubtful.has(cell)
   }
 }
@@ -46,6 +49,7 @@ pub fn Marks.paint(edit self, layer: Layer, cells: [Cell]) {
   match layer {
     :corrosion => @corrosion.extend(cells)
     :weld => @weld.extend(cells)
+    :long_seam => @long_seam.extend(cells)
     :doubtful => @doubtful.extend(cells)
   }
 }
@@ -118,6 +122,7 @@ pub fn Job.erase(edit self, layer: Layer, cells: [Cell]) {
       @marks.selected.remove_all(erased)
     }
     :weld => @marks.weld.remove_all(erased)
+    :long_seam => @marks.long_seam.remove_all(erased)
     :doubtful => @marks.doubtful.remove_all(erased)
   }
 }

@@ -7,10 +7,10 @@ test "thin and missing readings are auto-painted, unless a weld explains the gap
   expect drawn("9 9.001 - -w 5w 5c 11").cells_to_auto_paint().map(cell => cell.column) == [0, 2, 4]
 }
 
-test "erasing corrosion leaves welds and doubts, and drops the selection" {
-  var job = drawn("5cwds")
+test "erasing corrosion leaves welds, seams and doubts, and drops the selection" {
+  var job = drawn("5cwlds")
   job.erase(:corrosion, job.grid.cells())
-  expect job == drawn("5wd")
+  expect job == drawn("5wld")
 }
 
 test "both halves of a ticked group stay ticked, though it's cut where it had grown" {
@@ -25,7 +25,7 @@ fn cells_of_ticked_groups(job: Job) -> List<Cell> {
 
 test "whatever is erased, what's left of each group is ticked just if the group was" (seed: u32) {
   var job = random_job(seed), rng = random.new(seed)
-  layer = each(Layer.corrosion, Layer.weld, Layer.doubtful)
+  layer = each(Layer.corrosion, Layer.weld, Layer.long_seam, Layer.doubtful)
   erased = job.grid.cells().filter(_ => rng.below(2) == 0)
   ticked = cells_of_ticked_groups(job)
   job.erase(layer, erased)
@@ -48,7 +48,7 @@ test "one reading can be corrected" {
 }
 
 test "a saved job reads back, unless its paint is off the grid" {
-  job = drawn("9 -d 5cs")
+  job = drawn("9l -d {each("5cs", "5l")}")
   expect json.try_decode<Job>(json.encode(job)) == job
   expect json.try_decode<Job>(json.encode(job).replace(`"column":2`, `"column":3`)) is none
 }

@@ -15,6 +15,7 @@ pub const all: List<Command<Action>> = [
   Command { id: :pick(:inspect), label: "Inspect", keys: "i" },
   Command { id: :pick(:corrosion), label: "Paint corrosion", keys: "c" },
   Command { id: :pick(:weld), label: "Paint welds", keys: "w" },
+  Command { id: :pick(:long_seam), label: "Paint a long seam", keys: "l" },
   Command { id: :pick(:doubtful), label: "Paint doubtful readings", keys: "d" },
   Command { id: :erase, label: "Switch between painting and erasing", keys: "e" },
   Command { id: :cancel, label: "Abandon a stroke", keys: "escape" },

@@ -8,6 +8,7 @@ pub table Tool | layer: Layer? | usual_shape: Shape {
   inspect      | none          | :fine
   corrosion    | :corrosion    | :broad
   weld         | :weld         | :ring
+  long_seam    | :long_seam    | :box
   doubtful     | :doubtful     | :fine
 }
 

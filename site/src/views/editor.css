@@ -11,4 +11,5 @@ output:empty { position: absolute; }
 .ghost[aria-pressed="true"] { background: var(--foreground); color: var(--background); }
 i { width: 0.7rem; height: 0.7rem; border-radius: 2px; background: #c2410c; }
 i[data-tool="weld"] { background: var(--weld); }
+i[data-tool="long_seam"] { background: none; border-block: 3px solid var(--long-seam); border-radius: 0; }
 i[data-tool="doubtful"] { background: var(--doubt); rotate: 45deg; scale: 0.85; }

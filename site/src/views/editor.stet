@@ -18,6 +18,7 @@ table tool_label(tool: Tool) -> Str {
   :inspect   => "Inspect"
   :corrosion => "Corrosion"
   :weld      => "Weld"
+  :long_seam => "Long seam"
   :doubtful  => "Doubtful"
 }
 
@@ -32,9 +33,11 @@ table hint(tool: Tool, is_erasing: Bool) -> Str {
   :inspect   | _     => "Click a group for its profile, or a cell to correct it. To paint, pick a tool."
   :corrosion | false => "Drag to paint. The top and bottom edges join."
   :weld      | false => "No sleeve will end at a column that has weld in it."
+  :long_seam | false => "Drag along the pipe's lengthwise seam. A sleeve's end may cross it."
   :doubtful  | false => "A doubtful reading is still shown, but isn't relied on."
   :corrosion | true  => "Erasing corrosion only."
   :weld      | true  => "Erasing welds only."
+  :long_seam | true  => "Erasing long seams only."
   :doubtful  | true  => "Erasing doubtful marks only."
 }
 
@@ -89,6 +92,7 @@ fn describe(cell: Cell, job: Job) -> Text {
     "{pipe.unit.show_span(pipe.span(cell.column, cell.column))} at {clock(cell.row, job.grid.rows)}",
   ]
   if job.marks.weld.has(cell) { parts.push("weld") }
+  if job.marks.long_seam.has(cell) { parts.push("long seam") }
   if job.marks.doubtful.has(cell) { parts.push("doubtful") }
   parts.join(" · ")
 }

@@ -41,6 +41,23 @@ test "the eraser takes only the kind of paint in hand" {
   expect path_of(tab, ".weld") == "M3 0h1v1h-1zM3 1h1v1h-1zM3 2h1v1h-1zM3 3h1v1h-1z"
 }
 
+test "a long seam is painted, erased, undone and kept, and shows on the sheet" {
+  tab = open_small()
+  tab.click("Long seam")
+  drag_over(tab, [(2, 1), (3, 2), (4, 1)])
+  painted = "M2 1.15h1m-1 .7h1M3 1.15h1m-1 .7h1M4 1.15h1m-1 .7h1"
+  expect path_of(tab, ".long-seam") == painted and path_of(tab, ".weld") == ""
+  expect tab.texts(css("output")) == ["10 mm, 0% loss · 200 to 250 mm at 3:00 · long seam"]
+  for key in ["w", "l", "e"] { tab.press(key) }
+  drag_over(tab, [(3, 1), (4, 1)])
+  expect path_of(tab, ".long-seam") == "M2 1.15h1m-1 .7h1"
+  tab.click("Undo")
+  tab.reload()
+  tab.click("Review sheet")
+  expect path_of(tab, ".sheet .long-seam") == painted
+  expect tab.texts(css(".sheet .legend span:has(.key-long-seam)")) == ["Long seam"]
+}
+
 test "a ticked group keeps its sleeve when the part that was painted first is erased" {
   tab = open_job(drawn("10 10 10 10cs 4 4 10 10 10 10"))
   tab.click("Auto-paint")

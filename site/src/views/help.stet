@@ -13,6 +13,10 @@ pub view Help(on.close) {
         "Paste the readings, set your company's rules, and paint the welds, the corrosion and any readings that you doubt. Then tick the groups to sleeve, and print the review sheet."
       </p>
       <p>
+        <strong>"Weld or Long seam? "</strong>
+        "Use Weld for a girth weld, or any other that a sleeve must not end on. Use Long seam for the pipe's own lengthwise seam, which an end may cross."
+      </p>
+      <p>
         <strong>"Merging. "</strong>
         "Two groups merge if the gap between them is within both distances, measured between their boxes and across the top seam. The larger box may then reach others, so this repeats."
       </p>

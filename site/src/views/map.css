@@ -41,6 +41,7 @@ path { vector-effect: non-scaling-stroke; }
 .readings path { fill: var(--shade, var(--missing)); }
 .missing-cross { stroke: white; }
 .weld { fill: var(--weld); fill-opacity: 0.7; }
+.long-seam { stroke: var(--long-seam); stroke-width: 2.5; }
 .mesh { stroke: #334155; stroke-opacity: 0.07; }
 .hatching { stroke: #3b1408; stroke-opacity: 0.2; }
 .corrosion { stroke: #3b1408; stroke-width: 1.75; stroke-linecap: square; }
@@ -97,5 +98,6 @@ i { width: 0.8rem; height: 0.8rem; font-style: normal; line-height: 0.75rem; tex
 .key-corrosion { border: 2px solid #3b1408; background: #f8b55c; }
 .key-group { border: 1px dashed; }
 .key-weld { background: var(--weld); }
+.key-long-seam { border-block: 3px solid var(--long-seam); }
 .key-doubtful { background: var(--doubt); rotate: 45deg; scale: 0.75; }
 .key-missing { background: var(--missing); color: white; }

@@ -125,6 +125,7 @@ view Figures(grid: Grid, pipe: Pipe) {
 
 view Paint(job: Job) {
   <path class="weld" d={shapes.squares(job.marks.weld.keys())}/>
+  <path class="long-seam" d={shapes.rails(job.marks.long_seam.keys())}/>
   <path class="hatching" d={shapes.hatching(job.marks.corrosion.keys())}/>
   <path class="corrosion" d={shapes.outline(job.marks.corrosion, job.grid.rows)}/>
   <path class="doubtful" d={shapes.diamonds(job.marks.doubtful.keys())}/>
@@ -192,6 +193,7 @@ pub view Legend(job: Job) {
     <span><i class="key-corrosion"></i>"Corrosion"</span>
     <span><i class="key-group"></i>"Group"</span>
     <span><i class="key-weld"></i>"Weld"</span>
+    <span><i class="key-long-seam"></i>"Long seam"</span>
     <span><i class="key-doubtful"></i>"Doubtful"</span>
     <span><i class="key-missing" aria-hidden="true">"×"</i>"Missing"</span>
     <span class="end">"Distance in {job.pipe.unit.symbol}, downstream →"</span>
