@@ -20,8 +20,9 @@ The first visit opens a made-up dig, which has one patch left for you to paint.
    blank, unless the values are separated only by spaces.
 2. **Enter your company's rules** beside the map. An interaction distance is a length, or a multiple
    of the wall such as `6t`. The starting values aren't taken from any standard.
-3. **Paint** the welds, then the corrosion and any doubtful readings. Auto-paint marks the thin
-   readings, and the missing ones that aren't on a weld. The arrow keys and Space paint too.
+3. **Paint** the girth welds as Weld and the lengthwise seam as Long seam, then the corrosion and any
+   doubtful readings. Auto-paint marks the thin readings, and the missing ones that aren't on a weld
+   or a long seam. The arrow keys and Space paint too.
 4. **Tick the groups** to sleeve. If one can't be covered, the page says why.
 5. **Print the review sheet.** You can also download the profiles as CSV.
 
@@ -95,7 +96,8 @@ sleeve is tested by example.
 **Proved** of the functions that change a job:
 - Painting or erasing changes just the given cells, in just that kind of paint. So tidying a patch
   can't take a weld away.
-- Auto-paint picks just the unpainted readings that are thin, or are missing and not on a weld.
+- Auto-paint picks just the unpainted readings that are thin, or are missing and not on a weld or
+  a long seam.
 - Ticking or unticking changes just the given cells' ticks, and painting changes none.
 - Correcting a reading changes no other, and no paint or setting.
 
@@ -120,14 +122,14 @@ sheet and the downloads, and try interrupted strokes, bad entries, two tabs and 
   goes by the loss as it's shown, and takes in doubtful readings. The point places the deepest.
 - **The ends of the grid get the weld clearance too,** since a weld or a pit could lie just past
   them. A group in the first or last column, ticked or not, gets a serious point: it may run on.
+- **An end may cross a lengthwise seam** that's painted Long seam. Weld paint bars an end, even on a
+  cell that has both, and Long seam that fills a column all the way round counts as Weld.
+- **A missing reading on a long seam isn't unsound** just for that, and Auto-paint leaves it. It's
+  still missing for every figure. A thin or doubtful one there is unsound, as anywhere else.
 - **The threshold is exact.** A loss of 9.5% isn't thin at 10%, though it's shown as 10%.
 
 ## Where the brief was silent
 
-The first is a question for the owner, to settle before a crew relies on the page.
-
-- **Should a sleeve's end be allowed to cross a lengthwise seam weld?** Here any weld paint bars its
-  whole column, so painting such a seam from end to end rules out every sleeve.
 - Gaps run from cell edge to cell edge, and one that equals the distance merges. Around the pipe,
   they're measured on its outside diameter. The circumference is rounded down and a multiple of the
   wall up, by a thousandth or two at most, so a borderline gap merges.

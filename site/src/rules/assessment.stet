@@ -9,7 +9,7 @@ import ./profiles { Measure, Station }
 import ./requirements {
   admits_its_gaps, belong_together, can_all_be_laid, can_be_laid, count_served, covers,
   gives_a_fair_reason, has_unsound_cell, has_wall_to_weld_to, is_measured_at, is_stretch_of,
-  is_ticked, qualify, reports_its_sleeve, reports_the_readings, spans_its_joins, touch,
+  is_ticked, is_welded, qualify, reports_its_sleeve, reports_the_readings, spans_its_joins, touch,
 }
 import ./sleeves { Layout, Site, fit_together, fits, is_over }
 import ./spacing { Reach }
@@ -170,12 +170,15 @@ fn unsound_columns(job: Job) -> List<grid.Column> {
 }
 
 fn welded_columns(job: Job) -> List<grid.Column> {
-  claim every cell in job.marks.weld { result.has(cell.column) }
-  claim every column in result {
-    any cell in job.marks.weld { cell.column == column }
+  claim every cell: Cell {
+    if is_welded(cell, job) { result.has(cell.column) }
   }
 
-  columns_of(job.marks.weld.keys())
+  claim every column in result {
+    any cell: Cell { is_welded(cell, job) and cell.column == column }
+  }
+
+  columns_of(job.welded_cells().keys())
 }
 
 fn columns_of(cells: [Cell]) -> List<grid.Column> {

@@ -151,7 +151,8 @@ fn grid_remarks(job: Job, found: Assessment) -> List<Text> {
   unpainted = cells.filter(cell => not job.marks.corrosion.has(cell))
   thin = unpainted.filter(cell => job.is_thin(cell)).filter_map(cell => job.grid.reading(cell))
   unsure = unpainted.count(cell => is_unsure(cell, job))
-  thick = cells.count(cell => is_implausible(cell, job))
+  welded = job.welded_cells()
+  thick = cells.count(cell => is_implausible(cell, job) and not welded.has(cell))
   var remarks = List<Text>()
   if wording.mismatch(job.grid.value, job.pipe) is some(remark) { remarks.push(remark) }
   if thin.min() is some(thinnest) {
@@ -181,5 +182,5 @@ fn grid_remarks(job: Job, found: Assessment) -> List<Text> {
 
 fn is_implausible(cell: Cell, job: Job) -> Bool {
   reading = job.grid.reading(cell) else return false
-  reading * 100 > job.pipe.wall * implausible_thickness and not job.marks.weld.has(cell)
+  reading * 100 > job.pipe.wall * implausible_thickness
 }

@@ -10,6 +10,9 @@ fn remarks_on(picture: Str) -> List<Text> { remarks_for(drawn(picture)) }
 
 expect remarks_on("10 10 5c 10 14w 10") == []
 
+// With one row, a long seam goes all the way round.
+expect remarks_on("10 10 5c 10 14l 10") == []
+
 test "a gap in the readings is raised whether it's in a group, near one or far away" {
   expect remarks_on("10 10 5c -c 6cd 10 - - 10") == [
     "G1: 1 reading is missing, so the wall may be thinner than shown.",

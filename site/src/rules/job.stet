@@ -4,6 +4,7 @@ import ./grid { Cell, Grid }
 import ./groups
 import ./lengths { Unit }
 import ./pipe { Pipe }
+import ./requirements
 import ./sleeves { SleeveRules }
 import ./spacing { Spacing }
 
@@ -136,22 +137,26 @@ fn Job.ticked_groups_at(self, cells: Set<Cell>) -> List<Cell> {
 }
 
 // The unpainted cells that are thin, and those with no reading. A probe often can't read a weld, so
-// a weld isn't called corroded just for that.
+// neither that nor a long seam is called corroded just for that.
 pub fn Job.cells_to_auto_paint(self) -> List<Cell> {
   claim every cell in result { @grid.has(cell) and not @marks.corrosion.has(cell) }
   claim every cell: Cell {
     if @grid.has(cell) and not @marks.corrosion.has(cell) {
       result.has(cell) == match @grid.reading(cell) {
         some(reading) => reading * 100 <= (100 - @company.threshold) * @pipe.wall
-        none => not @marks.weld.has(cell)
+        none => not @marks.weld.has(cell) and not @marks.long_seam.has(cell)
       }
     }
   }
 
   @grid.cells().filter(cell => {
-    is_unread = @grid.reading(cell) is none and not @marks.weld.has(cell)
+    is_unread = @is_missing_off_seam(cell) and not @marks.weld.has(cell)
     (is_unread or @is_thin(cell)) and not @marks.corrosion.has(cell)
   })
+}
+
+fn Job.is_missing_off_seam(self, cell: Cell) -> Bool {
+  @grid.reading(cell) is none and not @marks.long_seam.has(cell)
 }
 
 pub fn Job.is_thin(self, cell: Cell) -> Bool {
@@ -161,8 +166,21 @@ pub fn Job.is_thin(self, cell: Cell) -> Bool {
 
 // Whether the wall here can't be trusted to take a weld. Painted corrosion has the margin instead.
 pub fn Job.is_unsound(self, cell: Cell) -> Bool {
-  is_unread = @grid.reading(cell) is none
-  (is_unread or @is_thin(cell) or @marks.doubtful.has(cell)) and not @marks.corrosion.has(cell)
+  (@is_missing_off_seam(cell) or @is_thin(cell) or @marks.doubtful.has(cell))
+    and not @marks.corrosion.has(cell)
+}
+
+// A seam that goes all the way round is a girth weld, whichever paint it was given.
+pub fn Job.welded_cells(self) -> Set<Cell> {
+  claim every cell: Cell { result.has(cell) == requirements.is_welded(cell, self) }
+
+  var welded = @marks.weld
+  for column in 0..@grid.columns {
+    ring = List.filled_by(@grid.rows, row => Cell { column, row })
+    if ring.all(cell => @marks.long_seam.has(cell)) { welded.extend(ring) }
+  }
+
+  welded
 }
 
 // A new dig for the same company. Its rules carry over, unless they're in another unit.

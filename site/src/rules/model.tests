@@ -68,6 +68,14 @@ test "the groups are the model's, numbered from upstream" (seed: u32) {
   }
 }
 
+test "long seam paint changes no group and no figure" (seed: u32) {
+  job = random_job(seed)
+  var bare = copy job
+  bare.marks.long_seam = Set()
+  expect assess(job).features.map(it => (it.cells, it.measure, it.profile))
+    == assess(bare).features.map(it => (it.cells, it.measure, it.profile))
+}
+
 test "the order of painting changes nothing" (seed: u32) {
   job = random_job(seed)
   var repainted = copy job
@@ -138,10 +146,17 @@ fn thin_cells(job: Job) -> List<Cell> {
 }
 
 fn model_unsound(job: Job) -> List<Cell> {
-  missing = cells_where(job, (_, reading) => reading is none)
+  missing =
+    cells_where(job, (cell, reading) => reading is none and not job.marks.long_seam.has(cell))
   (thin_cells(job) + missing + job.marks.doubtful.keys()).filter(
     cell => not job.marks.corrosion.has(cell)
   )
+}
+
+fn model_welded(job: Job) -> List<Cell> {
+  seam = job.marks.long_seam.keys()
+  job.marks.weld.keys()
+    + seam.filter(cell => seam.count(other => other.column == cell.column) == job.grid.rows)
 }
 
 // Every position at which a sleeve could end, from upstream.
@@ -151,7 +166,7 @@ fn safe_ends(job: Job) -> List<Int> {
     job.grid.readings.chunks(job.grid.columns).list().all(line => line[cell.column] is none)
   })
 
-  barred = job.marks.weld.keys() + unread + model_unsound(job)
+  barred = model_welded(job) + unread + model_unsound(job)
   obstacles = model_groups(job).map(cells => (stretch(cells, job), Int(rules.margin)))
     + barred.map(cell => (stretch([cell], job), Int(rules.clearance)))
   length = job.grid.columns * job.pipe.pitch
@@ -235,7 +250,7 @@ test "each group is given its sleeve, or the true reason for having none" (seed:
   }
 }
 
-fn model_welds(job: Job) -> List<Span> { runs_of(job.marks.weld.keys(), job) }
+fn model_welds(job: Job) -> List<Span> { runs_of(model_welded(job), job) }
 
 fn runs_of(cells: [Cell], job: Job) -> List<Span> {
   columns = cells.map(cell => stretch([cell], job))
@@ -348,4 +363,17 @@ test "the random jobs reach every outcome" {
   expect features.any(it => it.footprint.arc.crosses_seam() and it.patches > 2)
   expect features.any(it => it.measure.wall == :unknown)
   expect features.any(it => it.measure.wall is :at_most(_) and it.measure.suspect is not none)
+}
+
+test "they have sleeves that end on an unread seam, and seams that go all the way round" {
+  jobs = List.filled_by(200, seed => random_job(u32(seed)))
+  expect jobs.any(job => model_welded(job).size > job.marks.weld.size and job.grid.rows > 2)
+  expect jobs.any(job => {
+    unread = cells_where(job, (cell, reading) => reading is none and job.marks.long_seam.has(cell))
+    assess(job).sleeves.any(
+      sleeve => unread.any(
+        cell => stretch([cell], job).start < sleeve.end < stretch([cell], job).end
+      )
+    )
+  })
 }

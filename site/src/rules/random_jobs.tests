@@ -15,9 +15,14 @@ pub fn random_job(seed: u32) -> Job {
 
   // A sleeve can hardly end anywhere on a rough grid, so the others have only a few odd readings.
   is_rough = rng.below(3) == 0
-  readings: List<Length?> = List.filled_by(rows * columns, _ => {
+  var readings: List<Length?> = List.filled_by(rows * columns, _ => {
     if is_rough or rng.below(8 * rows) == 0 { random_reading(edit rng) } else { wall }
   })
+
+  seam = random_seam(edit rng, rows, columns)
+  for cell in seam {
+    if rng.below(2) == 0 { readings[cell.row * columns + cell.column] = none }
+  }
 
   readings_grid = Grid { rows, columns, readings }
   pipe = Pipe {
@@ -32,6 +37,7 @@ pub fn random_job(seed: u32) -> Job {
   marks = Marks {
     corrosion: Set.of(corrosion),
     weld: Set.of(random_cells(edit rng, 3, readings_grid)),
+    long_seam: Set.of(seam),
     doubtful: Set.of(random_cells(edit rng, if is_rough { 16 } else { 2 }, readings_grid)),
     selected: Set.of(corrosion[..corrosion.size - rng.below(corrosion.size / 2 + 1)]),
   }
@@ -53,6 +59,19 @@ pub fn random_job(seed: u32) -> Job {
 
 fn random_reading(edit rng: random.Rng) -> Length? {
   if rng.below(8) == 0 { none } else { rng.below(12) }
+}
+
+// A few boxes, some of them long and thin, and some of them all the way round.
+fn random_seam(edit rng: random.Rng, rows: Int, columns: Int) -> List<Cell> {
+  var cells = List<Cell>()
+  for _ in 0..rng.below(3) {
+    (left, top, height) = (rng.below(columns), rng.below(rows), 1 + rng.below(rows))
+    for column in left..min(left + 1 + rng.below(30 / height), columns) {
+      for row in top..top + height { cells.push(Cell { column, row: row % rows }) }
+    }
+  }
+
+  cells
 }
 
 fn random_cells(edit rng: random.Rng, most: Int, grid: Grid) -> List<Cell> {

@@ -146,13 +146,20 @@ pub spec fn is_measured_at(position: Int, job: Job) -> Bool {
   }
 }
 
-// Whether a cell isn't painted as corrosion, and yet is thin, missing or doubtful.
+// Whether a cell is painted as weld, or is in a column that's painted as long seam all the way round.
+pub spec fn is_welded(cell: Cell, job: Job) -> Bool {
+  job.marks.weld.has(cell)
+    or (job.grid.has(cell)
+      and (every row in 0..job.grid.rows { job.marks.long_seam.has(Cell { ..cell, row }) }))
+}
+
+// Whether a cell isn't painted as corrosion, and yet is thin, doubtful, or missing off a long seam.
 pub spec fn is_unsound(cell: Cell, job: Job) -> Bool {
   job.grid.has(cell)
     and not job.marks.corrosion.has(cell)
     and (job.marks.doubtful.has(cell) or match job.grid.reading(cell) {
       some(reading) => reading * 100 <= (100 - job.company.threshold) * job.pipe.wall
-      none => true
+      none => not job.marks.long_seam.has(cell)
     })
 }
 
@@ -161,15 +168,16 @@ pub spec fn has_unsound_cell(column: Column, job: Job) -> Bool {
 }
 
 // Whether all the wall that a welder's heat reaches from this position is known to be thick enough.
-// That leaves out the painted corrosion, which has the margin instead.
+// That leaves out the painted corrosion, which has the margin instead, and a seam that can't be read.
 pub spec fn has_wall_to_weld_to(position: Int, job: Job) -> Bool {
   every cell: Cell {
     if job.grid.has(cell)
         and not clears(position, cell, job)
         and not job.marks.corrosion.has(cell) {
-      job.grid.reading(cell) is some(reading)
-        and (job.pipe.wall - reading) * 100 < job.company.threshold * job.pipe.wall
-        and not job.marks.doubtful.has(cell)
+      not job.marks.doubtful.has(cell) and match job.grid.reading(cell) {
+        some(reading) => (job.pipe.wall - reading) * 100 < job.company.threshold * job.pipe.wall
+        none => job.marks.long_seam.has(cell)
+      }
     }
   }
 }
@@ -182,8 +190,8 @@ pub spec fn can_be_laid(sleeve: Span, features: [Feature], job: Job) -> Bool {
     and job.pipe.origin + job.company.sleeves.clearance <= sleeve.start
     and sleeve.end + job.company.sleeves.clearance
       <= job.pipe.origin + job.grid.columns * job.pipe.pitch
-    and (every cell in job.marks.weld {
-      clears(sleeve.start, cell, job) and clears(sleeve.end, cell, job)
+    and (every cell: Cell {
+      if is_welded(cell, job) { clears(sleeve.start, cell, job) and clears(sleeve.end, cell, job) }
     })
     and (every column: Column {
       top = Cell { column, row: 0 }

@@ -141,7 +141,7 @@ view Toolbar() {
     </button>
     <button
       class="ghost"
-      data-tip="Paints every loss of {store.dig.company.threshold}% or more, and missing readings that aren't on a weld"
+      data-tip="Paints every loss of {store.dig.company.threshold}% or more, and missing readings that aren't on a weld or a long seam"
       on.click={commands.auto_paint()}
     >
       <Icon name={icons.wand_sparkles}/>"Auto-paint"

@@ -14,7 +14,7 @@ pub view Help(on.close) {
       </p>
       <p>
         <strong>"Weld or Long seam? "</strong>
-        "Use Weld for a girth weld, or any other that a sleeve must not end on. Use Long seam for the pipe's own lengthwise seam, which an end may cross."
+        "Use Weld for a girth weld, or any other that a sleeve must not end on. Use Long seam for the pipe's own lengthwise seam, which an end may cross, even where it couldn't be read. A thin or doubtful reading on it still bars an end. Long seam that goes all the way round counts as Weld."
       </p>
       <p>
         <strong>"Merging. "</strong>

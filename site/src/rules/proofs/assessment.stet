@@ -41,9 +41,11 @@ spec fn stands_for(site: Site, job: Job, found: [Group]) -> Bool {
         has_unsound_cell(column, job) and flaw == job.pipe.span(column, column)
       }
     })
-    and (every cell in job.marks.weld { site.welds.has(job.pipe.span(cell.column, cell.column)) })
+    and (every cell: Cell {
+      if is_welded(cell, job) { site.welds.has(job.pipe.span(cell.column, cell.column)) }
+    })
     and (every weld in site.welds {
-      any cell in job.marks.weld { weld == job.pipe.span(cell.column, cell.column) }
+      any cell: Cell { is_welded(cell, job) and weld == job.pipe.span(cell.column, cell.column) }
     })
     and site.corrosion.size == found.size
     and (every at, group in found { site.corrosion[at] == span_of(group, job) })
