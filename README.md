@@ -123,9 +123,11 @@ sheet and the downloads, and try interrupted strokes, bad entries, two tabs and 
 - **The ends of the grid get the weld clearance too,** since a weld or a pit could lie just past
   them. A group in the first or last column, ticked or not, gets a serious point: it may run on.
 - **An end may cross a lengthwise seam** that's painted Long seam. Weld paint bars an end, even on a
-  cell that has both, and Long seam that fills a column all the way round counts as Weld.
+  cell that has both, and Long seam that fills a column all the way round counts as Weld. A
+  point names each end that touches a column with Long seam, and the seam's clock position there.
 - **A missing reading on a long seam isn't unsound** just for that, and Auto-paint leaves it. It's
-  still missing for every figure. A thin or doubtful one there is unsound, as anywhere else.
+  still missing for every figure, and is raised if it's under an end. A thin or doubtful one there
+  is unsound, as anywhere else.
 - **The threshold is exact.** A loss of 9.5% isn't thin at 10%, though it's shown as 10%.
 
 ## Where the brief was silent

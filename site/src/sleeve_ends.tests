@@ -97,6 +97,12 @@ test "an end may cross a long seam that can't be read, unless that's painted as 
   tab.click("Auto-paint")
   expect tab.is_disabled("Undo")
   expect positions(tab) == ["385 to 665 mm"] and stretches(tab) == []
+  expect tab.texts(css(".points .badge + span")).filter(text => text.contains("end at")) == [
+    "Its end at 385 mm crosses the long seam in the 3:00 row.",
+    "1 reading is missing under its end at 385 mm. Check the wall before welding.",
+    "Its end at 665 mm crosses the long seam in the 3:00 row.",
+    "1 reading is missing under its end at 665 mm. Check the wall before welding.",
+  ]
   for control in ["Weld", "Box"] { tab.click(control) }
   drag_over(tab, [(0, 1), (19, 1)])
   expect positions(tab) == [] and tab.texts(css(".tag")) == ["G1 not covered"]

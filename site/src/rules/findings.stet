@@ -106,11 +106,28 @@ fn sleeve_remarks(sleeve: Span, welds: [Span], job: Job) -> List<Text> {
   var remarks = welds
     .filter(weld => sleeve.contains(weld))
     .map(weld => "It bridges the weld at {unit.show_span(weld)}.")
-  for end in [sleeve.start, sleeve.end] {
-    count = cells_touching(end, job).count(cell => is_unsure(cell, job) or job.is_thin(cell))
+  for end in [sleeve.start, sleeve.end] { remarks.append(end_remarks(end, job)) }
+  remarks
+}
+
+// An end can still touch a missing reading on a long seam, or painted corrosion if there's no
+// margin.
+fn end_remarks(end: Int, job: Job) -> List<Text> {
+  (under, place) = (cells_touching(end, job), job.pipe.unit.show(end))
+  seam = under.filter(cell => job.marks.long_seam.has(cell)).map(cell => cell.row)
+  taken = under.filter(cell => job.grid.reading(cell) is not none)
+  poor = taken.count(cell => job.is_thin(cell) or job.marks.doubtful.has(cell))
+  var remarks = List<Text>()
+  if not seam.is_empty() {
+    remarks.push(
+      "Its end at {place} crosses the long seam in {wording.named_rows(Set.of(seam), job.grid.rows)}."
+    )
+  }
+
+  for (count, state) in [(under.size - taken.size, "missing"), (poor, "thin or doubtful")] {
     if count > 0 {
       remarks.push(
-        "{readings(count)} thin, missing or doubtful under its end at {unit.show(end)}. Check the wall before welding."
+        "{readings(count)} {state} under its end at {place}. Check the wall before welding."
       )
     }
   }

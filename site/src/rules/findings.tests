@@ -61,11 +61,24 @@ test "what a sleeve bridges, and what's under its ends, are raised" {
     "G1: 1 reading is missing or doubtful within the interaction distances, so the group may be larger than painted.",
     "G2: 1 reading is missing, so the wall may be thinner than shown.",
     "S1: It bridges the weld at 150 to 200 mm.",
-    "S1: 1 reading is thin, missing or doubtful under its end at 100 mm. Check the wall before welding.",
-    "S1: 1 reading is thin, missing or doubtful under its end at 300 mm. Check the wall before welding.",
+    "S1: 1 reading is thin or doubtful under its end at 100 mm. Check the wall before welding.",
+    "S1: 1 reading is missing under its end at 300 mm. Check the wall before welding.",
     "Grid: 1 reading is thin but not painted as corrosion, down to 8 mm.",
     "Grid: 1 reading is missing or doubtful outside the painted corrosion. The wall there is unknown.",
     "Grid: 2 stretches have {unsound_wall}",
+  ]
+}
+
+test "an end on the line between two columns crosses the seam in either, as it lies there" {
+  job = drawn("""
+    10l 10l 10 10  10 10 10 10 10
+    10  10  10 5cs 10 10 10 10 10
+    10  10  10 10  10 10 10 10 10l
+    10l 10  10 10  10 10 10l 10 10
+    """)
+  expect remarks_for(job)[..2] == [
+    "S1: Its end at 50 mm crosses the long seam in the 9:00 to 12:00 rows.",
+    "S1: Its end at 350 mm crosses the long seam in the 9:00 row.",
   ]
 }
 

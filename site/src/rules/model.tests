@@ -312,6 +312,19 @@ test "a group may run on past the grid just if it has a cell in the first or las
   }
 }
 
+test "an end is said to cross a long seam just if it touches a column that has one" (seed: u32) {
+  job = random_job(seed)
+  found = assess(job)
+  points = review(job, found)
+  seam = job.marks.long_seam.keys().map(cell => stretch([cell], job))
+  for at, sleeve in found.sleeves {
+    for end in [sleeve.start, sleeve.end] {
+      said = remarks(points, "S{at + 1}", "Its end at {job.pipe.unit.show(end)} crosses")
+      expect said.size == if seam.any(it => it.start <= end <= it.end) { 1 } else { 0 }
+    }
+  }
+}
+
 // The number of readings that such a remark begins with, or 0 if it isn't made.
 fn count_raised(points: [Finding], subject: Str, words: Str) -> Int {
   remarks(points, subject, words).sum(text => text.cut(' ').0.to_int() else panic("no count"))

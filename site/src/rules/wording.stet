@@ -1,7 +1,7 @@
 // How results are put into words, so that the screen and the sheet agree.
 import ./assessment { Assessment, Feature, sleeve_name }
 import ./footprints { Arc }
-import ./grid { Grid }
+import ./grid { Grid, Row, RowCount }
 import ./lengths { Span, Unit }
 import ./pipe { Pipe, clock }
 import ./planner { Shortfall }
@@ -32,6 +32,23 @@ pub fn loss(wall: Wall, pipe: Pipe) -> Text {
 pub fn clock_range(arc: Arc) -> Text {
   if arc.is_ring() { return "All around" }
   "{clock(arc.top, arc.rows)} to {clock(arc.top + arc.count, arc.rows)}"
+}
+
+// Rows that are side by side are given as a range, across the top seam too.
+pub fn named_rows(chosen: Set<Row>, rows: RowCount) -> Text {
+  if chosen.size == rows { return "every row" }
+  firsts = chosen.keys().filter(row => not chosen.has((row + rows - 1) % rows)).sorted()
+  firsts
+    .map(first => {
+      var last = first
+      while chosen.has((last + 1) % rows) { last = (last + 1) % rows }
+      if last == first {
+        "the {clock(first, rows)} row"
+      } else {
+        "the {clock(first, rows)} to {clock(last, rows)} rows"
+      }
+    })
+    .join(" and ")
 }
 
 pub fn repair(feature: Feature) -> Text {
