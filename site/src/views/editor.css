@@ -8,6 +8,7 @@
 output { font-weight: 600; font-variant-numeric: tabular-nums; }
 output:empty { position: absolute; }
 
+.segmented { flex-wrap: wrap; max-width: 100%; }
 .ghost[aria-pressed="true"] { background: var(--foreground); color: var(--background); }
 i { width: 0.7rem; height: 0.7rem; border-radius: 2px; background: #c2410c; }
 i[data-tool="weld"] { background: var(--weld); }

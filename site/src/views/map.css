@@ -41,7 +41,7 @@ path { vector-effect: non-scaling-stroke; }
 .readings path { fill: var(--shade, var(--missing)); }
 .missing-cross { stroke: white; }
 .weld { fill: var(--weld); fill-opacity: 0.7; }
-.long-seam { stroke: var(--long-seam); stroke-width: 2.5; }
+.long-seam { stroke: var(--long-seam); stroke-width: 2.5; stroke-opacity: 0.75; }
 .mesh { stroke: #334155; stroke-opacity: 0.07; }
 .hatching { stroke: #3b1408; stroke-opacity: 0.2; }
 .corrosion { stroke: #3b1408; stroke-width: 1.75; stroke-linecap: square; }
