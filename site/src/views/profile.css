@@ -10,7 +10,9 @@ figcaption strong { margin-right: 0.4rem; padding: 0.1rem 0.4rem; border-radius:
 
 .plot { position: relative; flex: 1 1 16rem; height: 9rem; margin: 1.6rem 1rem 1.8rem 2.75rem; font-size: 0.75rem; color: var(--muted-foreground); }
 .plot > * { position: absolute; }
-.plot svg { width: 100%; height: 100%; overflow: visible; }
+
+/* Unless it's clipped, Chromium can spread a lone bar across the whole page. */
+.plot svg { width: 100%; height: 100%; overflow: clip; overflow-clip-margin: 2px; }
 .level { inset-inline: 0; border-bottom: 1px solid var(--border); }
 .level span { position: absolute; right: calc(100% + 0.4rem); translate: 0 -50%; white-space: nowrap; }
 .distance { top: 100%; translate: -50%; padding-top: 0.35rem; white-space: nowrap; background: linear-gradient(currentColor 0 0) top / 1px 0.3rem no-repeat; }
