@@ -166,7 +166,16 @@ fn site_of(job: Job, found: [Group]) -> Site {
 fn unsound_columns(job: Job) -> List<grid.Column> {
   claim every column: grid.Column { result.has(column) == has_unsound_cell(column, job) }
 
-  columns_of(job.grid.cells().filter(cell => job.is_unsound(cell)))
+  var columns = List<grid.Column>()
+  for column in 0..job.grid.columns {
+    invariant every other: grid.Column {
+      columns.has(other) == (other < column and has_unsound_cell(other, job))
+    }
+
+    if job.grid.ring(column).any(cell => job.is_unsound(cell)) { columns.push(column) }
+  }
+
+  columns
 }
 
 fn welded_columns(job: Job) -> List<grid.Column> {
@@ -178,11 +187,7 @@ fn welded_columns(job: Job) -> List<grid.Column> {
     any cell: Cell { is_welded(cell, job) and cell.column == column }
   }
 
-  columns_of(job.welded_cells().keys())
-}
-
-fn columns_of(cells: [Cell]) -> List<grid.Column> {
-  Set.of(cells.map(cell => cell.column)).keys().sorted()
+  Set.of(job.welded_cells().keys().map(cell => cell.column)).keys().sorted()
 }
 
 fn describe(group: Group, number: Int, job: Job, layout: Layout, landings: [Span]) -> Feature {

@@ -21,7 +21,8 @@ pub fn drawn(picture: Str) -> Job {
   }
 
   tabbed = picture.lines().map(line => line.words().list().join("\t")).join("\n")
-  readings = tabbed.replace("c", "").replace("w", "").replace("l", "").replace("d", "").replace("s", "")
+  readings =
+    tabbed.replace("c", "").replace("w", "").replace("l", "").replace("d", "").replace("s", "")
   Job {
     pipe: Pipe { unit: :millimeters, diameter: 100_000, wall: 10_000, pitch: 50_000 },
     grid: Frozen.of(pasting.read(readings)),

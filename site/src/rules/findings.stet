@@ -140,9 +140,7 @@ fn cells_touching(position: Int, job: Job) -> List<Cell> {
   var cells = List<Cell>()
   for column in 0..job.grid.columns {
     span = job.pipe.span(column, column)
-    if span.start <= position <= span.end {
-      cells.append(List.filled_by(job.grid.rows, row => Cell { column, row }))
-    }
+    if span.start <= position <= span.end { cells.append(job.grid.ring(column)) }
   }
 
   cells

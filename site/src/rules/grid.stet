@@ -64,6 +64,15 @@ pub fn Grid.unread_columns(self) -> List<Column> {
   unread
 }
 
+// The cells all the way round one column.
+pub fn Grid.ring(self, column: Column) -> List<Cell> {
+  claim every cell: Cell {
+    result.has(cell) == (cell.column == column and cell.row < @rows)
+  }
+
+  List.filled_by(@rows, row => Cell { column, row })
+}
+
 // Every cell, column by column from the upstream end.
 pub fn Grid.cells(self) -> List<Cell> {
   claim every cell: Cell {

@@ -166,6 +166,9 @@ pub fn Job.is_thin(self, cell: Cell) -> Bool {
 
 // Whether the wall here can't be trusted to take a weld. Painted corrosion has the margin instead.
 pub fn Job.is_unsound(self, cell: Cell) -> Bool {
+  require @grid.has(cell)
+  claim result == requirements.is_unsound(cell, self)
+
   (@is_missing_off_seam(cell) or @is_thin(cell) or @marks.doubtful.has(cell))
     and not @marks.corrosion.has(cell)
 }
@@ -176,7 +179,12 @@ pub fn Job.welded_cells(self) -> Set<Cell> {
 
   var welded = @marks.weld
   for column in 0..@grid.columns {
-    ring = List.filled_by(@grid.rows, row => Cell { column, row })
+    invariant every cell: Cell {
+      welded.has(cell)
+        == (@marks.weld.has(cell) or (cell.column < column and requirements.is_welded(cell, self)))
+    }
+
+    ring = @grid.ring(column)
     if ring.all(cell => @marks.long_seam.has(cell)) { welded.extend(ring) }
   }
 

@@ -146,7 +146,8 @@ pub spec fn is_measured_at(position: Int, job: Job) -> Bool {
   }
 }
 
-// Whether a cell is painted as weld, or is in a column that's painted as long seam all the way round.
+// Whether a cell is painted as weld, or is in a column that's painted as long seam all the way
+// round.
 pub spec fn is_welded(cell: Cell, job: Job) -> Bool {
   job.marks.weld.has(cell)
     or (job.grid.has(cell)
@@ -168,7 +169,8 @@ pub spec fn has_unsound_cell(column: Column, job: Job) -> Bool {
 }
 
 // Whether all the wall that a welder's heat reaches from this position is known to be thick enough.
-// That leaves out the painted corrosion, which has the margin instead, and a seam that can't be read.
+// That leaves out the painted corrosion, which has the margin instead, and a seam that can't be
+// read.
 pub spec fn has_wall_to_weld_to(position: Int, job: Job) -> Bool {
   every cell: Cell {
     if job.grid.has(cell)
@@ -191,7 +193,9 @@ pub spec fn can_be_laid(sleeve: Span, features: [Feature], job: Job) -> Bool {
     and sleeve.end + job.company.sleeves.clearance
       <= job.pipe.origin + job.grid.columns * job.pipe.pitch
     and (every cell: Cell {
-      if is_welded(cell, job) { clears(sleeve.start, cell, job) and clears(sleeve.end, cell, job) }
+      if is_welded(cell, job) {
+        clears(sleeve.start, cell, job) and clears(sleeve.end, cell, job)
+      }
     })
     and (every column: Column {
       top = Cell { column, row: 0 }

@@ -45,7 +45,9 @@ spec fn stands_for(site: Site, job: Job, found: [Group]) -> Bool {
       if is_welded(cell, job) { site.welds.has(job.pipe.span(cell.column, cell.column)) }
     })
     and (every weld in site.welds {
-      any cell: Cell { is_welded(cell, job) and weld == job.pipe.span(cell.column, cell.column) }
+      any cell: Cell {
+        is_welded(cell, job) and weld == job.pipe.span(cell.column, cell.column)
+      }
     })
     and site.corrosion.size == found.size
     and (every at, group in found { site.corrosion[at] == span_of(group, job) })
