@@ -7,9 +7,10 @@ import ./lengths { Span }
 import ./planner { Shortfall }
 import ./profiles { Measure, Station }
 import ./requirements {
-  admits_its_gaps, belong_together, can_all_be_laid, can_be_laid, count_served, covers,
-  gives_a_fair_reason, has_unsound_cell, has_wall_to_weld_to, is_measured_at, is_stretch_of,
-  is_ticked, is_welded, qualify, reports_its_sleeve, reports_the_readings, spans_its_joins, touch,
+  admits_its_gaps, are_the_unsound_stretches, asks_for_a_safe_sleeve, ends_safely, belong_together,
+  can_all_be_laid, can_be_laid, count_served, covers, gives_a_fair_reason, has_unsound_cell,
+  has_wall_to_weld_to, is_measured_at, is_stretch_of, is_ticked, is_welded, is_within, qualify,
+  reports_its_sleeve, reports_the_readings, spans_its_joins, touch,
 }
 import ./sleeves { Layout, Site, fit_together, fits, is_over }
 import ./spacing { Reach }
@@ -84,6 +85,8 @@ pub fn assess(job: Job) -> Assessment {
   claim every feature in result.features { feature.is_selected == is_ticked(feature.cells, job) }
   claim every feature in result.features { reports_its_sleeve(feature, result.sleeves, job) }
   claim every feature in result.features { gives_a_fair_reason(feature, result.features, job) }
+  claim every feature in result.features { asks_for_a_safe_sleeve(feature, result.features, job) }
+  claim are_the_unsound_stretches(result.unsound, job)
 
   // The sleeves keep every rule, and no others that do would cover more of the ticked groups.
   claim can_all_be_laid(result.sleeves, result.features, job)
@@ -109,6 +112,7 @@ pub fn assess(job: Job) -> Assessment {
   landings = layout.site.landings()
   features = List.filled_by(found.size, at => describe(found[at], at + 1, job, layout, landings))
   proof reasons_are_fair(layout.site, job, found, features)
+  proof lengths_are_safe(layout.site, job, found, features)
   proof no_rival_serves_more(layout, job, found, features)
   Assessment {
     features,
@@ -204,6 +208,7 @@ fn describe(group: Group, number: Int, job: Job, layout: Layout, landings: [Span
   claim result.is_selected == is_ticked(group.cells, job)
   claim reports_its_sleeve(result, layout.sleeves, job)
   claim is_crowded_just_if_one_fits(result.repair, span_of(group, job), layout.site)
+  claim asks_for_what_would_do(result.repair, span_of(group, job), layout.site)
 
   footprint = Footprint.around(group, reach(job))
   span = span_of(group, job)
@@ -227,8 +232,16 @@ fn describe(group: Group, number: Int, job: Job, layout: Layout, landings: [Span
 
 // Columns that are side by side are shown as one stretch.
 fn joined(spans: [Span]) -> List<Span> {
+  proved require every span in spans { span.start < span.end }
+  claim every position: Int { is_within(position, result) == is_within(position, spans) }
+
   var runs = List<Span>()
-  for span in spans {
+  for at, span in spans {
+    invariant every run in runs { run.start < run.end }
+    invariant every position: Int {
+      is_within(position, runs) == is_within(position, spans[..at])
+    }
+
     if runs.last()?.end == span.start {
       runs[runs.size - 1].end = span.end
     } else {

@@ -168,6 +168,20 @@ pub spec fn has_unsound_cell(column: Column, job: Job) -> Bool {
   any row: Row { is_unsound(Cell { column, row }, job) }
 }
 
+pub spec fn is_within(position: Int, stretches: [Span]) -> Bool {
+  any stretch in stretches { stretch.start <= position < stretch.end }
+}
+
+// Whether these stretches take in each column that has an unsound cell, and no other pipe.
+pub spec fn are_the_unsound_stretches(stretches: [Span], job: Job) -> Bool {
+  every position: Int {
+    is_within(position, stretches) == (any column: Column {
+      start = job.pipe.origin + column * job.pipe.pitch
+      has_unsound_cell(column, job) and start <= position < start + job.pipe.pitch
+    })
+  }
+}
+
 // Whether all the wall that a welder's heat reaches from this position is known to be thick enough.
 // That leaves out the painted corrosion, which has the margin instead, and a seam that can't be
 // read.
@@ -184,12 +198,16 @@ pub spec fn has_wall_to_weld_to(position: Int, job: Job) -> Bool {
   }
 }
 
-// Whether a crew could fit this sleeve. It's a stock length, with its ends clear of the grid's
-// ends, the welds, the unread columns and the unsound cells. Each group, ticked or not, is either
-// well under it or well away from it.
+// Whether a crew could fit this sleeve, which has to be a stock length.
 pub spec fn can_be_laid(sleeve: Span, features: [Feature], job: Job) -> Bool {
   (any length in job.company.sleeves.stock { sleeve.end - sleeve.start == length })
-    and job.pipe.origin + job.company.sleeves.clearance <= sleeve.start
+    and ends_safely(sleeve, features, job)
+}
+
+// Whether a sleeve's ends are clear of the grid's ends, the welds, the unread columns and the
+// unsound cells. Each group, ticked or not, is either well under it or well away from it.
+pub spec fn ends_safely(sleeve: Span, features: [Feature], job: Job) -> Bool {
+  job.pipe.origin + job.company.sleeves.clearance <= sleeve.start
     and sleeve.end + job.company.sleeves.clearance
       <= job.pipe.origin + job.grid.columns * job.pipe.pitch
     and (every cell: Cell {
@@ -248,5 +266,12 @@ pub spec fn gives_a_fair_reason(feature: Feature, features: [Feature], job: Job)
     (reason == :crowded) == (any sleeve: Span {
       can_be_laid(sleeve, features, job) and covers(sleeve, feature.cells, job)
     })
+  }
+}
+
+// A length that a reason asks for would cover the group, and keep every rule but that of the stock.
+pub spec fn asks_for_a_safe_sleeve(feature: Feature, features: [Feature], job: Job) -> Bool {
+  if feature.repair is :unmet(:too_long(needed)) | :unmet(:no_fit(needed)) {
+    ends_safely(needed, features, job) and covers(needed, feature.cells, job)
   }
 }

@@ -96,6 +96,21 @@ proof fn reasons_are_fair(site: Site, job: Job, found: [Group], features: [Featu
   }
 }
 
+spec fn asks_for_what_would_do(repair: Repair, span: Span, site: Site) -> Bool {
+  if repair is :unmet(:too_long(needed)) | :unmet(:no_fit(needed)) {
+    planner.would_do(needed, span, site)
+  }
+}
+
+proof fn lengths_are_safe(site: Site, job: Job, found: [Group], features: [Feature]) {
+  require stands_for(site, job, found) and have_the_same_cells(features, found)
+  require every at, group in found {
+    asks_for_what_would_do(features[at].repair, span_of(group, job), site)
+  }
+
+  claim every feature in features { asks_for_a_safe_sleeve(feature, features, job) }
+}
+
 spec fn ticked_spans(found: [Group], job: Job) -> [Span] {
   found.filter(group => is_selected(group, job)).map(group => span_of(group, job))
 }
