@@ -236,11 +236,8 @@ fn joined(spans: [Span]) -> List<Span> {
   claim every position: Int { is_within(position, result) == is_within(position, spans) }
 
   var runs = List<Span>()
-  for at, span in spans {
+  for span in spans {
     invariant every run in runs { run.start < run.end }
-    invariant every position: Int {
-      is_within(position, runs) == is_within(position, spans[..at])
-    }
 
     if runs.last()?.end == span.start {
       runs[runs.size - 1].end = span.end

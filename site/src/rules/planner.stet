@@ -135,6 +135,7 @@ fn send_on(
   for slot in slots {
     invariant every to in 0..arriving.size { has_all(arriving[to], old arriving[to]) }
 
+    // This is why a draft that takes the slot still fits.
     proof a_slot_is_usable(at, slot, landings, site, targets)
     arriving[slot.to].append(drafts.filter_map(it => it.followed_by(slot, site.rules.clearance)))
   }

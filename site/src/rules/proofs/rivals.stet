@@ -211,6 +211,7 @@ proof fn arriving_matches(
         targets,
       )
     } else if landings.find_where(it => is_on(last.start, it)) is some(from) {
+      // The search tried these two landings, and counted the same targets between them.
       its_landings_decide(last, from, at, landings, site, targets)
     }
   }
