@@ -78,18 +78,25 @@ counts and the warnings about missing readings are compared with the model.
 **Proved** of the sleeves that are proposed:
 - If a group is reported as covered, its sleeve runs at least the margin past each of its cells.
   Every other group, ticked or not, is at least the margin from every sleeve.
-- Both ends of every sleeve are on the grid, and at least the weld clearance from its ends, from
-  every cell that's painted as weld or is unsound, and from every column that has no readings at all.
+- Both ends of every sleeve are on the grid, and at least the weld clearance from each of these: the
+  grid's ends, Weld paint, a column that's all Long seam, a blank column and an unsound cell.
+- So all the wall that's nearer than that to an end has a trusted reading that isn't thin, unless
+  it's painted as corrosion, or is a long seam with no reading.
 - Every sleeve is a stock length, and they're at least the weld clearance apart.
 - No layout that keeps those rules covers more of the ticked groups. So if they can all be covered,
   they are.
 - A ticked group with no sleeve is reported as not covered. The reason is that it's crowded out if a
   stock sleeve could cover it alone, and only then.
+- A length that a reason asks for covers the group, and its ends keep those margins and clearances.
+  That leaves out the room for other sleeves.
+- The stretches to measure again take in every column that has an unsound cell, and no other pipe.
 
 **Only tested,** against the model: that the layout then has the least steel and the fewest sleeves,
-so that none is needless, and the list of welds that the sheet measures to. The model also checks
-the other reasons and the length that they ask for, whose proofs stop at the planner. Centering a
-sleeve is tested by example.
+so that none is needless, the list of welds that the sheet measures to, and that neighboring
+stretches are joined. The model also checks which of the other reasons is given, and that its length
+is the shortest, whose proofs stop at the planner. No point for review is proved to be raised. The
+model checks those about unsound stretches, unpainted pits, a group at the grid's end and an end on a
+long seam. The clock positions in them, and centering a sleeve, are tested by example.
 
 ### Painting
 
@@ -129,6 +136,8 @@ sheet and the downloads, and try interrupted strokes, bad entries, two tabs and 
   still missing for every figure, and is raised if it's under an end. A thin or doubtful one there
   is unsound, as anywhere else.
 - **The threshold is exact.** A loss of 9.5% isn't thin at 10%, though it's shown as 10%.
+- **Pasting has a limit:** a lone column of values like "9,5" is read as two, of 9 and 5. Write those
+  with a decimal point.
 
 ## Where the brief was silent
 
@@ -144,6 +153,8 @@ sheet and the downloads, and try interrupted strokes, bad entries, two tabs and 
 - A profile includes the unpainted metal in its group's box. Around the pipe, the box leaves out
   the widest gap between the group's rows, unless the group joins up across that gap too.
 - A sleeve may bridge a weld, and the sheet says when one does.
+- A job from before there was Long seam paint opens with none. If its seam was painted as Weld, that
+  bars every end until it's erased.
 - A group stays ticked as it grows or merges, and so does all that's left of it after erasing. If a
   shorter distance splits it, a part that had joined since it was ticked is unticked again.
 - A job has one unit. A new dig keeps the company's rules, unless it's in the other unit.

@@ -23,6 +23,9 @@ test "blank rows at the top and bottom stay, as missing readings" {
   expect read(each("\t\n9\t8\n\t\n", ",\n9,8\n,")).readings == [none, none, 9000, 8000, none, none]
 }
 
+// Nothing tells a lone column with decimal commas from two columns.
+expect read("9,5\n8,4") == Grid { rows: 2, columns: 2, readings: [9000, 5000, 8000, 4000] }
+
 // A zero may be a hole, so it's a reading.
 expect read("0 9").readings == [0, 9000]
 
