@@ -7,10 +7,10 @@ import ./lengths { Span }
 import ./planner { Shortfall }
 import ./profiles { Measure, Station }
 import ./requirements {
-  admits_its_gaps, are_the_unsound_stretches, asks_for_a_safe_sleeve, ends_safely, belong_together,
-  can_all_be_laid, can_be_laid, count_served, covers, gives_a_fair_reason, has_unsound_cell,
-  has_wall_to_weld_to, is_measured_at, is_stretch_of, is_ticked, is_welded, is_within, qualify,
-  reports_its_sleeve, reports_the_readings, spans_its_joins, touch,
+  admits_its_gaps, are_the_unsound_stretches, asks_for_a_safe_sleeve, belong_together,
+  can_all_be_laid, can_be_laid, count_served, covers, ends_safely, gives_a_fair_reason,
+  has_unsound_cell, has_wall_to_weld_to, is_measured_at, is_stretch_of, is_ticked, is_welded,
+  is_within, qualify, reports_its_sleeve, reports_the_readings, spans_its_joins, touch,
 }
 import ./sleeves { Layout, Site, fit_together, fits, is_over }
 import ./spacing { Reach }
@@ -36,7 +36,7 @@ pub data Feature {
 pub fn Feature.name(self) -> Text { "G{@number}" }
 pub fn sleeve_name(position: Size) -> Text { "S{position + 1}" }
 
-// `unsound` has the stretches with an unsound cell in every column.
+// `unsound` has each run of columns that have an unsound cell.
 pub data Assessment {
   features: List<Feature>,
   sleeves: List<Span>,
