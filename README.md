@@ -1,8 +1,9 @@
 # Pipe Corrosion Patch Map
 
 A web page that takes a grid of wall readings from a pipeline dig to a sheet for engineering review.
-It merges painted corrosion into groups, plots their depth profiles and lays stock sleeves over
-them. It doesn't assess remaining strength, or approve a repair.
+It merges painted corrosion into groups, plots their depth profiles, gives each a safe pressure and
+lays stock sleeves over them. It covers only blunt metal loss under internal pressure, and approves
+no repair.
 
 It has no server, and is written in Stet. Stet's pages are experimental, and this one has been tried
 only in Chromium.
@@ -10,6 +11,15 @@ only in Chromium.
     stet run --watch    # serves the page, and needs Node 22.15 or later
     stet prove && stet test
     stet release        # writes the site to site/dist
+
+## A question for the owner
+
+**Should missing readings be tried together, or one at a time?** A group has a doubt if one unpainted
+cell would merge with it. But two missing readings can merge with each other and then reach a group
+that neither reaches alone, and no group may pass if they could make it fail. So the page tries all
+the missing and doubtful cells together, which now and then makes one more group Unproven. The
+exception is a long seam that couldn't be read, whose cells are tried one at a time, as thin ones
+are. Taken together, an unread seam and an unread girth weld would reach every group on the grid.
 
 ## Using it
 
@@ -19,11 +29,13 @@ The first visit opens a made-up dig, which has one patch left for you to paint.
    downstream, and the lines go clockwise from 12:00. Write `-` for a missing reading. It can be
    blank, unless the values are separated only by spaces.
 2. **Enter your company's rules** beside the map. An interaction distance is a length, or a multiple
-   of the wall such as `6t`. The starting values aren't taken from any standard.
+   of the wall such as `6t`. The starting values aren't taken from any standard. For safe pressures,
+   enter the yield strength and the operating pressure too.
 3. **Paint** the girth welds as Weld and the lengthwise seam as Long seam, then the corrosion and any
    doubtful readings. Auto-paint marks the thin readings, and the missing ones that aren't on a weld
    or a long seam. The arrow keys and Space paint too.
-4. **Tick the groups** to sleeve. If one can't be covered, the page says why.
+4. **Tick the groups** to sleeve. One button ticks all that don't pass. If one can't be covered, the
+   page says why.
 5. **Print the review sheet.** You can also download the profiles as CSV.
 
 The browser keeps one job, and Undo lasts until a reload. Use Save job to keep a dig as a file. The
@@ -138,6 +150,25 @@ sheet and the downloads, and try interrupted strokes, bad entries, two tabs and 
 - **The threshold is exact.** A loss of 9.5% isn't thin at 10%, though it's shown as 10%.
 - **Pasting has a limit:** a lone column of values like "9,5" is read as two, of 9 and 5. Write those
   with a decimal point.
+- **The yield strength** is 160 to 490 MPa, or 23,000 to 71,000 psi in an inch job, and the operating
+  pressure is above 0. Both start blank in a new dig or an older job, and while either is, nothing is
+  assessed. The safety factor is a company rule, from 1 to 5, and starts at 1.39.
+- **A safe pressure** is by ASME B31G's effective-area method. It's the lowest failure pressure of any
+  run of neighboring profile columns that each have a trusted reading, divided by the factor, and
+  rounded down to 0.01 MPa or 1 psi. It's never higher than any run allows. Of runs that tie, the
+  profile marks the shortest, and then the one upstream. A group has no figure if it has no run, or
+  if its trusted loss shows as 80% or more.
+- **A doubt puts ≤ on the figure.** A group has one if its box has a missing or doubtful reading, if a
+  thin, missing or doubtful cell would merge with it once painted, if it reaches the first or last
+  column, or if one of its cells is on or touches Weld or Long seam paint.
+- **A group Fails** if its figure is below the operating pressure, or it has that 80% loss. Otherwise
+  it's Unproven if it has a doubt, and else it Passes. None passes if a missing or doubtful reading
+  could make it fail. One that doesn't pass and has no sleeve gets a serious point.
+- **A verdict changes no group, profile or sleeve.** Only the button ticks by verdict, and it unticks
+  none.
+- **The totals** are the lowest safe pressure of all the groups, and of those that no sleeve covers.
+  Each has ≤ if one of its groups has a doubt, or the grid has an unsound cell. It's Unknown if one of
+  them has no figure, and None if it has no groups.
 
 ## Where the brief was silent
 
@@ -157,7 +188,11 @@ sheet and the downloads, and try interrupted strokes, bad entries, two tabs and 
   bars every end until it's erased.
 - A group stays ticked as it grows or merges, and so does all that's left of it after erasing. If a
   shorter distance splits it, a part that had joined since it was ticked is unticked again.
-- A job has one unit. A new dig keeps the company's rules, unless it's in the other unit.
+- A job has one unit. A new dig keeps the company's rules, unless it's in the other unit. That goes for
+  the safety factor too. New readings for the same dig keep the yield and the operating pressure.
+- A cell would merge with a group even if it first joins another, which then reaches that one.
+- Runs tie if their pressures are equal before rounding, to twelve digits.
+- In psi, a comma may separate thousands, as in 52,000.
 
 ## The code
 
