@@ -24,7 +24,13 @@ test "what's typed in any field is kept when the page is left" {
   for screen in ["Map", "Review sheet"] {
     tab.click(role(:tab, screen))
     for field in tab.texts(css("aside label")) {
-      tab.type(field, "77")
+      typed = match field {
+        "Yield strength" => "277"
+        "Safety factor" => "1.77"
+        else => "77"
+      }
+
+      tab.type(field, typed)
       if is_closed {
         tab.close()
         tab = open_tab("/")
@@ -33,7 +39,7 @@ test "what's typed in any field is kept when the page is left" {
       }
 
       tab.click(role(:tab, screen))
-      expect tab.value(field) == "77"
+      expect tab.value(field) == typed
     }
   }
 }

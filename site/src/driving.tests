@@ -1,6 +1,6 @@
 // Steps that the page tests share.
 import json
-import test_tabs { BrowserTab, css, open_blank_tab }
+import test_tabs { BrowserTab, css, open_blank_tab, open_tab }
 import ./rules/drawn_jobs { drawn }
 import ./rules/job { Job }
 
@@ -8,6 +8,13 @@ pub fn open_job(job: Job) -> BrowserTab {
   tab = open_blank_tab()
   tab.store(:local, "job", json.encode(job))
   tab.visit("/")
+  tab
+}
+
+pub fn open_file(text: Str) -> BrowserTab {
+  tab = open_tab("/", browser: "another")
+  tab.add_file("job.json", "application/json", text.bytes)
+  tab.type(css("input[type=file]"), "job.json")
   tab
 }
 
@@ -32,6 +39,8 @@ pub fn rows_of(tab: BrowserTab, selector: Str) -> List<Text> {
   cells = tab.texts(css("{selector} tbody tr > *"))
   cells.chunks(tab.count(css("{selector} thead th"))).list().map(row => row.join(" | "))
 }
+
+pub fn serious_points(tab: BrowserTab) -> List<Text> { tab.texts(css(".points .badge + .danger")) }
 
 // G1 crosses the seam and lacks a reading. G2 has a doubtful pit, and is beside a weld. G3 has no
 // reading at all. The grid runs from 1000 to 2200 mm.

@@ -1,6 +1,6 @@
 // Where a sleeve may end, and what the page says about it. Column 7 is at 350 to 400 mm.
-import test_tabs { BrowserTab, css, open_blank_tab, open_tab }
-import ./driving { drag_over, enter, open_job, path_of, rows_of }
+import test_tabs { BrowserTab, css, open_blank_tab }
+import ./driving { drag_over, enter, open_file, open_job, path_of, rows_of, serious_points }
 import ./rules/drawn_jobs { drawn, one_pit }
 import ./rules/job { Job }
 
@@ -10,7 +10,6 @@ const deep_pit = "A reading that isn't painted as corrosion shows 80% of the wal
 
 fn positions(tab: BrowserTab) -> List<Text> { tab.texts(css(".sleeves tbody tr > :nth-child(3)")) }
 fn stretches(tab: BrowserTab) -> List<Text> { tab.texts(css(".stretches li")) }
-fn serious_points(tab: BrowserTab) -> List<Text> { tab.texts(css(".points .badge + .danger")) }
 
 test "on sound wall, a sleeve is centered on its pit" {
   expect positions(open_job(one_pit())) == ["385 to 665 mm"]
@@ -161,13 +160,6 @@ fn earlier_save() -> Text {
     + `"selected":[{"column":10,"row":2}]},`
     + `"company":{"threshold":10,"spacing":{"along":{"walls":6000},"around":{"walls":6000}},`
     + `"sleeves":{"margin":50000,"clearance":50000,"stock":[280000]}}}`
-}
-
-fn open_file(text: Str) -> BrowserTab {
-  tab = open_tab("/", browser: "another")
-  tab.add_file("job.json", "application/json", text.bytes)
-  tab.type(css("input[type=file]"), "job.json")
-  tab
 }
 
 test "a job that was saved earlier opens with no long seam, and its sleeve moves to sound wall" {

@@ -43,3 +43,23 @@ pub fn one_pit(changes: [(Int, Int, Text)] = [], pit_column: Int = 10) -> Job {
   job.company.sleeves.stock = [280_000]
   job
 }
+
+// A 400 mm pipe from 0 to 2000 mm in four rows, with a yield of 359 MPa, that runs at 10 MPa. Each
+// line is a column, a row and the words to draw downstream from there.
+pub fn in_service(lines: [(Int, Int, Text)]) -> Job {
+  var words = List.filled(4, List.filled(40, Text("10")))
+  for (first, row, line) in lines {
+    for step, word in line.words().list() { words[row][first + step] = word }
+  }
+
+  var job = drawn(words.map(line => line.join(" ")).join("\n"))
+  job.pipe.diameter = 400_000
+  job.company.sleeves.stock = [300_000, 750_000]
+  (job.yield_strength, job.operating_pressure) = (359_000, 10_000)
+  job
+}
+
+pub const bowl = "8.5c 6c 5c 6c 8.5c"
+
+// The same with one group, at 6:00 from 400 to 650 mm, and then these lines.
+pub fn one_bowl(lines: [(Int, Int, Text)] = []) -> Job { in_service([(8, 2, Text(bowl))] + lines) }

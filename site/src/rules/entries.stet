@@ -1,6 +1,7 @@
 // Reads what's typed into the settings.
 import ./job { Threshold }
-import ./lengths { Length, PositiveLength }
+import ./lengths { Length, PositiveLength, Unit }
+import ./pressures { Factor, Pressure }
 
 // The planner tries every length at every landing, so this keeps it quick.
 pub const max_stock = 20
@@ -10,6 +11,21 @@ pub const precision = "with up to three digits after a decimal point"
 pub fn length(text: Str) -> Length? { Length.of(try lengths.read(text)) }
 pub fn positive_length(text: Str) -> PositiveLength? { PositiveLength.of(try lengths.read(text)) }
 pub fn threshold(text: Str) -> Threshold? { Threshold.of(try text.trim().to_int()) }
+pub fn factor(text: Str) -> Factor? { Factor.of(try lengths.read(text)) }
+
+// A pressure or a strength, which may be left blank.
+pub data Clearable { amount: Pressure? }
+
+pub fn pressure(text: Str, unit: Unit) -> Clearable? {
+  if text.is_blank() { return Clearable { amount: none } }
+  Clearable { amount: try pressures.read(text, unit) }
+}
+
+pub fn yield_strength(text: Str, unit: Unit) -> Clearable? {
+  entry = try pressure(text, unit)
+  if entry.amount is some(strength) and not pressures.is_yield(strength, unit) { return none }
+  entry
+}
 
 // "12,18" could be one length or two, so a comma has to have a space after it.
 pub fn stock(text: Str) -> List<PositiveLength>? {

@@ -4,6 +4,7 @@ import ./grid { Cell, Grid }
 import ./groups
 import ./lengths { Unit }
 import ./pipe { Pipe }
+import ./pressures { Factor, Pressure }
 import ./requirements
 import ./sleeves { SleeveRules }
 import ./spacing { Spacing }
@@ -66,7 +67,12 @@ pub fn Marks.select(edit self, cells: [Cell], is_selected: Bool) {
 }
 
 // `threshold` is the wall loss, in percent, from which a reading ought to be painted.
-pub data Company is Json { threshold: Threshold, spacing: Spacing, sleeves: SleeveRules }
+pub data Company is Json {
+  threshold: Threshold,
+  spacing: Spacing,
+  sleeves: SleeveRules,
+  safety_factor: Factor = 1390,
+}
 
 // These are only somewhere to start, and aren't taken from any standard.
 pub fn Company.starting(unit: Unit) -> Company {
@@ -103,7 +109,11 @@ pub data Job is Json {
   grid: Frozen<Grid>,
   marks: Marks = Marks {},
   company: Company,
-} where marks.fit(grid.value)
+  yield_strength: Pressure? = none,
+  operating_pressure: Pressure? = none,
+}
+  where marks.fit(grid.value)
+    and (yield_strength.map(it => pressures.is_yield(it, pipe.unit)) else true)
 
 // Only one layer is erased, so that tidying a patch can't take a weld away.
 pub fn Job.erase(edit self, layer: Layer, cells: [Cell]) {
@@ -198,6 +208,8 @@ pub fn Job.next(self, pipe: Pipe, take grid: Grid) -> Job {
     pipe,
     grid: Frozen.of(grid),
     company: if pipe.unit == @pipe.unit { copy @company } else { Company.starting(pipe.unit) },
+    yield_strength: none,
+    operating_pressure: none,
   }
 }
 

@@ -53,3 +53,9 @@ test "a saved job reads back, unless its paint is off the grid" {
   expect json.try_decode<Job>(json.encode(job)) == job
   expect json.try_decode<Job>(json.encode(job).replace(`"column":2`, `"column":3`)) is none
 }
+
+test "a saved job doesn't read back with a yield that's meant for the other unit" {
+  saved = json.encode(drawn_jobs.one_bowl())
+  expect json.try_decode<Job>(saved) == drawn_jobs.one_bowl()
+  expect json.try_decode<Job>(saved.replace("millimeters", "inches")) is none
+}

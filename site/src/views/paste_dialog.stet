@@ -145,7 +145,7 @@ view Dimensions(edit draft: Draft) {
   </div>
   if @draft.unit != store.dig.pipe.unit {
     <p class="alert warning">
-      "In another unit, the interaction distances and sleeve rules start over."
+      "In another unit, the interaction distances, safety factor and sleeve rules start over."
     </p>
   }
 }

@@ -5,6 +5,7 @@ import ../rules/entries
 import ../rules/grid { Cell }
 import ../rules/lengths
 import ../rules/pipe { clock }
+import ../rules/pressures
 import ../rules/spacing { Distance }
 import ../state/painting
 import ../state/store
@@ -17,6 +18,7 @@ live symbol = store.dig.pipe.unit.symbol
 pub view Settings() {
   <aside class="settings" aria-label="Settings">
     <SpacingFields/>
+    <PressureFields/>
     <SleeveFields/>
     <PipeFields/>
     if painting.picked is some(cell) { <ReadingField key="{cell.column} {cell.row}" cell={cell}/> }
@@ -53,6 +55,37 @@ view SpacingFields() {
       parse={entries.threshold}
       wants="a whole number from 1 to 99"
       on.enter={store.change(job => job.company.threshold = value)}
+    />
+  </section>
+}
+
+view PressureFields() {
+  unit = store.dig.pipe.unit
+  (least, most) = pressures.yield_limits(unit)
+
+  <section>
+    <h2>"Safe pressure, {pressures.scale(unit).symbol}"</h2>
+    <Field
+      label="Yield strength"
+      text={store.dig.yield_strength.map(it => lengths.write(it)) else ""}
+      parse={entries.yield_strength(_, unit)}
+      wants="a number from {lengths.write(least)} to {lengths.write(most)}, {entries.precision}"
+      on.enter={store.change(job => job.yield_strength = value.amount)}
+    />
+    <Field
+      label="Operating pressure"
+      text={store.dig.operating_pressure.map(it => lengths.write(it)) else ""}
+      parse={entries.pressure(_, unit)}
+      wants={above_zero}
+      on.enter={store.change(job => job.operating_pressure = value.amount)}
+    />
+    <Field
+      class="whole"
+      label="Safety factor"
+      text={lengths.write(store.dig.company.safety_factor)}
+      parse={entries.factor}
+      wants="a number from 1 to 5, {entries.precision}"
+      on.enter={store.change(job => job.company.safety_factor = value)}
     />
   </section>
 }
