@@ -1,4 +1,5 @@
 // Takes a job from its paint to its numbered groups and their sleeves.
+import ./doubts
 import ./footprints { Footprint, is_box_of }
 import ./grid { Cell }
 import ./groups { Group }
@@ -14,13 +15,15 @@ import ./requirements {
 }
 import ./sleeves { Layout, Site, fit_together, fits, is_over }
 import ./spacing { Reach }
+import ./verdicts { Rating }
 
 part proofs/assessment
 
 // A group that isn't selected may still lie under a neighbor's sleeve.
 pub type Repair = sleeve(Size) | unmet(Shortfall) | not_selected
 
-// A group, with all that the page reports about it.
+// A group, with all that the page reports about it. It has no rating until the job has a yield
+// strength and an operating pressure.
 pub data Feature {
   key number: Int,
   cells: List<Cell>,
@@ -31,6 +34,7 @@ pub data Feature {
   profile: List<Station>,
   is_selected: Bool,
   repair: Repair,
+  rating: Rating?,
 }
 
 pub fn Feature.name(self) -> Text { "G{@number}" }
@@ -110,7 +114,11 @@ pub fn assess(job: Job) -> Assessment {
   found = find_groups(job)
   layout = lay_out(job, found)
   landings = layout.site.landings()
-  features = List.filled_by(found.size, at => describe(found[at], at + 1, job, layout, landings))
+  isolated = if job.can_be_rated() { doubts.isolated(found, job) } else { Set<List<Cell>>() }
+  features = List.filled_by(found.size, at => {
+    describe(found[at], at + 1, job, layout, landings, isolated.has(found[at].cells))
+  })
+
   proof reasons_are_fair(layout.site, job, found, features)
   proof lengths_are_safe(layout.site, job, found, features)
   proof no_rival_serves_more(layout, job, found, features)
@@ -194,7 +202,14 @@ fn welded_columns(job: Job) -> List<grid.Column> {
   Set.of(job.welded_cells().keys().map(cell => cell.column)).keys().sorted()
 }
 
-fn describe(group: Group, number: Int, job: Job, layout: Layout, landings: [Span]) -> Feature {
+fn describe(
+  group: Group,
+  number: Int,
+  job: Job,
+  layout: Layout,
+  landings: [Span],
+  is_isolated: Bool,
+) -> Feature {
   proved require layout.site.rules == job.company.sleeves
   proved require sleeves.are_landings_of(landings, layout.site)
   proved require layout.site.corrosion.has(span_of(group, job))
@@ -213,20 +228,23 @@ fn describe(group: Group, number: Int, job: Job, layout: Layout, landings: [Span
   footprint = Footprint.around(group, reach(job))
   span = span_of(group, job)
   is_wanted = is_selected(group, job)
+  measure = profiles.measure_box(footprint, job.grid.value, job.marks.doubtful)
+  profile = profiles.profile(footprint, job.grid.value, job.marks.doubtful)
   Feature {
     number,
     cells: group.cells,
     patches: footprints.count_patches(group.cells, job.grid.rows),
     footprint,
     span,
-    measure: profiles.measure_box(footprint, job.grid.value, job.marks.doubtful),
-    profile: profiles.profile(footprint, job.grid.value, job.marks.doubtful),
+    measure,
+    profile,
     is_selected: is_wanted,
     repair: match layout.sleeve_over(span) {
       some(at) => :sleeve(at)
       none if is_wanted => :unmet(planner.shortfall(layout.site, landings, span))
       none => :not_selected
     },
+    rating: verdicts.rate(group, measure.wall, profile, is_isolated, job),
   }
 }
 

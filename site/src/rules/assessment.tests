@@ -67,6 +67,7 @@ test "the least and the greatest settings are assessed and reviewed" {
     stock: [1, most],
   }
 
+  (job.yield_strength, job.operating_pressure) = (490_000, 1)
   found = assess(job)
   expect found.features[0].measure.worst() == 5000
   expect findings.review(job, found).count(it => it.text.starts_with("1 reading is missing, so"))

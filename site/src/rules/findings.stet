@@ -4,10 +4,8 @@ import ./grid { Cell }
 import ./job { Job }
 import ./lengths { Span }
 import ./pipe { clock }
+import ./verdicts { severe_loss }
 import ./wording
-
-// The usual methods for remaining strength don't apply to a loss much deeper than this.
-const severe_loss = 80
 
 // A reading that's more than this percentage of the nominal wall is likely to be a slip.
 const implausible_thickness = 125

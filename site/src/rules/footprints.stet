@@ -156,7 +156,8 @@ pub fn count_patches(cells: [Cell], rows: RowCount) -> Int {
   count
 }
 
-fn neighborhood(cell: Cell, rows: RowCount) -> List<Cell> {
+// A cell, and those that touch it at an edge or a corner.
+pub fn neighborhood(cell: Cell, rows: RowCount) -> List<Cell> {
   spot = Footprint {
     first: cell.column,
     last: cell.column,

@@ -66,9 +66,13 @@ pub spec fn are_in_reach(a: [Cell], b: [Cell], reach: Reach) -> Bool {
 pub fn interact(a: Group, b: Group, reach: Reach) -> Bool {
   claim result == are_in_reach(a.cells, b.cells, reach)
 
-  b.first - a.last - 1 <= reach.along
-    and a.first - b.last - 1 <= reach.along
-    and a.rows.any(mine => b.rows.any(theirs => are_near(mine, theirs, reach)))
+  a.reaches(b.first, b.last, b.rows, reach)
+}
+
+fn Group.reaches(self, first: Column, last: Column, rows: Set<Row>, reach: Reach) -> Bool {
+  first - @last - 1 <= reach.along
+    and @first - last - 1 <= reach.along
+    and @rows.any(mine => rows.any(theirs => are_near(mine, theirs, reach)))
 }
 
 pub spec fn is_settled(groups: [Group], reach: Reach) -> Bool {
@@ -120,7 +124,7 @@ pub fn merge(painted: [Cell], reach: Reach) -> List<Group> {
   groups
 }
 
-fn add(edit groups: List<Group>, added: Cell, reach: Reach) {
+pub fn add(edit groups: List<Group>, added: Cell, reach: Reach) {
   proved require is_settled(groups, reach)
   proved require every group in groups { is_forced(group, reach) }
   claim is_settled(groups, reach)
@@ -150,6 +154,24 @@ fn add(edit groups: List<Group>, added: Cell, reach: Reach) {
   }
 
   groups.push(grown)
+}
+
+// The positions of the groups that one more cell would merge with, directly or through others.
+// Unlike `add`, this copies no cells, so it can be asked of every cell on a grid.
+pub fn drawn_in(groups: [Group], added: Cell, reach: Reach) -> Set<Size> {
+  var drawn = Set<Size>(), first = added.column, last = added.column, rows = Set.of([added.row])
+  loop {
+    before = drawn.size
+    for at, group in groups {
+      if group.reaches(first, last, rows, reach) and not drawn.has(at) {
+        drawn.add(at)
+        (first, last) = (min(first, group.first), max(last, group.last))
+        for row in group.rows { rows.add(row) }
+      }
+    }
+
+    if drawn.size == before { return drawn }
+  }
 }
 
 // Whatever the distances, corrosion that touches across the top seam is never split in two.

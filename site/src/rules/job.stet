@@ -115,6 +115,10 @@ pub data Job is Json {
   where marks.fit(grid.value)
     and (yield_strength.map(it => pressures.is_yield(it, pipe.unit)) else true)
 
+pub fn Job.can_be_rated(self) -> Bool {
+  @yield_strength is not none and @operating_pressure is not none
+}
+
 // Only one layer is erased, so that tidying a patch can't take a weld away.
 pub fn Job.erase(edit self, layer: Layer, cells: [Cell]) {
   claim every cell: Cell {
@@ -165,7 +169,7 @@ pub fn Job.cells_to_auto_paint(self) -> List<Cell> {
   })
 }
 
-fn Job.is_missing_off_seam(self, cell: Cell) -> Bool {
+pub fn Job.is_missing_off_seam(self, cell: Cell) -> Bool {
   @grid.reading(cell) is none and not @marks.long_seam.has(cell)
 }
 

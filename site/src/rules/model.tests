@@ -1,6 +1,7 @@
 // A slow, plain account of a whole job. It calls none of the code that it's compared with.
 import math
-import ./assessment { Repair, assess }
+import ./assessment { Feature, Repair, assess }
+import ./doubts { Doubt }
 import ./findings { Finding, review }
 import ./grid { Cell, Grid }
 import ./job { Job }
@@ -9,6 +10,7 @@ import ./planner { Shortfall }
 import ./profiles { Measure }
 import ./random_jobs { random_job }
 import ./spacing { Distance }
+import ./verdicts { Verdict }
 
 fn stretch(cells: [Cell], job: Job) -> Span {
   edges = cells.map(cell => job.pipe.origin + cell.column * job.pipe.pitch).sorted()
@@ -34,7 +36,10 @@ fn should_merge(a: [Cell], b: [Cell], job: Job) -> Bool {
 }
 
 fn model_groups(job: Job) -> List<List<Cell>> {
-  var sets: List<List<Cell>> = job.marks.corrosion.keys().map(cell => [cell])
+  merge_all(job.marks.corrosion.keys().map(cell => [cell]), job)
+}
+
+fn merge_all(take sets: List<List<Cell>>, job: Job) -> List<List<Cell>> {
   while pair_to_merge(sets, job) is some((earlier, later)) {
     taken = sets.remove(later)
     sets[earlier].extend(taken)
@@ -363,6 +368,101 @@ test "each missing or doubtful reading is raised wherever it could matter" (seed
   }
 }
 
+// Each run's failure pressure over the factor, in psi, and then its length and its first column.
+fn model_runs(feature: Feature, job: Job) -> List<(F64, Int, Int)> {
+  (diameter, t) = (F64(job.pipe.diameter), F64(job.pipe.wall))
+  stress = F64(job.yield_strength else panic("no yield")) / 1000.0 + 10_000.0
+  var runs = List<(F64, Int, Int)>()
+  for count in 1..=feature.profile.size {
+    for start in 0..=feature.profile.size - count {
+      readings = feature.profile[start..start + count].filter_map(it => it.measure.wall.reading())
+      if readings.size < count { continue }
+      d = F64(readings.sum(reading => max(job.pipe.wall - reading, 0))) / F64(count)
+      z = F64(count * job.pipe.pitch).powi(2) / (diameter * t)
+      m = if z > 50.0 { 0.032 * z + 3.3 } else { (1.0 + 0.6275 * z - 0.003375 * z.powi(2)).sqrt() }
+      p = 2.0 * t * stress / diameter * (1.0 - d / t) / (1.0 - d / (t * m))
+      runs.push(
+        (p / (F64(job.company.safety_factor) / 1000.0), count, feature.profile[start].column)
+      )
+    }
+  }
+
+  runs
+}
+
+fn is_too_deep(feature: Feature, job: Job) -> Bool {
+  feature.profile
+    .filter_map(it => it.measure.wall.reading())
+    .any(reading => 100 - reading * 100 / job.pipe.wall >= 80)
+}
+
+// The model's floats can be out by this many psi.
+const slack = 1e-7
+
+test "each safe pressure is the lowest of all the runs', and is set by the first such run" (
+  seed: u32,
+) {
+  job = random_job(seed)
+  for feature in assess(job).features {
+    runs = model_runs(feature, job)
+    expect (feature.rating?.limit is none) == (runs.is_empty() or is_too_deep(feature, job))
+    limit = feature.rating?.limit else continue
+    lowest = runs.map(run => run.0).min() else panic("no run")
+    expect limit.pressure % 1000 == 0
+    expect lowest - 1.0 - slack < F64(limit.pressure / 1000) <= lowest + slack
+    (_, count, first) = runs.filter(run => run.0 <= lowest + slack)[0]
+    expect (limit.first, limit.last) == (first, first + count - 1)
+  }
+}
+
+// Paints each suspect cell in turn, along with all the unknown wall, and merges from the start.
+fn model_growing(job: Job) -> List<Cell> {
+  missing = cells_where(job, (_, reading) => reading is none)
+  unknown = missing.filter(cell => not job.marks.long_seam.has(cell)) + job.marks.doubtful.keys()
+  var base = copy job
+  base.marks.corrosion.extend(unknown)
+  sets = model_groups(base)
+  suspects = (thin_cells(job) + missing + unknown).filter(cell => not job.marks.corrosion.has(cell))
+  suspects.flat_map(cell => merge_all(sets + [[cell]], job).filter(set => set.has(cell))[0])
+}
+
+fn is_beside(cells: [Cell], paint: Set<Cell>, job: Job) -> Bool {
+  cells.any(p => paint.any(q => {
+    (p.column - q.column).abs() <= 1
+      and [-job.grid.rows, 0, job.grid.rows].any(lap => (p.row + lap - q.row).abs() <= 1)
+  }))
+}
+
+test "each group's doubts and verdict are the model's" (seed: u32) {
+  job = random_job(seed)
+  growing = model_growing(job)
+  for feature in assess(job).features {
+    rating = feature.rating else panic("no rating")
+    var expected = List<Doubt>()
+    if feature.measure.missing + feature.measure.doubtful > 0 { expected.push(:unsure_reading) }
+    if growing.has(feature.cells[0]) { expected.push(:could_grow) }
+    if feature.cells.any(cell => cell.column == 0 or cell.column + 1 == job.grid.columns) {
+      expected.push(:at_grid_end)
+    }
+
+    if is_beside(feature.cells, job.marks.weld, job) { expected.push(:at_weld) }
+    if is_beside(feature.cells, job.marks.long_seam, job) { expected.push(:at_long_seam) }
+    expect rating.doubts == expected
+
+    operating = job.operating_pressure else panic("no pressure")
+    is_weak = rating.limit is some(limit) and limit.pressure < operating
+    verdict: Verdict = if is_weak or is_too_deep(feature, job) {
+      :failed
+    } else if expected.size > 0 {
+      :unproven
+    } else {
+      :passed
+    }
+
+    expect rating.verdict() == verdict
+  }
+}
+
 // Without this, a change to `random_job` could leave the tests above with nothing to try.
 test "the random jobs reach every outcome" {
   features = List.filled_by(200, seed => assess(random_job(u32(seed)))).flat_map(it => it.features)
@@ -376,6 +476,11 @@ test "the random jobs reach every outcome" {
   expect features.any(it => it.footprint.arc.crosses_seam() and it.patches > 2)
   expect features.any(it => it.measure.wall == :unknown)
   expect features.any(it => it.measure.wall is :at_most(_) and it.measure.suspect is not none)
+  ratings = features.filter_map(it => it.rating)
+  expect ratings.count(it => it.verdict() == :passed) >= 50
+  expect ratings.any(it => it.failure == :too_weak) and ratings.any(it => it.failure == :too_deep)
+  expect Doubt.all.all(doubt => ratings.any(it => it.doubts == [doubt]))
+  expect ratings.any(it => it.limit is some(limit) and limit.last > limit.first + 2)
 }
 
 test "they have sleeves that end on an unread seam, and seams that go all the way round" {

@@ -49,12 +49,20 @@ pub fn random_job(seed: u32) -> Job {
     stock: List.filled_by(1 + rng.below(3), _ => PositiveLength(2 + rng.below(12 * pipe.pitch))),
   }
 
-  Job {
+  var job = Job {
     pipe,
     grid: Frozen.of(readings_grid),
     marks,
     company: Company { threshold: [10, 10, 25, 90][rng.below(4)], spacing, sleeves },
   }
+
+  // It runs at between a third of what sound pipe would allow and all of that.
+  (strength, factor) = (23_000_000 + rng.below(48_000_001), 1000 + rng.below(4001))
+  sound = 2000 * wall * (strength + 10_000_000) / (pipe.diameter * factor)
+  job.company.safety_factor = factor
+  job.yield_strength = strength
+  job.operating_pressure = min(sound - rng.below(sound * 2 / 3), lengths.longest)
+  job
 }
 
 fn random_reading(edit rng: random.Rng) -> Length? {
