@@ -1,7 +1,7 @@
 // Each group's safe pressure and verdict, as the page gives them. Column 8 is at 400 to 450 mm.
-import test_tabs { BrowserTab, css, open_blank_tab }
+import test_tabs { BrowserTab, css, open_blank_tab, role }
 import ./driving { enter, open_file, open_job, rows_of }
-import ./rules/drawn_jobs { drawn, one_bowl }
+import ./rules/drawn_jobs { bowl, drawn, in_service, one_bowl }
 import ./rules/job { Company, Job }
 import ./rules/pipe { Pipe }
 
@@ -9,6 +9,24 @@ with test_tabs
 
 fn settings(tab: BrowserTab) -> List<Text> {
   ["Yield strength", "Operating pressure", "Safety factor"].map(field => tab.value(field))
+}
+
+// Each group's safe pressure and verdict.
+fn ratings(tab: BrowserTab) -> List<Text> {
+  rows_of(tab, ".groups").map(row => row.split_text(" | ").list()[7..9].join(" "))
+}
+
+fn totals(tab: BrowserTab) -> List<Text> { tab.texts(css(".lowest dd")) }
+
+fn weakest_run(tab: BrowserTab) -> Text {
+  tab.texts(css("figcaption"))[0].cut_text(", set by ").1 else "none"
+}
+
+// At 11 MPa, a deep pit passes, a long and shallow one fails, and the third lacks a reading.
+fn three_verdicts() -> Job {
+  var job = in_service([(3, 2, "3c"), (10, 2, "6.5c ".repeat(12)), (32, 2, "7c -c 7c")])
+  job.operating_pressure = 11_000
+  job
 }
 
 // A 24 in pipe with a yield of 52,000 psi, that runs at 1,000 psi.
@@ -19,6 +37,112 @@ fn inch_job() -> Job {
   job.company = Company.starting(:inches)
   (job.yield_strength, job.operating_pressure) = (52_000_000, 1_000_000)
   job
+}
+
+test "a group passes up to its safe pressure, and its profile marks the run that sets that" {
+  tab = open_job(one_bowl())
+  expect ratings(tab) == ["10.98 MPa Passes"] and totals(tab) == ["10.98 MPa", "10.98 MPa"]
+  expect tab.texts(css("figcaption"))
+    == ["G1 Thinnest: 5 mm · Loss: 50% · Safe pressure: 10.98 MPa, set by 450 to 600 mm"]
+  expect tab.attribute(css(".weakest-run"), "style") == "left: 20%; right: 20%;"
+  enter(tab, "Operating pressure", "10.98")
+  expect ratings(tab) == ["10.98 MPa Passes"]
+
+  // Before it's rounded down, the figure is 10.988 MPa.
+  enter(tab, "Operating pressure", each("10.981", "10.99"))
+  expect ratings(tab) == ["10.98 MPa Fails"] and not tab.is_checked("Sleeve G1")
+}
+
+test "a missing or doubtful reading leaves a group unproven, unless the rest is enough to fail it" {
+  tab = open_job(one_bowl([(10, 2, each("-c", "5cd"))]))
+  expect ratings(tab) == ["≤ 13.48 MPa Unproven"] and weakest_run(tab) == "400 to 500 mm"
+  enter(tab, "Operating pressure", "14")
+  expect ratings(tab) == ["≤ 13.48 MPa Fails"]
+}
+
+test "a group with no reading has no figure, and leaves both totals unknown" {
+  tab = open_job(one_bowl([(8, 2, "-c ".repeat(5))]))
+  expect ratings(tab) == ["No figure Unproven"] and totals(tab) == ["Unknown", "Unknown"]
+  expect weakest_run(tab) == "none" and tab.count(css(".weakest-run")) == 0
+}
+
+test "thin wall in reach is a doubt for the group, and further off only for the totals" {
+  (column, rating) = each((14, "≤ 10.98 MPa Unproven"), (15, "10.98 MPa Passes"))
+  tab = open_job(one_bowl([(column, 2, "9")]))
+  expect ratings(tab) == [rating] and totals(tab) == ["≤ 10.98 MPa", "≤ 10.98 MPa"]
+}
+
+test "a group at either end of the grid is unproven" {
+  expect ratings(open_job(in_service([(each(0, 35), 2, bowl)]))) == ["≤ 10.98 MPa Unproven"]
+}
+
+fn welded_at(column: Int) -> Job {
+  one_bowl(List.filled_by(4, row => (column, Int(row), Text("10w"))))
+}
+
+fn seamed_at(row: Int) -> Job { one_bowl([(0, row, "10l ".repeat(40))]) }
+
+test "a group that touches a weld or a seam is unproven, and one a cell further off passes" {
+  (touching, clear) = if each(true, false) {
+    (welded_at(13), welded_at(14))
+  } else {
+    (seamed_at(1), seamed_at(0))
+  }
+
+  expect ratings(open_job(touching)) == ["≤ 10.98 MPa Unproven"]
+  expect ratings(open_job(clear)) == ["10.98 MPa Passes"]
+}
+
+test "the method stops at a loss that shows as 80%" {
+  expect ratings(open_job(in_service([(8, 2, "2.1c")]))) == ["9.79 MPa Fails"]
+  tab = open_job(in_service([(8, 2, "2.05c")]))
+  enter(tab, "Operating pressure", "1")
+  expect ratings(tab) == ["No figure Fails"] and totals(tab) == ["Unknown", "Unknown"]
+}
+
+test "a run can take in a column that's thicker than the nominal wall" {
+  tab = open_job(in_service([(8, 2, "6c 12c 6c")]))
+  expect ratings(tab) == ["12.92 MPa Passes"] and weakest_run(tab) == "400 to 550 mm"
+}
+
+test "long, shallow corrosion fails where a deeper pit passes, and the table sorts by either" {
+  tab = open_job(three_verdicts())
+  expect ratings(tab) == ["11.36 MPa Passes", "10.60 MPa Fails", "≤ 14.45 MPa Unproven"]
+  expect totals(tab) == ["≤ 10.60 MPa", "≤ 10.60 MPa"]
+  tab.click(role(:button, "G3"))
+  expect weakest_run(tab) == "1600 to 1650 mm"
+  tab.click(role(:button, "Safe pressure"))
+  expect tab.texts(css(".groups .link")) == ["G2", "G1", "G3"]
+  tab.click(role(:button, "Verdict"))
+  expect tab.texts(css(".groups .link")) == ["G2", "G3", "G1"]
+  enter(tab, "Yield strength", "")
+  expect tab.count(css(".groups .link")) == 3
+}
+
+test "with no groups, both totals are None, even beside unsound wall" {
+  expect totals(open_job(in_service([(8, 2, each("10", "5"))]))) == ["None", "None"]
+}
+
+test "an inch job is in psi" {
+  tab = open_job(inch_job())
+  expect tab.is_visible("Safe pressure, psi") and ratings(tab) == ["1132 psi Passes"]
+  enter(tab, "Operating pressure", "1,133")
+  expect ratings(tab) == ["1132 psi Fails"]
+}
+
+test "clearing a setting takes away every figure and verdict, and Undo brings them back" {
+  tab = open_job(one_bowl())
+  notice = "Safe pressures aren't assessed until both the yield strength and the operating pressure are entered."
+  expect not tab.is_visible(notice)
+  enter(tab, each("Operating pressure", "Yield strength"), "")
+  for screen in ["Review sheet", "Map"] {
+    tab.click(role(:tab, screen))
+    expect tab.is_visible(notice) and tab.count(css(".verdict, .weakest-run, .lowest")) == 0
+    expect not tab.screen().contains("10.98")
+  }
+
+  tab.click("Undo")
+  expect ratings(tab) == ["10.98 MPa Passes"] and totals(tab) == ["10.98 MPa", "10.98 MPa"]
 }
 
 test "each setting is taken up to its limits, and refused past them" {
@@ -55,7 +179,9 @@ test "a job is the same after a reload, or from its file" {
   tab.click("Save job")
   saved = tab.downloads()[0].text()
   tab.reload()
-  for opened in [tab, open_file(saved)] { expect settings(opened) == ["359", "10", "1.39"] }
+  for opened in [tab, open_file(saved)] {
+    expect settings(opened) == ["359", "10", "1.39"] and ratings(opened) == ["10.98 MPa Passes"]
+  }
 }
 
 // This is what the page wrote before it gave safe pressures.
@@ -87,6 +213,7 @@ test "a job that was saved earlier opens with both blank, and its group and slee
 test "a new dig keeps only the factor, and new readings for the same dig keep all three" {
   tab = open_job(one_bowl())
   enter(tab, "Safety factor", "1.25")
+  expect ratings(tab) == ["12.21 MPa Passes"]
   tab.paste(css(".surface"), "{"10 ".repeat(40)}\n".repeat(4))
   is_same_dig = each(false, true)
   if is_same_dig { tab.click("It's the same dig, so keep the paint") }

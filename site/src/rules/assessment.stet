@@ -15,7 +15,7 @@ import ./requirements {
 }
 import ./sleeves { Layout, Site, fit_together, fits, is_over }
 import ./spacing { Reach }
-import ./verdicts { Rating }
+import ./verdicts { Figure, Rating }
 
 part proofs/assessment
 
@@ -50,6 +50,15 @@ pub data Assessment {
 
 pub fn Assessment.features_under(self, sleeve: Size) -> List<Feature> {
   @features.filter(feature => feature.repair == :sleeve(sleeve))
+}
+
+pub fn Assessment.lowest_of_all(self) -> Figure? {
+  verdicts.lowest(@features.filter_map(it => it.rating), not @unsound.is_empty())
+}
+
+pub fn Assessment.lowest_uncovered(self) -> Figure? {
+  uncovered = @features.filter(it => it.repair is not :sleeve(_))
+  verdicts.lowest(uncovered.filter_map(it => it.rating), not @unsound.is_empty())
 }
 
 pub fn reach(job: Job) -> Reach { job.company.spacing.reach(job.pipe, job.grid.rows) }

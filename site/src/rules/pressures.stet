@@ -28,6 +28,17 @@ pub fn is_yield(strength: Pressure, unit: Unit) -> Bool {
   least <= strength <= most
 }
 
+// Writes a setting exactly.
+pub fn show(pressure: Int, unit: Unit) -> Text { "{lengths.write(pressure)} {scale(unit).symbol}" }
+
+// Writes a safe pressure, which is a whole number of steps, with all the decimals of a step.
+pub fn show_rounded(pressure: Int, unit: Unit) -> Text {
+  match scale(unit) {
+    :megapascals => "{pressure / 1000}.{(pressure % 1000 / 10).zero_pad(2)} MPa"
+    :psi => "{pressure / 1000} psi"
+  }
+}
+
 // Nobody gives psi to a thousandth, so there "1,200" can only be twelve hundred.
 pub fn read(text: Str, unit: Unit) -> Pressure? {
   is_grouped = unit == :inches
@@ -37,6 +48,9 @@ pub fn read(text: Str, unit: Unit) -> Pressure? {
     and rest.parse_digits(10) is not none
   Pressure.of(try lengths.read(if is_grouped { text.replace(",", "") } else { text }))
 }
+
+expect [0, 9050, 10_600].map(it => show_rounded(it, :millimeters))
+  == ["0.00 MPa", "9.05 MPa", "10.60 MPa"]
 
 expect read(each("1,200", " 1200 "), :inches) == 1_200_000
 expect read("10,5", each(Unit.inches, Unit.millimeters)) == 10_500

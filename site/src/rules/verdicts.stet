@@ -9,13 +9,35 @@ import ./profiles { Station, Wall }
 pub const severe_loss = 80
 
 pub type Failure = too_deep | too_weak
-pub type Verdict = failed | unproven | passed
+
+pub table Verdict | label: Str {
+  failed          | "Fails"
+  unproven        | "Unproven"
+  passed          | "Passes"
+}
+
+// A safe pressure as it's reported, for one group or for the weakest of several.
+pub type Figure = exactly(Int) | at_most(Int) | unknown
 
 // There's no `limit` if the group is too deep, or has no trusted reading.
 pub data Rating { limit: Limit?, failure: Failure?, doubts: List<Doubt> }
 
 pub fn Rating.verdict(self) -> Verdict {
   if @failure is not none { :failed } else if @doubts.is_empty() { :passed } else { :unproven }
+}
+
+pub fn Rating.figure(self) -> Figure {
+  limit = @limit else return :unknown
+  if @doubts.is_empty() { :exactly(limit.pressure) } else { :at_most(limit.pressure) }
+}
+
+// The lowest safe pressure of these groups, or none if there aren't any. Unsound wall anywhere on
+// the grid could be weaker than all of them.
+pub fn lowest(ratings: [Rating], has_unsound_wall: Bool) -> Figure? {
+  if ratings.any(it => it.limit is none) { return :unknown }
+  pressure = try ratings.filter_map(it => it.limit?.pressure).min()
+  is_sure = not has_unsound_wall and ratings.all(it => it.doubts.is_empty())
+  if is_sure { :exactly(pressure) } else { :at_most(pressure) }
 }
 
 // `wall` is the thinnest in the group's box.

@@ -5,7 +5,9 @@ import ./grid { Grid, Row, RowCount }
 import ./lengths { Span, Unit }
 import ./pipe { Pipe, clock }
 import ./planner { Shortfall }
+import ./pressures
 import ./profiles { Wall }
+import ./verdicts { Figure, Rating }
 
 pub fn thickness(wall: Wall, unit: Unit) -> Text {
   claim if wall is not :exactly(_) { result.starts_with("≤ ") or result == "Unknown" }
@@ -27,6 +29,20 @@ pub fn loss(wall: Wall, pipe: Pipe) -> Text {
     :at_most(reading) => "≥ {pipe.loss_percent(reading)}%"
     :unknown => "Unknown"
   }
+}
+
+pub fn pressure(figure: Figure, unit: Unit) -> Text {
+  claim if figure is :at_most(_) { result.starts_with("≤ ") }
+
+  match figure {
+    :exactly(amount) => pressures.show_rounded(amount, unit)
+    :at_most(amount) => "≤ {pressures.show_rounded(amount, unit)}"
+    :unknown => "Unknown"
+  }
+}
+
+pub fn safe_pressure(rating: Rating, unit: Unit) -> Text {
+  if rating.limit is none { "No figure" } else { pressure(rating.figure(), unit) }
 }
 
 pub fn clock_range(arc: Arc) -> Text {

@@ -22,12 +22,21 @@ pub view Profile(feature: Feature, job: Job) {
       <strong>{feature.name()}</strong>
       " Thinnest: {wording.thickness(wall, job.pipe.unit)} · Loss: {wording.loss(wall, job.pipe)}"
       if feature.measure.suspect is some(reading) { " · Doubtful: {job.pipe.unit.show(reading)}" }
+      if feature.rating is some(rating) {
+        " · Safe pressure: {wording.safe_pressure(rating, job.pipe.unit)}"
+      }
+      if weakest_run(feature, job.pipe) is some(run) { ", set by {job.pipe.unit.show_span(run)}" }
     </figcaption>
     <div class="drawings">
       <Plot feature={feature} pipe={job.pipe}/>
       if worst is some(station) { <CrossSection column={station.column} job={job}/> }
     </div>
   </figure>
+}
+
+fn weakest_run(feature: Feature, pipe: Pipe) -> Span? {
+  limit = try feature.rating?.limit
+  pipe.span(limit.first, limit.last)
 }
 
 view Plot(feature: Feature, pipe: Pipe) {
@@ -55,6 +64,13 @@ view Plot(feature: Feature, pipe: Pipe) {
     <span class="nominal" style.bottom="{percent(pipe.wall, height)}%">
       "Nominal wall, {pipe.unit.show(pipe.wall)}"
     </span>
+    if weakest_run(feature, pipe) is some(run) {
+      <span
+        class="weakest-run"
+        style.left="{percent(run.start, feature.span)}%"
+        style.right="{100.0 - percent(run.end, feature.span)}%"
+      ></span>
+    }
     for at, station in profile {
       width = 100.0 / F64(profile.size)
       if station.measure.wall == :unknown {
@@ -99,11 +115,14 @@ view CrossSection(column: Column, job: Job) {
   </svg>
 }
 
-pub view ProfileKey() {
+pub view ProfileKey(is_rated: Bool) {
   <div class="profile-key">
     <span><i class="key-exact"></i>"Wall left"</span>
     <span><i class="key-at-most"></i>"At most: a reading is missing or doubtful"</span>
     <span><i class="key-unknown"></i>"Unknown"</span>
     <span><i class="key-suspect"></i>"Thinner, but doubtful"</span>
+    if is_rated {
+      <span><i class="key-weakest-run"></i>"The run that sets the safe pressure"</span>
+    }
   </div>
 }

@@ -6,6 +6,7 @@ import ../rules/lengths
 import ../rules/wording
 import ../state/commands
 import ../state/store
+import ./lowest_pressures { LowestPressures }
 import ./map { Legend, PatchMap }
 import ./profile { Profile, ProfileKey }
 import ./review_points { ReviewPoints }
@@ -62,6 +63,7 @@ view Sheet() {
       </p>
     </header>
     <Totals/>
+    <LowestPressures/>
     <div class="map-box"><PatchMap job={job} found={found}/></div>
     <Legend job={job}/>
     <section><h3>"Points for review"</h3><ReviewPoints/></section>
@@ -72,7 +74,7 @@ view Sheet() {
       <section>
         <h3>"Depth profiles"</h3>
         for feature in found.features { <Profile feature={feature} job={job}/> }
-        <ProfileKey/>
+        <ProfileKey is_rated={job.can_be_rated()}/>
       </section>
     }
     if not job.details.notes.is_blank() {

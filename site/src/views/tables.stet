@@ -10,7 +10,8 @@ import ../state/store
 
 const one_page = data_table.Query { page_size: grid.max_cells }
 
-// What the groups sort by. One whose wall is unknown sorts with the thinnest.
+// What the groups sort by. One whose wall is unknown sorts with the thinnest, and one with no safe
+// pressure with the weakest.
 data GroupRow {
   number: Int,
   name: Text,
@@ -19,6 +20,8 @@ data GroupRow {
   top: Int,
   patches: Int,
   thinnest: Int,
+  pressure: Int,
+  verdict: Int,
 }
 
 pub GroupRow is fields.Fields
@@ -32,6 +35,8 @@ fn row_of(feature: Feature) -> GroupRow {
     top: feature.footprint.arc.top,
     patches: feature.patches,
     thinnest: feature.measure.worst() else 0,
+    pressure: feature.rating?.limit?.pressure else -1,
+    verdict: feature.rating.map(it => Int(it.verdict())) else 0,
   }
 }
 
@@ -44,8 +49,12 @@ pub view GroupTable(has_controls: Bool) {
     column("patches", "Patches"),
     column("thinnest", "Thinnest"),
     column("loss", "Loss", numeric: true, has_data: false),
+    column("pressure", "Safe pressure"),
+    column("verdict", "Verdict"),
     column("repair", "Sleeve", has_data: false),
-  ].map(it => data_table.Column { ..it, sortable: it.sortable and has_controls })
+  ]
+    .filter(it => store.dig.can_be_rated() or it.field is not "pressure" | "verdict")
+    .map(it => data_table.Column { ..it, sortable: it.sortable and has_controls })
   live table = data_table.table(
     store.found.features.map(row_of),
     row => "{row.number}",
@@ -104,6 +113,12 @@ view GroupCell(feature: Feature, field: Str) {
     "loss" => {
       {wording.loss(measure.wall, pipe)}
       if measure.suspect is some(reading) { <small>" ({pipe.loss_percent(reading)}%)"</small> }
+    }
+    "pressure" => if feature.rating is some(rating) { {wording.safe_pressure(rating, pipe.unit)} }
+    "verdict" => if feature.rating?.verdict() is some(verdict) {
+      <span class="verdict" class.danger={verdict == :failed} class.warning={verdict == :unproven}>
+        {verdict.label}
+      </span>
     }
     else => <span
       class="badge"

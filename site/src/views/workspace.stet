@@ -4,6 +4,7 @@ import ../rules/wording
 import ../state/painting
 import ../state/store
 import ./editor { Editor }
+import ./lowest_pressures { LowestPressures }
 import ./profile { Profile, ProfileKey }
 import ./review_points { ReviewPoints }
 import ./settings { Settings }
@@ -16,6 +17,7 @@ pub view Workspace() {
       if painting.current is some(feature) { <CurrentGroup feature={feature}/> }
       <section>
         <h2>"Groups " <small>"Tick the ones to sleeve."</small></h2>
+        <LowestPressures/>
         <GroupTable has_controls={true}/>
       </section>
       <section>
@@ -49,6 +51,6 @@ view CurrentGroup(feature: Feature) {
       <p class="alert danger">{wording.shortfall(reason, store.found, store.dig.pipe.unit)}</p>
     }
     <Profile feature={feature} job={store.dig}/>
-    <ProfileKey/>
+    <ProfileKey is_rated={store.dig.can_be_rated()}/>
   </section>
 }
