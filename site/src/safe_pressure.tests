@@ -1,6 +1,6 @@
 // Each group's safe pressure and verdict, as the page gives them. Column 8 is at 400 to 450 mm.
 import test_tabs { BrowserTab, css, open_blank_tab, role }
-import ./driving { enter, open_file, open_job, rows_of }
+import ./driving { enter, open_file, open_job, path_of, rows_of, serious_points }
 import ./rules/drawn_jobs { bowl, drawn, in_service, one_bowl }
 import ./rules/job { Company, Job }
 import ./rules/pipe { Pipe }
@@ -46,16 +46,22 @@ test "a group passes up to its safe pressure, and its profile marks the run that
     == ["G1 Thinnest: 5 mm · Loss: 50% · Safe pressure: 10.98 MPa, set by 450 to 600 mm"]
   expect tab.attribute(css(".weakest-run"), "style") == "left: 20%; right: 20%;"
   enter(tab, "Operating pressure", "10.98")
-  expect ratings(tab) == ["10.98 MPa Passes"]
+  expect ratings(tab) == ["10.98 MPa Passes"] and serious_points(tab) == []
 
   // Before it's rounded down, the figure is 10.988 MPa.
-  enter(tab, "Operating pressure", each("10.981", "10.99"))
+  operating = each("10.981", "10.99")
+  enter(tab, "Operating pressure", operating)
   expect ratings(tab) == ["10.98 MPa Fails"] and not tab.is_checked("Sleeve G1")
+  expect serious_points(tab) == [
+    "It fails, and no sleeve covers it. Its safe pressure, 10.98 MPa, is below the operating pressure of {operating} MPa.",
+  ]
 }
 
 test "a missing or doubtful reading leaves a group unproven, unless the rest is enough to fail it" {
   tab = open_job(one_bowl([(10, 2, each("-c", "5cd"))]))
   expect ratings(tab) == ["≤ 13.48 MPa Unproven"] and weakest_run(tab) == "400 to 500 mm"
+  expect serious_points(tab)
+    == ["It's unproven, and no sleeve covers it. Its box has a missing or doubtful reading."]
   enter(tab, "Operating pressure", "14")
   expect ratings(tab) == ["≤ 13.48 MPa Fails"]
 }
@@ -83,13 +89,16 @@ fn welded_at(column: Int) -> Job {
 fn seamed_at(row: Int) -> Job { one_bowl([(0, row, "10l ".repeat(40))]) }
 
 test "a group that touches a weld or a seam is unproven, and one a cell further off passes" {
-  (touching, clear) = if each(true, false) {
-    (welded_at(13), welded_at(14))
+  (touching, clear, name) = if each(true, false) {
+    (welded_at(13), welded_at(14), "a weld")
   } else {
-    (seamed_at(1), seamed_at(0))
+    (seamed_at(1), seamed_at(0), "the long seam")
   }
 
-  expect ratings(open_job(touching)) == ["≤ 10.98 MPa Unproven"]
+  tab = open_job(touching)
+  expect ratings(tab) == ["≤ 10.98 MPa Unproven"]
+  expect serious_points(tab)
+    == ["It's unproven, and no sleeve covers it. It's on or beside {name}."]
   expect ratings(open_job(clear)) == ["10.98 MPa Passes"]
 }
 
@@ -119,6 +128,50 @@ test "long, shallow corrosion fails where a deeper pit passes, and the table sor
   expect tab.count(css(".groups .link")) == 3
 }
 
+test "a point gives all of a group's reasons, even if it's ticked but can't be covered" {
+  tab = open_job(in_service([(0, 2, "2cs -cl 10w 9")]))
+  expect serious_points(tab)[0]
+    == "It fails, and no sleeve covers it. Its loss is 80% or more, where the method stops. Its box has a missing or doubtful reading. Thin, missing or doubtful wall would merge with it if painted as corrosion. It reaches an end of the grid. It's on or beside a weld. It's on or beside the long seam."
+  expect tab.texts(css(".tag")) == ["G1 fails, not covered"]
+}
+
+test "a failing group that lies under its neighbor's sleeve counts as covered" {
+  tab = open_job(in_service([(9, 0, "2.1c"), (9, 2, "8cs")]))
+  expect tab.texts(css(".groups .badge")) == ["S1, not selected", "S1"]
+  expect serious_points(tab) == [] and totals(tab) == ["9.79 MPa", "None"]
+}
+
+test "the map names and outlines the groups that don't pass, on the sheet too" {
+  tab = open_job(three_verdicts())
+  tab.click(role(:tab, each("Map", "Review sheet")))
+  expect tab.texts(css(".tag")) == ["G1", "G2 fails", "G3 unproven"]
+  expect path_of(tab, ".flagged:not(.unproven) .border") == "M10 2h12v1h-12z"
+  expect path_of(tab, ".unproven .border") == "M32 2h3v1h-3z"
+}
+
+fn ticks(tab: BrowserTab) -> List<Bool> {
+  ["G1", "G2", "G3"].map(it => tab.is_checked("Sleeve {it}"))
+}
+
+test "one button ticks the groups that don't pass, as one step" {
+  tab = open_job(three_verdicts())
+  expect ticks(tab) == [false, false, false] and serious_points(tab).size == 2
+  for _ in 0..2 { tab.click("Tick all that don't pass") }
+  expect ticks(tab) == [false, true, true]
+  expect tab.is_visible("Every group passes, or is ticked already.")
+  expect tab.texts(css(".sleeves tbody tr > :nth-child(3)"))
+    == ["425 to 1175 mm", "1525 to 1825 mm"]
+  expect serious_points(tab) == [] and totals(tab) == ["≤ 10.60 MPa", "11.36 MPa"]
+  tab.click("Undo")
+  expect ticks(tab) == [false, false, false] and tab.is_disabled("Undo")
+}
+
+test "it unticks none" {
+  tab = open_job(three_verdicts())
+  for control in ["Sleeve G1", "Tick all that don't pass"] { tab.click(control) }
+  expect ticks(tab) == [true, true, true] and totals(tab) == ["≤ 10.60 MPa", "None"]
+}
+
 test "with no groups, both totals are None, even beside unsound wall" {
   expect totals(open_job(in_service([(8, 2, each("10", "5"))]))) == ["None", "None"]
 }
@@ -141,6 +194,7 @@ test "clearing a setting takes away every figure and verdict, and Undo brings th
     expect not tab.screen().contains("10.98")
   }
 
+  expect tab.is_disabled("Tick all that don't pass")
   tab.click("Undo")
   expect ratings(tab) == ["10.98 MPa Passes"] and totals(tab) == ["10.98 MPa", "10.98 MPa"]
 }

@@ -52,6 +52,13 @@ pub fn Assessment.features_under(self, sleeve: Size) -> List<Feature> {
   @features.filter(feature => feature.repair == :sleeve(sleeve))
 }
 
+// The cells of each group that doesn't pass, and isn't ticked yet.
+pub fn Assessment.cells_to_tick(self) -> List<Cell> {
+  @features
+    .filter(it => not it.is_selected and it.rating is some(rating) and not rating.passes())
+    .flat_map(it => it.cells)
+}
+
 pub fn Assessment.lowest_of_all(self) -> Figure? {
   verdicts.lowest(@features.filter_map(it => it.rating), not @unsound.is_empty())
 }

@@ -52,6 +52,11 @@ fn is_unsure(cell: Cell, job: Job) -> Bool {
 
 fn about_group(feature: Feature, found: Assessment, job: Job) -> List<Finding> {
   var serious = List<Text>()
+  if feature.rating is some(rating) and not rating.passes() and feature.repair is not :sleeve(_) {
+    verdict = if rating.verdict() == :failed { "It fails" } else { "It's unproven" }
+    serious.push("{verdict}, and no sleeve covers it. {wording.reasons(rating, job).join(" ")}")
+  }
+
   if feature.repair is :unmet(reason) {
     serious.push("It isn't covered. {wording.shortfall(reason, found, job.pipe.unit)}")
   }

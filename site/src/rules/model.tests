@@ -463,6 +463,20 @@ test "each group's doubts and verdict are the model's" (seed: u32) {
   }
 }
 
+test "a group has a point for its verdict just if it doesn't pass and has no sleeve" (seed: u32) {
+  job = random_job(seed)
+  found = assess(job)
+  serious = review(job, found).filter(it => it.is_serious)
+  for feature in found.features {
+    rating = feature.rating else panic("no rating")
+    is_covered = found.sleeves.any(sleeve => is_over(sleeve, stretch(feature.cells, job)))
+    reasons = rating.doubts.size + if rating.failure is none { 0 } else { 1 }
+    said = remarks(serious, feature.name(), "no sleeve covers it")
+      .map(it => it.split_text(". ").list().size - 1)
+    expect said == if is_covered or reasons == 0 { List<Int>() } else { [reasons] }
+  }
+}
+
 // Without this, a change to `random_job` could leave the tests above with nothing to try.
 test "the random jobs reach every outcome" {
   features = List.filled_by(200, seed => assess(random_job(u32(seed)))).flat_map(it => it.features)

@@ -26,6 +26,8 @@ pub fn Rating.verdict(self) -> Verdict {
   if @failure is not none { :failed } else if @doubts.is_empty() { :passed } else { :unproven }
 }
 
+pub fn Rating.passes(self) -> Bool { @verdict() == :passed }
+
 pub fn Rating.figure(self) -> Figure {
   limit = @limit else return :unknown
   if @doubts.is_empty() { :exactly(limit.pressure) } else { :at_most(limit.pressure) }

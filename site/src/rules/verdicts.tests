@@ -81,3 +81,11 @@ test "the three settings change nothing but the ratings, and a blank leaves none
   for edit feature in unrated.features { feature.rating = none }
   expect assess(blank) == unrated
 }
+
+test "ticking by verdict adds just the groups that don't pass, and changes no rating" (seed: u32) {
+  var job = random_job(seed)
+  before = assess(job)
+  job.marks.select(before.cells_to_tick(), true)
+  expect assess(job).features.map(it => (it.is_selected, it.rating))
+    == before.features.map(it => (it.is_selected or it.rating?.verdict() != :passed, it.rating))
+}

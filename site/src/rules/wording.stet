@@ -1,13 +1,15 @@
 // How results are put into words, so that the screen and the sheet agree.
 import ./assessment { Assessment, Feature, sleeve_name }
+import ./doubts { Doubt }
 import ./footprints { Arc }
 import ./grid { Grid, Row, RowCount }
+import ./job { Job }
 import ./lengths { Span, Unit }
 import ./pipe { Pipe, clock }
 import ./planner { Shortfall }
 import ./pressures
 import ./profiles { Wall }
-import ./verdicts { Figure, Rating }
+import ./verdicts { Figure, Rating, severe_loss }
 
 pub fn thickness(wall: Wall, unit: Unit) -> Text {
   claim if wall is not :exactly(_) { result.starts_with("≤ ") or result == "Unknown" }
@@ -43,6 +45,29 @@ pub fn pressure(figure: Figure, unit: Unit) -> Text {
 
 pub fn safe_pressure(rating: Rating, unit: Unit) -> Text {
   if rating.limit is none { "No figure" } else { pressure(rating.figure(), unit) }
+}
+
+table doubt_reason(doubt: Doubt) -> Str {
+  :unsure_reading => "Its box has a missing or doubtful reading."
+  :could_grow     => "Thin, missing or doubtful wall would merge with it if painted as corrosion."
+  :at_grid_end    => "It reaches an end of the grid."
+  :at_weld        => "It's on or beside a weld."
+  :at_long_seam   => "It's on or beside the long seam."
+}
+
+// Every reason that a group doesn't pass.
+pub fn reasons(rating: Rating, job: Job) -> List<Text> {
+  unit = job.pipe.unit
+  operating = job.operating_pressure else panic("a rated job has an operating pressure")
+  failure: List<Text> = match rating.failure {
+    some(:too_deep) => ["Its loss is {severe_loss}% or more, where the method stops."]
+    some(:too_weak) => [
+      "Its safe pressure, {safe_pressure(rating, unit)}, is below the operating pressure of {pressures.show(operating, unit)}.",
+    ]
+    none => []
+  }
+
+  failure + rating.doubts.map(doubt => Text(doubt_reason(doubt)))
 }
 
 pub fn clock_range(arc: Arc) -> Text {

@@ -72,3 +72,12 @@ pub fn auto_paint() {
     }
   )
 }
+
+pub fn tick_by_verdict() {
+  cells = store.found.cells_to_tick()
+  if cells.is_empty() {
+    return toasts.show("Every group passes, or is ticked already.")
+  }
+
+  store.change(job => job.marks.select(cells, true))
+}

@@ -49,6 +49,12 @@ path { vector-effect: non-scaling-stroke; }
 .frame { fill: none; stroke: #334155; stroke-dasharray: 4 3; }
 .frame.current { stroke: var(--steel); stroke-width: 2; stroke-dasharray: none; }
 
+/* These are told apart by weight and dashes, so that they need no color. */
+.flagged path { fill: none; }
+.halo { stroke: white; stroke-width: 8; }
+.border { stroke: black; stroke-width: 5; }
+.unproven .border { stroke-dasharray: 7 5; }
+
 .figures {
   position: absolute;
   inset: 0;
@@ -74,8 +80,10 @@ path { vector-effect: non-scaling-stroke; }
 }
 .tag.continued { top: 0; }
 .tag.current { background: var(--steel); }
+.tag.flagged { z-index: 1; outline: 1px solid white; font-weight: 800; }
+.tag.flagged:not(.current, .uncovered) { background: black; }
 .tag.uncovered { background: #b91c1c; }
-.tag.uncovered.at-end { translate: -80% -100%; }
+.tag.uncovered.at-end, .tag.flagged.at-end { translate: -80% -100%; }
 
 /* The axes stay in view while a zoomed map scrolls. */
 .clock, .ruler { position: sticky; z-index: 1; background: var(--background); color: var(--muted-foreground); }
@@ -97,6 +105,8 @@ path { vector-effect: non-scaling-stroke; }
 i { width: 0.8rem; height: 0.8rem; font-style: normal; line-height: 0.75rem; text-align: center; }
 .key-corrosion { border: 2px solid #3b1408; background: #f8b55c; }
 .key-group { border: 1px dashed; }
+.key-fails, .key-unproven { border: 3px solid black; background: white; outline: 1px solid white; }
+.key-unproven { border-style: dashed; }
 .key-weld { background: var(--weld); }
 .key-long-seam { border-block: 3px solid var(--long-seam); }
 .key-doubtful { background: var(--doubt); rotate: 45deg; scale: 0.75; }

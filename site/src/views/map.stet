@@ -48,6 +48,12 @@ pub view PatchMap(
         }
         <Paint job={job}/>
         for feature in found.features {
+          if feature.rating is some(rating) and not rating.passes() {
+            <g class="flagged" class.unproven={rating.verdict() == :unproven}>
+              <path class="halo" d={shapes.frame(feature.footprint)}/>
+              <path class="border" d={shapes.frame(feature.footprint)}/>
+            </g>
+          }
           <path
             class="frame"
             class.current={feature.number == current}
@@ -135,16 +141,25 @@ view Tag(feature: Feature, whole: Span, is_current: Bool) {
   arc = feature.footprint.arc
   left = percent(feature.span.start, whole)
   is_uncovered = feature.repair is :unmet(_)
+  verdict = match feature.rating?.verdict() {
+    some(:failed) => " fails"
+    some(:unproven) => " unproven"
+    else => ""
+  }
+
+  is_flagged = not verdict.is_empty()
 
   <span
     class="tag"
     class.current={is_current}
     class.uncovered={is_uncovered}
+    class.flagged={is_flagged}
     class.at-end={left > 88.0}
     style.left="{left}%"
     style.top="{percent(arc.top, Span { start: 0, end: arc.rows })}%"
   >
-    {feature.name()}
+    "{feature.name()}{verdict}"
+    if is_uncovered and is_flagged { "," }
     if is_uncovered { " not covered" }
   </span>
   if arc.crosses_seam() {
@@ -192,6 +207,10 @@ pub view Legend(job: Job) {
     </div>
     <span><i class="key-corrosion"></i>"Corrosion"</span>
     <span><i class="key-group"></i>"Group"</span>
+    if job.can_be_rated() {
+      <span><i class="key-fails"></i>"Fails"</span>
+      <span><i class="key-unproven"></i>"Unproven"</span>
+    }
     <span><i class="key-weld"></i>"Weld"</span>
     <span><i class="key-long-seam"></i>"Long seam"</span>
     <span><i class="key-doubtful"></i>"Doubtful"</span>

@@ -1,6 +1,7 @@
 // The screen where the work is done.
 import ../rules/assessment { Feature }
 import ../rules/wording
+import ../state/commands
 import ../state/painting
 import ../state/store
 import ./editor { Editor }
@@ -16,7 +17,12 @@ pub view Workspace() {
       <Editor/>
       if painting.current is some(feature) { <CurrentGroup feature={feature}/> }
       <section>
-        <h2>"Groups " <small>"Tick the ones to sleeve."</small></h2>
+        <header>
+          <h2>"Groups " <small>"Tick the ones to sleeve."</small></h2>
+          <button disabled={not store.dig.can_be_rated()} on.click={commands.tick_by_verdict()}>
+            "Tick all that don't pass"
+          </button>
+        </header>
         <LowestPressures/>
         <GroupTable has_controls={true}/>
       </section>
