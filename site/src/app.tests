@@ -1,11 +1,11 @@
 import test_tabs { css, open_tab, role }
-import ./driving { drag_over, open_job, three_groups }
+import ./driving { drag_over, enter, open_job, three_groups }
 
 with test_tabs
 
 test "the first visit shows the example's groups and sleeves" {
   tab = open_tab("/")
-  expect tab.texts(css(".tag")) == ["G1", "G1 cont.", "G2", "G3", "G4"]
+  expect tab.texts(css(".tag")) == ["G1 fails", "G1 cont.", "G2 fails", "G3 unproven", "G4"]
   expect tab.texts(css(".sleeve")) == ["S1 · 450", "S2 · 600", "S3 · 450"]
 }
 
@@ -15,6 +15,14 @@ test "both screens fit a phone" {
   expect not tab.overflows_horizontally(css("html"))
   tab.click("Review sheet")
   expect not tab.overflows_horizontally(css("html"))
+}
+
+test "every column of the groups' table is in view on a small laptop" {
+  tab = open_tab("/")
+  tab.resize(1200, 800)
+  expect not tab.overflows_horizontally(css(".groups"))
+  tab.click("Review sheet")
+  expect not tab.overflows_horizontally(css(".groups"))
 }
 
 test "what's typed in any field is kept when the page is left" {
@@ -68,8 +76,25 @@ test "the largest grid goes from a paste to a sheet" {
   tab.paste(css(".surface"), largest_grid())
   tab.click("Use these readings")
   tab.click("Auto-paint")
+  enter(tab, "Yield strength", "359")
+  enter(tab, "Operating pressure", "10")
   tab.click("Sleeve G1")
   drag_over(tab, [(9, 1), (10, 2)])
   tab.click("Review sheet")
   expect tab.texts(css(".totals dd")) == ["200", "1 of 1", "1", "5.5 mm"]
+  expect tab.count(css(".verdict")) == 200
+}
+
+test "a group that's 1,000 columns long is assessed, and can be painted on" {
+  set_time_limit(120s)
+  sound = "9.5 ".repeat(1000) + "\n"
+  tab = open_tab("/")
+  tab.paste(css(".surface"), sound.repeat(3) + "6 ".repeat(1000) + "\n" + sound.repeat(4))
+  tab.click("Use these readings")
+  enter(tab, "Yield strength", "359")
+  enter(tab, "Operating pressure", "10")
+  tab.click("Auto-paint")
+  drag_over(tab, [(500, 4)])
+  expect tab.texts(css(".lowest dd")) == ["≤ 11.40 MPa", "≤ 11.40 MPa"]
+  expect tab.has_text(css("figcaption"), "set by 0 to 25000 mm")
 }

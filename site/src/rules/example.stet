@@ -47,6 +47,8 @@ pub fn dig() -> Job {
     pipe: Pipe { unit: :millimeters, diameter: 323_900, wall: 9500, pitch: 25_000 },
     grid: Frozen.of(Grid { rows, columns, readings }),
     company: Company.starting(:millimeters),
+    yield_strength: 359_000,
+    operating_pressure: 13_500,
   }
 
   stray = Cell { column: 60, row: 10 }

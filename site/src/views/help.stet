@@ -25,6 +25,10 @@ pub view Help(on.close) {
         "Each column shows the thinnest trusted reading in the group's box. If a reading there is missing or doubtful, that's only an upper limit."
       </p>
       <p>
+        <strong>"Safe pressures. "</strong>
+        "Enter the yield strength and the operating pressure, and each group is assessed by ASME B31G's effective-area method. It fails if its safe pressure is below the operating pressure, or its loss is 80% or more. Otherwise it's unproven if it has a doubt, which puts ≤ on the figure: a missing or doubtful reading in its box, unpainted wall that could merge with it, an end of the grid, a weld or a long seam. This covers only blunt metal loss under internal pressure."
+      </p>
+      <p>
         <strong>"Sleeves. "</strong>
         "Both ends stay the margin away from every group, and the clearance away from the grid's ends, every weld, every column that has no readings and every column with an unsound cell. That's one that's thin, missing or doubtful, and isn't painted as corrosion. The layout covers as many ticked groups as it can, with the least steel."
       </p>

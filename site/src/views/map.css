@@ -80,7 +80,7 @@ path { vector-effect: non-scaling-stroke; }
 }
 .tag.continued { top: 0; }
 .tag.current { background: var(--steel); }
-.tag.flagged { z-index: 1; outline: 1px solid white; font-weight: 800; }
+.tag.flagged { outline: 1px solid white; font-weight: 800; }
 .tag.flagged:not(.current, .uncovered) { background: black; }
 .tag.uncovered { background: #b91c1c; }
 .tag.uncovered.at-end, .tag.flagged.at-end { translate: -80% -100%; }

@@ -21,7 +21,7 @@ figcaption strong { margin-right: 0.4rem; padding: 0.1rem 0.4rem; border-radius:
 .at-most { fill: var(--at-most); shape-rendering: crispEdges; }
 .river-bottom { fill: none; stroke: var(--foreground); stroke-width: 2; vector-effect: non-scaling-stroke; }
 .unknown { inset-block: 0; display: grid; place-items: center; overflow: hidden; background: var(--unknown); color: var(--foreground); font-weight: 700; }
-.weakest-run, .key-weakest-run { border: solid var(--foreground); border-width: 0 1px 5px; background: color-mix(in srgb, var(--steel) 18%, transparent); }
+.weakest-run, .key-weakest-run { border: solid var(--foreground); border-width: 0 1px 6px; }
 .weakest-run { inset-block: 0; }
 .suspect { width: 0.6rem; height: 0.6rem; translate: -50% 50%; rotate: 45deg; background: var(--doubt); outline: 1px solid white; }
 

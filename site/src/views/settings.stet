@@ -66,13 +66,7 @@ view PressureFields() {
   <section>
     <h2>"Safe pressure, {pressures.scale(unit).symbol}"</h2>
     <Field
-      label="Yield strength"
-      text={store.dig.yield_strength.map(it => lengths.write(it)) else ""}
-      parse={entries.yield_strength(_, unit)}
-      wants="a number from {lengths.write(least)} to {lengths.write(most)}, {entries.precision}"
-      on.enter={store.change(job => job.yield_strength = value.amount)}
-    />
-    <Field
+      class="whole"
       label="Operating pressure"
       text={store.dig.operating_pressure.map(it => lengths.write(it)) else ""}
       parse={entries.pressure(_, unit)}
@@ -80,7 +74,13 @@ view PressureFields() {
       on.enter={store.change(job => job.operating_pressure = value.amount)}
     />
     <Field
-      class="whole"
+      label="Yield strength"
+      text={store.dig.yield_strength.map(it => lengths.write(it)) else ""}
+      parse={entries.yield_strength(_, unit)}
+      wants="a number from {lengths.write(least)} to {lengths.write(most)}, {entries.precision}"
+      on.enter={store.change(job => job.yield_strength = value.amount)}
+    />
+    <Field
       label="Safety factor"
       text={lengths.write(store.dig.company.safety_factor)}
       parse={entries.factor}

@@ -12,6 +12,7 @@ dl div { display: block; }
 dt, dd { margin: 0; }
 .totals { grid-template-columns: repeat(auto-fit, minmax(9rem, 1fr)); margin: 1rem 0 1.25rem; }
 .totals dd { font-size: 1.4rem; font-weight: 600; }
+.method { margin: 0.8rem 0 0; font-size: 0.85em; }
 .notes { white-space: pre-wrap; }
 footer { margin-top: 1.6rem; break-inside: avoid; }
 .signatures { margin-top: 1rem; }

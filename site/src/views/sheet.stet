@@ -3,6 +3,8 @@ import icons { Icon }
 import locale
 import ../rules/spacing { Distance }
 import ../rules/lengths
+import ../rules/pressures
+import ../rules/verdicts
 import ../rules/wording
 import ../state/commands
 import ../state/store
@@ -67,7 +69,7 @@ view Sheet() {
     <div class="map-box"><PatchMap job={job} found={found}/></div>
     <Legend job={job}/>
     <section><h3>"Points for review"</h3><ReviewPoints/></section>
-    <section><h3>"Basis"</h3><Basis/></section>
+    <section><h3>"Basis"</h3><Basis/><Method/></section>
     <section><h3>"Groups"</h3><GroupTable has_controls={false}/></section>
     <section><h3>"Proposed sleeves"</h3><SleeveTable/></section>
     if not found.features.is_empty() {
@@ -128,7 +130,26 @@ view Basis() {
     <Fact name="Sleeve margin">{unit.show(rules.margin)}</Fact>
     <Fact name="Weld clearance">{unit.show(rules.clearance)}</Fact>
     <Fact name="Stock">"{rules.stock.map(it => lengths.write(it)).join(", ")} {unit.symbol}"</Fact>
+    <Fact name="Yield strength">{pressure_setting(job.yield_strength)}</Fact>
+    <Fact name="Operating pressure">{pressure_setting(job.operating_pressure)}</Fact>
+    <Fact name="Safety factor">{lengths.write(job.company.safety_factor)}</Fact>
   </dl>
+}
+
+fn pressure_setting(amount: pressures.Pressure?) -> Text {
+  amount.map(it => pressures.show(it, store.dig.pipe.unit)) else "Not given"
+}
+
+view Method() {
+  unit = store.dig.pipe.unit
+  flow_margin = pressures.show(pressures.scale(unit).flow_margin, unit)
+
+  <p class="method">
+    "Safe pressures are by ASME B31G's effective-area method, with a flow stress of the yield plus {flow_margin}. "
+    "Each is the lowest failure pressure of any run of neighboring profile columns that have trusted readings, divided by the safety factor and rounded down. "
+    "A group fails if that's below the operating pressure, or if its loss is {verdicts.severe_loss}% or more, where the method stops. "
+    "Otherwise it's unproven if it has a doubt: a missing or doubtful reading in its box, unpainted wall that could merge with it, an end of the grid, a weld or a long seam."
+  </p>
 }
 
 view Fact(name: Str, children: view()) {
@@ -138,8 +159,8 @@ view Fact(name: Str, children: view()) {
 view SignOff() {
   <footer>
     <p>
-      "Clock positions are as seen looking downstream. ≤ and ≥ mark a figure that a missing or doubtful reading could make worse. "
-      "This sheet proposes positions only. It doesn't assess remaining strength, or approve a repair."
+      "Clock positions are as seen looking downstream. ≤ and ≥ mark a figure that a missing or doubtful reading, or another doubt, could make worse. "
+      "This sheet covers only blunt metal loss under internal pressure, and approves no repair."
     </p>
     <dl class="signatures">
       <Fact name="Prepared">{store.dig.details.author}</Fact>

@@ -1,6 +1,6 @@
 import test_tabs { css }
 import ../driving { enter, open_job, rows_of, three_groups }
-import ../rules/drawn_jobs { drawn }
+import ../rules/drawn_jobs { drawn, one_bowl }
 
 with test_tabs
 
@@ -26,12 +26,33 @@ test "the sheet gives the totals, the basis and every group's profile" {
     "50 mm",
     "40 mm",
     "100, 250 mm",
+    "Not given",
+    "Not given",
+    "1.39",
   ]
   expect tab.texts(css(".groups .badge")) == ["Not covered", "S1", "Not selected"]
   expect rows_of(tab, ".sleeves") == ["S1 | 250 mm | 1540 to 1790 mm | G2 | 60 / 90 mm | 40 mm"]
   expect tab.texts(css("figcaption strong")) == ["G1", "G2", "G3"]
   expect tab.texts(css(".points .badge")) == ["G1", "G1", "G2", "G3", "S1", "Grid", "Grid"]
   expect tab.texts(css(".stretches li")) == ["1200 to 1250 mm"]
+}
+
+test "the sheet gives each verdict, the settings behind it, the method and its limits" {
+  tab = open_job(one_bowl([(14, 2, "9")]))
+  tab.click("Review sheet")
+  expect rows_of(tab, ".groups") == [
+    "G1 | 400 to 650 mm | 250 mm | 6:00 to 9:00 | 1 | 5 mm | 50% | ≤ 10.98 MPa | Unproven | Not selected",
+  ]
+  expect tab.texts(css(".sheet .lowest dd")) == ["≤ 10.98 MPa", "≤ 10.98 MPa"]
+  expect tab.texts(css(".basis dd"))[9..] == ["359 MPa", "10 MPa", "1.39"]
+  expect tab.has_text(
+    css(".method"),
+    "B31G's effective-area method, with a flow stress of the yield plus 69 MPa.",
+  )
+  expect tab.has_text(
+    css(".sheet footer"),
+    "covers only blunt metal loss under internal pressure, and approves no repair.",
+  )
 }
 
 test "printing from the keyboard takes in an entry that's half made" {
@@ -62,6 +83,10 @@ test "the sheet lists every group, however many there are" {
 test "a printout has only the sheet, and fits A4 even with long distances" {
   var job = three_groups()
   job.pipe.origin = 987_654_321
+  if each(false, true) {
+    (job.yield_strength, job.operating_pressure) = (359_000, 50_000)
+  }
+
   tab = open_job(job)
   tab.type("Margin", "wide")
   tab.click("Review sheet")
