@@ -11,7 +11,8 @@ import ./requirements {
   admits_its_gaps, are_the_unsound_stretches, asks_for_a_safe_sleeve, belong_together,
   can_all_be_laid, can_be_laid, count_served, covers, ends_safely, gives_a_fair_reason,
   has_unsound_cell, has_wall_to_weld_to, is_measured_at, is_stretch_of, is_ticked, is_welded,
-  is_within, qualify, reports_its_sleeve, reports_the_readings, spans_its_joins, touch,
+  is_within, qualify, reports_its_sleeve, reports_the_readings, spans_its_joins, touch, cannot_grow,
+  is_rated_fairly, passes_only_if_known,
 }
 import ./sleeves { Layout, Site, fit_together, fits, is_over }
 import ./spacing { Reach }
@@ -54,6 +55,15 @@ pub fn Assessment.features_under(self, sleeve: Size) -> List<Feature> {
 
 // The cells of each group that doesn't pass, and isn't ticked yet.
 pub fn Assessment.cells_to_tick(self) -> List<Cell> {
+  claim every cell: Cell {
+    result.has(cell) == (any feature in @features {
+      feature.cells.has(cell)
+        and not feature.is_selected
+        and feature.rating is some(rating)
+        and rating.verdict() != :passed
+    })
+  }
+
   @features
     .filter(it => not it.is_selected and it.rating is some(rating) and not rating.passes())
     .flat_map(it => it.cells)
@@ -108,6 +118,10 @@ pub fn assess(job: Job) -> Assessment {
   claim every feature in result.features { asks_for_a_safe_sleeve(feature, result.features, job) }
   claim are_the_unsound_stretches(result.unsound, job)
 
+  // Each group has the method's figure and verdict, and none passes on wall that's unknown.
+  claim every feature in result.features { is_rated_fairly(feature, job) }
+  claim every feature in result.features { passes_only_if_known(feature, job) }
+
   // The sleeves keep every rule, and no others that do would cover more of the ticked groups.
   claim can_all_be_laid(result.sleeves, result.features, job)
   claim every rival: List<Span> {
@@ -157,6 +171,8 @@ fn find_groups(job: Job) -> List<Group> {
   }
 
   claim every group in result { belong_together(group.cells, job) }
+  claim groups.is_settled(result, reach(job))
+  claim every group in result { groups.is_forced(group, reach(job)) }
 
   var found = groups.merge(job.marks.corrosion.keys(), reach(job))
   found.sort_by(group => (group.first, group.rows.keys().min() else 0))
@@ -230,6 +246,7 @@ fn describe(
   proved require sleeves.are_landings_of(landings, layout.site)
   proved require layout.site.corrosion.has(span_of(group, job))
   proved require every cell in group.cells { job.grid.has(cell) }
+  proved require if is_isolated { cannot_grow(group.cells, job) }
   claim result.cells == group.cells
   claim is_box_of(result.footprint, group.cells, reach(job))
   claim spans_its_joins(result.footprint, group.cells, job)
@@ -238,6 +255,8 @@ fn describe(
   claim is_stretch_of(result.span, group.cells, job)
   claim result.is_selected == is_ticked(group.cells, job)
   claim reports_its_sleeve(result, layout.sleeves, job)
+  claim is_rated_fairly(result, job)
+  claim passes_only_if_known(result, job)
   claim is_crowded_just_if_one_fits(result.repair, span_of(group, job), layout.site)
   claim asks_for_what_would_do(result.repair, span_of(group, job), layout.site)
 
@@ -246,6 +265,7 @@ fn describe(
   is_wanted = is_selected(group, job)
   measure = profiles.measure_box(footprint, job.grid.value, job.marks.doubtful)
   profile = profiles.profile(footprint, job.grid.value, job.marks.doubtful)
+  proof an_exact_wall_has_a_run(footprint, measure, profile, job)
   Feature {
     number,
     cells: group.cells,

@@ -5,23 +5,37 @@ import ./grid { Cell }
 import ./groups { Group }
 import ./job { Job }
 import ./profiles { Wall }
+import ./requirements {
+  Grouping, are_its_doubts, cannot_grow, is_settled_with, is_suspect, is_unknown_wall, none_qualify,
+  qualify, touch,
+}
+
+part proofs/doubts
 
 pub type Doubt = unsure_reading | could_grow | at_grid_end | at_weld | at_long_seam
 
 // `wall` is the thinnest in the group's box.
 pub fn about(group: Group, wall: Wall, is_isolated: Bool, job: Job) -> List<Doubt> {
+  proved require every cell in group.cells { job.grid.has(cell) }
+  proved require if is_isolated { cannot_grow(group.cells, job) }
+  claim are_its_doubts(result, group.cells, wall, job)
+
   Doubt.all.filter(doubt => match doubt {
     :unsure_reading => wall is not :exactly(_)
     :could_grow => not is_isolated
     :at_grid_end => group.first == 0 or group.last == job.grid.columns - 1
-    :at_weld => touches(group.cells, job.marks.weld, job.grid.rows)
-    :at_long_seam => touches(group.cells, job.marks.long_seam, job.grid.rows)
+    :at_weld => touches(group.cells, job.marks.weld, job)
+    :at_long_seam => touches(group.cells, job.marks.long_seam, job)
   })
 }
 
-fn touches(cells: [Cell], paint: Set<Cell>, rows: grid.RowCount) -> Bool {
+fn touches(cells: [Cell], paint: Set<Cell>, job: Job) -> Bool {
+  proved require every cell in cells { job.grid.has(cell) }
+  proved require every cell in paint { job.grid.has(cell) }
+  claim result == touch(cells, paint.keys(), job)
+
   not paint.is_empty()
-    and cells.any(cell => footprints.neighborhood(cell, rows).any(near => paint.has(near)))
+    and cells.any(cell => footprints.neighborhood(cell, job.grid.rows).any(near => paint.has(near)))
 }
 
 // The cells of each group that no thin, missing or doubtful cell would merge with, if that were
@@ -31,9 +45,20 @@ fn touches(cells: [Cell], paint: Set<Cell>, rows: grid.RowCount) -> Bool {
 // missing and doubtful cells are added at once. Each thin cell is then tried in turn. So is each on
 // a long seam that couldn't be read, since a whole seam and a girth weld would reach every group.
 pub fn isolated(found: [Group], job: Job) -> Set<List<Cell>> {
+  proved require groups.is_settled(found, reach(job))
+  proved require every group in found { groups.is_forced(group, reach(job)) }
+  proved require every cell in job.marks.corrosion { groups.is_grouped(cell, found) }
+  claim every cells in result { cannot_grow(cells, job) }
+
   limits = reach(job)
   var merged: List<Group> = found, singles = List<Cell>()
-  for cell in job.grid.cells() {
+  cells = job.grid.cells()
+  for at, cell in cells {
+    invariant groups.is_settled(merged, limits)
+    invariant every group in merged { groups.is_forced(group, limits) }
+    invariant every other in job.marks.corrosion { groups.is_grouped(other, merged) }
+    invariant every other in cells[..at] { is_allowed_for(other, merged, singles, job) }
+
     if job.marks.corrosion.has(cell) { continue }
     if job.is_missing_off_seam(cell) or job.marks.doubtful.has(cell) {
       groups.add(edit merged, cell, limits)
@@ -42,8 +67,42 @@ pub fn isolated(found: [Group], job: Job) -> Set<List<Cell>> {
     }
   }
 
-  var untouched = Set.of(merged.map(group => group.cells)), drawn = Set<Size>()
-  for cell in singles { drawn.extend(groups.drawn_in(merged, cell, limits).keys()) }
-  for at in drawn { _ = untouched.swap_remove(merged[at].cells) }
-  untouched
+  untouched(merged, singles, job)
+}
+
+fn untouched(merged: [Group], singles: [Cell], job: Job) -> Set<List<Cell>> {
+  proved require groups.is_settled(merged, reach(job))
+  proved require every cell in job.marks.corrosion { groups.is_grouped(cell, merged) }
+  proved require every cell: Cell { is_allowed_for(cell, merged, singles, job) }
+  claim every cells in result { cannot_grow(cells, job) }
+
+  limits = reach(job)
+  var drawn = Set<Size>()
+  for done, cell in singles {
+    invariant every at in 0..merged.size {
+      drawn.has(at)
+        or (every other in singles[..done] { stays_apart(merged[at].cells, other, job) })
+    }
+
+    taken = groups.drawn_in(merged, cell, limits)
+    prove every at in 0..merged.size {
+      if not taken.has(at) { stays_apart(merged[at].cells, cell, job) }
+    } by {
+      the_others_stay_apart(at, cell, taken, merged, job)
+    }
+
+    drawn.extend(taken.keys())
+  }
+
+  var left = Set<List<Cell>>()
+  for at, group in merged {
+    invariant every cells in left { cannot_grow(cells, job) }
+
+    if not drawn.has(at) {
+      proof no_suspect_reaches(at, merged, singles, job)
+      left.add(group.cells)
+    }
+  }
+
+  left
 }

@@ -158,6 +158,14 @@ pub fn count_patches(cells: [Cell], rows: RowCount) -> Int {
 
 // A cell, and those that touch it at an edge or a corner.
 pub fn neighborhood(cell: Cell, rows: RowCount) -> List<Cell> {
+  claim every other: Cell {
+    apart = (other.row - cell.row).abs()
+    result.has(other)
+      == (other.row < rows
+        and (other.column - cell.column).abs() <= 1
+        and (apart <= 1 or apart == rows - 1))
+  }
+
   spot = Footprint {
     first: cell.column,
     last: cell.column,

@@ -70,6 +70,8 @@ pub fn interact(a: Group, b: Group, reach: Reach) -> Bool {
 }
 
 fn Group.reaches(self, first: Column, last: Column, rows: Set<Row>, reach: Reach) -> Bool {
+  claim result or misses(@cells, first, last, rows, reach)
+
   first - @last - 1 <= reach.along
     and @first - last - 1 <= reach.along
     and @rows.any(mine => rows.any(theirs => are_near(mine, theirs, reach)))
@@ -156,21 +158,71 @@ pub fn add(edit groups: List<Group>, added: Cell, reach: Reach) {
   groups.push(grown)
 }
 
+// A cell, and the cells of the groups at these positions.
+pub spec fn gathered(added: Cell, positions: Set<Size>, groups: [Group]) -> [Cell] {
+  opaque
+
+  claim every cell: Cell {
+    result.has(cell)
+      == (cell == added
+        or (any at, group in groups { positions.has(at) and group.cells.has(cell) }))
+  }
+
+  [added] + range_list(0, groups.size)
+    .flat_map(at => if positions.has(at) { groups[at].cells } else { [] })
+}
+
 // The positions of the groups that one more cell would merge with, directly or through others.
 // Unlike `add`, this copies no cells, so it can be asked of every cell on a grid.
 pub fn drawn_in(groups: [Group], added: Cell, reach: Reach) -> Set<Size> {
+  claim every at in result { at < groups.size }
+  claim every at, group in groups {
+    result.has(at) or not are_in_reach(group.cells, gathered(added, result, groups), reach)
+  }
+
   var drawn = Set<Size>(), first = added.column, last = added.column, rows = Set.of([added.row])
   loop {
-    before = drawn.size
+    invariant every at in drawn { at < groups.size }
+    invariant spans([added], first, last, rows)
+    invariant every at in drawn { spans(groups[at].cells, first, last, rows) }
+
+    var has_grown = false
     for at, group in groups {
+      invariant every taken in drawn { taken < groups.size }
+      invariant spans([added], first, last, rows)
+      invariant every taken in drawn { spans(groups[taken].cells, first, last, rows) }
+      invariant has_grown
+        or (every done in 0..at {
+          drawn.has(done) or misses(groups[done].cells, first, last, rows, reach)
+        })
+
       if group.reaches(first, last, rows, reach) and not drawn.has(at) {
         drawn.add(at)
+        has_grown = true
         (first, last) = (min(first, group.first), max(last, group.last))
-        for row in group.rows { rows.add(row) }
+        rows.extend(group.rows.keys())
       }
     }
 
-    if drawn.size == before { return drawn }
+    if not has_grown {
+      prove spans(gathered(added, drawn, groups), first, last, rows)
+      prove every at, group in groups {
+        if not drawn.has(at) {
+          not are_in_reach(group.cells, gathered(added, drawn, groups), reach)
+        }
+      } by {
+        a_miss_is_out_of_reach(
+          group.cells,
+          gathered(added, drawn, groups),
+          first,
+          last,
+          rows,
+          reach,
+        )
+      }
+
+      return drawn
+    }
   }
 }
 

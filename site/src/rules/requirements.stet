@@ -1,11 +1,14 @@
 // The rules as an engineer would check them, from a job's paint and settings alone. The claims of
 // `assess` are written in these terms. No code calls them, so a slip there can't change them too.
 import ./assessment { Feature }
+import ./doubts { Doubt }
+import ./effective_area { Basis, every_run_allows, is_set_by_its_run }
 import ./footprints { Footprint, is_inside }
 import ./grid { Cell, Row, columns_between, Column, is_on_the_way, is_unread, rows_between }
 import ./job { Job }
 import ./lengths { Span }
-import ./profiles { is_true_of }
+import ./profiles { Station, Wall, is_true_of }
+import ./verdicts { Rating }
 import ./groups
 
 // Whether the gap from one cell downstream to another is within the company's distance.
@@ -273,5 +276,96 @@ pub spec fn gives_a_fair_reason(feature: Feature, features: [Feature], job: Job)
 pub spec fn asks_for_a_safe_sleeve(feature: Feature, features: [Feature], job: Job) -> Bool {
   if feature.repair is :unmet(:too_long(needed)) | :unmet(:no_fit(needed)) {
     ends_safely(needed, features, job) and covers(needed, feature.cells, job)
+  }
+}
+
+// Whether a cell isn't painted as corrosion, and yet is thin, doubtful or missing, even on a seam.
+pub spec fn is_suspect(cell: Cell, job: Job) -> Bool {
+  is_unsound(cell, job)
+    or (job.grid.has(cell) and not job.marks.corrosion.has(cell) and job.grid.reading(cell) is none)
+}
+
+pub spec fn is_unknown_wall(cell: Cell, job: Job) -> Bool {
+  is_unsound(cell, job) and not profiles.is_trusted(cell, job.grid.value, job.marks.doubtful)
+}
+
+pub spec data Grouping { sets: List<List<Cell>> }
+
+// Whether a grouping leaves nothing to merge, once all the unknown wall and one more cell are added
+// to the painted corrosion.
+pub spec fn is_settled_with(added: Cell, sets: [List<Cell>], job: Job) -> Bool {
+  none_qualify(sets, job)
+    and (every cell: Cell {
+      if job.marks.corrosion.has(cell) or is_unknown_wall(cell, job) or cell == added {
+        any set in sets { set.has(cell) }
+      }
+    })
+}
+
+// Whether these cells would then still be a group of their own, whichever suspect cell is added.
+pub spec fn cannot_grow(cells: [Cell], job: Job) -> Bool {
+  opaque
+  every added: Cell {
+    if is_suspect(added, job) {
+      any grouping: Grouping {
+        is_settled_with(added, grouping.sets, job) and grouping.sets.has(cells)
+      }
+    }
+  }
+}
+
+// Whether a group has each of its doubts. `wall` is the thinnest in its box.
+pub spec fn are_its_doubts(found: [Doubt], cells: [Cell], wall: Wall, job: Job) -> Bool {
+  found.has(:unsure_reading) == (wall is not :exactly(_))
+    and (found.has(:could_grow) or cannot_grow(cells, job))
+    and found.has(:at_grid_end)
+      == (any cell in cells { cell.column == 0 or cell.column == job.grid.columns - 1 })
+    and found.has(:at_weld) == touch(cells, job.marks.weld.keys(), job)
+    and found.has(:at_long_seam) == touch(cells, job.marks.long_seam.keys(), job)
+}
+
+// Whether a rating has the method's figure for this profile, and the verdict that follows from it.
+pub spec fn follows_the_method(rating: Rating, wall: Wall, profile: [Station], job: Job) -> Bool {
+  strength = job.yield_strength else return false
+  operating = job.operating_pressure else return false
+  basis = Basis { pipe: job.pipe, yield_strength: strength, factor: job.company.safety_factor }
+
+  // A loss is rounded up, so one of more than 79% shows as 80%.
+  is_too_deep = wall.reading() is some(thinnest) and thinnest * 100 < 21 * job.pipe.wall
+  has_no_run = every station in profile { station.measure.wall.reading() is none }
+  is_weak = rating.limit is some(limit) and limit.pressure < operating
+  (rating.limit is none) == (is_too_deep or has_no_run)
+    and (if rating.limit is some(found) {
+      every_run_allows(found.pressure, profile, basis) and is_set_by_its_run(found, profile, basis)
+    })
+    and (rating.verdict() == :failed) == (is_too_deep or is_weak)
+    and (rating.verdict() == :passed)
+      == (not is_too_deep and not is_weak and rating.doubts.size == 0)
+}
+
+pub spec fn is_rated_fairly(feature: Feature, job: Job) -> Bool {
+  opaque
+  if feature.rating is some(rating) {
+    follows_the_method(rating, feature.measure.wall, feature.profile, job)
+      and are_its_doubts(rating.doubts, feature.cells, feature.measure.wall, job)
+  } else {
+    job.yield_strength is none or job.operating_pressure is none
+  }
+}
+
+// A group that passes has a figure that's enough for the line, and it rests on no wall that's
+// unknown, either in its box or that could come to be.
+pub spec fn passes_only_if_known(feature: Feature, job: Job) -> Bool {
+  opaque
+  if feature.rating is some(rating) and rating.verdict() == :passed {
+    (every cell: Cell {
+      if is_inside(cell, feature.footprint) {
+        profiles.is_trusted(cell, job.grid.value, job.marks.doubtful)
+      }
+    })
+      and cannot_grow(feature.cells, job)
+      and rating.limit is some(limit)
+      and job.operating_pressure is some(operating)
+      and limit.pressure >= operating
   }
 }

@@ -4,6 +4,7 @@ import ./effective_area { Basis, Limit }
 import ./groups { Group }
 import ./job { Job }
 import ./profiles { Station, Wall }
+import ./requirements { are_its_doubts, cannot_grow, follows_the_method }
 
 // The method stops at this loss, in percent of the wall.
 pub const severe_loss = 80
@@ -29,6 +30,9 @@ pub fn Rating.verdict(self) -> Verdict {
 pub fn Rating.passes(self) -> Bool { @verdict() == :passed }
 
 pub fn Rating.figure(self) -> Figure {
+  claim (result is :exactly(_)) == (@limit is not none and @doubts.size == 0)
+  claim if result is :exactly(shown) | :at_most(shown) { @limit?.pressure == shown }
+
   limit = @limit else return :unknown
   if @doubts.is_empty() { :exactly(limit.pressure) } else { :at_most(limit.pressure) }
 }
@@ -36,6 +40,15 @@ pub fn Rating.figure(self) -> Figure {
 // The lowest safe pressure of these groups, or none if there aren't any. Unsound wall anywhere on
 // the grid could be weaker than all of them.
 pub fn lowest(ratings: [Rating], has_unsound_wall: Bool) -> Figure? {
+  claim (result is none) == ratings.is_empty()
+  claim (result == :unknown) == (any rating in ratings { rating.limit is none })
+  claim if result is some(:exactly(least)) | some(:at_most(least)) {
+    (any rating in ratings { rating.limit?.pressure == least })
+      and (every rating in ratings { rating.limit is some(limit) and least <= limit.pressure })
+      and (result is some(:at_most(_)))
+        == (has_unsound_wall or (any rating in ratings { rating.doubts.size > 0 }))
+  }
+
   if ratings.any(it => it.limit is none) { return :unknown }
   pressure = try ratings.filter_map(it => it.limit?.pressure).min()
   is_sure = not has_unsound_wall and ratings.all(it => it.doubts.is_empty())
@@ -44,6 +57,15 @@ pub fn lowest(ratings: [Rating], has_unsound_wall: Bool) -> Figure? {
 
 // `wall` is the thinnest in the group's box.
 pub fn rate(group: Group, wall: Wall, profile: [Station], is_isolated: Bool, job: Job) -> Rating? {
+  proved require every cell in group.cells { job.grid.has(cell) }
+  proved require if is_isolated { cannot_grow(group.cells, job) }
+  claim if result is some(rating) {
+    follows_the_method(rating, wall, profile, job)
+      and are_its_doubts(rating.doubts, group.cells, wall, job)
+  } else {
+    job.yield_strength is none or job.operating_pressure is none
+  }
+
   (strength, operating) = (try job.yield_strength, try job.operating_pressure)
   found = doubts.about(group, wall, is_isolated, job)
   if wall.reading() is some(thinnest) and job.pipe.loss_percent(thinnest) >= severe_loss {

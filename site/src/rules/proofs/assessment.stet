@@ -1,7 +1,7 @@
 part of assessment
 
 // Counting cells against the reach comes to the same as measuring the pipe against the distances.
-proof fn reach_is_the_distances(a: [Cell], b: [Cell], job: Job) {
+pub proof fn reach_is_the_distances(a: [Cell], b: [Cell], job: Job) {
   claim groups.are_in_reach(a, b, reach(job)) == qualify(a, b, job)
 }
 
@@ -164,4 +164,22 @@ proof fn no_rival_serves_more(layout: Layout, job: Job, found: [Group], features
   }
 
   a_layout_means_the_same(layout.sleeves, layout.site, job, found, features)
+}
+
+proof fn an_exact_wall_has_a_run(box: Footprint, measure: Measure, profile: [Station], job: Job) {
+  spec (readings, doubted) = (job.grid.value, job.marks.doubtful)
+
+  require profiles.is_true_of(measure, box, readings, doubted), profile.size > 0
+  require profiles.is_true_of(
+    profile[0].measure,
+    Footprint { ..box, last: box.first },
+    readings,
+    doubted,
+  )
+
+  claim if measure.wall is :exactly(_) { profile[0].measure.wall.reading() is not none }
+
+  spec corner = Cell { column: box.first, row: box.arc.top }
+  prove profiles.allows_for(measure, corner, readings, doubted)
+  prove profiles.allows_for(profile[0].measure, corner, readings, doubted)
 }

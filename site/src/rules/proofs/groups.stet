@@ -31,3 +31,30 @@ proof fn joining_is_forced(a: Group, b: Group, both: Group, reach: Reach) {
     }
   }
 }
+
+spec fn spans(cells: [Cell], first: Column, last: Column, rows: Set<Row>) -> Bool {
+  every cell in cells { first <= cell.column <= last and rows.has(cell.row) }
+}
+
+// Whether these cells are out of reach of any that lie within those columns and rows.
+spec fn misses(cells: [Cell], first: Column, last: Column, rows: Set<Row>, reach: Reach) -> Bool {
+  (every cell in cells { first - cell.column - 1 > reach.along })
+    or (every cell in cells { cell.column - last - 1 > reach.along })
+    or (every cell in cells {
+      every row in rows {
+        rows_between(cell, Cell { column: 0, row }, reach.rows) > reach.around
+      }
+    })
+}
+
+proof fn a_miss_is_out_of_reach(
+  cells: [Cell],
+  others: [Cell],
+  first: Column,
+  last: Column,
+  rows: Set<Row>,
+  reach: Reach,
+) {
+  require misses(cells, first, last, rows, reach), spans(others, first, last, rows)
+  claim not are_in_reach(cells, others, reach)
+}
