@@ -54,8 +54,6 @@ pub fn isolated(found: [Group], job: Job) -> Set<List<Cell>> {
   var merged: List<Group> = found, singles = List<Cell>()
   cells = job.grid.cells()
   for at, cell in cells {
-    invariant groups.is_settled(merged, limits)
-    invariant every group in merged { groups.is_forced(group, limits) }
     invariant every other in job.marks.corrosion { groups.is_grouped(other, merged) }
     invariant every other in cells[..at] { is_allowed_for(other, merged, singles, job) }
 
@@ -96,8 +94,6 @@ fn untouched(merged: [Group], singles: [Cell], job: Job) -> Set<List<Cell>> {
 
   var left = Set<List<Cell>>()
   for at, group in merged {
-    invariant every cells in left { cannot_grow(cells, job) }
-
     if not drawn.has(at) {
       proof no_suspect_reaches(at, merged, singles, job)
       left.add(group.cells)

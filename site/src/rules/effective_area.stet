@@ -96,8 +96,6 @@ pub fn limit(profile: [Station], basis: Basis) -> Limit? {
   runs = deepest_runs(profile, basis.pipe)
   var weakest = try runs.first()
   for run in runs {
-    invariant runs.has(weakest)
-
     if estimate(run, basis) < estimate(weakest, basis) * (1.0 - tie) { weakest = run }
   }
 
@@ -107,12 +105,10 @@ pub fn limit(profile: [Station], basis: Basis) -> Limit? {
   for at, run in runs {
     invariant runs.has(weakest) and steps >= 0
     invariant not allows((steps + 1) * step, weakest.count, weakest.depths, basis)
-    invariant all_allow(steps * step, runs[..at], basis)
 
     while not bears(run, steps * step, basis) {
       invariant runs.has(weakest) and steps >= 0
       invariant not allows((steps + 1) * step, weakest.count, weakest.depths, basis)
-      invariant all_allow(steps * step, runs[..at], basis)
 
       proof any_run_allows_nothing(run.count, run.depths, basis)
       proof all_allow_less((steps - 1) * step, steps * step, runs[..at], basis)
@@ -151,9 +147,6 @@ fn deepest_runs(profile: [Station], pipe: Pipe) -> List<Run> {
       invariant sum == sum_of_depths(profile[start..start + at], pipe)
         and 0 <= sum <= at * pipe.wall
       invariant are_runs_of(deepest, profile, pipe)
-      invariant every done in 0..start {
-        are_deepest_from(done, profile.size, deepest, profile, pipe)
-      }
 
       invariant are_deepest_from(start, start + at, deepest, profile, pipe)
 
@@ -199,7 +192,6 @@ fn bulging_squared(count: Int, pipe: Pipe) -> Integer {
   claim result.value() == m_squared(count, pipe)
 
   (ll, dt) = (product(count * pipe.pitch, count * pipe.pitch), product(pipe.diameter, pipe.wall))
-  proof m_squared_from(ll.value(), dt.value(), count, pipe)
   if ll.compare(dt.mul_int(50)) > 0 {
     m = ll.mul_int(32).add(dt.mul_int(3300))
     proof equal_squares(m.value(), 32 * ll.value() + 3300 * dt.value())

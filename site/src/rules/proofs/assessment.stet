@@ -178,8 +178,4 @@ proof fn an_exact_wall_has_a_run(box: Footprint, measure: Measure, profile: [Sta
   )
 
   claim if measure.wall is :exactly(_) { profile[0].measure.wall.reading() is not none }
-
-  spec corner = Cell { column: box.first, row: box.arc.top }
-  prove profiles.allows_for(measure, corner, readings, doubted)
-  prove profiles.allows_for(profile[0].measure, corner, readings, doubted)
 }

@@ -41,8 +41,6 @@ proof fn shown_apart_by(grouping: Grouping, at: Int, added: Cell, job: Job) {
   } by {
     assessment.reach_is_the_distances(grouping.sets[i], grouping.sets[j], job)
   }
-
-  prove is_settled_with(added, grouping.sets, job) and grouping.sets.has(grouping.sets[at])
 }
 
 // The groups that the cell draws in are emptied into one new set, and the rest stay as they were.
@@ -83,6 +81,4 @@ proof fn no_suspect_reaches(at: Size, merged: [Group], singles: [Cell], job: Job
   } by {
     if is_unknown_wall(added, job) { shown_apart_by(Grouping { sets }, at, added, job) }
   }
-
-  unfold cannot_grow(merged[at].cells, job)
 }

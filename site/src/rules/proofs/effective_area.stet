@@ -42,7 +42,6 @@ proof fn m_is_above_one(count: Int, pipe: Pipe) {
   claim m_squared(count, pipe) > one * one
 
   spec (ll, dt) = (count * pipe.pitch * (count * pipe.pitch), pipe.diameter * pipe.wall)
-  prove ll > 0 and dt > 0
   both_formulas_are_above_one(ll, dt)
 }
 
@@ -50,8 +49,6 @@ proof fn both_formulas_are_above_one(ll: Int, dt: Int) {
   require ll > 0, dt > 0
   claim if ll <= 50 * dt { 627_500 * ll * dt > 3375 * ll * ll }
   claim (32 * ll + 3300 * dt) * (32 * ll + 3300 * dt) > (1000 * dt) * (1000 * dt)
-
-  if ll <= 50 * dt { mul_monotonic(ll, 50 * dt, ll) }
 }
 
 // If M × e ≤ b, the same goes for any e and b whose ratio is no greater.
@@ -60,12 +57,7 @@ proof fn a_smaller_ratio_holds(mm: Int, one: Int, e: Int, b: Int, e2: Int, b2: I
   require mm * (e * e) <= (one * b) * (one * b), e2 * b <= e * b2
   claim mm * (e2 * e2) <= (one * b2) * (one * b2)
 
-  prove b > 0
-  prove (e2 * b) * (e2 * b) <= (e * b2) * (e * b2)
-
   mul_monotonic((e2 * b) * (e2 * b), (e * b2) * (e * b2), mm)
-  mul_monotonic(mm * (e * e), (one * b) * (one * b), b2 * b2)
-  prove (mm * (e2 * e2)) * (b * b) <= ((one * b2) * (one * b2)) * (b * b)
 }
 
 // The terms are those of `allows`, and `intact` is 2tS.
@@ -90,10 +82,7 @@ proof fn less_load_holds(
 
   spec left = intact * (whole - depths)
   spec (e, e2) = (load * whole - left, less * whole - left)
-  mul_monotonic(less, load, whole)
   if e2 > 0 {
-    mul_monotonic(less, load, left)
-    mul_monotonic(e2 * load, e * less, depths)
     a_smaller_ratio_holds(mm, one, e, load * depths, e2, less * depths)
   }
 }
@@ -115,17 +104,15 @@ proof fn less_depth_holds(
   spec e2 = load * whole - intact * (whole - less)
   mul_monotonic(less, depths, intact)
   if e2 > 0 {
-    // Since M is above 1, no loss leaves a pipe stronger than it was.
     prove e * e > 0
     mul_monotonic(one * one + 1, mm, e * e)
     prove one * one * (e * e) < mm * (e * e)
     prove e * e < (load * depths) * (load * depths)
     prove e < load * depths
-    prove (load - intact) * (whole - depths) < 0
+
+    // Since M is above 1, no loss leaves a pipe stronger than it was.
     prove load <= intact
     mul_nonnegative(intact - load, whole)
-    mul_monotonic(less, depths, (intact - load) * whole)
-    mul_monotonic(e2 * depths, e * less, load)
     a_smaller_ratio_holds(mm, one, e, load * depths, e2, load * less)
   }
 }
@@ -147,10 +134,7 @@ proof fn allows_less(
   spec s = basis.yield_strength + if basis.pipe.unit == :inches { 10_000_000 } else { 69_000 }
   spec (mm, one) = (m_squared(count, basis.pipe), 1000 * (diameter * t))
   spec (less, load) = (lower * (basis.factor * diameter), pressure * (basis.factor * diameter))
-  unfold allows(pressure, count, depths, basis)
-  unfold allows(lower, count, shallower, basis)
   m_is_above_one(count, basis.pipe)
-  mul_monotonic(lower, pressure, basis.factor * diameter)
   less_load_holds(less, load, 2000 * t * s, count * t, depths, mm, one)
   less_depth_holds(shallower, less, 2000 * t * s, count * t, depths, mm, one)
 }
@@ -184,22 +168,12 @@ proof fn the_deepest_decide(pressure: Int, runs: [Run], profile: [Station], basi
   }
 }
 
-// These restate `m_squared` and `allows` in the values that the code works out.
-proof fn m_squared_from(ll: Int, dt: Int, count: Int, pipe: Pipe) {
-  require ll == count * pipe.pitch * (count * pipe.pitch), dt == pipe.diameter * pipe.wall
-  claim m_squared(count, pipe)
-    == if ll <= 50 * dt {
-      1_000_000 * (dt * dt) + 627_500 * (ll * dt) - 3375 * (ll * ll)
-    } else {
-      (32 * ll + 3300 * dt) * (32 * ll + 3300 * dt)
-    }
-}
-
 proof fn equal_squares(a: Int, b: Int) {
   require a == b
   claim a * a == b * b
 }
 
+// This restates `allows` in the values that the code works out.
 proof fn allows_from(
   load: Int,
   intact: Int,
