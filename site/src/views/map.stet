@@ -154,7 +154,7 @@ view Tag(feature: Feature, whole: Span, is_current: Bool) {
     class.current={is_current}
     class.uncovered={is_uncovered}
     class.flagged={is_flagged}
-    class.at-end={left > 88.0}
+    class.at-end={left > if is_flagged and is_uncovered { 78.0 } else { 88.0 }}
     style.left="{left}%"
     style.top="{percent(arc.top, Span { start: 0, end: arc.rows })}%"
   >

@@ -1,6 +1,6 @@
 import test_tabs { css }
 import ../driving { enter, open_job, rows_of, three_groups }
-import ../rules/drawn_jobs { drawn, one_bowl }
+import ../rules/drawn_jobs { drawn, in_service, one_bowl }
 
 with test_tabs
 
@@ -98,4 +98,16 @@ test "a printout has only the sheet, and fits A4 even with long distances" {
   expect not tab.is_visible("Dismiss")
   expect not tab.overflows_horizontally(css("html"))
   expect not tab.overflows_horizontally(css(".groups"))
+}
+
+test "the longest label stays on the paper, wherever its group is" {
+  column = each(31, 35, 39)
+  var job = in_service([(column, 2, "-cs")])
+  job.company.sleeves.stock = [100_000]
+  tab = open_job(job)
+  tab.click("Review sheet")
+  tab.resize(700, 1000)
+  tab.set_printing(true)
+  expect tab.texts(css(".tag")) == ["G1 unproven, not covered"]
+  expect not tab.overflows_horizontally(css("html"))
 }
