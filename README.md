@@ -49,7 +49,8 @@ terms of rules/requirements.stet, which the code doesn't call. They cover calls 
 only tested that no job causes a panic. They look up a cell's reading by the same function as the
 code, so that's only tested too. "The model" below is rules/model.tests, a slow version that shares
 no merging, measuring or planning with the code, and is compared with it on random jobs. It takes
-each group's box from the code, and checks that turning the pipe changes no profile.
+each group's box from the code, and checks that turning the pipe changes no profile. It works out
+safe pressures from the code's profiles, in floats.
 
 ### Merging
 
@@ -84,6 +85,29 @@ It's also proved that the wording of an inexact thickness or loss has its ≤ or
 **Only tested:** reading the pasted text, how many readings are said to be missing or doubtful, and
 the warnings about them in a group, near one, under a sleeve's end or elsewhere on the grid. The
 counts and the warnings about missing readings are compared with the model.
+
+### Safe pressures and verdicts
+
+**Proved** of each group, once the job has a yield strength and an operating pressure:
+- Its safe pressure is no higher than any of its runs allows, and the run that's marked wouldn't allow
+  one step more. The claim has the formula in whole numbers, with the fractions cleared and both sides
+  squared (`allows`, in rules/effective_area.stet). That this is the same formula is only tested.
+- It has no figure if it has no run or a trusted loss that shows as 80% or more, and only then.
+- It Fails if it has that loss or its figure is below the operating pressure, and only then. It Passes
+  if it doesn't fail and has no doubt, and only then.
+- It has the doubts about its box, the grid's ends, a weld and a long seam just when they apply.
+- If it has no doubt about merging, it would still be a group of its own were every missing or doubtful
+  cell painted as corrosion, and any one thin cell too. A missing reading on a long seam goes with
+  the thin ones, so this covers one of those at a time, unless they're painted Doubtful.
+- So if it Passes, every cell in its box has a trusted reading, and none of that wall could join it.
+
+It's also proved that a total is the lowest figure of the groups that it's given, and has its ≤,
+Unknown or None just when it should. The button picks just the unticked groups that don't pass.
+
+**Only tested,** against the model: that the doubt about merging isn't raised needlessly, which of
+several runs is marked, and the serious point. Random jobs also check that the three settings change
+no group, profile or sleeve, and that a group that passes keeps its figure when the unknown wall is
+filled in. Which groups go into each total, and how a figure is written, are tested by example.
 
 ### Sleeves
 
@@ -126,7 +150,8 @@ the typed settings.
 ### The page
 
 Nothing about what's drawn is proved. Page tests read back the map, the tables, the profiles, the
-sheet and the downloads, and try interrupted strokes, bad entries, two tabs and the largest grid.
+sheet and the downloads, and try interrupted strokes, bad entries, two tabs, the largest grid and a
+group that's 1,000 columns long.
 
 ## What the owner has settled
 
@@ -192,6 +217,7 @@ sheet and the downloads, and try interrupted strokes, bad entries, two tabs and 
   the safety factor too. New readings for the same dig keep the yield and the operating pressure.
 - A cell would merge with a group even if it first joins another, which then reaches that one.
 - Runs tie if their pressures are equal before rounding, to twelve digits.
+- Until a job is assessed, the groups' table has no columns for the safe pressure and the verdict.
 - In psi, a comma may separate thousands, as in 52,000.
 
 ## The code
