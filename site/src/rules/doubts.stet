@@ -65,10 +65,13 @@ pub fn isolated(found: [Group], job: Job) -> Set<List<Cell>> {
     }
   }
 
-  untouched(merged, singles, job)
+  merged.sort_by(group => group.first)
+  longest = merged.map(group => group.last - group.first).max() else 0
+  untouched(merged, longest, singles, job)
 }
 
-fn untouched(merged: [Group], singles: [Cell], job: Job) -> Set<List<Cell>> {
+fn untouched(merged: [Group], longest: Int, singles: [Cell], job: Job) -> Set<List<Cell>> {
+  proved require groups.are_lined_up(merged, longest)
   proved require groups.is_settled(merged, reach(job))
   proved require every cell in job.marks.corrosion { groups.is_grouped(cell, merged) }
   proved require every cell: Cell { is_allowed_for(cell, merged, singles, job) }
@@ -82,7 +85,7 @@ fn untouched(merged: [Group], singles: [Cell], job: Job) -> Set<List<Cell>> {
         or (every other in singles[..done] { stays_apart(merged[at].cells, other, job) })
     }
 
-    taken = groups.drawn_in(merged, cell, limits)
+    taken = groups.drawn_in(merged, longest, cell, limits)
     prove every at in 0..merged.size {
       if not taken.has(at) { stays_apart(merged[at].cells, cell, job) }
     } by {

@@ -4,7 +4,6 @@
 // that no rounding can make it too high.
 import big { Integer }
 import ./grid { Column }
-import ./lengths { Length }
 import ./pipe { Pipe }
 import ./pressures { Factor, Pressure, scale }
 import ./profiles { Station }

@@ -172,9 +172,18 @@ pub spec fn gathered(added: Cell, positions: Set<Size>, groups: [Group]) -> [Cel
     .flat_map(at => if positions.has(at) { groups[at].cells } else { [] })
 }
 
+// Whether these are in order from upstream, and none ends over `longest` columns after its first.
+pub spec fn are_lined_up(groups: [Group], longest: Int) -> Bool {
+  every j, group in groups {
+    group.last - group.first <= longest and (every i in 0..j { groups[i].first <= group.first })
+  }
+}
+
 // The positions of the groups that one more cell would merge with, directly or through others.
-// Unlike `add`, this copies no cells, so it can be asked of every cell on a grid.
-pub fn drawn_in(groups: [Group], added: Cell, reach: Reach) -> Set<Size> {
+// Unlike `add`, this copies no cells and looks only at the groups nearby, so it can be asked of
+// every cell on a grid.
+pub fn drawn_in(groups: [Group], longest: Int, added: Cell, reach: Reach) -> Set<Size> {
+  proved require are_lined_up(groups, longest)
   claim every at in result { at < groups.size }
   claim every at, group in groups {
     result.has(at) or not are_in_reach(group.cells, gathered(added, result, groups), reach)
@@ -186,17 +195,20 @@ pub fn drawn_in(groups: [Group], added: Cell, reach: Reach) -> Set<Size> {
     invariant spans([added], first, last, rows)
     invariant every at in drawn { spans(groups[at].cells, first, last, rows) }
 
+    from = groups.partition_point(group => first - (group.first + longest) - 1 > reach.along)
+    to = groups.partition_point(group => group.first - last - 1 <= reach.along)
     var has_grown = false
-    for at, group in groups {
+    for at in from..to {
       invariant every taken in drawn { taken < groups.size }
       invariant spans([added], first, last, rows)
       invariant every taken in drawn { spans(groups[taken].cells, first, last, rows) }
       invariant has_grown
-        or (every done in 0..at {
-          drawn.has(done) or misses(groups[done].cells, first, last, rows, reach)
+        or (every other, group in groups {
+          at <= other < to or drawn.has(other) or misses(group.cells, first, last, rows, reach)
         })
 
-      if group.reaches(first, last, rows, reach) and not drawn.has(at) {
+      group = groups[at]
+      if not drawn.has(at) and group.reaches(first, last, rows, reach) {
         drawn.add(at)
         has_grown = true
         (first, last) = (min(first, group.first), max(last, group.last))
@@ -205,20 +217,12 @@ pub fn drawn_in(groups: [Group], added: Cell, reach: Reach) -> Set<Size> {
     }
 
     if not has_grown {
-      prove spans(gathered(added, drawn, groups), first, last, rows)
+      spec joined = gathered(added, drawn, groups)
+      prove spans(joined, first, last, rows)
       prove every at, group in groups {
-        if not drawn.has(at) {
-          not are_in_reach(group.cells, gathered(added, drawn, groups), reach)
-        }
+        if not drawn.has(at) { not are_in_reach(group.cells, joined, reach) }
       } by {
-        a_miss_is_out_of_reach(
-          group.cells,
-          gathered(added, drawn, groups),
-          first,
-          last,
-          rows,
-          reach,
-        )
+        a_miss_is_out_of_reach(group.cells, joined, first, last, rows, reach)
       }
 
       return drawn
