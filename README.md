@@ -14,12 +14,11 @@ only in Chromium.
 
 ## A question for the owner
 
-**Should missing readings be tried together, or one at a time?** A group has a doubt if one unpainted
-cell would merge with it. But two missing readings can merge with each other and then reach a group
-that neither reaches alone, and no group may pass if they could make it fail. So the page tries all
-the missing and doubtful cells together, which now and then makes one more group Unproven. The
-exception is a long seam that couldn't be read, whose cells are tried one at a time, as thin ones
-are. Taken together, an unread seam and an unread girth weld would reach every group on the grid.
+**On a sheet of pit depths, does an empty cell mean that there's no pit?** Crews leave cells empty
+where they found none, but they also leave them empty where they couldn't look, and the page can't
+tell which. A missing reading is never taken for full thickness, so an empty cell is still missing,
+and only 0 is no loss. The paste dialog says so. The cost is that a sheet that's empty between its
+pits needs its zeros filled in first. Until then, Auto-paint marks all that wall as corrosion.
 
 ## Using it
 
@@ -27,7 +26,8 @@ The first visit opens a made-up dig, which has one patch left for you to paint.
 
 1. **Paste readings** from a spreadsheet or a CSV file, in millimeters or inches. Each line runs
    downstream, and the lines go clockwise from 12:00. Write `-` for a missing reading. It can be
-   blank, unless the values are separated only by spaces.
+   blank, unless the values are separated only by spaces. Say whether the values are Wall thickness
+   or Pit depth. For depths, write 0 where there's no pit.
 2. **Enter your company's rules** beside the map. An interaction distance is a length, or a multiple
    of the wall such as `6t`. The starting values aren't taken from any standard. For safe pressures,
    enter the yield strength and the operating pressure too.
@@ -186,14 +186,28 @@ group that's 1,000 columns long.
 - **A doubt puts ≤ on the figure.** A group has one if its box has a missing or doubtful reading, if a
   thin, missing or doubtful cell would merge with it once painted, if it reaches the first or last
   column, or if one of its cells is on or touches Weld or Long seam paint.
+- **Missing and doubtful cells are tried together** for the doubt about merging, since two of them can
+  merge and then reach a group that neither reaches alone. Unread long seam cells are tried one at a
+  time, as thin ones are. So a pass doesn't allow for several unread seam cells all being corroded.
 - **A group Fails** if its figure is below the operating pressure, or it has that 80% loss. Otherwise
-  it's Unproven if it has a doubt, and else it Passes. None passes if a missing or doubtful reading
-  could make it fail. One that doesn't pass and has no sleeve gets a serious point.
+  it's Unproven if it has a doubt, and else it Passes. Within that limit on the seam, none passes if a
+  missing or doubtful reading could make it fail. One that doesn't pass and has no sleeve gets a
+  serious point.
 - **A verdict changes no group, profile or sleeve.** Only the button ticks by verdict, and it unticks
   none.
 - **The totals** are the lowest safe pressure of all the groups, and of those that no sleeve covers.
   Each has ≤ if one of its groups has a doubt, or the grid has an unsound cell. It's Unknown if one of
   them has no figure, and None if it has no groups.
+- **A pit depth stands for the nominal wall less that depth.** So 0 is no loss, and a depth equal to
+  the wall is a hole. One that's negative or deeper than the wall is refused, with its line and place.
+  From there the page works on the wall left, in a correction and the CSV too. Depths give the same
+  groups, figures, verdicts and sleeves as the wall readings that they stand for.
+- **A job remembers which kind of readings it has,** and the paste dialog starts at that. New readings
+  for the same dig may be of either kind. Older jobs and the example are wall thickness.
+- **In a job of depths, changing the nominal wall changes no pit's depth,** so the wall left moves with
+  it, in one Undo step. A wall that's less than the deepest pit is refused.
+- **A job of depths says so** in the sheet's basis. One point, which isn't serious, says that the
+  thickness wasn't measured, and should be checked at each sleeve's ends before welding.
 
 ## Where the brief was silent
 
@@ -204,8 +218,10 @@ group that's 1,000 columns long.
   and 40,000 readings. A line with too few values is refused, and not padded. So is a table that's
   lined up with spaces, if one gap is wide enough to be a blank. A blank at either end of each of its
   lines can't be seen, so check the size in the preview.
-- A reading of 0 is a hole, and not a missing reading. Digits past the third decimal are dropped,
-  and a loss is rounded up to a whole percent.
+- A thickness of 0 is a hole, and not a missing reading. Past the third decimal, a thickness is rounded
+  down and a depth up, so neither adds wall. A loss is rounded up to a whole percent.
+- The deepest pit, which limits the nominal wall, may be unpainted or doubtful. In a job of depths, a
+  cell can still be corrected to more than the nominal wall, and stays that much above it.
 - A profile includes the unpainted metal in its group's box. Around the pipe, the box leaves out
   the widest gap between the group's rows, unless the group joins up across that gap too.
 - A sleeve may bridge a weld, and the sheet says when one does.
