@@ -28,6 +28,14 @@ pub fn read_rounding_down(text: Str) -> Length? {
   Length.of(try "{whole}{decimals.first_bytes(3).pad_end(3, '0')}".to_int())
 }
 
+// Reads a depth. Rounding that up leaves the same wall as rounding its thickness down.
+pub fn read_rounding_up(text: Str) -> Length? {
+  length = try read_rounding_down(text)
+  decimals = text.trim().replace(",", ".").cut('.').1 else ""
+  is_exact = decimals.size <= 3 or decimals.bytes[3..].all(digit => digit == '0')
+  if is_exact { length } else { Length.of(length + 1) }
+}
+
 // Reads a setting, which is never rounded. "1,200" could be two different numbers, so it's refused.
 pub fn read(text: Str) -> Offset? {
   typed = text.trim()

@@ -1,7 +1,7 @@
 // Reads a grid from the text that a spreadsheet or a thickness gauge gives.
 import csv
 import ./grid { Grid, RowCount, ColumnCount }
-import ./lengths { Length }
+import ./lengths { Length, PositiveLength }
 
 const missing_words: List<Text> = [
   "", "-", "--", "–", "—", "?", "x", "na", "n/a", "#n/a", "nan", "nr",
@@ -14,6 +14,9 @@ pub data Arrangement {
   is_turned: Bool = false,
 }
 
+// What the numbers in the text are. A depth is taken from the nominal wall.
+pub type Meaning = thickness | depth(wall: PositiveLength)
+
 // Lines and values count from 1, as they stand in the text.
 pub type PasteError =
   | empty
@@ -22,6 +25,8 @@ pub type PasteError =
   | wide_gap(line: Int)
   | uneven(line: Int, found: Int, expected: Int)
   | unreadable(line: Int, position: Int, value: Text)
+  | not_a_depth(line: Int, position: Int, value: Text)
+  | too_deep(line: Int, position: Int, value: Text)
 
 pub fn PasteError.explain(self) -> Text {
   match self {
@@ -32,11 +37,19 @@ pub fn PasteError.explain(self) -> Text {
       "Line {line} has a gap that could be a blank. Write - for each missing reading."
     :uneven(line, found, expected) => "Line {line} has {found.with_noun("value", "values")}, but the first has {expected}. Write - for each missing reading."
     :unreadable(line, position, value) => "Line {line}, value {position}: “{value.first_bytes(24)}” isn't a thickness. Write - if it's missing."
+    :not_a_depth(line, position, value) => "Line {line}, value {position}: “{value.first_bytes(24)}” isn't a depth of 0 or more. Write - if it's missing."
+    :too_deep(line, position, value) =>
+      "Line {line}, value {position}: “{value.first_bytes(24)}” is deeper than the nominal wall."
   }
 }
 
-pub fn read(text: Str, arrangement: Arrangement = Arrangement {}) -> Grid fails PasteError {
-  lines = read_lines(text.strip_prefix("\u{feff}") else text, arrangement)
+// Whatever the numbers mean, the grid has the wall that's left.
+pub fn read(
+  text: Str,
+  arrangement: Arrangement = Arrangement {},
+  meaning: Meaning = :thickness,
+) -> Grid fails PasteError {
+  lines = read_lines(text.strip_prefix("\u{feff}") else text, arrangement, meaning)
   if lines.all(line => line.all(reading => reading is none)) { fail PasteError.empty }
   by_row = if arrangement.is_turned { turned(lines) } else { lines }
   rows = RowCount.of(by_row.size) else fail PasteError.too_large
@@ -46,7 +59,8 @@ pub fn read(text: Str, arrangement: Arrangement = Arrangement {}) -> Grid fails 
 }
 
 // A short line is refused, and not padded, since there's no telling which reading it lacks.
-fn read_lines(text: Str, arrangement: Arrangement) -> List<List<Length?>> fails PasteError {
+fn read_lines(text: Str, arrangement: Arrangement, meaning: Meaning) -> List<List<Length?>>
+    fails PasteError {
   with_line_feeds = text.replace("\r\n", "\n").replace("\r", "\n")
   lines = with_line_feeds.lines()
 
@@ -58,7 +72,7 @@ fn read_lines(text: Str, arrangement: Arrangement) -> List<List<Length?>> fails 
   var found = List<List<Length?>>()
   for index in start..=last {
     values = split(lines[index], separator) else fail PasteError.bad_quotes(index + 1)
-    readings = read_values(values, index + 1, arrangement.has_labels)
+    readings = read_values(values, index + 1, arrangement.has_labels, meaning)
     if found.first() is some(top) and top.size != readings.size {
       fail PasteError.uneven(index + 1, readings.size, top.size)
     }
@@ -130,19 +144,39 @@ fn column_width(gaps: [Gap]) -> Int? {
   width
 }
 
-fn read_values(values: [Text], line: Int, has_label: Bool) -> List<Length?> fails PasteError {
+fn read_values(values: [Text], line: Int, has_label: Bool, meaning: Meaning) -> List<Length?>
+    fails PasteError {
   var readings = List<Length?>()
   for index, value in values {
     if has_label and index == 0 { continue }
-    reading = lengths.read_rounding_down(value)
-    if reading is none and not missing_words.has(value.trim().lower_ascii()) {
-      fail PasteError.unreadable(line, index + 1, value.trim())
-    }
-
-    readings.push(reading)
+    readings.push(match meaning {
+      :thickness => read_thickness(value.trim(), line, index + 1)
+      :depth(wall) => read_wall_left(value.trim(), line, index + 1, wall)
+    })
   }
 
   readings
+}
+
+fn is_missing(value: Str) -> Bool { missing_words.has(value.lower_ascii()) }
+
+fn read_thickness(value: Str, line: Int, position: Int) -> Length? fails PasteError {
+  if lengths.read_rounding_down(value) is some(thickness) { return thickness }
+  if is_missing(value) { none } else { fail PasteError.unreadable(line, position, value) }
+}
+
+// An empty cell may be a place with no pit, or one that nobody looked at. So only 0 is no loss.
+fn read_wall_left(value: Str, line: Int, position: Int, wall: PositiveLength) -> Length?
+    fails PasteError {
+  spec written = lengths.read_rounding_up(value)
+  claim succeeds == (is_missing(value) or (written is some(depth) and depth <= wall))
+  claim if succeeds { (result is none) == is_missing(value) }
+  claim if succeeds and result is some(left) { written is some(depth) and left + depth == wall }
+
+  if is_missing(value) { return none }
+  depth = lengths.read_rounding_up(value) else fail PasteError.not_a_depth(line, position, value)
+  if depth > wall { fail PasteError.too_deep(line, position, value) }
+  wall - depth
 }
 
 fn turned(lines: [List<Length?>]) -> List<List<Length?>> {

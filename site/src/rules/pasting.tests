@@ -95,3 +95,37 @@ test "a printed table is read cell for cell, or refused if it has blanks" (seed:
       == Grid { rows: grid.rows, columns: grid.columns + 3, readings: rows.flat_map(row => row) }
   }
 }
+
+fn read_depths(text: Str, arrangement: Arrangement = Arrangement {}) -> Grid fails PasteError {
+  read(text, arrangement, meaning: :depth(10_000))
+}
+
+expect read_depths("0 1.5 10").readings == [10_000, 8500, 0]
+expect read_depths("0 0\n0 10.1") fails PasteError.too_deep(2, 2, "10.1")
+expect read_depths("10.0001") fails PasteError.too_deep(1, 1, "10.0001")
+expect read_depths("0 -0.5") fails PasteError.not_a_depth(1, 2, "-0.5")
+expect read_depths("-0.0001") fails PasteError.not_a_depth(1, 1, "-0.0001")
+expect read_depths("0 pit") fails PasteError.not_a_depth(1, 2, "pit")
+
+test "an empty cell among depths is a missing reading, and not sound wall" {
+  expect read_depths(each("0.5\t\t2.75\n1\t2\t", "0,5;N/A;2,75\n1;2;?", "0.5 - 2.75\n1 2 -"))
+    == small
+}
+
+test "a refused depth is placed as it stands in the text, however that's arranged" {
+  arrangement = Arrangement { has_heading: true, has_labels: true, is_turned: true }
+  expect read_depths("\nx A B\n12 0 0\n24 11 0", arrangement) fails PasteError.too_deep(4, 2, "11")
+}
+
+// A length in hundred-thousandths, which is finer than the page keeps.
+fn finely(length: Int) -> Text { "{length / 100_000}.{(length % 100_000).zero_pad(5)}" }
+
+test "depths give the grid of the wall readings that they stand for, however fine they are" (
+  wall: PositiveLength,
+  pits: List<u32?>,
+) {
+  depths = [some(Int(0))] + pits.map(pit => pit.map(it => Int(it) % (wall * 100 + 1)))
+  as_depths = depths.map(depth => depth.map(it => finely(it)) else "")
+  as_walls = depths.map(depth => depth.map(it => finely(wall * 100 - it)) else "")
+  expect read(as_depths.join("\t"), meaning: :depth(wall)) == read(as_walls.join("\t"))
+}
