@@ -89,6 +89,8 @@ pub fn Grid.cells(self) -> List<Cell> {
 
 pub fn Grid.missing_count(self) -> Int { @readings.count(reading => reading is none) }
 
+pub fn Grid.thinnest(self) -> Length? { @readings.filter_map(reading => reading).min() }
+
 pub fn Grid.median(self) -> Length? {
   taken = @readings.filter_map(reading => reading).sorted()
   taken.get(taken.size / 2)

@@ -103,10 +103,19 @@ pub fn Details.name(self) -> Str {
   if @title.is_blank() { "Untitled dig" } else { @title.trim() }
 }
 
+// What the crew measured. Either way, the grid has the wall that's left.
+pub table ReadingKind | label: Str {
+  wall_thickness      | "Wall thickness"
+  pit_depth           | "Pit depth"
+}
+
+pub ReadingKind is Json
+
 pub data Job is Json {
   details: Details = Details {},
   pipe: Pipe,
   grid: Frozen<Grid>,
+  kind: ReadingKind = :wall_thickness,
   marks: Marks = Marks {},
   company: Company,
   yield_strength: Pressure? = none,
@@ -206,11 +215,12 @@ pub fn Job.welded_cells(self) -> Set<Cell> {
 }
 
 // A new dig for the same company. Its rules carry over, unless they're in another unit.
-pub fn Job.next(self, pipe: Pipe, take grid: Grid) -> Job {
+pub fn Job.next(self, pipe: Pipe, take grid: Grid, kind: ReadingKind) -> Job {
   Job {
     details: Details { author: @details.author },
     pipe,
     grid: Frozen.of(grid),
+    kind,
     company: if pipe.unit == @pipe.unit { copy @company } else { Company.starting(pipe.unit) },
     yield_strength: none,
     operating_pressure: none,

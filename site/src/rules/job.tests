@@ -37,9 +37,13 @@ test "whatever is erased, what's left of each group is ticked just if the group 
 test "the next dig keeps the company's rules only in the same unit" {
   var job = drawn("5c 9")
   job.company.sleeves.margin = 75_000
-  expect job.next(job.pipe, job.grid.value).company == job.company
-  expect job.next(job.pipe, job.grid.value).marks == Marks {}
-  expect job.next(Pipe { ..job.pipe, unit: :inches }, job.grid.value).company.sleeves.margin == 2000
+  expect job.next(job.pipe, job.grid.value, job.kind).company == job.company
+  expect job.next(job.pipe, job.grid.value, job.kind).marks == Marks {}
+  expect job.next(
+    Pipe { ..job.pipe, unit: :inches },
+    job.grid.value,
+    job.kind,
+  ).company.sleeves.margin == 2000
 }
 
 test "one reading can be corrected" {

@@ -123,6 +123,11 @@ pub fn grid_size(grid: Grid) -> Text {
   "{grid.columns} along × {grid.rows} around, {grid.missing_count()} missing"
 }
 
+pub fn deepest_pit(grid: Grid, pipe: Pipe) -> Text? {
+  thinnest = try grid.thinnest()
+  "The deepest pit is {pipe.unit.show(pipe.wall - thinnest)}, which leaves {pipe.unit.show(thinnest)} of wall."
+}
+
 // Most of a pipe is near its nominal wall, so a median that's far off suggests a slip.
 pub fn mismatch(grid: Grid, pipe: Pipe) -> Text? {
   median = try grid.median()

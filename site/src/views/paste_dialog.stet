@@ -4,8 +4,9 @@ import widgets/dialog
 import widgets/toasts
 import ../rules/entries
 import ../rules/grid { Grid }
+import ../rules/job { ReadingKind }
 import ../rules/lengths { Unit }
-import ../rules/pasting { Arrangement }
+import ../rules/pasting { Arrangement, Meaning }
 import ../rules/pipe { Pipe }
 import ../rules/wording
 import ../state/commands
@@ -37,11 +38,19 @@ fn Draft.of(pipe: Pipe) -> Draft {
 
 fn ask_for(wanted: Str) -> Outcome { :problem("Enter {wanted}, {entries.precision}.") }
 
-fn read_form(text: Str, arrangement: Arrangement, draft: Draft) -> Outcome {
-  grid = pasting.read(text, arrangement) catch error { return :problem(error.explain()) }
+fn ask_for_wall() -> Outcome { ask_for("a nominal wall above 0") }
+
+fn read_form(text: Str, arrangement: Arrangement, kind: ReadingKind, draft: Draft) -> Outcome {
+  typed_wall = entries.positive_length(draft.wall)
+  meaning: Meaning = match kind {
+    :wall_thickness => :thickness
+    :pit_depth => :depth(typed_wall else return ask_for_wall())
+  }
+
+  grid = pasting.read(text, arrangement, meaning) catch error { return :problem(error.explain()) }
   diameter =
     entries.positive_length(draft.diameter) else return ask_for("an outside diameter above 0")
-  wall = entries.positive_length(draft.wall) else return ask_for("a nominal wall above 0")
+  wall = typed_wall else return ask_for_wall()
   pitch = entries.positive_length(draft.pitch) else return ask_for("a column length above 0")
   origin = lengths.read(draft.origin) else return ask_for("a number for where the grid starts")
   :ready(Pipe { unit: draft.unit, diameter, wall, pitch, origin }, grid)
@@ -50,9 +59,10 @@ fn read_form(text: Str, arrangement: Arrangement, draft: Draft) -> Outcome {
 pub view PasteDialog(pasted: Str, on.close) {
   var text: Text = pasted
   var arrangement = Arrangement {}
+  var kind = store.dig.kind
   var draft = Draft.of(store.dig.pipe)
   var is_same_dig = false
-  live outcome = read_form(@text, @arrangement, @draft)
+  live outcome = read_form(@text, @arrangement, @kind, @draft)
   live can_be_same_dig = @outcome is :ready(pipe, grid)
     and pipe.unit == store.dig.pipe.unit
     and (grid.rows, grid.columns) == (store.dig.grid.rows, store.dig.grid.columns)
@@ -60,9 +70,9 @@ pub view PasteDialog(pasted: Str, on.close) {
   fn submit() {
     :ready(pipe, grid) = @outcome else return
     if @is_same_dig and @can_be_same_dig {
-      store.change(job => (job.pipe, job.grid) = (pipe, Frozen.of(grid)))
+      store.change(job => (job.pipe, job.grid, job.kind) = (pipe, Frozen.of(grid), @kind))
     } else {
-      store.change(job => job = job.next(pipe, grid))
+      store.change(job => job = job.next(pipe, grid, @kind))
       painting.pick_tool(:corrosion)
       commands.show(:map)
     }
@@ -83,6 +93,15 @@ pub view PasteDialog(pasted: Str, on.close) {
       <p class="muted">
         "Each line runs downstream. The first starts at 12:00, and the rest go evenly all the way round, clockwise as you look downstream. Write - for a missing reading. In a spreadsheet or a CSV file, it can be blank."
       </p>
+      <fieldset class="row">
+        <legend>"The values are"</legend>
+        for choice in ReadingKind.all {
+          <label>
+            <input type="radio" name="kind" checked={@kind == choice} on.change={@kind = choice}/>
+            {choice.label}
+          </label>
+        }
+      </fieldset>
       <uploads.DropZone on.files={for file in value { load(file) }}>
         <textarea
           aria-label="Readings"
@@ -106,7 +125,7 @@ pub view PasteDialog(pasted: Str, on.close) {
         </label>
       </div>
       <Dimensions draft={edit @draft}/>
-      <Preview outcome={@outcome} is_blank={@text.is_blank()}/>
+      <Preview outcome={@outcome} kind={@kind} is_blank={@text.is_blank()}/>
       if @can_be_same_dig {
         <label>
           <input type="checkbox" checked={edit @is_same_dig}/>"It's the same dig, so keep the paint"
@@ -150,7 +169,7 @@ view Dimensions(edit draft: Draft) {
   }
 }
 
-view Preview(outcome: Outcome, is_blank: Bool) {
+view Preview(outcome: Outcome, kind: ReadingKind, is_blank: Bool) {
   <div class="preview" role="status">
     match outcome {
       :problem(message) => <p class={if is_blank { "muted" } else { "danger" }}>
@@ -159,6 +178,14 @@ view Preview(outcome: Outcome, is_blank: Bool) {
       :ready(pipe, grid) => {
         <Thumbnail grid={grid} pipe={pipe}/>
         <p>{wording.grid_size(grid)}</p>
+        if kind == :pit_depth {
+          if wording.deepest_pit(grid, pipe) is some(message) { <p>{message}</p> }
+          if grid.missing_count() > 0 {
+            <p class="warning">
+              "An empty cell is a missing reading, and isn't taken for sound wall. Write 0 wherever the crew found no pit."
+            </p>
+          }
+        }
         if wording.mismatch(grid, pipe) is some(message) { <p class="warning">{message}</p> }
       }
     }

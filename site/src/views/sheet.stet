@@ -90,7 +90,7 @@ view Totals() {
   (found, unit) = (store.found, store.dig.pipe.unit)
   selected = found.features.filter(feature => feature.is_selected)
   covered = selected.count(feature => feature.repair is :sleeve(_))
-  thinnest = store.dig.grid.readings.filter_map(reading => reading).min()
+  thinnest = store.dig.grid.thinnest()
 
   <dl class="totals">
     <div><dt>"Groups"</dt><dd>"{found.features.size}"</dd></div>
