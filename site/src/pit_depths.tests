@@ -1,6 +1,6 @@
 // Digs that are pasted as pit depths, from the dialog to the sheet.
 import test_tabs { BrowserTab, css, open_blank_tab }
-import ./driving { enter, open_file, open_job, rows_of, serious_points }
+import ./driving { drag_over, enter, open_file, open_job, rows_of, serious_points }
 import ./rules/drawn_jobs { in_service }
 
 with test_tabs
@@ -140,6 +140,46 @@ test "the dialog starts at the job's kind, which follows Undo and Redo" {
   expect starts_at(tab) == ["Pit depth"]
   for control in ["More", "Open the example", "Replace it"] { tab.click(control) }
   expect starts_at(tab) == ["Wall thickness"]
+}
+
+const at_8_mm = "3 mm | 63% | 7.39 MPa | Fails"
+
+test "the wall left moves with the nominal wall, in one Undo step" {
+  tab = assessed(depths())
+  enter(tab, "Nominal wall", "8")
+  expect figures(tab) == [at_8_mm]
+  tab.click("Undo")
+  expect figures(tab) == [as_pasted] and tab.value("Nominal wall") == "10"
+}
+
+test "in a job of wall thickness, the readings stay as the nominal wall changes" {
+  tab = assessed(thicknesses(), "Wall thickness")
+  enter(tab, "Nominal wall", "8")
+  expect figures(tab) == ["5 mm | 38% | 9.99 MPa | Fails"]
+}
+
+test "the nominal wall can come down to the deepest pit, and no further" {
+  tab = assessed(depths())
+  before = tab.stored(:local, "job")
+  enter(tab, "Nominal wall", "4.9")
+  expect tab.is_visible(
+    "Nominal wall: “4.9” wasn't used. Enter at least 5 mm, the depth of the deepest pit."
+  )
+  expect tab.value("Nominal wall") == "10" and tab.stored(:local, "job") == before
+  enter(tab, "Nominal wall", "5")
+  expect figures(tab) == ["0 mm | 100% | No figure | Fails"]
+}
+
+test "a correction is the wall left, and its depth is kept from then on" {
+  set_time_limit(120s)
+  tab = assessed(depths())
+  tab.click("Inspect")
+  drag_over(tab, [(10, 2)])
+  expect tab.is_visible("Enter the wall left, and not the depth.")
+  enter(tab, "500 to 550 mm at 6:00", "4")
+  expect figures(tab)[0].starts_with("4 mm | 60% |")
+  enter(tab, "Nominal wall", "12")
+  expect figures(tab) == ["6 mm | 50% | 14.07 MPa | Passes"]
 }
 
 // This is what the page wrote before it took pit depths.

@@ -2,7 +2,7 @@
 import json { Json }
 import ./grid { Cell, Grid }
 import ./groups
-import ./lengths { Unit }
+import ./lengths { Length, PositiveLength, Unit }
 import ./pipe { Pipe }
 import ./pressures { Factor, Pressure }
 import ./requirements
@@ -227,7 +227,7 @@ pub fn Job.next(self, pipe: Pipe, take grid: Grid, kind: ReadingKind) -> Job {
   }
 }
 
-pub fn Job.set_reading(edit self, cell: Cell, reading: lengths.Length?) {
+pub fn Job.set_reading(edit self, cell: Cell, reading: Length?) {
   require @grid.has(cell)
   claim identical(@marks, old @marks) and @pipe == old @pipe and @company == old @company
   claim @grid.rows == old @grid.rows and @grid.columns == old @grid.columns
@@ -240,4 +240,49 @@ pub fn Job.set_reading(edit self, cell: Cell, reading: lengths.Length?) {
   var grid = @grid.value
   grid.readings[cell.row * grid.columns + cell.column] = reading
   @grid = Frozen.of(grid)
+}
+
+// Only a cell that was corrected to more than the nominal wall can outgrow the longest length.
+pub type WallRefusal = under_deepest_pit(depth: Int) | too_large
+
+// How far a reading is below the nominal wall.
+spec fn depth_at(cell: Cell, job: Job) -> Int? {
+  require job.grid.has(cell)
+
+  job.pipe.wall - (try job.grid.reading(cell))
+}
+
+// What the crew measured stays as it is. So if that was depths, the wall left moves.
+pub fn Job.set_wall(edit self, wall: PositiveLength) fails WallRefusal {
+  claim if fails { identical(self, old self) } else { @pipe == Pipe { ..old @pipe, wall } }
+  claim identical(self, Job { ..old self, pipe: @pipe, grid: @grid })
+  claim @grid.rows == old @grid.rows and @grid.columns == old @grid.columns
+  claim if @kind == :wall_thickness { succeeds and identical(@grid, old @grid) }
+  claim if @kind == :pit_depth {
+    every cell: Cell {
+      if @grid.has(cell) { depth_at(cell, self) == depth_at(cell, old self) }
+    }
+  }
+
+  claim if @kind == :pit_depth {
+    succeeds == (every reading in old @grid.readings {
+      if reading is some(left) { 0 <= wall - (old @pipe.wall - left) <= lengths.longest }
+    })
+  }
+
+  if @kind == :pit_depth {
+    growth = wall - @pipe.wall
+    if @grid.thinnest() is some(thinnest) and thinnest + growth < 0 {
+      fail WallRefusal.under_deepest_pit(@pipe.wall - thinnest)
+    }
+
+    if @grid.readings.any(reading => reading is some(left) and left + growth > lengths.longest) {
+      fail WallRefusal.too_large
+    }
+
+    readings = @grid.readings.map(reading => reading.map(left => Length(left + growth)))
+    @grid = Frozen.of(Grid { ..@grid.value, readings })
+  }
+
+  @pipe.wall = wall
 }

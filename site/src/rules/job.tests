@@ -63,3 +63,28 @@ test "a saved job doesn't read back with a yield that's meant for the other unit
   expect json.try_decode<Job>(saved) == drawn_jobs.one_bowl()
   expect json.try_decode<Job>(saved.replace("millimeters", "inches")) is none
 }
+
+fn of_depths(take job: Job) -> Job { Job { ..job, kind: :pit_depth } }
+
+test "a new wall keeps each depth, and the deepest limits it even if it's unpainted or doubtful" {
+  var job = of_depths(drawn("10 7c - 4{each("", "d", "w")} 11"))
+  expect job.set_wall(5999) fails WallRefusal.under_deepest_pit(6000)
+  job.set_wall(6000)
+  expect job.grid.readings == [6000, 3000, none, 0, 7000]
+}
+
+test "a new wall is refused if a corrected reading would outgrow the longest length" {
+  var job = of_depths(drawn("10 1000000"))
+  expect job.set_wall(10_001) fails WallRefusal.too_large
+}
+
+test "a slip in the wall is put right by entering the wall again" (
+  seed: u32,
+  wall: PositiveLength,
+) {
+  before = Job { ..random_job(seed), kind: each(ReadingKind.wall_thickness, ReadingKind.pit_depth) }
+  var job = copy before
+  job.set_wall(wall) catch _ { expect job == before }
+  job.set_wall(before.pipe.wall)
+  expect job == before
+}

@@ -16,7 +16,7 @@ pub live can_undo = @history.can_undo()
 pub live can_redo = @history.can_redo()
 pub live is_unreadable = @saved.is_unreadable
 
-pub fn change(make_change: fn(edit Job)) {
+pub fn change<E>(make_change: fn(edit Job) fails E) {
   var next = copy @dig
   make_change(edit next)
   if next == @dig { return }

@@ -3,7 +3,7 @@ import widgets/toasts
 import ../rules/assessment
 import ../rules/entries
 import ../rules/grid { Cell }
-import ../rules/lengths
+import ../rules/lengths { PositiveLength }
 import ../rules/pipe { clock }
 import ../rules/pressures
 import ../rules/spacing { Distance }
@@ -120,6 +120,16 @@ view SleeveFields() {
   </section>
 }
 
+fn enter_wall(wall: PositiveLength) {
+  unit = store.dig.pipe.unit
+  store.change(job => job.set_wall(wall)) catch refusal {
+    refuse("Nominal wall", lengths.write(wall), match refusal {
+      :under_deepest_pit(depth) => "at least {unit.show(depth)}, the depth of the deepest pit"
+      :too_large => "a wall that leaves no reading over {unit.show(lengths.longest)}"
+    })
+  }
+}
+
 view PipeFields() {
   pipe = store.dig.pipe
 
@@ -137,7 +147,7 @@ view PipeFields() {
       text={lengths.write(pipe.wall)}
       parse={entries.positive_length}
       wants={above_zero}
-      on.enter={store.change(job => job.pipe.wall = value)}
+      on.enter={enter_wall(value)}
     />
     <Field
       label="Column length"
@@ -168,9 +178,15 @@ view ReadingField(cell: Cell) {
       text={job.grid.reading(cell).map(it => lengths.write(it)) else ""}
       parse={entries.correction}
       wants="a thickness, or nothing if it's missing"
+      hint={if job.kind == :pit_depth { "Enter the wall left, and not the depth." } else { "" }}
       on.enter={store.change(it => it.set_reading(cell, value.reading))}
     />
   </section>
+}
+
+// Whatever ends an entry may take its field away too, so a refusal is shown apart from it.
+fn refuse(label: Str, typed: Str, wants: Str) {
+  toasts.show("{label}: “{typed}” wasn't used. Enter {wants}.", kind: :error, duration: 0s)
 }
 
 // An entry that can't be read is put back, so the field never shows a value that isn't in force.
@@ -183,10 +199,9 @@ view Field<T: Owned + Copy>(
   hint: Str = "",
   ...div,
 ) {
-  // Whatever ends an entry may take its field away too, so a refusal is shown apart from it.
   fn enter(typed: Str) {
     if parse(typed) is some(parsed) { return on.enter(parsed) }
-    toasts.show("{label}: “{typed}” wasn't used. Enter {wants}.", kind: :error, duration: 0s)
+    refuse(label, typed, wants)
   }
 
   <div ...>
