@@ -85,6 +85,18 @@ test "the largest grid goes from a paste to a sheet" {
   expect tab.count(css(".verdict")) == 200
 }
 
+test "the largest grid can be pasted as depths, and given another wall" {
+  set_time_limit(120s)
+  tab = open_tab("/")
+  tab.paste(css(".surface"), largest_grid().replace("5.5", "4").replace("9.4", "0"))
+  tab.click("Pit depth")
+  tab.click("Use these readings")
+  tab.click("Auto-paint")
+  enter(tab, "Nominal wall", "9")
+  tab.click("Review sheet")
+  expect tab.texts(css(".totals dd")) == ["200", "0 of 0", "0", "5 mm"]
+}
+
 test "a group that's 1,000 columns long is assessed, and can be painted on" {
   set_time_limit(120s)
   sound = "9.5 ".repeat(1000) + "\n"

@@ -182,6 +182,49 @@ test "a correction is the wall left, and its depth is kept from then on" {
   expect figures(tab) == ["6 mm | 50% | 14.07 MPa | Passes"]
 }
 
+const unmeasured = "The wall thickness wasn't measured, since the readings are pit depths. Check it at each sleeve's ends before welding."
+
+fn has_the_point(tab: BrowserTab) -> Bool { tab.texts(css(".points span")).has(unmeasured) }
+
+test "only the sheet for depths names them, and says that the thickness wasn't measured" {
+  is_depths = each(true, false)
+  tab = if is_depths { assessed(depths()) } else { assessed(thicknesses(), "Wall thickness") }
+  tab.click("Sleeve G1")
+  tab.click("Review sheet")
+  expect tab.texts(css(".basis dd")).has("Pit depths, taken from the nominal wall") == is_depths
+  expect has_the_point(tab) == is_depths and serious_points(tab) == []
+}
+
+test "a job of depths is still one after a reload, or from its file" {
+  set_time_limit(120s)
+  tab = assessed(depths())
+  tab.click("Save job")
+  saved = tab.downloads()[0].text()
+  tab.reload()
+  for opened in [tab, open_file(saved)] {
+    expect has_the_point(opened) and starts_at(opened) == ["Pit depth"]
+    enter(opened, "Nominal wall", "8")
+    expect figures(opened) == [at_8_mm]
+  }
+}
+
+test "new readings for the same dig may be of the other kind" {
+  was_depths = each(true, false)
+  tab = if was_depths { assessed(depths()) } else { assessed(thicknesses(), "Wall thickness") }
+  before = rows_of(tab, ".groups")
+  if was_depths {
+    offer(tab, thicknesses(), "Wall thickness")
+  } else {
+    offer(tab, depths(), "Pit depth")
+  }
+
+  tab.click("It's the same dig, so keep the paint")
+  tab.click("Use these readings")
+  expect rows_of(tab, ".groups") == before and has_the_point(tab) != was_depths
+  tab.click("Undo")
+  expect rows_of(tab, ".groups") == before and has_the_point(tab) == was_depths
+}
+
 // This is what the page wrote before it took pit depths.
 fn earlier_save() -> Text {
   readings = "{"10000,".repeat(88)}8500,6000,5000,6000,8500{",10000".repeat(67)}"
@@ -202,5 +245,6 @@ test "a job that was saved earlier opens as wall thickness, with its answers as 
   kept.visit("/")
   for tab in [kept, open_file(earlier_save())] {
     expect figures(tab) == [as_pasted] and starts_at(tab) == ["Wall thickness"]
+    expect not has_the_point(tab)
   }
 }

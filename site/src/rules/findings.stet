@@ -172,6 +172,12 @@ fn grid_remarks(job: Job, found: Assessment) -> List<Text> {
   welded = job.welded_cells()
   thick = cells.count(cell => is_implausible(cell, job) and not welded.has(cell))
   var remarks = List<Text>()
+  if job.kind == :pit_depth {
+    remarks.push(
+      "The wall thickness wasn't measured, since the readings are pit depths. Check it at each sleeve's ends before welding."
+    )
+  }
+
   if wording.mismatch(job.grid.value, job.pipe) is some(remark) { remarks.push(remark) }
   if thin.min() is some(thinnest) {
     remarks.push(

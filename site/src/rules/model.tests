@@ -6,6 +6,7 @@ import ./findings { Finding, review }
 import ./grid { Cell, Grid }
 import ./job { Job }
 import ./lengths { Span }
+import ./pasting
 import ./planner { Shortfall }
 import ./profiles { Measure }
 import ./random_jobs { random_job }
@@ -475,6 +476,28 @@ test "a group has a point for its verdict just if it doesn't pass and has no sle
       .map(it => it.split_text(". ").list().size - 1)
     expect said == if is_covered or reasons == 0 { List<Int>() } else { [reasons] }
   }
+}
+
+test "depths give the answers of the wall readings that they stand for, and one more point" (
+  seed: u32,
+) {
+  var by_wall = random_job(seed)
+
+  // No depth stands for a reading that's over the nominal wall.
+  by_wall.pipe.wall =
+    max(by_wall.pipe.wall, by_wall.grid.readings.filter_map(it => it).max() else return)
+  depths = by_wall.grid.readings.map(
+    reading => reading.map(it => lengths.write(by_wall.pipe.wall - it)) else "-"
+  )
+  text = depths.chunks(by_wall.grid.columns).list().map(line => line.join(" ")).join("\n")
+  grid = pasting.read(text, meaning: :depth(by_wall.pipe.wall))
+  by_depth = Job { ..by_wall, grid: Frozen.of(grid), kind: :pit_depth }
+  expect assess(by_depth) == assess(by_wall)
+
+  points = review(by_depth, assess(by_depth))
+  added = points.filter(it => it.text.contains("wasn't measured"))
+  expect added.map(it => it.is_serious) == [false]
+  expect points.filter(it => not added.has(it)) == review(by_wall, assess(by_wall))
 }
 
 // Without this, a change to `random_job` could leave the tests above with nothing to try.

@@ -13,6 +13,10 @@ pub view Help(on.close) {
         "Paste the readings, set your company's rules, and paint the welds, the corrosion and any readings that you doubt. Then tick the groups to sleeve, and print the review sheet."
       </p>
       <p>
+        <strong>"Pit depths. "</strong>
+        "If the crew used a pit gauge, paste its sheet as Pit depth. Write 0 where there's no pit, since an empty cell is a missing reading. The page then shows the wall left, which is the nominal wall less the depth. Changing the nominal wall keeps every depth."
+      </p>
+      <p>
         <strong>"Weld or Long seam? "</strong>
         "Use Weld for a girth weld, or any other that a sleeve must not end on. Use Long seam for the pipe's own lengthwise seam, which an end may cross, even where it couldn't be read. A thin or doubtful reading on it still bars an end. Long seam that goes all the way round counts as Weld."
       </p>

@@ -119,6 +119,9 @@ view Basis() {
   <dl class="basis">
     <Fact name="Pipe">"{unit.show(pipe.diameter)} diameter, {unit.show(pipe.wall)} wall"</Fact>
     <Fact name="Readings">{wording.grid_size(job.grid.value)}</Fact>
+    if job.kind == :pit_depth {
+      <Fact name="The readings are">"Pit depths, taken from the nominal wall"</Fact>
+    }
     <Fact name="Grid">
       "{unit.show_span(pipe.span(0, job.grid.columns - 1))}, in {unit.show(pipe.pitch)} columns"
     </Fact>
