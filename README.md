@@ -86,6 +86,25 @@ It's also proved that the wording of an inexact thickness or loss has its ≤ or
 the warnings about them in a group, near one, under a sleeve's end or elsewhere on the grid. The
 counts and the warnings about missing readings are compared with the model.
 
+### Pit depths
+
+A depth becomes the wall left as it's pasted, and that's what the job keeps. So all that's proved of
+the groups, figures and sleeves holds for both kinds of job.
+
+**Proved** of the functions that take one pasted depth, and that change the nominal wall:
+- The wall left and the depth add up to the nominal wall. A value is refused just if it's neither a
+  missing reading nor a depth from 0 to the wall. A missing one stays missing.
+- In a job of depths, a new wall changes no cell's depth, and fills in no missing reading. It's refused
+  just if it's less than a pit's depth, or would take a reading over 1,000,000, the page's limit for
+  any length. A wall that's refused changes nothing.
+- In a job of wall thickness, a new wall is never refused for its readings, and changes none of them.
+- In either kind, it changes no paint and no other setting.
+
+**Only tested:** reading a depth's digits, which values count as missing, and the line and place in a
+refusal. Random grids check that depths give the same grid as the wall readings that they stand for,
+and random jobs that they then give the same groups, figures, verdicts and sleeves, with one more
+point. Keeping the job's kind, Undo and the sheet's words are tested by example.
+
 ### Safe pressures and verdicts
 
 **Proved** of each group, once the job has a yield strength and an operating pressure:
