@@ -43,14 +43,17 @@ page warns before it replaces your job. A browser that crashes can lose the last
 
 ## The rules, and how they're checked
 
-The page reports what `assess` returns, and most of the proofs are about that. They start at a job's
-readings, paint and settings, and stop at its groups, figures and sleeves. They're written in the
-terms of rules/requirements.stet, which the code doesn't call. They cover calls that return, so it's
-only tested that no job causes a panic. They look up a cell's reading by the same function as the
-code, so that's only tested too. "The model" below is rules/model.tests, a slow version that shares
-no merging, measuring or planning with the code, and is compared with it on random jobs. It takes
-each group's box from the code, and checks that turning the pipe changes no profile. It works out
-safe pressures from the code's profiles, in floats.
+Most of the proofs start at a job's readings, paint and settings, and stop at its groups, figures and
+sleeves. They're claims about `assess`, in the terms of rules/requirements.stet, which the code doesn't
+call. All the rules below share these limits:
+- Only painted corrosion makes a group. Thin wall that isn't painted gets no safe pressure or sleeve of
+  its own.
+- It's only tested that the pasted text and the typed settings are read correctly, that each cell's
+  reading is looked up in the right place, and that no job causes a panic.
+
+"The model" below is rules/model.tests, a slow version that's compared with the code on random jobs. It
+does its own merging, measuring and planning. It takes each group's box from the code, and checks that
+turning the pipe changes no profile. It works out safe pressures from the code's profiles, in floats.
 
 ### Merging
 
@@ -74,59 +77,65 @@ with ≤ or ≥, and a column with no trusted reading is a break in the profile.
 isn't relied on, but it's still reported if it's the thinnest.
 
 **Proved** of each group's Thinnest figure, and of each column of its profile:
-- The cells behind it are those of the smallest box that holds the group, or of that column of it.
-  That box has the wall between any two of its cells that are within the distance around the pipe.
+- It comes from all the cells in the group's box, or in that column of the box. The box is the smallest
+  that holds the group, and the wall between any two of its cells that are close enough around the pipe
+  to merge.
 - It's the thinnest trusted reading that was really taken there, and is unknown if there's none.
 - It's called exact if every one of those cells has a reading that isn't doubted, and only then.
 - A doubtful reading is given beside it if that's thinner than all the trusted ones, and only then.
 
 It's also proved that the wording of an inexact thickness or loss has its ≤ or ≥, or is "Unknown".
 
-**Only tested:** reading the pasted text, how many readings are said to be missing or doubtful, and
-the warnings about them in a group, near one, under a sleeve's end or elsewhere on the grid. The
-counts and the warnings about missing readings are compared with the model.
+**Only tested:** how many readings are said to be missing or doubtful, and the warnings about them in
+a group, near one, under a sleeve's end or elsewhere on the grid. The counts and the warnings about
+missing readings are compared with the model.
 
 ### Pit depths
 
 A depth becomes the wall left as it's pasted, and that's what the job keeps. So all that's proved of
-the groups, figures and sleeves holds for both kinds of job.
+the groups, figures and sleeves holds for both kinds of job. But with depths, it all takes the nominal
+wall on trust. A 0 counts as a trusted reading of the full wall, even under a sleeve's end.
 
 **Proved** of the functions that take one pasted depth, and that change the nominal wall:
-- The wall left and the depth add up to the nominal wall. A value is refused just if it's neither a
-  missing reading nor a depth from 0 to the wall. A missing one stays missing.
+- The wall left and the depth add up to the nominal wall. Every depth from 0 to the wall is accepted, a
+  missing reading stays missing, and anything else is refused.
 - In a job of depths, a new wall changes no cell's depth, and fills in no missing reading. It's refused
   just if it's less than a pit's depth, or would take a reading over 1,000,000, the page's limit for
   any length. A wall that's refused changes nothing.
 - In a job of wall thickness, a new wall is never refused for its readings, and changes none of them.
 - In either kind, it changes no paint and no other setting.
 
-**Only tested:** reading a depth's digits, which values count as missing, and the line and place in a
-refusal. Random grids check that depths give the same grid as the wall readings that they stand for,
-and random jobs that they then give the same groups, figures, verdicts and sleeves, with one more
-point. Keeping the job's kind, Undo and the sheet's words are tested by example.
+**Only tested:** that depths give the same grid, groups, figures, verdicts and sleeves as the wall
+readings that they stand for, which is tried on random jobs. Which values count as missing, the line
+and place in a refusal, keeping the job's kind, Undo and the sheet's words are tested by example.
 
 ### Safe pressures and verdicts
 
 **Proved** of each group, once the job has a yield strength and an operating pressure:
-- Its safe pressure is no higher than any of its runs allows, and the run that's marked wouldn't allow
-  one step more. The claim has the formula in whole numbers, with the fractions cleared and both sides
-  squared (`allows`, in rules/effective_area.stet). That this is the same formula is only tested.
+- Its safe pressure is that of its weakest run, rounded down, and the run that's marked gives that
+  figure. A run is a stretch of its profile that has a trusted reading in every column.
 - It has no figure if it has no run or a trusted loss that shows as 80% or more, and only then.
 - It Fails if it has that loss or its figure is below the operating pressure, and only then. It Passes
   if it doesn't fail and has no doubt, and only then.
-- It has the doubts about its box, the grid's ends, a weld and a long seam just when they apply.
-- If it has no doubt about merging, it would still be a group of its own were every missing or doubtful
-  cell painted as corrosion, and any one thin cell too. A missing reading on a long seam goes with
-  the thin ones, so this covers one of those at a time, unless they're painted Doubtful.
-- So if it Passes, every cell in its box has a trusted reading, and none of that wall could join it.
+- It has a doubt if its box has a missing or doubtful reading, if it's in the grid's first or last
+  column, or if it touches a weld or a long seam. None of those doubts is raised otherwise.
+- If it Passes, every cell in its box has a trusted reading. Nothing would join it if all the missing
+  and doubtful cells were painted as corrosion, along with any one thin cell. Here an unread cell on a
+  long seam counts as a thin one, unless it's painted Doubtful.
 
-It's also proved that a total is the lowest figure of the groups that it's given, and has its ≤,
-Unknown or None just when it should. The button picks just the unticked groups that don't pass.
+**So a pass has limits.** Several unpainted thin cells, or several unread seam cells, could together
+join a group that passes, and make it fail. So could corrosion just past the grid.
 
-**Only tested,** against the model: that the doubt about merging isn't raised needlessly, which of
-several runs is marked, and the serious point. Random jobs also check that the three settings change
-no group, profile or sleeve, and that a group that passes keeps its figure when the unknown wall is
-filled in. Which groups go into each total, and how a figure is written, are tested by example.
+It's also proved that a total is the lowest figure of the groups that go into it, and has ≤ if one of
+them has a doubt. It's Unknown if one has no figure, and None if there are none, whatever is left
+unpainted. "Tick all that don't pass" picks just the unticked groups that don't.
+
+**Only tested,** against the model: that the formula in the proofs (`allows`, in
+rules/effective_area.stet) is the effective-area method's, that the doubt about merging isn't raised
+needlessly, which of several runs is marked, and the serious point. Random jobs also check that the
+yield, the operating pressure and the factor change no group, profile or sleeve, and that a group that
+passes keeps its figure when the unknown wall is filled in. Which groups go into each total, its ≤ for
+unsound wall, and how a figure is written are tested by example.
 
 ### Sleeves
 
@@ -134,7 +143,8 @@ filled in. Which groups go into each total, and how a figure is written, are tes
 - If a group is reported as covered, its sleeve runs at least the margin past each of its cells.
   Every other group, ticked or not, is at least the margin from every sleeve.
 - Both ends of every sleeve are on the grid, and at least the weld clearance from each of these: the
-  grid's ends, Weld paint, a column that's all Long seam, a blank column and an unsound cell.
+  grid's ends, Weld paint, a column that's all Long seam, a blank column and an unsound cell. That's a
+  cell that's thin, doubtful, or missing off a long seam, and isn't painted as corrosion.
 - So all the wall that's nearer than that to an end has a trusted reading that isn't thin, unless
   it's painted as corrosion, or is a long seam with no reading.
 - Every sleeve is a stock length, and they're at least the weld clearance apart.
@@ -142,8 +152,8 @@ filled in. Which groups go into each total, and how a figure is written, are tes
   they are.
 - A ticked group with no sleeve is reported as not covered. The reason is that it's crowded out if a
   stock sleeve could cover it alone, and only then.
-- A length that a reason asks for covers the group, and its ends keep those margins and clearances.
-  That leaves out the room for other sleeves.
+- If the reason asks for a sleeve of a special length, that would cover the group, and its ends would
+  keep those margins and clearances. It might not leave room for the other sleeves.
 - The stretches to measure again take in every column that has an unsound cell, and no other pipe.
 
 **Only tested,** against the model: that the layout then has the least steel and the fewest sleeves,
@@ -156,15 +166,15 @@ long seam. The clock positions in them, and centering a sleeve, are tested by ex
 ### Painting
 
 **Proved** of the functions that change a job:
-- Painting or erasing changes just the given cells, in just that kind of paint. So tidying a patch
-  can't take a weld away.
+- Painting or erasing one kind of paint changes it in just the given cells, and changes no other kind.
+  So tidying a patch can't take a weld away.
 - Auto-paint picks just the unpainted readings that are thin, or are missing and not on a weld or
   a long seam.
 - Ticking or unticking changes just the given cells' ticks, and painting changes none.
-- Correcting a reading changes no other, and no paint or setting.
+- Correcting a reading changes no other, and no paint, dimension or company rule.
 
-**Only tested:** which cells a stroke or a tick takes, that erasing keeps a group's tick, and reading
-the typed settings.
+**Only tested:** which cells a stroke or a tick takes, that erasing keeps a group's tick and changes no
+reading or setting, and that a correction keeps the yield, the operating pressure and the job's kind.
 
 ### The page
 
