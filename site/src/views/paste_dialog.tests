@@ -1,6 +1,6 @@
-import test_tabs { css }
+import test_tabs { BrowserTab, css }
 import ../driving { open_job, rows_of, three_groups }
-import ../rules/drawn_jobs { drawn }
+import ../rules/drawn_jobs { drawn, in_service }
 
 with test_tabs
 
@@ -55,4 +55,48 @@ test "a file of the same size can keep the paint, but one of another size can't"
   tab.click("Use these readings")
   captions: List<Text> = if is_resized { [] } else { ["G1 Thinnest: 4 mm · Loss: 60%"] }
   expect tab.texts(css("figcaption")) == captions
+}
+
+fn preview(tab: BrowserTab) -> List<Text> { tab.texts(css(".preview p")) }
+
+// One column of 40 lines, with this on the first six, and a pit from the 17th.
+fn one_column(unread: Str) -> Text {
+  "{unread}\n".repeat(6) + "10\n".repeat(10) + "8.5\n6\n5\n6\n8.5\n" + "10\n".repeat(19)
+}
+
+test "blanks at the top of a single column are refused, whether it's pasted or from a file" {
+  (heading, line) = each(("", 1), ("Wall\n", 2))
+  text = "{heading}{one_column("")}"
+  tab = open_job(in_service([]))
+  if each(false, true) {
+    tab.click("Paste readings")
+    tab.add_file("column.csv", "text/csv", text.replace("\n", "\r\n").bytes)
+    tab.drop_files(css(".drop-zone"), ["column.csv"])
+  } else {
+    tab.paste(css(".surface"), text)
+  }
+
+  tab.click("My lines run around the pipe")
+  if heading != "" { tab.click("Skip a heading line") }
+  expect preview(tab)
+    == ["Line {line} is blank. Write - if it's a missing reading, or else delete the line."]
+  expect tab.is_disabled("Use these readings")
+}
+
+test "dashes keep a single column's places, and blank lines after it are ignored" {
+  tab = open_job(in_service([]))
+  tab.paste(css(".surface"), "{one_column("-")}\n\n")
+  tab.click("My lines run around the pipe")
+  expect preview(tab) == ["40 along × 1 around, 6 missing"]
+  tab.click("Use these readings")
+  tab.click("Auto-paint")
+  expect tab.texts(css(".groups tbody tr > :nth-child(2)")) == ["0 to 300 mm", "800 to 1050 mm"]
+}
+
+test "blank lines around a wider table are ignored" {
+  sound = "{"10\t".repeat(39)}10\n"
+  pitted = "{"10\t".repeat(8)}8.5\t6\t5\t6\t8.5{"\t10".repeat(27)}\n"
+  tab = open_job(in_service([]))
+  tab.paste(css(".surface"), "\n\n{sound}{sound}{pitted}{sound}\n\n")
+  expect preview(tab) == ["40 along × 4 around, 0 missing"]
 }
