@@ -70,6 +70,39 @@ test "every reading lands in its own cell, and a missing one stays missing" (
   }
 }
 
+type Line = blank | spaces | dash | value(Length)
+
+fn Line.written(self) -> Text {
+  match self {
+    :blank => ""
+    :spaces => "  "
+    :dash => "-"
+    :value(length) => lengths.write(length)
+  }
+}
+
+// A heading can bring a separator with it, and can itself be a blank cell.
+test "a single column has each reading at its own line's place, or is refused for a blank" (
+  above: List<Line>,
+  last: Length,
+) {
+  heading: List<Text> = each([], ["Wall"], ["Wall, mm"], [""], ["", "Wall"])
+  (ending, is_turned) = each(("\n", false), ("\r\n", true), ("\r", true))
+  cells = above + [Line.value(last)]
+  lines = heading + cells.map(cell => cell.written())
+  text = lines.join(ending) + ending.repeat(each(0, 3))
+  arrangement = Arrangement { has_heading: not heading.is_empty(), is_turned }
+  found = read(text, arrangement) catch error {
+    blank = lines.find_where(line => line.is_blank()) else panic("it has no blank line")
+    expect error.explain().starts_with("Line {blank + 1} is blank.")
+    return
+  }
+
+  expect (if is_turned { found.rows } else { found.columns }) == 1
+  expect found.readings == cells.map(cell => if cell is :value(length) { length } else { none })
+  expect not lines.any(line => line.is_blank())
+}
+
 test "a printed table is read cell for cell, or refused if it has blanks" (seed: u32) {
   grid = random_job(seed).grid.value
   (missing, ending) = (each("-", ""), each("\n", "\r\n", "\r"))
