@@ -26,8 +26,8 @@ The first visit opens a made-up dig, which has one patch left for you to paint.
 
 1. **Paste readings** from a spreadsheet or a CSV file, in millimeters or inches. Each line runs
    downstream, and the lines go clockwise from 12:00. Write `-` for a missing reading. It can be
-   blank, unless the values are separated only by spaces. Say whether the values are Wall thickness
-   or Pit depth. For depths, write 0 where there's no pit.
+   blank, unless the values are in a single column or separated only by spaces. Say whether the
+   values are Wall thickness or Pit depth. For depths, write 0 where there's no pit.
 2. **Enter your company's rules** beside the map. An interaction distance is a length, or a multiple
    of the wall such as `6t`. The starting values aren't taken from any standard. For safe pressures,
    enter the yield strength and the operating pressure too.
@@ -49,7 +49,8 @@ call. All the rules below share these limits:
 - Only painted corrosion makes a group. Thin wall that isn't painted gets no safe pressure or sleeve of
   its own.
 - It's only tested that the pasted text and the typed settings are read correctly, that each cell's
-  reading is looked up in the right place, and that no job causes a panic.
+  reading is looked up in the right place, and that no job causes a panic. Random single columns check
+  that each reading is put at the place that its line gives it.
 
 "The model" below is rules/model.tests, a slow version that's compared with the code on random jobs. It
 does its own merging, measuring and planning. It takes each group's box from the code, and checks that
@@ -204,6 +205,10 @@ group that's 1,000 columns long.
 - **The threshold is exact.** A loss of 9.5% isn't thin at 10%, though it's shown as 10%.
 - **Pasting has a limit:** a lone column of values like "9,5" is read as two, of 9 and 5. Write those
   with a decimal point.
+- **A single column can't have a blank line above its last value,** whether it's pasted or from a
+  file. The refusal names the first, and says to write `-`. Blank lines after the last value, or
+  around a wider table, are ignored. So a column that ends in blank cells comes out short: check the
+  size in the preview.
 - **The yield strength** is 160 to 490 MPa, or 23,000 to 71,000 psi in an inch job, and the operating
   pressure is above 0. Both start blank in a new dig or an older job, and while either is, nothing is
   assessed. The safety factor is a company rule, from 1 to 5, and starts at 1.39.
@@ -247,6 +252,8 @@ group that's 1,000 columns long.
   and 40,000 readings. A line with too few values is refused, and not padded. So is a table that's
   lined up with spaces, if one gap is wide enough to be a blank. A blank at either end of each of its
   lines can't be seen, so check the size in the preview.
+- In a single column, a blank line above a skipped heading is refused too, since it could be the
+  heading's own cell. A column with a label on each line counts as a wider table.
 - A thickness of 0 is a hole, and not a missing reading. Past the third decimal, a thickness is rounded
   down and a depth up, so neither adds wall. A loss is rounded up to a whole percent.
 - The deepest pit, which limits the nominal wall, may be unpainted or doubtful. In a job of depths, a

@@ -22,6 +22,7 @@ pub type PasteError =
   | empty
   | too_large
   | bad_quotes(line: Int)
+  | blank_line(line: Int)
   | wide_gap(line: Int)
   | uneven(line: Int, found: Int, expected: Int)
   | unreadable(line: Int, position: Int, value: Text)
@@ -33,6 +34,8 @@ pub fn PasteError.explain(self) -> Text {
     :empty => "There are no readings here yet."
     :too_large => "A grid can have up to {grid.max_rows} readings around, {grid.max_columns.with_commas()} along and {grid.max_cells.with_commas()} in all."
     :bad_quotes(line) => "Line {line} has a stray quotation mark."
+    :blank_line(line) =>
+      "Line {line} is blank. Write - if it's a missing reading, or else delete the line."
     :wide_gap(line) =>
       "Line {line} has a gap that could be a blank. Write - for each missing reading."
     :uneven(line, found, expected) => "Line {line} has {found.with_noun("value", "values")}, but the first has {expected}. Write - for each missing reading."
@@ -69,6 +72,13 @@ fn read_lines(text: Str, arrangement: Arrangement, meaning: Meaning) -> List<Lis
   last = lines.find_last_where(line => has_values(line)) else fail PasteError.empty
   start = if arrangement.has_heading { first + 1 } else { first }
   separator = separator_of(text)
+
+  // In a single column, nothing tells a blank cell from a line that's only there for spacing.
+  if lines[..last].find_where(line => not has_values(line)) is some(at)
+      and is_single_column(lines[start..last + 1], separator) {
+    fail PasteError.blank_line(at + 1)
+  }
+
   var found = List<List<Length?>>()
   for index in start..=last {
     values = split(lines[index], separator) else fail PasteError.bad_quotes(index + 1)
@@ -89,6 +99,10 @@ fn read_lines(text: Str, arrangement: Arrangement, meaning: Meaning) -> List<Lis
 }
 
 fn has_values(line: Str) -> Bool { line.has('\t') or not line.is_blank() }
+
+fn is_single_column(lines: [Str], separator: csv.Separator?) -> Bool {
+  lines.all(line => split(line, separator) is some(values) and values.size <= 1)
+}
 
 // The comma comes last, because beside either of the others it's a decimal mark.
 fn separator_of(text: Str) -> csv.Separator? {

@@ -37,6 +37,10 @@ expect read("9,9\n\n9,9") fails PasteError.uneven(2, 0, 2)
 expect read("\n9 9\n9 -3") fails PasteError.unreadable(3, 2, "-3")
 expect read("9,5 9,4") fails PasteError.unreadable(1, 2, "5 9")
 expect read("9,\"9") fails PasteError.bad_quotes(1)
+expect read("\n\"9,5\"\n8") fails PasteError.blank_line(1)
+
+// A label makes the table wider, and would be there even if its reading were blank.
+expect read("\nA,\nB,9", Arrangement { has_labels: true }).readings == [none, 9000]
 
 test "a blank in a printed table doesn't pull the next reading into its place" {
   expect read("9.5 9.5     4.0 9.5\n9.5     9.5 4.1 9.5") fails PasteError.wide_gap(1)

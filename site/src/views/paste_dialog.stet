@@ -91,7 +91,7 @@ pub view PasteDialog(pasted: Str, on.close) {
     <form on.submit={submit()}>
       <h2>"New readings"</h2>
       <p class="muted">
-        "Each line runs downstream. The first starts at 12:00, and the rest go evenly all the way round, clockwise as you look downstream. Write - for a missing reading. In a spreadsheet or a CSV file, it can be blank."
+        "Each line runs downstream. The first starts at 12:00, and the rest go evenly all the way round, clockwise as you look downstream. Write - for a missing reading. In a spreadsheet or a CSV file with more than one column, it can be blank."
       </p>
       <fieldset class="row">
         <legend>"The values are"</legend>
