@@ -1,6 +1,6 @@
 import test_tabs { css, role }
 import ../driving { drag_over, enter, open_job, rows_of, three_groups }
-import ../rules/drawn_jobs { drawn }
+import ../rules/drawn_jobs { drawn, one_bowl }
 
 with test_tabs
 
@@ -105,4 +105,18 @@ test "the threshold decides what auto-paint takes" {
   enter(tab, "Loss that counts as thin, %", "30")
   tab.click("Auto-paint")
   expect tab.is_visible("Painted as corrosion: 2 thin and 0 missing.")
+}
+
+test "Ctrl+Z in one setting leaves another as it was entered" {
+  tab = open_job(one_bowl())
+  enter(tab, "Operating pressure", "12")
+  tab.click("Corrosion")
+  tab.click("Fine brush")
+  drag_over(tab, [(25, 0), (27, 0)])
+  tab.click("Margin")
+  tab.press("ctrl+z")
+  expect tab.value("Operating pressure") == "12"
+  tab.click(role(:tab, "Review sheet"))
+  expect tab.texts(css(".basis dd"))[10] == "12 MPa"
+  expect rows_of(tab, ".groups")[0].contains("| 10.98 MPa | Fails |")
 }
