@@ -181,7 +181,8 @@ reading or setting, and that a correction keeps the yield, the operating pressur
 
 Nothing about what's drawn is proved. Page tests read back the map, the tables, the profiles, the
 sheet and the downloads, and try interrupted strokes, bad entries, two tabs, the largest grid and a
-group that's 1,000 columns long.
+group that's 1,000 columns long. Random steps check that the keys for undo and redo leave four of the
+settings showing the values in force.
 
 ## What the owner has settled
 
@@ -209,6 +210,8 @@ group that's 1,000 columns long.
   file. The refusal names the first, and says to write `-`. Blank lines after the last value, or
   around a wider table, are ignored. So a column that ends in blank cells comes out short: check the
   size in the preview.
+- **The keys for undo and redo never reach an older entry in another field.** Except while it's being
+  typed in, a field shows the value that the verdicts were worked out from.
 - **The yield strength** is 160 to 490 MPa, or 23,000 to 71,000 psi in an inch job, and the operating
   pressure is above 0. Both start blank in a new dig or an older job, and while either is, nothing is
   assessed. The safety factor is a company rule, from 1 to 5, and starts at 1.39.
@@ -265,6 +268,8 @@ group that's 1,000 columns long.
   bars every end until it's erased.
 - A group stays ticked as it grows or merges, and so does all that's left of it after erasing. If a
   shorter distance splits it, a part that had joined since it was ticked is unticked again.
+- With the cursor in a field, the keys for undo and redo do nothing, and nor does the browser's own
+  Undo anywhere. Leave the field, or use the page's Undo button.
 - A job has one unit. A new dig keeps the company's rules, unless it's in the other unit. That goes for
   the safety factor too. New readings for the same dig keep the yield and the operating pressure.
 - A cell would merge with a group even if it first joins another, which then reaches that one.

@@ -29,11 +29,19 @@ fn end_entries_on_leaving() {
   window.on_pagehide(_ => end_entry())
 }
 
+// The browser has one history for all the fields, so its own undo could change any of them, and
+// would leave the job as it was.
+fn block_browser_undo() {
+  window.on_beforeinput(event => {
+    if event.input_type is "historyUndo" | "historyRedo" { event.prevent_default() }
+  })
+}
+
 view Page() {
   var listener = shortcuts.Listener()
 
   <div
-    on.mount={end_entries_on_leaving()}
+    on.mount={end_entries_on_leaving(); block_browser_undo()}
     on.keydown={if @listener.press(event, commands.all) is some(chosen) { commands.run(chosen) }}
     on.paste={take_paste(event)}
   >
