@@ -78,6 +78,30 @@ test "thin wall in reach is a doubt for the group, and further off only for the 
   expect ratings(tab) == [rating] and totals(tab) == ["≤ 10.98 MPa", "≤ 10.98 MPa"]
 }
 
+// One painted pit, with an unpainted bar three rows above it. This goes down from the bar's far
+// end.
+fn pit_under_a_bar(hook: Text) -> Job {
+  down = List.filled_by(3, step => (14, 4 + step, hook))
+  in_service([(10, 6, Text("5c")), (10, 3, "3 ".repeat(5))] + down, rows: 12)
+}
+
+test "a group is unproven beside thin cells that would join it only together" {
+  tab = open_job(pit_under_a_bar("3"))
+  expect ratings(tab) == ["≤ 13.36 MPa Unproven"]
+  expect serious_points(tab)[0]
+    == "It's unproven, and no sleeve covers it. Thin, missing or doubtful wall would merge with it if painted as corrosion."
+  tab.click("Auto-paint")
+  expect ratings(tab) == ["5.93 MPa Fails"] and rows_of(tab, ".groups")[0].contains("500 to 750 mm")
+}
+
+test "it passes if they wouldn't join it, before and after Auto-paint" {
+  tab = open_job(pit_under_a_bar("10"))
+  expect ratings(tab) == ["13.36 MPa Passes"]
+  tab.click("Auto-paint")
+  expect ratings(tab) == ["5.93 MPa Fails", "13.36 MPa Passes"]
+  expect rows_of(tab, ".groups")[1].contains("500 to 550 mm")
+}
+
 test "a group at either end of the grid is unproven" {
   expect ratings(open_job(in_service([(each(0, 35), 2, bowl)]))) == ["≤ 10.98 MPa Unproven"]
 }

@@ -44,10 +44,10 @@ pub fn one_pit(changes: [(Int, Int, Text)] = [], pit_column: Int = 10) -> Job {
   job
 }
 
-// A 400 mm pipe from 0 to 2000 mm in four rows, with a yield of 359 MPa, that runs at 10 MPa. Each
-// line is a column, a row and the words to draw downstream from there.
-pub fn in_service(lines: [(Int, Int, Text)]) -> Job {
-  var words = List.filled(4, List.filled(40, Text("10")))
+// A 400 mm pipe from 0 to 2000 mm, with a yield of 359 MPa, that runs at 10 MPa. Each line is a
+// column, a row and the words to draw downstream from there.
+pub fn in_service(lines: [(Int, Int, Text)], rows: Size = 4) -> Job {
+  var words = List.filled(rows, List.filled(40, Text("10")))
   for (first, row, line) in lines {
     for step, word in line.words().list() { words[row][first + step] = word }
   }
