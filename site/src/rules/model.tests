@@ -9,7 +9,7 @@ import ./lengths { Span }
 import ./pasting
 import ./planner { Shortfall }
 import ./profiles { Measure }
-import ./random_jobs { random_job }
+import ./random_jobs { partly_painted, random_job }
 import ./spacing { Distance }
 import ./verdicts { Verdict }
 
@@ -416,14 +416,15 @@ test "each safe pressure is the lowest of all the runs', and is set by the first
   }
 }
 
-// Paints each suspect cell in turn, along with all the unknown wall, and merges from the start.
+// Paints all the unsound cells and merges from the start. Then it tries each unread seam cell on
+// top.
 fn model_growing(job: Job) -> List<Cell> {
-  missing = cells_where(job, (_, reading) => reading is none)
-  unknown = missing.filter(cell => not job.marks.long_seam.has(cell)) + job.marks.doubtful.keys()
+  unread_seam =
+    cells_where(job, (cell, reading) => reading is none and job.marks.long_seam.has(cell))
   var base = copy job
-  base.marks.corrosion.extend(unknown)
+  base.marks.corrosion.extend(model_unsound(job))
   sets = model_groups(base)
-  suspects = (thin_cells(job) + missing + unknown).filter(cell => not job.marks.corrosion.has(cell))
+  suspects = (model_unsound(job) + unread_seam).filter(cell => not job.marks.corrosion.has(cell))
   suspects.flat_map(cell => merge_all(sets + [[cell]], job).filter(set => set.has(cell))[0])
 }
 
@@ -435,7 +436,7 @@ fn is_beside(cells: [Cell], paint: Set<Cell>, job: Job) -> Bool {
 }
 
 test "each group's doubts and verdict are the model's" (seed: u32) {
-  job = random_job(seed)
+  job = if each(false, true) { random_job(seed) } else { partly_painted(seed) }
   growing = model_growing(job)
   for feature in assess(job).features {
     rating = feature.rating else panic("no rating")

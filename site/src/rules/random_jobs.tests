@@ -1,6 +1,7 @@
 // Small jobs for tests, made from a seed. Their lengths are only a few thousandths, so a gap often
 // equals its limit exactly, and a model can try a sleeve at every position.
 import random
+import ./drawn_jobs { in_service }
 import ./grid { Cell, Grid }
 import ./job { Company, Job, Marks }
 import ./lengths { Length, PositiveLength }
@@ -91,4 +92,19 @@ fn random_cells(edit rng: random.Rng, most: Int, grid: Grid) -> List<Cell> {
 
 fn random_distance(edit rng: random.Rng) -> Distance {
   if rng.below(2) == 0 { :fixed(rng.below(9)) } else { :walls(rng.below(900)) }
+}
+
+// A pipe of real size, with three painted pits among unpainted bars that run along it or around it.
+pub fn partly_painted(seed: u32) -> Job {
+  var rng = random.new(seed), lines = List<(Int, Int, Text)>()
+  for word in ["7c", "7c", "7c", "3", "3", "3", "3", "-", "10d", "-l"] {
+    (column, row, is_along) = (10 + rng.below(8), rng.below(12), rng.below(2) == 0)
+    for step in 0..=rng.below(if word == "7c" { 1 } else { 6 }) {
+      lines.push(
+        if is_along { (column + step, row, word) } else { (column, (row + step) % 12, word) }
+      )
+    }
+  }
+
+  in_service(lines, rows: 12)
 }

@@ -291,12 +291,12 @@ pub spec fn is_unknown_wall(cell: Cell, job: Job) -> Bool {
 
 pub spec data Grouping { sets: List<List<Cell>> }
 
-// Whether a grouping leaves nothing to merge, once all the unknown wall and one more cell are added
+// Whether a grouping leaves nothing to merge, once all the unsound cells and one more are added
 // to the painted corrosion.
 pub spec fn is_settled_with(added: Cell, sets: [List<Cell>], job: Job) -> Bool {
   none_qualify(sets, job)
     and (every cell: Cell {
-      if job.marks.corrosion.has(cell) or is_unknown_wall(cell, job) or cell == added {
+      if job.marks.corrosion.has(cell) or is_unsound(cell, job) or cell == added {
         any set in sets { set.has(cell) }
       }
     })

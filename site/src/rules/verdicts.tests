@@ -2,7 +2,7 @@ import random
 import ./assessment { Feature, assess }
 import ./drawn_jobs { in_service, one_bowl }
 import ./grid { Cell }
-import ./random_jobs { random_job }
+import ./random_jobs { partly_painted, random_job }
 
 fn doubts_of(job: Job) -> List<List<Doubt>> {
   assess(job).features.map(it => it.rating?.doubts else panic("the job has both settings"))
@@ -48,6 +48,10 @@ fn summary(feature: Feature) -> (Set<Cell>, Limit?, Failure?) {
   (Set.of(feature.cells), feature.rating?.limit, feature.rating?.failure)
 }
 
+fn passing(job: Job) -> List<(Set<Cell>, Limit?, Failure?)> {
+  assess(job).features.filter(it => it.rating?.verdict() == :passed).map(summary)
+}
+
 // On an unread long seam, just one reading is taken.
 test "a group that passes has the same figure, whatever the unknown wall turns out to be" (
   seed: u32,
@@ -70,6 +74,14 @@ test "a group that passes has the same figure, whatever the unknown wall turns o
     after = assess(measured).features.map(summary)
     expect passed.all(it => after.has(summary(it)))
   }
+}
+
+test "a group that passes still does after Auto-paint, with the same cells and figure" (seed: u32) {
+  var job = if each(false, true) { random_job(seed) } else { partly_painted(seed) }
+  before = passing(job)
+  job.marks.paint(:corrosion, job.cells_to_auto_paint())
+  after = passing(job)
+  expect before.all(it => after.has(it))
 }
 
 test "the three settings change nothing but the ratings, and a blank leaves none" (seed: u32) {
