@@ -120,12 +120,11 @@ and place in a refusal, keeping the job's kind, Undo and the sheet's words are t
   if it doesn't fail and has no doubt, and only then.
 - It has a doubt if its box has a missing or doubtful reading, if it's in the grid's first or last
   column, or if it touches a weld or a long seam. None of those doubts is raised otherwise.
-- If it Passes, every cell in its box has a trusted reading. Nothing would join it if all the missing
-  and doubtful cells were painted as corrosion, along with any one thin cell. Here an unread cell on a
-  long seam counts as a thin one, unless it's painted Doubtful.
+- If it Passes, every cell in its box has a trusted reading. Nothing would join it if all the unsound
+  cells were painted as corrosion, along with any one unread cell on a long seam.
 
-**So a pass has limits.** Several unpainted thin cells, or several unread seam cells, could together
-join a group that passes, and make it fail. So could corrosion just past the grid.
+**So a pass has limits.** Several unread seam cells could together join a group that passes, and make
+it fail. So could corrosion just past the grid.
 
 It's also proved that a total is the lowest figure of the groups that go into it, and has ≤ if one of
 them has a doubt. It's Unknown if one has no figure, and None if there are none, whatever is left
@@ -135,8 +134,9 @@ unpainted. "Tick all that don't pass" picks just the unticked groups that don't.
 rules/effective_area.stet) is the effective-area method's, that the doubt about merging isn't raised
 needlessly, which of several runs is marked, and the serious point. Random jobs also check that the
 yield, the operating pressure and the factor change no group, profile or sleeve, and that a group that
-passes keeps its figure when the unknown wall is filled in. Which groups go into each total, its ≤ for
-unsound wall, and how a figure is written are tested by example.
+passes keeps its figure when the unknown wall is filled in. After Auto-paint it has to pass still, with
+the same cells and figure. Which groups go into each total, its ≤ for unsound wall, and how a figure is
+written are tested by example.
 
 ### Sleeves
 
@@ -223,9 +223,10 @@ settings showing the values in force.
 - **A doubt puts ≤ on the figure.** A group has one if its box has a missing or doubtful reading, if a
   thin, missing or doubtful cell would merge with it once painted, if it reaches the first or last
   column, or if one of its cells is on or touches Weld or Long seam paint.
-- **Missing and doubtful cells are tried together** for the doubt about merging, since two of them can
-  merge and then reach a group that neither reaches alone. Unread long seam cells are tried one at a
-  time, as thin ones are. So a pass doesn't allow for several unread seam cells all being corroded.
+- **All the unsound cells are tried together** for the doubt about merging, since two of them can merge
+  and then reach a group that neither reaches alone. So a group that Passes still does after
+  Auto-paint, with the same cells and figure. Unread long seam cells are tried one at a time, on top
+  of those. A pass doesn't allow for several of them all being corroded, and the sheet says so.
 - **A group Fails** if its figure is below the operating pressure, or it has that 80% loss. Otherwise
   it's Unproven if it has a doubt, and else it Passes. Within that limit on the seam, none passes if a
   missing or doubtful reading could make it fail. One that doesn't pass and has no sleeve gets a

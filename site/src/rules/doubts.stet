@@ -6,7 +6,7 @@ import ./groups { Group }
 import ./job { Job }
 import ./profiles { Wall }
 import ./requirements {
-  Grouping, are_its_doubts, cannot_grow, is_settled_with, is_suspect, is_unknown_wall, none_qualify,
+  Grouping, are_its_doubts, cannot_grow, is_settled_with, is_suspect, is_unsound, none_qualify,
   qualify, touch,
 }
 
@@ -41,9 +41,9 @@ fn touches(cells: [Cell], paint: Set<Cell>, job: Job) -> Bool {
 // The cells of each group that no thin, missing or doubtful cell would merge with, if that were
 // painted as corrosion.
 //
-// Unknown wall could all be corroded, and some of it may reach a group only together, so the
-// missing and doubtful cells are added at once. Each thin cell is then tried in turn. So is each on
-// a long seam that couldn't be read, since a whole seam and a girth weld would reach every group.
+// Some unsound cells may reach a group only together, so they're all added at once. Each cell on a
+// long seam that couldn't be read is then tried in turn, since a whole seam and a girth weld would
+// reach every group.
 pub fn isolated(found: [Group], job: Job) -> Set<List<Cell>> {
   proved require groups.is_settled(found, reach(job))
   proved require every group in found { groups.is_forced(group, reach(job)) }
@@ -57,10 +57,9 @@ pub fn isolated(found: [Group], job: Job) -> Set<List<Cell>> {
     invariant every other in job.marks.corrosion { groups.is_grouped(other, merged) }
     invariant every other in cells[..at] { is_allowed_for(other, merged, singles, job) }
 
-    if job.marks.corrosion.has(cell) { continue }
-    if job.is_missing_off_seam(cell) or job.marks.doubtful.has(cell) {
+    if job.is_unsound(cell) {
       groups.add(edit merged, cell, limits)
-    } else if job.is_thin(cell) or job.grid.reading(cell) is none {
+    } else if job.grid.reading(cell) is none and not job.marks.corrosion.has(cell) {
       singles.push(cell)
     }
   }

@@ -178,7 +178,7 @@ pub fn Job.cells_to_auto_paint(self) -> List<Cell> {
   })
 }
 
-pub fn Job.is_missing_off_seam(self, cell: Cell) -> Bool {
+fn Job.is_missing_off_seam(self, cell: Cell) -> Bool {
   @grid.reading(cell) is none and not @marks.long_seam.has(cell)
 }
 

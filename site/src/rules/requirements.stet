@@ -285,10 +285,6 @@ pub spec fn is_suspect(cell: Cell, job: Job) -> Bool {
     or (job.grid.has(cell) and not job.marks.corrosion.has(cell) and job.grid.reading(cell) is none)
 }
 
-pub spec fn is_unknown_wall(cell: Cell, job: Job) -> Bool {
-  is_unsound(cell, job) and not profiles.is_trusted(cell, job.grid.value, job.marks.doubtful)
-}
-
 pub spec data Grouping { sets: List<List<Cell>> }
 
 // Whether a grouping leaves nothing to merge, once all the unsound cells and one more are added

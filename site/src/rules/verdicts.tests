@@ -22,10 +22,16 @@ test "a cell would merge with a group through another that it joins first" {
   expect doubts_of(one_bowl([beside, (21, 1, word)])) == [[:could_grow], [:could_grow]]
 }
 
-test "missing readings that reach a group only together are a doubt, but thin ones aren't" {
-  (word, is_doubted) = each(("-", true), ("10d", true), ("9", false), ("-l", false))
+test "unsound cells that reach a group only together are a doubt, but unread seam cells aren't" {
+  (word, is_doubted) = each(("-", true), ("10d", true), ("9", true), ("-l", false))
   job = one_bowl([(14, 0, word), (15, 1, word)])
   expect doubts_of(job)[0].has(:could_grow) == is_doubted
+}
+
+test "an unread seam cell is tried on top of the unsound cells" {
+  (thin, seam) = each(((14, 0), (15, 1)), ((15, 1), (14, 0)))
+  job = one_bowl([(thin.0, thin.1, Text("9")), (seam.0, seam.1, Text("-l"))])
+  expect doubts_of(job) == [[:could_grow]]
 }
 
 test "a group that's clear of an unread seam and an unread weld has no doubt" {

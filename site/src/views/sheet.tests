@@ -49,6 +49,7 @@ test "the sheet gives each verdict, the settings behind it, the method and its l
     css(".method"),
     "B31G's effective-area method, with a flow stress of the yield plus 69 MPa.",
   )
+  expect tab.has_text(css(".method"), "together, and unread long seam cells one at a time on top")
   expect tab.has_text(
     css(".sheet footer"),
     "covers only blunt metal loss under internal pressure, and approves no repair.",

@@ -1,8 +1,8 @@
 part of doubts
 
-// Unknown wall has been merged in, and any other suspect cell is waiting its turn.
+// The unsound cells have been merged in, and any other suspect cell is waiting its turn.
 spec fn is_allowed_for(cell: Cell, merged: [Group], singles: [Cell], job: Job) -> Bool {
-  if is_unknown_wall(cell, job) {
+  if is_unsound(cell, job) {
     groups.is_grouped(cell, merged)
   } else {
     not is_suspect(cell, job) or singles.has(cell)
@@ -18,7 +18,7 @@ spec fn stays_apart(cells: [Cell], added: Cell, job: Job) -> Bool {
 
 spec fn has_the_known_cells(merged: [Group], job: Job) -> Bool {
   every cell: Cell {
-    if job.marks.corrosion.has(cell) or is_unknown_wall(cell, job) {
+    if job.marks.corrosion.has(cell) or is_unsound(cell, job) {
       groups.is_grouped(cell, merged)
     }
   }
@@ -27,7 +27,7 @@ spec fn has_the_known_cells(merged: [Group], job: Job) -> Bool {
 proof fn shown_apart_by(grouping: Grouping, at: Int, added: Cell, job: Job) {
   require groups.are_out_of_reach(grouping.sets, reach(job)), 0 <= at < grouping.sets.size
   require every cell: Cell {
-    if job.marks.corrosion.has(cell) or is_unknown_wall(cell, job) or cell == added {
+    if job.marks.corrosion.has(cell) or is_unsound(cell, job) or cell == added {
       any set in grouping.sets { set.has(cell) }
     }
   }
@@ -79,6 +79,6 @@ proof fn no_suspect_reaches(at: Size, merged: [Group], singles: [Cell], job: Job
   prove every added: Cell {
     if is_suspect(added, job) { stays_apart(merged[at].cells, added, job) }
   } by {
-    if is_unknown_wall(added, job) { shown_apart_by(Grouping { sets }, at, added, job) }
+    if is_unsound(added, job) { shown_apart_by(Grouping { sets }, at, added, job) }
   }
 }
