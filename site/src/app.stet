@@ -41,7 +41,10 @@ view Page() {
   var listener = shortcuts.Listener()
 
   <div
-    on.mount={end_entries_on_leaving(); block_browser_undo()}
+    on.mount={
+      end_entries_on_leaving()
+      block_browser_undo()
+    }
     on.keydown={if @listener.press(event, commands.all) is some(chosen) { commands.run(chosen) }}
     on.paste={take_paste(event)}
   >

@@ -77,6 +77,12 @@ fn Group.reaches(self, first: Column, last: Column, rows: Set<Row>, reach: Reach
     and @rows.any(mine => rows.any(theirs => are_near(mine, theirs, reach)))
 }
 
+fn Group.encloses(self, other: Group) -> Bool {
+  claim if result { spans(other.cells, @first, @last, @rows) }
+
+  @first <= other.first and other.last <= @last and other.rows.all(row => @rows.has(row))
+}
+
 pub spec fn is_settled(groups: [Group], reach: Reach) -> Bool {
   every i in 0..groups.size {
     every j in 0..groups.size {
@@ -151,10 +157,20 @@ pub fn add(edit groups: List<Group>, added: Cell, reach: Reach) {
 
     spec neighbor = groups[at]
     spec before = grown
+    is_enclosed = groups[at].encloses(grown)
     grown = join(groups.remove(at), grown)
     proof joining_is_forced(neighbor, before, grown, reach)
+
+    // A group that gains no column and no row reaches nothing new.
+    if is_enclosed {
+      proof reaches_no_further(neighbor, before, grown, groups, reach)
+      break
+    }
   }
 
+  prove every group in groups { not are_in_reach(group.cells, grown.cells, reach) }
+  prove every group in groups { not are_in_reach(grown.cells, group.cells, reach) }
+  prove is_settled(groups, reach)
   groups.push(grown)
 }
 

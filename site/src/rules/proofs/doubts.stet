@@ -18,9 +18,7 @@ spec fn stays_apart(cells: [Cell], added: Cell, job: Job) -> Bool {
 
 spec fn has_the_known_cells(merged: [Group], job: Job) -> Bool {
   every cell: Cell {
-    if job.marks.corrosion.has(cell) or is_unsound(cell, job) {
-      groups.is_grouped(cell, merged)
-    }
+    if job.marks.corrosion.has(cell) or is_unsound(cell, job) { groups.is_grouped(cell, merged) }
   }
 }
 

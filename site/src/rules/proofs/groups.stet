@@ -58,3 +58,17 @@ proof fn a_miss_is_out_of_reach(
   require misses(cells, first, last, rows, reach), spans(others, first, last, rows)
   claim not are_in_reach(cells, others, reach)
 }
+
+proof fn reaches_no_further(
+  outer: Group,
+  inner: Group,
+  both: Group,
+  others: [Group],
+  reach: Reach,
+) {
+  require is_union(both, outer, inner), spans(inner.cells, outer.first, outer.last, outer.rows)
+  require every other in others { not are_in_reach(other.cells, outer.cells, reach) }
+  claim every other in others { not are_in_reach(other.cells, both.cells, reach) }
+
+  prove spans(both.cells, outer.first, outer.last, outer.rows)
+}
