@@ -479,6 +479,37 @@ test "a group has a point for its verdict just if it doesn't pass and has no sle
   }
 }
 
+test "a total is None just if it has no groups and all the wall is sound" (seed: u32) {
+  job = random_job(seed)
+  found = assess(job)
+  groups = model_groups(job).map(cells => stretch(cells, job))
+  bare = groups.filter(group => not found.sleeves.any(sleeve => is_over(sleeve, group)))
+  for (counted, total) in [
+    (groups.size, found.lowest_of_all()),
+    (bare.size, found.lowest_uncovered()),
+  ] {
+    expect (total is none) == (counted == 0 and model_unsound(job).is_empty())
+    if counted == 0 and total is some(figure) { expect figure == :unknown }
+  }
+}
+
+test "unpainted thin wall is serious just if the job has its pressures and some has no sleeve" (
+  seed: u32,
+) {
+  var job = random_job(seed)
+  has_pressures = each(true, false)
+  if not has_pressures { job.operating_pressure = none }
+  found = assess(job)
+  thin = thin_cells(job).filter(cell => not job.marks.corrosion.has(cell))
+  is_bare = thin.any(cell => not found.sleeves.any(sleeve => is_over(sleeve, stretch([cell], job))))
+  raised = review(job, found).filter(it => it.text.contains("thin but not painted"))
+  expect raised.size == min(thin.size, 1)
+  for point in raised {
+    expect point.is_serious == (has_pressures and is_bare)
+    expect point.text.contains("no safe pressure until") == point.is_serious
+  }
+}
+
 test "depths give the answers of the wall readings that they stand for, and one more point" (
   seed: u32,
 ) {
