@@ -127,16 +127,17 @@ and place in a refusal, keeping the job's kind, Undo and the sheet's words are t
 it fail. So could corrosion just past the grid.
 
 It's also proved that a total is the lowest figure of the groups that go into it, and has ≤ if one of
-them has a doubt. It's Unknown if one has no figure, and None if there are none, whatever is left
-unpainted. "Tick all that don't pass" picks just the unticked groups that don't.
+them has a doubt. It's Unknown if one has no figure. While the grid has an unsound cell, each total has
+≤ or is Unknown, and is never None. "Tick all that don't pass" picks just the unticked groups that don't.
 
 **Only tested,** against the model: that the formula in the proofs (`allows`, in
 rules/effective_area.stet) is the effective-area method's, that the doubt about merging isn't raised
-needlessly, which of several runs is marked, and the serious point. Random jobs also check that the
+needlessly, which of several runs is marked, that a total with no groups is None if all the wall is
+sound, and the serious points for a verdict and for unpainted thin readings. Random jobs also check that the
 yield, the operating pressure and the factor change no group, profile or sleeve, and that a group that
 passes keeps its figure when the unknown wall is filled in. After Auto-paint it has to pass still, with
-the same cells and figure. Which groups go into each total, its ≤ for unsound wall, and how a figure is
-written are tested by example.
+the same cells and figure. Which groups go into each total, that its ≤ isn't needless, and how a figure
+is written are tested by example.
 
 ### Sleeves
 
@@ -235,7 +236,9 @@ settings showing the values in force.
   none.
 - **The totals** are the lowest safe pressure of all the groups, and of those that no sleeve covers.
   Each has ≤ if one of its groups has a doubt, or the grid has an unsound cell. It's Unknown if one of
-  them has no figure, and None if it has no groups.
+  them has no figure. If it has no groups, it's Unknown if the grid has an unsound cell, and else None.
+- **The point about unpainted thin readings is serious** if the job has its pressures and one of those
+  readings is under no sleeve. It then adds that they have no safe pressure until they're painted.
 - **A pit depth stands for the nominal wall less that depth.** So 0 is no loss, and a depth equal to
   the wall is a hole. One that's negative or deeper than the wall is refused, with its line and place.
   From there the page works on the wall left, in a correction and the CSV too. Depths give the same

@@ -10,9 +10,9 @@ import ./profiles { Measure, Station }
 import ./requirements {
   admits_its_gaps, are_the_unsound_stretches, asks_for_a_safe_sleeve, belong_together,
   can_all_be_laid, can_be_laid, count_served, covers, ends_safely, gives_a_fair_reason,
-  has_unsound_cell, has_wall_to_weld_to, is_measured_at, is_stretch_of, is_ticked, is_unsound, is_welded,
-  is_within, qualify, reports_its_sleeve, reports_the_readings, spans_its_joins, touch, cannot_grow,
-  is_rated_fairly, passes_only_if_known,
+  has_unsound_cell, has_wall_to_weld_to, is_measured_at, is_stretch_of, is_ticked, is_unsound,
+  is_welded, is_within, qualify, reports_its_sleeve, reports_the_readings, spans_its_joins, touch,
+  cannot_grow, is_rated_fairly, passes_only_if_known,
 }
 import ./sleeves { Layout, Site, fit_together, fits, is_over }
 import ./spacing { Reach }
@@ -80,12 +80,15 @@ pub fn Assessment.lowest_uncovered(self) -> Figure? {
 
 // While any wall is unsound, neither total reads as all clear, or as exact.
 pub proof fn the_totals_admit_unsound_wall(job: Job, cell: Cell) {
-  spec found = assess(job)
   require is_unsound(cell, job)
-  claim found.lowest_of_all() is some(:unknown) | some(:at_most(_))
-  claim found.lowest_uncovered() is some(:unknown) | some(:at_most(_))
+  claim if assess(job) returns found {
+    found.lowest_of_all() is some(:unknown) | some(:at_most(_))
+      and found.lowest_uncovered() is some(:unknown) | some(:at_most(_))
+  }
 
-  prove is_within(job.pipe.origin + cell.column * job.pipe.pitch, found.unsound)
+  prove if assess(job) returns found {
+    is_within(job.pipe.origin + cell.column * job.pipe.pitch, found.unsound)
+  }
 }
 
 pub fn reach(job: Job) -> Reach { job.company.spacing.reach(job.pipe, job.grid.rows) }

@@ -21,6 +21,8 @@ pub fn review(job: Job, found: Assessment) -> List<Finding> {
   }
 
   if unpainted_pit(job) is some(text) { findings.append(seriously_about("Grid", [text])) }
+  findings.append(about("Grid", basis_remarks(job)))
+  if about_thin(job, found.sleeves) is some(finding) { findings.push(finding) }
   findings.append(about("Grid", grid_remarks(job, found)))
 
   // This one can be long, so it comes last.
@@ -164,13 +166,7 @@ fn unpainted_pit(job: Job) -> Text? {
   "{text} It's the deepest of {pits.size} that show {severe_loss}% or more."
 }
 
-fn grid_remarks(job: Job, found: Assessment) -> List<Text> {
-  cells = job.grid.cells()
-  unpainted = cells.filter(cell => not job.marks.corrosion.has(cell))
-  thin = unpainted.filter(cell => job.is_thin(cell)).filter_map(cell => job.grid.reading(cell))
-  unsure = unpainted.count(cell => is_unsure(cell, job))
-  welded = job.welded_cells()
-  thick = cells.count(cell => is_implausible(cell, job) and not welded.has(cell))
+fn basis_remarks(job: Job) -> List<Text> {
   var remarks = List<Text>()
   if job.kind == :pit_depth {
     remarks.push(
@@ -179,12 +175,38 @@ fn grid_remarks(job: Job, found: Assessment) -> List<Text> {
   }
 
   if wording.mismatch(job.grid.value, job.pipe) is some(remark) { remarks.push(remark) }
-  if thin.min() is some(thinnest) {
-    remarks.push(
-      "{readings(thin.size)} thin but not painted as corrosion, down to {job.pipe.unit.show(thinnest)}."
-    )
+  remarks
+}
+
+// Thin wall that isn't painted is in no group, so no verdict would raise it.
+fn about_thin(job: Job, sleeves: [Span]) -> Finding? {
+  thin = job.grid.cells().filter(cell => job.is_thin(cell) and not job.marks.corrosion.has(cell))
+  thinnest = try thin.filter_map(cell => job.grid.reading(cell)).min()
+  text = "{readings(thin.size)} thin but not painted as corrosion, down to {job.pipe.unit.show(thinnest)}."
+  if not job.can_be_rated() or thin.all(cell => is_sleeved(cell, sleeves, job)) {
+    return Finding { subject: "Grid", text }
   }
 
+  warning = if thin.size == 1 {
+    "It has no safe pressure until it's painted."
+  } else {
+    "They have no safe pressure until they're painted."
+  }
+
+  Finding { subject: "Grid", text: "{text} {warning}", is_serious: true }
+}
+
+fn is_sleeved(cell: Cell, sleeves: [Span], job: Job) -> Bool {
+  span = job.pipe.span(cell.column, cell.column)
+  sleeves.any(sleeve => sleeve.contains(span))
+}
+
+fn grid_remarks(job: Job, found: Assessment) -> List<Text> {
+  cells = job.grid.cells()
+  unsure = cells.count(cell => is_unsure(cell, job) and not job.marks.corrosion.has(cell))
+  welded = job.welded_cells()
+  thick = cells.count(cell => is_implausible(cell, job) and not welded.has(cell))
+  var remarks = List<Text>()
   if unsure > 0 {
     remarks.push(
       "{readings(unsure)} missing or doubtful outside the painted corrosion. The wall there is unknown."

@@ -1,4 +1,4 @@
-import ./drawn_jobs { drawn }
+import ./drawn_jobs { drawn, in_service }
 
 const unsound_wall = "unsound wall, where no sleeve may end: thin, missing or doubtful, and not painted as corrosion. Measure again at:"
 
@@ -49,6 +49,13 @@ test "a loss is serious from the same depth, whether or not it's painted" {
   (reading, count) = each(("0", 1), ("2.099", 1), ("2.1", 0))
   job = drawn("10 {reading}{each("", "c", "w")} 10")
   expect review(job, assessment.assess(job)).count(it => it.is_serious) == count
+}
+
+test "one thin reading with no sleeve is enough to make the point serious" {
+  expect remarks_for(in_service([(8, 2, "7cs 8"), (30, 0, "9")]))[0]
+    == "Grid: 2 readings are thin but not painted as corrosion, down to 8 mm. They have no safe pressure until they're painted."
+  expect remarks_for(in_service([(30, 0, "9")]))[0]
+    == "Grid: 1 reading is thin but not painted as corrosion, down to 9 mm. It has no safe pressure until it's painted."
 }
 
 test "what a sleeve bridges, and what's under its ends, are raised" {

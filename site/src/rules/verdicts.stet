@@ -37,11 +37,13 @@ pub fn Rating.figure(self) -> Figure {
   if @doubts.is_empty() { :exactly(limit.pressure) } else { :at_most(limit.pressure) }
 }
 
-// The lowest safe pressure of these groups, or none if there aren't any. Unsound wall anywhere on
-// the grid could be weaker than all of them.
+// The lowest safe pressure of these groups. Unsound wall anywhere on the grid could be weaker than
+// all of them, so it's none only if there's neither a group nor any such wall.
 pub fn lowest(ratings: [Rating], has_unsound_wall: Bool) -> Figure? {
-  claim (result is none) == ratings.is_empty()
-  claim (result == :unknown) == (any rating in ratings { rating.limit is none })
+  claim (result is none) == (ratings.is_empty() and not has_unsound_wall)
+  claim (result == :unknown)
+    == ((ratings.is_empty() and has_unsound_wall)
+      or (any rating in ratings { rating.limit is none }))
   claim if result is some(:exactly(least)) | some(:at_most(least)) {
     (any rating in ratings { rating.limit?.pressure == least })
       and (every rating in ratings { rating.limit is some(limit) and least <= limit.pressure })
@@ -49,6 +51,7 @@ pub fn lowest(ratings: [Rating], has_unsound_wall: Bool) -> Figure? {
         == (has_unsound_wall or (any rating in ratings { rating.doubts.size > 0 }))
   }
 
+  if ratings.is_empty() and has_unsound_wall { return :unknown }
   if ratings.any(it => it.limit is none) { return :unknown }
   pressure = try ratings.filter_map(it => it.limit?.pressure).min()
   is_sure = not has_unsound_wall and ratings.all(it => it.doubts.is_empty())
