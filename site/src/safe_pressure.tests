@@ -232,6 +232,45 @@ test "with no groups, both totals are None only if all the wall is sound" {
     == ["5 readings are thin but not painted as corrosion, down to 5 mm. {until_painted}"]
 }
 
+fn check_the_pipe(diameter: Str) -> Text {
+  "The outside diameter, {diameter} mm, is less than 8 times the nominal wall, 10 mm. Check both, and their unit."
+}
+
+test "a diameter in the wrong unit leaves a group unproven, and is serious even with no pressures" {
+  tab = open_job(one_bowl())
+  enter(tab, "Operating pressure", "12")
+  expect ratings(tab) == ["10.98 MPa Fails"]
+  enter(tab, "Outside diameter", "16")
+  expect ratings(tab) == ["≤ 228.63 MPa Unproven"]
+    and totals(tab) == ["≤ 228.63 MPa", "≤ 228.63 MPa"]
+  expect serious_points(tab) == [
+    check_the_pipe("16"),
+    "It's unproven, and no sleeve covers it. The outside diameter is less than 8 times the nominal wall.",
+  ]
+  enter(tab, "Operating pressure", "")
+  expect serious_points(tab) == [check_the_pipe("16")]
+}
+
+test "a diameter of just 8 walls is taken on trust" {
+  tab = open_job(one_bowl())
+  enter(tab, "Outside diameter", "79.999")
+  expect ratings(tab) == ["≤ 48.92 MPa Unproven"]
+  expect serious_points(tab)[0] == check_the_pipe("79.999")
+  enter(tab, "Outside diameter", "80")
+  expect ratings(tab) == ["48.92 MPa Passes"] and serious_points(tab) == []
+}
+
+test "the paste dialog warns of such a diameter, and still takes the readings" {
+  (diameter, is_odd) = each(("16", true), ("79.999", true), ("80", false))
+  warnings: List<Text> = if is_odd { [check_the_pipe(diameter)] } else { [] }
+  tab = open_job(one_bowl())
+  tab.paste(css(".surface"), "10 10 10")
+  tab.type("Outside diameter", diameter)
+  expect tab.texts(css(".preview .warning")) == warnings
+  tab.click("Use these readings")
+  expect tab.value("Outside diameter") == diameter and serious_points(tab) == warnings
+}
+
 test "an inch job is in psi" {
   tab = open_job(inch_job())
   expect tab.is_visible("Safe pressure, psi") and ratings(tab) == ["1132 psi Passes"]
