@@ -350,7 +350,7 @@ pub spec fn is_rated_fairly(feature: Feature, job: Job) -> Bool {
 }
 
 // A group that passes has a figure that's enough for the line, and it rests on no wall that's
-// unknown, either in its box or that could come to be.
+// unknown, either in its box or that could come to be. Nor is its pipe too narrow for its wall.
 pub spec fn passes_only_if_known(feature: Feature, job: Job) -> Bool {
   opaque
   if feature.rating is some(rating) and rating.verdict() == :passed {
@@ -360,6 +360,7 @@ pub spec fn passes_only_if_known(feature: Feature, job: Job) -> Bool {
       }
     })
       and cannot_grow(feature.cells, job)
+      and job.pipe.diameter >= 8 * job.pipe.wall
       and rating.limit is some(limit)
       and job.operating_pressure is some(operating)
       and limit.pressure >= operating

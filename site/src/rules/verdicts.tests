@@ -1,6 +1,7 @@
 import random
 import ./assessment { Feature, assess }
 import ./drawn_jobs { in_service, one_bowl }
+import ./findings { review }
 import ./grid { Cell }
 import ./random_jobs { partly_painted, random_job }
 
@@ -88,6 +89,19 @@ test "a group that passes still does after Auto-paint, with the same cells and f
   job.marks.paint(:corrosion, job.cells_to_auto_paint())
   after = passing(job)
   expect before.all(it => after.has(it))
+}
+
+test "no group passes on a diameter of under 8 walls, and just then one point says to check it" (
+  seed: u32,
+  diameter: u8,
+) {
+  var job = partly_painted(seed)
+  job.pipe.diameter = (1 + Int(diameter) % 160) * 1000
+  is_narrow = job.pipe.diameter < 80_000
+  if each(false, true) { job.operating_pressure = none }
+  raised = review(job, assess(job)).filter(it => it.text.ends_with("Check both, and their unit."))
+  expect not is_narrow or passing(job) == []
+  expect raised.map(it => it.is_serious) == if is_narrow { [true] } else { List<Bool>() }
 }
 
 test "the three settings change nothing but the ratings, and a blank leaves none" (seed: u32) {
