@@ -119,12 +119,14 @@ and place in a refusal, keeping the job's kind, Undo and the sheet's words are t
 - It Fails if it has that loss or its figure is below the operating pressure, and only then. It Passes
   if it doesn't fail and has no doubt, and only then.
 - It has a doubt if its box has a missing or doubtful reading, if it's in the grid's first or last
-  column, or if it touches a weld or a long seam. None of those doubts is raised otherwise.
+  column, if it touches a weld or a long seam, or if the outside diameter is less than 8 times the
+  nominal wall. None of those doubts is raised otherwise, and none passes on such a diameter.
 - If it Passes, every cell in its box has a trusted reading. Nothing would join it if all the unsound
   cells were painted as corrosion, along with any one unread cell on a long seam.
 
 **So a pass has limits.** Several unread seam cells could together join a group that passes, and make
-it fail. So could corrosion just past the grid.
+it fail. So could corrosion just past the grid. The check on the diameter catches just one slip of
+unit, and others can go unseen, such as depths in inches in a mm job.
 
 It's also proved that a total is the lowest figure of the groups that go into it, and has ≤ if one of
 them has a doubt. It's Unknown if one has no figure. While the grid has an unsound cell, each total has
@@ -136,7 +138,8 @@ needlessly, which of several runs is marked, that a total with no groups is None
 sound, and the serious points for a verdict and for unpainted thin readings. Random jobs also check that the
 yield, the operating pressure and the factor change no group, profile or sleeve, and that a group that
 passes keeps its figure when the unknown wall is filled in. After Auto-paint it has to pass still, with
-the same cells and figure. Which groups go into each total, that its ≤ isn't needless, and how a figure
+the same cells and figure. The point about the diameter is tried on random jobs, and the dialog's
+warning by example. Which groups go into each total, that its ≤ isn't needless, and how a figure
 is written are tested by example.
 
 ### Sleeves
@@ -224,6 +227,9 @@ settings showing the values in force.
 - **A doubt puts ≤ on the figure.** A group has one if its box has a missing or doubtful reading, if a
   thin, missing or doubtful cell would merge with it once painted, if it reaches the first or last
   column, or if one of its cells is on or touches Weld or Long seam paint.
+- **An outside diameter of less than 8 times the nominal wall** gets a warning in the paste dialog's
+  preview, and one serious point that says to check both and their unit, with or without pressures.
+  Every group then has a doubt, so none Passes. Nothing is refused, and no figure changes but for its ≤.
 - **All the unsound cells are tried together** for the doubt about merging, since two of them can merge
   and then reach a group that neither reaches alone. So a group that Passes still does after
   Auto-paint, with the same cells and figure. Unread long seam cells are tried one at a time, on top

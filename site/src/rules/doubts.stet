@@ -12,7 +12,7 @@ import ./requirements {
 
 part proofs/doubts
 
-pub type Doubt = unsure_reading | could_grow | at_grid_end | at_weld | at_long_seam
+pub type Doubt = unsure_reading | could_grow | at_grid_end | at_weld | at_long_seam | narrow_pipe
 
 // `wall` is the thinnest in the group's box.
 pub fn about(group: Group, wall: Wall, is_isolated: Bool, job: Job) -> List<Doubt> {
@@ -26,6 +26,7 @@ pub fn about(group: Group, wall: Wall, is_isolated: Bool, job: Job) -> List<Doub
     :at_grid_end => group.first == 0 or group.last == job.grid.columns - 1
     :at_weld => touches(group.cells, job.marks.weld, job)
     :at_long_seam => touches(group.cells, job.marks.long_seam, job)
+    :narrow_pipe => job.pipe.is_too_narrow()
   })
 }
 

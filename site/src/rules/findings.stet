@@ -15,7 +15,12 @@ pub data Finding { subject: Text, text: Text, is_serious: Bool = false, stretche
 
 // The serious ones come first.
 pub fn review(job: Job, found: Assessment) -> List<Finding> {
-  var findings = found.features.flat_map(feature => about_group(feature, found, job))
+  var findings = List<Finding>()
+  if wording.narrow_pipe(job.pipe) is some(text) {
+    findings.append(seriously_about("Pipe", [text]))
+  }
+
+  for feature in found.features { findings.append(about_group(feature, found, job)) }
   for at, sleeve in found.sleeves {
     findings.append(about(sleeve_name(at), sleeve_remarks(sleeve, found.welds, job)))
   }

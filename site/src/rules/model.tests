@@ -449,6 +449,7 @@ test "each group's doubts and verdict are the model's" (seed: u32) {
 
     if is_beside(feature.cells, job.marks.weld, job) { expected.push(:at_weld) }
     if is_beside(feature.cells, job.marks.long_seam, job) { expected.push(:at_long_seam) }
+    if job.pipe.diameter / job.pipe.wall < 8 { expected.push(:narrow_pipe) }
     expect rating.doubts == expected
 
     operating = job.operating_pressure else panic("no pressure")

@@ -3,6 +3,9 @@ import json { Json }
 import ./grid { Column, RowCount }
 import ./lengths { Offset, PositiveLength, Span, Unit }
 
+// An outside diameter of fewer walls than this is likely to be a slip of unit.
+pub const fewest_walls_across = 8
+
 // `wall` is the nominal thickness, and `pitch` is the length of one column. `origin` is how far the
 // grid's upstream edge is from the crew's reference point.
 pub data Pipe is Json {
@@ -12,6 +15,8 @@ pub data Pipe is Json {
   pitch: PositiveLength,
   origin: Offset = 0,
 }
+
+pub fn Pipe.is_too_narrow(self) -> Bool { @diameter < fewest_walls_across * @wall }
 
 // It's rounded down, so a borderline gap around the pipe merges.
 pub fn Pipe.circumference(self) -> Int {

@@ -26,9 +26,12 @@ pub fn random_job(seed: u32) -> Job {
   }
 
   readings_grid = Grid { rows, columns, readings }
+
+  // No group passes on a tiny pipe, but only there is a gap around it often just at its limit.
+  is_tiny = seed % 5 == 0
   pipe = Pipe {
     unit: :inches,
-    diameter: 1 + rng.below(16),
+    diameter: if is_tiny { 1 + rng.below(16) } else { 8 * wall - 1 + rng.below(16) },
     wall,
     pitch: 1 + rng.below(4),
     origin: rng.below(200) - 100,
@@ -43,7 +46,11 @@ pub fn random_job(seed: u32) -> Job {
     selected: Set.of(corrosion[..corrosion.size - rng.below(corrosion.size / 2 + 1)]),
   }
 
-  spacing = Spacing { along: random_distance(edit rng), around: random_distance(edit rng) }
+  spacing = Spacing {
+    along: random_distance(edit rng, 1),
+    around: random_distance(edit rng, if is_tiny { 1 } else { 10 }),
+  }
+
   sleeves = SleeveRules {
     margin: rng.below(4),
     clearance: 1 + rng.below(4),
@@ -90,8 +97,8 @@ fn random_cells(edit rng: random.Rng, most: Int, grid: Grid) -> List<Cell> {
   })
 }
 
-fn random_distance(edit rng: random.Rng) -> Distance {
-  if rng.below(2) == 0 { :fixed(rng.below(9)) } else { :walls(rng.below(900)) }
+fn random_distance(edit rng: random.Rng, scale: Int) -> Distance {
+  if rng.below(2) == 0 { :fixed(rng.below(9) * scale) } else { :walls(rng.below(900) * scale) }
 }
 
 // A pipe of real size, with three painted pits among unpainted bars that run along it or around it.

@@ -318,6 +318,7 @@ pub spec fn are_its_doubts(found: [Doubt], cells: [Cell], wall: Wall, job: Job) 
       == (any cell in cells { cell.column == 0 or cell.column == job.grid.columns - 1 })
     and found.has(:at_weld) == touch(cells, job.marks.weld.keys(), job)
     and found.has(:at_long_seam) == touch(cells, job.marks.long_seam.keys(), job)
+    and found.has(:narrow_pipe) == (job.pipe.diameter < 8 * job.pipe.wall)
 }
 
 // Whether a rating has the method's figure for this profile, and the verdict that follows from it.

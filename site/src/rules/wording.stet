@@ -5,7 +5,7 @@ import ./footprints { Arc }
 import ./grid { Grid, Row, RowCount }
 import ./job { Job }
 import ./lengths { Span, Unit }
-import ./pipe { Pipe, clock }
+import ./pipe { Pipe, clock, fewest_walls_across }
 import ./planner { Shortfall }
 import ./pressures
 import ./profiles { Wall }
@@ -47,12 +47,13 @@ pub fn safe_pressure(rating: Rating, unit: Unit) -> Text {
   if rating.limit is none { "No figure" } else { pressure(rating.figure(), unit) }
 }
 
-table doubt_reason(doubt: Doubt) -> Str {
+table doubt_reason(doubt: Doubt) -> Text {
   :unsure_reading => "Its box has a missing or doubtful reading."
   :could_grow     => "Thin, missing or doubtful wall would merge with it if painted as corrosion."
   :at_grid_end    => "It reaches an end of the grid."
   :at_weld        => "It's on or beside a weld."
   :at_long_seam   => "It's on or beside the long seam."
+  :narrow_pipe    => "The outside diameter is less than {fewest_walls_across} times the nominal wall."
 }
 
 // Every reason that a group doesn't pass.
@@ -67,7 +68,7 @@ pub fn reasons(rating: Rating, job: Job) -> List<Text> {
     none => []
   }
 
-  failure + rating.doubts.map(doubt => Text(doubt_reason(doubt)))
+  failure + rating.doubts.map(doubt_reason)
 }
 
 pub fn clock_range(arc: Arc) -> Text {
@@ -133,4 +134,9 @@ pub fn mismatch(grid: Grid, pipe: Pipe) -> Text? {
   median = try grid.median()
   if (median - pipe.wall).abs() * 8 <= pipe.wall { return none }
   "The median reading is {pipe.unit.show(median)}, but the nominal wall is {pipe.unit.show(pipe.wall)}. Check the wall and the unit."
+}
+
+pub fn narrow_pipe(pipe: Pipe) -> Text? {
+  if not pipe.is_too_narrow() { return none }
+  "The outside diameter, {pipe.unit.show(pipe.diameter)}, is less than {fewest_walls_across} times the nominal wall, {pipe.unit.show(pipe.wall)}. Check both, and their unit."
 }

@@ -186,6 +186,7 @@ view Preview(outcome: Outcome, kind: ReadingKind, is_blank: Bool) {
             </p>
           }
         }
+        if wording.narrow_pipe(pipe) is some(message) { <p class="warning">{message}</p> }
         if wording.mismatch(grid, pipe) is some(message) { <p class="warning">{message}</p> }
       }
     }
