@@ -12,14 +12,6 @@ only in Chromium.
     stet prove && stet test
     stet release        # writes the site to site/dist
 
-## A question for the owner
-
-**On a sheet of pit depths, does an empty cell mean that there's no pit?** Crews leave cells empty
-where they found none, but they also leave them empty where they couldn't look, and the page can't
-tell which. A missing reading is never taken for full thickness, so an empty cell is still missing,
-and only 0 is no loss. The paste dialog says so. The cost is that a sheet that's empty between its
-pits needs its zeros filled in first. Until then, Auto-paint marks all that wall as corrosion.
-
 ## Using it
 
 The first visit opens a made-up dig, which has one patch left for you to paint.
@@ -249,6 +241,9 @@ settings showing the values in force.
   the wall is a hole. One that's negative or deeper than the wall is refused, with its line and place.
   From there the page works on the wall left, in a correction and the CSV too. Depths give the same
   groups, figures, verdicts and sleeves as the wall readings that they stand for.
+- **On a sheet of depths, an empty cell is missing,** and only 0 is no loss. The paste dialog says so.
+  A sheet that's empty between its pits needs its zeros filled in first. Until then, Auto-paint marks
+  all that wall as corrosion.
 - **A job remembers which kind of readings it has,** and the paste dialog starts at that. New readings
   for the same dig may be of either kind. Older jobs and the example are wall thickness.
 - **In a job of depths, changing the nominal wall changes no pit's depth,** so the wall left moves with
