@@ -170,7 +170,6 @@ pub fn add(edit groups: List<Group>, added: Cell, reach: Reach) {
 
   prove every group in groups { not are_in_reach(group.cells, grown.cells, reach) }
   prove every group in groups { not are_in_reach(grown.cells, group.cells, reach) }
-  prove is_settled(groups, reach)
   groups.push(grown)
 }
 

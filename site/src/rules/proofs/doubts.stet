@@ -37,6 +37,7 @@ proof fn shown_apart_by(grouping: Grouping, at: Int, added: Cell, job: Job) {
       i == j or not qualify(grouping.sets[i], grouping.sets[j], job)
     }
   } by {
+    // The sets are apart by a count of cells, and the rule is in lengths on the pipe.
     assessment.reach_is_the_distances(grouping.sets[i], grouping.sets[j], job)
   }
 }
