@@ -114,25 +114,29 @@ and place in a refusal, keeping the job's kind, Undo and the sheet's words are t
   column, if it touches a weld or a long seam, or if the outside diameter is less than 8 times the
   nominal wall. None of those doubts is raised otherwise, and none passes on such a diameter.
 - If it Passes, every cell in its box has a trusted reading. Nothing would join it if all the unsound
-  cells were painted as corrosion, along with any one unread cell on a long seam.
+  cells (thin, doubtful, or missing off a long seam) were painted as corrosion, along with any one
+  unread cell on a long seam.
 
 **So a pass has limits.** Several unread seam cells could together join a group that passes, and make
 it fail. So could corrosion just past the grid. The check on the diameter catches just one slip of
 unit, and others can go unseen, such as depths in inches in a mm job.
 
 It's also proved that a total is the lowest figure of the groups that go into it, and has ≤ if one of
-them has a doubt. It's Unknown if one has no figure. While the grid has an unsound cell, each total has
-≤ or is Unknown, and is never None. "Tick all that don't pass" picks just the unticked groups that don't.
+them has a doubt. It's Unknown if one has no figure. While the grid has an unsound cell, each total
+has ≤ or is Unknown, and is never None. "Tick all that don't pass" picks just the unticked groups that
+don't.
 
-**Only tested,** against the model: that the formula in the proofs (`allows`, in
-rules/effective_area.stet) is the effective-area method's, that the doubt about merging isn't raised
-needlessly, which of several runs is marked, that a total with no groups is None if all the wall is
-sound, and the serious points for a verdict and for unpainted thin readings. Random jobs also check that the
-yield, the operating pressure and the factor change no group, profile or sleeve, and that a group that
-passes keeps its figure when the unknown wall is filled in. After Auto-paint it has to pass still, with
-the same cells and figure. The point about the diameter is tried on random jobs, and the dialog's
-warning by example. Which groups go into each total, that its ≤ isn't needless, and how a figure
-is written are tested by example.
+**Only tested:**
+- Against the model: that the formula in the proofs (`allows`, in rules/effective_area.stet) is the
+  effective-area method's, that the doubt about merging isn't raised needlessly, which of several runs
+  is marked, that a total with no groups is None if all the wall is sound, and the serious points for
+  a verdict and for unpainted thin readings.
+- On random jobs: that the yield, the operating pressure and the factor change no group, profile or
+  sleeve, and when the point about the diameter is raised. Also that a group that passes keeps its
+  figure when the unknown wall is filled in, and still passes after Auto-paint with the same cells and
+  figure.
+- By example: which groups go into each total, that its ≤ isn't needless, how a figure is written, and
+  the paste dialog's warning about the diameter.
 
 ### Sleeves
 
@@ -273,8 +277,8 @@ settings showing the values in force.
   bars every end until it's erased.
 - A group stays ticked as it grows or merges, and so does all that's left of it after erasing. If a
   shorter distance splits it, a part that had joined since it was ticked is unticked again.
-- With the cursor in a field, the keys for undo and redo do nothing, and nor does the browser's own
-  Undo anywhere. Leave the field, or use the page's Undo button.
+- With the cursor in a field, the keys for undo and redo do nothing, since the browser's own Undo is
+  turned off. Leave the field first, or use the page's Undo button.
 - A job has one unit. A new dig keeps the company's rules, unless it's in the other unit. That goes for
   the safety factor too. New readings for the same dig keep the yield and the operating pressure.
 - A cell would merge with a group even if it first joins another, which then reaches that one.
