@@ -97,8 +97,12 @@ test "a single column has each reading at its own line's place, or is refused fo
   text = lines.join(ending) + ending.repeat(each(0, 3))
   arrangement = Arrangement { has_heading: not heading.is_empty(), is_turned }
   found = read(text, arrangement) catch error {
-    blank = lines.find_where(line => line.is_blank()) else panic("it has no blank line")
-    expect error.explain().starts_with("Line {blank + 1} is blank.")
+    if lines.find_where(line => line.is_blank()) is some(blank) {
+      expect error.explain().starts_with("Line {blank + 1} is blank.")
+    } else {
+      expect error == :too_large and cells.size > if is_turned { 1000 } else { 360 }
+    }
+
     return
   }
 
