@@ -1,5 +1,6 @@
 import test_tabs { css, open_tab, role }
 import ./driving { drag_over, enter, open_job, three_groups }
+import ./reading { totals }
 
 with test_tabs
 
@@ -107,6 +108,6 @@ test "a group that's 1,000 columns long is assessed, and can be painted on" {
   enter(tab, "Operating pressure", "10")
   tab.click("Auto-paint")
   drag_over(tab, [(500, 4)])
-  expect tab.texts(css(".lowest dd")) == ["≤ 11.40 MPa", "≤ 11.40 MPa"]
+  expect totals(tab) == ["≤ 11.40 MPa", "≤ 11.40 MPa"]
   expect tab.has_text(css("figcaption"), "set by 0 to 25000 mm")
 }

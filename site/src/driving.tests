@@ -32,16 +32,6 @@ pub fn drag_over(tab: BrowserTab, path: [(Int, Int)]) {
   tab.pointer_up()
 }
 
-pub fn path_of(tab: BrowserTab, selector: Str) -> Text { tab.attribute(css(selector), "d") else "" }
-
-// Each row of a table, with bars between its cells.
-pub fn rows_of(tab: BrowserTab, selector: Str) -> List<Text> {
-  cells = tab.texts(css("{selector} tbody tr > *"))
-  cells.chunks(tab.count(css("{selector} thead th"))).list().map(row => row.join(" | "))
-}
-
-pub fn serious_points(tab: BrowserTab) -> List<Text> { tab.texts(css(".points .badge + .danger")) }
-
 // G1 crosses the seam and lacks a reading. G2 has a doubtful pit, and is beside a weld. G3 has no
 // reading at all. The grid runs from 1000 to 2200 mm.
 pub fn three_groups() -> Job {

@@ -1,6 +1,7 @@
 // Digs that are pasted as pit depths, from the dialog to the sheet.
 import test_tabs { BrowserTab, css, open_blank_tab }
-import ./driving { drag_over, enter, open_file, open_job, rows_of, serious_points }
+import ./driving { drag_over, enter, open_file, open_job }
+import ./reading { figures, points, preview, rows_of, serious_points }
 import ./rules/drawn_jobs { in_service }
 
 with test_tabs
@@ -39,13 +40,6 @@ fn assessed(text: Str, kind: Str = "Pit depth") -> BrowserTab {
   tab = offered(text, kind)
   assess(tab)
   tab
-}
-
-fn preview(tab: BrowserTab) -> List<Text> { tab.texts(css(".preview p")) }
-
-// Each group's thinnest, loss, safe pressure and verdict.
-fn figures(tab: BrowserTab) -> List<Text> {
-  rows_of(tab, ".groups").map(row => row.split_text(" | ").list()[5..9].join(" | "))
 }
 
 const as_pasted = "5 mm | 50% | 10.98 MPa | Passes"
@@ -184,7 +178,7 @@ test "a correction is the wall left, and its depth is kept from then on" {
 
 const unmeasured = "The wall thickness wasn't measured, since the readings are pit depths. Check it at each sleeve's ends before welding."
 
-fn has_the_point(tab: BrowserTab) -> Bool { tab.texts(css(".points span")).has(unmeasured) }
+fn has_the_point(tab: BrowserTab) -> Bool { points(tab).has(unmeasured) }
 
 test "only the sheet for depths names them, and says that the thickness wasn't measured" {
   is_depths = each(true, false)

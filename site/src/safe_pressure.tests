@@ -1,22 +1,14 @@
 // Each group's safe pressure and verdict, as the page gives them. Column 8 is at 400 to 450 mm.
 import test_tabs { BrowserTab, css, open_blank_tab, role }
-import ./driving { enter, open_file, open_job, path_of, rows_of, serious_points }
+import ./driving { enter, open_file, open_job }
+import ./reading {
+  path_of, pressure_settings, ratings, rows_of, serious_points, sleeve_positions, totals,
+}
 import ./rules/drawn_jobs { bowl, drawn, in_service, one_bowl }
 import ./rules/job { Company, Job }
 import ./rules/pipe { Pipe }
 
 with test_tabs
-
-fn settings(tab: BrowserTab) -> List<Text> {
-  ["Yield strength", "Operating pressure", "Safety factor"].map(field => tab.value(field))
-}
-
-// Each group's safe pressure and verdict.
-fn ratings(tab: BrowserTab) -> List<Text> {
-  rows_of(tab, ".groups").map(row => row.split_text(" | ").list()[7..9].join(" "))
-}
-
-fn totals(tab: BrowserTab) -> List<Text> { tab.texts(css(".lowest dd")) }
 
 fn weakest_run(tab: BrowserTab) -> Text {
   tab.texts(css("figcaption"))[0].cut_text(", set by ").1 else "none"
@@ -183,8 +175,7 @@ test "one button ticks the groups that don't pass, as one step" {
   for _ in 0..2 { tab.click("Tick all that don't pass") }
   expect ticks(tab) == [false, true, true]
   expect tab.is_visible("Every group passes, or is ticked already.")
-  expect tab.texts(css(".sleeves tbody tr > :nth-child(3)"))
-    == ["425 to 1175 mm", "1525 to 1825 mm"]
+  expect sleeve_positions(tab) == ["425 to 1175 mm", "1525 to 1825 mm"]
   expect serious_points(tab) == [] and totals(tab) == ["≤ 10.60 MPa", "11.36 MPa"]
   tab.click("Undo")
   expect ticks(tab) == [false, false, false] and tab.is_disabled("Undo")
@@ -201,7 +192,7 @@ const until_painted = "They have no safe pressure until they're painted."
 test "unpainted corrosion that no sleeve covers is a serious point, and leaves that total unknown" {
   tab = open_job(one_bowl())
   tab.click("Sleeve G1")
-  expect tab.texts(css(".sleeves tbody tr > :nth-child(3)")) == ["150 to 900 mm"]
+  expect sleeve_positions(tab) == ["150 to 900 mm"]
   expect totals(tab) == ["10.98 MPa", "None"]
 
   overlooked = open_job(one_bowl([(25, 0, "2.1 ".repeat(5))]))
@@ -304,10 +295,11 @@ test "each setting is taken up to its limits, and refused past them" {
     (true, "Safety factor", "1 5", "0.72"),
   )
   tab = open_job(if is_inch { inch_job() } else { one_bowl() })
-  before = settings(tab)
+  before = pressure_settings(tab)
   for typed in refused.words() {
     enter(tab, field, typed)
-    expect tab.screen().contains("{field}: “{typed}” wasn't used.") and settings(tab) == before
+    expect tab.screen().contains("{field}: “{typed}” wasn't used.")
+      and pressure_settings(tab) == before
     tab.click("Dismiss")
   }
 
@@ -320,7 +312,7 @@ test "each setting is taken up to its limits, and refused past them" {
 test "the yield and the pressure can be cleared, but the factor can't" {
   tab = open_job(one_bowl())
   for field in ["Yield strength", "Operating pressure", "Safety factor"] { enter(tab, field, "") }
-  expect settings(tab) == ["", "", "1.39"]
+  expect pressure_settings(tab) == ["", "", "1.39"]
 }
 
 test "a job is the same after a reload, or from its file" {
@@ -329,7 +321,8 @@ test "a job is the same after a reload, or from its file" {
   saved = tab.downloads()[0].text()
   tab.reload()
   for opened in [tab, open_file(saved)] {
-    expect settings(opened) == ["359", "10", "1.39"] and ratings(opened) == ["10.98 MPa Passes"]
+    expect pressure_settings(opened) == ["359", "10", "1.39"]
+      and ratings(opened) == ["10.98 MPa Passes"]
   }
 }
 
@@ -351,7 +344,7 @@ test "a job that was saved earlier opens with both blank, and its group and slee
   kept.store(:local, "job", earlier_save())
   kept.visit("/")
   for tab in [kept, open_file(earlier_save())] {
-    expect settings(tab) == ["", "", "1.39"]
+    expect pressure_settings(tab) == ["", "", "1.39"]
     expect rows_of(tab, ".groups")
       == ["G1 | 400 to 650 mm | 250 mm | 6:00 to 9:00 | 1 | 5 mm | 50% | S1"]
     expect rows_of(tab, ".sleeves")
@@ -367,5 +360,6 @@ test "a new dig keeps only the factor, and new readings for the same dig keep al
   is_same_dig = each(false, true)
   if is_same_dig { tab.click("It's the same dig, so keep the paint") }
   tab.click("Use these readings")
-  expect settings(tab) == if is_same_dig { ["359", "10", "1.25"] } else { ["", "", "1.25"] }
+  expect pressure_settings(tab)
+    == if is_same_dig { ["359", "10", "1.25"] } else { ["", "", "1.25"] }
 }

@@ -1,5 +1,6 @@
 import test_tabs { BrowserTab, css, open_tab, role }
-import ../driving { drag_over, open_job, path_of, point_at_cell, three_groups }
+import ../driving { drag_over, open_job, point_at_cell, three_groups }
+import ../reading { path_of }
 import ../rules/drawn_jobs { drawn }
 
 with test_tabs

@@ -1,5 +1,6 @@
-import test_tabs { BrowserTab, css }
-import ../driving { open_job, rows_of, three_groups }
+import test_tabs { css }
+import ../driving { open_job, three_groups }
+import ../reading { column_of, preview, rows_of }
 import ../rules/drawn_jobs { drawn, in_service }
 
 with test_tabs
@@ -57,8 +58,6 @@ test "a file of the same size can keep the paint, but one of another size can't"
   expect tab.texts(css("figcaption")) == captions
 }
 
-fn preview(tab: BrowserTab) -> List<Text> { tab.texts(css(".preview p")) }
-
 // One column of 40 lines, with this on the first six, and a pit from the 17th.
 fn one_column(unread: Str) -> Text {
   "{unread}\n".repeat(6) + "10\n".repeat(10) + "8.5\n6\n5\n6\n8.5\n" + "10\n".repeat(19)
@@ -90,7 +89,7 @@ test "dashes keep a single column's places, and blank lines after it are ignored
   expect preview(tab) == ["40 along × 1 around, 6 missing"]
   tab.click("Use these readings")
   tab.click("Auto-paint")
-  expect tab.texts(css(".groups tbody tr > :nth-child(2)")) == ["0 to 300 mm", "800 to 1050 mm"]
+  expect column_of(tab, ".groups", "Position") == ["0 to 300 mm", "800 to 1050 mm"]
 }
 
 test "blank lines around a wider table are ignored" {

@@ -1,5 +1,6 @@
 import test_tabs { css, role }
-import ../driving { drag_over, open_job, path_of, three_groups }
+import ../driving { drag_over, open_job, three_groups }
+import ../reading { path_of }
 import ../rules/drawn_jobs { drawn }
 
 with test_tabs

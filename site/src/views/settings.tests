@@ -1,5 +1,6 @@
 import test_tabs { css, role }
-import ../driving { drag_over, enter, open_job, rows_of, three_groups }
+import ../driving { drag_over, enter, open_job, three_groups }
+import ../reading { rows_of }
 import ../rules/drawn_jobs { drawn, one_bowl }
 
 with test_tabs

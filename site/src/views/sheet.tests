@@ -1,5 +1,6 @@
 import test_tabs { css }
-import ../driving { enter, open_job, rows_of, three_groups }
+import ../driving { enter, open_job, three_groups }
+import ../reading { rows_of, stretches }
 import ../rules/drawn_jobs { drawn, in_service, one_bowl }
 
 with test_tabs
@@ -34,7 +35,7 @@ test "the sheet gives the totals, the basis and every group's profile" {
   expect rows_of(tab, ".sleeves") == ["S1 | 250 mm | 1540 to 1790 mm | G2 | 60 / 90 mm | 40 mm"]
   expect tab.texts(css("figcaption strong")) == ["G1", "G2", "G3"]
   expect tab.texts(css(".points .badge")) == ["G1", "G1", "G2", "G3", "S1", "Grid", "Grid"]
-  expect tab.texts(css(".stretches li")) == ["1200 to 1250 mm"]
+  expect stretches(tab) == ["1200 to 1250 mm"]
 }
 
 test "the sheet gives each verdict, the settings behind it, the method and its limits" {

@@ -1,5 +1,6 @@
 import test_tabs { css, role }
-import ../driving { open_job, rows_of, three_groups }
+import ../driving { open_job, three_groups }
+import ../reading { rows_of }
 import ../rules/drawn_jobs { drawn }
 
 with test_tabs
