@@ -1,6 +1,7 @@
 import test_tabs { css, open_tab, role }
-import ./driving { drag_over, enter, open_job, three_groups }
+import ./driving { drag_over, enter, open_job }
 import ./reading { totals }
+import ./rules/drawn_jobs { three_groups }
 
 with test_tabs
 

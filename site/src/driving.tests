@@ -1,7 +1,6 @@
 // Steps that the page tests share.
 import json
 import test_tabs { BrowserTab, css, open_blank_tab, open_tab }
-import ./rules/drawn_jobs { drawn }
 import ./rules/job { Job }
 
 pub fn open_job(job: Job) -> BrowserTab {
@@ -30,19 +29,6 @@ pub fn drag_over(tab: BrowserTab, path: [(Int, Int)]) {
   }
 
   tab.pointer_up()
-}
-
-// G1 crosses the seam and lacks a reading. G2 has a doubtful pit, and is beside a weld. G3 has no
-// reading at all. The grid runs from 1000 to 2200 mm.
-pub fn three_groups() -> Job {
-  var job = drawn("""
-    10 10 10 7cs 6cs 10 10  10 10 10 10 10 10   10  10w 10 10 10 10 10 10 10 10 10
-    10 10 10 10  10  10 10  10 10 10 10 10 3cds 8cs 10w 10 10 10 10 10 10 10 10 10
-    10 10 10 10  10  10 10  10 10 10 10 10 5cs  10  10w 10 10 10 10 10 10 -c 10 10
-    10 10 10 10  -   10 8cs 10 10 10 10 10 10   10  10w 10 10 10 10 10 10 10 10 10
-    """)
-  job.pipe.origin = 1_000_000
-  job
 }
 
 pub fn enter(tab: BrowserTab, field: Str, text: Str) {

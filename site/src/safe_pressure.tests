@@ -4,31 +4,13 @@ import ./driving { enter, open_file, open_job }
 import ./reading {
   path_of, pressure_settings, ratings, rows_of, serious_points, sleeve_positions, totals,
 }
-import ./rules/drawn_jobs { bowl, drawn, in_service, one_bowl }
-import ./rules/job { Company, Job }
-import ./rules/pipe { Pipe }
+import ./rules/drawn_jobs { bowl, in_service, inch_job, one_bowl, ring, three_verdicts }
+import ./rules/job { Job }
 
 with test_tabs
 
 fn weakest_run(tab: BrowserTab) -> Text {
   tab.texts(css("figcaption"))[0].cut_text(", set by ").1 else "none"
-}
-
-// At 11 MPa, a deep pit passes, a long and shallow one fails, and the third lacks a reading.
-fn three_verdicts() -> Job {
-  var job = in_service([(3, 2, "3c"), (10, 2, "6.5c ".repeat(12)), (32, 2, "7c -c 7c")])
-  job.operating_pressure = 11_000
-  job
-}
-
-// A 24 in pipe with a yield of 52,000 psi, that runs at 1,000 psi.
-fn inch_job() -> Job {
-  sound = "0.375 ".repeat(9) + "\n"
-  var job = drawn("{sound}{sound}0.375 0.375 0.375 0.3c 0.2c 0.25c 0.375 0.375 0.375\n{sound}")
-  job.pipe = Pipe { unit: :inches, diameter: 24_000, wall: 375, pitch: 2000 }
-  job.company = Company.starting(:inches)
-  (job.yield_strength, job.operating_pressure) = (52_000_000, 1_000_000)
-  job
 }
 
 test "a group passes up to its safe pressure, and its profile marks the run that sets that" {
@@ -98,17 +80,12 @@ test "a group at either end of the grid is unproven" {
   expect ratings(open_job(in_service([(each(0, 35), 2, bowl)]))) == ["≤ 10.98 MPa Unproven"]
 }
 
-fn welded_at(column: Int) -> Job {
-  one_bowl(List.filled_by(4, row => (column, Int(row), Text("10w"))))
-}
-
-fn seamed_at(row: Int) -> Job { one_bowl([(0, row, "10l ".repeat(40))]) }
-
 test "a group that touches a weld or a seam is unproven, and one a cell further off passes" {
   (touching, clear, name) = if each(true, false) {
-    (welded_at(13), welded_at(14), "a weld")
+    (one_bowl(ring(13, "10w")), one_bowl(ring(14, "10w")), "a weld")
   } else {
-    (seamed_at(1), seamed_at(0), "the long seam")
+    long_seam = "10l ".repeat(40)
+    (one_bowl([(0, 1, long_seam)]), one_bowl([(0, 0, long_seam)]), "the long seam")
   }
 
   tab = open_job(touching)

@@ -2,8 +2,7 @@
 import test_tabs { css, open_blank_tab }
 import ./driving { drag_over, enter, open_file, open_job }
 import ./reading { path_of, points, rows_of, serious_points, sleeve_positions, stretches }
-import ./rules/drawn_jobs { drawn, one_pit }
-import ./rules/job { Job }
+import ./rules/drawn_jobs { drawn, one_pit, ring, unread_long_seam }
 
 with test_tabs
 
@@ -84,13 +83,8 @@ test "a group in the first or last column may run on, even if it isn't ticked" {
     == ["It may run on past the grid, since it reaches the end. Measure more pipe."]
 }
 
-// The whole 3:00 row is missing, and is painted as long seam.
-fn seamed(changes: [(Int, Int, Text)] = []) -> Job {
-  one_pit(List.filled_by(20, column => (Int(column), 1, Text("-l"))) + changes)
-}
-
 test "an end may cross a long seam that can't be read, unless that's painted as weld too" {
-  tab = open_job(seamed())
+  tab = open_job(unread_long_seam())
   tab.click("Auto-paint")
   expect tab.is_disabled("Undo")
   expect sleeve_positions(tab) == ["385 to 665 mm"] and stretches(tab) == []
@@ -109,19 +103,19 @@ test "an end may cross a long seam that can't be read, unless that's painted as 
 }
 
 test "a thin reading on a long seam bars an end, and is all that Auto-paint takes" {
-  tab = open_job(seamed([(7, 1, "2l")]))
+  tab = open_job(unread_long_seam([(7, 1, "2l")]))
   expect sleeve_positions(tab) == ["450 to 730 mm"] and stretches(tab) == ["350 to 400 mm"]
   tab.click("Auto-paint")
   expect path_of(tab, ".hatching") == "M11 2l-1 1M8 1l-1 1"
 }
 
 test "a doubtful reading on a long seam bars an end, even if it's missing" {
-  tab = open_job(seamed([(7, 1, each("10ld", "-ld"))]))
+  tab = open_job(unread_long_seam([(7, 1, each("10ld", "-ld"))]))
   expect sleeve_positions(tab) == ["450 to 730 mm"] and stretches(tab) == ["350 to 400 mm"]
 }
 
 test "a blank column bars an end, though a seam and corrosion explain all of it" {
-  var job = seamed([(7, 0, "-l"), (7, 2, "-l"), (7, 3, "-c")])
+  var job = unread_long_seam([(7, 0, "-l"), (7, 2, "-l"), (7, 3, "-c")])
 
   // The margin alone would let the sleeve start at 310 mm.
   job.company.sleeves.margin = 40_000
@@ -130,12 +124,12 @@ test "a blank column bars an end, though a seam and corrosion explain all of it"
 }
 
 test "a long seam that goes all the way round is a weld" {
-  tab = open_job(one_pit(List.filled_by(4, row => (7, Int(row), Text("10l")))))
+  tab = open_job(one_pit(ring(7, "10l")))
   expect rows_of(tab, ".sleeves") == ["S1 | 280 mm | 450 to 730 mm | G1 | 50 / 180 mm | 50 mm"]
 }
 
 test "a job with a long seam is the same after a reload, or from its file" {
-  tab = open_job(seamed())
+  tab = open_job(unread_long_seam())
   tab.click("Save job")
   saved = tab.downloads()[0].text()
   tab.reload()

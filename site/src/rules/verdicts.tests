@@ -1,6 +1,6 @@
 import random
 import ./assessment { Feature, assess }
-import ./drawn_jobs { in_service, one_bowl }
+import ./drawn_jobs { in_service, one_bowl, ring }
 import ./findings { review }
 import ./grid { Cell }
 import ./random_jobs { partly_painted, random_job }
@@ -36,8 +36,7 @@ test "an unread seam cell is tried on top of the unsound cells" {
 }
 
 test "a group that's clear of an unread seam and an unread weld has no doubt" {
-  weld = List.filled_by(4, row => (30, Int(row), Text("-w")))
-  expect doubts_of(one_bowl([(0, 0, "-l ".repeat(40))] + weld)) == [[]]
+  expect doubts_of(one_bowl([(0, 0, "-l ".repeat(40))] + ring(30, "-w"))) == [[]]
 }
 
 test "a group touches a weld or a seam at a corner, and across the top seam" {

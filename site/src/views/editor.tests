@@ -1,7 +1,7 @@
 import test_tabs { BrowserTab, css, open_tab, role }
-import ../driving { drag_over, open_job, point_at_cell, three_groups }
+import ../driving { drag_over, open_job, point_at_cell }
 import ../reading { path_of }
-import ../rules/drawn_jobs { drawn }
+import ../rules/drawn_jobs { drawn, three_groups }
 
 with test_tabs
 

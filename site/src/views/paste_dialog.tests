@@ -1,7 +1,7 @@
 import test_tabs { css }
-import ../driving { open_job, three_groups }
+import ../driving { open_job }
 import ../reading { column_of, preview, rows_of }
-import ../rules/drawn_jobs { drawn, in_service }
+import ../rules/drawn_jobs { drawn, in_service, three_groups }
 
 with test_tabs
 

@@ -1,7 +1,7 @@
 import test_tabs { css, role }
-import ../driving { drag_over, open_job, three_groups }
+import ../driving { drag_over, open_job }
 import ../reading { path_of }
-import ../rules/drawn_jobs { drawn }
+import ../rules/drawn_jobs { drawn, three_groups }
 
 with test_tabs
 

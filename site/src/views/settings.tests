@@ -1,7 +1,7 @@
 import test_tabs { css, role }
-import ../driving { drag_over, enter, open_job, three_groups }
+import ../driving { drag_over, enter, open_job }
 import ../reading { rows_of }
-import ../rules/drawn_jobs { drawn, one_bowl }
+import ../rules/drawn_jobs { drawn, one_bowl, three_groups }
 
 with test_tabs
 

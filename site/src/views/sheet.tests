@@ -1,7 +1,7 @@
 import test_tabs { css }
-import ../driving { enter, open_job, three_groups }
+import ../driving { enter, open_job }
 import ../reading { rows_of, stretches }
-import ../rules/drawn_jobs { drawn, in_service, one_bowl }
+import ../rules/drawn_jobs { drawn, in_service, one_bowl, three_groups }
 
 with test_tabs
 

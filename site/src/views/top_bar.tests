@@ -1,8 +1,8 @@
 import json
 import test_tabs { css }
-import ../driving { open_job, three_groups }
+import ../driving { open_job }
 import ../reading { rows_of }
-import ../rules/drawn_jobs { drawn }
+import ../rules/drawn_jobs { drawn, three_groups }
 
 with test_tabs
 
