@@ -36,6 +36,12 @@ pub fn totals(tab: BrowserTab) -> List<Text> { tab.texts(css(".lowest dd")) }
 pub fn points(tab: BrowserTab) -> List<Text> { tab.texts(css(".points .badge + span")) }
 pub fn serious_points(tab: BrowserTab) -> List<Text> { tab.texts(css(".points .badge + .danger")) }
 
+pub fn says_wall_is_unmeasured(tab: BrowserTab) -> Bool {
+  points(tab).has(
+    "The wall thickness wasn't measured, since the readings are pit depths. Check it at each sleeve's ends before welding."
+  )
+}
+
 // The stretches that the last point says to measure again.
 pub fn stretches(tab: BrowserTab) -> List<Text> { tab.texts(css(".stretches li")) }
 

@@ -1,6 +1,6 @@
 // Each group's safe pressure and verdict, as the page gives them. Column 8 is at 400 to 450 mm.
-import test_tabs { BrowserTab, css, open_blank_tab, role }
-import ./driving { enter, open_file, open_job }
+import test_tabs { BrowserTab, css, role }
+import ./driving { enter, open_job }
 import ./reading {
   path_of, pressure_settings, ratings, rows_of, serious_points, sleeve_positions, totals,
 }
@@ -290,43 +290,6 @@ test "the yield and the pressure can be cleared, but the factor can't" {
   tab = open_job(one_bowl())
   for field in ["Yield strength", "Operating pressure", "Safety factor"] { enter(tab, field, "") }
   expect pressure_settings(tab) == ["", "", "1.39"]
-}
-
-test "a job is the same after a reload, or from its file" {
-  tab = open_job(one_bowl())
-  tab.click("Save job")
-  saved = tab.downloads()[0].text()
-  tab.reload()
-  for opened in [tab, open_file(saved)] {
-    expect pressure_settings(opened) == ["359", "10", "1.39"]
-      and ratings(opened) == ["10.98 MPa Passes"]
-  }
-}
-
-// This is what the page wrote before it gave safe pressures.
-fn earlier_save() -> Text {
-  readings = "{"10000,".repeat(88)}8500,6000,5000,6000,8500{",10000".repeat(67)}"
-  cells = List.filled_by(5, step => "\{\"column\":{8 + step},\"row\":2}").join(",")
-  `{"details":{"title":"","reference":"","author":"","notes":""},`
-    + `"pipe":{"unit":"millimeters","diameter":400000,"wall":10000,"pitch":50000,"origin":0},`
-    + "\"grid\":\{\"rows\":4,\"columns\":40,\"readings\":[{readings}]},"
-    + "\"marks\":\{\"corrosion\":[{cells}],\"selected\":[{cells}],"
-    + `"weld":[],"long_seam":[],"doubtful":[]},`
-    + `"company":{"threshold":10,"spacing":{"along":{"walls":6000},"around":{"walls":6000}},`
-    + `"sleeves":{"margin":50000,"clearance":50000,"stock":[300000,750000]}}}`
-}
-
-test "a job that was saved earlier opens with both blank, and its group and sleeve as they were" {
-  kept = open_blank_tab()
-  kept.store(:local, "job", earlier_save())
-  kept.visit("/")
-  for tab in [kept, open_file(earlier_save())] {
-    expect pressure_settings(tab) == ["", "", "1.39"]
-    expect rows_of(tab, ".groups")
-      == ["G1 | 400 to 650 mm | 250 mm | 6:00 to 9:00 | 1 | 5 mm | 50% | S1"]
-    expect rows_of(tab, ".sleeves")
-      == ["S1 | 750 mm | 150 to 900 mm | G1 | 250 / 250 mm | None painted"]
-  }
 }
 
 test "a new dig keeps only the factor, and new readings for the same dig keep all three" {

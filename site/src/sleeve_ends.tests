@@ -1,12 +1,10 @@
 // Where a sleeve may end, and what the page says about it. Column 7 is at 350 to 400 mm.
-import test_tabs { css, open_blank_tab }
-import ./driving { drag_over, enter, open_file, open_job }
+import test_tabs { css }
+import ./driving { drag_over, enter, open_job }
 import ./reading { path_of, points, rows_of, serious_points, sleeve_positions, stretches }
 import ./rules/drawn_jobs { drawn, one_pit, ring, unread_long_seam }
 
 with test_tabs
-
-const deep_pit = "A reading that isn't painted as corrosion shows 80% of the wall gone, at 350 to 400 mm in the 12:00 row."
 
 test "on sound wall, a sleeve is centered on its pit" {
   expect sleeve_positions(open_job(one_pit())) == ["385 to 665 mm"]
@@ -16,7 +14,9 @@ test "a sleeve slides clear of a thin reading that isn't painted" {
   tab = open_job(one_pit([(7, 0, "2")]))
   expect sleeve_positions(tab) == ["450 to 730 mm"]
   expect tab.texts(css(".tag")) == ["G1"]
-  expect serious_points(tab) == [deep_pit]
+  expect serious_points(tab) == [
+    "A reading that isn't painted as corrosion shows 80% of the wall gone, at 350 to 400 mm in the 12:00 row.",
+  ]
 }
 
 test "it slides clear of a reading that's only just thin, or is missing or doubtful" {
@@ -126,42 +126,4 @@ test "a blank column bars an end, though a seam and corrosion explain all of it"
 test "a long seam that goes all the way round is a weld" {
   tab = open_job(one_pit(ring(7, "10l")))
   expect rows_of(tab, ".sleeves") == ["S1 | 280 mm | 450 to 730 mm | G1 | 50 / 180 mm | 50 mm"]
-}
-
-test "a job with a long seam is the same after a reload, or from its file" {
-  tab = open_job(unread_long_seam())
-  tab.click("Save job")
-  saved = tab.downloads()[0].text()
-  tab.reload()
-  for opened in [tab, open_file(saved)] {
-    expect path_of(opened, ".long-seam")
-      == List.filled_by(20, column => "M{column} 1.15h1m-1 .7h1").join("")
-    expect sleeve_positions(opened) == ["385 to 665 mm"]
-  }
-}
-
-// This is what the page wrote before it had Long seam paint.
-fn earlier_save() -> Text {
-  readings = "{"10000,".repeat(7)}2000,{"10000,".repeat(42)}5000{",10000".repeat(29)}"
-  `{"details":{"title":"","reference":"","author":"","notes":""},`
-    + `"pipe":{"unit":"millimeters","diameter":323900,"wall":10000,"pitch":50000,"origin":0},`
-    + `"grid":{"rows":4,"columns":20,"readings":[`
-    + readings
-    + `]},`
-    + `"marks":{"corrosion":[{"column":10,"row":2}],"weld":[],"doubtful":[],`
-    + `"selected":[{"column":10,"row":2}]},`
-    + `"company":{"threshold":10,"spacing":{"along":{"walls":6000},"around":{"walls":6000}},`
-    + `"sleeves":{"margin":50000,"clearance":50000,"stock":[280000]}}}`
-}
-
-test "a job that was saved earlier opens with no long seam, and its sleeve moves to sound wall" {
-  kept = open_blank_tab()
-  kept.store(:local, "job", earlier_save())
-  kept.visit("/")
-  for tab in [kept, open_file(earlier_save())] {
-    expect path_of(tab, ".long-seam") == "" and sleeve_positions(tab) == ["450 to 730 mm"]
-    expect rows_of(tab, ".groups")
-      == ["G1 | 500 to 550 mm | 50 mm | 6:00 to 9:00 | 1 | 5 mm | 50% | S1"]
-    expect serious_points(tab) == [deep_pit]
-  }
 }

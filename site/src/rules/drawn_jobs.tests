@@ -104,3 +104,14 @@ pub fn inch_job() -> Job {
 pub fn unread_long_seam(lines: [(Int, Int, Text)] = []) -> Job {
   one_pit([(0, 1, "-l ".repeat(20))] + lines)
 }
+
+// The bowl's grid as it's pasted: four lines of 40 values, with these five from the ninth value of
+// the third.
+pub fn bowl_sheet(five: Str, elsewhere: Str) -> Text {
+  var lines = List.filled(4, List.filled(40, Text(elsewhere)))
+  for step, value in five.words().list() { lines[2][8 + step] = value }
+  lines.map(line => line.join("\t")).join("\n")
+}
+
+pub fn bowl_depths(deepest: Str = "5") -> Text { bowl_sheet("1.5 4 {deepest} 4 1.5", "0") }
+pub fn bowl_thicknesses() -> Text { bowl_sheet("8.5 6 5 6 8.5", "10") }

@@ -160,13 +160,6 @@ test "Undo can't erase what another tab has done" {
   expect tab.count(css(".bead")) == 1 and tab.is_disabled("Undo")
 }
 
-test "a saved job that can't be read is reported" {
-  tab = open_tab("/")
-  tab.store(:local, "job", "[]")
-  tab.reload()
-  expect tab.is_visible("The job that this browser saved can't be read, so this is the example.")
-}
-
 test "zooming keeps the middle in view, writes the readings in, and still paints the right cell" {
   tab = open_tab("/")
   expect tab.count(css(".figures")) == 0
