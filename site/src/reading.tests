@@ -51,3 +51,8 @@ pub fn pressure_settings(tab: BrowserTab) -> List<Text> {
 
 // What the paste dialog says of the readings.
 pub fn preview(tab: BrowserTab) -> List<Text> { tab.texts(css(".preview p")) }
+
+// The paste dialog's warning and the point for review, for this diameter on a 10 mm wall.
+pub fn check_the_pipe(diameter: Str) -> Text {
+  "The outside diameter, {diameter} mm, is less than 8 times the nominal wall, 10 mm. Check both, and their unit."
+}

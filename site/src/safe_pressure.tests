@@ -2,7 +2,8 @@
 import test_tabs { BrowserTab, css, role }
 import ./driving { enter, open_job }
 import ./reading {
-  path_of, pressure_settings, ratings, rows_of, serious_points, sleeve_positions, totals,
+  check_the_pipe, path_of, pressure_settings, ratings, rows_of, serious_points, sleeve_positions,
+  totals,
 }
 import ./rules/drawn_jobs { bowl, in_service, inch_job, one_bowl, ring, three_verdicts }
 import ./rules/job { Job }
@@ -200,10 +201,6 @@ test "with no groups, both totals are None only if all the wall is sound" {
     == ["5 readings are thin but not painted as corrosion, down to 5 mm. {until_painted}"]
 }
 
-fn check_the_pipe(diameter: Str) -> Text {
-  "The outside diameter, {diameter} mm, is less than 8 times the nominal wall, 10 mm. Check both, and their unit."
-}
-
 test "a diameter in the wrong unit leaves a group unproven, and is serious even with no pressures" {
   tab = open_job(one_bowl())
   enter(tab, "Operating pressure", "12")
@@ -226,17 +223,6 @@ test "a diameter of just 8 walls is taken on trust" {
   expect serious_points(tab)[0] == check_the_pipe("79.999")
   enter(tab, "Outside diameter", "80")
   expect ratings(tab) == ["48.92 MPa Passes"] and serious_points(tab) == []
-}
-
-test "the paste dialog warns of such a diameter, and still takes the readings" {
-  (diameter, is_odd) = each(("16", true), ("79.999", true), ("80", false))
-  warnings: List<Text> = if is_odd { [check_the_pipe(diameter)] } else { [] }
-  tab = open_job(one_bowl())
-  tab.paste(css(".surface"), "10 10 10")
-  tab.type("Outside diameter", diameter)
-  expect tab.texts(css(".preview .warning")) == warnings
-  tab.click("Use these readings")
-  expect tab.value("Outside diameter") == diameter and serious_points(tab) == warnings
 }
 
 test "an inch job is in psi" {
@@ -290,16 +276,4 @@ test "the yield and the pressure can be cleared, but the factor can't" {
   tab = open_job(one_bowl())
   for field in ["Yield strength", "Operating pressure", "Safety factor"] { enter(tab, field, "") }
   expect pressure_settings(tab) == ["", "", "1.39"]
-}
-
-test "a new dig keeps only the factor, and new readings for the same dig keep all three" {
-  tab = open_job(one_bowl())
-  enter(tab, "Safety factor", "1.25")
-  expect ratings(tab) == ["12.21 MPa Passes"]
-  tab.paste(css(".surface"), "{"10 ".repeat(40)}\n".repeat(4))
-  is_same_dig = each(false, true)
-  if is_same_dig { tab.click("It's the same dig, so keep the paint") }
-  tab.click("Use these readings")
-  expect pressure_settings(tab)
-    == if is_same_dig { ["359", "10", "1.25"] } else { ["", "", "1.25"] }
 }

@@ -150,16 +150,6 @@ test "auto-paint takes thin readings and missing ones" {
   expect path_of(tab, ".corrosion") == "M2 1h1M2 2h1M2 1v1M3 1v1M7 2h1M7 3h1M7 2v1M8 2v1"
 }
 
-test "Undo can't erase what another tab has done" {
-  tab = open_small()
-  tab.click("Auto-paint")
-  expect tab.is_enabled("Undo")
-  other = open_tab("/")
-  other.click("Weld")
-  other.press_in(css(".surface"), "space")
-  expect tab.count(css(".bead")) == 1 and tab.is_disabled("Undo")
-}
-
 test "zooming keeps the middle in view, writes the readings in, and still paints the right cell" {
   tab = open_tab("/")
   expect tab.count(css(".figures")) == 0

@@ -1,7 +1,7 @@
 import test_tabs { css, role }
 import ../driving { drag_over, enter, open_job }
 import ../reading { rows_of }
-import ../rules/drawn_jobs { drawn, one_bowl, three_groups }
+import ../rules/drawn_jobs { drawn, three_groups }
 
 with test_tabs
 
@@ -92,13 +92,6 @@ test "a length that's refused for its decimals says so" {
     expect tab.has_text(css("body"), "up to three digits after a decimal point")
     tab.click("Dismiss")
   }
-
-  tab.paste(css(".surface"), "10 10")
-  for field in tab.texts(css(".dimensions label"))[1..] {
-    tab.type(field, typed)
-    expect tab.has_text(css(".preview"), "up to three digits after a decimal point")
-    tab.type(field, "10")
-  }
 }
 
 test "the threshold decides what auto-paint takes" {
@@ -106,18 +99,4 @@ test "the threshold decides what auto-paint takes" {
   enter(tab, "Loss that counts as thin, %", "30")
   tab.click("Auto-paint")
   expect tab.is_visible("Painted as corrosion: 2 thin and 0 missing.")
-}
-
-test "Ctrl+Z in one setting leaves another as it was entered" {
-  tab = open_job(one_bowl())
-  enter(tab, "Operating pressure", "12")
-  tab.click("Corrosion")
-  tab.click("Fine brush")
-  drag_over(tab, [(25, 0), (27, 0)])
-  tab.click("Margin")
-  tab.press("ctrl+z")
-  expect tab.value("Operating pressure") == "12"
-  tab.click(role(:tab, "Review sheet"))
-  expect tab.texts(css(".basis dd"))[10] == "12 MPa"
-  expect rows_of(tab, ".groups")[0].contains("| 10.98 MPa | Fails |")
 }

@@ -1,13 +1,38 @@
-// The keys for undo and redo, wherever the cursor is. Only a real browser has a history of its own.
+// What Undo keeps, and its keys wherever the cursor is. Only a real browser has its own history.
 import json
 import random
-import test_tabs { BrowserTab }
-import ./driving { drag_over, open_job }
-import ./rules/drawn_jobs { one_bowl }
+import test_tabs { BrowserTab, css, open_tab, role }
+import ./driving { drag_over, enter, open_job }
+import ./reading { rows_of }
+import ./rules/drawn_jobs { drawn, one_bowl }
 import ./rules/job { Job }
 import ./rules/lengths
 
 with test_tabs
+
+test "Undo can't erase what another tab has done" {
+  tab = open_job(drawn("10 6.5 10\n10 10 -"))
+  tab.click("Auto-paint")
+  expect tab.is_enabled("Undo")
+  other = open_tab("/")
+  other.click("Weld")
+  other.press_in(css(".surface"), "space")
+  expect tab.count(css(".bead")) == 1 and tab.is_disabled("Undo")
+}
+
+test "Ctrl+Z in one setting leaves another as it was entered" {
+  tab = open_job(one_bowl())
+  enter(tab, "Operating pressure", "12")
+  tab.click("Corrosion")
+  tab.click("Fine brush")
+  drag_over(tab, [(25, 0), (27, 0)])
+  tab.click("Margin")
+  tab.press("ctrl+z")
+  expect tab.value("Operating pressure") == "12"
+  tab.click(role(:tab, "Review sheet"))
+  expect tab.texts(css(".basis dd"))[10] == "12 MPa"
+  expect rows_of(tab, ".groups")[0].contains("| 10.98 MPa | Fails |")
+}
 
 const keys: List<Text> = ["ctrl+z", "ctrl+shift+z", "ctrl+y"]
 const settings: List<Text> = ["Operating pressure", "Safety factor", "Margin", "Nominal wall"]
