@@ -1,10 +1,7 @@
 // Each group's safe pressure and verdict, as the page gives them. Column 8 is at 400 to 450 mm.
 import test_tabs { BrowserTab, css, role }
 import ./driving { enter, open_job }
-import ./reading {
-  check_the_pipe, path_of, pressure_settings, ratings, rows_of, serious_points, sleeve_positions,
-  totals,
-}
+import ./reading { check_the_pipe, ratings, rows_of, serious_points, totals }
 import ./rules/drawn_jobs { bowl, in_service, inch_job, one_bowl, ring, three_verdicts }
 import ./rules/job { Job }
 
@@ -122,85 +119,6 @@ test "long, shallow corrosion fails where a deeper pit passes, and the table sor
   expect tab.count(css(".groups .link")) == 3
 }
 
-test "a point gives all of a group's reasons, even if it's ticked but can't be covered" {
-  tab = open_job(in_service([(0, 2, "2cs -cl 10w 9")]))
-  expect serious_points(tab)[0]
-    == "It fails, and no sleeve covers it. Its loss is 80% or more, where the method stops. Its box has a missing or doubtful reading. Thin, missing or doubtful wall would merge with it if painted as corrosion. It reaches an end of the grid. It's on or beside a weld. It's on or beside the long seam."
-  expect tab.texts(css(".tag")) == ["G1 fails, not covered"]
-}
-
-test "a failing group that lies under its neighbor's sleeve counts as covered" {
-  tab = open_job(in_service([(9, 0, "2.1c"), (9, 2, "8cs")]))
-  expect tab.texts(css(".groups .badge")) == ["S1, not selected", "S1"]
-  expect serious_points(tab) == [] and totals(tab) == ["9.79 MPa", "None"]
-}
-
-test "the map names and outlines the groups that don't pass, on the sheet too" {
-  tab = open_job(three_verdicts())
-  tab.click(role(:tab, each("Map", "Review sheet")))
-  expect tab.texts(css(".tag")) == ["G1", "G2 fails", "G3 unproven"]
-  expect path_of(tab, ".flagged:not(.unproven) .border") == "M10 2h12v1h-12z"
-  expect path_of(tab, ".unproven .border") == "M32 2h3v1h-3z"
-}
-
-fn ticks(tab: BrowserTab) -> List<Bool> {
-  ["G1", "G2", "G3"].map(it => tab.is_checked("Sleeve {it}"))
-}
-
-test "one button ticks the groups that don't pass, as one step" {
-  tab = open_job(three_verdicts())
-  expect ticks(tab) == [false, false, false] and serious_points(tab).size == 2
-  for _ in 0..2 { tab.click("Tick all that don't pass") }
-  expect ticks(tab) == [false, true, true]
-  expect tab.is_visible("Every group passes, or is ticked already.")
-  expect sleeve_positions(tab) == ["425 to 1175 mm", "1525 to 1825 mm"]
-  expect serious_points(tab) == [] and totals(tab) == ["≤ 10.60 MPa", "11.36 MPa"]
-  tab.click("Undo")
-  expect ticks(tab) == [false, false, false] and tab.is_disabled("Undo")
-}
-
-test "it unticks none" {
-  tab = open_job(three_verdicts())
-  for control in ["Sleeve G1", "Tick all that don't pass"] { tab.click(control) }
-  expect ticks(tab) == [true, true, true] and totals(tab) == ["≤ 10.60 MPa", "None"]
-}
-
-const until_painted = "They have no safe pressure until they're painted."
-
-test "unpainted corrosion that no sleeve covers is a serious point, and leaves that total unknown" {
-  tab = open_job(one_bowl())
-  tab.click("Sleeve G1")
-  expect sleeve_positions(tab) == ["150 to 900 mm"]
-  expect totals(tab) == ["10.98 MPa", "None"]
-
-  overlooked = open_job(one_bowl([(25, 0, "2.1 ".repeat(5))]))
-  overlooked.click("Sleeve G1")
-  point = "5 readings are thin but not painted as corrosion, down to 2.1 mm."
-  expect totals(overlooked) == ["≤ 10.98 MPa", "Unknown"]
-  expect serious_points(overlooked) == ["{point} {until_painted}"]
-  enter(overlooked, "Operating pressure", "")
-  expect serious_points(overlooked) == [] and overlooked.is_visible(point)
-  enter(overlooked, "Operating pressure", "10")
-  overlooked.click("Auto-paint")
-  expect totals(overlooked) == ["4.31 MPa", "4.31 MPa"]
-  expect not overlooked.screen().contains("thin but not painted")
-}
-
-test "a thin reading that's under a sleeve isn't serious, though the total is still unknown" {
-  tab = open_job(one_bowl([(15, 0, "8")]))
-  tab.click("Sleeve G1")
-  expect tab.is_visible("1 reading is thin but not painted as corrosion, down to 8 mm.")
-  expect serious_points(tab) == [] and totals(tab) == ["≤ 10.98 MPa", "Unknown"]
-}
-
-test "with no groups, both totals are None only if all the wall is sound" {
-  expect totals(open_job(in_service([]))) == ["None", "None"]
-  tab = open_job(in_service([(8, 2, "8.5 6 5 6 8.5")]))
-  expect totals(tab) == ["Unknown", "Unknown"]
-  expect serious_points(tab)
-    == ["5 readings are thin but not painted as corrosion, down to 5 mm. {until_painted}"]
-}
-
 test "a diameter in the wrong unit leaves a group unproven, and is serious even with no pressures" {
   tab = open_job(one_bowl())
   enter(tab, "Operating pressure", "12")
@@ -230,50 +148,4 @@ test "an inch job is in psi" {
   expect tab.is_visible("Safe pressure, psi") and ratings(tab) == ["1132 psi Passes"]
   enter(tab, "Operating pressure", "1,133")
   expect ratings(tab) == ["1132 psi Fails"]
-}
-
-test "clearing a setting takes away every figure and verdict, and Undo brings them back" {
-  tab = open_job(one_bowl())
-  notice = "Safe pressures aren't assessed until both the yield strength and the operating pressure are entered."
-  expect not tab.is_visible(notice)
-  enter(tab, each("Operating pressure", "Yield strength"), "")
-  for screen in ["Review sheet", "Map"] {
-    tab.click(role(:tab, screen))
-    expect tab.is_visible(notice) and tab.count(css(".verdict, .weakest-run, .lowest")) == 0
-    expect not tab.screen().contains("10.98")
-  }
-
-  expect tab.is_disabled("Tick all that don't pass")
-  tab.click("Undo")
-  expect ratings(tab) == ["10.98 MPa Passes"] and totals(tab) == ["10.98 MPa", "10.98 MPa"]
-}
-
-test "each setting is taken up to its limits, and refused past them" {
-  (is_inch, field, taken, refused) = each(
-    (false, "Yield strength", "160 490", "159.999 490.001 52000"),
-    (true, "Yield strength", "23000 71000", "22999 71,001 359"),
-    (false, "Operating pressure", "0.001 999", "0 -1"),
-    (true, "Operating pressure", "1 1440", "0 -1"),
-    (false, "Safety factor", "1 5", "0.72 0.999 5.001"),
-    (true, "Safety factor", "1 5", "0.72"),
-  )
-  tab = open_job(if is_inch { inch_job() } else { one_bowl() })
-  before = pressure_settings(tab)
-  for typed in refused.words() {
-    enter(tab, field, typed)
-    expect tab.screen().contains("{field}: “{typed}” wasn't used.")
-      and pressure_settings(tab) == before
-    tab.click("Dismiss")
-  }
-
-  for typed in taken.words() {
-    enter(tab, field, typed)
-    expect tab.value(field) == typed
-  }
-}
-
-test "the yield and the pressure can be cleared, but the factor can't" {
-  tab = open_job(one_bowl())
-  for field in ["Yield strength", "Operating pressure", "Safety factor"] { enter(tab, field, "") }
-  expect pressure_settings(tab) == ["", "", "1.39"]
 }

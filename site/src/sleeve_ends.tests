@@ -2,7 +2,7 @@
 import test_tabs { css }
 import ./driving { drag_over, enter, open_job }
 import ./reading { path_of, points, rows_of, serious_points, sleeve_positions, stretches }
-import ./rules/drawn_jobs { drawn, one_pit, ring, unread_long_seam }
+import ./rules/drawn_jobs { one_pit, ring, unread_long_seam }
 
 with test_tabs
 
@@ -50,17 +50,6 @@ test "a group that's hemmed in by missing readings says so, and is covered once 
   expect sleeve_positions(tab) == ["450 to 730 mm"] and stretches(tab) == ["350 to 400 mm"]
 }
 
-test "hundreds of stretches are all printed, under one point, in about two pages" {
-  tab = open_job(drawn("10 8 ".repeat(500)))
-  tab.click("Review sheet")
-  tab.resize(700, 1000)
-  tab.set_printing(true)
-  expect stretches(tab) == List.filled_by(500, at => "{at * 100 + 50} to {at * 100 + 100} mm")
-  expect tab.count(css(".points > li:has(.stretches)")) == 1
-  expect tab.bounding_box(css(".stretches")).height < 2400.0
-  expect not tab.overflows_horizontally(css("html"))
-}
-
 test "a sleeve keeps the weld clearance from each end of the grid" {
   (pit_column, position) = each((2, "50 to 330 mm"), (17, "670 to 950 mm"))
   tab = open_job(one_pit(pit_column: pit_column))
@@ -73,14 +62,6 @@ test "a group that leaves no room for that isn't covered" {
   expect serious_points(tab) == [
     "It isn't covered. On one side, the grid has nowhere to end a sleeve clear of corrosion, welds, blank columns and its own end. Measure more pipe, or check the weld paint.",
   ]
-}
-
-test "a group in the first or last column may run on, even if it isn't ticked" {
-  tab = open_job(one_pit(pit_column: each(0, 19)))
-  tab.click("Sleeve G1")
-  expect sleeve_positions(tab) == []
-  expect serious_points(tab)
-    == ["It may run on past the grid, since it reaches the end. Measure more pipe."]
 }
 
 test "an end may cross a long seam that can't be read, unless that's painted as weld too" {

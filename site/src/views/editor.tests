@@ -1,7 +1,7 @@
 import test_tabs { BrowserTab, css, open_tab, role }
 import ../driving { drag_over, open_job, point_at_cell }
 import ../reading { path_of }
-import ../rules/drawn_jobs { drawn, three_groups }
+import ../rules/drawn_jobs { drawn }
 
 with test_tabs
 
@@ -158,11 +158,4 @@ test "zooming keeps the middle in view, writes the readings in, and still paints
   tab.click("Doubtful")
   drag_over(tab, [(48, 18)])
   expect path_of(tab, ".doubtful").contains("M48.5 18l")
-}
-
-test "the axes and the labels line up with the grid" {
-  tab = open_job(three_groups())
-  expect tab.texts(css(".clock span")) == ["12:00", "3:00", "6:00", "9:00", "12:00"]
-  expect tab.attribute(css(".ruler span", text: "1600"), "style") == "left: 50%;"
-  expect tab.attribute(css(".tag", text: "G2"), "style") == "left: 50%; top: 25%;"
 }

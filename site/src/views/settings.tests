@@ -1,7 +1,9 @@
 import test_tabs { css, role }
-import ../driving { drag_over, enter, open_job }
-import ../reading { rows_of }
-import ../rules/drawn_jobs { drawn, three_groups }
+import ../driving { assessed, drag_over, enter, open_job }
+import ../reading { figures, pressure_settings, ratings, rows_of, totals }
+import ../rules/drawn_jobs {
+  bowl_depths, bowl_thicknesses, drawn, inch_job, one_bowl, three_groups,
+}
 
 with test_tabs
 
@@ -99,4 +101,88 @@ test "the threshold decides what auto-paint takes" {
   enter(tab, "Loss that counts as thin, %", "30")
   tab.click("Auto-paint")
   expect tab.is_visible("Painted as corrosion: 2 thin and 0 missing.")
+}
+
+test "each setting is taken up to its limits, and refused past them" {
+  (is_inch, field, taken, refused) = each(
+    (false, "Yield strength", "160 490", "159.999 490.001 52000"),
+    (true, "Yield strength", "23000 71000", "22999 71,001 359"),
+    (false, "Operating pressure", "0.001 999", "0 -1"),
+    (true, "Operating pressure", "1 1440", "0 -1"),
+    (false, "Safety factor", "1 5", "0.72 0.999 5.001"),
+    (true, "Safety factor", "1 5", "0.72"),
+  )
+  tab = open_job(if is_inch { inch_job() } else { one_bowl() })
+  before = pressure_settings(tab)
+  for typed in refused.words() {
+    enter(tab, field, typed)
+    expect tab.screen().contains("{field}: “{typed}” wasn't used.")
+      and pressure_settings(tab) == before
+    tab.click("Dismiss")
+  }
+
+  for typed in taken.words() {
+    enter(tab, field, typed)
+    expect tab.value(field) == typed
+  }
+}
+
+test "the yield and the pressure can be cleared, but the factor can't" {
+  tab = open_job(one_bowl())
+  for field in ["Yield strength", "Operating pressure", "Safety factor"] { enter(tab, field, "") }
+  expect pressure_settings(tab) == ["", "", "1.39"]
+}
+
+test "clearing a setting takes away every figure and verdict, and Undo brings them back" {
+  tab = open_job(one_bowl())
+  notice = "Safe pressures aren't assessed until both the yield strength and the operating pressure are entered."
+  expect not tab.is_visible(notice)
+  enter(tab, each("Operating pressure", "Yield strength"), "")
+  for screen in ["Review sheet", "Map"] {
+    tab.click(role(:tab, screen))
+    expect tab.is_visible(notice) and tab.count(css(".verdict, .weakest-run, .lowest")) == 0
+    expect not tab.screen().contains("10.98")
+  }
+
+  expect tab.is_disabled("Tick all that don't pass")
+  tab.click("Undo")
+  expect ratings(tab) == ["10.98 MPa Passes"] and totals(tab) == ["10.98 MPa", "10.98 MPa"]
+}
+
+test "the wall left moves with the nominal wall, in one Undo step" {
+  tab = assessed(bowl_depths())
+  enter(tab, "Nominal wall", "8")
+  expect figures(tab) == ["3 mm | 63% | 7.39 MPa | Fails"]
+  tab.click("Undo")
+  expect figures(tab) == ["5 mm | 50% | 10.98 MPa | Passes"] and tab.value("Nominal wall") == "10"
+}
+
+test "in a job of wall thickness, the readings stay as the nominal wall changes" {
+  tab = assessed(bowl_thicknesses(), "Wall thickness")
+  enter(tab, "Nominal wall", "8")
+  expect figures(tab) == ["5 mm | 38% | 9.99 MPa | Fails"]
+}
+
+test "the nominal wall can come down to the deepest pit, and no further" {
+  tab = assessed(bowl_depths())
+  before = tab.stored(:local, "job")
+  enter(tab, "Nominal wall", "4.9")
+  expect tab.is_visible(
+    "Nominal wall: “4.9” wasn't used. Enter at least 5 mm, the depth of the deepest pit."
+  )
+  expect tab.value("Nominal wall") == "10" and tab.stored(:local, "job") == before
+  enter(tab, "Nominal wall", "5")
+  expect figures(tab) == ["0 mm | 100% | No figure | Fails"]
+}
+
+test "a correction is the wall left, and its depth is kept from then on" {
+  set_time_limit(120s)
+  tab = assessed(bowl_depths())
+  tab.click("Inspect")
+  drag_over(tab, [(10, 2)])
+  expect tab.is_visible("Enter the wall left, and not the depth.")
+  enter(tab, "500 to 550 mm at 6:00", "4")
+  expect figures(tab)[0].starts_with("4 mm | 60% |")
+  enter(tab, "Nominal wall", "12")
+  expect figures(tab) == ["6 mm | 50% | 14.07 MPa | Passes"]
 }

@@ -1,7 +1,9 @@
 import test_tabs { css }
-import ../driving { enter, open_job }
-import ../reading { rows_of, stretches }
-import ../rules/drawn_jobs { drawn, in_service, one_bowl, three_groups }
+import ../driving { assessed, enter, open_job }
+import ../reading { rows_of, says_wall_is_unmeasured, serious_points, stretches }
+import ../rules/drawn_jobs {
+  bowl_depths, bowl_thicknesses, drawn, in_service, one_bowl, three_groups,
+}
 
 with test_tabs
 
@@ -111,5 +113,30 @@ test "the longest label stays on the paper, wherever its group is" {
   tab.resize(700, 1000)
   tab.set_printing(true)
   expect tab.texts(css(".tag")) == ["G1 unproven, not covered"]
+  expect not tab.overflows_horizontally(css("html"))
+}
+
+test "only the sheet for depths names them, and says that the thickness wasn't measured" {
+  is_depths = each(true, false)
+  tab = if is_depths {
+    assessed(bowl_depths())
+  } else {
+    assessed(bowl_thicknesses(), "Wall thickness")
+  }
+
+  tab.click("Sleeve G1")
+  tab.click("Review sheet")
+  expect tab.texts(css(".basis dd")).has("Pit depths, taken from the nominal wall") == is_depths
+  expect says_wall_is_unmeasured(tab) == is_depths and serious_points(tab) == []
+}
+
+test "hundreds of stretches are all printed, under one point, in about two pages" {
+  tab = open_job(drawn("10 8 ".repeat(500)))
+  tab.click("Review sheet")
+  tab.resize(700, 1000)
+  tab.set_printing(true)
+  expect stretches(tab) == List.filled_by(500, at => "{at * 100 + 50} to {at * 100 + 100} mm")
+  expect tab.count(css(".points > li:has(.stretches)")) == 1
+  expect tab.bounding_box(css(".stretches")).height < 2400.0
   expect not tab.overflows_horizontally(css("html"))
 }

@@ -1,6 +1,7 @@
-import test_tabs { css }
+import test_tabs { BrowserTab, css }
 import ../driving { enter, open_job }
-import ../rules/drawn_jobs { drawn }
+import ../reading { serious_points, sleeve_positions, totals }
+import ../rules/drawn_jobs { drawn, three_verdicts }
 
 with test_tabs
 
@@ -14,4 +15,26 @@ test "a group that no stock sleeve covers says what it needs" {
   expect tab.texts(css(".points span")) == ["G1", "It isn't covered. {reason}"]
   enter(tab, "Stock lengths", "150 200")
   expect tab.count(css(".alert")) == 0 and tab.texts(css(".sleeve")) == ["S1 · 200"]
+}
+
+fn ticks(tab: BrowserTab) -> List<Bool> {
+  ["G1", "G2", "G3"].map(it => tab.is_checked("Sleeve {it}"))
+}
+
+test "one button ticks the groups that don't pass, as one step" {
+  tab = open_job(three_verdicts())
+  expect ticks(tab) == [false, false, false] and serious_points(tab).size == 2
+  for _ in 0..2 { tab.click("Tick all that don't pass") }
+  expect ticks(tab) == [false, true, true]
+  expect tab.is_visible("Every group passes, or is ticked already.")
+  expect sleeve_positions(tab) == ["425 to 1175 mm", "1525 to 1825 mm"]
+  expect serious_points(tab) == [] and totals(tab) == ["≤ 10.60 MPa", "11.36 MPa"]
+  tab.click("Undo")
+  expect ticks(tab) == [false, false, false] and tab.is_disabled("Undo")
+}
+
+test "that button unticks none" {
+  tab = open_job(three_verdicts())
+  for control in ["Sleeve G1", "Tick all that don't pass"] { tab.click(control) }
+  expect ticks(tab) == [true, true, true] and totals(tab) == ["≤ 10.60 MPa", "None"]
 }
