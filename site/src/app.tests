@@ -1,6 +1,6 @@
 import test_tabs { css, open_tab, role }
-import ./driving { drag_over, enter, open_job }
-import ./reading { totals }
+import ./driving { drag_over, enter, open_job, use_and_assess }
+import ./reading { points, preview, rows_of, totals }
 import ./rules/drawn_jobs { three_groups }
 
 with test_tabs
@@ -9,6 +9,36 @@ test "the first visit shows the example's groups and sleeves" {
   tab = open_tab("/")
   expect tab.texts(css(".tag")) == ["G1 fails", "G1 cont.", "G2 fails", "G3 unproven", "G4"]
   expect tab.texts(css(".sleeve")) == ["S1 · 450", "S2 · 600", "S3 · 450"]
+}
+
+// README.md walks a newcomer through these same steps.
+test "a first dig goes from its pasted readings to a sheet" {
+  tab = open_tab("/")
+  tab.click("Paste readings")
+  tab.type(
+    "Readings",
+    """
+      10 10 10 10 10 10 10 10 10 10 10 10
+      10 10 10 10 10 10 10 10 10 10 10 10
+      10 10 10 8.5 6 5 6 8.5 10 10 10 10
+      10 10 10 10 10 10 10 10 10 10 10 10
+      """,
+  )
+  tab.type("Outside diameter", "400")
+  tab.type("Nominal wall", "10")
+  tab.type("Column length", "50")
+  expect preview(tab) == ["12 along × 4 around, 0 missing"]
+  use_and_assess(tab, yield_strength: "359", operating_pressure: "12")
+  tab.click("Tick all that don't pass")
+  for screen in ["Map", "Review sheet"] {
+    tab.click(role(:tab, screen))
+    expect rows_of(tab, ".groups")
+      == ["G1 | 150 to 400 mm | 250 mm | 6:00 to 9:00 | 1 | 5 mm | 50% | 10.98 MPa | Fails | S1"]
+    expect rows_of(tab, ".sleeves")
+      == ["S1 | 450 mm | 50 to 500 mm | G1 | 100 / 100 mm | None painted"]
+    expect totals(tab) == ["10.98 MPa", "None"]
+    expect points(tab) == ["No welds are painted, so the sleeves avoid none."]
+  }
 }
 
 test "both screens fit a phone" {

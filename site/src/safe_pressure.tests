@@ -1,7 +1,7 @@
 // Each group's safe pressure and verdict, as the page gives them. Column 8 is at 400 to 450 mm.
 import test_tabs { BrowserTab, css, role }
 import ./driving { enter, open_job }
-import ./reading { check_the_pipe, ratings, rows_of, serious_points, totals }
+import ./reading { check_the_pipe, column_of, points, ratings, rows_of, serious_points, totals }
 import ./rules/drawn_jobs { bowl, in_service, inch_job, one_bowl, ring, three_verdicts }
 import ./rules/job { Job }
 
@@ -76,6 +76,12 @@ test "it passes if they wouldn't join it, before and after Auto-paint" {
 
 test "a group at either end of the grid is unproven" {
   expect ratings(open_job(in_service([(each(0, 35), 2, bowl)]))) == ["≤ 10.98 MPa Unproven"]
+}
+
+test "a group one column further in passes, though the grid's end is within its reach" {
+  tab = open_job(in_service([(1, 2, bowl)]))
+  expect column_of(tab, ".groups", "Position") == ["50 to 300 mm"]
+  expect ratings(tab) == ["10.98 MPa Passes"] and points(tab) == []
 }
 
 test "a group that touches a weld or a seam is unproven, and one a cell further off passes" {

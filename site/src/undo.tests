@@ -4,11 +4,19 @@ import random
 import test_tabs { BrowserTab, css, open_tab, role }
 import ./driving { drag_over, enter, open_job }
 import ./reading { rows_of }
-import ./rules/drawn_jobs { drawn, one_bowl }
+import ./rules/drawn_jobs { drawn, in_service, one_bowl }
 import ./rules/job { Job }
 import ./rules/lengths
 
 with test_tabs
+
+test "Undo keeps the last 100 steps" {
+  set_time_limit(120s)
+  tab = open_job(in_service([]))
+  for margin in 101..=201 { enter(tab, "Margin", "{margin}") }
+  for _ in 0..100 { tab.click("Undo") }
+  expect tab.value("Margin") == "101" and tab.is_disabled("Undo")
+}
 
 test "Undo can't erase what another tab has done" {
   tab = open_job(drawn("10 6.5 10\n10 10 -"))

@@ -63,6 +63,17 @@ test "a file of the same size can keep the paint, but one of another size can't"
   expect tab.texts(css("figcaption")) == captions
 }
 
+test "a file that isn't UTF-8 is refused" {
+  tab = open_job(in_service([]))
+  tab.click("Paste readings")
+
+  // In Windows-1252, the byte 0xb0 is a degree sign.
+  tab.add_file("clock.csv", "text/csv", concat(["0", [u8(0xb0)], ",10,10\r\n"]))
+  tab.drop_files(css(".drop-zone"), ["clock.csv"])
+  expect tab.is_visible("That file isn't plain text. Save it as CSV.")
+  expect tab.value("Readings") == ""
+}
+
 // One column of 40 lines, with this on the first six, and a pit from the 17th.
 fn one_column(unread: Str) -> Text {
   "{unread}\n".repeat(6) + "10\n".repeat(10) + "8.5\n6\n5\n6\n8.5\n" + "10\n".repeat(19)

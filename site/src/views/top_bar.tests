@@ -1,8 +1,9 @@
 import json
 import test_tabs { css }
-import ../driving { open_job }
+import ../driving { enter, open_job }
 import ../reading { rows_of }
-import ../rules/drawn_jobs { drawn, three_groups }
+import ../rules/drawn_jobs { drawn, inch_job, three_groups }
+import ../rules/grid { Cell }
 
 with test_tabs
 
@@ -66,5 +67,23 @@ test "the profiles download with no figure for an unknown wall" {
     "G2,1600,1650,5,at most,3",
     "G2,1650,1700,8,measured,",
     "G3,2050,2100,,unknown,",
+  ]
+}
+
+test "the downloads are named for the dig, and an inch job's profiles are in inches" {
+  var job = inch_job()
+  job.marks.paint(:doubtful, [Cell { column: 4, row: 2 }])
+  tab = open_job(job)
+  tab.click("Save job")
+  tab.click("Review sheet")
+  enter(tab, "Dig", "Dig 9")
+  for control in ["Save job", "More", "Download profiles as CSV"] { tab.click(control) }
+  expect tab.downloads().map(file => file.name)
+    == ["Untitled dig.json", "Dig 9.json", "Dig 9 profiles.csv"]
+  expect tab.downloads()[2].text().lines() == [
+    "group,from_in,to_in,thinnest_in,certainty,doubtful_in",
+    "G1,6,8,0.3,measured,",
+    "G1,8,10,,unknown,0.2",
+    "G1,10,12,0.25,measured,",
   ]
 }

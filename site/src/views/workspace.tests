@@ -1,7 +1,7 @@
 import test_tabs { BrowserTab, css }
 import ../driving { enter, open_job }
-import ../reading { serious_points, sleeve_positions, totals }
-import ../rules/drawn_jobs { drawn, three_verdicts }
+import ../reading { column_of, ratings, serious_points, sleeve_positions, totals }
+import ../rules/drawn_jobs { drawn, in_service, three_verdicts }
 
 with test_tabs
 
@@ -37,4 +37,21 @@ test "that button unticks none" {
   tab = open_job(three_verdicts())
   for control in ["Sleeve G1", "Tick all that don't pass"] { tab.click(control) }
   expect ticks(tab) == [true, true, true] and totals(tab) == ["≤ 10.60 MPa", "None"]
+}
+
+test "ticking a group that passes can take the sleeve off one that fails, and two points say so" {
+  var job = in_service([(4, 2, "8c 8c"), (8, 2, "2.5c ".repeat(5))])
+  job.company.sleeves.stock = [300_000, 450_000]
+  tab = open_job(job)
+  expect ratings(tab) == ["14.08 MPa Passes", "5.04 MPa Fails"]
+  tab.click("Sleeve G2")
+  expect column_of(tab, ".groups", "Sleeve") == ["Not selected", "S1"]
+  expect sleeve_positions(tab) == ["350 to 800 mm"] and serious_points(tab) == []
+  tab.click("Sleeve G1")
+  expect column_of(tab, ".groups", "Sleeve") == ["S1", "Not covered"]
+  expect sleeve_positions(tab) == ["50 to 350 mm"]
+  expect serious_points(tab) == [
+    "It fails, and no sleeve covers it. Its safe pressure, 5.04 MPa, is below the operating pressure of 10 MPa.",
+    "It isn't covered. A stock sleeve would fit it alone, but not beside the others. Try a longer one that they can share.",
+  ]
 }
