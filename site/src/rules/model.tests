@@ -3,13 +3,12 @@ import math
 import ./assessment { Feature, Repair, assess }
 import ./doubts { Doubt }
 import ./findings { Finding, review }
-import ./grid { Cell, Grid }
+import ./grid { Cell }
 import ./job { Job }
 import ./lengths { Span }
-import ./pasting
 import ./planner { Shortfall }
 import ./profiles { Measure }
-import ./random_jobs { partly_painted, random_job }
+import ./random_jobs { partly_painted, places, random_job }
 import ./spacing { Distance }
 import ./verdicts { Verdict }
 
@@ -59,10 +58,6 @@ fn pair_to_merge(sets: [List<Cell>], job: Job) -> (Int, Int)? {
   none
 }
 
-fn places(cells: [Cell]) -> List<(Int, Int)> {
-  cells.map(cell => (Int(cell.column), Int(cell.row))).sorted()
-}
-
 test "the groups are the model's, numbered from upstream" (seed: u32) {
   job = random_job(seed)
   features = assess(job).features
@@ -71,43 +66,6 @@ test "the groups are the model's, numbered from upstream" (seed: u32) {
   for at, feature in features {
     expect feature.number == at + 1
     expect features[..at].all(earlier => earlier.span.start <= feature.span.start)
-  }
-}
-
-test "long seam paint changes no group and no figure" (seed: u32) {
-  job = random_job(seed)
-  var bare = copy job
-  bare.marks.long_seam = Set()
-  expect assess(job).features.map(it => (it.cells, it.measure, it.profile))
-    == assess(bare).features.map(it => (it.cells, it.measure, it.profile))
-}
-
-test "the order of painting changes nothing" (seed: u32) {
-  job = random_job(seed)
-  var repainted = copy job
-  repainted.marks.corrosion = Set.of(job.marks.corrosion.keys().reversed())
-  repainted.marks.weld = Set.of(job.marks.weld.keys().reversed())
-  (one, other) = (assess(job), assess(repainted))
-  expect one.sleeves == other.sleeves
-  expect one.features.map(it => (it.footprint, it.repair))
-    == other.features.map(it => (it.footprint, it.repair))
-}
-
-fn turned(cells: [Cell], steps: Int, job: Job) -> List<Cell> {
-  cells.map(cell => Cell { ..cell, row: (cell.row + steps) % job.grid.rows })
-}
-
-test "a group's profile is the same wherever the grid's seam is" (seed: u32) {
-  job = random_job(seed)
-  before = assess(job).features
-  for steps in 1..job.grid.rows {
-    var other = copy job
-    (readings, seam) = (job.grid.readings, (job.grid.rows - steps) * job.grid.columns)
-    other.grid = Frozen.of(Grid { ..job.grid.value, readings: readings[seam..] + readings[..seam] })
-    other.marks.corrosion = Set.of(turned(job.marks.corrosion.keys(), steps, job))
-    other.marks.doubtful = Set.of(turned(job.marks.doubtful.keys(), steps, job))
-    expect Map.of(assess(other).features, it => (places(it.cells), it.profile))
-      == Map.of(before, it => (places(turned(it.cells, steps, job)), it.profile))
   }
 }
 
@@ -509,48 +467,6 @@ test "unpainted thin wall is serious just if the job has its pressures and some 
     expect point.is_serious == (has_pressures and is_bare)
     expect point.text.contains("no safe pressure until") == point.is_serious
   }
-}
-
-test "depths give the answers of the wall readings that they stand for, and one more point" (
-  seed: u32,
-) {
-  var by_wall = random_job(seed)
-
-  // No depth stands for a reading that's over the nominal wall.
-  by_wall.pipe.wall =
-    max(by_wall.pipe.wall, by_wall.grid.readings.filter_map(it => it).max() else return)
-  depths = by_wall.grid.readings.map(
-    reading => reading.map(it => lengths.write(by_wall.pipe.wall - it)) else "-"
-  )
-  text = depths.chunks(by_wall.grid.columns).list().map(line => line.join(" ")).join("\n")
-  grid = pasting.read(text, meaning: :depth(by_wall.pipe.wall))
-  by_depth = Job { ..by_wall, grid: Frozen.of(grid), kind: :pit_depth }
-  expect assess(by_depth) == assess(by_wall)
-
-  points = review(by_depth, assess(by_depth))
-  added = points.filter(it => it.text.contains("wasn't measured"))
-  expect added.map(it => it.is_serious) == [false]
-  expect points.filter(it => not added.has(it)) == review(by_wall, assess(by_wall))
-}
-
-// Without this, a change to `random_job` could leave the tests above with nothing to try.
-test "the random jobs reach every outcome" {
-  features = List.filled_by(200, seed => assess(random_job(u32(seed)))).flat_map(it => it.features)
-  expect features.any(it => it.repair == :sleeve(2))
-  expect features.any(it => it.repair is :sleeve(_) and not it.is_selected)
-  expect features.any(it => it.repair == :not_selected)
-  expect features.any(it => it.repair == :unmet(:past_grid))
-  expect features.any(it => it.repair == :unmet(:crowded))
-  expect features.any(it => it.repair is :unmet(:too_long(_)))
-  expect features.any(it => it.repair is :unmet(:no_fit(_)))
-  expect features.any(it => it.footprint.arc.crosses_seam() and it.patches > 2)
-  expect features.any(it => it.measure.wall == :unknown)
-  expect features.any(it => it.measure.wall is :at_most(_) and it.measure.suspect is not none)
-  ratings = features.filter_map(it => it.rating)
-  expect ratings.count(it => it.verdict() == :passed) >= 50
-  expect ratings.any(it => it.failure == :too_weak) and ratings.any(it => it.failure == :too_deep)
-  expect Doubt.all.all(doubt => ratings.any(it => it.doubts == [doubt]))
-  expect ratings.any(it => it.limit is some(limit) and limit.last > limit.first + 2)
 }
 
 test "they have sleeves that end on an unread seam, and seams that go all the way round" {

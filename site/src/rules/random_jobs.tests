@@ -1,6 +1,8 @@
 // Small jobs for tests, made from a seed. Their lengths are only a few thousandths, so a gap often
 // equals its limit exactly, and a model can try a sleeve at every position.
 import random
+import ./assessment { assess }
+import ./doubts { Doubt }
 import ./drawn_jobs { in_service }
 import ./grid { Cell, Grid }
 import ./job { Company, Job, Marks }
@@ -114,4 +116,29 @@ pub fn partly_painted(seed: u32) -> Job {
   }
 
   in_service(lines, rows: 12)
+}
+
+// Cells as columns and rows, in an order that doesn't depend on how they were found.
+pub fn places(cells: [Cell]) -> List<(Int, Int)> {
+  cells.map(cell => (Int(cell.column), Int(cell.row))).sorted()
+}
+
+// Without this, a change to `random_job` could leave the tests that use it with nothing to try.
+test "the random jobs reach every outcome" {
+  features = List.filled_by(200, seed => assess(random_job(u32(seed)))).flat_map(it => it.features)
+  expect features.any(it => it.repair == :sleeve(2))
+  expect features.any(it => it.repair is :sleeve(_) and not it.is_selected)
+  expect features.any(it => it.repair == :not_selected)
+  expect features.any(it => it.repair == :unmet(:past_grid))
+  expect features.any(it => it.repair == :unmet(:crowded))
+  expect features.any(it => it.repair is :unmet(:too_long(_)))
+  expect features.any(it => it.repair is :unmet(:no_fit(_)))
+  expect features.any(it => it.footprint.arc.crosses_seam() and it.patches > 2)
+  expect features.any(it => it.measure.wall == :unknown)
+  expect features.any(it => it.measure.wall is :at_most(_) and it.measure.suspect is not none)
+  ratings = features.filter_map(it => it.rating)
+  expect ratings.count(it => it.verdict() == :passed) >= 50
+  expect ratings.any(it => it.failure == :too_weak) and ratings.any(it => it.failure == :too_deep)
+  expect Doubt.all.all(doubt => ratings.any(it => it.doubts == [doubt]))
+  expect ratings.any(it => it.limit is some(limit) and limit.last > limit.first + 2)
 }
