@@ -7,6 +7,7 @@ import ./drawn_jobs { in_service }
 import ./grid { Cell, Grid }
 import ./job { Company, Job, Marks }
 import ./lengths { Length, PositiveLength }
+import ./model
 import ./pipe { Pipe }
 import ./sleeves { SleeveRules }
 import ./spacing { Distance, Spacing }
@@ -141,4 +142,13 @@ test "the random jobs reach every outcome" {
   expect ratings.any(it => it.failure == :too_weak) and ratings.any(it => it.failure == :too_deep)
   expect Doubt.all.all(doubt => ratings.any(it => it.doubts == [doubt]))
   expect ratings.any(it => it.limit is some(limit) and limit.last > limit.first + 2)
+}
+
+test "they have sleeves that end on an unread long seam, and long seams that go all the way round" {
+  jobs = List.filled_by(200, seed => random_job(u32(seed)))
+  expect jobs.any(job => model.welded(job).size > job.marks.weld.size and job.grid.rows > 2)
+  expect jobs.any(job => {
+    unread = model.unread_long_seam(job).map(cell => model.stretch([cell], job))
+    assess(job).sleeves.any(sleeve => unread.any(column => column.start < sleeve.end < column.end))
+  })
 }
