@@ -84,7 +84,7 @@ test "a group one column further in passes, though the grid's end is within its 
   expect ratings(tab) == ["10.98 MPa Passes"] and points(tab) == []
 }
 
-test "a group that touches a weld or a seam is unproven, and one a cell further off passes" {
+test "a group that touches a weld or a long seam is unproven, and one a cell further off passes" {
   (touching, clear, name) = if each(true, false) {
     (one_bowl(ring(13, "10w")), one_bowl(ring(14, "10w")), "a weld")
   } else {

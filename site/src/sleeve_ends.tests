@@ -95,7 +95,7 @@ test "a doubtful reading on a long seam bars an end, even if it's missing" {
   expect sleeve_positions(tab) == ["450 to 730 mm"] and stretches(tab) == ["350 to 400 mm"]
 }
 
-test "a blank column bars an end, though a seam and corrosion explain all of it" {
+test "a blank column bars an end, though a long seam and corrosion explain all of it" {
   var job = unread_long_seam([(7, 0, "-l"), (7, 2, "-l"), (7, 3, "-c")])
 
   // The margin alone would let the sleeve start at 310 mm.

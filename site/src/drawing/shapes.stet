@@ -57,7 +57,8 @@ pub fn diamonds(cells: [Cell]) -> Text {
   cells.map(cell => "M{cell.column}.5 {cell.row}l.5 .5l-.5 .5l-.5 -.5z").join("")
 }
 
-// The edges between painted cells and bare ones. A patch that crosses the seam is left open there.
+// The edges between painted cells and bare ones. A patch that crosses the top seam is left open
+// there.
 pub fn outline(cells: Set<Cell>, rows: RowCount) -> Text {
   var path = ""
   for cell in cells {
@@ -75,9 +76,13 @@ fn has(cells: Set<Cell>, x: Int, row: grid.Row) -> Bool {
   grid.Column.of(x) is some(column) and cells.has(Cell { column, row })
 }
 
-// One that crosses the seam is drawn twice, a lap apart, and the map's edges clip them both.
+// One that crosses the top seam is drawn twice, a lap apart, and the map's edges clip them both.
 pub fn frame(footprint: Footprint) -> Text {
   (left, width, arc) = (footprint.first, footprint.last - footprint.first + 1, footprint.arc)
   lower = box(left, arc.top, width, arc.count)
-  if arc.crosses_seam() { lower + box(left, arc.top - arc.rows, width, arc.count) } else { lower }
+  if arc.crosses_top_seam() {
+    lower + box(left, arc.top - arc.rows, width, arc.count)
+  } else {
+    lower
+  }
 }

@@ -16,7 +16,7 @@ test "each reading is shaded by its loss, and a missing one isn't shaded as soun
   ]
 }
 
-test "outlines and frames stay open at the seam" {
+test "outlines and frames stay open at the top seam" {
   expect outline(drawn("5c\n9\n5c").marks.corrosion, 3) == "M0 1h1M0 0v1M1 0v1M0 2h1M0 2v1M1 2v1"
   expect frame(Footprint { first: 1, last: 2, arc: Arc { top: 3, count: 2, rows: 4 } })
     == "M1 3h2v2h-2zM1 -1h2v2h-2z"

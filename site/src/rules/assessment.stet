@@ -12,7 +12,7 @@ import ./requirements {
   can_all_be_laid, can_be_laid, count_served, covers, ends_safely, gives_a_fair_reason,
   has_unsound_cell, has_wall_to_weld_to, is_measured_at, is_stretch_of, is_ticked, is_unsound,
   is_welded, is_within, qualify, reports_its_sleeve, reports_the_readings, spans_its_joins, touch,
-  cannot_grow, is_rated_fairly, passes_only_if_known,
+  cannot_grow, is_rated_fairly, passes_only_if_justified,
 }
 import ./sleeves { Layout, Site, fit_together, fits, is_over }
 import ./spacing { Reach }
@@ -133,7 +133,7 @@ pub fn assess(job: Job) -> Assessment {
 
   // Each group has the method's figure and verdict, and none passes on wall that's unknown.
   claim every feature in result.features { is_rated_fairly(feature, job) }
-  claim every feature in result.features { passes_only_if_known(feature, job) }
+  claim every feature in result.features { passes_only_if_justified(feature, job) }
 
   // The sleeves keep every rule, and no others that do would cover more of the ticked groups.
   claim can_all_be_laid(result.sleeves, result.features, job)
@@ -157,9 +157,14 @@ pub fn assess(job: Job) -> Assessment {
   found = find_groups(job)
   layout = lay_out(job, found)
   landings = layout.site.landings()
-  isolated = if job.can_be_rated() { doubts.isolated(found, job) } else { Set<List<Cell>>() }
+  unable_to_grow = if job.can_be_rated() {
+    doubts.groups_that_cannot_grow(found, job)
+  } else {
+    Set<List<Cell>>()
+  }
+
   features = List.filled_by(found.size, at => {
-    describe(found[at], at + 1, job, layout, landings, isolated.has(found[at].cells))
+    describe(found[at], at + 1, job, layout, landings, not unable_to_grow.has(found[at].cells))
   })
 
   proof reasons_are_fair(layout.site, job, found, features)
@@ -253,13 +258,13 @@ fn describe(
   job: Job,
   layout: Layout,
   landings: [Span],
-  is_isolated: Bool,
+  could_grow: Bool,
 ) -> Feature {
   proved require layout.site.rules == job.company.sleeves
   proved require sleeves.are_landings_of(landings, layout.site)
   proved require layout.site.corrosion.has(span_of(group, job))
   proved require every cell in group.cells { job.grid.has(cell) }
-  proved require if is_isolated { cannot_grow(group.cells, job) }
+  proved require could_grow or cannot_grow(group.cells, job)
   claim result.cells == group.cells
   claim is_box_of(result.footprint, group.cells, reach(job))
   claim spans_its_joins(result.footprint, group.cells, job)
@@ -269,7 +274,7 @@ fn describe(
   claim result.is_selected == is_ticked(group.cells, job)
   claim reports_its_sleeve(result, layout.sleeves, job)
   claim is_rated_fairly(result, job)
-  claim passes_only_if_known(result, job)
+  claim passes_only_if_justified(result, job)
   claim is_crowded_just_if_one_fits(result.repair, span_of(group, job), layout.site)
   claim asks_for_what_would_do(result.repair, span_of(group, job), layout.site)
 
@@ -293,7 +298,7 @@ fn describe(
       none if is_wanted => :unmet(planner.shortfall(layout.site, landings, span))
       none => :not_selected
     },
-    rating: verdicts.rate(group, measure.wall, profile, is_isolated, job),
+    rating: verdicts.rate(group, measure.wall, profile, could_grow, job),
   }
 }
 

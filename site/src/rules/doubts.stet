@@ -6,23 +6,23 @@ import ./groups { Group }
 import ./job { Job }
 import ./profiles { Wall }
 import ./requirements {
-  Grouping, are_its_doubts, cannot_grow, is_settled_with, is_suspect, is_unsound, none_qualify,
-  qualify, touch,
+  Grouping, are_its_doubts, cannot_grow, is_settled_with, is_unsound_or_unread, is_unsound,
+  none_qualify, qualify, touch,
 }
 
 part proofs/doubts
 
-pub type Doubt = unsure_reading | could_grow | at_grid_end | at_weld | at_long_seam | narrow_pipe
+pub type Doubt = untrusted_reading | could_grow | at_grid_end | at_weld | at_long_seam | narrow_pipe
 
 // `wall` is the thinnest in the group's box.
-pub fn about(group: Group, wall: Wall, is_isolated: Bool, job: Job) -> List<Doubt> {
+pub fn about(group: Group, wall: Wall, could_grow: Bool, job: Job) -> List<Doubt> {
   proved require every cell in group.cells { job.grid.has(cell) }
-  proved require if is_isolated { cannot_grow(group.cells, job) }
+  proved require could_grow or cannot_grow(group.cells, job)
   claim are_its_doubts(result, group.cells, wall, job)
 
   Doubt.all.filter(doubt => match doubt {
-    :unsure_reading => wall is not :exactly(_)
-    :could_grow => not is_isolated
+    :untrusted_reading => wall is not :exactly(_)
+    :could_grow => could_grow
     :at_grid_end => group.first == 0 or group.last == job.grid.columns - 1
     :at_weld => touches(group.cells, job.marks.weld, job)
     :at_long_seam => touches(group.cells, job.marks.long_seam, job)
@@ -45,7 +45,7 @@ fn touches(cells: [Cell], paint: Set<Cell>, job: Job) -> Bool {
 // Some unsound cells may reach a group only together, so they're all added at once. Each cell on a
 // long seam that couldn't be read is then tried in turn, since a whole seam and a girth weld would
 // reach every group.
-pub fn isolated(found: [Group], job: Job) -> Set<List<Cell>> {
+pub fn groups_that_cannot_grow(found: [Group], job: Job) -> Set<List<Cell>> {
   proved require groups.is_settled(found, reach(job))
   proved require every group in found { groups.is_forced(group, reach(job)) }
   proved require every cell in job.marks.corrosion { groups.is_grouped(cell, found) }
@@ -67,10 +67,16 @@ pub fn isolated(found: [Group], job: Job) -> Set<List<Cell>> {
 
   merged.sort_by(group => group.first)
   longest = merged.map(group => group.last - group.first).max() else 0
-  untouched(merged, longest, singles, job)
+  groups_that_cannot_grow_by(merged, longest, singles, job)
 }
 
-fn untouched(merged: [Group], longest: Int, singles: [Cell], job: Job) -> Set<List<Cell>> {
+// The cells of each of the `merged` groups that none of the `singles` would join.
+fn groups_that_cannot_grow_by(
+  merged: [Group],
+  longest: Int,
+  singles: [Cell],
+  job: Job,
+) -> Set<List<Cell>> {
   proved require groups.are_lined_up(merged, longest)
   proved require groups.is_settled(merged, reach(job))
   proved require every cell in job.marks.corrosion { groups.is_grouped(cell, merged) }
@@ -82,14 +88,14 @@ fn untouched(merged: [Group], longest: Int, singles: [Cell], job: Job) -> Set<Li
   for done, cell in singles {
     invariant every at in 0..merged.size {
       drawn.has(at)
-        or (every other in singles[..done] { stays_apart(merged[at].cells, other, job) })
+        or (every other in singles[..done] { cannot_grow_by(merged[at].cells, other, job) })
     }
 
     taken = groups.drawn_in(merged, longest, cell, limits)
     prove every at in 0..merged.size {
-      if not taken.has(at) { stays_apart(merged[at].cells, cell, job) }
+      if not taken.has(at) { cannot_grow_by(merged[at].cells, cell, job) }
     } by {
-      the_others_stay_apart(at, cell, taken, merged, job)
+      the_others_cannot_grow(at, cell, taken, merged, job)
     }
 
     drawn.extend(taken.keys())
@@ -98,7 +104,7 @@ fn untouched(merged: [Group], longest: Int, singles: [Cell], job: Job) -> Set<Li
   var left = Set<List<Cell>>()
   for at, group in merged {
     if not drawn.has(at) {
-      proof no_suspect_reaches(at, merged, singles, job)
+      proof no_added_cell_reaches(at, merged, singles, job)
       left.add(group.cells)
     }
   }

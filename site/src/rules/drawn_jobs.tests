@@ -70,8 +70,8 @@ pub const bowl = "8.5c 6c 5c 6c 8.5c"
 // The pipe in service with one group, at 6:00 from 400 to 650 mm, and then these lines.
 pub fn one_bowl(lines: [(Int, Int, Text)] = []) -> Job { in_service([(8, 2, Text(bowl))] + lines) }
 
-// G1 crosses the seam and lacks a reading. G2 has a doubtful pit, and is beside a weld. G3 has no
-// reading at all. The grid runs from 1000 to 2200 mm.
+// G1 crosses the top seam and lacks a reading. G2 has a doubtful pit, and is beside a weld. G3 has
+// no reading at all. The grid runs from 1000 to 2200 mm.
 pub fn three_groups() -> Job {
   var job = drawn("""
     10 10 10 7cs 6cs 10 10  10 10 10 10 10 10   10  10w 10 10 10 10 10 10 10 10 10

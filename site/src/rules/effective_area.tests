@@ -5,7 +5,7 @@ import ./profiles { Measure, Wall }
 fn profile_of(readings: [Length?]) -> List<Station> {
   List.filled_by(readings.size, column => {
     wall: Wall = if readings[column] is some(reading) { :exactly(reading) } else { :unknown }
-    Station { column, measure: Measure { wall, suspect: none, missing: 0, doubtful: 0 } }
+    Station { column, measure: Measure { wall, thinner_doubtful: none, missing: 0, doubtful: 0 } }
   })
 }
 

@@ -33,7 +33,7 @@ pub fn profiles_csv(features: [Feature], pipe: Pipe) -> Text {
         lengths.write(span.end),
         blank_if_none(measure.wall.reading()),
         certainty(measure.wall),
-        blank_if_none(measure.suspect),
+        blank_if_none(measure.thinner_doubtful),
       ])
     }
   }

@@ -53,7 +53,7 @@ fn seriously_about(subject: Str, remarks: [Text]) -> List<Finding> {
 
 fn readings(count: Int) -> Text { count.with_noun("reading is", "readings are") }
 
-fn is_unsure(cell: Cell, job: Job) -> Bool {
+fn is_untrusted(cell: Cell, job: Job) -> Bool {
   job.grid.reading(cell) is none or job.marks.doubtful.has(cell)
 }
 
@@ -86,7 +86,7 @@ fn group_remarks(feature: Feature, job: Job) -> List<Text> {
     remarks.push("{readings(measure.missing)} missing, so the wall may be thinner than shown.")
   }
 
-  if measure.suspect is some(reading) {
+  if measure.thinner_doubtful is some(reading) {
     remarks.push(
       "Its thinnest reading, {job.pipe.unit.show(reading)}, is doubtful. Measure it again."
     )
@@ -94,7 +94,7 @@ fn group_remarks(feature: Feature, job: Job) -> List<Text> {
     remarks.push("{readings(measure.doubtful)} doubtful, so the wall may be thinner than shown.")
   }
 
-  nearby = unsure_nearby(feature, job)
+  nearby = untrusted_nearby(feature, job)
   if nearby > 0 {
     remarks.push(
       "{readings(nearby)} missing or doubtful within the interaction distances, so the group may be larger than painted."
@@ -104,11 +104,11 @@ fn group_remarks(feature: Feature, job: Job) -> List<Text> {
   remarks
 }
 
-// Counts the unsure cells that would join this group if they turned out to be corroded.
-fn unsure_nearby(feature: Feature, job: Job) -> Int {
+// Counts the untrusted cells that would join this group if they turned out to be corroded.
+fn untrusted_nearby(feature: Feature, job: Job) -> Int {
   reach = assessment.reach(job)
   surroundings = feature.footprint.widened(reach.along + 1, reach.around + 1, job.grid.columns)
-  surroundings.cells().count(cell => not feature.footprint.has(cell) and is_unsure(cell, job))
+  surroundings.cells().count(cell => not feature.footprint.has(cell) and is_untrusted(cell, job))
 }
 
 fn sleeve_remarks(sleeve: Span, welds: [Span], job: Job) -> List<Text> {
@@ -124,13 +124,13 @@ fn sleeve_remarks(sleeve: Span, welds: [Span], job: Job) -> List<Text> {
 // margin.
 fn end_remarks(end: Int, job: Job) -> List<Text> {
   (under, place) = (cells_touching(end, job), job.pipe.unit.show(end))
-  seam = under.filter(cell => job.marks.long_seam.has(cell)).map(cell => cell.row)
+  long_seam = under.filter(cell => job.marks.long_seam.has(cell)).map(cell => cell.row)
   taken = under.filter(cell => job.grid.reading(cell) is not none)
   poor = taken.count(cell => job.is_thin(cell) or job.marks.doubtful.has(cell))
   var remarks = List<Text>()
-  if not seam.is_empty() {
+  if not long_seam.is_empty() {
     remarks.push(
-      "Its end at {place} crosses the long seam in {wording.named_rows(Set.of(seam), job.grid.rows)}."
+      "Its end at {place} crosses the long seam in {wording.named_rows(Set.of(long_seam), job.grid.rows)}."
     )
   }
 
@@ -208,13 +208,13 @@ fn is_sleeved(cell: Cell, sleeves: [Span], job: Job) -> Bool {
 
 fn grid_remarks(job: Job, found: Assessment) -> List<Text> {
   cells = job.grid.cells()
-  unsure = cells.count(cell => is_unsure(cell, job) and not job.marks.corrosion.has(cell))
+  untrusted = cells.count(cell => is_untrusted(cell, job) and not job.marks.corrosion.has(cell))
   welded = job.welded_cells()
   thick = cells.count(cell => is_implausible(cell, job) and not welded.has(cell))
   var remarks = List<Text>()
-  if unsure > 0 {
+  if untrusted > 0 {
     remarks.push(
-      "{readings(unsure)} missing or doubtful outside the painted corrosion. The wall there is unknown."
+      "{readings(untrusted)} missing or doubtful outside the painted corrosion. The wall there is unknown."
     )
   }
 

@@ -23,7 +23,7 @@ test "a gap in the readings is raised whether it's in a group, near one or far a
   ]
 }
 
-test "a missing reading just across the seam from a group is raised" {
+test "a missing reading just across the top seam from a group is raised" {
   expect remarks_on("10 5c 10\n10 10 10\n10 - 10\n10 10 10\n10 - 10")[0]
     .starts_with("G1: 1 reading is missing or doubtful within")
 }
@@ -76,7 +76,7 @@ test "what a sleeve bridges, and what's under its ends, are raised" {
   ]
 }
 
-test "an end on the line between two columns crosses the seam in either, as it lies there" {
+test "an end on the line between two columns crosses the long seam in either, as it lies there" {
   job = drawn("""
     10l 10l 10 10  10 10 10 10 10
     10  10  10 5cs 10 10 10 10 10

@@ -12,7 +12,7 @@ fn Arc.ring(rows: RowCount) -> Arc { Arc { top: 0, count: rows, rows } }
 
 pub fn Arc.has(self, row: Row) -> Bool { (row - @top).floor_mod(@rows) < @count }
 pub fn Arc.is_ring(self) -> Bool { @count == @rows }
-pub fn Arc.crosses_seam(self) -> Bool { @top + @count > @rows }
+pub fn Arc.crosses_top_seam(self) -> Bool { @top + @count > @rows }
 
 // Whether the gap that it leaves is within reach, and is the shorter way between its ends.
 fn Arc.joins_up(self, reach: Reach) -> Bool { @rows - @count <= min(reach.around, @count - 2) }
@@ -127,7 +127,7 @@ pub fn Footprint.cells(self) -> List<Cell> {
   cells
 }
 
-// Adds cells on every side. It stops at the ends of a grid of `columns`, but not at the seam.
+// Adds cells on every side. It stops at the ends of a grid of `columns`, but not at the top seam.
 pub fn Footprint.widened(self, along: Int, around: Int, columns: grid.ColumnCount) -> Footprint {
   (rows, count) = (@arc.rows, @arc.count + 2 * around)
   arc = if count >= rows {

@@ -4,14 +4,14 @@ fn cells_at(places: [(Int, Int)]) -> List<Cell> {
 
 expect Arc.around([2, 5], 12) == Arc { top: 2, count: 4, rows: 12 }
 expect Arc.around([1, 10], 12) == Arc { top: 10, count: 4, rows: 12 }
-expect Arc.around([1, 10], 12).crosses_seam()
-expect not Arc.around([10, 11], 12).crosses_seam()
+expect Arc.around([1, 10], 12).crosses_top_seam()
+expect not Arc.around([10, 11], 12).crosses_top_seam()
 expect Arc.around([0, 1, 2], 3) == Arc { top: 0, count: 3, rows: 3 }
 
 // Of several gaps, the widest is the one that's left out.
 expect Arc.around([0, 2, 4, 7, 9, 11], 12) == Arc { top: 7, count: 10, rows: 12 }
 
-test "a footprint's cells and its surroundings run on across the seam" {
+test "a footprint's cells and its surroundings run on across the top seam" {
   box = Footprint { first: 1, last: 2, arc: Arc { top: 11, count: 2, rows: 12 } }
   expect box.cells() == cells_at([(1, 11), (1, 0), (2, 11), (2, 0)])
   expect box.widened(2, 1, 4)

@@ -52,7 +52,7 @@ fn qualifying_pair(sets: [List<(Int, Int)>], along: Int, around: Int) -> (Int, I
   none
 }
 
-test "the groups match the model's, wherever the seam is" (
+test "the groups match the model's, wherever the top seam is" (
   spots: List<(Small, Small)>,
   along: Gap,
   around: Gap,

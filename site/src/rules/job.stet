@@ -173,12 +173,12 @@ pub fn Job.cells_to_auto_paint(self) -> List<Cell> {
   }
 
   @grid.cells().filter(cell => {
-    is_unread = @is_missing_off_seam(cell) and not @marks.weld.has(cell)
+    is_unread = @is_missing_off_long_seam(cell) and not @marks.weld.has(cell)
     (is_unread or @is_thin(cell)) and not @marks.corrosion.has(cell)
   })
 }
 
-fn Job.is_missing_off_seam(self, cell: Cell) -> Bool {
+fn Job.is_missing_off_long_seam(self, cell: Cell) -> Bool {
   @grid.reading(cell) is none and not @marks.long_seam.has(cell)
 }
 
@@ -192,11 +192,11 @@ pub fn Job.is_unsound(self, cell: Cell) -> Bool {
   require @grid.has(cell)
   claim result == requirements.is_unsound(cell, self)
 
-  (@is_missing_off_seam(cell) or @is_thin(cell) or @marks.doubtful.has(cell))
+  (@is_missing_off_long_seam(cell) or @is_thin(cell) or @marks.doubtful.has(cell))
     and not @marks.corrosion.has(cell)
 }
 
-// A seam that goes all the way round is a girth weld, whichever paint it was given.
+// A long seam that goes all the way round is a girth weld, whichever paint it was given.
 pub fn Job.welded_cells(self) -> Set<Cell> {
   claim every cell: Cell { result.has(cell) == requirements.is_welded(cell, self) }
 

@@ -3,12 +3,12 @@ import ./assessment { assess }
 import ./drawn_jobs { drawn }
 import ./random_jobs { random_job }
 
-test "thin and missing readings are auto-painted, unless a weld or a seam explains the gap" {
+test "thin and missing readings are auto-painted, unless a weld or a long seam explains the gap" {
   expect drawn("9 9.001 - -w 5w 5c 11 -l 5l").cells_to_auto_paint().map(cell => cell.column)
     == [0, 2, 4, 8]
 }
 
-test "erasing corrosion leaves welds, seams and doubts, and drops the selection" {
+test "erasing corrosion leaves welds, long seams and doubts, and drops the selection" {
   var job = drawn("5cwlds")
   job.erase(:corrosion, job.grid.cells())
   expect job == drawn("5wld")

@@ -161,7 +161,7 @@ pub fn measure(cells: [Cell], job: Job) -> Measure {
       some(thinnest) => :at_most(thinnest)
       none => :unknown
     },
-    suspect: doubted.filter(reading => trusted.all(other => reading < other)).min(),
+    thinner_doubtful: doubted.filter(reading => trusted.all(other => reading < other)).min(),
     missing: cells.size - trusted.size - doubted.size,
     doubtful: doubted.size,
   }
@@ -302,7 +302,7 @@ fn is_beside(cells: [Cell], paint: Set<Cell>, job: Job) -> Bool {
 pub fn doubts(cells: [Cell], box: Footprint, could_grow: Bool, job: Job) -> List<Doubt> {
   inside = measure(box_columns(box, job).flat_map(column => column), job)
   var found = List<Doubt>()
-  if inside.missing + inside.doubtful > 0 { found.push(:unsure_reading) }
+  if inside.missing + inside.doubtful > 0 { found.push(:untrusted_reading) }
   if could_grow { found.push(:could_grow) }
   if is_at_an_end(cells, job) { found.push(:at_grid_end) }
   if is_beside(cells, job.marks.weld, job) { found.push(:at_weld) }

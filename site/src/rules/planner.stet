@@ -84,8 +84,8 @@ fn best_slots(site: Site, targets: [Span]) -> List<Slot> {
   var arriving = List.filled(landings.size, List<Draft>())
   var drafts: List<Draft> = [Draft { free_from: site.measured.start }]
   for at, landing in landings {
-    invariant arriving.size == landings.size and are_sound(drafts, site, targets)
-    invariant every waiting in arriving { are_sound(waiting, site, targets) }
+    invariant arriving.size == landings.size and are_valid(drafts, site, targets)
+    invariant every waiting in arriving { are_valid(waiting, site, targets) }
 
     // No layout that has ended by now beats the drafts, and none with a sleeve under way beats
     // those that wait where it ends.
@@ -118,14 +118,14 @@ fn send_on(
   targets: [Span],
   edit arriving: List<List<Draft>>,
 ) {
-  proved require are_landings_of(landings, site) and are_sound(drafts, site, targets)
-  proved require every waiting in arriving { are_sound(waiting, site, targets) }
+  proved require are_landings_of(landings, site) and are_valid(drafts, site, targets)
+  proved require every waiting in arriving { are_valid(waiting, site, targets) }
   proved require at < landings.size
     and arriving.size == landings.size
     and are_groups_of(targets, site)
   proved require keeps_up(drafts, landings[at], site, targets)
   claim arriving.size == old arriving.size
-  claim every waiting in arriving { are_sound(waiting, site, targets) }
+  claim every waiting in arriving { are_valid(waiting, site, targets) }
   claim every to in 0..arriving.size { has_all(arriving[to], old arriving[to]) }
   claim every to in at + 1..landings.size {
     awaits(arriving[to], landings[at], landings[to], site, targets)

@@ -20,14 +20,14 @@ pub fn Wall.reading(self) -> Length? {
   }
 }
 
-// `suspect` is the thinnest doubtful reading, if no trusted one is as thin. Doubt never hides a
-// pit.
-pub data Measure { wall: Wall, suspect: Length?, missing: Int, doubtful: Int }
+// `thinner_doubtful` is the thinnest doubtful reading, if no trusted one is as thin. Doubt never
+// hides a pit.
+pub data Measure { wall: Wall, thinner_doubtful: Length?, missing: Int, doubtful: Int }
 
 pub fn Measure.worst(self) -> Length? {
-  claim result == @suspect or result == @wall.reading()
+  claim result == @thinner_doubtful or result == @wall.reading()
 
-  if @suspect is none { @wall.reading() } else { @suspect }
+  if @thinner_doubtful is none { @wall.reading() } else { @thinner_doubtful }
 }
 
 pub spec fn is_trusted(cell: Cell, grid: Grid, doubted: Set<Cell>) -> Bool {
@@ -72,9 +72,9 @@ pub spec fn is_true_of(found: Measure, box: Footprint, grid: Grid, doubted: Set<
     and (if found.wall.reading() is some(thinnest) {
       was_taken(thinnest, false, box, grid, doubted)
     })
-    and (if found.suspect is some(suspect) {
-      was_taken(suspect, true, box, grid, doubted)
-        and (if found.wall.reading() is some(thinnest) { suspect < thinnest })
+    and (if found.thinner_doubtful is some(thinner) {
+      was_taken(thinner, true, box, grid, doubted)
+        and (if found.wall.reading() is some(thinnest) { thinner < thinnest })
     })
 }
 
@@ -108,20 +108,21 @@ fn measure(cells: [Cell], grid: Grid, doubted: Set<Cell>) -> Measure {
     if grid.reading(cell) is some(reading) { result.worst() is some(worst) and worst <= reading }
   }
 
-  // A suspect is a doubtful reading that was really taken, and is thinner than the trusted ones.
-  claim if result.suspect is some(thinner) {
+  // A doubtful reading that's reported was really taken, and is thinner than the trusted ones.
+  claim if result.thinner_doubtful is some(thinner) {
     (any cell in cells { grid.reading(cell) == thinner and doubted.has(cell) })
       and (if result.wall.reading() is some(thinnest) { thinner < thinnest })
   }
 
   trusted = thinnest_of(cells.filter(cell => not doubted.has(cell)), grid)
-  suspect = thinnest_of(cells.filter(cell => doubted.has(cell)), grid)
+  thinnest_doubted = thinnest_of(cells.filter(cell => doubted.has(cell)), grid)
   missing = cells.count(cell => grid.reading(cell) is none)
   doubtful = cells.count(cell => grid.reading(cell) is not none and doubted.has(cell))
-  reading = trusted else return Measure { wall: :unknown, suspect, missing, doubtful }
+  reading = trusted
+    else return Measure { wall: :unknown, thinner_doubtful: thinnest_doubted, missing, doubtful }
   Measure {
     wall: if missing + doubtful == 0 { :exactly(reading) } else { :at_most(reading) },
-    suspect: if suspect is some(thinner) and thinner < reading { thinner } else { none },
+    thinner_doubtful: if thinnest_doubted is some(it) and it < reading { it } else { none },
     missing,
     doubtful,
   }

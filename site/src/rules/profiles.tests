@@ -7,11 +7,11 @@ test "a profile takes each column's thinnest reading, and says how sure it is" {
   box = Footprint { first: 0, last: 5, arc: Arc { top: 2, count: 2, rows: 3 } }
   doubted = Set.of([2, 3, 4, 5].map(column => Cell { column, row: 0 }))
   expect profile(box, grid, doubted).map(station => station.measure) == [
-    Measure { wall: :exactly(6000), suspect: none, missing: 0, doubtful: 0 },
-    Measure { wall: :at_most(7000), suspect: none, missing: 1, doubtful: 0 },
-    Measure { wall: :unknown, suspect: none, missing: 2, doubtful: 0 },
-    Measure { wall: :at_most(5000), suspect: 3000, missing: 0, doubtful: 1 },
-    Measure { wall: :at_most(6000), suspect: none, missing: 0, doubtful: 1 },
-    Measure { wall: :unknown, suspect: 4000, missing: 1, doubtful: 1 },
+    Measure { wall: :exactly(6000), thinner_doubtful: none, missing: 0, doubtful: 0 },
+    Measure { wall: :at_most(7000), thinner_doubtful: none, missing: 1, doubtful: 0 },
+    Measure { wall: :unknown, thinner_doubtful: none, missing: 2, doubtful: 0 },
+    Measure { wall: :at_most(5000), thinner_doubtful: 3000, missing: 0, doubtful: 1 },
+    Measure { wall: :at_most(6000), thinner_doubtful: none, missing: 0, doubtful: 1 },
+    Measure { wall: :unknown, thinner_doubtful: 4000, missing: 1, doubtful: 1 },
   ]
 }

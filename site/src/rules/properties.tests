@@ -105,10 +105,10 @@ test "a group that passes has the same figure, whatever the unknown wall turns o
   var rng = random.new(seed)
   for _ in 0..8 {
     var measured = copy job
-    on_seam = job.marks.long_seam.keys().get(rng.below(job.marks.long_seam.size + 1))
+    on_long_seam = job.marks.long_seam.keys().get(rng.below(job.marks.long_seam.size + 1))
     for cell in job.grid.cells() {
-      is_missing =
-        job.grid.reading(cell) is none and (cell == on_seam or not job.marks.long_seam.has(cell))
+      is_missing = job.grid.reading(cell) is none
+        and (cell == on_long_seam or not job.marks.long_seam.has(cell))
       if not is_missing and not job.marks.doubtful.has(cell) { continue }
       measured.set_reading(cell, rng.below(12))
       if measured.is_thin(cell) { measured.marks.paint(:corrosion, [cell]) }

@@ -23,8 +23,8 @@ pub fn random_job(seed: u32) -> Job {
     if is_rough or rng.below(8 * rows) == 0 { random_reading(edit rng) } else { wall }
   })
 
-  seam = random_seam(edit rng, rows, columns)
-  for cell in seam {
+  long_seam = random_long_seam(edit rng, rows, columns)
+  for cell in long_seam {
     if rng.below(2) == 0 { readings[cell.row * columns + cell.column] = none }
   }
 
@@ -44,7 +44,7 @@ pub fn random_job(seed: u32) -> Job {
   marks = Marks {
     corrosion: Set.of(corrosion),
     weld: Set.of(random_cells(edit rng, 3, readings_grid)),
-    long_seam: Set.of(seam),
+    long_seam: Set.of(long_seam),
     doubtful: Set.of(random_cells(edit rng, if is_rough { 16 } else { 2 }, readings_grid)),
     selected: Set.of(corrosion[..corrosion.size - rng.below(corrosion.size / 2 + 1)]),
   }
@@ -81,7 +81,7 @@ fn random_reading(edit rng: random.Rng) -> Length? {
 }
 
 // A few boxes, some of them long and thin, and some of them all the way round.
-fn random_seam(edit rng: random.Rng, rows: Int, columns: Int) -> List<Cell> {
+fn random_long_seam(edit rng: random.Rng, rows: Int, columns: Int) -> List<Cell> {
   var cells = List<Cell>()
   for _ in 0..rng.below(3) {
     (left, top, height) = (rng.below(columns), rng.below(rows), 1 + rng.below(rows))
@@ -134,9 +134,11 @@ test "the random jobs reach every outcome" {
   expect features.any(it => it.repair == :unmet(:crowded))
   expect features.any(it => it.repair is :unmet(:too_long(_)))
   expect features.any(it => it.repair is :unmet(:no_fit(_)))
-  expect features.any(it => it.footprint.arc.crosses_seam() and it.patches > 2)
+  expect features.any(it => it.footprint.arc.crosses_top_seam() and it.patches > 2)
   expect features.any(it => it.measure.wall == :unknown)
-  expect features.any(it => it.measure.wall is :at_most(_) and it.measure.suspect is not none)
+  expect features.any(
+    it => it.measure.wall is :at_most(_) and it.measure.thinner_doubtful is not none
+  )
   ratings = features.filter_map(it => it.rating)
   expect ratings.count(it => it.verdict() == :passed) >= 50
   expect ratings.any(it => it.failure == :too_weak) and ratings.any(it => it.failure == :too_deep)

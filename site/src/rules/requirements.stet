@@ -186,8 +186,8 @@ pub spec fn are_the_unsound_stretches(stretches: [Span], job: Job) -> Bool {
 }
 
 // Whether all the wall that a welder's heat reaches from this position is known to be thick enough.
-// That leaves out the painted corrosion, which has the margin instead, and a seam that can't be
-// read.
+// That leaves out the painted corrosion, which has the margin instead, and a long seam that can't
+// be read.
 pub spec fn has_wall_to_weld_to(position: Int, job: Job) -> Bool {
   every cell: Cell {
     if job.grid.has(cell)
@@ -279,8 +279,9 @@ pub spec fn asks_for_a_safe_sleeve(feature: Feature, features: [Feature], job: J
   }
 }
 
-// Whether a cell isn't painted as corrosion, and yet is thin, doubtful or missing, even on a seam.
-pub spec fn is_suspect(cell: Cell, job: Job) -> Bool {
+// Whether a cell isn't painted as corrosion, and yet is thin, doubtful or missing, even on a long
+// seam.
+pub spec fn is_unsound_or_unread(cell: Cell, job: Job) -> Bool {
   is_unsound(cell, job)
     or (job.grid.has(cell) and not job.marks.corrosion.has(cell) and job.grid.reading(cell) is none)
 }
@@ -298,11 +299,11 @@ pub spec fn is_settled_with(added: Cell, sets: [List<Cell>], job: Job) -> Bool {
     })
 }
 
-// Whether these cells would then still be a group of their own, whichever suspect cell is added.
+// Whether these cells would then still be a group of their own, whichever such cell is added.
 pub spec fn cannot_grow(cells: [Cell], job: Job) -> Bool {
   opaque
   every added: Cell {
-    if is_suspect(added, job) {
+    if is_unsound_or_unread(added, job) {
       any grouping: Grouping {
         is_settled_with(added, grouping.sets, job) and grouping.sets.has(cells)
       }
@@ -312,7 +313,7 @@ pub spec fn cannot_grow(cells: [Cell], job: Job) -> Bool {
 
 // Whether a group has each of its doubts. `wall` is the thinnest in its box.
 pub spec fn are_its_doubts(found: [Doubt], cells: [Cell], wall: Wall, job: Job) -> Bool {
-  found.has(:unsure_reading) == (wall is not :exactly(_))
+  found.has(:untrusted_reading) == (wall is not :exactly(_))
     and (found.has(:could_grow) or cannot_grow(cells, job))
     and found.has(:at_grid_end)
       == (any cell in cells { cell.column == 0 or cell.column == job.grid.columns - 1 })
@@ -352,7 +353,7 @@ pub spec fn is_rated_fairly(feature: Feature, job: Job) -> Bool {
 
 // A group that passes has a figure that's enough for the line, and it rests on no wall that's
 // unknown, either in its box or that could come to be. Nor is its pipe too narrow for its wall.
-pub spec fn passes_only_if_known(feature: Feature, job: Job) -> Bool {
+pub spec fn passes_only_if_justified(feature: Feature, job: Job) -> Bool {
   opaque
   if feature.rating is some(rating) and rating.verdict() == :passed {
     (every cell: Cell {

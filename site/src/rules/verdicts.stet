@@ -59,9 +59,9 @@ pub fn lowest(ratings: [Rating], has_unsound_wall: Bool) -> Figure? {
 }
 
 // `wall` is the thinnest in the group's box.
-pub fn rate(group: Group, wall: Wall, profile: [Station], is_isolated: Bool, job: Job) -> Rating? {
+pub fn rate(group: Group, wall: Wall, profile: [Station], could_grow: Bool, job: Job) -> Rating? {
   proved require every cell in group.cells { job.grid.has(cell) }
-  proved require if is_isolated { cannot_grow(group.cells, job) }
+  proved require could_grow or cannot_grow(group.cells, job)
   claim if result is some(rating) {
     follows_the_method(rating, wall, profile, job)
       and are_its_doubts(rating.doubts, group.cells, wall, job)
@@ -70,7 +70,7 @@ pub fn rate(group: Group, wall: Wall, profile: [Station], is_isolated: Bool, job
   }
 
   (strength, operating) = (try job.yield_strength, try job.operating_pressure)
-  found = doubts.about(group, wall, is_isolated, job)
+  found = doubts.about(group, wall, could_grow, job)
   if wall.reading() is some(thinnest) and job.pipe.loss_percent(thinnest) >= severe_loss {
     return Rating { limit: none, failure: :too_deep, doubts: found }
   }

@@ -19,23 +19,23 @@ test "a cell would merge with a group through another that it joins first" {
   expect doubts_of(one_bowl([beside, (21, 1, word)])) == [[:could_grow], [:could_grow]]
 }
 
-test "unsound cells that reach a group only together are a doubt, but unread seam cells aren't" {
+test "cells that reach a group only together are a doubt, unless they're an unread long seam" {
   (word, is_doubted) = each(("-", true), ("10d", true), ("9", true), ("-l", false))
   job = one_bowl([(14, 0, word), (15, 1, word)])
   expect doubts_of(job)[0].has(:could_grow) == is_doubted
 }
 
-test "an unread seam cell is tried on top of the unsound cells" {
-  (thin, seam) = each(((14, 0), (15, 1)), ((15, 1), (14, 0)))
-  job = one_bowl([(thin.0, thin.1, Text("9")), (seam.0, seam.1, Text("-l"))])
+test "an unread long seam cell is tried on top of the unsound cells" {
+  (thin, unread) = each(((14, 0), (15, 1)), ((15, 1), (14, 0)))
+  job = one_bowl([(thin.0, thin.1, Text("9")), (unread.0, unread.1, Text("-l"))])
   expect doubts_of(job) == [[:could_grow]]
 }
 
-test "a group that's clear of an unread seam and an unread weld has no doubt" {
+test "a group that's clear of an unread long seam and an unread weld has no doubt" {
   expect doubts_of(one_bowl([(0, 0, "-l ".repeat(40))] + ring(30, "-w"))) == [[]]
 }
 
-test "a group touches a weld or a seam at a corner, and across the top seam" {
+test "a group touches a weld or a long seam at a corner, and across the top seam" {
   (word, doubt) = each(("10w", Doubt.at_weld), ("10l", Doubt.at_long_seam))
   expect doubts_of(in_service([(5, 0, "8c"), (6, 3, word)])) == [[doubt]]
   expect doubts_of(in_service([(5, 0, "8c"), (7, 3, word)])) == [[]]

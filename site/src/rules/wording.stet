@@ -48,12 +48,12 @@ pub fn safe_pressure(rating: Rating, unit: Unit) -> Text {
 }
 
 table doubt_reason(doubt: Doubt) -> Text {
-  :unsure_reading => "Its box has a missing or doubtful reading."
-  :could_grow     => "Thin, missing or doubtful wall would merge with it if painted as corrosion."
-  :at_grid_end    => "It reaches an end of the grid."
-  :at_weld        => "It's on or beside a weld."
-  :at_long_seam   => "It's on or beside the long seam."
-  :narrow_pipe    => "The outside diameter is less than {fewest_walls_across} times the nominal wall."
+  :untrusted_reading => "Its box has a missing or doubtful reading."
+  :could_grow        => "Thin, missing or doubtful wall would merge with it if painted as corrosion."
+  :at_grid_end       => "It reaches an end of the grid."
+  :at_weld           => "It's on or beside a weld."
+  :at_long_seam      => "It's on or beside the long seam."
+  :narrow_pipe       => "The outside diameter is less than {fewest_walls_across} times the nominal wall."
 }
 
 // Every reason that a group doesn't pass.

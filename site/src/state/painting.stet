@@ -17,7 +17,8 @@ pub var shape = Shape.fine
 pub var is_erasing = false
 pub var stroke: Stroke? = none
 
-// Unlike the cursor, this doesn't wrap, so that a box can be taken across the seam with the keys.
+// Unlike the cursor, this doesn't wrap, so that a box can be taken across the top seam with the
+// keys.
 var pointed: Point? = none
 
 var clicked: Cell? = none

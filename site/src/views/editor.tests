@@ -14,7 +14,7 @@ fn open_small() -> BrowserTab {
     """))
 }
 
-test "painting joins patches across the seam, and each stroke is one step to undo" {
+test "painting joins patches across the top seam, and each stroke is one step to undo" {
   tab = open_small()
   tab.click("Corrosion")
   tab.click("Fine brush")
@@ -93,7 +93,7 @@ test "a second finger doesn't paint, and nor does a canceled touch" {
   expect path_of(tab, ".doubtful") == "M2.5 1l.5 .5l-.5 .5l-.5 -.5z"
 }
 
-test "the keys read cells out, and paint a box across the seam" {
+test "the keys read cells out, and paint a box across the top seam" {
   tab = open_small()
   tab.click("Corrosion")
   tab.click("Box")
@@ -116,11 +116,11 @@ test "Space paints at the cursor after a look at the sheet" {
   expect path_of(tab, ".doubtful") == "M5.5 0l.5 .5l-.5 .5l-.5 -.5z"
 }
 
-type Move = cross_the_seam | drag_off_the_end | visit_the_sheet | paste_another_grid
+type Move = cross_the_top_seam | drag_off_the_end | visit_the_sheet | paste_another_grid
 
 fn make_move(tab: BrowserTab, move: Move) {
   match move {
-    :cross_the_seam => for key in ["right", "up"] { tab.press_in(css(".surface"), key) }
+    :cross_the_top_seam => for key in ["right", "up"] { tab.press_in(css(".surface"), key) }
     :drag_off_the_end => drag_over(tab, [(2, 1), (21, 2)])
     :visit_the_sheet => for screen in ["Review sheet", "Map"] { tab.click(role(:tab, screen)) }
     :paste_another_grid => {

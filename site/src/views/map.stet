@@ -162,7 +162,7 @@ view Tag(feature: Feature, whole: Span, is_current: Bool) {
     if is_uncovered and is_flagged { "," }
     if is_uncovered { " not covered" }
   </span>
-  if arc.crosses_seam() {
+  if arc.crosses_top_seam() {
     <span class="tag continued" class.current={is_current} style.left="{left}%">
       "{feature.name()} cont."
     </span>

@@ -21,7 +21,9 @@ pub view Profile(feature: Feature, job: Job) {
     <figcaption>
       <strong>{feature.name()}</strong>
       " Thinnest: {wording.thickness(wall, job.pipe.unit)} · Loss: {wording.loss(wall, job.pipe)}"
-      if feature.measure.suspect is some(reading) { " · Doubtful: {job.pipe.unit.show(reading)}" }
+      if feature.measure.thinner_doubtful is some(reading) {
+        " · Doubtful: {job.pipe.unit.show(reading)}"
+      }
       if feature.rating is some(rating) {
         " · Safe pressure: {wording.safe_pressure(rating, job.pipe.unit)}"
       }
@@ -41,9 +43,8 @@ fn weakest_run(feature: Feature, pipe: Pipe) -> Span? {
 
 view Plot(feature: Feature, pipe: Pipe) {
   profile = feature.profile
-  thickest =
-    profile.filter_map(it => it.measure.wall.reading() else it.measure.suspect).max() else 0
-  height = Span { start: 0, end: max(thickest, pipe.wall) }
+  readings = profile.filter_map(it => it.measure.wall.reading() else it.measure.thinner_doubtful)
+  height = Span { start: 0, end: max(readings.max() else 0, pipe.wall) }
 
   <div class="plot" role="img" aria-label="The thinnest reading in each column of {feature.name()}">
     for tick in scales.ticks(height, 5) {
@@ -76,7 +77,7 @@ view Plot(feature: Feature, pipe: Pipe) {
       if station.measure.wall == :unknown {
         <span class="unknown" style.left="{F64(at) * width}%" style.width="{width}%">"?"</span>
       }
-      if station.measure.suspect is some(reading) {
+      if station.measure.thinner_doubtful is some(reading) {
         <span
           class="suspect"
           style.left="{(F64(at) + 0.5) * width}%"

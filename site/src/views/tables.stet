@@ -108,11 +108,15 @@ view GroupCell(feature: Feature, field: Str) {
     "patches" => "{feature.patches}"
     "thinnest" => {
       {wording.thickness(measure.wall, pipe.unit)}
-      if measure.suspect is some(reading) { <small>" ({pipe.unit.show(reading)} doubtful)"</small> }
+      if measure.thinner_doubtful is some(reading) {
+        <small>" ({pipe.unit.show(reading)} doubtful)"</small>
+      }
     }
     "loss" => {
       {wording.loss(measure.wall, pipe)}
-      if measure.suspect is some(reading) { <small>" ({pipe.loss_percent(reading)}%)"</small> }
+      if measure.thinner_doubtful is some(reading) {
+        <small>" ({pipe.loss_percent(reading)}%)"</small>
+      }
     }
     "pressure" => if feature.rating is some(rating) { {wording.safe_pressure(rating, pipe.unit)} }
     "verdict" => if feature.rating?.verdict() is some(verdict) {

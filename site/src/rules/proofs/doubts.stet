@@ -1,28 +1,29 @@
 part of doubts
 
-// The unsound cells have been merged in, and any other suspect cell is waiting its turn.
+// The unsound cells have been merged in, and each unread long seam cell is waiting its turn.
 spec fn is_allowed_for(cell: Cell, merged: [Group], singles: [Cell], job: Job) -> Bool {
   if is_unsound(cell, job) {
     groups.is_grouped(cell, merged)
   } else {
-    not is_suspect(cell, job) or singles.has(cell)
+    not is_unsound_or_unread(cell, job) or singles.has(cell)
   }
 }
 
-spec fn stays_apart(cells: [Cell], added: Cell, job: Job) -> Bool {
+// Whether these cells are still a group of their own once the unsound cells and this one are added.
+spec fn cannot_grow_by(cells: [Cell], added: Cell, job: Job) -> Bool {
   opaque
   any grouping: Grouping {
     is_settled_with(added, grouping.sets, job) and grouping.sets.has(cells)
   }
 }
 
-spec fn has_the_known_cells(merged: [Group], job: Job) -> Bool {
+spec fn has_the_painted_and_unsound(merged: [Group], job: Job) -> Bool {
   every cell: Cell {
     if job.marks.corrosion.has(cell) or is_unsound(cell, job) { groups.is_grouped(cell, merged) }
   }
 }
 
-proof fn shown_apart_by(grouping: Grouping, at: Int, added: Cell, job: Job) {
+proof fn a_set_cannot_grow(grouping: Grouping, at: Int, added: Cell, job: Job) {
   require groups.are_out_of_reach(grouping.sets, reach(job)), 0 <= at < grouping.sets.size
   require every cell: Cell {
     if job.marks.corrosion.has(cell) or is_unsound(cell, job) or cell == added {
@@ -30,7 +31,7 @@ proof fn shown_apart_by(grouping: Grouping, at: Int, added: Cell, job: Job) {
     }
   }
 
-  claim stays_apart(grouping.sets[at], added, job)
+  claim cannot_grow_by(grouping.sets[at], added, job)
 
   prove every i in 0..grouping.sets.size {
     every j in 0..grouping.sets.size {
@@ -43,17 +44,23 @@ proof fn shown_apart_by(grouping: Grouping, at: Int, added: Cell, job: Job) {
 }
 
 // The groups that the cell draws in are emptied into one new set, and the rest stay as they were.
-proof fn the_others_stay_apart(at: Size, added: Cell, taken: Set<Size>, merged: [Group], job: Job) {
+proof fn the_others_cannot_grow(
+  at: Size,
+  added: Cell,
+  taken: Set<Size>,
+  merged: [Group],
+  job: Job,
+) {
   spec joined = groups.gathered(added, taken, merged)
 
-  require groups.is_settled(merged, reach(job)), has_the_known_cells(merged, job)
+  require groups.is_settled(merged, reach(job)), has_the_painted_and_unsound(merged, job)
   require every i, group in merged {
     taken.has(i) or not groups.are_in_reach(group.cells, joined, reach(job))
   }
 
   require at < merged.size, not taken.has(at)
 
-  claim stays_apart(merged[at].cells, added, job)
+  claim cannot_grow_by(merged[at].cells, added, job)
 
   spec sets = range_list(0, merged.size + 1).map(i => {
     if i == merged.size { joined } else if taken.has(i) { [] } else { merged[i].cells }
@@ -65,19 +72,21 @@ proof fn the_others_stay_apart(at: Size, added: Cell, taken: Set<Size>, merged: 
   }
 
   prove groups.are_out_of_reach(sets, reach(job))
-  shown_apart_by(Grouping { sets }, at, added, job)
+  a_set_cannot_grow(Grouping { sets }, at, added, job)
 }
 
-proof fn no_suspect_reaches(at: Size, merged: [Group], singles: [Cell], job: Job) {
-  require groups.is_settled(merged, reach(job)), has_the_known_cells(merged, job), at < merged.size
+proof fn no_added_cell_reaches(at: Size, merged: [Group], singles: [Cell], job: Job) {
+  require groups.is_settled(merged, reach(job)),
+    has_the_painted_and_unsound(merged, job),
+    at < merged.size
   require every cell: Cell { is_allowed_for(cell, merged, singles, job) }
-  require every cell in singles { stays_apart(merged[at].cells, cell, job) }
+  require every cell in singles { cannot_grow_by(merged[at].cells, cell, job) }
   claim cannot_grow(merged[at].cells, job)
 
   spec sets = merged.map(group => group.cells)
   prove every added: Cell {
-    if is_suspect(added, job) { stays_apart(merged[at].cells, added, job) }
+    if is_unsound_or_unread(added, job) { cannot_grow_by(merged[at].cells, added, job) }
   } by {
-    if is_unsound(added, job) { shown_apart_by(Grouping { sets }, at, added, job) }
+    if is_unsound(added, job) { a_set_cannot_grow(Grouping { sets }, at, added, job) }
   }
 }

@@ -80,7 +80,8 @@ spec fn is_workable(slots: [Slot], site: Site, targets: [Span]) -> Bool {
     and (every slot in slots { is_usable(slot, site, targets) })
 }
 
-spec fn is_sound(draft: Draft, site: Site, targets: [Span]) -> Bool {
+// Whether a draft's slots can all be laid, and its count and its `free_from` agree with them.
+spec fn is_valid(draft: Draft, site: Site, targets: [Span]) -> Bool {
   opaque
   is_workable(draft.slots, site, targets)
     and draft.covered == draft.slots.sum(slot => slot.count)
@@ -89,8 +90,8 @@ spec fn is_sound(draft: Draft, site: Site, targets: [Span]) -> Bool {
     })
 }
 
-spec fn are_sound(drafts: [Draft], site: Site, targets: [Span]) -> Bool {
-  every draft in drafts { is_sound(draft, site, targets) }
+spec fn are_valid(drafts: [Draft], site: Site, targets: [Span]) -> Bool {
+  every draft in drafts { is_valid(draft, site, targets) }
 }
 
 spec fn is_delayed(later: Draft, draft: Draft, landing: Span) -> Bool {
@@ -99,12 +100,18 @@ spec fn is_delayed(later: Draft, draft: Draft, landing: Span) -> Bool {
     and later.free_from == max(draft.free_from, landing.start)
 }
 
-proof fn delaying_is_sound(later: Draft, draft: Draft, landing: Span, site: Site, targets: [Span]) {
-  about is_delayed(later, draft, landing), is_sound(later, site, targets)
+proof fn delaying_keeps_it_valid(
+  later: Draft,
+  draft: Draft,
+  landing: Span,
+  site: Site,
+  targets: [Span],
+) {
+  about is_delayed(later, draft, landing), is_valid(later, site, targets)
 
-  require is_delayed(later, draft, landing) and is_sound(draft, site, targets)
+  require is_delayed(later, draft, landing) and is_valid(draft, site, targets)
 
-  claim is_sound(later, site, targets)
+  claim is_valid(later, site, targets)
 }
 
 spec fn follows(next: Draft, draft: Draft, slot: Slot, clearance: Int) -> Bool {
@@ -115,7 +122,7 @@ spec fn follows(next: Draft, draft: Draft, slot: Slot, clearance: Int) -> Bool {
     and next.free_from == earliest + slot.length + clearance
 }
 
-proof fn following_is_sound(
+proof fn following_keeps_it_valid(
   next: Draft,
   draft: Draft,
   slot: Slot,
@@ -123,10 +130,10 @@ proof fn following_is_sound(
   site: Site,
   targets: [Span],
 ) {
-  about follows(next, draft, slot, clearance), is_sound(next, site, targets)
+  about follows(next, draft, slot, clearance), is_valid(next, site, targets)
 
   require follows(next, draft, slot, clearance) and clearance == site.rules.clearance
-  require is_sound(draft, site, targets) and is_usable(slot, site, targets)
+  require is_valid(draft, site, targets) and is_usable(slot, site, targets)
 
-  claim is_sound(next, site, targets)
+  claim is_valid(next, site, targets)
 }
