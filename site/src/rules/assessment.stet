@@ -217,9 +217,9 @@ fn site_of(job: Job, found: [Group]) -> Site {
 
   Site {
     measured: job.pipe.span(0, job.grid.columns - 1),
-    unread: job.grid.unread_columns().map(column => job.pipe.span(column, column)),
-    unsound: unsound_columns(job).map(column => job.pipe.span(column, column)),
-    welds: welded_columns(job).map(column => job.pipe.span(column, column)),
+    unread: job.grid.unread_columns().map(column => job.pipe.column_span(column)),
+    unsound: unsound_columns(job).map(column => job.pipe.column_span(column)),
+    welds: welded_columns(job).map(column => job.pipe.column_span(column)),
     corrosion: found.map(group => span_of(group, job)),
     rules: job.company.sleeves,
   }

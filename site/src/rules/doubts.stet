@@ -23,7 +23,7 @@ pub fn about(group: Group, wall: Wall, could_grow: Bool, job: Job) -> List<Doubt
   Doubt.all.filter(doubt => match doubt {
     :untrusted_reading => wall is not :exactly(_)
     :could_grow => could_grow
-    :at_grid_end => group.first == 0 or group.last == job.grid.columns - 1
+    :at_grid_end => job.grid.is_at_an_end(group.first, group.last)
     :at_weld => touches(group.cells, job.marks.weld, job)
     :at_long_seam => touches(group.cells, job.marks.long_seam, job)
     :narrow_pipe => job.pipe.is_too_narrow()

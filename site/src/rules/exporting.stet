@@ -26,7 +26,7 @@ pub fn profiles_csv(features: [Feature], pipe: Pipe) -> Text {
   ])
   for feature in features {
     for station in feature.profile {
-      (span, measure) = (pipe.span(station.column, station.column), station.measure)
+      (span, measure) = (pipe.column_span(station.column), station.measure)
       out.write_row([
         feature.name(),
         lengths.write(span.start),

@@ -4,7 +4,7 @@ import ./grid { Cell }
 import ./job { Job }
 import ./lengths { Span }
 import ./pipe { clock }
-import ./verdicts { severe_loss }
+import ./verdicts { is_severe, severe_loss }
 import ./wording
 
 // A reading that's more than this percentage of the nominal wall is likely to be a slip.
@@ -16,8 +16,8 @@ pub data Finding { subject: Text, text: Text, is_serious: Bool = false, stretche
 // The serious ones come first.
 pub fn review(job: Job, found: Assessment) -> List<Finding> {
   var findings = List<Finding>()
-  if wording.narrow_pipe(job.pipe) is some(text) {
-    findings.append(seriously_about("Pipe", [text]))
+  if job.pipe.is_too_narrow() {
+    findings.append(seriously_about("Pipe", [wording.narrow_pipe(job.pipe)]))
   }
 
   for feature in found.features { findings.append(about_group(feature, found, job)) }
@@ -68,11 +68,11 @@ fn about_group(feature: Feature, found: Assessment, job: Job) -> List<Finding> {
     serious.push("It isn't covered. {wording.shortfall(reason, found, job.pipe.unit)}")
   }
 
-  if feature.measure.worst() is some(worst) and job.pipe.loss_percent(worst) >= severe_loss {
+  if feature.measure.worst() is some(worst) and is_severe(worst, job.pipe) {
     serious.push("A reading shows {job.pipe.loss_percent(worst)}% of the wall gone.")
   }
 
-  if feature.footprint.first == 0 or feature.footprint.last == job.grid.columns - 1 {
+  if job.grid.is_at_an_end(feature.footprint.first, feature.footprint.last) {
     serious.push("It may run on past the grid, since it reaches the end. Measure more pipe.")
   }
 
@@ -149,7 +149,7 @@ fn end_remarks(end: Int, job: Job) -> List<Text> {
 fn cells_touching(position: Int, job: Job) -> List<Cell> {
   var cells = List<Cell>()
   for column in 0..job.grid.columns {
-    span = job.pipe.span(column, column)
+    span = job.pipe.column_span(column)
     if span.start <= position <= span.end { cells.append(job.grid.ring(column)) }
   }
 
@@ -160,12 +160,15 @@ fn cells_touching(position: Int, job: Job) -> List<Cell> {
 fn unpainted_pit(job: Job) -> Text? {
   pits = job.grid.cells().filter_map(cell => {
     reading = try job.grid.reading(cell)
-    is_severe = job.pipe.loss_percent(reading) >= severe_loss
-    if is_severe and not job.marks.corrosion.has(cell) { (cell, reading) } else { none }
+    if is_severe(reading, job.pipe) and not job.marks.corrosion.has(cell) {
+      (cell, reading)
+    } else {
+      none
+    }
   })
 
   (deepest, thinnest) = try pits.min_by(pit => pit.1)
-  place = job.pipe.unit.show_span(job.pipe.span(deepest.column, deepest.column))
+  place = job.pipe.unit.show_span(job.pipe.column_span(deepest.column))
   text = "A reading that isn't painted as corrosion shows {job.pipe.loss_percent(thinnest)}% of the wall gone, at {place} in the {clock(deepest.row, job.grid.rows)} row."
   if pits.size == 1 { return text }
   "{text} It's the deepest of {pits.size} that show {severe_loss}% or more."
@@ -179,7 +182,10 @@ fn basis_remarks(job: Job) -> List<Text> {
     )
   }
 
-  if wording.mismatch(job.grid.value, job.pipe) is some(remark) { remarks.push(remark) }
+  if job.pipe.odd_median(job.grid.value) is some(median) {
+    remarks.push(wording.odd_median(median, job.pipe))
+  }
+
   remarks
 }
 
@@ -202,7 +208,7 @@ fn about_thin(job: Job, sleeves: [Span]) -> Finding? {
 }
 
 fn is_sleeved(cell: Cell, sleeves: [Span], job: Job) -> Bool {
-  span = job.pipe.span(cell.column, cell.column)
+  span = job.pipe.column_span(cell.column)
   sleeves.any(sleeve => sleeve.contains(span))
 }
 

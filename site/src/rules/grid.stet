@@ -40,6 +40,11 @@ pub data Grid is Json { rows: RowCount, columns: ColumnCount, readings: List<Len
 
 pub fn Grid.has(self, cell: Cell) -> Bool { cell.row < @rows and cell.column < @columns }
 
+// Whether the columns from `first` to `last` take in either end of the grid.
+pub fn Grid.is_at_an_end(self, first: Column, last: Column) -> Bool {
+  first == 0 or last == @columns - 1
+}
+
 pub fn Grid.reading(self, cell: Cell) -> Length? {
   require @has(cell)
 

@@ -1,6 +1,6 @@
 // The pipe that a grid is wrapped around, and where on it each cell lies.
 import json { Json }
-import ./grid { Column, RowCount }
+import ./grid { Column, Grid, RowCount }
 import ./lengths { Offset, PositiveLength, Span, Unit }
 
 // An outside diameter of fewer walls than this is likely to be a slip of unit.
@@ -18,6 +18,12 @@ pub data Pipe is Json {
 
 pub fn Pipe.is_too_narrow(self) -> Bool { @diameter < fewest_walls_across * @wall }
 
+// Most of a pipe is near its nominal wall, so a median reading that's far off suggests a slip.
+pub fn Pipe.odd_median(self, grid: Grid) -> lengths.Length? {
+  median = try grid.median()
+  if (median - @wall).abs() * 8 > @wall { median } else { none }
+}
+
 // It's rounded down, so a borderline gap around the pipe merges.
 pub fn Pipe.circumference(self) -> Int {
   // Pi lies between these two fractions, so this is short by less than two thousandths.
@@ -31,6 +37,8 @@ pub fn Pipe.circumference(self) -> Int {
 pub fn Pipe.span(self, first: Column, last: Column) -> Span {
   Span { start: @origin + first * @pitch, end: @origin + (last + 1) * @pitch }
 }
+
+pub fn Pipe.column_span(self, column: Column) -> Span { @span(column, column) }
 
 // The share of the nominal wall that's gone, rounded up to a whole percent.
 pub fn Pipe.loss_percent(self, reading: lengths.Length) -> Int {

@@ -14,3 +14,9 @@ expect [0, 4750, 4749, 9500, 9900].map(reading => sample.loss_percent(reading))
 
 expect [0, 1, 9, 35, 36, 40].map(row => clock(row, 36))
   == ["12:00", "12:20", "3:00", "11:40", "12:00", "1:20"]
+
+test "a median is odd once it's more than an eighth off the nominal wall" {
+  (median, is_odd) = each((8312, true), (8313, false), (10_687, false), (10_688, true))
+  grid = Grid { rows: 1, columns: 4, readings: [0, none, median, 20_000] }
+  expect sample.odd_median(grid) == if is_odd { some(median) } else { none }
+}

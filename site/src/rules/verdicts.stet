@@ -3,11 +3,16 @@ import ./doubts { Doubt }
 import ./effective_area { Basis, Limit }
 import ./groups { Group }
 import ./job { Job }
+import ./lengths { Length }
+import ./pipe { Pipe }
 import ./profiles { Station, Wall }
 import ./requirements { are_its_doubts, cannot_grow, follows_the_method }
 
 // The method stops at this loss, in percent of the wall.
 pub const severe_loss = 80
+
+// This goes by the loss as it's shown, which is rounded up.
+pub fn is_severe(reading: Length, pipe: Pipe) -> Bool { pipe.loss_percent(reading) >= severe_loss }
 
 pub type Failure = too_deep | too_weak
 
@@ -71,7 +76,7 @@ pub fn rate(group: Group, wall: Wall, profile: [Station], could_grow: Bool, job:
 
   (strength, operating) = (try job.yield_strength, try job.operating_pressure)
   found = doubts.about(group, wall, could_grow, job)
-  if wall.reading() is some(thinnest) and job.pipe.loss_percent(thinnest) >= severe_loss {
+  if wall.reading() is some(thinnest) and is_severe(thinnest, job.pipe) {
     return Rating { limit: none, failure: :too_deep, doubts: found }
   }
 

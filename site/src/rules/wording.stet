@@ -4,7 +4,7 @@ import ./doubts { Doubt }
 import ./footprints { Arc }
 import ./grid { Grid, Row, RowCount }
 import ./job { Job }
-import ./lengths { Span, Unit }
+import ./lengths { Length, Span, Unit }
 import ./pipe { Pipe, clock, fewest_walls_across }
 import ./planner { Shortfall }
 import ./pressures
@@ -55,6 +55,9 @@ table doubt_reason(doubt: Doubt) -> Text {
   :at_long_seam      => "It's on or beside the long seam."
   :narrow_pipe       => "The outside diameter is less than {fewest_walls_across} times the nominal wall."
 }
+
+// The same doubts, as the help and the sheet list them.
+pub const every_doubt = "a missing or doubtful reading in its box, unpainted wall that could merge with it, an end of the grid, a weld, a long seam, or an outside diameter of less than {fewest_walls_across} times the wall"
 
 // Every reason that a group doesn't pass.
 pub fn reasons(rating: Rating, job: Job) -> List<Text> {
@@ -129,14 +132,10 @@ pub fn deepest_pit(grid: Grid, pipe: Pipe) -> Text? {
   "The deepest pit is {pipe.unit.show(pipe.wall - thinnest)}, which leaves {pipe.unit.show(thinnest)} of wall."
 }
 
-// Most of a pipe is near its nominal wall, so a median that's far off suggests a slip.
-pub fn mismatch(grid: Grid, pipe: Pipe) -> Text? {
-  median = try grid.median()
-  if (median - pipe.wall).abs() * 8 <= pipe.wall { return none }
+pub fn odd_median(median: Length, pipe: Pipe) -> Text {
   "The median reading is {pipe.unit.show(median)}, but the nominal wall is {pipe.unit.show(pipe.wall)}. Check the wall and the unit."
 }
 
-pub fn narrow_pipe(pipe: Pipe) -> Text? {
-  if not pipe.is_too_narrow() { return none }
+pub fn narrow_pipe(pipe: Pipe) -> Text {
   "The outside diameter, {pipe.unit.show(pipe.diameter)}, is less than {fewest_walls_across} times the nominal wall, {pipe.unit.show(pipe.wall)}. Check both, and their unit."
 }

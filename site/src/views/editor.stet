@@ -89,7 +89,7 @@ fn describe(cell: Cell, job: Job) -> Text {
       some(reading) => "{pipe.unit.show(reading)}, {pipe.loss_percent(reading)}% loss"
       none => "No reading"
     },
-    "{pipe.unit.show_span(pipe.span(cell.column, cell.column))} at {clock(cell.row, job.grid.rows)}",
+    "{pipe.unit.show_span(pipe.column_span(cell.column))} at {clock(cell.row, job.grid.rows)}",
   ]
   if job.marks.weld.has(cell) { parts.push("weld") }
   if job.marks.long_seam.has(cell) { parts.push("long seam") }

@@ -1,5 +1,7 @@
 import widgets/dialog
 import widgets/shortcuts
+import ../rules/verdicts
+import ../rules/wording
 import ../state/commands
 
 pub view Help(on.close) {
@@ -30,7 +32,7 @@ pub view Help(on.close) {
       </p>
       <p>
         <strong>"Safe pressures. "</strong>
-        "Enter the yield strength and the operating pressure, and each group is assessed by ASME B31G's effective-area method. It fails if its safe pressure is below the operating pressure, or its loss is 80% or more. Otherwise it's unproven if it has a doubt, which puts ≤ on the figure: a missing or doubtful reading in its box, unpainted wall that could merge with it, an end of the grid, a weld, a long seam, or an outside diameter of less than 8 times the wall. This covers only blunt metal loss under internal pressure."
+        "Enter the yield strength and the operating pressure, and each group is assessed by ASME B31G's effective-area method. It fails if its safe pressure is below the operating pressure, or its loss is {verdicts.severe_loss}% or more. Otherwise it's unproven if it has a doubt, which puts ≤ on the figure: {wording.every_doubt}. This covers only blunt metal loss under internal pressure."
       </p>
       <p>
         <strong>"Sleeves. "</strong>

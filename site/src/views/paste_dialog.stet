@@ -186,8 +186,10 @@ view Preview(outcome: Outcome, kind: ReadingKind, is_blank: Bool) {
             </p>
           }
         }
-        if wording.narrow_pipe(pipe) is some(message) { <p class="warning">{message}</p> }
-        if wording.mismatch(grid, pipe) is some(message) { <p class="warning">{message}</p> }
+        if pipe.is_too_narrow() { <p class="warning">{wording.narrow_pipe(pipe)}</p> }
+        if pipe.odd_median(grid) is some(median) {
+          <p class="warning">{wording.odd_median(median, pipe)}</p>
+        }
       }
     }
   </div>

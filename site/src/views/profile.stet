@@ -90,7 +90,7 @@ view Plot(feature: Feature, pipe: Pipe) {
 
 view CrossSection(column: Column, job: Job) {
   pipe = job.pipe
-  place = pipe.unit.show(pipe.span(column, column).start)
+  place = pipe.unit.show(pipe.column_span(column).start)
 
   <svg
     class="cut"

@@ -168,7 +168,7 @@ view PipeFields() {
 
 view ReadingField(cell: Cell) {
   job = store.dig
-  place = job.pipe.unit.show_span(job.pipe.span(cell.column, cell.column))
+  place = job.pipe.unit.show_span(job.pipe.column_span(cell.column))
 
   <section>
     <h2>"Correct a reading, {@symbol}"</h2>

@@ -3,7 +3,6 @@ import icons { Icon }
 import locale
 import ../rules/spacing { Distance }
 import ../rules/lengths
-import ../rules/pipe { fewest_walls_across }
 import ../rules/pressures
 import ../rules/verdicts
 import ../rules/wording
@@ -152,7 +151,7 @@ view Method() {
     "Safe pressures are by ASME B31G's effective-area method, with a flow stress of the yield plus {flow_margin}. "
     "Each is the lowest failure pressure of any run of neighboring profile columns that have trusted readings, divided by the safety factor and rounded down. "
     "A group fails if that's below the operating pressure, or if its loss is {verdicts.severe_loss}% or more, where the method stops. "
-    "Otherwise it's unproven if it has a doubt: a missing or doubtful reading in its box, unpainted wall that could merge with it, an end of the grid, a weld, a long seam, or an outside diameter of less than {fewest_walls_across} times the wall. "
+    "Otherwise it's unproven if it has a doubt: {wording.every_doubt}. "
     "For merging, all the unpainted thin, missing and doubtful cells are tried together, and unread long seam cells one at a time on top of those. So a pass doesn't allow for several unread seam cells all being corroded."
   </p>
 }
