@@ -1,148 +1,198 @@
 // What a reviewer should look at before relying on the groups and the sleeves.
+//
+// `Point` lists what can be raised, and `is_serious` says which of those are serious. The `about_`
+// functions find them, `review` puts them in order, and `Point.text` puts them into words.
 import ./assessment { Assessment, Feature, sleeve_name }
-import ./grid { Cell }
+import ./grid { Cell, Row }
 import ./job { Job }
-import ./lengths { Span }
+import ./lengths { Length, Span }
 import ./pipe { clock }
-import ./verdicts { is_severe, severe_loss }
+import ./planner { Shortfall }
+import ./verdicts { Rating, is_severe, severe_loss }
 import ./wording
 
 // A reading that's more than this percentage of the nominal wall is likely to be a slip.
 const implausible_thickness = 125
 
-// The `stretches` are listed after the text.
-pub data Finding { subject: Text, text: Text, is_serious: Bool = false, stretches: List<Span> = [] }
+// Each subject's points are found in the order that they have here.
+type Point =
+  // About the pipe.
+  | narrow_pipe
+  // About a group.
+  | no_pass_and_no_sleeve(Rating)
+  | not_covered(Shortfall)
+  | severe_reading(Length)
+  | at_grid_end
+  | missing_inside(count: Int)
+  | thinnest_is_doubtful(Length)
+  | doubtful_inside(count: Int)
+  | untrusted_nearby(count: Int)
+  // About a sleeve, and then about each of its ends in turn.
+  | bridged_weld(Span)
+  | end_on_long_seam(end: Int, rows: Set<Row>)
+  | missing_under_end(end: Int, count: Int)
+  | poor_under_end(end: Int, count: Int)
+  // About the grid. The last can be long.
+  | unpainted_pits(count: Int, deepest: Cell, reading: Length)
+  | wall_not_measured
+  | odd_median(Length)
+  | thin_with_no_sleeve(count: Int, thinnest: Length)
+  | thin_unpainted(count: Int, thinnest: Length)
+  | untrusted_unpainted(count: Int)
+  | too_thick(count: Int)
+  | no_welds
+  | unsound_stretches(List<Span>)
 
-// The serious ones come first.
+table is_serious(point: Point) -> Bool {
+  :narrow_pipe               => true
+  :no_pass_and_no_sleeve(_)  => true
+  :not_covered(_)            => true
+  :severe_reading(_)         => true
+  :at_grid_end               => true
+  :unpainted_pits(_, _, _)   => true
+  :thin_with_no_sleeve(_, _) => true
+  else                       => false
+}
+
+// A point as it's shown. The `stretches` are listed after the text.
+pub data Finding { subject: Text, text: Text, is_serious: Bool, stretches: List<Span> }
+
+// The serious points come first. Both they and the others go from the pipe to each group, each
+// sleeve and then the grid.
 pub fn review(job: Job, found: Assessment) -> List<Finding> {
-  var findings = List<Finding>()
-  if job.pipe.is_too_narrow() {
-    findings.append(seriously_about("Pipe", [wording.narrow_pipe(job.pipe)]))
+  var findings = shown("Pipe", about_pipe(job), job, found)
+  for feature in found.features {
+    findings.append(shown(feature.name(), about_group(feature, job), job, found))
   }
 
-  for feature in found.features { findings.append(about_group(feature, found, job)) }
   for at, sleeve in found.sleeves {
-    findings.append(about(sleeve_name(at), sleeve_remarks(sleeve, found.welds, job)))
+    findings.append(shown(sleeve_name(at), about_sleeve(sleeve, found.welds, job), job, found))
   }
 
-  if unpainted_pit(job) is some(text) { findings.append(seriously_about("Grid", [text])) }
-  findings.append(about("Grid", basis_remarks(job)))
-  if about_thin(job, found.sleeves) is some(finding) { findings.push(finding) }
-  findings.append(about("Grid", grid_remarks(job, found)))
-
-  // This one can be long, so it comes last.
-  if not found.unsound.is_empty() { findings.push(about_unsound(found.unsound)) }
+  findings.append(shown("Grid", about_grid(job, found), job, found))
   findings.sorted_by(finding => not finding.is_serious)
 }
 
-fn about_unsound(stretches: [Span]) -> Finding {
-  Finding {
-    subject: "Grid",
-    text: "{stretches.size.with_noun("stretch has", "stretches have")} unsound wall, where no sleeve may end: thin, missing or doubtful, and not painted as corrosion. Measure again at:",
-    stretches,
+fn shown(subject: Str, points: [Point], job: Job, found: Assessment) -> List<Finding> {
+  points.map(point => Finding {
+    subject,
+    text: point.text(job, found),
+    is_serious: is_serious(point),
+    stretches: if point is :unsound_stretches(stretches) { stretches } else { [] },
+  })
+}
+
+fn about_pipe(job: Job) -> List<Point> {
+  if job.pipe.is_too_narrow() { [:narrow_pipe] } else { [] }
+}
+
+fn about_group(feature: Feature, job: Job) -> List<Point> {
+  (measure, box) = (feature.measure, feature.footprint)
+  var points = List<Point>()
+  if feature.rating is some(rating) and not rating.passes() and feature.repair is not :sleeve(_) {
+    points.push(:no_pass_and_no_sleeve(rating))
   }
+
+  if feature.repair is :unmet(reason) { points.push(:not_covered(reason)) }
+  if measure.worst() is some(worst) and is_severe(worst, job.pipe) {
+    points.push(:severe_reading(worst))
+  }
+
+  if job.grid.is_at_an_end(box.first, box.last) { points.push(:at_grid_end) }
+  if measure.missing > 0 { points.push(:missing_inside(measure.missing)) }
+  if measure.thinner_doubtful is some(reading) {
+    points.push(:thinnest_is_doubtful(reading))
+  } else if measure.doubtful > 0 {
+    points.push(:doubtful_inside(measure.doubtful))
+  }
+
+  nearby = count_untrusted_nearby(feature, job)
+  if nearby > 0 { points.push(:untrusted_nearby(nearby)) }
+  points
 }
 
-fn about(subject: Str, remarks: [Text]) -> List<Finding> {
-  remarks.map(text => Finding { subject, text })
+fn about_sleeve(sleeve: Span, welds: [Span], job: Job) -> List<Point> {
+  bridged = welds.filter(weld => sleeve.contains(weld)).map(weld => Point.bridged_weld(weld))
+  bridged + about_end(sleeve.start, job) + about_end(sleeve.end, job)
 }
 
-fn seriously_about(subject: Str, remarks: [Text]) -> List<Finding> {
-  remarks.map(text => Finding { subject, text, is_serious: true })
+// An end can still touch a missing reading on a long seam, or painted corrosion if there's no
+// margin.
+fn about_end(end: Int, job: Job) -> List<Point> {
+  under = cells_touching(end, job)
+  long_seam = under.filter(cell => job.marks.long_seam.has(cell)).map(cell => cell.row)
+  taken = under.filter(cell => job.grid.reading(cell) is not none)
+  poor = taken.count(cell => job.is_thin(cell) or job.marks.doubtful.has(cell))
+  var points = List<Point>()
+  if not long_seam.is_empty() { points.push(:end_on_long_seam(end, Set.of(long_seam))) }
+  if taken.size < under.size {
+    points.push(:missing_under_end(end, under.size - taken.size))
+  }
+
+  if poor > 0 { points.push(:poor_under_end(end, poor)) }
+  points
 }
 
-fn readings(count: Int) -> Text { count.with_noun("reading is", "readings are") }
+fn about_grid(job: Job, found: Assessment) -> List<Point> {
+  (cells, welded) = (job.grid.cells(), job.welded_cells())
+  var points = List<Point>()
+
+  // This doesn't go by the threshold, which could be set higher.
+  pits = cells.filter(cell => has_severe_loss(cell, job) and not job.marks.corrosion.has(cell))
+  if thinnest_of(pits, job) is some((deepest, reading)) {
+    points.push(:unpainted_pits(pits.size, deepest, reading))
+  }
+
+  if job.kind == :pit_depth { points.push(:wall_not_measured) }
+  if job.pipe.odd_median(job.grid.value) is some(median) { points.push(:odd_median(median)) }
+
+  // Thin wall that isn't painted is in no group, so no verdict would raise it.
+  thin = cells.filter(cell => job.is_thin(cell) and not job.marks.corrosion.has(cell))
+  if thinnest_of(thin, job) is some((_, thinnest)) {
+    if job.can_be_rated() and thin.any(cell => not is_sleeved(cell, found.sleeves, job)) {
+      points.push(:thin_with_no_sleeve(thin.size, thinnest))
+    } else {
+      points.push(:thin_unpainted(thin.size, thinnest))
+    }
+  }
+
+  untrusted = cells.count(cell => is_untrusted(cell, job) and not job.marks.corrosion.has(cell))
+  if untrusted > 0 { points.push(:untrusted_unpainted(untrusted)) }
+  thick = cells.count(cell => is_implausible(cell, job) and not welded.has(cell))
+  if thick > 0 { points.push(:too_thick(thick)) }
+  if found.welds.is_empty() and not found.sleeves.is_empty() { points.push(:no_welds) }
+  if not found.unsound.is_empty() { points.push(:unsound_stretches(found.unsound)) }
+  points
+}
 
 fn is_untrusted(cell: Cell, job: Job) -> Bool {
   job.grid.reading(cell) is none or job.marks.doubtful.has(cell)
 }
 
-fn about_group(feature: Feature, found: Assessment, job: Job) -> List<Finding> {
-  var serious = List<Text>()
-  if feature.rating is some(rating) and not rating.passes() and feature.repair is not :sleeve(_) {
-    verdict = if rating.verdict() == :failed { "It fails" } else { "It's unproven" }
-    serious.push("{verdict}, and no sleeve covers it. {wording.reasons(rating, job).join(" ")}")
-  }
-
-  if feature.repair is :unmet(reason) {
-    serious.push("It isn't covered. {wording.shortfall(reason, found, job.pipe.unit)}")
-  }
-
-  if feature.measure.worst() is some(worst) and is_severe(worst, job.pipe) {
-    serious.push("A reading shows {job.pipe.loss_percent(worst)}% of the wall gone.")
-  }
-
-  if job.grid.is_at_an_end(feature.footprint.first, feature.footprint.last) {
-    serious.push("It may run on past the grid, since it reaches the end. Measure more pipe.")
-  }
-
-  seriously_about(feature.name(), serious) + about(feature.name(), group_remarks(feature, job))
+fn has_severe_loss(cell: Cell, job: Job) -> Bool {
+  job.grid.reading(cell) is some(reading) and is_severe(reading, job.pipe)
 }
 
-fn group_remarks(feature: Feature, job: Job) -> List<Text> {
-  measure = feature.measure
-  var remarks = List<Text>()
-  if measure.missing > 0 {
-    remarks.push("{readings(measure.missing)} missing, so the wall may be thinner than shown.")
-  }
+fn is_implausible(cell: Cell, job: Job) -> Bool {
+  reading = job.grid.reading(cell) else return false
+  reading * 100 > job.pipe.wall * implausible_thickness
+}
 
-  if measure.thinner_doubtful is some(reading) {
-    remarks.push(
-      "Its thinnest reading, {job.pipe.unit.show(reading)}, is doubtful. Measure it again."
-    )
-  } else if measure.doubtful > 0 {
-    remarks.push("{readings(measure.doubtful)} doubtful, so the wall may be thinner than shown.")
-  }
+fn is_sleeved(cell: Cell, sleeves: [Span], job: Job) -> Bool {
+  span = job.pipe.column_span(cell.column)
+  sleeves.any(sleeve => sleeve.contains(span))
+}
 
-  nearby = untrusted_nearby(feature, job)
-  if nearby > 0 {
-    remarks.push(
-      "{readings(nearby)} missing or doubtful within the interaction distances, so the group may be larger than painted."
-    )
-  }
-
-  remarks
+// The first of these cells that has the thinnest reading, and that reading.
+fn thinnest_of(cells: [Cell], job: Job) -> (Cell, Length)? {
+  cells.filter_map(cell => (cell, try job.grid.reading(cell))).min_by(it => it.1)
 }
 
 // Counts the untrusted cells that would join this group if they turned out to be corroded.
-fn untrusted_nearby(feature: Feature, job: Job) -> Int {
+fn count_untrusted_nearby(feature: Feature, job: Job) -> Int {
   reach = assessment.reach(job)
   surroundings = feature.footprint.widened(reach.along + 1, reach.around + 1, job.grid.columns)
   surroundings.cells().count(cell => not feature.footprint.has(cell) and is_untrusted(cell, job))
-}
-
-fn sleeve_remarks(sleeve: Span, welds: [Span], job: Job) -> List<Text> {
-  unit = job.pipe.unit
-  var remarks = welds
-    .filter(weld => sleeve.contains(weld))
-    .map(weld => "It bridges the weld at {unit.show_span(weld)}.")
-  for end in [sleeve.start, sleeve.end] { remarks.append(end_remarks(end, job)) }
-  remarks
-}
-
-// An end can still touch a missing reading on a long seam, or painted corrosion if there's no
-// margin.
-fn end_remarks(end: Int, job: Job) -> List<Text> {
-  (under, place) = (cells_touching(end, job), job.pipe.unit.show(end))
-  long_seam = under.filter(cell => job.marks.long_seam.has(cell)).map(cell => cell.row)
-  taken = under.filter(cell => job.grid.reading(cell) is not none)
-  poor = taken.count(cell => job.is_thin(cell) or job.marks.doubtful.has(cell))
-  var remarks = List<Text>()
-  if not long_seam.is_empty() {
-    remarks.push(
-      "Its end at {place} crosses the long seam in {wording.named_rows(Set.of(long_seam), job.grid.rows)}."
-    )
-  }
-
-  for (count, state) in [(under.size - taken.size, "missing"), (poor, "thin or doubtful")] {
-    if count > 0 {
-      remarks.push(
-        "{readings(count)} {state} under its end at {place}. Check the wall before welding."
-      )
-    }
-  }
-
-  remarks
 }
 
 // A position on the line between two columns touches both.
@@ -156,88 +206,52 @@ fn cells_touching(position: Int, job: Job) -> List<Cell> {
   cells
 }
 
-// Tells of the deepest severe loss that isn't painted as corrosion, whatever the threshold is.
-fn unpainted_pit(job: Job) -> Text? {
-  pits = job.grid.cells().filter_map(cell => {
-    reading = try job.grid.reading(cell)
-    if is_severe(reading, job.pipe) and not job.marks.corrosion.has(cell) {
-      (cell, reading)
-    } else {
-      none
+fn Point.text(self, job: Job, found: Assessment) -> Text {
+  (pipe, unit) = (job.pipe, job.pipe.unit)
+  match self {
+    :narrow_pipe => wording.narrow_pipe(pipe)
+    :no_pass_and_no_sleeve(rating) => {
+      verdict = if rating.verdict() == :failed { "It fails" } else { "It's unproven" }
+      "{verdict}, and no sleeve covers it. {wording.reasons(rating, job).join(" ")}"
     }
-  })
-
-  (deepest, thinnest) = try pits.min_by(pit => pit.1)
-  place = job.pipe.unit.show_span(job.pipe.column_span(deepest.column))
-  text = "A reading that isn't painted as corrosion shows {job.pipe.loss_percent(thinnest)}% of the wall gone, at {place} in the {clock(deepest.row, job.grid.rows)} row."
-  if pits.size == 1 { return text }
-  "{text} It's the deepest of {pits.size} that show {severe_loss}% or more."
+    :not_covered(reason) => "It isn't covered. {wording.shortfall(reason, found, unit)}"
+    :severe_reading(reading) => "A reading shows {pipe.loss_percent(reading)}% of the wall gone."
+    :at_grid_end => "It may run on past the grid, since it reaches the end. Measure more pipe."
+    :missing_inside(count) => "{readings(count)} missing, so the wall may be thinner than shown."
+    :thinnest_is_doubtful(reading) =>
+      "Its thinnest reading, {unit.show(reading)}, is doubtful. Measure it again."
+    :doubtful_inside(count) => "{readings(count)} doubtful, so the wall may be thinner than shown."
+    :untrusted_nearby(count) => "{readings(count)} missing or doubtful within the interaction distances, so the group may be larger than painted."
+    :bridged_weld(weld) => "It bridges the weld at {unit.show_span(weld)}."
+    :end_on_long_seam(end, rows) => "Its end at {unit.show(end)} crosses the long seam in {wording.named_rows(rows, job.grid.rows)}."
+    :missing_under_end(end, count) => under_end(count, "missing", unit.show(end))
+    :poor_under_end(end, count) => under_end(count, "thin or doubtful", unit.show(end))
+    :unpainted_pits(count, deepest, reading) => {
+      place = unit.show_span(pipe.column_span(deepest.column))
+      text = "A reading that isn't painted as corrosion shows {pipe.loss_percent(reading)}% of the wall gone, at {place} in the {clock(deepest.row, job.grid.rows)} row."
+      if count == 1 { return text }
+      "{text} It's the deepest of {count} that show {severe_loss}% or more."
+    }
+    :wall_not_measured => "The wall thickness wasn't measured, since the readings are pit depths. Check it at each sleeve's ends before welding."
+    :odd_median(median) => wording.odd_median(median, pipe)
+    :thin_with_no_sleeve(1, thinnest) =>
+      "{thin_wall(1, unit.show(thinnest))} It has no safe pressure until it's painted."
+    :thin_with_no_sleeve(count, thinnest) =>
+      "{thin_wall(count, unit.show(thinnest))} They have no safe pressure until they're painted."
+    :thin_unpainted(count, thinnest) => thin_wall(count, unit.show(thinnest))
+    :untrusted_unpainted(count) => "{readings(count)} missing or doubtful outside the painted corrosion. The wall there is unknown."
+    :too_thick(count) => "{readings(count)} over {implausible_thickness}% of the nominal wall. Check for a typing slip."
+    :no_welds => "No welds are painted, so the sleeves avoid none."
+    :unsound_stretches(stretches) => "{stretches.size.with_noun("stretch has", "stretches have")} unsound wall, where no sleeve may end: thin, missing or doubtful, and not painted as corrosion. Measure again at:"
+  }
 }
 
-fn basis_remarks(job: Job) -> List<Text> {
-  var remarks = List<Text>()
-  if job.kind == :pit_depth {
-    remarks.push(
-      "The wall thickness wasn't measured, since the readings are pit depths. Check it at each sleeve's ends before welding."
-    )
-  }
+fn readings(count: Int) -> Text { count.with_noun("reading is", "readings are") }
 
-  if job.pipe.odd_median(job.grid.value) is some(median) {
-    remarks.push(wording.odd_median(median, job.pipe))
-  }
-
-  remarks
+fn under_end(count: Int, state: Str, place: Str) -> Text {
+  "{readings(count)} {state} under its end at {place}. Check the wall before welding."
 }
 
-// Thin wall that isn't painted is in no group, so no verdict would raise it.
-fn about_thin(job: Job, sleeves: [Span]) -> Finding? {
-  thin = job.grid.cells().filter(cell => job.is_thin(cell) and not job.marks.corrosion.has(cell))
-  thinnest = try thin.filter_map(cell => job.grid.reading(cell)).min()
-  text = "{readings(thin.size)} thin but not painted as corrosion, down to {job.pipe.unit.show(thinnest)}."
-  if not job.can_be_rated() or thin.all(cell => is_sleeved(cell, sleeves, job)) {
-    return Finding { subject: "Grid", text }
-  }
-
-  warning = if thin.size == 1 {
-    "It has no safe pressure until it's painted."
-  } else {
-    "They have no safe pressure until they're painted."
-  }
-
-  Finding { subject: "Grid", text: "{text} {warning}", is_serious: true }
-}
-
-fn is_sleeved(cell: Cell, sleeves: [Span], job: Job) -> Bool {
-  span = job.pipe.column_span(cell.column)
-  sleeves.any(sleeve => sleeve.contains(span))
-}
-
-fn grid_remarks(job: Job, found: Assessment) -> List<Text> {
-  cells = job.grid.cells()
-  untrusted = cells.count(cell => is_untrusted(cell, job) and not job.marks.corrosion.has(cell))
-  welded = job.welded_cells()
-  thick = cells.count(cell => is_implausible(cell, job) and not welded.has(cell))
-  var remarks = List<Text>()
-  if untrusted > 0 {
-    remarks.push(
-      "{readings(untrusted)} missing or doubtful outside the painted corrosion. The wall there is unknown."
-    )
-  }
-
-  if thick > 0 {
-    remarks.push(
-      "{readings(thick)} over {implausible_thickness}% of the nominal wall. Check for a typing slip."
-    )
-  }
-
-  if found.welds.is_empty() and not found.sleeves.is_empty() {
-    remarks.push("No welds are painted, so the sleeves avoid none.")
-  }
-
-  remarks
-}
-
-fn is_implausible(cell: Cell, job: Job) -> Bool {
-  reading = job.grid.reading(cell) else return false
-  reading * 100 > job.pipe.wall * implausible_thickness
+fn thin_wall(count: Int, thinnest: Str) -> Text {
+  "{readings(count)} thin but not painted as corrosion, down to {thinnest}."
 }
