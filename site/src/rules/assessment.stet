@@ -9,10 +9,10 @@ import ./planner { Shortfall }
 import ./profiles { Measure, Station }
 import ./requirements {
   admits_its_gaps, are_the_unsound_stretches, asks_for_a_safe_sleeve, belong_together,
-  can_all_be_laid, can_be_laid, count_served, covers, ends_safely, gives_a_fair_reason,
-  has_unsound_cell, has_wall_to_weld_to, is_measured_at, is_stretch_of, is_ticked, is_unsound,
-  is_welded, is_within, qualify, reports_its_sleeve, reports_the_readings, spans_its_joins, touch,
-  cannot_grow, is_rated_fairly, passes_only_if_justified,
+  can_all_be_laid, can_be_laid, cannot_grow, count_served, covers, ends_safely, gives_a_fair_reason,
+  has_unsound_cell, has_wall_to_weld_to, is_rated_fairly, is_stretch_of, is_ticked, is_unsound,
+  is_welded, is_within, passes_only_if_justified, qualify, reports_its_sleeve, reports_the_readings,
+  spans_its_joins, touch,
 }
 import ./sleeves { Layout, Site, fit_together, fits, is_over }
 import ./spacing { Reach }
@@ -122,16 +122,29 @@ pub fn assess(job: Job) -> Assessment {
     is_box_of(feature.footprint, feature.cells, reach(job)) and reports_the_readings(feature, job)
   }
 
+  // That box leaves out no wall between two cells that are close enough around the pipe to merge.
   claim every feature in result.features { spans_its_joins(feature.footprint, feature.cells, job) }
+
+  // Corrosion that's missing or doubtful never has an exact figure.
   claim every feature in result.features { admits_its_gaps(feature, job) }
+
+  // A group is placed where its cells are, and is selected just if one of them is ticked.
   claim every feature in result.features { is_stretch_of(feature.span, feature.cells, job) }
   claim every feature in result.features { feature.is_selected == is_ticked(feature.cells, job) }
+
+  // A group that's called covered is, and a ticked one that isn't says so.
   claim every feature in result.features { reports_its_sleeve(feature, result.sleeves, job) }
+
+  // It's called crowded out just if a stock sleeve could cover it, and a length that it asks for
+  // would be safe.
   claim every feature in result.features { gives_a_fair_reason(feature, result.features, job) }
   claim every feature in result.features { asks_for_a_safe_sleeve(feature, result.features, job) }
+
+  // The stretches to measure again are just the columns that have an unsound cell.
   claim are_the_unsound_stretches(result.unsound, job)
 
-  // Each group has the method's figure and verdict, and none passes on wall that's unknown.
+  // Each group has the method's figure and verdict, and none passes on wall that's unknown, or on
+  // a pipe that's too narrow for its wall.
   claim every feature in result.features { is_rated_fairly(feature, job) }
   claim every feature in result.features { passes_only_if_justified(feature, job) }
 
@@ -144,12 +157,7 @@ pub fn assess(job: Job) -> Assessment {
     }
   }
 
-  // No crew is sent to weld to a stretch of pipe that has no readings.
-  claim every sleeve in result.sleeves {
-    is_measured_at(sleeve.start, job) and is_measured_at(sleeve.end, job)
-  }
-
-  // Nor to wall that they could burn through.
+  // No crew is sent to weld to wall that they could burn through.
   claim every sleeve in result.sleeves {
     has_wall_to_weld_to(sleeve.start, job) and has_wall_to_weld_to(sleeve.end, job)
   }

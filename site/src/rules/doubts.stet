@@ -6,7 +6,7 @@ import ./groups { Group }
 import ./job { Job }
 import ./profiles { Wall }
 import ./requirements {
-  Grouping, are_its_doubts, cannot_grow, is_settled_with, is_unsound_or_unread, is_unsound,
+  Grouping, are_its_doubts, cannot_grow, is_settled_with, is_unsound, is_unsound_or_unread,
   none_qualify, qualify, touch,
 }
 

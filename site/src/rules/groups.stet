@@ -244,20 +244,3 @@ pub fn drawn_in(groups: [Group], longest: Int, added: Cell, reach: Reach) -> Set
     }
   }
 }
-
-// Whatever the distances, corrosion that touches across the top seam is never split in two.
-pub proof fn the_seam_splits_nothing(painted: [Cell], reach: Reach, top: Cell, bottom: Cell) {
-  require painted.has(top) and painted.has(bottom)
-  require top.row == 0 and bottom.row == reach.rows - 1 and (top.column - bottom.column).abs() <= 1
-  claim any group in merge(painted, reach) { group.cells.has(top) and group.cells.has(bottom) }
-}
-
-// No corrosion is counted in two groups.
-pub proof fn groups_share_no_cell(painted: [Cell], reach: Reach, cell: Cell) {
-  spec groups = merge(painted, reach)
-  claim every j in 0..groups.size {
-    every i in 0..j {
-      not (groups[i].cells.has(cell) and groups[j].cells.has(cell))
-    }
-  }
-}

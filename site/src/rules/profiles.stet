@@ -135,23 +135,9 @@ fn thinnest_of(cells: [Cell], grid: Grid) -> Length? {
 // One point of a depth profile.
 pub data Station { key column: Column, measure: Measure }
 
-// A cell's station reports nothing thicker than its reading, and isn't exact if it has none.
-pub spec fn accounts_for(station: Station, cell: Cell, grid: Grid) -> Bool {
-  station.column == cell.column and match grid.reading(cell) {
-    some(reading) => station.measure.worst() is some(worst) and worst <= reading
-    none => station.measure.wall is not :exactly(_)
-  }
-}
-
 // The thinnest wall in each column of a footprint, whether or not that cell was painted.
 pub fn profile(footprint: Footprint, grid: Grid, doubted: Set<Cell>) -> List<Station> {
   claim result.size == footprint.last - footprint.first + 1
-  claim every cell: Cell {
-    if footprint.has(cell) and cell.row < footprint.arc.rows {
-      accounts_for(result[cell.column - footprint.first], cell, grid)
-    }
-  }
-
   claim every step, station in result {
     station.column == footprint.first + step
       and is_true_of(

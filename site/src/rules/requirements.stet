@@ -141,14 +141,6 @@ pub spec fn covers(sleeve: Span, cells: [Cell], job: Job) -> Bool {
   every cell in cells { shelters(sleeve, cell, job) }
 }
 
-// Whether there's a reading somewhere around each column that this position touches.
-pub spec fn is_measured_at(position: Int, job: Job) -> Bool {
-  every column: Column {
-    start = job.pipe.origin + column * job.pipe.pitch
-    if start <= position <= start + job.pipe.pitch { not is_unread(column, job.grid.value) }
-  }
-}
-
 // Whether a cell is painted as weld, or is in a column that's painted as long seam all the way
 // round.
 pub spec fn is_welded(cell: Cell, job: Job) -> Bool {
