@@ -1,299 +1,290 @@
 # Pipe Corrosion Patch Map
 
-A web page that takes a grid of wall readings from a pipeline dig to a sheet for engineering review.
-It merges painted corrosion into groups, plots their depth profiles, gives each a safe pressure and
-lays stock sleeves over them. It covers only blunt metal loss under internal pressure, and approves
-no repair.
+This web page takes a grid of wall readings from a pipeline dig to a sheet for engineering review.
+You paint the corrosion on the grid. The page merges it into groups, plots their depth profiles,
+gives each a safe pressure and lays stock sleeves over them. It approves no repair, so read its
+[limits](#limits) before you rely on it.
 
-It has no server, and is written in Stet. Stet's pages are experimental, and this one has been tried
-only in Chromium.
+It has no server, and is written in Stet. Run these from the project's top folder:
 
-    stet run --watch    # serves the page, and needs Node 22.15 or later
-    stet prove && stet test
-    stet release        # writes the site to site/dist
+    stet run --watch          # serves it and prints its address; this needs Node 22.15 or later
+    stet prove && stet test   # checks it
+    stet release              # writes the site to site/dist
 
-## Using it
+## From readings to a sheet
 
-The first visit opens a made-up dig, which has one patch left for you to paint.
+The first visit opens a made-up dig. These steps replace it with a small one, and keep its settings.
 
-1. **Paste readings** from a spreadsheet or a CSV file, in millimeters or inches. Each line runs
-   downstream, and the lines go clockwise from 12:00. Write `-` for a missing reading. It can be
-   blank, unless the values are in a single column or separated only by spaces. Say whether the
-   values are Wall thickness or Pit depth. For depths, write 0 where there's no pit.
-2. **Enter your company's rules** beside the map. An interaction distance is a length, or a multiple
-   of the wall such as `6t`. The starting values aren't taken from any standard. For safe pressures,
-   enter the yield strength and the operating pressure too.
-3. **Paint** the girth welds as Weld and the lengthwise seam as Long seam, then the corrosion and any
-   doubtful readings. Auto-paint marks the thin readings, and the missing ones that aren't on a weld
-   or a long seam. The arrow keys and Space paint too.
-4. **Tick the groups** to sleeve. One button ticks all that don't pass. If one can't be covered, the
-   page says why.
-5. **Print the review sheet.** You can also download the profiles as CSV.
+1. Press **Paste readings**, and paste these lines. Enter an outside diameter of 400, a nominal wall
+   of 10 and a column length of 50.
 
-The browser keeps one job, and Undo lasts until a reload. Use Save job to keep a dig as a file. The
-page warns before it replaces your job. A browser that crashes can lose the last minute's work.
+```
+10 10 10 10 10 10 10 10 10 10 10 10
+10 10 10 10 10 10 10 10 10 10 10 10
+10 10 10 8.5 6 5 6 8.5 10 10 10 10
+10 10 10 10 10 10 10 10 10 10 10 10
+```
 
-## The rules, and how they're checked
+2. The preview says "12 along × 4 around, 0 missing". Press **Use these readings**.
+3. Beside the map, enter a yield strength of 359 and an operating pressure of 12. On a real dig,
+   enter your company's distances and sleeves there too, since the starting values aren't from any
+   standard.
+4. Press **Auto-paint**. Group G1 appears at 150 to 400 mm. Its thinnest reading is 5 mm, and it
+   Fails at 10.98 MPa. On a real dig, first paint the girth welds as Weld and the lengthwise seam as
+   Long seam, and paint any readings that you doubt as Doubtful. The arrow keys and Space paint too.
+5. Press **Tick all that don't pass**. Sleeve S1 is 450 mm long, from 50 to 500 mm. The lowest safe
+   pressure is 10.98 MPa, and the lowest that no sleeve covers is None. The only point for review is
+   "No welds are painted, so the sleeves avoid none."
+6. Open **Review sheet**, and print it. **Save job** keeps the dig as a file, and **More** downloads
+   the profiles as CSV.
 
-Most of the proofs start at a job's readings, paint and settings, and stop at its groups, figures and
-sleeves. They're claims about `assess`, in the terms of rules/requirements.stet, which the code doesn't
-call. All the rules below share these limits:
-- Only painted corrosion makes a group. Thin wall that isn't painted gets no safe pressure or sleeve of
-  its own.
-- It's only tested that the pasted text and the typed settings are read correctly, that each cell's
-  reading is looked up in the right place, and that no job causes a panic. Random single columns check
-  that each reading is put at the place that its line gives it.
+## The rules
 
-"The model" below is rules/model.tests, a slow version that's compared with the code on random jobs. It
-does its own merging, measuring and planning. It takes each group's box from the code, and checks that
-turning the pipe changes no profile. It works out safe pressures from the code's profiles, in floats.
+### Readings
 
-### Merging
-
-Two groups merge if the gap between them is within the distance along the pipe and also within the
-distance around it. Gaps are measured between whole groups, so a merged one can reach further.
-
-**Proved** of the groups that are reported:
-- Each painted cell is in exactly one group, and no other cell is in any.
-- No two groups are left within the company's distances of each other, measured on the pipe, and
-  either way round it.
-- Nothing is joined that those distances don't force together.
-- Cells that touch are in the same group, across the top seam too.
-
-**Only tested,** against the model or by example: the groups' numbering, their counts of patches, and
-that the order of painting changes nothing.
-
-### Missing and doubtful readings
-
-A missing reading is never taken for full thickness. A figure that one could make worse is shown
-with ≤ or ≥, and a column with no trusted reading is a break in the profile. A doubtful reading
-isn't relied on, but it's still reported if it's the thinnest.
-
-**Proved** of each group's Thinnest figure, and of each column of its profile:
-- It comes from all the cells in the group's box, or in that column of the box. The box is the smallest
-  that holds the group, and the wall between any two of its cells that are close enough around the pipe
-  to merge.
-- It's the thinnest trusted reading that was really taken there, and is unknown if there's none.
-- It's called exact if every one of those cells has a reading that isn't doubted, and only then.
-- A doubtful reading is given beside it if that's thinner than all the trusted ones, and only then.
-
-It's also proved that the wording of an inexact thickness or loss has its ≤ or ≥, or is "Unknown".
-
-**Only tested:** how many readings are said to be missing or doubtful, and the warnings about them in
-a group, near one, under a sleeve's end or elsewhere on the grid. The counts and the warnings about
-missing readings are compared with the model.
+- Readings come from a spreadsheet or a CSV file, in millimeters or inches, and a job has one unit.
+  Each line runs downstream. The lines go clockwise from 12:00, evenly spaced all the way round.
+- Write `-` for a missing reading. It can be blank, unless the values are in a single column or are
+  separated only by spaces. A thickness of 0 is a hole.
+- A line with too few values is refused. So is a table that's lined up with spaces, if one gap is
+  wide enough to be a blank.
+- A single column is refused if it has a blank line anywhere above its last value, even above a
+  skipped heading, and the refusal names the first. Blank lines after it, or around a wider table,
+  are ignored. A column with a label on each line counts as a wider table.
+- Past the third decimal, a thickness is rounded down and a depth up. A loss is shown rounded up to
+  a whole percent.
 
 ### Pit depths
 
-A depth becomes the wall left as it's pasted, and that's what the job keeps. So all that's proved of
-the groups, figures and sleeves holds for both kinds of job. But with depths, it all takes the nominal
-wall on trust. A 0 counts as a trusted reading of the full wall, even under a sleeve's end.
+- A depth stands for the nominal wall less that depth, so 0 is no loss, and an empty cell is
+  missing. One that's negative or deeper than the wall is refused, with its line and place.
+- From there the page works on the wall left, in a correction and the CSV too. So depths give the
+  same groups, figures, verdicts and sleeves as the wall readings that they stand for.
+- Changing the nominal wall keeps every depth and moves the wall left, in one Undo step. A cell that
+  was corrected to more than the wall stays that much above it. A wall that's less than the deepest
+  pit is refused, even if that pit is unpainted or doubtful. In a job of wall thickness, the
+  readings stay as they are.
+- A job remembers which kind of readings it has, and the paste dialog starts at that. The sheet's
+  basis says if they're depths.
 
-**Proved** of the functions that take one pasted depth, and that change the nominal wall:
-- The wall left and the depth add up to the nominal wall. Every depth from 0 to the wall is accepted, a
-  missing reading stays missing, and anything else is refused.
-- In a job of depths, a new wall changes no cell's depth, and fills in no missing reading. It's refused
-  just if it's less than a pit's depth, or would take a reading over 1,000,000, the page's limit for
-  any length. A wall that's refused changes nothing.
-- In a job of wall thickness, a new wall is never refused for its readings, and changes none of them.
-- In either kind, it changes no paint and no other setting.
+### Paint
 
-**Only tested:** that depths give the same grid, groups, figures, verdicts and sleeves as the wall
-readings that they stand for, which is tried on random jobs. Which values count as missing, the line
-and place in a refusal, keeping the job's kind, Undo and the sheet's words are tested by example.
+- A reading is *trusted* unless it's missing or painted Doubtful. It's *thin* if its exact loss
+  reaches the threshold, so 9.5% isn't thin at 10%, though it's shown as 10%.
+- A cell is *unsound* if it isn't painted as corrosion, and is thin, doubtful or missing. A missing
+  reading on a long seam isn't unsound just for that, though it's still missing for every figure.
+- Auto-paint paints the thin readings as corrosion, and the missing ones that aren't on a weld or a
+  long seam.
+- Painting or erasing changes just one kind of paint, so tidying a patch can't take a weld away.
+
+### Groups and profiles
+
+- Only painted corrosion makes a group. Two groups merge if the gap between them is within both
+  interaction distances, along the pipe and around it, across the top seam too. Gaps are measured
+  between whole groups, so merging repeats until none qualify.
+- A distance is a length, or a multiple of the wall such as `6t`. A gap runs from cell edge to cell
+  edge, on the outside diameter, and one that equals the distance merges. The circumference is
+  rounded down and a multiple of the wall up, by a thousandth or two, so a borderline gap merges.
+- A group's *box* is the smallest that holds it, and the wall between any two of its cells that are
+  close enough around the pipe to merge. Its Thinnest figure is the thinnest trusted reading in that
+  box, painted or not. Its profile has the same for each column.
+- A missing reading is never taken for full thickness. A figure that an untrusted reading could make
+  worse is shown with ≤ or ≥, and with no trusted reading it's Unknown, which breaks the profile. A
+  doubtful reading is given beside the figure if it's thinner than all the trusted ones.
 
 ### Safe pressures and verdicts
 
-**Proved** of each group, once the job has a yield strength and an operating pressure:
-- Its safe pressure is that of its weakest run, rounded down, and the run that's marked gives that
-  figure. A run is a stretch of its profile that has a trusted reading in every column.
-- It has no figure if it has no run or a trusted loss that shows as 80% or more, and only then.
-- It Fails if it has that loss or its figure is below the operating pressure, and only then. It Passes
-  if it doesn't fail and has no doubt, and only then.
-- It has a doubt if its box has a missing or doubtful reading, if it's in the grid's first or last
-  column, if it touches a weld or a long seam, or if the outside diameter is less than 8 times the
-  nominal wall. None of those doubts is raised otherwise, and none passes on such a diameter.
-- If it Passes, every cell in its box has a trusted reading. Nothing would join it if all the unsound
-  cells (thin, doubtful, or missing off a long seam) were painted as corrosion, along with any one
-  unread cell on a long seam.
-
-**So a pass has limits.** Several unread seam cells could together join a group that passes, and make
-it fail. So could corrosion just past the grid. The check on the diameter catches just one slip of
-unit, and others can go unseen, such as depths in inches in a mm job.
-
-It's also proved that a total is the lowest figure of the groups that go into it, and has ≤ if one of
-them has a doubt. It's Unknown if one has no figure. While the grid has an unsound cell, each total
-has ≤ or is Unknown, and is never None. "Tick all that don't pass" picks just the unticked groups that
-don't.
-
-**Only tested:**
-- Against the model: that the formula in the proofs (`allows`, in rules/effective_area.stet) is the
-  effective-area method's, that the doubt about merging isn't raised needlessly, which of several runs
-  is marked, that a total with no groups is None if all the wall is sound, and the serious points for
-  a verdict and for unpainted thin readings.
-- On random jobs: that the yield, the operating pressure and the factor change no group, profile or
-  sleeve, and when the point about the diameter is raised. Also that a group that passes keeps its
-  figure when the unknown wall is filled in, and still passes after Auto-paint with the same cells and
-  figure.
-- By example: which groups go into each total, that its ≤ isn't needless, how a figure is written, and
-  the paste dialog's warning about the diameter.
+- Nothing is assessed, and the table has no columns for it, until the job has a yield strength and
+  an operating pressure. The yield is 160 to 490 MPa, or 23,000 to 71,000 psi in an inch job, where
+  a comma may separate thousands. The pressure is above 0. The safety factor is 1 to 5, and starts
+  at 1.39.
+- A safe pressure is by ASME B31G's effective-area method. A *run* is a stretch of the profile with
+  a trusted reading in every column. The figure is the weakest run's failure pressure, divided by
+  the factor, and rounded down to 0.01 MPa or 1 psi. The profile marks that run. Of runs that tie to
+  twelve digits, it marks the shortest, and then the one upstream.
+- A group has no figure if it has no run, or a trusted loss that shows as 80% or more.
+- A group **Fails** if it has that loss, or its figure is below the operating pressure. Otherwise
+  it's **Unproven** if it has a doubt, and else it **Passes**. A verdict changes no group, profile
+  or sleeve.
+- Each of these is a *doubt*, and puts ≤ on the figure:
+  - Its box has an untrusted reading.
+  - It could grow. That is, something would join it, even through another group, if all the unsound
+    cells were painted as corrosion, along with any one unread cell on a long seam.
+  - It's in the grid's first or last column.
+  - One of its cells is on or touches Weld or Long seam paint.
+  - The outside diameter is less than 8 times the nominal wall, which suggests a slip of unit. The
+    paste dialog warns of that too, but refuses nothing.
+- The two totals are the lowest figure of all the groups, and of those that no sleeve covers. A
+  total has ≤ if one of its groups has a doubt or the grid has an unsound cell, and is Unknown if
+  one has no figure. With no groups, it's Unknown if the grid has an unsound cell, and else None.
 
 ### Sleeves
 
-**Proved** of the sleeves that are proposed:
-- If a group is reported as covered, its sleeve runs at least the margin past each of its cells.
-  Every other group, ticked or not, is at least the margin from every sleeve.
-- Both ends of every sleeve are on the grid, and at least the weld clearance from each of these: the
-  grid's ends, Weld paint, a column that's all Long seam, a blank column and an unsound cell. That's a
-  cell that's thin, doubtful, or missing off a long seam, and isn't painted as corrosion.
-- So all the wall that's nearer than that to an end has a trusted reading that isn't thin, unless
-  it's painted as corrosion, or is a long seam with no reading.
-- Every sleeve is a stock length, and they're at least the weld clearance apart.
-- No layout that keeps those rules covers more of the ticked groups. So if they can all be covered,
-  they are.
-- A ticked group with no sleeve is reported as not covered. The reason is that it's crowded out if a
-  stock sleeve could cover it alone, and only then.
-- If the reason asks for a sleeve of a special length, that would cover the group, and its ends would
-  keep those margins and clearances. It might not leave room for the other sleeves.
-- The stretches to measure again take in every column that has an unsound cell, and no other pipe.
+- You tick the groups to sleeve. "Tick all that don't pass" adds those groups, and unticks none. A
+  group stays ticked as it grows or merges, and so does all that's left of it after erasing.
+- A sleeve runs at least the margin past each group that it covers, and stays that far from every
+  other.
+- Both ends are on the grid, and at least the weld clearance from the grid's ends, from Weld paint,
+  from a wholly blank column and from each column that has an unsound cell. A sleeve may bridge
+  those welds and columns.
+- An end may cross a Long seam, unless the cell has Weld paint too. Long seam that fills a column
+  all the way round counts as Weld.
+- Sleeves are stock lengths, and are at least the weld clearance apart. The layout covers as many
+  ticked groups as it can, with the least steel and then the fewest sleeves.
+- A ticked group with no sleeve is Not covered, and the page says why. It may be crowded out by
+  other sleeves, or need a special length, or have nowhere for an end. If the grid has unsound
+  cells, the reason names them as a possible cause.
 
-**Only tested,** against the model: that the layout then has the least steel and the fewest sleeves,
-so that none is needless, the list of welds that the sheet measures to, and that neighboring
-stretches are joined. The model also checks which of the other reasons is given, and that its length
-is the shortest, whose proofs stop at the planner. No point for review is proved to be raised. The
-model checks those about unsound stretches, unpainted pits, a group at the grid's end and an end on a
-long seam. The clock positions in them, and centering a sleeve, are tested by example.
+### Points for review
 
-### Painting
+The serious points come first. Both they and the others go from the pipe to its groups, its sleeves
+and the grid. These are serious:
+- The diameter is less than 8 walls, whether or not the job has its pressures.
+- A group doesn't pass and has no sleeve, or is ticked and isn't covered.
+- A reading shows a loss of 80% or more, even if it's doubtful or unpainted, and whatever the
+  threshold. Of the unpainted ones, the point places the deepest.
+- A group is in the first or last column, ticked or not, and so may run on past the grid.
+- An unpainted thin reading is under no sleeve, in a job that has its pressures. The point then adds
+  that such readings have no safe pressure until they're painted.
 
-**Proved** of the functions that change a job:
-- Painting or erasing one kind of paint changes it in just the given cells, and changes no other kind.
-  So tidying a patch can't take a weld away.
-- Auto-paint picks just the unpainted readings that are thin, or are missing and not on a weld or
-  a long seam.
-- Ticking or unticking changes just the given cells' ticks, and painting changes none.
-- Correcting a reading changes no other, and no paint, dimension or company rule.
+The others tell of:
+- Untrusted readings in a group, near one or elsewhere, and any other unpainted thin readings.
+- A weld that a sleeve bridges, an end that touches a column with Long seam, with the seam's clock
+  position, and a missing, thin or doubtful reading under an end.
+- Likely slips: a median far from the nominal wall, a reading over 125% of it, and sleeves with no
+  weld painted.
+- A job of depths, whose thickness should be checked at each sleeve's ends before welding.
+- Every stretch that has an unsound cell, to measure again, even if it's a weld that couldn't be
+  read. This one comes last.
 
-**Only tested:** which cells a stroke or a tick takes, that erasing keeps a group's tick and changes no
-reading or setting, and that a correction keeps the yield, the operating pressure and the job's kind.
+### Jobs and Undo
 
-### The page
+- The browser keeps one job, and the page warns before it replaces that.
+- A new dig starts with no yield or operating pressure. It keeps the company's rules and safety
+  factor, unless it's in the other unit. New readings for the same dig may be of either kind, and
+  keep the paint and all of those settings.
+- A job that an older page saved still opens. If that page had no Long seam paint or no pressures,
+  the job has none, and if it took no depths, the readings are wall thickness.
+- With the cursor in a field, the keys for undo and redo do nothing, so leave the field or use the
+  Undo button. Except while it's being typed in, a field shows the value that the verdicts come
+  from.
 
-Nothing about what's drawn is proved. Page tests read back the map, the tables, the profiles, the
-sheet and the downloads, and try interrupted strokes, bad entries, two tabs, the largest grid and a
-group that's 1,000 columns long. Random steps check that the keys for undo and redo leave four of the
-settings showing the values in force.
+## What's proved, and what's only tested
 
-## What the owner has settled
+The proofs hold for every job. Most run from its readings, paint and settings to its groups, figures
+and sleeves. Tests try examples and random jobs, and many compare the code with a slow model. That
+model does its own merging, measuring and planning, but takes each group's box from the code, and
+works out safe pressures from the code's profiles.
 
-- **A sleeve ends only on sound wall.** A cell is *unsound* if it isn't painted as corrosion, and is
-  thin, missing or painted Doubtful. Both ends stay at least the weld clearance from each column that
-  has such a cell, and from each wholly blank column, but a sleeve may bridge them. Painted corrosion
-  has the margin instead.
-- **Unsound cells don't make groups, or join them.** Only paint does. The last point for review lists
-  every stretch that has any, to measure again. That includes a weld that couldn't be read. If there
-  are any, the reason that a group isn't covered names them as a possible cause.
-- **An unpainted loss of 80% or more is a serious point,** whatever the threshold. As in a group, that
-  goes by the loss as it's shown, and takes in doubtful readings. The point places the deepest.
-- **The ends of the grid get the weld clearance too,** since a weld or a pit could lie just past
-  them. A group in the first or last column, ticked or not, gets a serious point: it may run on.
-- **An end may cross a lengthwise seam** that's painted Long seam. Weld paint bars an end, even on a
-  cell that has both, and Long seam that fills a column all the way round counts as Weld. A
-  point names each end that touches a column with Long seam, and the seam's clock position there.
-- **A missing reading on a long seam isn't unsound** just for that, and Auto-paint leaves it. It's
-  still missing for every figure, and is raised if it's under an end. A thin or doubtful one there
-  is unsound, as anywhere else.
-- **The threshold is exact.** A loss of 9.5% isn't thin at 10%, though it's shown as 10%.
-- **Pasting has a limit:** a lone column of values like "9,5" is read as two, of 9 and 5. Write those
-  with a decimal point.
-- **A single column can't have a blank line above its last value,** whether it's pasted or from a
-  file. The refusal names the first, and says to write `-`. Blank lines after the last value, or
-  around a wider table, are ignored. So a column that ends in blank cells comes out short: check the
-  size in the preview.
-- **The keys for undo and redo never reach an older entry in another field.** Except while it's being
-  typed in, a field shows the value that the verdicts were worked out from.
-- **The yield strength** is 160 to 490 MPa, or 23,000 to 71,000 psi in an inch job, and the operating
-  pressure is above 0. Both start blank in a new dig or an older job, and while either is, nothing is
-  assessed. The safety factor is a company rule, from 1 to 5, and starts at 1.39.
-- **A safe pressure** is by ASME B31G's effective-area method. It's the lowest failure pressure of any
-  run of neighboring profile columns that each have a trusted reading, divided by the factor, and
-  rounded down to 0.01 MPa or 1 psi. It's never higher than any run allows. Of runs that tie, the
-  profile marks the shortest, and then the one upstream. A group has no figure if it has no run, or
-  if its trusted loss shows as 80% or more.
-- **A doubt puts ≤ on the figure.** A group has one if its box has a missing or doubtful reading, if a
-  thin, missing or doubtful cell would merge with it once painted, if it reaches the first or last
-  column, or if one of its cells is on or touches Weld or Long seam paint.
-- **An outside diameter of less than 8 times the nominal wall** gets a warning in the paste dialog's
-  preview, and one serious point that says to check both and their unit, with or without pressures.
-  Every group then has a doubt, so none Passes. Nothing is refused, and no figure changes but for its ≤.
-- **All the unsound cells are tried together** for the doubt about merging, since two of them can merge
-  and then reach a group that neither reaches alone. So a group that Passes still does after
-  Auto-paint, with the same cells and figure. Unread long seam cells are tried one at a time, on top
-  of those. A pass doesn't allow for several of them all being corroded, and the sheet says so.
-- **A group Fails** if its figure is below the operating pressure, or it has that 80% loss. Otherwise
-  it's Unproven if it has a doubt, and else it Passes. Within that limit on the seam, none passes if a
-  missing or doubtful reading could make it fail. One that doesn't pass and has no sleeve gets a
-  serious point.
-- **A verdict changes no group, profile or sleeve.** Only the button ticks by verdict, and it unticks
-  none.
-- **The totals** are the lowest safe pressure of all the groups, and of those that no sleeve covers.
-  Each has ≤ if one of its groups has a doubt, or the grid has an unsound cell. It's Unknown if one of
-  them has no figure. If it has no groups, it's Unknown if the grid has an unsound cell, and else None.
-- **The point about unpainted thin readings is serious** if the job has its pressures and one of those
-  readings is under no sleeve. It then adds that they have no safe pressure until they're painted.
-- **A pit depth stands for the nominal wall less that depth.** So 0 is no loss, and a depth equal to
-  the wall is a hole. One that's negative or deeper than the wall is refused, with its line and place.
-  From there the page works on the wall left, in a correction and the CSV too. Depths give the same
-  groups, figures, verdicts and sleeves as the wall readings that they stand for.
-- **On a sheet of depths, an empty cell is missing,** and only 0 is no loss. The paste dialog says so.
-  A sheet that's empty between its pits needs its zeros filled in first. Until then, Auto-paint marks
-  all that wall as corrosion.
-- **A job remembers which kind of readings it has,** and the paste dialog starts at that. New readings
-  for the same dig may be of either kind. Older jobs and the example are wall thickness.
-- **In a job of depths, changing the nominal wall changes no pit's depth,** so the wall left moves with
-  it, in one Undo step. A wall that's less than the deepest pit is refused.
-- **A job of depths says so** in the sheet's basis. One point, which isn't serious, says that the
-  thickness wasn't measured, and should be checked at each sleeve's ends before welding.
+**Readings and depths.** It's proved that one pasted depth is accepted or refused by the rule, and
+leaves the right wall. So is what a new nominal wall does to either kind of job, and that it changes
+no paint or other setting. It's only tested that the rest of the text and the typed settings are
+read correctly, that each cell's reading is looked up in the right place, and that depths give the
+same answers as wall readings.
 
-## Where the brief was silent
+**Paint.** It's proved that painting or erasing changes no paint but its own kind in the given
+cells, that ticking changes just the given cells' ticks and painting changes none, and that
+Auto-paint picks the right cells. A correction is proved to change no other reading, and no paint,
+dimension or company rule. Which cells a stroke or a tick takes is only tested, as is all else that
+erasing and correcting keep, such as a group's tick.
 
-- Gaps run from cell edge to cell edge, and one that equals the distance merges. Around the pipe,
-  they're measured on its outside diameter. The circumference is rounded down and a multiple of the
-  wall up, by a thousandth or two at most, so a borderline gap merges.
-- The rows are evenly spaced and go all the way round. A grid can have up to 360 rows, 1,000 columns
-  and 40,000 readings. A line with too few values is refused, and not padded. So is a table that's
-  lined up with spaces, if one gap is wide enough to be a blank. A blank at either end of each of its
-  lines can't be seen, so check the size in the preview.
-- In a single column, a blank line above a skipped heading is refused too, since it could be the
-  heading's own cell. A column with a label on each line counts as a wider table.
-- A thickness of 0 is a hole, and not a missing reading. Past the third decimal, a thickness is rounded
-  down and a depth up, so neither adds wall. A loss is rounded up to a whole percent.
-- The deepest pit, which limits the nominal wall, may be unpainted or doubtful. In a job of depths, a
-  cell can still be corrected to more than the nominal wall, and stays that much above it.
-- A profile includes the unpainted metal in its group's box. Around the pipe, the box leaves out
-  the widest gap between the group's rows, unless the group joins up across that gap too.
-- A sleeve may bridge a weld, and the sheet says when one does.
-- A job from before there was Long seam paint opens with none. If its seam was painted as Weld, that
-  bars every end until it's erased.
-- A group stays ticked as it grows or merges, and so does all that's left of it after erasing. If a
-  shorter distance splits it, a part that had joined since it was ticked is unticked again.
-- With the cursor in a field, the keys for undo and redo do nothing, since the browser's own Undo is
-  turned off. Leave the field first, or use the page's Undo button.
-- A job has one unit. A new dig keeps the company's rules, unless it's in the other unit. That goes for
-  the safety factor too. New readings for the same dig keep the yield and the operating pressure.
-- A cell would merge with a group even if it first joins another, which then reaches that one.
-- Runs tie if their pressures are equal before rounding, to twelve digits.
-- Until a job is assessed, the groups' table has no columns for the safe pressure and the verdict.
-- In psi, a comma may separate thousands, as in 52,000.
+**Groups and profiles.** It's proved that each painted cell is in exactly one group, that no other
+cell is in any, and that cells that touch are together. No two groups are left that qualify to
+merge, and none is joined needlessly. The box, the Thinnest figure and each column of the profile
+are proved too, and that an inexact thickness or loss is worded with ≤, ≥ or Unknown. The groups'
+numbering, their counts of patches and of untrusted readings, and that the order of painting changes
+nothing are only tested.
+
+**Safe pressures and verdicts.** It's proved that each group has the figure, the verdict and the
+doubts that the rules give, and that the marked run gives its figure. A group that passes has a
+trusted reading in every cell of its box, can't grow, and is on a pipe of at least 8 walls. A total
+is proved to be the lowest figure of the groups that go into it, to be Unknown if one has no figure,
+and never to be None or exact while one has a doubt or any cell is unsound. These are only tested:
+- The formula in the proofs (`allows`, in rules/effective_area.stet) is the effective-area method's.
+- The doubt about growing isn't raised needlessly, and nor is a total's ≤ or Unknown.
+- The right run is marked in a tie, the right groups go into each total, and figures are written
+  correctly.
+- A group that passes keeps its figure when the unknown wall is filled in, and still passes after
+  Auto-paint with the same cells and figure.
+- The yield, the operating pressure and the factor change no group, profile or sleeve.
+
+**Sleeves.** It's proved that the sleeves keep every margin and clearance, are stock lengths, and
+cover as many ticked groups as any such layout could. So all the wall within the clearance of an end
+has a trusted reading that isn't thin, unless it's painted corrosion or an unread long seam. It's
+also proved that a group is called covered just if it is, and crowded out just if a stock sleeve
+could cover it alone, that a special length would be safe, and that the button picks just the
+unticked groups that don't pass. The least steel, the fewest sleeves, centering and the list of
+welds are only tested. So are the choice among the other reasons and that their length is the
+shortest, whose proofs stop at the planner.
+
+**Points for review and the page.** The stretches to measure again are proved to take in just the
+columns that have an unsound cell. It's only tested that neighboring stretches are joined, that any
+point is raised, and that no job causes a panic. Nothing that's drawn is proved. Page tests read
+back the map, the tables, the profiles, the sheet and the downloads. They also try old saves, Undo,
+bad entries, two tabs and the largest grids.
+
+## Limits
+
+These could make failing pipe look safe:
+- The page covers only blunt metal loss under internal pressure.
+- Thin wall that isn't painted gets no safe pressure or sleeve of its own.
+- A group can pass near the grid's end, though corrosion just past the grid could join it.
+- A group can pass with a weld inside its box, if none of its cells touches that weld.
+- Unread long seam cells are tried one at a time, so several together could join a group that
+  passes, and make it fail. The sheet says so.
+- Pit depths take the nominal wall on trust, so a 0 counts as full wall, even under a sleeve's end.
+- A slip of unit can go unseen, such as depths in inches in a mm job.
+- In psi, 1.000 is one and not a thousand, so an operating pressure that's typed that way is far too
+  low.
+- "It's the same dig" keeps the paint by column even if the grid's start has moved, so a sleeve
+  could end on the real weld.
+- Some blanks can't be seen, so check the size in the preview. They're those at the end of a single
+  column, and at either end of each line of a table that's lined up with spaces.
+- A lone column of values like "9,5" is read as two, of 9 and 5, so write those with a decimal
+  point.
+- A comma or a semicolon in a skipped heading changes how the lines are split, so they can be
+  misread or refused.
+- Labels can overlap on a long dig's printed map, and hide that a group fails, though the tables are
+  right.
+
+These could leave a group without its sleeve:
+- Ticking a group that passes can take the sleeve off one that fails, and serious points then say
+  so.
+- A shorter distance, or a thinner wall with a distance such as `6t`, can split a group, and untick
+  a part that had joined it since it was ticked.
+- The first click on "Tick all that don't pass" can be lost after typing a first pressure.
+- A special length that a reason asks for might not leave room for the other sleeves.
+- In an older job, a long seam that was painted as Weld bars every end until it's erased.
+
+The rest could cost you time or work:
+- A grid can have up to 360 rows, 1,000 columns and 40,000 readings. No length can be over
+  1,000,000, so a new nominal wall is refused if it would take a reading past that.
+- A file must be UTF-8, so one in Windows-1252 that has a ° in it is refused as not plain text.
+- A sheet of depths that's empty between its pits needs its zeros filled in, or Auto-paint marks all
+  that wall as corrosion. Those empty cells can also set off the warning about the median.
+- Undo keeps 100 steps, and a reload or a change in another tab empties it.
+- A browser that crashes can lose the last minute's work.
+- Stet's pages are experimental, and this one has been tried only in Chromium.
 
 ## The code
 
 In site/src, rules/ has the plain functions and their claims, drawing/ makes SVG paths, state/ has
-the vars, and views/ has the markup. Start at rules/assessment.stet. Lemmas are in rules/proofs/.
+the vars, and views/ has the markup. Start at `assess`, in rules/assessment.stet. Its claims are in
+the terms of rules/requirements.stet, and their lemmas are in rules/proofs/. The points for review
+are listed in rules/findings.stet.
+
+The requirements, the other spec functions and the model in rules/model.tests repeat the code on
+purpose, so keep them apart from it. rules/against_model.tests compares the code with the model, and
+rules/properties.tests has the tests of random jobs that need none.
+
+A view's tests are beside it, and those that cross several views are in site/src, by subject. They
+share the steps in driving.tests, the questions in reading.tests and the jobs in
+rules/drawn_jobs.tests. The files in old_saves/ are jobs just as earlier pages wrote them.
 
 The page uses Stet's look, data_table, undo, uploads, icons, dialog, toasts, tabs, menus, tooltips
 and shortcuts. These might have fitted, and were left:
 - **zoomable's frame** pans on a drag and on the arrow keys, which here paint. Only its buttons are
   used, and the zoomed map scrolls.
 - **data_table's grid** edits records with named fields. The readings are a matrix to paint on.
-- **panes** fill a parent of fixed height. This page scrolls as one, and its settings need no resizing.
+- **panes** fill a parent of fixed height. This page scrolls as one, and its settings need no
+  resizing.
